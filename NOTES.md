@@ -1,0 +1,15 @@
+# Notes
+
+## Open questions about the spec
+- **What does the local side speak?** The spec names no protocol. The package does no input or output: its host ends the local connections, with sockets or a TCP stack of its own, and passes on their bytes, closes and failures.
+- **When does the far proxy confirm a byte?** Here, once the real receiver has it, and not when it has merely crossed the hop. That is what lets the near proxy see the drain rate.
+- **Do both directions share the pool?** They use the same memory, but each has a fixed part of it. Otherwise two proxies that were both full of outgoing bytes would wait for each other forever.
+
+## Rules that must always hold
+1. The windows promised to senders never add up to more than the free buffer space, and a promise is never taken back from a sender that is still sending.
+2. A byte that was acknowledged is kept until the far proxy confirms it or the connection is aborted.
+3. The receiver gets the sender's bytes, in order and once each, whatever the hop does to the packets.
+4. A clean close is confirmed only after every byte has reached the real receiver.
+5. A failure reaches both ends as a failure, and never looks like a clean close.
+6. Bulk transfers and stalled receivers can't crowd out interactive work, in the pool or on the hop.
+7. The pool never grows, and a flow that is over gives all of its space back.
