@@ -1,0 +1,158 @@
+// The packets that cross the hop. Numbers are LEB128 varints unless a size is given.
+//
+//   header    from, to, number
+//   acks      count, and for each run of received packets: the gap before it, its size
+//   segment   slot, generation, flags (1 byte), delivered, [end], [failure (1 byte)],
+//             [destination's size, destination], offset, payload
+//   checksum  CRC-32C (4 bytes)
+//
+// The segment is optional, and its flags say which of the bracketed fields it has.
+import crc
+import cursor { Cursor }
+import leb128
+
+import ./ledger { Slot }
+import ./spans { Span }
+
+must only panic explicitly
+
+pub const checksum_size = 4
+pub const max_ack_runs = 16
+pub const max_destination_size = 255
+
+// Even with the longest header, a packet of this size has room for some payload.
+pub const min_packet_size = 700
+
+const has_end: u8 = 1
+const has_failure: u8 = 2
+const has_destination: u8 = 4
+const confirms_end: u8 = 8
+const is_retired: u8 = 16
+
+// Why a flow was aborted. A host reports the first four, and the proxies find the last two. Their
+// positions are their codes on the hop.
+pub type Failure = reset | refused | unreachable | timed_out | hop_down | proxy_restarted
+
+pub type BadPacket = damaged | malformed
+
+BadPacket is Shown {
+  fn text(self) -> Text {
+    match self {
+      :damaged => "the packet is damaged, or isn't from a far proxy with the same settings"
+      :malformed => "the packet breaks the proxies' protocol"
+    }
+  }
+}
+
+// from and to are the proxies' sessions, and to is 0 until it's known. number is 0 in a packet that
+// needs no acknowledgment.
+pub data Header { from: Size, to: Size, number: Size }
+
+// All that one proxy has to tell the other about a flow. Each field only ever moves forward, so
+// statuses may be lost, repeated or reordered, as long as the newest gets through.
+pub data Status {
+  slot: Slot,
+  generation: Size,            // Tells apart the flows that have used the slot.
+  delivered: Size = 0,         // How many bytes this side's receiver has.
+  end: Size? = none,           // The size of this side's stream, once its sender has closed.
+  confirms_end: Bool = false,  // This side's receiver has the whole stream, and its close.
+  failure: Failure? = none,
+  is_retired: Bool = false,  // This side is done with the flow, and its slot can be used again.
+}
+
+pub data Segment { status: Status, destination: [u8]?, offset: Size, payload: [u8] }
+pub data Packet { header: Header, acks: List<Span>, segment: Segment? }
+
+// acks have to be in rising order.
+pub fn put_header(edit out: List<u8>, header: Header, acks: [Span]) {
+  for number in [header.from, header.to, header.number, acks.size] { put(edit out, number) }
+  var end: Size = 0
+  for run in acks {
+    put(edit out, Size.of(run.start - end) else panic("acks are in rising order"))
+    put(edit out, run.size())
+    end = run.end
+  }
+}
+
+// Writes a segment up to its payload, which the caller appends.
+pub fn put_segment(edit out: List<u8>, status: Status, destination: [u8]?, offset: Size) {
+  put(edit out, status.slot)
+  put(edit out, status.generation)
+  out.push(
+    flag(has_end, status.end is not none)
+      | flag(has_failure, status.failure is not none)
+      | flag(has_destination, destination is not none)
+      | flag(confirms_end, status.confirms_end)
+      | flag(is_retired, status.is_retired)
+  )
+  put(edit out, status.delivered)
+  if status.end is some(end) { put(edit out, end) }
+  if status.failure is some(failure) { out.push(u8(Int(failure))) }
+  if destination is some(bytes) { cursor.put_length_prefixed(edit out, bytes) }
+  put(edit out, offset)
+}
+
+// Ends a packet. It only decodes with the same seed.
+pub fn seal(edit out: List<u8>, seed: u32) { out.put_le32(crc.crc32c(seed, out)) }
+
+pub fn decode(bytes: [u8], seed: u32) -> Packet fails BadPacket {
+  if bytes.size < checksum_size { fail :damaged }
+  body = bytes[..bytes.size - checksum_size]
+  if crc.crc32c(seed, body) != bytes.load_le32(body.size) { fail :damaged }
+
+  var input = cursor.new(body)
+  read_packet(edit input) catch _ { fail :malformed }
+}
+
+fn read_packet(edit input: Cursor) -> Packet {
+  header = Header {
+    from: input.varint_size(),
+    to: input.varint_size(),
+    number: input.varint_size(),
+  }
+
+  count = input.varint_size()
+  if count > max_ack_runs { fail BadPacket.malformed }
+
+  var acks = List<Span>(), end: Size = 0
+  for _ in 0..count {
+    start = end + input.varint_size()
+    end = Size.of(start + input.varint_size()) else fail BadPacket.malformed
+    if end <= start { fail BadPacket.malformed }
+    acks.push(Span { start, end })
+  }
+
+  Packet { header, acks, segment: if input.is_at_end() { none } else { read_segment(edit input) } }
+}
+
+fn read_segment(edit input: Cursor) -> Segment {
+  slot = Slot.of(input.varint_size()) else fail BadPacket.malformed
+  generation = input.varint_size()
+  flags = input.u8()
+  status = Status {
+    slot,
+    generation,
+    delivered: input.varint_size(),
+    end: if (flags & has_end) != 0 { input.varint_size() } else { none },
+    confirms_end: (flags & confirms_end) != 0,
+    failure: if (flags & has_failure) != 0 { read_failure(edit input) } else { none },
+    is_retired: (flags & is_retired) != 0,
+  }
+
+  destination: [u8]? = if (flags & has_destination) != 0 { input.length_prefixed() } else { none }
+  if destination is some(bytes) and bytes.size > max_destination_size { fail BadPacket.malformed }
+
+  offset = input.varint_size()
+  if Size.of(offset + input.remaining()) is none { fail BadPacket.malformed }
+  Segment { status, destination, offset, payload: input.rest }
+}
+
+fn read_failure(edit input: Cursor) -> Failure {
+  Failure.all.get(input.u8()) else fail BadPacket.malformed
+}
+
+fn put(edit out: List<u8>, number: Size) { leb128.put(edit out, u64(number)) }
+
+fn flag(bit: u8, is_set: Bool) -> u8 {
+  if is_set { bit } else { 0 }
+}

@@ -1,0 +1,66 @@
+type Destination = List<u8> where it.size <= max_destination_size
+
+fn sample() -> List<u8> {
+  var out = List<u8>()
+  put_header(edit out, Header { from: 1, to: 2, number: 300 }, [Span { start: 1, end: 4 }])
+  put_segment(edit out, Status { slot: 5, generation: 6, end: 2 }, "db".bytes, 0)
+  out.extend("hi")
+  seal(edit out, 9)
+  out
+}
+
+test "a packet's layout" {
+  bytes = sample()
+  expect bytes[..bytes.size - checksum_size]
+    == [1, 2, 0xac, 2, 1, 1, 3, 5, 6, 5, 0, 2, 2, 'd', 'b', 0, 'h', 'i']
+}
+
+test "a packet reads back" (header: Header, status: Status, to: Destination?, at: u32, data: [u8]) {
+  acks: List<Span> = [Span { start: 1, end: 9 }, Span { start: 200, end: 1 << 40 }]
+  destination: [u8]? = if to is some(bytes) { bytes[..] } else { none }
+  var out = List<u8>()
+  put_header(edit out, header, acks)
+  put_segment(edit out, status, destination, at)
+  out.extend(data)
+  seal(edit out, 9)
+  segment = Segment { status, destination, offset: at, payload: data }
+  expect decode(out, 9) == Packet { header, acks, segment }
+}
+
+test "a flipped bit, a cut or another seed is noticed" {
+  bytes = sample()
+  expect decode(bytes, 8) fails :damaged
+  for at in 0..bytes.size {
+    expect decode(bytes[..at], 9) fails :damaged
+    for bit in 0..8 {
+      var changed = sample()
+      changed[at] ^= u8(1 << bit)
+      expect decode(changed, 9) fails :damaged
+    }
+  }
+}
+
+test "nonsense with a good checksum is malformed" {
+  var out: List<u8> = each(
+    [1, 2],                                    // The header is cut short.
+    [1, 2, 3, 17],                             // There are too many runs.
+    [1, 2, 3, 1, 5, 0],                        // A run is empty.
+    [1, 2, 3, 0, 0, 1, has_failure, 0, 6, 0],  // No failure has this code.
+  )
+
+  seal(edit out, 9)
+  expect decode(out, 9) fails :malformed
+}
+
+test "the longest header leaves room for a payload" {
+  big = 1 << 56
+  step = big / (2 * max_ack_runs)
+  acks =
+    List.filled_by(max_ack_runs, i => Span { start: (2 * i + 1) * step, end: (2 * i + 2) * step })
+  status = Status { slot: 65535, generation: big, delivered: big, end: big, failure: :reset }
+  var out = List<u8>()
+  put_header(edit out, Header { from: big, to: big, number: big }, acks)
+  put_segment(edit out, status, List.filled(max_destination_size, u8(0))[..], big)
+  seal(edit out, 0)
+  expect out.size + 64 <= min_packet_size
+}
