@@ -1,0 +1,146 @@
+// Numbers a proxy's packets, acknowledges the far proxy's, and finds out which were lost.
+//
+// A number is never sent twice. What a lost packet carried goes out again in a new one, so each
+// acknowledgment is a true sample of the round trip.
+import ./ledger { Slot }
+import ./spans { Span, Spans }
+import ./wire { max_ack_runs }
+
+// Few enough that several acknowledgments in a row cover each packet, even with heavy loss.
+const packets_per_ack = 32
+
+// The hop is ours alone, so backing off spares nobody. It only has to outgrow a round trip that was
+// guessed too short, and more would delay the recovery from an outage.
+const max_backoff = 4
+
+// What a packet carried for a flow. With a size of 0, that's just the flow's status.
+pub data Cargo { slot: Slot, generation: Size, offset: Size, size: Size }
+pub type Outcome = arrived(Cargo) | lost(Cargo)
+
+type Sent { at: MonotonicTime, deadline: MonotonicTime, cargo: Cargo? }
+
+pub type Link {
+  in_flight: Deque<Sent> = Deque(),
+  first_in_flight: Size = 1,
+  acked: Spans = Spans.new(),
+  highest_acked: Size = 0,
+  pub readonly last_acked_at: MonotonicTime,  // When the hop was last known to work both ways.
+  pub readonly round_trip: Duration,
+  latest_round_trip: Duration,
+  variation: Duration,
+  backoff: Int = 1,
+  first_since_backoff: Size = 1,
+  ping_interval: Duration,
+  ping_at: MonotonicTime,
+  received: Spans = Spans.new(),
+  unacked_count: Size = 0,
+  ack_at: MonotonicTime? = none,
+}
+
+// A new link pings at once, which introduces its proxy to the far one.
+pub fn Link.new(now: MonotonicTime, round_trip: Duration, ping_interval: Duration) -> Link {
+  Link {
+    last_acked_at: now,
+    round_trip,
+    latest_round_trip: round_trip,
+    variation: round_trip / 8,
+    ping_interval,
+    ping_at: now,
+  }
+}
+
+// How long feedback may wait, so that one packet can carry more of it.
+pub fn Link.feedback_delay(self) -> Duration { @round_trip / 16 }
+
+pub fn Link.next_number(self) -> Size { @first_in_flight + @in_flight.size }
+
+// Records that the packet with the next number was sent. A ping has no cargo.
+pub fn Link.note_sent(edit self, now: MonotonicTime, cargo: Cargo?) {
+  timeout = (@round_trip + max(@variation * 4, @round_trip / 4)) * @backoff
+  @in_flight.push_back(Sent { at: now, deadline: now + timeout, cargo })
+}
+
+pub fn Link.note_received(edit self, number: Size, now: MonotonicTime) {
+  @received.add(Span { start: number, end: number + 1 })
+  @received.keep_last_runs(max_ack_runs)
+  @unacked_count += 1
+  @ack_at = if @unacked_count >= packets_per_ack {
+    now
+  } else {
+    @ack_at else (now + @feedback_delay())
+  }
+}
+
+// The acknowledgments for the next packet, if anything has arrived since they were last sent.
+pub fn Link.acks(self) -> [Span] {
+  if @ack_at is none { @received.runs[..0] } else { @received.runs }
+}
+
+pub fn Link.note_acks_sent(edit self) {
+  @unacked_count = 0
+  @ack_at = none
+}
+
+// acks have to be in rising order, and only of packets that were sent.
+pub fn Link.note_acks(edit self, acks: [Span], now: MonotonicTime) {
+  highest = (acks.last() else return).end - 1
+  for run in acks {
+    if run.end > @first_in_flight { @acked.add(run) }
+  }
+
+  if highest <= @highest_acked { return }
+
+  @highest_acked = highest
+  @last_acked_at = now
+  @ping_at = now + @ping_interval
+  if @in_flight.get(highest - @first_in_flight) is some(sent) {
+    @latest_round_trip = max(now - sent.at, 1us)
+    @variation += ((@latest_round_trip - @round_trip).abs() - @variation) / 4
+    @round_trip += (@latest_round_trip - @round_trip) / 8
+    @backoff = 1
+  }
+}
+
+// What became of the oldest cargo, once that's known. Going strictly in order makes each packet
+// cost the same however many are in flight.
+pub fn Link.next_outcome(edit self, now: MonotonicTime) -> Outcome? {
+  while @in_flight.first() is some(sent) {
+    decreases @in_flight.size
+
+    has_arrived = @acked.runs.first() is some(run) and run.start <= @first_in_flight
+    if not has_arrived {
+      if now < @loss_time(sent) { return none }
+      if @first_in_flight > @highest_acked and @first_in_flight >= @first_since_backoff {
+        @backoff = min(@backoff * 2, max_backoff)
+        @first_since_backoff = @next_number()
+      }
+    }
+
+    carried = sent.cargo
+    @in_flight.pop_front()
+    @first_in_flight += 1
+    @acked.remove_before(@first_in_flight)
+    if carried is some(cargo) {
+      return if has_arrived { :arrived(cargo) } else { :lost(cargo) }
+    }
+  }
+
+  none
+}
+
+// When the oldest packet in flight counts as lost. That's sooner if a later one has arrived.
+fn Link.loss_time(self, oldest: Sent) -> MonotonicTime {
+  if @first_in_flight > @highest_acked { return oldest.deadline }
+  oldest.at + max(@round_trip, @latest_round_trip) + @round_trip / 8
+}
+
+pub fn Link.next_loss_time(self) -> MonotonicTime {
+  if @in_flight.first() is some(sent) { @loss_time(sent) } else { MonotonicTime.distant_future() }
+}
+
+// Pings tell a quiet hop from a dead one. Any packet in flight does the same job.
+pub fn Link.next_ping_time(self) -> MonotonicTime {
+  if @in_flight.is_empty() { @ping_at } else { MonotonicTime.distant_future() }
+}
+
+pub fn Link.next_ack_time(self) -> MonotonicTime { @ack_at else MonotonicTime.distant_future() }

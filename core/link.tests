@@ -1,0 +1,54 @@
+fn cargo(offset: Size) -> Cargo { Cargo { slot: 0, generation: 1, offset, size: 1 } }
+fn run(start: Size, end: Size) -> Span { Span { start, end } }
+
+test "a packet that's overtaken is given an eighth of a round trip to turn up" {
+  start = Clock.monotonic()
+  var link = Link.new(start, 800ms, 10s)
+  for offset in 1..=3 { link.note_sent(start, cargo(offset)) }
+  link.note_acks([run(1, 2), run(3, 4)], start + 800ms)
+  expect link.next_outcome(start + 800ms) == :arrived(cargo(1))
+  expect link.next_outcome(start + 899ms) is none
+
+  is_late = each(false, true)
+  if is_late { link.note_acks([run(1, 4)], start + 899ms) }
+  expect link.next_outcome(start + 900ms)
+    == if is_late { :arrived(cargo(2)) } else { :lost(cargo(2)) }
+  expect link.next_outcome(start + 900ms) == :arrived(cargo(3))
+}
+
+test "silence doubles the timeout, up to a limit" {
+  var now = Clock.monotonic()
+  var link = Link.new(now, 800ms, 10s)
+  for timeout in [1200ms, 2400ms, 4800ms, 4800ms] {
+    link.note_sent(now, cargo(0))
+    expect link.next_loss_time() == now + timeout
+    now += timeout
+    expect link.next_outcome(now) == :lost(cargo(0))
+  }
+}
+
+test "the round trip is learned from acknowledgments" {
+  var now = Clock.monotonic()
+  var link = Link.new(now, 800ms, 10s)
+  for number in 1..100 {
+    link.note_sent(now, none)
+    now += 500ms
+    link.note_acks([run(1, number + 1)], now)
+    expect link.next_outcome(now) is none
+  }
+
+  expect link.round_trip.ms() == 500
+  expect link.next_ping_time() == now + 10s
+}
+
+test "acknowledgments wait a little, unless many packets have come" {
+  now = Clock.monotonic()
+  var link = Link.new(now, 800ms, 10s)
+  link.note_received(1, now)
+  expect link.next_ack_time() == now + 50ms
+  for number in 3..34 { link.note_received(number, now) }
+  expect link.next_ack_time() == now
+  expect link.acks() == [run(1, 2), run(3, 34)]
+  link.note_acks_sent()
+  expect link.acks().is_empty()
+}
