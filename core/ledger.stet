@@ -57,6 +57,23 @@ pub fn Ledger.new(slots: Size, limits: Limits) -> Ledger {
   Ledger { limits, accounts: List.filled(slots, Account {}), lent: 0 }
 }
 
+pub fn Ledger.promised(self) -> Int {
+  claim result == @accounts.sum(account => account.promised - account.acknowledged)
+
+  @accounts.sum(account => account.window())
+}
+
+// Space goes by whole blocks, so a byte that's confirmed isn't free until the rest of its block is.
+pub fn Ledger.free_space(self) -> Int {
+  spec capacity = (@accounts.size * @limits.reserve + @limits.shared) * block_size
+
+  claim result <= capacity - @accounts.sum(account => account.acknowledged - account.confirmed)
+  claim result >= @accounts.sum(account => account.promised - account.acknowledged)
+
+  (@accounts.size * @limits.reserve + @limits.shared) * block_size
+    - @accounts.sum(account => account.held() + account.confirmed % block_size)
+}
+
 pub fn Ledger.open(edit self, slot: Slot) {
   require slot < @accounts.size, @accounts[slot].state is :unused
   claim @accounts[slot].state is :open and @accounts[slot].acknowledged == 0
@@ -204,19 +221,4 @@ spec fn Ledger.only_changed(self, before: Ledger, slot: Slot) -> Bool {
     and every other in 0..@accounts.size {
       other == slot or @accounts[other] == before.accounts[other]
     }
-}
-
-// The bytes that the reserves and the shared blocks can hold.
-pub spec fn Ledger.capacity(self) -> Int {
-  (@accounts.size * @limits.reserve + @limits.shared) * block_size
-}
-
-// Space goes by whole blocks, so a byte that's confirmed isn't free until the rest of its block is.
-pub spec fn Ledger.free_space(self) -> Int {
-  @capacity()
-    - @accounts.sum(account => account.acknowledged - account.confirmed / block_size * block_size)
-}
-
-pub proof fn windows_fit_in_free_space(ledger: Ledger) {
-  claim ledger.accounts.sum(account => account.window()) <= ledger.free_space()
 }

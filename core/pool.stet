@@ -30,6 +30,8 @@ pub fn Pool.new(outgoing_blocks: Size, incoming_blocks: Size) -> Pool {
 // How many more bytes the unused blocks could hold for one direction.
 pub fn Pool.free_space(self, direction: Direction) -> Int { @room[Int(direction)] * block_size }
 
+pub fn Pool.used_space(self) -> Int { @bytes.size - @free_blocks.size * block_size }
+
 // Stores bytes at an offset, and takes blocks for any gap before them too. If there isn't room, it
 // changes nothing and returns false.
 pub fn Pool.write(edit self, edit buffer: Buffer, offset: Size, bytes: [u8]) -> Bool {

@@ -1,15 +1,15 @@
 // What both proxies have to agree on, and how that divides the pool.
 import crc
 
-import ./ledger { Limits, reserve_for }
-import ./pacer { Rate }
-import ./pool { block_size }
-import ./wire { min_packet_size }
+import ./core/ledger { Limits, reserve_for }
+import ./core/pacer { Rate }
+import ./core/pool { block_size }
+import ./core/wire { min_packet_size }
 
 // The station is the remote site. The gateway is on the rest of the network.
 pub type End = station | gateway
 
-pub fn End.other(self) -> End {
+internal fn End.other(self) -> End {
   if self is :station { :gateway } else { :station }
 }
 
@@ -45,7 +45,7 @@ BadSettings is Shown {
   }
 }
 
-pub fn Settings.check(self) fails BadSettings {
+internal fn Settings.check(self) fails BadSettings {
   if @max_window < @min_window { fail :windows_reversed }
 
   // With less time, one or two lost pings would look like an outage.
@@ -55,19 +55,19 @@ pub fn Settings.check(self) fails BadSettings {
   if @pool_size < needed { fail :pool_too_small(needed) }
 }
 
-pub fn Settings.slots(self) -> Size { 2 * @max_flows }
+internal fn Settings.slots(self) -> Size { 2 * @max_flows }
 
-pub fn Settings.rate_from(self, end: End) -> Rate {
+internal fn Settings.rate_from(self, end: End) -> Rate {
   if end is :station { @uplink_rate } else { @downlink_rate }
 }
 
 // The blocks for the bytes that one end sends. Both proxies set this many aside. The near one keeps
 // each byte until it's delivered, so the far one always has room for it, with no credit to ask for.
-pub fn Settings.blocks_from(self, end: End) -> Size {
+internal fn Settings.blocks_from(self, end: End) -> Size {
   @reserved_blocks() + @shared_blocks_from(end)
 }
 
-pub fn Settings.limits_from(self, end: End) -> Limits {
+internal fn Settings.limits_from(self, end: End) -> Limits {
   Limits {
     min_window: @min_window,
     max_window: @max_window,
@@ -87,7 +87,7 @@ fn Settings.shared_blocks_from(self, end: End) -> Size {
 
 // The seed for the checksums of one end's packets. A proxy that divides its pool differently, or
 // takes itself for the same end, is then rejected at once and not after it has overflowed.
-pub fn Settings.seed_from(self, end: End) -> u32 {
+internal fn Settings.seed_from(self, end: End) -> u32 {
   var bytes = List<u8>()
   for number in [Int(end), @slots(), @blocks_from(:station), @blocks_from(:gateway)] {
     bytes.put_le_i64(number)

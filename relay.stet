@@ -1,0 +1,147 @@
+// The side of a proxy that faces the hop.
+part of splitproxy
+
+// Takes in a packet from the far proxy. After a failure, just carry on with the next.
+pub fn Proxy.receive_packet(edit self, bytes: [u8], now: MonotonicTime) fails BadPacket {
+  @now = max(@now, now)
+  packet = wire.decode(bytes, @receive_seed)
+  Header { from, to, number } = packet.header
+  if from == 0 { fail :malformed }
+  if from > @far_session { @meet(from) }
+
+  // This was meant for an earlier run of one of the proxies, or is only an introduction.
+  if from != @far_session or to != @session { return }
+
+  if packet.acks.last() is some(run) and run.end > @link.next_number() { fail :malformed }
+  is_taken = if packet.segment is some(segment) { @take_segment(segment) } else { true }
+  @link.note_acks(packet.acks, @now)
+  if is_taken and number != 0 { @link.note_received(number, @now) }
+}
+
+// Runs the timers, and then replaces `packet` with the next one to send, if one is due. After any
+// other calls, call this until it returns false.
+pub fn Proxy.next_packet(edit self, now: MonotonicTime, edit packet: List<u8>) -> Bool {
+  @now = max(@now, now)
+  @run_timers()
+  if @now < @pacer.ready_at { return false }
+
+  turn = if @has_turns() { @turns.next(slot => @flows[slot].wants_turn()) } else { none }
+  is_numbered = turn is not none or @now >= @link.next_ping_time()
+  if not is_numbered and @now < @link.next_ack_time() { return false }
+
+  packet.clear()
+  number = if is_numbered { @link.next_number() } else { 0 }
+  wire.put_header(edit packet, Header { from: @session, to: @far_session, number }, @link.acks())
+  @link.note_acks_sent()
+  cargo: Cargo? = if turn is some(slot) { @put_segment(slot, edit packet) } else { none }
+  wire.seal(edit packet, @send_seed)
+  if is_numbered { @link.note_sent(@now, cargo) }
+  @pacer.note_sent(u16(packet.size), @now)
+  true
+}
+
+// When to call next_packet again, if nothing else happens first.
+pub fn Proxy.next_wake(self) -> MonotonicTime {
+  send_at = if @has_turns() { @now } else { min(@link.next_ack_time(), @link.next_ping_time()) }
+  var wake = min(max(send_at, @pacer.ready_at), @link.next_loss_time())
+  if not @unreported.is_empty() { wake = min(wake, @report_at) }
+  max(wake, @now)
+}
+
+fn new_link(settings: Settings, now: MonotonicTime) -> Link {
+  Link.new(now, settings.round_trip, ping_interval: settings.give_up_after / 8)
+}
+
+// Flows wait until the far proxy is known. If a packet could be meant for any run of it, one that
+// had just restarted might deliver the same bytes again.
+fn Proxy.has_turns(self) -> Bool { @far_session != 0 and not @turns.is_empty() }
+
+fn Proxy.meet(edit self, far_session: Size) {
+  @far_session = far_session
+  @link = new_link(@settings, @now)
+}
+
+fn Proxy.run_timers(edit self) {
+  while @link.next_outcome(@now) is some(outcome) {
+    :arrived(cargo) | :lost(cargo) = outcome
+    edit flow = @flows[cargo.slot]
+    if flow.generation != cargo.generation { continue }
+    match outcome {
+      :arrived(_) => flow.is_known_far = true
+      :lost(_) => {
+        flow.outgoing.note_lost(cargo.offset, cargo.size)
+        @send_status(cargo.slot)
+      }
+    }
+  }
+
+  // Deliveries are reported in batches, or a download's reports would fill a slow uplink.
+  if @now >= @report_at and not @unreported.is_empty() {
+    @report_at = @now + @link.feedback_delay()
+    while @unreported.pop() is some(slot) {
+      if @flows[slot].reported_delivered < @flows[slot].incoming.delivered { @send_status(slot) }
+    }
+  }
+}
+
+// Adds a flow's status to a packet, and as many of its bytes as fit.
+fn Proxy.put_segment(edit self, slot: Slot, edit packet: List<u8>) -> Cargo {
+  edit flow = @flows[slot]
+  status = Status { slot, generation: flow.generation, delivered: flow.incoming.delivered }
+  flow.has_new_status = false
+  flow.reported_delivered = status.delivered
+
+  // Any packet may be the first to arrive, so each can open the flow until one is known to have.
+  destination: [u8]? = if flow.is_known_far { none } else { flow.destination[..] }
+  span = flow.outgoing.next_span()
+  offset = span?.start else 0
+  wire.put_segment(edit packet, status, destination, offset)
+
+  size = min(span?.size() else 0, @settings.packet_size - wire.checksum_size - packet.size)
+  if size > 0 { flow.outgoing.send(@pool, size, edit packet) }
+  Cargo { slot, generation: status.generation, offset, size }
+}
+
+// Returns false if the segment can't be taken yet. Its packet then isn't acknowledged, so it will
+// come again.
+fn Proxy.take_segment(edit self, segment: Segment) -> Bool fails BadPacket {
+  Status { slot, generation, .. } = segment.status
+  if slot >= @flows.size or generation == 0 { fail :malformed }
+  if generation > @flows[slot].generation {
+    destination = segment.destination else fail :malformed
+    if @opens_in(slot) or @flows[slot].generation != 0 { fail :malformed }
+    @start_flow(slot, generation, destination)
+    @changed.add(slot)
+  }
+
+  if generation < @flows[slot].generation { return true }
+  @flows[slot].is_known_far = true
+  @take_status(segment.status)
+  @take_payload(segment)
+}
+
+fn Proxy.take_status(edit self, status: Status) fails BadPacket {
+  slot = status.slot
+  edit flow = @flows[slot]
+  before = @ledger.accounts[slot]
+  if status.delivered > flow.outgoing.sent { fail :malformed }
+  if status.delivered > before.confirmed {
+    flow.drain.record(status.delivered - before.confirmed, @now, @link.round_trip)
+    flow.outgoing.confirm(edit @pool, status.delivered)
+    @ledger.confirm(slot, status.delivered, flow.drain.per_round(@now, @link.round_trip))
+    if @ledger.accounts[slot].promised > before.promised { flow.became_writable = true }
+    @changed.add(slot)
+  }
+}
+
+fn Proxy.take_payload(edit self, segment: Segment) -> Bool {
+  edit flow = @flows[segment.status.slot]
+  received = flow.incoming.received
+  if not flow.incoming.store(edit @pool, segment.offset, segment.payload) { return false }
+  if flow.incoming.received > received {
+    flow.became_readable = true
+    @changed.add(segment.status.slot)
+  }
+
+  true
+}
