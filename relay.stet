@@ -87,7 +87,16 @@ fn Proxy.run_timers(edit self) {
 // Adds a flow's status to a packet, and as many of its bytes as fit.
 fn Proxy.put_segment(edit self, slot: Slot, edit packet: List<u8>) -> Cargo {
   edit flow = @flows[slot]
-  status = Status { slot, generation: flow.generation, delivered: flow.incoming.delivered }
+  account = @ledger.accounts[slot]
+  status = Status {
+    slot,
+    generation: flow.generation,
+    delivered: flow.incoming.delivered,
+    end: if account.state is :closing { account.acknowledged } else { none },
+    confirms_end: flow.incoming.has_ended,
+    is_retired: flow.is_retired,
+  }
+
   flow.has_new_status = false
   flow.reported_delivered = status.delivered
 
@@ -109,15 +118,26 @@ fn Proxy.take_segment(edit self, segment: Segment) -> Bool fails BadPacket {
   if slot >= @flows.size or generation == 0 { fail :malformed }
   if generation > @flows[slot].generation {
     destination = segment.destination else fail :malformed
-    if @opens_in(slot) or @flows[slot].generation != 0 { fail :malformed }
+    if @opens_in(slot) or not @flows[slot].is_retired { fail :malformed }
     @start_flow(slot, generation, destination)
     @changed.add(slot)
   }
 
   if generation < @flows[slot].generation { return true }
+
+  Status { end, is_retired, .. } = segment.status
+  if not @flows[slot].incoming.agrees_with(segment.offset + segment.payload.size, end) {
+    fail :malformed
+  }
+
+  if not @flows[slot].is_retired { @take_status(segment.status) }
   @flows[slot].is_known_far = true
-  @take_status(segment.status)
-  @take_payload(segment)
+  if is_retired {
+    @flows[slot].is_far_retired = true
+    @vacate_if_free(slot)
+  }
+
+  @flows[slot].is_retired or @take_payload(segment)
 }
 
 fn Proxy.take_status(edit self, status: Status) fails BadPacket {
@@ -125,11 +145,29 @@ fn Proxy.take_status(edit self, status: Status) fails BadPacket {
   edit flow = @flows[slot]
   before = @ledger.accounts[slot]
   if status.delivered > flow.outgoing.sent { fail :malformed }
+  if status.confirms_end and (before.state is :open or status.delivered != before.acknowledged) {
+    fail :malformed
+  }
+
   if status.delivered > before.confirmed {
     flow.drain.record(status.delivered - before.confirmed, @now, @link.round_trip)
     flow.outgoing.confirm(edit @pool, status.delivered)
     @ledger.confirm(slot, status.delivered, flow.drain.per_round(@now, @link.round_trip))
-    if @ledger.accounts[slot].promised > before.promised { flow.became_writable = true }
+    if @ledger.accounts[slot].promised > before.promised {
+      flow.became_writable = true
+      @changed.add(slot)
+    }
+  }
+
+  if status.confirms_end { @ledger.confirm_close(slot) }
+  if @ledger.accounts[slot].state is :closed and not flow.is_close_confirmed {
+    flow.is_close_confirmed = true
+    flow.became_confirmed = true
+    @changed.add(slot)
+  }
+
+  if status.end is some(end) and flow.incoming.end is none {
+    flow.incoming.set_end(end)
     @changed.add(slot)
   }
 }

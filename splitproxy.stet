@@ -37,7 +37,7 @@ FlowId is Equal
 
 pub data Event { flow: FlowId, change: Change }
 
-pub type Refusal = too_many_flows | destination_too_long | flow_is_over | not_received
+pub type Refusal = too_many_flows | destination_too_long | flow_is_over | closed | not_received
 
 Refusal is Shown {
   fn text(self) -> Text {
@@ -45,6 +45,7 @@ Refusal is Shown {
       :too_many_flows => "this end already has max_flows flows"
       :destination_too_long => "a destination can't be over {wire.max_destination_size} bytes"
       :flow_is_over => "the flow has finished or been aborted"
+      :closed => "the flow was written to after it was closed"
       :not_received => "more bytes were marked as delivered than have been received"
     }
   }
@@ -89,7 +90,7 @@ pub fn Proxy.new(settings: Settings, end: End, session: Session, now: MonotonicT
     now,
     pool: Pool.new(settings.blocks_from(end), settings.blocks_from(end.other())),
     ledger: Ledger.new(slots, settings.limits_from(end)),
-    flows: List.filled(slots, Flow {}),
+    flows: List.filled(slots, Flow.unused()),
     vacant: SlotQueue.new(slots),
     changed: SlotQueue.new(slots),
     unreported: SlotQueue.new(slots),
@@ -124,6 +125,8 @@ pub fn Proxy.window(self, flow: FlowId) -> Size {
 // acknowledge to the sender. If that isn't all of them, wait for :writable.
 pub fn Proxy.write(edit self, flow: FlowId, bytes: [u8]) -> Size fails Refusal {
   slot = @live_slot(flow)
+  if @ledger.accounts[slot].state is not :open { fail :closed }
+
   drained = @flows[slot].drain.per_round(@now, @link.round_trip)
   var accepted: Size = 0
   while accepted < bytes.size and @ledger.accounts[slot].window() > 0 {
@@ -140,6 +143,16 @@ pub fn Proxy.write(edit self, flow: FlowId, bytes: [u8]) -> Size fails Refusal {
   }
 
   accepted
+}
+
+// Says that the sender has no more bytes. Don't tell it that the close is clean until
+// :close_confirmed. The other direction stays open, and closing twice does no harm.
+pub fn Proxy.close(edit self, flow: FlowId) fails Refusal {
+  slot = @live_slot(flow)
+  if @ledger.accounts[slot].state is not :open { return }
+  @ledger.close(slot)
+  @flows[slot].became_writable = false
+  @send_status(slot)
 }
 
 // How many bytes are ready for the flow's receiver, and not yet marked as delivered.
@@ -160,6 +173,7 @@ pub fn Proxy.mark_delivered(edit self, flow: FlowId, size: Size) fails Refusal {
   if size > @flows[slot].incoming.unread() { fail :not_received }
   @flows[slot].incoming.deliver(edit @pool, size)
   @unreported.add(slot)
+  if @flows[slot].incoming.end is not none { @changed.add(slot) }
 }
 
 // The next thing that has happened to a flow, if there is one.
@@ -167,6 +181,8 @@ pub fn Proxy.next_event(edit self) -> Event? {
   while @changed.pop() is some(slot) {
     change = @flows[slot].take_change() else continue
     @changed.add(slot)
+    if change is :ended { @send_status(slot) }
+    if @flows[slot].is_retired { @retire(slot) }
     return Event { flow: FlowId { slot, serial: @flows[slot].serial }, change }
   }
 
@@ -188,7 +204,7 @@ pub fn Proxy.free_space(self) -> Int { @ledger.free_space() }
 pub fn Proxy.used_space(self) -> Int { @pool.used_space() }
 
 fn Proxy.is_live(self, flow: FlowId) -> Bool {
-  @flows.get(flow.slot) is some(found) and found.serial == flow.serial
+  @flows.get(flow.slot) is some(found) and found.serial == flow.serial and not found.is_retired
 }
 
 fn Proxy.live_slot(self, flow: FlowId) -> Slot fails Refusal {
@@ -210,6 +226,24 @@ fn Proxy.start_flow(edit self, slot: Slot, generation: Size, destination: [u8]) 
   }
 
   @ledger.open(slot)
+}
+
+fn Proxy.retire(edit self, slot: Slot) {
+  @release_space(slot)
+  @send_status(slot)
+  @vacate_if_free(slot)
+}
+
+fn Proxy.release_space(edit self, slot: Slot) {
+  @flows[slot].outgoing.discard(edit @pool)
+  @flows[slot].incoming.discard(edit @pool)
+  @ledger.release(slot)
+}
+
+fn Proxy.vacate_if_free(edit self, slot: Slot) {
+  if @opens_in(slot) and @flows[slot].is_retired and @flows[slot].is_far_retired {
+    @vacant.add(slot)
+  }
 }
 
 fn Proxy.send_status(edit self, slot: Slot) {

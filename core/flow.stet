@@ -5,8 +5,11 @@ import ./outgoing { Outgoing }
 
 pub type Change =
   | opened(List<u8>)  // The far end has opened a flow to this destination.
-  | readable          // More bytes are ready for the receiver.
-  | writable          // The sender's window has grown.
+  | readable  // More bytes are ready for the receiver.
+  | writable  // The sender's window has grown.
+  | ended  // The far sender has closed, and the receiver has all of its bytes. Close the receiver.
+  | close_confirmed  // The far receiver has every byte that was written, and the close.
+  | finished  // Both directions have closed cleanly. This is the flow's last event.
 
 pub data Flow {
   serial: Size = 0,      // Names the flow for the host.
@@ -15,6 +18,12 @@ pub data Flow {
   outgoing: Outgoing = Outgoing.new(),
   incoming: Incoming = Incoming.new(),
   drain: DrainMeter = DrainMeter.new(),
+
+  is_close_confirmed: Bool = false,
+
+  // A flow retires when the host has had its last event. Its slot is free once it has at both ends.
+  is_retired: Bool = false,
+  is_far_retired: Bool = false,
 
   // What the far proxy has been told.
   is_known_far: Bool = false,
@@ -25,7 +34,13 @@ pub data Flow {
   is_new: Bool = false,
   became_readable: Bool = false,
   became_writable: Bool = false,
+  became_confirmed: Bool = false,
 }
+
+// What's in a slot that has never been used.
+pub fn Flow.unused() -> Flow { Flow { is_retired: true, is_far_retired: true } }
+
+pub fn Flow.is_complete(self) -> Bool { @incoming.has_ended and @is_close_confirmed }
 
 pub fn Flow.wants_turn(self) -> Bool {
   @generation != 0 and (@has_new_status or @outgoing.next_span() is not none)
@@ -33,8 +48,19 @@ pub fn Flow.wants_turn(self) -> Bool {
 
 // The next thing to tell the host. Each is told once.
 pub fn Flow.take_change(edit self) -> Change? {
+  // The receiver is told of a close exactly when the far sender can be, and never before it has
+  // every byte.
+  claim (result is some(:ended)) == (@incoming.has_ended and not old @incoming.has_ended)
+  claim if result is some(:ended) { @incoming.end == some(@incoming.delivered) }
+  claim if result is some(:finished) { @is_complete() }
+
+  if @is_retired { return none }
   if replace(edit @is_new, false) { return :opened(@destination.take()) }
   if replace(edit @became_readable, false) { return :readable }
   if replace(edit @became_writable, false) { return :writable }
-  none
+  if replace(edit @became_confirmed, false) { return :close_confirmed }
+  if @incoming.try_end() { return :ended }
+  if not @is_complete() { return none }
+  @is_retired = true
+  :finished
 }
