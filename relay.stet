@@ -94,6 +94,7 @@ fn Proxy.put_segment(edit self, slot: Slot, edit packet: List<u8>) -> Cargo {
     delivered: flow.incoming.delivered,
     end: if account.state is :closing { account.acknowledged } else { none },
     confirms_end: flow.incoming.has_ended,
+    failure: flow.failure,
     is_retired: flow.is_retired,
   }
 
@@ -130,14 +131,14 @@ fn Proxy.take_segment(edit self, segment: Segment) -> Bool fails BadPacket {
     fail :malformed
   }
 
-  if not @flows[slot].is_retired { @take_status(segment.status) }
+  if @flows[slot].is_live() { @take_status(segment.status) }
   @flows[slot].is_known_far = true
   if is_retired {
     @flows[slot].is_far_retired = true
     @vacate_if_free(slot)
   }
 
-  @flows[slot].is_retired or @take_payload(segment)
+  not @flows[slot].is_live() or @take_payload(segment)
 }
 
 fn Proxy.take_status(edit self, status: Status) fails BadPacket {
@@ -170,6 +171,8 @@ fn Proxy.take_status(edit self, status: Status) fails BadPacket {
     flow.incoming.set_end(end)
     @changed.add(slot)
   }
+
+  if status.failure is some(failure) { @fail_flow(slot, failure) }
 }
 
 fn Proxy.take_payload(edit self, segment: Segment) -> Bool {

@@ -25,6 +25,7 @@ pub type PacketSize = configuration.PacketSize
 pub type BadSettings = configuration.BadSettings
 pub type End = configuration.End
 pub type BadPacket = wire.BadPacket
+pub type Failure = wire.Failure
 pub type Change = flows.Change
 
 // Tells one run of a proxy from the runs before it.
@@ -155,6 +156,12 @@ pub fn Proxy.close(edit self, flow: FlowId) fails Refusal {
   @send_status(slot)
 }
 
+// Drops the flow's bytes in both directions, and tells both hosts why with :aborted. It does
+// nothing if the flow is already over.
+pub fn Proxy.abort(edit self, flow: FlowId, failure: Failure) {
+  if @is_live(flow) { @fail_flow(flow.slot, failure) }
+}
+
 // How many bytes are ready for the flow's receiver, and not yet marked as delivered.
 pub fn Proxy.undelivered(self, flow: FlowId) -> Size {
   if @is_live(flow) { @flows[flow.slot].incoming.unread() } else { 0 }
@@ -204,7 +211,7 @@ pub fn Proxy.free_space(self) -> Int { @ledger.free_space() }
 pub fn Proxy.used_space(self) -> Int { @pool.used_space() }
 
 fn Proxy.is_live(self, flow: FlowId) -> Bool {
-  @flows.get(flow.slot) is some(found) and found.serial == flow.serial and not found.is_retired
+  @flows.get(flow.slot) is some(found) and found.serial == flow.serial and found.is_live()
 }
 
 fn Proxy.live_slot(self, flow: FlowId) -> Slot fails Refusal {
@@ -226,6 +233,15 @@ fn Proxy.start_flow(edit self, slot: Slot, generation: Size, destination: [u8]) 
   }
 
   @ledger.open(slot)
+}
+
+// The first failure stands, and one that comes after both clean closes has nothing left to spoil.
+fn Proxy.fail_flow(edit self, slot: Slot, failure: Failure) {
+  if not @flows[slot].is_live() or @flows[slot].is_complete() { return }
+  @flows[slot].failure = failure
+  @release_space(slot)
+  @send_status(slot)
+  @changed.add(slot)
 }
 
 fn Proxy.retire(edit self, slot: Slot) {

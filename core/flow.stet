@@ -2,6 +2,7 @@
 import ./drain { DrainMeter }
 import ./incoming { Incoming }
 import ./outgoing { Outgoing }
+import ./wire { Failure }
 
 pub type Change =
   | opened(List<u8>)  // The far end has opened a flow to this destination.
@@ -10,6 +11,7 @@ pub type Change =
   | ended  // The far sender has closed, and the receiver has all of its bytes. Close the receiver.
   | close_confirmed  // The far receiver has every byte that was written, and the close.
   | finished  // Both directions have closed cleanly. This is the flow's last event.
+  | aborted(Failure)  // Bytes may have been lost. Reset the local connection. This is last too.
 
 pub data Flow {
   serial: Size = 0,      // Names the flow for the host.
@@ -20,6 +22,7 @@ pub data Flow {
   drain: DrainMeter = DrainMeter.new(),
 
   is_close_confirmed: Bool = false,
+  failure: Failure? = none,
 
   // A flow retires when the host has had its last event. Its slot is free once it has at both ends.
   is_retired: Bool = false,
@@ -42,6 +45,8 @@ pub fn Flow.unused() -> Flow { Flow { is_retired: true, is_far_retired: true } }
 
 pub fn Flow.is_complete(self) -> Bool { @incoming.has_ended and @is_close_confirmed }
 
+pub fn Flow.is_live(self) -> Bool { not @is_retired and @failure is none }
+
 pub fn Flow.wants_turn(self) -> Bool {
   @generation != 0 and (@has_new_status or @outgoing.next_span() is not none)
 }
@@ -54,11 +59,23 @@ pub fn Flow.take_change(edit self) -> Change? {
   claim if result is some(:ended) { @incoming.end == some(@incoming.delivered) }
   claim if result is some(:finished) { @is_complete() }
 
+  // An aborted flow never looks cleanly ended.
+  claim if old @failure is not none { result is not some(:ended | :finished) }
+
+  // After the last event, there are no more.
+  claim @is_retired == (old @is_retired or result is some(:finished | :aborted(_)))
+  claim if old @is_retired { result is none }
+
   if @is_retired { return none }
   if replace(edit @is_new, false) { return :opened(@destination.take()) }
+  if replace(edit @became_confirmed, false) { return :close_confirmed }
+  if @failure is some(failure) {
+    @is_retired = true
+    return :aborted(failure)
+  }
+
   if replace(edit @became_readable, false) { return :readable }
   if replace(edit @became_writable, false) { return :writable }
-  if replace(edit @became_confirmed, false) { return :close_confirmed }
   if @incoming.try_end() { return :ended }
   if not @is_complete() { return none }
   @is_retired = true

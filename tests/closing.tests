@@ -46,7 +46,7 @@ test "the other direction stays open after a close" {
   hop.gateway.close(far)
   hop.run_for(1s)
   expect read_all(edit hop.station, near) == "reply"
-  expect changes(edit hop.station) == [:readable, :close_confirmed, :ended, :finished]
+  expect changes(edit hop.station) == [:close_confirmed, :readable, :ended, :finished]
   hop.run_for(1s)
   expect changes(edit hop.gateway) == [:close_confirmed, :finished]
   expect hop.station.used_space() == 0 and hop.gateway.used_space() == 0
