@@ -43,7 +43,7 @@ pub fn Proxy.next_packet(edit self, now: MonotonicTime, edit packet: List<u8>) -
 // When to call next_packet again, if nothing else happens first.
 pub fn Proxy.next_wake(self) -> MonotonicTime {
   send_at = if @has_turns() { @now } else { min(@link.next_ack_time(), @link.next_ping_time()) }
-  var wake = min(max(send_at, @pacer.ready_at), @link.next_loss_time())
+  var wake = min(max(send_at, @pacer.ready_at), min(@link.next_loss_time(), @give_up_time()))
   if not @unreported.is_empty() { wake = min(wake, @report_at) }
   max(wake, @now)
 }
@@ -56,12 +56,36 @@ fn new_link(settings: Settings, now: MonotonicTime) -> Link {
 // had just restarted might deliver the same bytes again.
 fn Proxy.has_turns(self) -> Bool { @far_session != 0 and not @turns.is_empty() }
 
+// If the far proxy has restarted, it has lost its bytes and knows none of our flows.
 fn Proxy.meet(edit self, far_session: Size) {
+  if @far_session != 0 {
+    @fail_every_flow(:proxy_restarted)
+    for slot in 0..@flows.size {
+      @flows[slot].generation = 0
+      @flows[slot].is_far_retired = true
+      @vacate_if_free(Slot(slot))
+    }
+  }
+
   @far_session = far_session
   @link = new_link(@settings, @now)
 }
 
+fn Proxy.fail_every_flow(edit self, failure: Failure) {
+  for slot in 0..@flows.size { @fail_flow(Slot(slot), failure) }
+}
+
+// This comes round again during an outage, since a hop that works one way can still open flows.
+fn Proxy.give_up_time(self) -> MonotonicTime {
+  max(@link.last_acked_at, @gave_up_at) + @settings.give_up_after
+}
+
 fn Proxy.run_timers(edit self) {
+  if @now >= @give_up_time() {
+    @gave_up_at = @now
+    @fail_every_flow(:hop_down)
+  }
+
   while @link.next_outcome(@now) is some(outcome) {
     :arrived(cargo) | :lost(cargo) = outcome
     edit flow = @flows[cargo.slot]
@@ -119,7 +143,11 @@ fn Proxy.take_segment(edit self, segment: Segment) -> Bool fails BadPacket {
   if slot >= @flows.size or generation == 0 { fail :malformed }
   if generation > @flows[slot].generation {
     destination = segment.destination else fail :malformed
-    if @opens_in(slot) or not @flows[slot].is_retired { fail :malformed }
+    if @opens_in(slot) { fail :malformed }
+
+    // The host hasn't yet heard that a restart aborted the slot's last flow.
+    if not @flows[slot].is_retired { return false }
+
     @start_flow(slot, generation, destination)
     @changed.add(slot)
   }

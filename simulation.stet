@@ -3,7 +3,7 @@ pub module
 
 import ./core/channel
 import ./core/pacer
-import ./splitproxy { BadSettings, End, Proxy, Settings }
+import ./splitproxy { BadSettings, End, Proxy, Session, Settings }
 
 pub type Channel = channel.Channel
 pub type Weather = channel.Weather
@@ -17,6 +17,8 @@ pub unique type Simulation {
   pub downlink: Channel,
   pub readonly now: MonotonicTime,
   pub readonly rejected_packets: Size = 0,
+  settings: Settings,
+  last_session: Session = 1,
   started: MonotonicTime,
   packet: List<u8> = [],
 }
@@ -36,6 +38,7 @@ pub fn Simulation.new(
     uplink: Channel.new(settings.uplink_rate, delay, 2 * Int(seed)),
     downlink: Channel.new(settings.downlink_rate, delay, 2 * Int(seed) + 1),
     now,
+    settings,
     started: now,
   }
 
@@ -53,6 +56,16 @@ pub fn Simulation.elapsed(self) -> Duration { @now - @started }
 pub fn Simulation.set_weather(edit self, weather: Weather) {
   @uplink.weather = weather
   @downlink.weather = weather
+}
+
+// Replaces a proxy with a new one, as after a power cut. Its old packets may still be on the hop.
+pub fn Simulation.restart(edit self, end: End) {
+  @last_session += 1
+  proxy = Proxy.new(@settings, end, @last_session, @now) catch _ {
+    panic("the settings worked before")
+  }
+
+  if end is :station { @station = proxy } else { @gateway = proxy }
 }
 
 // Sends what's due, and then moves the clock on to the next arrival or timer, but by no more than

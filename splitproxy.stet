@@ -38,12 +38,19 @@ FlowId is Equal
 
 pub data Event { flow: FlowId, change: Change }
 
-pub type Refusal = too_many_flows | destination_too_long | flow_is_over | closed | not_received
+pub type Refusal =
+  | too_many_flows
+  | hop_down
+  | destination_too_long
+  | flow_is_over
+  | closed
+  | not_received
 
 Refusal is Shown {
   fn text(self) -> Text {
     match self {
       :too_many_flows => "this end already has max_flows flows"
+      :hop_down => "the far proxy hasn't answered for give_up_after"
       :destination_too_long => "a destination can't be over {wire.max_destination_size} bytes"
       :flow_is_over => "the flow has finished or been aborted"
       :closed => "the flow was written to after it was closed"
@@ -73,6 +80,7 @@ pub unique type Proxy {
   report_at: MonotonicTime,
   turns: Turns,
   link: Link,
+  gave_up_at: MonotonicTime = MonotonicTime.distant_past(),  // When silence last aborted the flows.
   pacer: Pacer,
 }
 
@@ -111,6 +119,7 @@ pub fn Proxy.new(settings: Settings, end: End, session: Session, now: MonotonicT
 // Opens a flow, which can be written to at once. The far host is given `destination` as it is.
 pub fn Proxy.open(edit self, destination: [u8]) -> FlowId fails Refusal {
   if destination.size > wire.max_destination_size { fail :destination_too_long }
+  if @is_hop_down() { fail :hop_down }
   slot = @vacant.pop() else fail :too_many_flows
   @start_flow(slot, generation: @last_serial + 1, destination)
   @send_status(slot)
@@ -209,6 +218,9 @@ pub fn Proxy.free_space(self) -> Int { @ledger.free_space() }
 
 // How much of the pool holds bytes, for either direction, in whole blocks.
 pub fn Proxy.used_space(self) -> Int { @pool.used_space() }
+
+// Whether the far proxy has stopped answering. The proxy keeps trying, and recovers by itself.
+pub fn Proxy.is_hop_down(self) -> Bool { @gave_up_at > @link.last_acked_at }
 
 fn Proxy.is_live(self, flow: FlowId) -> Bool {
   @flows.get(flow.slot) is some(found) and found.serial == flow.serial and found.is_live()
