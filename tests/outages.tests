@@ -66,3 +66,11 @@ test "a restarted proxy's flow waits until the host has heard of the one before 
   hop.run_for(5s)
   expect changes(edit hop.gateway) == [:opened(copy "again".bytes)]
 }
+
+test "an idle flow survives hours on a hop that loses half of its packets" {
+  var hop = Simulation.new(small)
+  _ = connect(edit hop)
+  hop.set_weather(Weather { loss: 0.5 })
+  hop.run_for(12h)
+  expect changes(edit hop.station) == [] and changes(edit hop.gateway) == []
+}

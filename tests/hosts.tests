@@ -1,0 +1,151 @@
+// Two hosts that do random things with their proxies, and a plain record of what each has sent and
+// received. Every event and every byte is checked against that record.
+import random { Rng }
+
+import ../simulation { Simulation }
+import ../splitproxy { Change, End, Failure, FlowId, Settings }
+
+// One host's side of a connection.
+pub data Side {
+  flow: FlowId? = none,  // This is none before the flow arrives, and after its last event.
+  was_opened: Bool = false,
+  written: List<u8> = [],
+  edge: Int = 0,  // The furthest that a window has reached.
+  has_closed: Bool = false,
+  delivered: Size = 0,
+  is_readable: Bool = false,
+  is_blocked: Bool = false,  // A write fell short, and :writable hasn't come since.
+  has_ended: Bool = false,
+  is_confirmed: Bool = false,
+  gave_failure: Failure? = none,
+  last_event: Change? = none,
+}
+
+pub unique data Hosts {
+  settings: Settings,
+  hop: Simulation,
+  rng: Rng,
+  connections: List<[Side; 2]> = [],  // Each has the station's side, and then the gateway's.
+  causes: List<Failure> = [],  // The failures that the proxies have reason to report by themselves.
+}
+
+// The destination is the connection's number.
+pub fn Hosts.open(edit self, end: End) -> Bool {
+  flow = @hop.proxy(end).open("{@connections.size}") catch _ { return false }
+  @connections.push([Side {}, Side {}])
+  @connections[@connections.size - 1][Int(end)] = Side { flow, was_opened: true }
+  true
+}
+
+pub fn Hosts.write(edit self, number: Size, end: End, size: Size) {
+  edit side = @connections[number][Int(end)]
+  flow = side.flow else return
+  if side.has_closed or side.is_blocked { return }
+
+  bytes = @rng.bytes(size)
+  window = @hop.proxy(end).window(flow)
+  accepted = @hop.proxy(end).write(flow, bytes)
+  expect accepted >= min(window, size)
+  side.written.extend(bytes[..accepted])
+  side.is_blocked = accepted < size
+}
+
+// A host only reads when it has been told to, so a missing event leaves a flow stuck.
+pub fn Hosts.read(edit self, number: Size, end: End, limit: Size) {
+  Side { flow: some(flow), is_readable: true, delivered, .. } =
+    @connections[number][Int(end)] else return
+  var bytes = List.filled(min(limit, @hop.proxy(end).undelivered(flow)), u8(0))
+  expect @hop.proxy(end).peek(flow, edit bytes) == bytes.size
+  expect @connections[number][1 - Int(end)].written[delivered..].starts_with(bytes)
+  @hop.proxy(end).mark_delivered(flow, bytes.size)
+  @connections[number][Int(end)].delivered += bytes.size
+  @connections[number][Int(end)].is_readable = @hop.proxy(end).undelivered(flow) > 0
+}
+
+pub fn Hosts.close(edit self, number: Size, end: End) {
+  edit side = @connections[number][Int(end)]
+  @hop.proxy(end).close(side.flow else return)
+  side.has_closed = true
+}
+
+pub fn Hosts.abort(edit self, number: Size, end: End, failure: Failure) {
+  edit side = @connections[number][Int(end)]
+  @hop.proxy(end).abort(side.flow else return, failure)
+  side.gave_failure = failure
+  @take_events(end)
+}
+
+pub fn Hosts.restart(edit self, end: End) {
+  @hop.restart(end)
+  @causes.push_unique(:proxy_restarted)
+  for edit sides in @connections { sides[Int(end)].flow = none }
+}
+
+pub fn Hosts.run_for(edit self, time: Duration) {
+  @hop.run_for(time)
+  for end in End.all {
+    @take_events(end)
+    @check_space(end)
+  }
+}
+
+fn Hosts.take_events(edit self, end: End) {
+  here = Int(end)
+  while @hop.proxy(end).next_event() is some(event) {
+    number = if event.change is :opened(destination) {
+      destination.to_int()
+    } else {
+      @connections.find_where(sides => sides[here].flow == some(event.flow))
+    }
+
+    edit sides = @connections[number else panic("an event is for a flow that's open")]
+    match event.change {
+      :opened(_) => {
+        expect not sides[here].was_opened
+        sides[here] = Side { flow: event.flow, was_opened: true }
+      }
+      :readable => sides[here].is_readable = true
+      :writable => sides[here].is_blocked = false
+      :ended => {
+        expect not sides[here].has_ended and sides[1 - here].has_closed
+        expect sides[here].delivered == sides[1 - here].written.size
+        sides[here].has_ended = true
+      }
+      :close_confirmed => {
+        expect not sides[here].is_confirmed and sides[1 - here].has_ended
+        expect sides[1 - here].delivered == sides[here].written.size
+        sides[here].is_confirmed = true
+      }
+      :finished => expect sides[here].has_ended and sides[here].is_confirmed
+      :aborted(failure) =>
+        expect @causes.has(failure) or sides.any(side => side.gave_failure == some(failure))
+    }
+
+    if event.change is :finished | :aborted(_) {
+      sides[here].flow = none
+      sides[here].last_event = event.change
+    }
+  }
+}
+
+fn Hosts.check_space(edit self, end: End) {
+  proxy = @hop.proxy(end)
+  var windows = 0, stored = 0
+  for edit sides in @connections {
+    far_delivered = sides[1 - Int(end)].delivered
+    edit side = sides[Int(end)]
+    flow = side.flow else continue
+    windows += proxy.window(flow)
+    stored += proxy.held(flow) + proxy.undelivered(flow)
+    expect proxy.held(flow) >= side.written.size - far_delivered
+    if not side.has_closed {
+      expect side.written.size + proxy.window(flow) >= side.edge
+      expect proxy.held(flow) + proxy.window(flow) >= @settings.min_window
+      side.edge = side.written.size + proxy.window(flow)
+    }
+  }
+
+  expect windows == proxy.promised() and windows <= proxy.free_space()
+  expect stored <= proxy.used_space() <= @settings.pool_size
+  expect windows + stored <= @settings.pool_size
+}
