@@ -6,7 +6,7 @@ pub fn Proxy.receive_packet(edit self, bytes: [u8], now: MonotonicTime) fails Ba
   @now = max(@now, now)
   packet = wire.decode(bytes, @receive_seed)
   Header { from, to, number } = packet.header
-  if from == 0 { fail :malformed }
+  if from == 0 or Size.of(number + 1) is none { fail :malformed }
   if from > @far_session { @meet(from) }
 
   // This was meant for an earlier run of one of the proxies, or is only an introduction.
