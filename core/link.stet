@@ -9,6 +9,10 @@ import ./wire { max_ack_runs }
 // Few enough that several acknowledgments in a row cover each packet, even with heavy loss.
 const packets_per_ack = 32
 
+// Bounds the memory for acknowledgments that can't be sent fast enough. A packet that's forgotten
+// is only sent again.
+const max_received_runs = 1024
+
 // The hop is ours alone, so backing off spares nobody. It only has to outgrow a round trip that was
 // guessed too short, and more would delay the recovery from an outage.
 const max_backoff = 4
@@ -35,7 +39,8 @@ pub type Link {
   last_sent_at: MonotonicTime = MonotonicTime.distant_past(),
   received: Spans = Spans.new(),
   unacked_count: Size = 0,
-  ack_at: MonotonicTime? = none,
+  lowest_unacked: Size? = none,
+  ack_at: MonotonicTime = MonotonicTime.distant_future(),
 }
 
 // A new link pings at once, which introduces its proxy to the far one.
@@ -64,23 +69,35 @@ pub fn Link.note_sent(edit self, now: MonotonicTime, cargo: Cargo?) {
 
 pub fn Link.note_received(edit self, number: Size, now: MonotonicTime) {
   @received.add(Span { start: number, end: number + 1 })
-  @received.keep_last_runs(max_ack_runs)
+  @received.keep_last_runs(max_received_runs)
+  @lowest_unacked = min(number, @lowest_unacked else number)
   @unacked_count += 1
-  @ack_at = if @unacked_count >= packets_per_ack {
-    now
-  } else {
-    @ack_at else (now + @feedback_delay())
-  }
+  @ack_at =
+    min(@ack_at, if @unacked_count >= packets_per_ack { now } else { now + @feedback_delay() })
 }
 
-// The acknowledgments for the next packet, if anything has arrived since they were last sent.
+// The acknowledgments for the next packet, if any are owed. They start no later than the lowest one
+// that's owed, and any room that's left repeats earlier ones, in case those were lost.
 pub fn Link.acks(self) -> [Span] {
-  if @ack_at is none { @received.runs[..0] } else { @received.runs }
+  @received.runs[@first_run_to_ack()..].first_items(max_ack_runs)
 }
 
 pub fn Link.note_acks_sent(edit self) {
-  @unacked_count = 0
-  @ack_at = none
+  if @lowest_unacked is none { return }
+
+  first = @first_run_to_ack()
+  @lowest_unacked = @received.runs.get(first + max_ack_runs)?.start
+  @received.keep_last_runs(@received.runs.size - first)
+  if @lowest_unacked is none {
+    @unacked_count = 0
+    @ack_at = MonotonicTime.distant_future()
+  }
+}
+
+fn Link.first_run_to_ack(self) -> Size {
+  lowest = @lowest_unacked else return @received.runs.size
+  owed = @received.runs.partition_point(run => run.end <= lowest)
+  min(owed, max(@received.runs.size - max_ack_runs, 0))
 }
 
 // acks have to be in rising order, and only of packets that were sent.
@@ -147,4 +164,4 @@ pub fn Link.next_ping_time(self) -> MonotonicTime {
   max(@ping_at, @last_sent_at + min(@ping_interval / 8, @round_trip * 2))
 }
 
-pub fn Link.next_ack_time(self) -> MonotonicTime { @ack_at else MonotonicTime.distant_future() }
+pub fn Link.next_ack_time(self) -> MonotonicTime { @ack_at }

@@ -52,3 +52,22 @@ test "acknowledgments wait a little, unless many packets have come" {
   link.note_acks_sent()
   expect link.acks().is_empty()
 }
+
+test "every packet is acknowledged, however they are reordered" (
+  numbers: List<u8>,
+  more: List<u8>,
+) {
+  now = Clock.monotonic()
+  var link = Link.new(now, 800ms, 10s)
+  for batch in [List.filled_by(100, i => u8(2 * i)) + numbers, more] {
+    var acked = Spans.new()
+    for number in batch { link.note_received(number, now) }
+    while link.next_ack_time() <= now + 1s {
+      expect link.acks().size <= max_ack_runs
+      for span in link.acks() { acked.add(span) }
+      link.note_acks_sent()
+    }
+
+    expect batch.all(number => acked.has(number))
+  }
+}
