@@ -134,12 +134,26 @@ pub fn Proxy.window(self, flow: FlowId) -> Size {
 // Takes responsibility for as many of the bytes as it can, and returns how many, which the host may
 // acknowledge to the sender. If that isn't all of them, wait for :writable.
 pub fn Proxy.write(edit self, flow: FlowId, bytes: [u8]) -> Size fails Refusal {
+  claim if (old self).window(flow) > 0 { succeeds }
+  claim if succeeds {
+    min(bytes.size, (old self).window(flow)) <= result <= bytes.size
+  }
+
+  claim if succeeds { @window(flow) >= (old self).window(flow) - result }
+  claim if succeeds { @held(flow) == (old self).held(flow) + result }
+
   slot = @live_slot(flow)
   if @ledger.accounts[slot].state is not :open { fail :closed }
 
   drained = @flows[slot].drain.per_round(@now, @link.round_trip)
   var accepted: Size = 0
   while accepted < bytes.size and @ledger.accounts[slot].window() > 0 {
+    invariant @ledger.accounts.size == old @ledger.accounts.size and accepted <= bytes.size
+    invariant @ledger.accounts[slot].state is :open
+    invariant @ledger.accounts[slot].confirmed == old @ledger.accounts[flow.slot].confirmed
+    invariant @ledger.accounts[slot].acknowledged
+      == old @ledger.accounts[flow.slot].acknowledged + accepted
+    invariant @ledger.accounts[slot].promised >= old @ledger.accounts[flow.slot].promised
     decreases bytes.size - accepted
 
     size = min(bytes.size - accepted, @ledger.accounts[slot].window())
@@ -214,7 +228,11 @@ pub fn Proxy.held(self, flow: FlowId) -> Size {
 pub fn Proxy.promised(self) -> Int { @ledger.promised() }
 
 // How many more bytes the pool has room for, from local senders.
-pub fn Proxy.free_space(self) -> Int { @ledger.free_space() }
+pub fn Proxy.free_space(self) -> Int {
+  claim result >= @promised()
+
+  @ledger.free_space()
+}
 
 // How much of the pool holds bytes, for either direction, in whole blocks.
 pub fn Proxy.used_space(self) -> Int { @pool.used_space() }
