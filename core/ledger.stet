@@ -77,6 +77,7 @@ pub fn Ledger.free_space(self) -> Int {
 pub fn Ledger.open(edit self, slot: Slot) {
   require slot < @accounts.size, @accounts[slot].state is :unused
   claim @accounts[slot].state is :open and @accounts[slot].acknowledged == 0
+  claim borrowed_by_rate(old @accounts[slot], @accounts[slot], drained: 0)
   claim @only_changed(old self, slot)
 
   @settle(slot, Account { state: :open, borrowed: @accounts[slot].borrowed }, drained: 0)
@@ -120,6 +121,7 @@ pub fn Ledger.close(edit self, slot: Slot) {
 
   claim @accounts[slot].state is :closing and @accounts[slot].confirmed == before.confirmed
   claim @accounts[slot].acknowledged == before.acknowledged
+  claim borrowed_by_rate(before, @accounts[slot], drained: 0)
   claim @only_changed(old self, slot)
 
   account = @accounts[slot]

@@ -96,6 +96,8 @@ pub fn put_segment(edit out: List<u8>, status: Status, destination: [u8]?, offse
 pub fn seal(edit out: List<u8>, seed: u32) { out.put_le32(crc.crc32c(seed, out)) }
 
 pub fn decode(bytes: [u8], seed: u32) -> Packet fails BadPacket {
+  claim never panics
+
   if bytes.size < checksum_size { fail :damaged }
   body = bytes[..bytes.size - checksum_size]
   if crc.crc32c(seed, body) != bytes.load_le32(body.size) { fail :damaged }
