@@ -13,3 +13,15 @@
 5. A failure reaches both ends as a failure, and never looks like a clean close.
 6. Bulk transfers and stalled receivers can't crowd out interactive work, in the pool or on the hop.
 7. The pool never grows, and a flow that is over gives all of its space back.
+
+## Other rules
+- The pool's two parts are the flows' reserves, plus a share of the rest in proportion to each direction's rate.
+- A destination is at most 255 bytes, and means nothing to the proxies.
+- A flow may be opened before the proxies have found each other. Its bytes are acknowledged, and wait.
+- A close is confirmed to the sender only after the far host has taken `:ended`.
+- An abort drops the undelivered bytes in both directions, even those that have crossed the hop. The host that aborts gets `:aborted` too. If both abort at once, each keeps its own reason.
+- A close that the far side had completed is still confirmed if the flow then fails. Once both directions are complete at one end, a failure is ignored there.
+- `:aborted` doesn't mean that the bytes failed to arrive, only that nobody can confirm them.
+- After `give_up_after` with nothing acknowledged, flows fail with `:hop_down`, and `open` is refused until the hop answers again. A slow or stalled receiver is never timed out.
+- When one proxy restarts, the other's flows fail with `:proxy_restarted`, and nothing is delivered twice. A proxy that starts with a lower session than before is ignored.
+- An idle proxy pings about eight times in each `give_up_after`.
