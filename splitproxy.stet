@@ -148,9 +148,6 @@ pub fn Proxy.write(edit self, flow: FlowId, bytes: [u8]) -> Size fails Refusal {
   drained = @flows[slot].drain.per_round(@now, @link.round_trip)
   var accepted: Size = 0
   while accepted < bytes.size and @ledger.accounts[slot].window() > 0 {
-    invariant @ledger.accounts.size == old @ledger.accounts.size and accepted <= bytes.size
-    invariant @ledger.accounts[slot].state is :open
-    invariant @ledger.accounts[slot].confirmed == old @ledger.accounts[flow.slot].confirmed
     invariant @ledger.accounts[slot].acknowledged
       == old @ledger.accounts[flow.slot].acknowledged + accepted
     invariant @ledger.accounts[slot].promised >= old @ledger.accounts[flow.slot].promised

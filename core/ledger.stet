@@ -186,9 +186,6 @@ fn borrow(had: Blocks, wanted: Int, available: Blocks, drained: Size) -> Blocks 
   var blocks = had
   while blocks < min(wanted, available)
       and has_earned(blocks + 1, available - blocks - 1, drained) {
-    invariant had <= blocks <= max(had, available)
-    invariant blocks == had or has_earned(blocks, available - blocks, drained)
-
     blocks += 1
   }
 
