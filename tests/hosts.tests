@@ -5,6 +5,9 @@ import random { Rng }
 import ../simulation { Simulation }
 import ../splitproxy { Change, End, Failure, FlowId, Settings }
 
+// This is more than a block, so a peek that fills it crosses from one to another.
+const peek_size = 2500
+
 // One host's side of a connection.
 pub data Side {
   flow: FlowId? = none,  // This is none before the flow arrives, and after its last event.
@@ -57,9 +60,23 @@ pub fn Hosts.read(edit self, number: Size, end: End, limit: Size) {
   var bytes = List.filled(min(limit, @hop.proxy(end).undelivered(flow)), u8(0))
   expect @hop.proxy(end).peek(flow, edit bytes) == bytes.size
   expect @connections[number][1 - Int(end)].written[delivered..].starts_with(bytes)
+  @check_peek(number, end, flow, skip: bytes.size)
+  @check_peek(number, end, flow, skip: limit * 7 / 11 + 1)
   @hop.proxy(end).mark_delivered(flow, bytes.size)
   @connections[number][Int(end)].delivered += bytes.size
   @connections[number][Int(end)].is_readable = @hop.proxy(end).undelivered(flow) > 0
+}
+
+// Looks past the first byte waiting, into a buffer that may be larger than what's left.
+fn Hosts.check_peek(self, number: Size, end: End, flow: FlowId, skip: Size) {
+  proxy = @hop.proxy(end)
+  sides = @connections[number]
+  waiting = sides[1 - Int(end)].written[sides[Int(end)].delivered..][..proxy.undelivered(flow)]
+  expected = waiting[min(skip, waiting.size)..].first_items(peek_size)
+
+  var out = List.filled(peek_size, u8(0))
+  expect proxy.peek(flow, edit out, skip) == expected.size
+  expect out == concat([expected, List.filled(peek_size - expected.size, u8(0))])
 }
 
 pub fn Hosts.close(edit self, number: Size, end: End) {

@@ -1,23 +1,45 @@
 import random
 
 import ../simulation { Simulation, Weather }
-import ../splitproxy { End, Failure, Settings }
+import ../splitproxy { End, Failure, Settings, WindowSize }
 import ./hosts { Hosts }
 
 type Trouble = weather_only | aborts | outages_and_restarts
 
-// The first pool is just the reserves, and the others have little or plenty to share.
-const pool_sizes = [96 << 10, 160 << 10, 1 << 20]
+// Windows from the least possible to several blocks, on each side of a block's edge.
+table Windows  | min_window: WindowSize | max_window: WindowSize {
+  usual        | 3000                   | 9000
+  one_byte     | 1                      | 1
+  one_block    | 2048                   | 2048
+  past_a_block | 2049                   | 64 << 10
+  wide         | 16 << 10               | 1 << 30
+}
 
-fn stormy_hosts(seed: u32) -> Hosts {
+table Orbit  | round_trip: Duration {
+  stationary | 600ms
+  low        | 40ms
+  two_hops   | 1500ms
+}
+
+data Storm { trouble: Trouble, seed: u32, windows: Windows = :usual, orbit: Orbit = :stationary }
+
+const max_flows = 4
+
+// The first pool is just the reserves, and the others have little or plenty to share.
+const shared_sizes = [0, 64 << 10, 928 << 10]
+
+fn stormy_hosts(storm: Storm) -> Hosts {
+  Storm { seed, windows, orbit, .. } = storm
   var rng = random.new(seed)
+  reserves = 4 * max_flows * (windows.min_window.round_up(2048) + 2048)
   settings = Settings {
     uplink_rate: 30_000,
     downlink_rate: 200_000,
-    pool_size: pool_sizes[rng.below(3)],
-    max_flows: 4,
-    min_window: 3000,
-    max_window: 9000,
+    round_trip: orbit.round_trip,
+    pool_size: reserves + shared_sizes[rng.below(3)],
+    max_flows,
+    min_window: windows.min_window,
+    max_window: windows.max_window,
     packet_size: 700 + rng.below(3000),
   }
 
@@ -76,8 +98,9 @@ fn wind_down(edit hosts: Hosts) {
   }
 }
 
-fn run_storm(trouble: Trouble, seed: u32) {
-  var hosts = stormy_hosts(seed)
+fn run_storm(storm: Storm) {
+  trouble = storm.trouble
+  var hosts = stormy_hosts(storm)
   for _ in 0..500 { act(edit hosts, trouble) }
   wind_down(edit hosts)
 
@@ -99,9 +122,14 @@ test "many flows keep every rule in a storm, and leave nothing behind" (
   seed: u32,
 ) {
   set_time_limit(120s)
-  run_storm(trouble, seed)
+  run_storm(Storm { trouble, seed })
+}
+
+test "the rules hold with other windows and round trips" (storm: Storm) {
+  set_time_limit(120s)
+  run_storm(storm)
 }
 
 test "a storm in which backed-off pings once made a working hop look dead" {
-  run_storm(:outages_and_restarts, 1041165843)
+  run_storm(Storm { trouble: :outages_and_restarts, seed: 1041165843 })
 }
