@@ -25,8 +25,14 @@ pub fn Proxy.next_packet(edit self, now: MonotonicTime, edit packet: List<u8>) -
   @run_timers()
   if @now < @pacer.ready_at { return false }
 
-  turn = if @has_turns() { @turns.next(slot => @flows[slot].wants_turn()) } else { none }
-  is_numbered = turn is not none or @now >= @link.next_ping_time()
+  is_ping = @now >= @link.next_ping_time()
+  turn = if @has_turns() and not is_ping {
+    @turns.next(slot => @flows[slot].wants_turn())
+  } else {
+    none
+  }
+
+  is_numbered = is_ping or turn is not none
   if not is_numbered and @now < @link.next_ack_time() { return false }
 
   packet.clear()

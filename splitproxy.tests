@@ -9,7 +9,7 @@ const small = Settings {
   min_window: 2048,
 }
 
-// A station that has sent "hello" on slot 0, in its packet number 1.
+// A station that has sent a ping, and then "hello" on slot 0 in its packet number 2.
 fn station_with_flow() -> (Proxy, FlowId) {
   var proxy = Proxy.new(small, :station, session: 1, Clock.monotonic())
   proxy.forge(Header { from: 1, to: 0, number: 1 })
@@ -71,8 +71,9 @@ test "a header that can't be true is refused" {
   expect proxy.forge(Header { from: 0, to: 1, number: 1 }) fails :malformed
   expect proxy.forge(Header { from: 1, to: 1, number: 1 << 56 }) fails :malformed
   expect proxy.forge(Header { from: 1, to: 1, number: 1 }, [
-    Span { start: 1, end: 3 },
+    Span { start: 1, end: 4 },
   ]) fails :malformed
+  expect proxy.forge(Header { from: 1, to: 1, number: 1 }, [Span { start: 1, end: 3 }]) succeeds
 }
 
 test "bytes after a stream's end are refused" {

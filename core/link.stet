@@ -36,7 +36,7 @@ pub type Link {
   first_since_backoff: Size = 1,
   ping_interval: Duration,
   ping_at: MonotonicTime,
-  last_sent_at: MonotonicTime = MonotonicTime.distant_past(),
+  last_ping_at: MonotonicTime = MonotonicTime.distant_past(),
   received: Spans = Spans.new(),
   unacked_count: Size = 0,
   lowest_unacked: Size? = none,
@@ -64,7 +64,7 @@ pub fn Link.next_number(self) -> Size { @first_in_flight + @in_flight.size }
 pub fn Link.note_sent(edit self, now: MonotonicTime, cargo: Cargo?) {
   timeout = (@round_trip + max(@variation * 4, @round_trip / 4)) * @backoff
   @in_flight.push_back(Sent { at: now, deadline: now + timeout, cargo })
-  @last_sent_at = now
+  if cargo is none { @last_ping_at = now }
 }
 
 pub fn Link.note_received(edit self, number: Size, now: MonotonicTime) {
@@ -157,11 +157,11 @@ pub fn Link.next_loss_time(self) -> MonotonicTime {
   if @in_flight.first() is some(sent) { @loss_time(sent) } else { MonotonicTime.distant_future() }
 }
 
-// Pings tell a quiet hop from a dead one, and any numbered packet does the same job. Once one is
-// due, they repeat without backing off, so that a hop that's only lossy gets dozens of chances to
-// answer.
+// Pings tell a quiet hop from a dead one. Once one is due, they repeat without backing off, so that
+// a hop that's only lossy gets dozens of chances to answer. A packet with cargo can't stand in for
+// one, since the far proxy doesn't acknowledge what it can't take yet.
 pub fn Link.next_ping_time(self) -> MonotonicTime {
-  max(@ping_at, @last_sent_at + min(@ping_interval / 8, @round_trip * 2))
+  max(@ping_at, @last_ping_at + min(@ping_interval / 8, @round_trip * 2))
 }
 
 pub fn Link.next_ack_time(self) -> MonotonicTime { @ack_at }

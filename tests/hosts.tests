@@ -21,6 +21,7 @@ pub data Side {
   has_ended: Bool = false,
   is_confirmed: Bool = false,
   gave_failure: Failure? = none,
+  is_dropped: Bool = false,  // The proxy has refused the flow, so :aborted has to follow.
   last_event: Change? = none,
 }
 
@@ -30,6 +31,12 @@ pub unique data Hosts {
   rng: Rng,
   connections: List<[Side; 2]> = [],  // Each has the station's side, and then the gateway's.
   causes: List<Failure> = [],  // The failures that the proxies have reason to report by themselves.
+
+  // A slow host takes a few events at a time, and none while it's asleep, but goes on using the
+  // flows that it knows of.
+  is_slow: [Bool; 2] = [false, false],
+  wakes_at: [Duration; 2] = [0s, 0s],
+  is_behind: [Bool; 2] = [false, false],  // The proxy may have events that weren't taken.
 }
 
 // The destination is the connection's number.
@@ -40,9 +47,33 @@ pub fn Hosts.open(edit self, end: End) -> Bool {
   true
 }
 
-pub fn Hosts.write(edit self, number: Size, end: End, size: Size) {
+// A side's flow, if the proxy still carries it. Only a host that's behind can find that it doesn't.
+fn Hosts.live_flow(edit self, number: Size, end: End) -> FlowId? {
   edit side = @connections[number][Int(end)]
-  flow = side.flow else return
+  flow = try side.flow
+  if not @is_behind[Int(end)] { return flow }
+
+  edit proxy = @hop.proxy(end)
+  _ = proxy.write(flow, "") catch refusal {
+    if refusal is :flow_is_over {
+      expect proxy.window(flow) == 0 and proxy.held(flow) == 0 and proxy.undelivered(flow) == 0
+      expect proxy.close(flow) fails :flow_is_over
+      expect proxy.mark_delivered(flow, 0) fails :flow_is_over
+      side.is_dropped = true
+      return none
+    }
+
+    expect refusal == :closed and side.has_closed
+    0
+  }
+
+  expect not side.is_dropped
+  flow
+}
+
+pub fn Hosts.write(edit self, number: Size, end: End, size: Size) {
+  flow = @live_flow(number, end) else return
+  edit side = @connections[number][Int(end)]
   if side.has_closed or side.is_blocked { return }
 
   bytes = @rng.bytes(size)
@@ -55,8 +86,8 @@ pub fn Hosts.write(edit self, number: Size, end: End, size: Size) {
 
 // A host only reads when it has been told to, so a missing event leaves a flow stuck.
 pub fn Hosts.read(edit self, number: Size, end: End, limit: Size) {
-  Side { flow: some(flow), is_readable: true, delivered, .. } =
-    @connections[number][Int(end)] else return
+  flow = @live_flow(number, end) else return
+  Side { is_readable: true, delivered, .. } = @connections[number][Int(end)] else return
   var bytes = List.filled(min(limit, @hop.proxy(end).undelivered(flow)), u8(0))
   expect @hop.proxy(end).peek(flow, edit bytes) == bytes.size
   expect @connections[number][1 - Int(end)].written[delivered..].starts_with(bytes)
@@ -80,15 +111,17 @@ fn Hosts.check_peek(self, number: Size, end: End, flow: FlowId, skip: Size) {
 }
 
 pub fn Hosts.close(edit self, number: Size, end: End) {
-  edit side = @connections[number][Int(end)]
-  @hop.proxy(end).close(side.flow else return)
-  side.has_closed = true
+  flow = @live_flow(number, end) else return
+  @hop.proxy(end).close(flow)
+  @connections[number][Int(end)].has_closed = true
 }
 
 pub fn Hosts.abort(edit self, number: Size, end: End, failure: Failure) {
   edit side = @connections[number][Int(end)]
   @hop.proxy(end).abort(side.flow else return, failure)
-  side.gave_failure = failure
+
+  // If it aborts again, the first reason stands.
+  side.gave_failure = side.gave_failure else failure
   @take_events(end)
 }
 
@@ -108,7 +141,15 @@ pub fn Hosts.run_for(edit self, time: Duration) {
 
 fn Hosts.take_events(edit self, end: End) {
   here = Int(end)
-  while @hop.proxy(end).next_event() is some(event) {
+  @is_behind[here] = true
+  if @hop.elapsed() < @wakes_at[here] { return }
+
+  for _ in 0..if @is_slow[here] { @rng.below(3) } else { 1 << 30 } {
+    event = @hop.proxy(end).next_event() else {
+      @is_behind[here] = false
+      return
+    }
+
     number = if event.change is :opened(destination) {
       destination.to_int()
     } else {
@@ -116,6 +157,7 @@ fn Hosts.take_events(edit self, end: End) {
     }
 
     edit sides = @connections[number else panic("an event is for a flow that's open")]
+    if sides[here].is_dropped { expect event.change is :close_confirmed | :aborted(_) }
     match event.change {
       :opened(_) => {
         expect not sides[here].was_opened
@@ -134,8 +176,9 @@ fn Hosts.take_events(edit self, end: End) {
         sides[here].is_confirmed = true
       }
       :finished => expect sides[here].has_ended and sides[here].is_confirmed
-      :aborted(failure) =>
-        expect @causes.has(failure) or sides.any(side => side.gave_failure == some(failure))
+      :aborted(failure) => if not @causes.has(failure) {
+        expect sides.filter_map(side => side.gave_failure).has(failure)
+      }
     }
 
     if event.change is :finished | :aborted(_) {
@@ -146,12 +189,12 @@ fn Hosts.take_events(edit self, end: End) {
 }
 
 fn Hosts.check_space(edit self, end: End) {
-  proxy = @hop.proxy(end)
   var windows = 0, stored = 0
-  for edit sides in @connections {
-    far_delivered = sides[1 - Int(end)].delivered
-    edit side = sides[Int(end)]
-    flow = side.flow else continue
+  for number in 0..@connections.size {
+    flow = @live_flow(number, end) else continue
+    proxy = @hop.proxy(end)
+    far_delivered = @connections[number][1 - Int(end)].delivered
+    edit side = @connections[number][Int(end)]
     windows += proxy.window(flow)
     stored += proxy.held(flow) + proxy.undelivered(flow)
     expect proxy.held(flow) >= side.written.size - far_delivered
@@ -162,7 +205,10 @@ fn Hosts.check_space(edit self, end: End) {
     }
   }
 
-  expect windows == proxy.promised() and windows <= proxy.free_space()
+  // The flows that a host hasn't heard of yet have windows too.
+  proxy = @hop.proxy(end)
+  expect windows == proxy.promised() or (@is_behind[Int(end)] and windows < proxy.promised())
+  expect proxy.promised() <= proxy.free_space()
   expect stored <= proxy.used_space() <= @settings.pool_size
-  expect windows + stored <= @settings.pool_size
+  expect proxy.promised() + stored <= @settings.pool_size
 }

@@ -67,6 +67,24 @@ test "a restarted proxy's flow waits until the host has heard of the one before 
   expect changes(edit hop.gateway) == [:opened(copy "again".bytes)]
 }
 
+test "packets that wait for a slow host don't make a working hop look dead" {
+  var hop = Simulation.new(small)
+  for _ in 0..small.max_flows { _ = connect(edit hop) }
+  hop.restart(:station)
+
+  // The gateway can't take these flows yet, so none of their packets is acknowledged.
+  flows = List.filled_by(small.max_flows, _ => hop.station.open("again"))
+  for _ in 0..300 {
+    for flow in flows { expect hop.station.write(flow, "k") == 1 }
+    hop.run_for(1s)
+  }
+
+  expect changes(edit hop.station) == [] and not hop.station.is_hop_down()
+  expect changes(edit hop.gateway) == [:aborted(:proxy_restarted), :aborted(:proxy_restarted)]
+  hop.run_for(5s)
+  expect changes(edit hop.gateway).count(change => change == :readable) == small.max_flows
+}
+
 test "an idle flow survives hours on a hop that loses half of its packets" {
   var hop = Simulation.new(small)
   _ = connect(edit hop)

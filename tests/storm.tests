@@ -4,7 +4,7 @@ import ../simulation { Simulation, Weather }
 import ../splitproxy { End, Failure, Settings, WindowSize }
 import ./hosts { Hosts }
 
-type Trouble = weather_only | aborts | outages_and_restarts
+type Trouble = weather_only | aborts | restarts | outages_and_restarts
 
 // Windows from the least possible to several blocks, on each side of a block's edge.
 table Windows  | min_window: WindowSize | max_window: WindowSize {
@@ -21,7 +21,13 @@ table Orbit  | round_trip: Duration {
   two_hops   | 1500ms
 }
 
-data Storm { trouble: Trouble, seed: u32, windows: Windows = :usual, orbit: Orbit = :stationary }
+data Storm {
+  trouble: Trouble,
+  seed: u32,
+  windows: Windows = :usual,
+  orbit: Orbit = :stationary,
+  is_slow: [Bool; 2] = [false, false],
+}
 
 const max_flows = 4
 
@@ -29,7 +35,7 @@ const max_flows = 4
 const shared_sizes = [0, 64 << 10, 928 << 10]
 
 fn stormy_hosts(storm: Storm) -> Hosts {
-  Storm { seed, windows, orbit, .. } = storm
+  Storm { seed, windows, orbit, is_slow, .. } = storm
   var rng = random.new(seed)
   reserves = 4 * max_flows * (windows.min_window.round_up(2048) + 2048)
   settings = Settings {
@@ -50,7 +56,7 @@ fn stormy_hosts(storm: Storm) -> Hosts {
     jitter: [0s, 50ms, 3s][rng.below(3)],
   }
 
-  Hosts { settings, hop: Simulation.new(settings, weather, seed), rng }
+  Hosts { settings, hop: Simulation.new(settings, weather, seed), rng, is_slow }
 }
 
 fn act(edit hosts: Hosts, trouble: Trouble) {
@@ -71,7 +77,7 @@ fn act(edit hosts: Hosts, trouble: Trouble) {
     70..=129 => hosts.read(number, end, 8 * size)
     130..=139 => hosts.close(number, end)
     140..=145 if trouble is not :weather_only => hosts.abort(number, end, Failure.all[size % 4])
-    146 if trouble is :outages_and_restarts => hosts.restart(end)
+    146 if trouble is :restarts | :outages_and_restarts => hosts.restart(end)
     147 if trouble is :outages_and_restarts => {
       weather = hosts.hop.uplink.weather
       hosts.causes.push_unique(:hop_down)
@@ -80,12 +86,20 @@ fn act(edit hosts: Hosts, trouble: Trouble) {
       hosts.run_for(1s * hosts.rng.below(200))
       hosts.hop.set_weather(weather)
     }
+    148..=151 if hosts.is_slow[Int(end)] =>
+      hosts.wakes_at[Int(end)] = hosts.hop.elapsed() + 1s * hosts.rng.below(20)
+    152 if hosts.is_slow[Int(end)] => {
+      hosts.wakes_at[Int(end)] = hosts.hop.elapsed() + 3m
+      hosts.run_for(3m)
+    }
     else => hosts.run_for(1ms * hosts.rng.below(1000))
   }
 }
 
 // Closes and reads everything, for long enough that the last packets get through.
 fn wind_down(edit hosts: Hosts) {
+  hosts.is_slow = [false, false]
+  hosts.wakes_at = [0s, 0s]
   for _ in 0..40 {
     for number in 0..hosts.connections.size {
       for end in End.all {
@@ -125,11 +139,21 @@ test "many flows keep every rule in a storm, and leave nothing behind" (
   run_storm(Storm { trouble, seed })
 }
 
-test "the rules hold with other windows and round trips" (storm: Storm) {
+test "the rules hold with slow hosts, and other windows and round trips" (storm: Storm) {
   set_time_limit(120s)
   run_storm(storm)
 }
 
 test "a storm in which backed-off pings once made a working hop look dead" {
   run_storm(Storm { trouble: :outages_and_restarts, seed: 1041165843 })
+}
+
+test "a storm in which packets that waited for a slow host once held back the pings" {
+  run_storm(Storm {
+    trouble: :outages_and_restarts,
+    seed: 7,
+    windows: :wide,
+    orbit: :low,
+    is_slow: [true, false],
+  })
 }
