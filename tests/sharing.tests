@@ -1,60 +1,102 @@
 // How downloads and interactive flows share the pool and the hop.
 import ../simulation { Simulation, Weather }
-import ../splitproxy { FlowId, Settings }
+import ../splitproxy { End, FlowId, Settings }
 
 // A round trip holds 600 KB of downloads.
 const usual = Settings { uplink_rate: 100_000, downlink_rate: 1_000_000, max_flows: 32 }
 const tick = 10ms
 const unlimited = 1 << 30
 
-data Download { sender: FlowId, receiver: FlowId, rate: Int, delivered: Int = 0 }
+data Transfer { from: End, sender: FlowId, receiver: FlowId, rate: Int, delivered: Int = 0 }
 
 unique data Site {
   hop: Simulation,
-  downloads: List<Download> = [],
+  transfers: List<Transfer> = [],
   zeros: List<u8> = List.filled(1 << 16, 0),
 }
 
-// Returns a new flow's ids at the gateway and at the station.
-fn Site.connect(edit self) -> (FlowId, FlowId) {
-  sender = @hop.gateway.open("")
+fn opposite(end: End) -> End { End.all[1 - Int(end)] }
+
+// Returns a new flow's ids at one end and at the other.
+fn Site.connect(edit self, from: End = :gateway) -> (FlowId, FlowId) {
+  sender = @hop.proxy(from).open("")
   loop {
     @run_for(tick)
-    while @hop.station.next_event() is some(event) {
+    while @hop.proxy(opposite(from)).next_event() is some(event) {
       if event.change is :opened(_) { return (sender, event.flow) }
     }
   }
 }
 
 // The sender always has more, and the receiver takes `rate` bytes a second.
-fn Site.download(edit self, rate: Int) {
-  (sender, receiver) = @connect()
-  @downloads.push(Download { sender, receiver, rate })
+fn Site.transfer(edit self, from: End, rate: Int) {
+  (sender, receiver) = @connect(from)
+  @transfers.push(Transfer { from, sender, receiver, rate })
 }
+
+fn Site.download(edit self, rate: Int) { @transfer(:gateway, rate) }
 
 fn Site.run_for(edit self, time: Duration) {
   for _ in 0..time / tick {
-    for edit download in @downloads {
-      while @hop.gateway.write(download.sender, @zeros) == @zeros.size {}
-      size = min(download.rate / (1s / tick), @hop.station.undelivered(download.receiver))
-      @hop.station.mark_delivered(download.receiver, size)
-      download.delivered += size
+    for edit transfer in @transfers {
+      while @hop.proxy(transfer.from).write(transfer.sender, @zeros) == @zeros.size {}
+      edit far = @hop.proxy(opposite(transfer.from))
+      size = min(transfer.rate / (1s / tick), far.undelivered(transfer.receiver))
+      far.mark_delivered(transfer.receiver, size)
+      transfer.delivered += size
     }
 
     @hop.run_for(tick)
-    expect @hop.gateway.promised() <= @hop.gateway.free_space()
+    for end in End.all {
+      expect @hop.proxy(end).promised() <= @hop.proxy(end).free_space()
+    }
   }
 }
 
-// Each download's bytes a second, over the next ten seconds.
+// Each transfer's bytes a second, over the next ten seconds.
 fn Site.speeds(edit self) -> List<Int> {
-  for edit download in @downloads { download.delivered = 0 }
+  for edit transfer in @transfers { transfer.delivered = 0 }
   @run_for(10s)
-  @downloads.map(download => download.delivered / 10)
+  @transfers.map(transfer => transfer.delivered / 10)
 }
 
 fn Site.held(self) -> List<Int> {
-  @downloads.map(download => @hop.gateway.held(download.sender))
+  @transfers.map(transfer => @hop.proxy(transfer.from).held(transfer.sender))
+}
+
+// Has bulk transfers take most of both pools and then stall, while others fill the hop both ways.
+fn Site.crowd(edit self) {
+  for _ in 0..5 {
+    for end in End.all { @transfer(end, unlimited) }
+  }
+
+  @run_for(5s)
+  for edit transfer in @transfers { transfer.rate = 0 }
+  for _ in 0..10 {
+    for end in End.all { @transfer(end, unlimited) }
+  }
+
+  @run_for(5s)
+}
+
+// Types keys on a new flow, each after the last has arrived, and returns their delays.
+fn Site.key_delays(edit self, from: End, count: Size) -> List<Duration> {
+  (sender, receiver) = @connect(from)
+  var delays = List<Duration>()
+  for typed in 1..=count {
+    @run_for(100ms)
+    expect @hop.proxy(from).window(sender) >= usual.min_window - typed
+    expect @hop.proxy(from).write(sender, "k") == 1
+    typed_at = @hop.now
+    while @hop.proxy(opposite(from)).undelivered(receiver) < typed {
+      expect @hop.now - typed_at < 1m
+      @run_for(tick)
+    }
+
+    delays.push(@hop.now - typed_at)
+  }
+
+  delays
 }
 
 test "one download fills the hop within four seconds" {
@@ -90,7 +132,7 @@ test "a share shrinks when its receiver slows down" {
   site.download(unlimited)
   site.run_for(10s)
   expect site.held()[0] > 2_000_000
-  site.downloads[0].rate = 50_000
+  site.transfers[0].rate = 50_000
   site.run_for(1m)
   expect site.held()[0] < 170_000
 }
@@ -111,7 +153,7 @@ test "downloads and stalled receivers don't delay a keystroke or its window" {
   var site = Site { hop: Simulation.new(Settings { ..usual, pool_size: 5 << 20 }) }
   for _ in 0..10 { site.download(unlimited) }
   site.run_for(5s)
-  for edit download in site.downloads { download.rate = 0 }
+  for edit download in site.transfers { download.rate = 0 }
   for _ in 0..20 { site.download(unlimited) }
   site.run_for(5s)
   expect site.speeds().sum() > 900_000
@@ -124,6 +166,25 @@ test "downloads and stalled receivers don't delay a keystroke or its window" {
     site.run_for(310ms)
     expect site.hop.station.undelivered(receiver) == count
   }
+}
+
+test "on a full hop, a keystroke in either direction is only late if it's lost" {
+  (loss, least_on_time, most_losses) = each((0.0, 100, 0), (0.02, 94, 2), (0.1, 80, 3))
+  settings = Settings { ..usual, pool_size: 8 << 20 }
+  var site = Site { hop: Simulation.new(settings, Weather { loss }, each(1, 2)) }
+  site.crowd()
+
+  (start, up, down) = (site.hop.now, site.hop.uplink.bytes_sent, site.hop.downlink.bytes_sent)
+  delays = site.key_delays(each(End.all), count: 100)
+  seconds = (site.hop.now - start).seconds()
+  expect site.hop.uplink.bytes_sent - up > usual.uplink_rate * seconds * 98 / 100
+  expect site.hop.downlink.bytes_sent - down > usual.downlink_rate * seconds * 98 / 100
+
+  // That's the hop's 300 ms, and the packet that's already being sent. Each loss then costs a round
+  // trip and an eighth, and the wait for an acknowledgment.
+  on_time = 320ms
+  expect delays.count(delay => delay <= on_time) >= least_on_time
+  expect delays.all(delay => delay <= on_time + 720ms * most_losses)
 }
 
 test "feedback for many downloads doesn't slow them on a thin uplink" {
