@@ -7,6 +7,8 @@
 //   checksum  CRC-32C (4 bytes)
 //
 // The segment is optional, and its flags say which of the bracketed fields it has.
+part layout
+
 import crc
 import cursor { Cursor }
 import leb128
@@ -65,9 +67,26 @@ pub data Packet { header: Header, acks: List<Span>, segment: Segment? }
 
 // acks have to be in rising order.
 pub fn put_header(edit out: List<u8>, header: Header, acks: [Span]) {
-  for number in [header.from, header.to, header.number, acks.size] { put(edit out, number) }
+  claim out == old out + header_bytes(header) + acks_bytes(acks)
+  claim is_rising(acks)
+
+  put(edit out, header.from)
+  put(edit out, header.to)
+  put(edit out, header.number)
+  put_acks(edit out, acks)
+}
+
+fn put_acks(edit out: List<u8>, acks: [Span]) {
+  claim out == old out + acks_bytes(acks)
+  claim is_rising(acks)
+
+  put(edit out, acks.size)
   var end: Size = 0
-  for run in acks {
+  for i, run in acks {
+    invariant end == if i == 0 { 0 } else { acks[i - 1].end }
+    invariant is_rising(acks[..i])
+    invariant out + runs_bytes(acks[i..], end) == old out + acks_bytes(acks)
+
     put(edit out, Size.of(run.start - end) else panic("acks are in rising order"))
     put(edit out, run.size())
     end = run.end
@@ -76,15 +95,11 @@ pub fn put_header(edit out: List<u8>, header: Header, acks: [Span]) {
 
 // Writes a segment up to its payload, which the caller appends.
 pub fn put_segment(edit out: List<u8>, status: Status, destination: [u8]?, offset: Size) {
+  claim out == old out + segment_head_bytes(status, destination, offset)
+
   put(edit out, status.slot)
   put(edit out, status.generation)
-  out.push(
-    flag(has_end, status.end is not none)
-      | flag(has_failure, status.failure is not none)
-      | flag(has_destination, destination is not none)
-      | flag(confirms_end, status.confirms_end)
-      | flag(is_retired, status.is_retired)
-  )
+  out.push(flags_for(status, has_address: destination is not none))
   put(edit out, status.delivered)
   if status.end is some(end) { put(edit out, end) }
   if status.failure is some(failure) { out.push(u8(Int(failure))) }
@@ -92,11 +107,34 @@ pub fn put_segment(edit out: List<u8>, status: Status, destination: [u8]?, offse
   put(edit out, offset)
 }
 
+fn flags_for(status: Status, has_address: Bool) -> u8 {
+  claim ((result & has_end) != 0) == (status.end is not none)
+  claim ((result & has_failure) != 0) == (status.failure is not none)
+  claim ((result & has_destination) != 0) == has_address
+  claim ((result & confirms_end) != 0) == status.confirms_end
+  claim ((result & is_retired) != 0) == status.is_retired
+
+  flag(has_end, status.end is not none)
+    | flag(has_failure, status.failure is not none)
+    | flag(has_destination, has_address)
+    | flag(confirms_end, status.confirms_end)
+    | flag(is_retired, status.is_retired)
+}
+
 // Ends a packet. It only decodes with the same seed.
-pub fn seal(edit out: List<u8>, seed: u32) { out.put_le32(crc.crc32c(seed, out)) }
+pub fn seal(edit out: List<u8>, seed: u32) {
+  claim is_sealed(out, old out, seed)
+
+  out.put_le32(crc.crc32c(seed, out))
+}
 
 pub fn decode(bytes: [u8], seed: u32) -> Packet fails BadPacket {
   claim never panics
+  claim every packet: Packet {
+    if is_sendable(packet) and is_sealed(bytes, packet_bytes(packet), seed) {
+      succeeds and result == packet
+    }
+  }
 
   if bytes.size < checksum_size { fail :damaged }
   body = bytes[..bytes.size - checksum_size]
@@ -107,35 +145,88 @@ pub fn decode(bytes: [u8], seed: u32) -> Packet fails BadPacket {
 }
 
 fn read_packet(edit input: Cursor) -> Packet {
-  header = Header {
-    from: input.varint_size(),
-    to: input.varint_size(),
-    number: input.varint_size(),
+  claim every packet: Packet {
+    if is_sendable(packet) and old input.rest == packet_bytes(packet) {
+      succeeds and result == packet
+    }
   }
 
-  count = input.varint_size()
-  if count > max_ack_runs { fail BadPacket.malformed }
-
-  var acks = List<Span>(), end: Size = 0
-  for _ in 0..count {
-    start = end + input.varint_size()
-    end = Size.of(start + input.varint_size()) else fail BadPacket.malformed
-    if end <= start { fail BadPacket.malformed }
-    acks.push(Span { start, end })
-  }
-
+  header = read_header(edit input)
+  acks = read_acks(edit input)
   Packet { header, acks, segment: if input.is_at_end() { none } else { read_segment(edit input) } }
 }
 
+fn read_header(edit input: Cursor) -> Header {
+  claim every header: Header {
+    if (old input.rest).starts_with(header_bytes(header)) {
+      succeeds and result == header and old input.rest == header_bytes(header) + input.rest
+    }
+  }
+
+  Header {
+    from: read_number(edit input),
+    to: read_number(edit input),
+    number: read_number(edit input),
+  }
+}
+
+fn read_acks(edit input: Cursor) -> List<Span> {
+  claim every sent: List<Span> {
+    if are_sendable(sent) and (old input.rest).starts_with(acks_bytes(sent)) {
+      succeeds and result == sent and old input.rest == acks_bytes(sent) + input.rest
+    }
+  }
+
+  count = read_number(edit input)
+  if count > max_ack_runs { fail BadPacket.malformed }
+
+  var acks = List<Span>(), end: Size = 0
+  for i in 0..count {
+    invariant every sent: List<Span> {
+      if are_sendable(sent) and (old input.rest).starts_with(acks_bytes(sent)) {
+        count == sent.size
+          and acks == sent[..i]
+          and end == (if i == 0 { 0 } else { sent[i - 1].end })
+          and input.rest == runs_bytes(sent[i..], end) + (old input.rest)[acks_bytes(sent).size..]
+      }
+    }
+
+    run = read_run(edit input, end)
+    acks.push(run)
+    end = run.end
+  }
+
+  acks
+}
+
+fn read_run(edit input: Cursor, after: Size) -> Span {
+  claim every run: Span {
+    if after <= run.start and (old input.rest).starts_with(run_bytes(run, after)) {
+      succeeds and result == run and old input.rest == run_bytes(run, after) + input.rest
+    }
+  }
+
+  start = after + read_number(edit input)
+  end = Size.of(start + read_number(edit input)) else fail BadPacket.malformed
+  if end <= start { fail BadPacket.malformed }
+  Span { start, end }
+}
+
 fn read_segment(edit input: Cursor) -> Segment {
-  slot = Slot.of(input.varint_size()) else fail BadPacket.malformed
-  generation = input.varint_size()
+  claim every segment: Segment {
+    if is_sendable_segment(segment) and old input.rest == segment_bytes(segment) {
+      succeeds and result == segment
+    }
+  }
+
+  slot = Slot.of(read_number(edit input)) else fail BadPacket.malformed
+  generation = read_number(edit input)
   flags = input.u8()
   status = Status {
     slot,
     generation,
-    delivered: input.varint_size(),
-    end: if (flags & has_end) != 0 { input.varint_size() } else { none },
+    delivered: read_number(edit input),
+    end: if (flags & has_end) != 0 { read_number(edit input) } else { none },
     confirms_end: (flags & confirms_end) != 0,
     failure: if (flags & has_failure) != 0 { read_failure(edit input) } else { none },
     is_retired: (flags & is_retired) != 0,
@@ -144,7 +235,7 @@ fn read_segment(edit input: Cursor) -> Segment {
   destination: [u8]? = if (flags & has_destination) != 0 { input.length_prefixed() } else { none }
   if destination is some(bytes) and bytes.size > max_destination_size { fail BadPacket.malformed }
 
-  offset = input.varint_size()
+  offset = read_number(edit input)
   if Size.of(offset + input.remaining()) is none { fail BadPacket.malformed }
   Segment { status, destination, offset, payload: input.rest }
 }
@@ -153,7 +244,21 @@ fn read_failure(edit input: Cursor) -> Failure {
   Failure.all.get(input.u8()) else fail BadPacket.malformed
 }
 
-fn put(edit out: List<u8>, number: Size) { leb128.put(edit out, u64(number)) }
+fn put(edit out: List<u8>, number: Size) {
+  claim out == old out + leb128.encoding(number)
+
+  leb128.put(edit out, u64(number))
+}
+
+fn read_number(edit input: Cursor) -> Size {
+  claim every number: Size {
+    if (old input.rest).starts_with(leb128.encoding(number)) {
+      succeeds and result == number and old input.rest == leb128.encoding(number) + input.rest
+    }
+  }
+
+  input.varint_size()
+}
 
 fn flag(bit: u8, is_set: Bool) -> u8 {
   if is_set { bit } else { 0 }

@@ -1,0 +1,72 @@
+// The bytes of each part of a packet, for the claims that decoding gives back what was encoded.
+part of wire
+
+// What the decoder's limits ask of a packet.
+pub spec fn is_sendable(packet: Packet) -> Bool {
+  are_sendable(packet.acks) and if packet.segment is some(segment) { is_sendable_segment(segment) }
+}
+
+spec fn are_sendable(acks: [Span]) -> Bool { acks.size <= max_ack_runs and is_rising(acks) }
+
+pub spec fn is_rising(acks: [Span]) -> Bool {
+  every i in 1..acks.size { acks[i - 1].end <= acks[i].start }
+}
+
+spec fn is_sendable_segment(segment: Segment) -> Bool {
+  segment.offset + segment.payload.size <= Size.largest()
+    and if segment.destination is some(bytes) { bytes.size <= max_destination_size }
+}
+
+pub spec fn is_sealed(bytes: [u8], body: [u8], seed: u32) -> Bool {
+  bytes.size == body.size + checksum_size
+    and bytes[..body.size] == body
+    and little_endian(bytes[body.size..]) == crc.crc32c_of(seed, body)
+}
+
+pub spec fn packet_bytes(packet: Packet) -> [u8] {
+  header_bytes(packet.header)
+    + acks_bytes(packet.acks)
+    + if packet.segment is some(segment) { segment_bytes(segment) } else { [] }
+}
+
+pub spec fn header_bytes(header: Header) -> [u8] {
+  leb128.encoding(header.from) + leb128.encoding(header.to) + leb128.encoding(header.number)
+}
+
+pub spec fn acks_bytes(acks: [Span]) -> [u8] { leb128.encoding(acks.size) + runs_bytes(acks, 0) }
+
+spec fn runs_bytes(runs: [Span], after: Int) -> [u8] {
+  first = runs.first() else return []
+  run_bytes(first, after) + runs_bytes(runs[1..], first.end)
+}
+
+spec fn run_bytes(run: Span, after: Int) -> [u8] {
+  leb128.encoding(max(run.start - after, 0)) + leb128.encoding(run.end - run.start)
+}
+
+pub spec fn segment_bytes(segment: Segment) -> [u8] {
+  segment_head_bytes(segment.status, segment.destination, segment.offset) + segment.payload
+}
+
+pub spec fn segment_head_bytes(status: Status, destination: [u8]?, offset: Size) -> [u8] {
+  leb128.encoding(status.slot)
+    + leb128.encoding(status.generation)
+    + [flags_for(status, destination is not none)]
+    + leb128.encoding(status.delivered)
+    + end_bytes(status.end)
+    + failure_bytes(status.failure)
+    + destination_bytes(destination)
+    + leb128.encoding(offset)
+}
+
+spec fn end_bytes(end: Size?) -> [u8] {
+  if end is some(size) { leb128.encoding(size) } else { [] }
+}
+
+spec fn failure_bytes(failure: Failure?) -> [u8] {
+  if failure is some(reason) { [u8(Int(reason))] } else { [] }
+}
+
+spec fn destination_bytes(destination: [u8]?) -> [u8] {
+  if destination is some(bytes) { leb128.encoding(bytes.size) + bytes } else { [] }
+}
