@@ -3,6 +3,15 @@ part of splitproxy
 
 // Takes in a packet from the far proxy. After a failure, just carry on with the next.
 pub fn Proxy.receive_packet(edit self, bytes: [u8], now: MonotonicTime) fails BadPacket {
+  // It only aborts a flow if the packet says that it failed, or that the far proxy has restarted.
+  claim every flow: FlowId {
+    if (old self).is_live(flow) and @failure(flow) is some(failure) {
+      wire.decode(bytes, @receive_seed) returns packet
+        and ((failure is :proxy_restarted and packet.header.from > old @far_session > 0)
+          or ((old self).status_in(packet, flow) is some(status) and status.failure == failure))
+    }
+  }
+
   @now = max(@now, now)
   packet = wire.decode(bytes, @receive_seed)
   Header { from, to, number } = packet.header
@@ -21,6 +30,13 @@ pub fn Proxy.receive_packet(edit self, bytes: [u8], now: MonotonicTime) fails Ba
 // Runs the timers, and then replaces `packet` with the next one to send, if one is due. After any
 // other calls, call this until it returns false.
 pub fn Proxy.next_packet(edit self, now: MonotonicTime, edit packet: List<u8>) -> Bool {
+  // It only aborts a flow if nothing has been acknowledged for give_up_after.
+  claim every flow: FlowId {
+    if (old self).is_live(flow) and @failure(flow) is some(failure) {
+      failure is :hop_down and @now >= old @link.last_acked_at + @settings.give_up_after
+    }
+  }
+
   @now = max(@now, now)
   @run_timers()
   if @now < @pacer.ready_at { return false }
@@ -64,6 +80,12 @@ fn Proxy.has_turns(self) -> Bool { @far_session != 0 and not @turns.is_empty() }
 
 // If the far proxy has restarted, it has lost its bytes and knows none of our flows.
 fn Proxy.meet(edit self, far_session: Size) {
+  claim if old @far_session == 0 {
+    identical(@flows, old @flows) and identical(@ledger, old @ledger)
+  } else {
+    @only_aborted(old self, :proxy_restarted) and every flow in @flows { flow.generation == 0 }
+  }
+
   if @far_session != 0 {
     @fail_every_flow(:proxy_restarted)
     for slot in 0..@flows.size {
@@ -78,6 +100,11 @@ fn Proxy.meet(edit self, far_session: Size) {
 }
 
 fn Proxy.fail_every_flow(edit self, failure: Failure) {
+  claim @only_aborted(old self, failure)
+
+  // A flow that's left has already closed cleanly in both directions.
+  claim every flow in @flows { not flow.is_live() or flow.is_complete() }
+
   for slot in 0..@flows.size { @fail_flow(Slot(slot), failure) }
 }
 
@@ -87,6 +114,11 @@ fn Proxy.give_up_time(self) -> MonotonicTime {
 }
 
 fn Proxy.run_timers(edit self) {
+  claim @only_aborted(
+    old self,
+    if @now >= (old self).give_up_time() { Failure.hop_down } else { none },
+  )
+
   if @now >= @give_up_time() {
     @gave_up_at = @now
     @fail_every_flow(:hop_down)
@@ -145,6 +177,12 @@ fn Proxy.put_segment(edit self, slot: Slot, edit packet: List<u8>) -> Cargo {
 // Returns false if the segment can't be taken yet. Its packet then isn't acknowledged, so it will
 // come again.
 fn Proxy.take_segment(edit self, segment: Segment) -> Bool fails BadPacket {
+  claim every flow: FlowId {
+    if (old self).is_live(flow) and @failure(flow) is some(failure) {
+      (old self).is_about(segment.status, flow) and segment.status.failure == failure
+    }
+  }
+
   Status { slot, generation, .. } = segment.status
   if slot >= @flows.size or generation == 0 { fail :malformed }
   if generation > @flows[slot].generation {

@@ -5,15 +5,15 @@
 
 pub module
 
-part relay
+part relay, rules
 
 import ./core/flow as flows { Flow }
-import ./core/ledger { Ledger, Slot }
+import ./core/ledger { Account, Ledger, Slot }
 import ./core/link { Cargo, Link }
 import ./core/pacer { Pacer }
 import ./core/pool { Pool }
 import ./core/turns { SlotQueue, Turns }
-import ./core/wire { Header, Segment, Status }
+import ./core/wire { Header, Packet, Segment, Status }
 import ./settings as configuration
 
 pub type Settings = configuration.Settings
@@ -83,6 +83,36 @@ pub unique type Proxy {
   gave_up_at: MonotonicTime = MonotonicTime.distant_past(),  // When silence last aborted the flows.
   pacer: Pacer,
 }
+  claim @flows.size == @ledger.accounts.size and @flows.size == @settings.slots()
+  claim every slot in 0..@flows.size { matches(@flows[slot], @ledger.accounts[slot]) }
+  claim @vacant.is_queued.size == @flows.size
+  claim every slot, is_vacant in @vacant.is_queued {
+    if is_vacant {
+      @flows[slot].is_retired and (slot < @settings.max_flows) == (@end is :station)
+    }
+  }
+
+  // A flow isn't forgotten until its host has taken its last event, and its first failure stands.
+  claim every method except [next_event] {
+    every flow: FlowId {
+      if (old self).has(flow) {
+        @has(flow) and if (old self).is_aborted(flow) { @failure(flow) == (old self).failure(flow) }
+      }
+    }
+  }
+
+  // A promised window is never taken back, unless its flow is aborted. `write` and `close` say what
+  // they do to their own flow's.
+  claim every method except [write, close] {
+    every flow: FlowId {
+      @window(flow) >= (old self).window(flow) or @is_aborted(flow)
+    }
+  }
+
+  // Only three calls can abort a flow, and each says when it does.
+  claim every pub method except [abort, receive_packet, next_packet] {
+    every flow: FlowId { (old self).is_aborted(flow) or not @is_aborted(flow) }
+  }
 
 // Allocates the whole pool. `session` has to be greater each time that this end is started, as a
 // count of its starts is.
@@ -141,6 +171,8 @@ pub fn Proxy.write(edit self, flow: FlowId, bytes: [u8]) -> Size fails Refusal {
 
   claim if succeeds { @window(flow) >= (old self).window(flow) - result }
   claim if succeeds { @held(flow) == (old self).held(flow) + result }
+  claim if fails { identical(self, old self) }
+  claim @only_changed(old self, flow)
 
   slot = @live_slot(flow)
   if @ledger.accounts[slot].state is not :open { fail :closed }
@@ -169,6 +201,8 @@ pub fn Proxy.write(edit self, flow: FlowId, bytes: [u8]) -> Size fails Refusal {
 // Says that the sender has no more bytes. Don't tell it that the close is clean until
 // :close_confirmed. The other direction stays open, and closing twice does no harm.
 pub fn Proxy.close(edit self, flow: FlowId) fails Refusal {
+  claim @only_changed(old self, flow)
+
   slot = @live_slot(flow)
   if @ledger.accounts[slot].state is not :open { return }
   @ledger.close(slot)
@@ -179,6 +213,12 @@ pub fn Proxy.close(edit self, flow: FlowId) fails Refusal {
 // Drops the flow's bytes in both directions, and tells both hosts why with :aborted. It does
 // nothing if the flow is already over.
 pub fn Proxy.abort(edit self, flow: FlowId, failure: Failure) {
+  claim if (old self).is_live(flow) and not (old @flows)[flow.slot].is_complete() {
+    @failure(flow) == failure
+  }
+
+  claim @only_changed(old self, flow)
+
   if @is_live(flow) { @fail_flow(flow.slot, failure) }
 }
 
@@ -205,11 +245,30 @@ pub fn Proxy.mark_delivered(edit self, flow: FlowId, size: Size) fails Refusal {
 
 // The next thing that has happened to a flow, if there is one.
 pub fn Proxy.next_event(edit self) -> Event? {
+  // A flow's last event says how it really ended.
+  claim every flow: FlowId {
+    if (old self).has(flow) and not @has(flow) {
+      result is some(event)
+        and event.flow == flow
+        and event.change == last_change((old self).failure(flow))
+    }
+  }
+
+  // An aborted flow never looks cleanly ended.
+  claim if result is some(event) {
+    (old self).has(event.flow)
+      and if (old self).is_aborted(event.flow) { event.change is not :ended | :finished }
+  }
+
   while @changed.pop() is some(slot) {
     change = @flows[slot].take_change() else continue
     @changed.add(slot)
-    if change is :ended { @send_status(slot) }
-    if @flows[slot].is_retired { @retire(slot) }
+    if @flows[slot].is_retired {
+      release_space(slot, edit @flows[slot], edit @pool, edit @ledger)
+      @vacate_if_free(slot)
+    }
+
+    if change is :ended | :finished | :aborted(_) { @send_status(slot) }
     return Event { flow: FlowId { slot, serial: @flows[slot].serial }, change }
   }
 
@@ -249,6 +308,8 @@ fn Proxy.live_slot(self, flow: FlowId) -> Slot fails Refusal {
 fn Proxy.opens_in(self, slot: Slot) -> Bool { (slot < @settings.max_flows) == (@end is :station) }
 
 fn Proxy.start_flow(edit self, slot: Slot, generation: Size, destination: [u8]) {
+  proved require slot < @flows.size and @flows[slot].is_retired and not @vacant.is_queued[slot]
+
   @last_serial += 1
   is_from_far = not @opens_in(slot)
   @flows[slot] = Flow {
@@ -266,21 +327,16 @@ fn Proxy.start_flow(edit self, slot: Slot, generation: Size, destination: [u8]) 
 fn Proxy.fail_flow(edit self, slot: Slot, failure: Failure) {
   if not @flows[slot].is_live() or @flows[slot].is_complete() { return }
   @flows[slot].failure = failure
-  @release_space(slot)
+  release_space(slot, edit @flows[slot], edit @pool, edit @ledger)
   @send_status(slot)
   @changed.add(slot)
 }
 
-fn Proxy.retire(edit self, slot: Slot) {
-  @release_space(slot)
-  @send_status(slot)
-  @vacate_if_free(slot)
-}
-
-fn Proxy.release_space(edit self, slot: Slot) {
-  @flows[slot].outgoing.discard(edit @pool)
-  @flows[slot].incoming.discard(edit @pool)
-  @ledger.release(slot)
+// This isn't a method, since the proxy's claims don't hold until it has returned.
+fn release_space(slot: Slot, edit flow: Flow, edit pool: Pool, edit ledger: Ledger) {
+  flow.outgoing.discard(edit pool)
+  flow.incoming.discard(edit pool)
+  ledger.release(slot)
 }
 
 fn Proxy.vacate_if_free(edit self, slot: Slot) {

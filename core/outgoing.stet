@@ -4,9 +4,9 @@ import ./spans { Span, Spans }
 
 pub type Outgoing {
   buffer: Buffer = Buffer.new(:outgoing),
-  confirmed: Size = 0,
+  pub readonly confirmed: Size = 0,
   pub readonly sent: Size = 0,  // Every byte before this has been sent at least once.
-  stored: Size = 0,
+  pub readonly stored: Size = 0,
   lost: Spans = Spans.new(),
 } where confirmed <= sent <= stored
 

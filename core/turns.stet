@@ -1,8 +1,13 @@
 // Queues of slots, and the order in which flows use the hop.
 import ./ledger { Slot }
 
-// A queue that has each slot at most once.
-pub type SlotQueue { order: Deque<Slot>, is_queued: List<Bool> }
+pub type SlotQueue { order: Deque<Slot>, pub readonly is_queued: List<Bool> }
+  // It has each slot at most once.
+  claim every at, slot in @order.items() {
+    slot < @is_queued.size
+      and @is_queued[slot]
+      and every earlier in 0..at { @order.items()[earlier] != slot }
+  }
 
 pub fn SlotQueue.new(slots: Size) -> SlotQueue {
   SlotQueue { order: Deque(), is_queued: List.filled(slots, false) }
