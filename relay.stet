@@ -3,6 +3,16 @@ part of splitproxy
 
 // Takes in a packet from the far proxy. After a failure, just carry on with the next.
 pub fn Proxy.receive_packet(edit self, bytes: [u8], now: MonotonicTime) fails BadPacket {
+  // It only lets go of bytes that the packet says were delivered, and only confirms a close if the
+  // packet does, and says that every byte was delivered.
+  claim every flow: FlowId {
+    if (old self).has(flow) and @has_confirmed_more(old self, flow) {
+      wire.decode(bytes, @receive_seed) returns packet
+        and (old self).status_in(packet, flow) is some(status)
+        and @has_confirmed_just(old self, flow, status)
+    }
+  }
+
   // It only aborts a flow if the packet says that it failed, or that the far proxy has restarted.
   claim every flow: FlowId {
     if (old self).is_live(flow) and @failure(flow) is some(failure) {
@@ -30,6 +40,14 @@ pub fn Proxy.receive_packet(edit self, bytes: [u8], now: MonotonicTime) fails Ba
 // Runs the timers, and then replaces `packet` with the next one to send, if one is due. After any
 // other calls, call this until it returns false.
 pub fn Proxy.next_packet(edit self, now: MonotonicTime, edit packet: List<u8>) -> Bool {
+  // The far proxy can decode the packet, and all that it says of a flow is true.
+  claim if result {
+    wire.decode(packet, @send_seed) returns sent
+      and sent.header.from == @session
+      and sent.header.to == @far_session
+      and if sent.segment is some(segment) { @is_true(segment) }
+  }
+
   // It only aborts a flow if nothing has been acknowledged for give_up_after.
   claim every flow: FlowId {
     if (old self).is_live(flow) and @failure(flow) is some(failure) {
@@ -148,6 +166,12 @@ fn Proxy.run_timers(edit self) {
 
 // Adds a flow's status to a packet, and as many of its bytes as fit.
 fn Proxy.put_segment(edit self, slot: Slot, edit packet: List<u8>) -> Cargo {
+  claim any segment: Segment {
+    wire.is_sendable_segment(segment)
+      and packet == old packet + wire.segment_bytes(segment)
+      and @is_true(segment)
+  }
+
   edit flow = @flows[slot]
   account = @ledger.accounts[slot]
   status = Status {
@@ -168,15 +192,27 @@ fn Proxy.put_segment(edit self, slot: Slot, edit packet: List<u8>) -> Cargo {
   span = flow.outgoing.next_span()
   offset = span?.start else 0
   wire.put_segment(edit packet, status, destination, offset)
+  spec head = packet
 
   size = min(span?.size() else 0, @settings.packet_size - wire.checksum_size - packet.size)
   if size > 0 { flow.outgoing.send(@pool, size, edit packet) }
+  spec sent = Segment { status, destination, offset, payload: packet[head.size..] }
+  prove wire.is_sendable_segment(sent)
+    and packet == old packet + wire.segment_bytes(sent)
+    and @is_true(sent)
   Cargo { slot, generation: status.generation, offset, size }
 }
 
 // Returns false if the segment can't be taken yet. Its packet then isn't acknowledged, so it will
 // come again.
 fn Proxy.take_segment(edit self, segment: Segment) -> Bool fails BadPacket {
+  claim every flow: FlowId {
+    if (old self).has(flow) and @has_confirmed_more(old self, flow) {
+      (old self).is_about(segment.status, flow)
+        and @has_confirmed_just(old self, flow, segment.status)
+    }
+  }
+
   claim every flow: FlowId {
     if (old self).is_live(flow) and @failure(flow) is some(failure) {
       (old self).is_about(segment.status, flow) and segment.status.failure == failure
@@ -214,6 +250,13 @@ fn Proxy.take_segment(edit self, segment: Segment) -> Bool fails BadPacket {
 }
 
 fn Proxy.take_status(edit self, status: Status) fails BadPacket {
+  proved require status.slot < @flows.size and @flows[status.slot].is_live()
+  claim every flow: FlowId {
+    if (old self).has(flow) and @has_confirmed_more(old self, flow) {
+      flow.slot == status.slot and @has_confirmed_just(old self, flow, status)
+    }
+  }
+
   slot = status.slot
   edit flow = @flows[slot]
   before = @ledger.accounts[slot]

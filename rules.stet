@@ -3,14 +3,15 @@ part of splitproxy
 
 // The ledger and the outgoing stream keep their own offsets, which have to be the same.
 spec fn matches(flow: Flow, account: Account) -> Bool {
-  if flow.is_live() {
-    account.state is not :unused
-      and account.confirmed == flow.outgoing.confirmed
-      and account.acknowledged == flow.outgoing.stored
-      and flow.is_close_confirmed == (account.state is :closed)
-  } else {
-    account == Account {} and flow.outgoing.confirmed == flow.outgoing.stored
-  }
+  (flow.is_close_confirmed or not flow.became_confirmed)
+    and if flow.is_live() {
+      account.state is not :unused
+        and account.confirmed == flow.outgoing.confirmed
+        and account.acknowledged == flow.outgoing.stored
+        and flow.is_close_confirmed == (account.state is :closed)
+    } else {
+      account == Account {} and flow.outgoing.confirmed == flow.outgoing.stored
+    }
 }
 
 // The host hasn't yet taken the flow's last event.
@@ -27,6 +28,55 @@ spec fn Proxy.failure(self, flow: FlowId) -> Failure? {
 }
 
 spec fn Proxy.is_aborted(self, flow: FlowId) -> Bool { @failure(flow) is not none }
+
+// How many of the sender's bytes the far proxy has confirmed, while the flow is live.
+spec fn Proxy.confirmed(self, flow: FlowId) -> Int {
+  @ledger.accounts.get(flow.slot)?.confirmed else 0
+}
+
+spec fn Proxy.is_close_confirmed(self, flow: FlowId) -> Bool {
+  @flows.get(flow.slot) is some(found) and found.is_close_confirmed
+}
+
+// How many bytes the host has marked as delivered.
+spec fn Proxy.delivered(self, flow: FlowId) -> Int {
+  @flows.get(flow.slot)?.incoming.delivered else 0
+}
+
+// The host has been given :ended.
+spec fn Proxy.has_ended(self, flow: FlowId) -> Bool {
+  @flows.get(flow.slot) is some(found) and found.incoming.has_ended
+}
+
+spec fn Proxy.has_confirmed_more(self, before: Proxy, flow: FlowId) -> Bool {
+  @is_close_confirmed(flow) != before.is_close_confirmed(flow)
+    or (@is_live(flow) and @confirmed(flow) != before.confirmed(flow))
+}
+
+// All that has been confirmed since is what this status says.
+spec fn Proxy.has_confirmed_just(self, before: Proxy, flow: FlowId, status: Status) -> Bool {
+  before.is_live(flow)
+    and before.ledger.accounts.get(flow.slot) is some(account)
+    and (if @is_live(flow) { @confirmed(flow) == max(account.confirmed, status.delivered) })
+    and (@is_close_confirmed(flow) == before.is_close_confirmed(flow)
+      or (status.confirms_end
+        and account.state is :closing
+        and status.delivered == account.acknowledged))
+}
+
+// A segment says how its flow really stands in this proxy.
+spec fn Proxy.is_true(self, segment: Segment) -> Bool {
+  status = segment.status
+  @flows.get(status.slot) is some(flow)
+    and @ledger.accounts.get(status.slot) is some(account)
+    and status.generation == flow.generation
+    and status.delivered == flow.incoming.delivered
+    and status.confirms_end == flow.incoming.has_ended
+    and status.failure == flow.failure
+    and status.is_retired == flow.is_retired
+    and (status.end is not none) == (account.state is :closing)
+    and if status.end is some(end) { end == account.acknowledged }
+}
 
 spec fn last_change(failure: Failure?) -> Change {
   if failure is some(reason) { :aborted(reason) } else { :finished }
@@ -65,6 +115,9 @@ spec fn Proxy.only_aborted(self, before: Proxy, failure: Failure?) -> Bool {
     now = @flows[slot]
     was = before.flows[slot]
     now.serial == was.serial
+      and now.is_close_confirmed == was.is_close_confirmed
+      and now.incoming.delivered == was.incoming.delivered
+      and now.incoming.has_ended == was.incoming.has_ended
       and now.is_retired == was.is_retired
       and if now.failure == was.failure {
         @ledger.accounts[slot] == before.ledger.accounts[slot]

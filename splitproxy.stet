@@ -109,6 +109,34 @@ pub unique type Proxy {
     }
   }
 
+  // Only a packet confirms a sender's bytes or its close.
+  claim every method except [receive_packet, take_segment, take_status] {
+    every flow: FlowId {
+      if (old self).has(flow) {
+        @is_close_confirmed(flow) == (old self).is_close_confirmed(flow)
+          and if @is_live(flow) { @confirmed(flow) == (old self).confirmed(flow) }
+      }
+    }
+  }
+
+  // A byte only counts as delivered when the host says so, and a stream only as ended when the host
+  // is told so.
+  claim every method except [mark_delivered] {
+    every flow: FlowId {
+      if @has(flow) {
+        @delivered(flow) == if (old self).has(flow) { (old self).delivered(flow) } else { 0 }
+      }
+    }
+  }
+
+  claim every method except [next_event] {
+    every flow: FlowId {
+      if @has(flow) {
+        @has_ended(flow) == ((old self).has(flow) and (old self).has_ended(flow))
+      }
+    }
+  }
+
   // Only three calls can abort a flow, and each says when it does.
   claim every pub method except [abort, receive_packet, next_packet] {
     every flow: FlowId { (old self).is_aborted(flow) or not @is_aborted(flow) }
@@ -236,6 +264,11 @@ pub fn Proxy.peek(self, flow: FlowId, edit out: [u8], skip: Size = 0) -> Size {
 // Says that the real receiver has the next `size` bytes. Both proxies then let go of them, and the
 // pace of these calls sets the sender's window.
 pub fn Proxy.mark_delivered(edit self, flow: FlowId, size: Size) fails Refusal {
+  claim succeeds == ((old self).is_live(flow) and size <= (old self).undelivered(flow))
+  claim if succeeds { @delivered(flow) == (old self).delivered(flow) + size }
+  claim if fails { identical(self, old self) }
+  claim @only_changed(old self, flow)
+
   slot = @live_slot(flow)
   if size > @flows[slot].incoming.unread() { fail :not_received }
   @flows[slot].incoming.deliver(edit @pool, size)
@@ -245,6 +278,23 @@ pub fn Proxy.mark_delivered(edit self, flow: FlowId, size: Size) fails Refusal {
 
 // The next thing that has happened to a flow, if there is one.
 pub fn Proxy.next_event(edit self) -> Event? {
+  // A close is only confirmed once a packet has confirmed it. The ledger then has it as closed,
+  // with no byte held, unless the flow has failed since.
+  claim if result is some(Event { flow, change: :close_confirmed | :finished }) {
+    (old self).is_close_confirmed(flow)
+      and (@is_aborted(flow) or (old @ledger).accounts[flow.slot].state is :closed)
+      and (old self).held(flow) == 0
+  }
+
+  // A stream ends just when the host is told so, and the receiver then has all of it.
+  claim every flow: FlowId {
+    if (old self).has(flow) {
+      is_told = result is some(event) and event.flow == flow and event.change is :ended
+      @has_ended(flow) == ((old self).has_ended(flow) or is_told)
+        and if is_told { @flows[flow.slot].incoming.end == some(@delivered(flow)) }
+    }
+  }
+
   // A flow's last event says how it really ended.
   claim every flow: FlowId {
     if (old self).has(flow) and not @has(flow) {

@@ -2,7 +2,9 @@
 import ./drain { DrainMeter }
 import ./incoming { Incoming }
 import ./outgoing { Outgoing }
-import ./wire { Failure }
+import ./wire { Failure, max_destination_size }
+
+pub type Destination = List<u8> where it.size <= max_destination_size
 
 pub type Change =
   | opened(List<u8>)  // The far end has opened a flow to this destination.
@@ -16,7 +18,7 @@ pub type Change =
 pub data Flow {
   serial: Size = 0,      // Names the flow for the host.
   generation: Size = 0,  // Names it on the hop. It's 0 if the far proxy mustn't hear of it.
-  destination: List<u8> = [],
+  destination: Destination = [],
   outgoing: Outgoing = Outgoing.new(),
   incoming: Incoming = Incoming.new(),
   drain: DrainMeter = DrainMeter.new(),

@@ -12,7 +12,7 @@ pub spec fn is_rising(acks: [Span]) -> Bool {
   every i in 1..acks.size { acks[i - 1].end <= acks[i].start }
 }
 
-spec fn is_sendable_segment(segment: Segment) -> Bool {
+pub spec fn is_sendable_segment(segment: Segment) -> Bool {
   segment.offset + segment.payload.size <= Size.largest()
     and if segment.destination is some(bytes) { bytes.size <= max_destination_size }
 }

@@ -29,6 +29,9 @@ pub fn Outgoing.next_span(self) -> Span? {
 
 // Appends the first `size` bytes of next_span to a packet.
 pub fn Outgoing.send(edit self, pool: Pool, size: Size, edit packet: List<u8>) {
+  claim packet.size == old packet.size + size and packet[..old packet.size] == old packet
+  claim (old self).next_span() is some(span) and span.start + size <= @sent
+
   span = @next_span() else panic("there are bytes to send")
   at = packet.size
   packet.grow_by(size, 0)
