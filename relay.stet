@@ -206,6 +206,7 @@ fn Proxy.put_segment(edit self, slot: Slot, edit packet: List<u8>) -> Cargo {
 // Returns false if the segment can't be taken yet. Its packet then isn't acknowledged, so it will
 // come again.
 fn Proxy.take_segment(edit self, segment: Segment) -> Bool fails BadPacket {
+  proved require wire.is_sendable_segment(segment)
   claim every flow: FlowId {
     if (old self).has(flow) and @has_confirmed_more(old self, flow) {
       (old self).is_about(segment.status, flow)
@@ -291,6 +292,10 @@ fn Proxy.take_status(edit self, status: Status) fails BadPacket {
 }
 
 fn Proxy.take_payload(edit self, segment: Segment) -> Bool {
+  proved require @flows.get(segment.status.slot) is some(found)
+    and found.is_live()
+    and segment.offset + segment.payload.size <= (found.incoming.end else Size.largest())
+
   edit flow = @flows[segment.status.slot]
   received = flow.incoming.received
   if not flow.incoming.store(edit @pool, segment.offset, segment.payload) { return false }

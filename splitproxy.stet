@@ -8,10 +8,12 @@ pub module
 part relay, rules
 
 import ./core/flow as flows { Flow }
+import ./core/incoming { Incoming }
 import ./core/ledger { Account, Ledger, Slot }
 import ./core/link { Cargo, Link }
+import ./core/outgoing { Outgoing }
 import ./core/pacer { Pacer }
-import ./core/pool { Pool }
+import ./core/pool { Pool, block_size }
 import ./core/turns { SlotQueue, Turns }
 import ./core/wire { Header, Packet, Segment, Status }
 import ./settings as configuration
@@ -85,6 +87,14 @@ pub unique type Proxy {
 }
   claim @flows.size == @ledger.accounts.size and @flows.size == @settings.slots()
   claim every slot in 0..@flows.size { matches(@flows[slot], @ledger.accounts[slot]) }
+
+  // The pool really has the blocks that the ledger counts as free, and each of the others belongs
+  // to one live flow.
+  claim @pool.room_for(:outgoing) == @ledger.free_blocks()
+  claim every slot, flow in @flows { flow.is_in(@pool, slot) }
+  claim @pool.used_blocks() == @flows.sum(flow => flow.blocks())
+  claim every method { @pool.size() == (old @pool).size() }
+
   claim @vacant.is_queued.size == @flows.size
   claim every slot, is_vacant in @vacant.is_queued {
     if is_vacant {
@@ -157,7 +167,7 @@ pub fn Proxy.new(settings: Settings, end: End, session: Session, now: MonotonicT
     now,
     pool: Pool.new(settings.blocks_from(end), settings.blocks_from(end.other())),
     ledger: Ledger.new(slots, settings.limits_from(end)),
-    flows: List.filled(slots, Flow.unused()),
+    flows: List.filled_by(slots, slot => Flow.unused(slot)),
     vacant: SlotQueue.new(slots),
     changed: SlotQueue.new(slots),
     unreported: SlotQueue.new(slots),
@@ -211,6 +221,7 @@ pub fn Proxy.write(edit self, flow: FlowId, bytes: [u8]) -> Size fails Refusal {
     invariant @ledger.accounts[slot].acknowledged
       == old @ledger.accounts[flow.slot].acknowledged + accepted
     invariant @ledger.accounts[slot].promised >= old @ledger.accounts[flow.slot].promised
+    invariant @ledger.only_changed(old @ledger, slot)
     decreases bytes.size - accepted
 
     size = min(bytes.size - accepted, @ledger.accounts[slot].window())
@@ -336,6 +347,8 @@ pub fn Proxy.promised(self) -> Int { @ledger.promised() }
 // How many more bytes the pool has room for, from local senders.
 pub fn Proxy.free_space(self) -> Int {
   claim result >= @promised()
+  claim result
+    == @pool.room_for(:outgoing) * block_size + @ledger.accounts.sum(account => account.spare())
 
   @ledger.free_space()
 }
@@ -366,6 +379,8 @@ fn Proxy.start_flow(edit self, slot: Slot, generation: Size, destination: [u8]) 
     serial: @last_serial,
     generation,
     destination: copy destination,
+    outgoing: Outgoing.new(slot),
+    incoming: Incoming.new(slot),
     is_known_far: is_from_far,
     is_new: is_from_far,
   }
@@ -384,6 +399,9 @@ fn Proxy.fail_flow(edit self, slot: Slot, failure: Failure) {
 
 // This isn't a method, since the proxy's claims don't hold until it has returned.
 fn release_space(slot: Slot, edit flow: Flow, edit pool: Pool, edit ledger: Ledger) {
+  proved require pool.lends(flow.outgoing.buffer) and pool.lends(flow.incoming.buffer)
+  proved require flow.outgoing.buffer.is_apart_from(flow.incoming.buffer)
+
   flow.outgoing.discard(edit pool)
   flow.incoming.discard(edit pool)
   ledger.release(slot)

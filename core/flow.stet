@@ -2,6 +2,7 @@
 import ./drain { DrainMeter }
 import ./incoming { Incoming }
 import ./outgoing { Outgoing }
+import ./pool { Pool }
 import ./wire { Failure, max_destination_size }
 
 pub type Destination = List<u8> where it.size <= max_destination_size
@@ -19,8 +20,8 @@ pub data Flow {
   serial: Size = 0,      // Names the flow for the host.
   generation: Size = 0,  // Names it on the hop. It's 0 if the far proxy mustn't hear of it.
   destination: Destination = [],
-  outgoing: Outgoing = Outgoing.new(),
-  incoming: Incoming = Incoming.new(),
+  outgoing: Outgoing,
+  incoming: Incoming,
   drain: DrainMeter = DrainMeter.new(),
 
   is_close_confirmed: Bool = false,
@@ -43,7 +44,25 @@ pub data Flow {
 }
 
 // What's in a slot that has never been used.
-pub fn Flow.unused() -> Flow { Flow { is_retired: true, is_far_retired: true } }
+pub fn Flow.unused(slot: Size) -> Flow {
+  Flow {
+    outgoing: Outgoing.new(slot),
+    incoming: Incoming.new(slot),
+    is_retired: true,
+    is_far_retired: true,
+  }
+}
+
+// A live flow has the blocks that it needs, and one that's over has none.
+pub spec fn Flow.is_in(self, pool: Pool, slot: Int) -> Bool {
+  @outgoing.buffer.is_for(:outgoing, slot)
+    and @incoming.buffer.is_for(:incoming, slot)
+    and pool.lends(@outgoing.buffer)
+    and pool.lends(@incoming.buffer)
+    and if @is_live() { @outgoing.is_intact() and @incoming.is_intact() } else { @blocks() == 0 }
+}
+
+pub spec fn Flow.blocks(self) -> Int { @outgoing.buffer.count() + @incoming.buffer.count() }
 
 pub fn Flow.is_complete(self) -> Bool { @incoming.has_ended and @is_close_confirmed }
 

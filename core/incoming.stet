@@ -1,9 +1,9 @@
 // Puts the bytes from the far proxy in order, and holds them until the local receiver has them.
-import ./pool { Buffer, Pool }
+import ./pool { Buffer, Pool, block_size }
 import ./spans { Span, Spans }
 
 pub type Incoming {
-  buffer: Buffer = Buffer.new(:incoming),
+  pub readonly buffer: Buffer,
   pub readonly delivered: Size = 0,  // The receiver has every byte before this.
   pub readonly received: Size = 0,   // Every byte before this has crossed the hop.
   ahead: Spans = Spans.new(),        // The bytes that have arrived beyond a gap.
@@ -12,8 +12,17 @@ pub type Incoming {
 }
   claim @delivered <= @received
   claim if @has_ended { @end == some(@delivered) }
+  claim @received <= (@end else Size.largest())
+    and @ahead.is_within(@received + 1, @end else Size.largest())
 
-pub fn Incoming.new() -> Incoming { Incoming {} }
+// It has the blocks for all that has arrived and isn't delivered, as it does until it's discarded.
+pub spec fn Incoming.is_intact(self) -> Bool {
+  @buffer.first() == @delivered / block_size
+    and @received <= @buffer.end() * block_size
+    and @ahead.is_within(0, @buffer.end() * block_size)
+}
+
+pub fn Incoming.new(slot: Size) -> Incoming { Incoming { buffer: Buffer.new(:incoming, slot) } }
 
 pub fn Incoming.unread(self) -> Int { @received - @delivered }
 
@@ -32,6 +41,10 @@ pub fn Incoming.set_end(edit self, end: Size) {
 
 // Returns false if the pool has no room.
 pub fn Incoming.store(edit self, edit pool: Pool, offset: Size, bytes: [u8]) -> Bool {
+  proved require pool.lends(@buffer) and @is_intact()
+  proved require offset + bytes.size <= (@end else Size.largest())
+  claim never panics
+  claim pool.traded(old pool, @buffer, old @buffer) and @is_intact()
   claim @delivered == old @delivered
 
   start = max(offset, @received)
@@ -55,6 +68,9 @@ pub fn Incoming.store(edit self, edit pool: Pool, offset: Size, bytes: [u8]) -> 
 
 // Copies the bytes that are ready, after the first `skip`, and returns how many it copied.
 pub fn Incoming.peek(self, pool: Pool, skip: Size, edit out: [u8]) -> Size {
+  proved require pool.lends(@buffer) and @is_intact()
+  claim never panics
+
   if skip >= @unread() { return 0 }
   size = min(out.size, @unread() - skip)
   pool.read(@buffer, @delivered + skip, edit out[..size])
@@ -63,6 +79,9 @@ pub fn Incoming.peek(self, pool: Pool, skip: Size, edit out: [u8]) -> Size {
 
 pub fn Incoming.deliver(edit self, edit pool: Pool, size: Size) {
   require size <= @unread(), size == 0 or not @has_ended
+  proved require pool.lends(@buffer) and @is_intact()
+  claim never panics
+  claim pool.traded(old pool, @buffer, old @buffer) and @is_intact()
   claim @delivered == old @delivered + size
 
   @delivered += size
@@ -82,6 +101,9 @@ pub fn Incoming.try_end(edit self) -> Bool {
 
 // Drops every byte. Nothing may be stored afterward.
 pub fn Incoming.discard(edit self, edit pool: Pool) {
+  proved require pool.lends(@buffer)
+  claim never panics
+  claim pool.traded(old pool, @buffer, old @buffer) and @buffer.count() == 0
   claim @delivered == old @delivered and @has_ended == old @has_ended
 
   pool.release_all(edit @buffer)

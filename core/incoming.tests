@@ -5,7 +5,10 @@ type Length = Int where 0 <= it <= 6
 type Step = arrive(Offset, Length) | deliver(Length)
 
 test "pieces in any order come out as the stream, up to the first gap" (steps: List<Step>) {
-  var pool = Pool.new(0, 1), stream = Incoming.new(), has_arrived = [false; 27], delivered = 0
+  var pool = Pool.new(0, 1)
+  var stream = Incoming.new(slot: 0)
+  var has_arrived = [false; 27]
+  var delivered = 0
   for step in steps {
     match step {
       :arrive(offset, size) => {
@@ -26,7 +29,7 @@ test "pieces in any order come out as the stream, up to the first gap" (steps: L
 }
 
 test "a stream ends only when its last byte is delivered" {
-  var pool = Pool.new(0, 1), stream = Incoming.new()
+  var pool = Pool.new(0, 1), stream = Incoming.new(slot: 0)
   stream.set_end(2)
   expect not stream.try_end()
   expect stream.store(edit pool, 0, "ab") and not stream.try_end()
@@ -37,7 +40,7 @@ test "a stream ends only when its last byte is delivered" {
 }
 
 test "an end can't move, or cut off bytes" {
-  var pool = Pool.new(0, 1), stream = Incoming.new()
+  var pool = Pool.new(0, 1), stream = Incoming.new(slot: 0)
   expect stream.store(edit pool, 3, "de")
   expect not stream.agrees_with(0, 4) and not stream.agrees_with(7, 6)
   stream.set_end(5)

@@ -27,6 +27,15 @@ pub data Account {
 pub fn Account.window(self) -> Int { @promised - @acknowledged }
 pub fn Account.held(self) -> Int { @acknowledged - @confirmed }
 
+// The blocks that the held bytes lie in, and what's left of the last one.
+pub spec fn Account.blocks(self) -> Int {
+  @acknowledged.ceil_div(block_size) - @confirmed / block_size
+}
+
+pub spec fn Account.spare(self) -> Int {
+  @acknowledged.ceil_div(block_size) * block_size - @acknowledged
+}
+
 pub data Limits { min_window: Size, max_window: Size, reserve: Blocks, shared: Blocks }
   where 1 <= min_window <= max_window and min_window <= (reserve - 1) * block_size
 
@@ -52,7 +61,8 @@ pub type Ledger { pub readonly limits: Limits, pub readonly accounts: List<Accou
 
 pub fn Ledger.new(slots: Size, limits: Limits) -> Ledger {
   claim result.accounts.size == slots and result.limits == limits
-  claim every account in result.accounts { account.state is :unused }
+  claim every account in result.accounts { account == Account {} }
+  claim result.free_blocks() == slots * limits.reserve + limits.shared
 
   Ledger { limits, accounts: List.filled(slots, Account {}), lent: 0 }
 }
@@ -63,12 +73,20 @@ pub fn Ledger.promised(self) -> Int {
   @accounts.sum(account => account.window())
 }
 
+// The blocks that hold no bytes. The ledger never accepts more than it has blocks for.
+pub spec fn Ledger.free_blocks(self) -> Int {
+  claim result >= 0
+
+  @accounts.size * @limits.reserve + @limits.shared - @accounts.sum(account => account.blocks())
+}
+
 // Space goes by whole blocks, so a byte that's confirmed isn't free until the rest of its block is.
 pub fn Ledger.free_space(self) -> Int {
   spec capacity = (@accounts.size * @limits.reserve + @limits.shared) * block_size
 
   claim result <= capacity - @accounts.sum(account => account.acknowledged - account.confirmed)
   claim result >= @accounts.sum(account => account.promised - account.acknowledged)
+  claim result == @free_blocks() * block_size + @accounts.sum(account => account.spare())
 
   (@accounts.size * @limits.reserve + @limits.shared) * block_size
     - @accounts.sum(account => account.held() + account.confirmed % block_size)
@@ -214,9 +232,12 @@ spec fn borrowed_by_rate(before: Account, after: Account, drained: Int) -> Bool 
   after.borrowed <= before.borrowed or after.borrowed * block_size <= 4 * drained
 }
 
-spec fn Ledger.only_changed(self, before: Ledger, slot: Slot) -> Bool {
+pub spec fn Ledger.only_changed(self, before: Ledger, slot: Slot) -> Bool {
   @limits == before.limits
     and @accounts.size == before.accounts.size
+    and slot < @accounts.size
+    and @free_blocks() + @accounts[slot].blocks()
+      == before.free_blocks() + before.accounts[slot].blocks()
     and every other in 0..@accounts.size {
       other == slot or @accounts[other] == before.accounts[other]
     }

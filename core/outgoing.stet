@@ -1,19 +1,33 @@
 // The bytes that a local sender has handed over, and which of them to put on the hop next.
-import ./pool { Buffer, Pool }
+import ./pool { Buffer, Pool, block_size }
 import ./spans { Span, Spans }
 
 pub type Outgoing {
-  buffer: Buffer = Buffer.new(:outgoing),
+  pub readonly buffer: Buffer,
   pub readonly confirmed: Size = 0,
   pub readonly sent: Size = 0,  // Every byte before this has been sent at least once.
   pub readonly stored: Size = 0,
   lost: Spans = Spans.new(),
 } where confirmed <= sent <= stored
+  claim @lost.is_within(@confirmed, @sent)
 
-pub fn Outgoing.new() -> Outgoing { Outgoing {} }
+// It has just the blocks that its unconfirmed bytes lie in, as it does until it's discarded.
+pub spec fn Outgoing.is_intact(self) -> Bool {
+  @buffer.first() == @confirmed / block_size and @buffer.end() == @stored.ceil_div(block_size)
+}
+
+pub fn Outgoing.new(slot: Size) -> Outgoing { Outgoing { buffer: Buffer.new(:outgoing, slot) } }
 
 // The ledger has to have promised room for the bytes.
 pub fn Outgoing.store(edit self, edit pool: Pool, bytes: [u8]) {
+  proved require pool.lends(@buffer) and @is_intact() and @buffer.direction is :outgoing
+  proved require @stored + bytes.size <= Size.largest()
+  proved require (@stored + bytes.size).ceil_div(block_size) - @buffer.end()
+    <= pool.room_for(:outgoing)
+  claim never panics
+  claim pool.traded(old pool, @buffer, old @buffer) and @is_intact()
+  claim @stored == old @stored + bytes.size
+
   if not pool.write(edit @buffer, @stored, bytes) {
     panic("a promised window has room in the pool")
   }
@@ -29,6 +43,8 @@ pub fn Outgoing.next_span(self) -> Span? {
 
 // Appends the first `size` bytes of next_span to a packet.
 pub fn Outgoing.send(edit self, pool: Pool, size: Size, edit packet: List<u8>) {
+  proved require pool.lends(@buffer) and @is_intact()
+  proved require @next_span() is some(next) and size <= next.size()
   claim packet.size == old packet.size + size and packet[..old packet.size] == old packet
   claim (old self).next_span() is some(span) and span.start + size <= @sent
 
@@ -41,6 +57,8 @@ pub fn Outgoing.send(edit self, pool: Pool, size: Size, edit packet: List<u8>) {
 }
 
 pub fn Outgoing.note_lost(edit self, offset: Size, size: Size) {
+  require offset + size <= @sent
+
   start = max(offset, @confirmed)
   if start < offset + size { @lost.add(Span { start, end: offset + size }) }
 }
@@ -48,6 +66,10 @@ pub fn Outgoing.note_lost(edit self, offset: Size, size: Size) {
 // Frees the bytes before an offset, which the receiver has.
 pub fn Outgoing.confirm(edit self, edit pool: Pool, offset: Size) {
   require @confirmed <= offset <= @sent
+  proved require pool.lends(@buffer) and @is_intact()
+  claim never panics
+  claim pool.traded(old pool, @buffer, old @buffer) and @is_intact()
+  claim @confirmed == offset
 
   @confirmed = offset
   @lost.remove_before(offset)
@@ -56,6 +78,11 @@ pub fn Outgoing.confirm(edit self, edit pool: Pool, offset: Size) {
 
 // Drops every byte. Nothing may be stored afterward.
 pub fn Outgoing.discard(edit self, edit pool: Pool) {
+  proved require pool.lends(@buffer)
+  claim never panics
+  claim pool.traded(old pool, @buffer, old @buffer) and @buffer.count() == 0
+  claim @confirmed == @sent and @stored == @sent
+
   pool.release_all(edit @buffer)
   @lost = Spans.new()
   @stored = @sent

@@ -5,7 +5,7 @@ fn Outgoing.next_text(edit self, pool: Pool, limit: Size) -> Text {
 }
 
 test "lost bytes go before new ones, unless they have been confirmed" {
-  var pool = Pool.new(1, 0), stream = Outgoing.new()
+  var pool = Pool.new(1, 0), stream = Outgoing.new(slot: 0)
   stream.store(edit pool, "abcdefgh")
   expect stream.next_text(pool, 6) == "abcdef"
   stream.note_lost(1, 4)
@@ -15,7 +15,7 @@ test "lost bytes go before new ones, unless they have been confirmed" {
 }
 
 test "a discarded stream sends nothing, and frees its block" {
-  var pool = Pool.new(1, 0), stream = Outgoing.new()
+  var pool = Pool.new(1, 0), stream = Outgoing.new(slot: 0)
   stream.store(edit pool, "abcd")
   expect stream.next_text(pool, 2) == "ab"
   stream.discard(edit pool)

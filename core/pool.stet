@@ -9,21 +9,100 @@ pub type Direction = outgoing | incoming
 pub type Pool {
   bytes: List<u8>,
   free_blocks: List<u32>,
-  room: [Size; 2],  // How many more blocks each Direction may take.
+  room: [Size; 2],                 // How many more blocks each Direction may take.
+  places: ProofOnly<List<Place>>,  // Where each block is.
 }
+  claim @bytes.size == @places.size * block_size
+  claim @room[0] + @room[1] == @free_blocks.size
+  claim every at, block in @free_blocks { block < @places.size and @places[block] == :free(at) }
+
+// A block is at one position in the free list, or is one block of one stream. Since it has only one
+// place, no two streams can share it.
+type Place = free(Int) | lent(Direction, Int, Int)
 
 // One stream's bytes, addressed by their offsets in the stream. Blocks start at multiples of
 // block_size, so both proxies need the same number of blocks for the same bytes.
-pub type Buffer { direction: Direction, first_block: Size = 0, blocks: Deque<u32> = Deque() }
+pub type Buffer {
+  pub readonly direction: Direction,
+  slot: ProofOnly<Int>,
+  first_block: Size = 0,
+  blocks: Deque<u32> = Deque(),
+}
 
-pub fn Buffer.new(direction: Direction) -> Buffer { Buffer { direction } }
+// A pool has at most one buffer in use for each direction of each slot.
+pub fn Buffer.new(direction: Direction, slot: Size) -> Buffer {
+  Buffer { direction, slot: proof_only(slot) }
+}
+
+pub spec fn Buffer.is_for(self, direction: Direction, slot: Int) -> Bool {
+  @direction == direction and @slot == slot
+}
+
+pub spec fn Buffer.is_apart_from(self, other: Buffer) -> Bool {
+  not other.is_for(@direction, @slot)
+}
+
+// The buffer has the stream's blocks from `first` up to `end`.
+pub spec fn Buffer.first(self) -> Int { @first_block }
+pub spec fn Buffer.end(self) -> Int { @first_block + @blocks.size }
+pub spec fn Buffer.count(self) -> Int { @blocks.size }
+
+pub spec fn Buffer.covers(self, start: Int, end: Int) -> Bool {
+  @first() * block_size <= start and end <= @end() * block_size
+}
+
+pub spec fn Pool.size(self) -> Int { @bytes.size }
+pub spec fn Pool.used_blocks(self) -> Int { @places.size - @free_blocks.size }
+
+// How many more blocks a direction may take.
+pub spec fn Pool.room_for(self, direction: Direction) -> Int { @room[Int(direction)] }
+
+// Each of the buffer's blocks is its own.
+pub spec fn Pool.lends(self, buffer: Buffer) -> Bool {
+  opaque
+  buffer.end() * block_size <= Size.largest() and every at, block in buffer.blocks.items() {
+    block < @places.size
+      and @places[block] == :lent(buffer.direction, buffer.slot, buffer.first_block + at)
+  }
+}
+
+// A new buffer has no blocks, so any pool can take it on.
+pub proof fn lends_nothing(pool: Pool, buffer: Buffer) {
+  require buffer.end() == 0
+  claim pool.lends(buffer)
+}
+
+// Every other stream has what it had before.
+pub spec fn Pool.spares_all_but(self, before: Pool, buffer: Buffer) -> Bool {
+  every other: Buffer {
+    if other.is_apart_from(buffer) and before.lends(other) { @lends(other) }
+  }
+}
+
+// The buffer has only traded blocks with its direction's room.
+pub spec fn Pool.traded(self, before: Pool, buffer: Buffer, was: Buffer) -> Bool {
+  buffer.is_for(was.direction, was.slot)
+    and @lends(buffer)
+    and @size() == before.size()
+    and @used_blocks() == before.used_blocks() + buffer.count() - was.count()
+    and @spares_all_but(before, was)
+    and every direction: Direction {
+      @room_for(direction)
+        == before.room_for(direction)
+          + if direction == was.direction { was.blocks.size - buffer.blocks.size } else { 0 }
+    }
+}
 
 pub fn Pool.new(outgoing_blocks: Size, incoming_blocks: Size) -> Pool {
+  claim result.room_for(:outgoing) == outgoing_blocks and result.used_blocks() == 0
+  claim result.size() == (outgoing_blocks + incoming_blocks) * block_size
+
   count = outgoing_blocks + incoming_blocks
   Pool {
     bytes: List.filled(count * block_size, u8(0)),
     free_blocks: List.filled_by(count, i => u32(i)),
     room: [outgoing_blocks, incoming_blocks],
+    places: proof_only(range_list(0, count).map(at => Place.free(at))),
   }
 }
 
@@ -35,13 +114,25 @@ pub fn Pool.used_space(self) -> Int { @bytes.size - @free_blocks.size * block_si
 // Stores bytes at an offset, and takes blocks for any gap before them too. If there isn't room, it
 // changes nothing and returns false.
 pub fn Pool.write(edit self, edit buffer: Buffer, offset: Size, bytes: [u8]) -> Bool {
+  proved require @lends(buffer) and buffer.first() * block_size <= offset
+  proved require offset + bytes.size <= Size.largest()
+  spec was = old buffer
+  spec needed = if bytes.size == 0 { 0 } else { (offset + bytes.size).ceil_div(block_size) }
+
+  claim never panics
+  claim result == (needed - was.end() <= (old self).room_for(was.direction))
+  claim @traded(old self, buffer, was) and buffer.first() == was.first()
+  claim buffer.end() == if result { max(was.end(), needed) } else { was.end() }
+
   if bytes.is_empty() { return true }
 
   missing = (offset + bytes.size).ceil_div(block_size) - buffer.first_block - buffer.blocks.size
   if missing > @room[Int(buffer.direction)] { return false }
-  for _ in 0..missing {
-    buffer.blocks.push_back(@free_blocks.pop() else panic("room counts the free blocks"))
-    @room[Int(buffer.direction)] -= 1
+  for taken in 0..missing {
+    invariant @traded(old self, buffer, was)
+    invariant buffer.first() == was.first() and buffer.end() == was.end() + taken
+
+    @lend_block(edit buffer)
   }
 
   var done = 0
@@ -56,8 +147,25 @@ pub fn Pool.write(edit self, edit buffer: Buffer, offset: Size, bytes: [u8]) -> 
   true
 }
 
+fn Pool.lend_block(edit self, edit buffer: Buffer) {
+  proved require @lends(buffer) and @room_for(buffer.direction) > 0
+  proved require (buffer.end() + 1) * block_size <= Size.largest()
+  claim never panics
+  claim @traded(old self, buffer, old buffer)
+  claim buffer.first() == (old buffer).first() and buffer.end() == (old buffer).end() + 1
+
+  block = @free_blocks.pop() else panic("room counts the free blocks")
+  @places =
+    proof_only(@places.with_item_at(block, :lent(buffer.direction, buffer.slot, buffer.end())))
+  buffer.blocks.push_back(block)
+  @room[Int(buffer.direction)] -= 1
+}
+
 // Fills out with the bytes from an offset on, which have to be in the buffer.
 pub fn Pool.read(self, buffer: Buffer, offset: Size, edit out: [u8]) {
+  proved require @lends(buffer) and buffer.covers(offset, offset + out.size)
+  claim never panics
+
   var done = 0
   while done < out.size {
     decreases out.size - done
@@ -70,20 +178,50 @@ pub fn Pool.read(self, buffer: Buffer, offset: Size, edit out: [u8]) {
 
 // Gives back each block that lies wholly before an offset.
 pub fn Pool.release_before(edit self, edit buffer: Buffer, offset: Size) {
+  proved require @lends(buffer) and buffer.first() <= offset / block_size <= buffer.end()
+  claim never panics
+  claim @traded(old self, buffer, old buffer)
+  claim buffer.first() == offset / block_size and buffer.end() == (old buffer).end()
+
   @release(edit buffer, offset / block_size - buffer.first_block)
 }
 
 pub fn Pool.release_all(edit self, edit buffer: Buffer) {
+  proved require @lends(buffer)
+  claim never panics
+  claim @traded(old self, buffer, old buffer)
+  claim buffer.first() == buffer.end()
+
   @release(edit buffer, buffer.blocks.size)
   buffer.blocks.shrink_to_fit()
 }
 
 fn Pool.release(edit self, edit buffer: Buffer, count: Int) {
-  for _ in 0..count {
-    @free_blocks.push(buffer.blocks.pop_front() else panic("only stored bytes are released"))
-    @room[Int(buffer.direction)] += 1
-    buffer.first_block += 1
+  proved require @lends(buffer) and 0 <= count <= buffer.blocks.size
+  claim never panics
+  claim @traded(old self, buffer, old buffer)
+  claim buffer.first() == (old buffer).first() + count and buffer.end() == (old buffer).end()
+
+  for released in 0..count {
+    invariant @traded(old self, buffer, old buffer)
+    invariant buffer.first() == (old buffer).first() + released
+      and buffer.end() == (old buffer).end()
+
+    @release_block(edit buffer)
   }
+}
+
+fn Pool.release_block(edit self, edit buffer: Buffer) {
+  proved require @lends(buffer) and buffer.blocks.size > 0
+  claim never panics
+  claim @traded(old self, buffer, old buffer)
+  claim buffer.first() == (old buffer).first() + 1 and buffer.end() == (old buffer).end()
+
+  block = buffer.blocks.pop_front() else panic("only stored bytes are released")
+  @places = proof_only(@places.with_item_at(block, :free(@free_blocks.size)))
+  @free_blocks.push(block)
+  @room[Int(buffer.direction)] += 1
+  buffer.first_block += 1
 }
 
 // Where an offset is in the pool's memory, and how many of the wanted bytes are in the same block.

@@ -7,7 +7,7 @@ fn contents(pool: Pool, buffer: Buffer, from: Size, to: Size) -> List<u8> {
 }
 
 test "a write that doesn't fit changes nothing" {
-  var pool = Pool.new(2, 1), buffer = Buffer.new(:outgoing)
+  var pool = Pool.new(2, 1), buffer = Buffer.new(:outgoing, slot: 0)
   expect pool.write(edit buffer, 0, "kept")
   expect not pool.write(edit buffer, 0, List.filled(2 * block_size + 1, u8(7)))
   expect contents(pool, buffer, 0, 4) == "kept".bytes
@@ -15,7 +15,9 @@ test "a write that doesn't fit changes nothing" {
 }
 
 test "one direction can't take the other's room" {
-  var pool = Pool.new(1, 1), outgoing = Buffer.new(:outgoing), incoming = Buffer.new(:incoming)
+  var pool = Pool.new(1, 1)
+  var outgoing = Buffer.new(:outgoing, slot: 0)
+  var incoming = Buffer.new(:incoming, slot: 0)
   expect not pool.write(edit incoming, block_size, "x")
   expect pool.write(edit incoming, block_size - 1, "x")
   expect pool.write(edit outgoing, 0, "y")
@@ -28,7 +30,7 @@ data Model { bytes: List<u8> = [], start: Size = 0 }
 
 test "streams that share the pool keep their own bytes" (steps: List<Step>) {
   var pool = Pool.new(8, 0), rng = random.new(1)
-  var buffers = List.filled(3, Buffer.new(:outgoing)), models = List.filled(3, Model {})
+  var buffers = List.filled_by(3, i => Buffer.new(:outgoing, i)), models = List.filled(3, Model {})
   for step in steps {
     match step {
       :append(i, size) => {
@@ -43,7 +45,7 @@ test "streams that share the pool keep their own bytes" (steps: List<Step>) {
       }
       :restart(i) => {
         pool.release_all(edit buffers[i])
-        buffers[i] = Buffer.new(:outgoing)
+        buffers[i] = Buffer.new(:outgoing, i)
         models[i] = Model {}
       }
     }

@@ -130,6 +130,7 @@ pub fn seal(edit out: List<u8>, seed: u32) {
 
 pub fn decode(bytes: [u8], seed: u32) -> Packet fails BadPacket {
   claim never panics
+  claim if succeeds { is_sendable(result) }
   claim every packet: Packet {
     if is_sendable(packet) and is_sealed(bytes, packet_bytes(packet), seed) {
       succeeds and result == packet
@@ -171,6 +172,7 @@ fn read_header(edit input: Cursor) -> Header {
 }
 
 fn read_acks(edit input: Cursor) -> List<Span> {
+  claim if succeeds { are_sendable(result) }
   claim every sent: List<Span> {
     if are_sendable(sent) and (old input.rest).starts_with(acks_bytes(sent)) {
       succeeds and result == sent and old input.rest == acks_bytes(sent) + input.rest
@@ -182,6 +184,7 @@ fn read_acks(edit input: Cursor) -> List<Span> {
 
   var acks = List<Span>(), end: Size = 0
   for i in 0..count {
+    invariant acks.size == i and is_rising(acks) and end == (acks.last()?.end else 0)
     invariant every sent: List<Span> {
       if are_sendable(sent) and (old input.rest).starts_with(acks_bytes(sent)) {
         count == sent.size
@@ -200,6 +203,7 @@ fn read_acks(edit input: Cursor) -> List<Span> {
 }
 
 fn read_run(edit input: Cursor, after: Size) -> Span {
+  claim if succeeds { after <= result.start }
   claim every run: Span {
     if after <= run.start and (old input.rest).starts_with(run_bytes(run, after)) {
       succeeds and result == run and old input.rest == run_bytes(run, after) + input.rest
