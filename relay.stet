@@ -9,7 +9,7 @@ pub fn Proxy.receive_packet(edit self, bytes: [u8], now: MonotonicTime) fails Ba
     if (old self).has(flow) and @has_confirmed_more(old self, flow) {
       wire.decode(bytes, @receive_seed) returns packet
         and (old self).status_in(packet, flow) is some(status)
-        and @has_confirmed_just(old self, flow, status)
+        and @has_followed(old self, flow, status)
     }
   }
 
@@ -42,10 +42,7 @@ pub fn Proxy.receive_packet(edit self, bytes: [u8], now: MonotonicTime) fails Ba
 pub fn Proxy.next_packet(edit self, now: MonotonicTime, edit packet: List<u8>) -> Bool {
   // The far proxy can decode the packet, and all that it says of a flow is true.
   claim if result {
-    wire.decode(packet, @send_seed) returns sent
-      and sent.header.from == @session
-      and sent.header.to == @far_session
-      and if sent.segment is some(segment) { @is_true(segment) }
+    wire.decode(packet, @send_seed) returns sent and @tells_truth(sent)
   }
 
   // It only aborts a flow if nothing has been acknowledged for give_up_after.
@@ -69,12 +66,8 @@ pub fn Proxy.next_packet(edit self, now: MonotonicTime, edit packet: List<u8>) -
   is_numbered = is_ping or turn is not none
   if not is_numbered and @now < @link.next_ack_time() { return false }
 
-  packet.clear()
   number = if is_numbered { @link.next_number() } else { 0 }
-  wire.put_header(edit packet, Header { from: @session, to: @far_session, number }, @link.acks())
-  @link.note_acks_sent()
-  cargo: Cargo? = if turn is some(slot) { @put_segment(slot, edit packet) } else { none }
-  wire.seal(edit packet, @send_seed)
+  cargo = @write_packet(number, turn, edit packet)
   if is_numbered { @link.note_sent(@now, cargo) }
   @pacer.note_sent(u16(packet.size), @now)
   true
@@ -164,6 +157,20 @@ fn Proxy.run_timers(edit self) {
   }
 }
 
+// Replaces `packet` with one that has the acknowledgments that are owed, and a flow's segment if
+// it has the turn.
+fn Proxy.write_packet(edit self, number: Size, turn: Slot?, edit packet: List<u8>) -> Cargo? {
+  claim wire.decode(packet, @send_seed) returns sent and @tells_truth(sent)
+  claim @only_aborted(old self, none)
+
+  packet.clear()
+  wire.put_header(edit packet, Header { from: @session, to: @far_session, number }, @link.acks())
+  @link.note_acks_sent()
+  cargo: Cargo? = if turn is some(slot) { @put_segment(slot, edit packet) } else { none }
+  wire.seal(edit packet, @send_seed)
+  cargo
+}
+
 // Adds a flow's status to a packet, and as many of its bytes as fit.
 fn Proxy.put_segment(edit self, slot: Slot, edit packet: List<u8>) -> Cargo {
   claim any segment: Segment {
@@ -208,15 +215,8 @@ fn Proxy.put_segment(edit self, slot: Slot, edit packet: List<u8>) -> Cargo {
 fn Proxy.take_segment(edit self, segment: Segment) -> Bool fails BadPacket {
   proved require wire.is_sendable_segment(segment)
   claim every flow: FlowId {
-    if (old self).has(flow) and @has_confirmed_more(old self, flow) {
-      (old self).is_about(segment.status, flow)
-        and @has_confirmed_just(old self, flow, segment.status)
-    }
-  }
-
-  claim every flow: FlowId {
-    if (old self).is_live(flow) and @failure(flow) is some(failure) {
-      (old self).is_about(segment.status, flow) and segment.status.failure == failure
+    if (old self).has(flow) and @has_moved(old self, flow) {
+      (old self).is_about(segment.status, flow) and @has_followed(old self, flow, segment.status)
     }
   }
 
@@ -233,9 +233,20 @@ fn Proxy.take_segment(edit self, segment: Segment) -> Bool fails BadPacket {
     @changed.add(slot)
   }
 
-  if generation < @flows[slot].generation { return true }
+  generation < @flows[slot].generation or @update_flow(segment)
+}
 
-  Status { end, is_retired, .. } = segment.status
+// Takes a segment for the flow that's now in its slot.
+fn Proxy.update_flow(edit self, segment: Segment) -> Bool fails BadPacket {
+  proved require segment.status.slot < @flows.size and wire.is_sendable_segment(segment)
+  claim @only_changed_slot(old self, segment.status.slot)
+  claim every flow: FlowId {
+    if (old self).has(flow) and @has_moved(old self, flow) {
+      @has_followed(old self, flow, segment.status)
+    }
+  }
+
+  Status { slot, end, is_retired, .. } = segment.status
   if not @flows[slot].incoming.agrees_with(segment.offset + segment.payload.size, end) {
     fail :malformed
   }
@@ -252,10 +263,15 @@ fn Proxy.take_segment(edit self, segment: Segment) -> Bool fails BadPacket {
 
 fn Proxy.take_status(edit self, status: Status) fails BadPacket {
   proved require status.slot < @flows.size and @flows[status.slot].is_live()
+  spec known_end = (old @flows)[status.slot].incoming.end
+
+  claim @only_changed_slot(old self, status.slot)
+  claim if succeeds {
+    @flows[status.slot].incoming.end == (known_end else status.end)
+  }
+
   claim every flow: FlowId {
-    if (old self).has(flow) and @has_confirmed_more(old self, flow) {
-      flow.slot == status.slot and @has_confirmed_just(old self, flow, status)
-    }
+    if (old self).has(flow) and @has_moved(old self, flow) { @has_followed(old self, flow, status) }
   }
 
   slot = status.slot
@@ -295,6 +311,7 @@ fn Proxy.take_payload(edit self, segment: Segment) -> Bool {
   proved require @flows.get(segment.status.slot) is some(found)
     and found.is_live()
     and segment.offset + segment.payload.size <= (found.incoming.end else Size.largest())
+  claim @only_changed_slot(old self, segment.status.slot) and @only_aborted(old self, none)
 
   edit flow = @flows[segment.status.slot]
   received = flow.incoming.received

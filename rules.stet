@@ -29,6 +29,12 @@ spec fn Proxy.failure(self, flow: FlowId) -> Failure? {
 
 spec fn Proxy.is_aborted(self, flow: FlowId) -> Bool { @failure(flow) is not none }
 
+// All the bytes that `write` has accepted for a flow. While it's live, the pool's memory has those
+// that aren't confirmed.
+spec fn Proxy.written(self, flow: FlowId) -> [u8] {
+  if @flows.get(flow.slot) is some(found) { found.outgoing.written } else { [] }
+}
+
 // How many of the sender's bytes the far proxy has confirmed, while the flow is live.
 spec fn Proxy.confirmed(self, flow: FlowId) -> Int {
   @ledger.accounts.get(flow.slot)?.confirmed else 0
@@ -48,20 +54,35 @@ spec fn Proxy.has_ended(self, flow: FlowId) -> Bool {
   @flows.get(flow.slot) is some(found) and found.incoming.has_ended
 }
 
+// The far proxy has had a say in the flow: more of it is confirmed than before, or it has failed.
+spec fn Proxy.has_moved(self, before: Proxy, flow: FlowId) -> Bool {
+  @has_confirmed_more(before, flow) or @failure(flow) != before.failure(flow)
+}
+
 spec fn Proxy.has_confirmed_more(self, before: Proxy, flow: FlowId) -> Bool {
   @is_close_confirmed(flow) != before.is_close_confirmed(flow)
     or (@is_live(flow) and @confirmed(flow) != before.confirmed(flow))
 }
 
-// All that has been confirmed since is what this status says.
-spec fn Proxy.has_confirmed_just(self, before: Proxy, flow: FlowId, status: Status) -> Bool {
+// The flow has moved only as this status says.
+spec fn Proxy.has_followed(self, before: Proxy, flow: FlowId, status: Status) -> Bool {
   before.is_live(flow)
     and before.ledger.accounts.get(flow.slot) is some(account)
-    and (if @is_live(flow) { @confirmed(flow) == max(account.confirmed, status.delivered) })
+    and (if @is_live(flow) {
+      @confirmed(flow) == max(account.confirmed, status.delivered)
+    } else {
+      @failure(flow) == status.failure
+    })
     and (@is_close_confirmed(flow) == before.is_close_confirmed(flow)
       or (status.confirms_end
         and account.state is :closing
         and status.delivered == account.acknowledged))
+}
+
+spec fn Proxy.tells_truth(self, packet: Packet) -> Bool {
+  packet.header.from == @session
+    and packet.header.to == @far_session
+    and if packet.segment is some(segment) { @is_true(segment) }
 }
 
 // A segment says how its flow really stands in this proxy.
@@ -73,6 +94,8 @@ spec fn Proxy.is_true(self, segment: Segment) -> Bool {
     and status.delivered == flow.incoming.delivered
     and status.confirms_end == flow.incoming.has_ended
     and status.failure == flow.failure
+    and (segment.payload.size == 0
+      or appears_at(flow.outgoing.written, segment.payload, segment.offset))
     and status.is_retired == flow.is_retired
     and (status.end is not none) == (account.state is :closing)
     and if status.end is some(end) { end == account.acknowledged }
@@ -94,9 +117,14 @@ spec fn Proxy.status_in(self, packet: Packet, flow: FlowId) -> Status? {
   }
 }
 
+// No other flow has changed, and nor has this one if it's over.
 spec fn Proxy.only_changed(self, before: Proxy, flow: FlowId) -> Bool {
+  @only_changed_slot(before, if before.is_live(flow) { flow.slot } else { none })
+}
+
+spec fn Proxy.only_changed_slot(self, before: Proxy, changed: Slot?) -> Bool {
   @flows.size == before.flows.size and every slot in 0..@flows.size {
-    (slot == flow.slot and before.is_live(flow))
+    (changed is some(it) and it == slot)
       or (identical(@flows[slot], before.flows[slot])
         and @ledger.accounts[slot] == before.ledger.accounts[slot])
   }
@@ -115,6 +143,7 @@ spec fn Proxy.only_aborted(self, before: Proxy, failure: Failure?) -> Bool {
     now = @flows[slot]
     was = before.flows[slot]
     now.serial == was.serial
+      and now.outgoing.written == was.outgoing.written
       and now.is_close_confirmed == was.is_close_confirmed
       and now.incoming.delivered == was.incoming.delivered
       and now.incoming.has_ended == was.incoming.has_ended

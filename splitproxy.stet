@@ -119,8 +119,17 @@ pub unique type Proxy {
     }
   }
 
+  // Only `write` adds to a flow's bytes, and nothing changes them.
+  claim every method except [write] {
+    every flow: FlowId {
+      if @has(flow) {
+        @written(flow) == if (old self).has(flow) { (old self).written(flow) } else { [] }
+      }
+    }
+  }
+
   // Only a packet confirms a sender's bytes or its close.
-  claim every method except [receive_packet, take_segment, take_status] {
+  claim every method except [receive_packet, take_segment, update_flow, take_status] {
     every flow: FlowId {
       if (old self).has(flow) {
         @is_close_confirmed(flow) == (old self).is_close_confirmed(flow)
@@ -209,6 +218,7 @@ pub fn Proxy.write(edit self, flow: FlowId, bytes: [u8]) -> Size fails Refusal {
 
   claim if succeeds { @window(flow) >= (old self).window(flow) - result }
   claim if succeeds { @held(flow) == (old self).held(flow) + result }
+  claim if succeeds { @written(flow) == (old self).written(flow) + bytes[..result] }
   claim if fails { identical(self, old self) }
   claim @only_changed(old self, flow)
 
@@ -372,6 +382,7 @@ fn Proxy.opens_in(self, slot: Slot) -> Bool { (slot < @settings.max_flows) == (@
 
 fn Proxy.start_flow(edit self, slot: Slot, generation: Size, destination: [u8]) {
   proved require slot < @flows.size and @flows[slot].is_retired and not @vacant.is_queued[slot]
+  claim @only_changed_slot(old self, slot)
 
   @last_serial += 1
   is_from_far = not @opens_in(slot)
@@ -390,6 +401,9 @@ fn Proxy.start_flow(edit self, slot: Slot, generation: Size, destination: [u8]) 
 
 // The first failure stands, and one that comes after both clean closes has nothing left to spoil.
 fn Proxy.fail_flow(edit self, slot: Slot, failure: Failure) {
+  claim @only_changed_slot(old self, slot) and @only_aborted(old self, failure)
+  claim slot < @flows.size and (not @flows[slot].is_live() or @flows[slot].is_complete())
+
   if not @flows[slot].is_live() or @flows[slot].is_complete() { return }
   @flows[slot].failure = failure
   release_space(slot, edit @flows[slot], edit @pool, edit @ledger)

@@ -53,13 +53,17 @@ pub fn Flow.unused(slot: Size) -> Flow {
   }
 }
 
-// A live flow has the blocks that it needs, and one that's over has none.
+// A live flow has its bytes in the pool, and one that's over has no blocks.
 pub spec fn Flow.is_in(self, pool: Pool, slot: Int) -> Bool {
   @outgoing.buffer.is_for(:outgoing, slot)
     and @incoming.buffer.is_for(:incoming, slot)
     and pool.lends(@outgoing.buffer)
     and pool.lends(@incoming.buffer)
-    and if @is_live() { @outgoing.is_intact() and @incoming.is_intact() } else { @blocks() == 0 }
+    and if @is_live() {
+      @outgoing.is_kept_in(pool) and @incoming.is_intact()
+    } else {
+      @blocks() == 0
+    }
 }
 
 pub spec fn Flow.blocks(self) -> Int { @outgoing.buffer.count() + @incoming.buffer.count() }

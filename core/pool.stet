@@ -75,7 +75,35 @@ pub proof fn lends_nothing(pool: Pool, buffer: Buffer) {
 // Every other stream has what it had before.
 pub spec fn Pool.spares_all_but(self, before: Pool, buffer: Buffer) -> Bool {
   every other: Buffer {
-    if other.is_apart_from(buffer) and before.lends(other) { @lends(other) }
+    if other.is_apart_from(buffer) and before.lends(other) {
+      @lends(other) and @has_same_bytes(before, other, other)
+    }
+  }
+}
+
+// The byte that the pool's memory has for an offset of a stream.
+pub spec fn Pool.byte_at(self, buffer: Buffer, offset: Int) -> u8? {
+  opaque
+  if buffer.blocks.items().get(offset / block_size - buffer.first_block) is some(block)
+      and offset >= 0 {
+    @bytes.get(Int(block) * block_size + offset % block_size)
+  } else {
+    none
+  }
+}
+
+// Wherever a buffer has a block both now and before, its bytes are the same.
+pub spec fn Pool.has_same_bytes(self, before: Pool, buffer: Buffer, was: Buffer) -> Bool {
+  every offset in max(buffer.first(), was.first()) * block_size
+      ..min(buffer.end(), was.end()) * block_size {
+    @byte_at(buffer, offset) == before.byte_at(was, offset)
+  }
+}
+
+// The buffer has these bytes, from this offset on.
+pub spec fn Pool.holds(self, buffer: Buffer, start: Int, bytes: [u8]) -> Bool {
+  every offset in start..start + bytes.size {
+    @byte_at(buffer, offset) == some(bytes[offset - start])
   }
 }
 
@@ -123,6 +151,11 @@ pub fn Pool.write(edit self, edit buffer: Buffer, offset: Size, bytes: [u8]) -> 
   claim result == (needed - was.end() <= (old self).room_for(was.direction))
   claim @traded(old self, buffer, was) and buffer.first() == was.first()
   claim buffer.end() == if result { max(was.end(), needed) } else { was.end() }
+  claim if result { @holds(buffer, offset, bytes) }
+  claim every other in was.first() * block_size..was.end() * block_size {
+    (result and offset <= other < offset + bytes.size)
+      or @byte_at(buffer, other) == (old self).byte_at(was, other)
+  }
 
   if bytes.is_empty() { return true }
 
@@ -131,27 +164,48 @@ pub fn Pool.write(edit self, edit buffer: Buffer, offset: Size, bytes: [u8]) -> 
   for taken in 0..missing {
     invariant @traded(old self, buffer, was)
     invariant buffer.first() == was.first() and buffer.end() == was.end() + taken
+    invariant @has_same_bytes(old self, buffer, was)
 
     @lend_block(edit buffer)
   }
 
   var done = 0
   while done < bytes.size {
+    invariant @traded(old self, buffer, was)
+    invariant 0 <= done <= bytes.size and @holds(buffer, offset, bytes[..done])
+    invariant every other in was.first() * block_size..was.end() * block_size {
+      offset <= other < offset + done or @byte_at(buffer, other) == (old self).byte_at(was, other)
+    }
+
     decreases bytes.size - done
 
-    (at, size) = buffer.locate(offset + done, bytes.size - done)
-    @bytes[at..at + size].copy_from(bytes[done..done + size])
-    done += size
+    done += @write_in_block(buffer, offset + done, bytes[done..])
   }
 
   true
+}
+
+// Writes as many of the bytes as fit in the offset's block, and returns how many.
+fn Pool.write_in_block(edit self, buffer: Buffer, offset: Size, bytes: [u8]) -> Int {
+  proved require @lends(buffer) and buffer.covers(offset, offset + 1)
+  claim never panics
+  claim result == min(bytes.size, block_size - offset % block_size)
+  claim @traded(old self, buffer, buffer) and @holds(buffer, offset, bytes[..result])
+  claim every other in buffer.first() * block_size..buffer.end() * block_size {
+    offset <= other < offset + result
+      or @byte_at(buffer, other) == (old self).byte_at(buffer, other)
+  }
+
+  (at, size) = buffer.locate(offset, bytes.size)
+  @bytes[at..at + size].copy_from(bytes[..size])
+  size
 }
 
 fn Pool.lend_block(edit self, edit buffer: Buffer) {
   proved require @lends(buffer) and @room_for(buffer.direction) > 0
   proved require (buffer.end() + 1) * block_size <= Size.largest()
   claim never panics
-  claim @traded(old self, buffer, old buffer)
+  claim @traded(old self, buffer, old buffer) and @has_same_bytes(old self, buffer, old buffer)
   claim buffer.first() == (old buffer).first() and buffer.end() == (old buffer).end() + 1
 
   block = @free_blocks.pop() else panic("room counts the free blocks")
@@ -165,9 +219,11 @@ fn Pool.lend_block(edit self, edit buffer: Buffer) {
 pub fn Pool.read(self, buffer: Buffer, offset: Size, edit out: [u8]) {
   proved require @lends(buffer) and buffer.covers(offset, offset + out.size)
   claim never panics
+  claim @holds(buffer, offset, out)
 
   var done = 0
   while done < out.size {
+    invariant 0 <= done <= out.size and @holds(buffer, offset, out[..done])
     decreases out.size - done
 
     (at, size) = buffer.locate(offset + done, out.size - done)
@@ -180,7 +236,7 @@ pub fn Pool.read(self, buffer: Buffer, offset: Size, edit out: [u8]) {
 pub fn Pool.release_before(edit self, edit buffer: Buffer, offset: Size) {
   proved require @lends(buffer) and buffer.first() <= offset / block_size <= buffer.end()
   claim never panics
-  claim @traded(old self, buffer, old buffer)
+  claim @traded(old self, buffer, old buffer) and @has_same_bytes(old self, buffer, old buffer)
   claim buffer.first() == offset / block_size and buffer.end() == (old buffer).end()
 
   @release(edit buffer, offset / block_size - buffer.first_block)
@@ -189,7 +245,7 @@ pub fn Pool.release_before(edit self, edit buffer: Buffer, offset: Size) {
 pub fn Pool.release_all(edit self, edit buffer: Buffer) {
   proved require @lends(buffer)
   claim never panics
-  claim @traded(old self, buffer, old buffer)
+  claim @traded(old self, buffer, old buffer) and @has_same_bytes(old self, buffer, old buffer)
   claim buffer.first() == buffer.end()
 
   @release(edit buffer, buffer.blocks.size)
@@ -199,11 +255,12 @@ pub fn Pool.release_all(edit self, edit buffer: Buffer) {
 fn Pool.release(edit self, edit buffer: Buffer, count: Int) {
   proved require @lends(buffer) and 0 <= count <= buffer.blocks.size
   claim never panics
-  claim @traded(old self, buffer, old buffer)
+  claim @traded(old self, buffer, old buffer) and @has_same_bytes(old self, buffer, old buffer)
   claim buffer.first() == (old buffer).first() + count and buffer.end() == (old buffer).end()
 
   for released in 0..count {
     invariant @traded(old self, buffer, old buffer)
+      and @has_same_bytes(old self, buffer, old buffer)
     invariant buffer.first() == (old buffer).first() + released
       and buffer.end() == (old buffer).end()
 
@@ -214,7 +271,7 @@ fn Pool.release(edit self, edit buffer: Buffer, count: Int) {
 fn Pool.release_block(edit self, edit buffer: Buffer) {
   proved require @lends(buffer) and buffer.blocks.size > 0
   claim never panics
-  claim @traded(old self, buffer, old buffer)
+  claim @traded(old self, buffer, old buffer) and @has_same_bytes(old self, buffer, old buffer)
   claim buffer.first() == (old buffer).first() + 1 and buffer.end() == (old buffer).end()
 
   block = buffer.blocks.pop_front() else panic("only stored bytes are released")
