@@ -3,6 +3,8 @@ part of splitproxy
 
 // Takes in a packet from the far proxy. After a failure, just carry on with the next.
 pub fn Proxy.receive_packet(edit self, bytes: [u8], now: MonotonicTime) fails BadPacket {
+  claim never panics except [ledger.stream_is_too_long, too_many_flows_ever]
+
   // It only lets go of bytes that the packet says were delivered, and only confirms a close if the
   // packet does, and says that every byte was delivered.
   claim every flow: FlowId {
@@ -91,6 +93,7 @@ fn Proxy.has_turns(self) -> Bool { @far_session != 0 and not @turns.is_empty() }
 
 // If the far proxy has restarted, it has lost its bytes and knows none of our flows.
 fn Proxy.meet(edit self, far_session: Size) {
+  claim never panics
   claim if old @far_session == 0 {
     identical(@flows, old @flows) and identical(@ledger, old @ledger)
   } else {
@@ -111,6 +114,7 @@ fn Proxy.meet(edit self, far_session: Size) {
 }
 
 fn Proxy.fail_every_flow(edit self, failure: Failure) {
+  claim never panics
   claim @only_aborted(old self, failure)
 
   // A flow that's left has already closed cleanly in both directions.
@@ -214,6 +218,7 @@ fn Proxy.put_segment(edit self, slot: Slot, edit packet: List<u8>) -> Cargo {
 // come again.
 fn Proxy.take_segment(edit self, segment: Segment) -> Bool fails BadPacket {
   proved require wire.is_sendable_segment(segment)
+  claim never panics except [ledger.stream_is_too_long, too_many_flows_ever]
   claim every flow: FlowId {
     if (old self).has(flow) and @has_moved(old self, flow) {
       (old self).is_about(segment.status, flow) and @has_followed(old self, flow, segment.status)
@@ -239,6 +244,7 @@ fn Proxy.take_segment(edit self, segment: Segment) -> Bool fails BadPacket {
 // Takes a segment for the flow that's now in its slot.
 fn Proxy.update_flow(edit self, segment: Segment) -> Bool fails BadPacket {
   proved require segment.status.slot < @flows.size and wire.is_sendable_segment(segment)
+  claim never panics except [ledger.stream_is_too_long]
   claim @only_changed_slot(old self, segment.status.slot)
   claim every flow: FlowId {
     if (old self).has(flow) and @has_moved(old self, flow) {
@@ -263,8 +269,10 @@ fn Proxy.update_flow(edit self, segment: Segment) -> Bool fails BadPacket {
 
 fn Proxy.take_status(edit self, status: Status) fails BadPacket {
   proved require status.slot < @flows.size and @flows[status.slot].is_live()
+  proved require @flows[status.slot].incoming.agrees_with(0, status.end)
   spec known_end = (old @flows)[status.slot].incoming.end
 
+  claim never panics except [ledger.stream_is_too_long]
   claim @only_changed_slot(old self, status.slot)
   claim if succeeds {
     @flows[status.slot].incoming.end == (known_end else status.end)
@@ -311,6 +319,7 @@ fn Proxy.take_payload(edit self, segment: Segment) -> Bool {
   proved require @flows.get(segment.status.slot) is some(found)
     and found.is_live()
     and segment.offset + segment.payload.size <= (found.incoming.end else Size.largest())
+  claim never panics
   claim @only_changed_slot(old self, segment.status.slot) and @only_aborted(old self, none)
 
   edit flow = @flows[segment.status.slot]

@@ -4,6 +4,7 @@ part of splitproxy
 // The ledger and the outgoing stream keep their own offsets, which have to be the same.
 spec fn matches(flow: Flow, account: Account) -> Bool {
   (flow.is_close_confirmed or not flow.became_confirmed)
+    and flow.drain.this_round <= flow.outgoing.confirmed
     and if flow.is_live() {
       account.state is not :unused
         and account.confirmed == flow.outgoing.confirmed

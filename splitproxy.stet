@@ -95,7 +95,8 @@ pub unique type Proxy {
   claim @pool.used_blocks() == @flows.sum(flow => flow.blocks())
   claim every method { @pool.size() == (old @pool).size() }
 
-  claim @vacant.is_queued.size == @flows.size
+  claim @vacant.is_queued.size == @flows.size and @changed.is_queued.size == @flows.size
+  claim @unreported.is_queued.size == @flows.size and @turns.slots() == @flows.size
   claim every slot, is_vacant in @vacant.is_queued {
     if is_vacant {
       @flows[slot].is_retired and (slot < @settings.max_flows) == (@end is :station)
@@ -195,10 +196,12 @@ pub fn Proxy.new(settings: Settings, end: End, session: Session, now: MonotonicT
 
 // Opens a flow, which can be written to at once. The far host is given `destination` as it is.
 pub fn Proxy.open(edit self, destination: [u8]) -> FlowId fails Refusal {
+  claim never panics except [ledger.stream_is_too_long, too_many_flows_ever]
+
   if destination.size > wire.max_destination_size { fail :destination_too_long }
   if @is_hop_down() { fail :hop_down }
   slot = @vacant.pop() else fail :too_many_flows
-  @start_flow(slot, generation: @last_serial + 1, destination)
+  @start_flow(slot, generation: @next_serial(), destination)
   @send_status(slot)
   FlowId { slot, serial: @last_serial }
 }
@@ -211,6 +214,7 @@ pub fn Proxy.window(self, flow: FlowId) -> Size {
 // Takes responsibility for as many of the bytes as it can, and returns how many, which the host may
 // acknowledge to the sender. If that isn't all of them, wait for :writable.
 pub fn Proxy.write(edit self, flow: FlowId, bytes: [u8]) -> Size fails Refusal {
+  claim never panics except [ledger.stream_is_too_long]
   claim if (old self).window(flow) > 0 { succeeds }
   claim if succeeds {
     min(bytes.size, (old self).window(flow)) <= result <= bytes.size
@@ -250,6 +254,8 @@ pub fn Proxy.write(edit self, flow: FlowId, bytes: [u8]) -> Size fails Refusal {
 // Says that the sender has no more bytes. Don't tell it that the close is clean until
 // :close_confirmed. The other direction stays open, and closing twice does no harm.
 pub fn Proxy.close(edit self, flow: FlowId) fails Refusal {
+  claim never panics except [ledger.stream_is_too_long]
+
   claim @only_changed(old self, flow)
 
   slot = @live_slot(flow)
@@ -262,6 +268,8 @@ pub fn Proxy.close(edit self, flow: FlowId) fails Refusal {
 // Drops the flow's bytes in both directions, and tells both hosts why with :aborted. It does
 // nothing if the flow is already over.
 pub fn Proxy.abort(edit self, flow: FlowId, failure: Failure) {
+  claim never panics
+
   claim if (old self).is_live(flow) and not (old @flows)[flow.slot].is_complete() {
     @failure(flow) == failure
   }
@@ -279,12 +287,16 @@ pub fn Proxy.undelivered(self, flow: FlowId) -> Size {
 // Copies the undelivered bytes to `out`, and returns how many it copied. They stay in the proxy, so
 // use `skip` to pass over any that are already on their way to the receiver.
 pub fn Proxy.peek(self, flow: FlowId, edit out: [u8], skip: Size = 0) -> Size {
+  claim never panics
+
   if @is_live(flow) { @flows[flow.slot].incoming.peek(@pool, skip, edit out) } else { 0 }
 }
 
 // Says that the real receiver has the next `size` bytes. Both proxies then let go of them, and the
 // pace of these calls sets the sender's window.
 pub fn Proxy.mark_delivered(edit self, flow: FlowId, size: Size) fails Refusal {
+  claim never panics
+
   claim succeeds == ((old self).is_live(flow) and size <= (old self).undelivered(flow))
   claim if succeeds { @delivered(flow) == (old self).delivered(flow) + size }
   claim if fails { identical(self, old self) }
@@ -299,6 +311,8 @@ pub fn Proxy.mark_delivered(edit self, flow: FlowId, size: Size) fails Refusal {
 
 // The next thing that has happened to a flow, if there is one.
 pub fn Proxy.next_event(edit self) -> Event? {
+  claim never panics
+
   // A close is only confirmed once a packet has confirmed it. The ledger then has it as closed,
   // with no byte held, unless the flow has failed since.
   claim if result is some(Event { flow, change: :close_confirmed | :finished }) {
@@ -381,10 +395,12 @@ fn Proxy.live_slot(self, flow: FlowId) -> Slot fails Refusal {
 fn Proxy.opens_in(self, slot: Slot) -> Bool { (slot < @settings.max_flows) == (@end is :station) }
 
 fn Proxy.start_flow(edit self, slot: Slot, generation: Size, destination: [u8]) {
+  proved require destination.size <= wire.max_destination_size
   proved require slot < @flows.size and @flows[slot].is_retired and not @vacant.is_queued[slot]
+  claim never panics except [ledger.stream_is_too_long, too_many_flows_ever]
   claim @only_changed_slot(old self, slot)
 
-  @last_serial += 1
+  @last_serial = @next_serial()
   is_from_far = not @opens_in(slot)
   @flows[slot] = Flow {
     serial: @last_serial,
@@ -399,10 +415,16 @@ fn Proxy.start_flow(edit self, slot: Slot, generation: Size, destination: [u8]) 
   @ledger.open(slot)
 }
 
+fn Proxy.next_serial(self) -> Size { Size.of(@last_serial + 1) else too_many_flows_ever() }
+
+fn too_many_flows_ever() -> never { panic("a proxy can't carry over 2^56 flows in one run") }
+
 // The first failure stands, and one that comes after both clean closes has nothing left to spoil.
 fn Proxy.fail_flow(edit self, slot: Slot, failure: Failure) {
+  proved require slot < @flows.size
+  claim never panics
   claim @only_changed_slot(old self, slot) and @only_aborted(old self, failure)
-  claim slot < @flows.size and (not @flows[slot].is_live() or @flows[slot].is_complete())
+  claim not @flows[slot].is_live() or @flows[slot].is_complete()
 
   if not @flows[slot].is_live() or @flows[slot].is_complete() { return }
   @flows[slot].failure = failure
@@ -422,12 +444,18 @@ fn release_space(slot: Slot, edit flow: Flow, edit pool: Pool, edit ledger: Ledg
 }
 
 fn Proxy.vacate_if_free(edit self, slot: Slot) {
+  proved require slot < @flows.size
+  claim never panics
+
   if @opens_in(slot) and @flows[slot].is_retired and @flows[slot].is_far_retired {
     @vacant.add(slot)
   }
 }
 
 fn Proxy.send_status(edit self, slot: Slot) {
+  proved require slot < @flows.size
+  claim never panics
+
   @flows[slot].has_new_status = true
   @turns.wake(slot)
 }

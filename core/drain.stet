@@ -5,18 +5,23 @@
 
 pub type DrainMeter {
   round_start: MonotonicTime = MonotonicTime.distant_past(),
-  this_round: Size = 0,
+  pub readonly this_round: Size = 0,
   earlier: Size = 0,
 }
 
 pub fn DrainMeter.new() -> DrainMeter { DrainMeter {} }
 
 pub fn DrainMeter.record(edit self, size: Size, now: MonotonicTime, round_trip: Duration) {
+  proved require @this_round + size <= Size.largest()
+  claim @this_round <= old @this_round + size
+
   @advance(now, round_trip)
   @this_round += size
 }
 
 pub fn DrainMeter.per_round(edit self, now: MonotonicTime, round_trip: Duration) -> Size {
+  claim @this_round <= old @this_round
+
   @advance(now, round_trip)
   max(@earlier, @this_round)
 }

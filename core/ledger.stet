@@ -189,12 +189,15 @@ fn Ledger.settle(edit self, slot: Slot, take account: Account, drained: Size) {
     wanted = wanted_edge.ceil_div(block_size) - reserve_end
     account.borrowed = borrow(account.borrowed, wanted, @limits.shared - lent_to_others, drained)
     edge = min((reserve_end + account.borrowed) * block_size, wanted_edge)
-    account.promised = max(account.promised, edge)
+    account.promised = max(account.promised, Size.of(edge) else stream_is_too_long())
   }
 
   @lent = lent_to_others + account.borrowed
   @accounts[slot] = account
 }
+
+// At a gigabit a second, this takes 18 years.
+pub fn stream_is_too_long() -> never { panic("a stream can't have over 2^56 bytes") }
 
 // How many of the available shared blocks a flow gets, if it already has some of them.
 fn borrow(had: Blocks, wanted: Int, available: Blocks, drained: Size) -> Blocks {

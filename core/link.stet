@@ -42,6 +42,7 @@ pub type Link {
   lowest_unacked: Size? = none,
   ack_at: MonotonicTime = MonotonicTime.distant_future(),
 }
+  claim @first_in_flight + @in_flight.size <= Size.largest()
 
 // A new link pings at once, which introduces its proxy to the far one.
 pub fn Link.new(now: MonotonicTime, round_trip: Duration, ping_interval: Duration) -> Link {
@@ -62,16 +63,23 @@ pub fn Link.next_number(self) -> Size { @first_in_flight + @in_flight.size }
 
 // Records that the packet with the next number was sent. A ping has no cargo.
 pub fn Link.note_sent(edit self, now: MonotonicTime, cargo: Cargo?) {
+  if @next_number() == Size.largest() { too_many_packets() }
   timeout = (@round_trip + max(@variation * 4, @round_trip / 4)) * @backoff
   @in_flight.push_back(Sent { at: now, deadline: now + timeout, cargo })
   if cargo is none { @last_ping_at = now }
 }
 
+pub fn too_many_packets() -> never {
+  panic("a proxy can't send over 2^56 packets to one run of the other")
+}
+
 pub fn Link.note_received(edit self, number: Size, now: MonotonicTime) {
+  require number < Size.largest()
+
   @received.add(Span { start: number, end: number + 1 })
   @received.keep_last_runs(max_received_runs)
   @lowest_unacked = min(number, @lowest_unacked else number)
-  @unacked_count += 1
+  @unacked_count = min(@unacked_count + 1, packets_per_ack)
   @ack_at =
     min(@ack_at, if @unacked_count >= packets_per_ack { now } else { now + @feedback_delay() })
 }

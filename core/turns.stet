@@ -28,6 +28,9 @@ pub fn SlotQueue.pop(edit self) -> Slot? {
 // Busy flows take turns, a packet each. One that has been quiet goes ahead of them for one packet,
 // as in FQ-CoDel, so a keystroke doesn't wait for a round of bulk transfers.
 pub type Turns { waking: SlotQueue, busy: SlotQueue }
+  claim @waking.is_queued.size == @busy.is_queued.size
+
+pub spec fn Turns.slots(self) -> Int { @busy.is_queued.size }
 
 pub fn Turns.new(slots: Size) -> Turns {
   Turns { waking: SlotQueue.new(slots), busy: SlotQueue.new(slots) }
@@ -37,6 +40,9 @@ pub fn Turns.is_empty(self) -> Bool { @waking.is_empty() and @busy.is_empty() }
 
 // Notes that a flow has something to send.
 pub fn Turns.wake(edit self, slot: Slot) {
+  proved require slot < @slots()
+  claim never panics
+
   if not @busy.is_queued[slot] { @waking.add(slot) }
 }
 
