@@ -42,6 +42,9 @@ pub fn Proxy.receive_packet(edit self, bytes: [u8], now: MonotonicTime) fails Ba
 // Runs the timers, and then replaces `packet` with the next one to send, if one is due. After any
 // other calls, call this until it returns false.
 pub fn Proxy.next_packet(edit self, now: MonotonicTime, edit packet: List<u8>) -> Bool {
+  claim never panics except [link.too_many_packets]
+  claim if result { packet.size <= @settings.packet_size }
+
   // The far proxy can decode the packet, and all that it says of a flow is true.
   claim if result {
     wire.decode(packet, @send_seed) returns sent and @tells_truth(sent)
@@ -100,6 +103,7 @@ fn Proxy.meet(edit self, far_session: Size) {
     @only_aborted(old self, :proxy_restarted) and every flow in @flows { flow.generation == 0 }
   }
 
+  @link = new_link(@settings, @now)
   if @far_session != 0 {
     @fail_every_flow(:proxy_restarted)
     for slot in 0..@flows.size {
@@ -110,7 +114,6 @@ fn Proxy.meet(edit self, far_session: Size) {
   }
 
   @far_session = far_session
-  @link = new_link(@settings, @now)
 }
 
 fn Proxy.fail_every_flow(edit self, failure: Failure) {
@@ -129,6 +132,7 @@ fn Proxy.give_up_time(self) -> MonotonicTime {
 }
 
 fn Proxy.run_timers(edit self) {
+  claim never panics
   claim @only_aborted(
     old self,
     if @now >= (old self).give_up_time() { Failure.hop_down } else { none },
@@ -164,19 +168,31 @@ fn Proxy.run_timers(edit self) {
 // Replaces `packet` with one that has the acknowledgments that are owed, and a flow's segment if
 // it has the turn.
 fn Proxy.write_packet(edit self, number: Size, turn: Slot?, edit packet: List<u8>) -> Cargo? {
+  proved require if turn is some(slot) { slot < @flows.size }
+  claim never panics
+  claim packet.size <= @settings.packet_size
+  claim if result is some(cargo) { was_sent(cargo, @flows) }
   claim wire.decode(packet, @send_seed) returns sent and @tells_truth(sent)
   claim @only_aborted(old self, none)
 
   packet.clear()
-  wire.put_header(edit packet, Header { from: @session, to: @far_session, number }, @link.acks())
+  header = Header { from: @session, to: @far_session, number }
+  wire.put_header(edit packet, header, @link.acks())
+  spec acks = @link.acks()
   @link.note_acks_sent()
   cargo: Cargo? = if turn is some(slot) { @put_segment(slot, edit packet) } else { none }
+  spec body = packet
   wire.seal(edit packet, @send_seed)
+  proof wire.reads_back(packet, body, @send_seed, header, acks)
   cargo
 }
 
 // Adds a flow's status to a packet, and as many of its bytes as fit.
 fn Proxy.put_segment(edit self, slot: Slot, edit packet: List<u8>) -> Cargo {
+  proved require slot < @flows.size and packet.size <= wire.max_header_size
+  claim never panics
+  claim packet.size + wire.checksum_size <= @settings.packet_size
+  claim was_sent(result, @flows)
   claim any segment: Segment {
     wire.is_sendable_segment(segment)
       and packet == old packet + wire.segment_bytes(segment)

@@ -15,6 +15,13 @@ spec fn matches(flow: Flow, account: Account) -> Bool {
     }
 }
 
+// Cargo for the flow that's now in its slot is bytes that the flow has sent.
+spec fn was_sent(cargo: Cargo, flows: [Flow]) -> Bool {
+  flows.get(cargo.slot) is some(flow)
+    and (cargo.generation < flow.generation
+      or (cargo.generation == flow.generation and cargo.offset + cargo.size <= flow.outgoing.sent))
+}
+
 // The host hasn't yet taken the flow's last event.
 spec fn Proxy.has(self, flow: FlowId) -> Bool {
   @flows.get(flow.slot) is some(found) and found.serial == flow.serial and not found.is_retired

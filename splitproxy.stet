@@ -95,6 +95,13 @@ pub unique type Proxy {
   claim @pool.used_blocks() == @flows.sum(flow => flow.blocks())
   claim every method { @pool.size() == (old @pool).size() }
 
+  claim every carried in @link.cargoes() {
+    if carried is some(cargo) { was_sent(cargo, @flows) }
+  }
+  claim every slot, flow in @flows {
+    if (slot < @settings.max_flows) == (@end is :station) { flow.generation <= @last_serial }
+  }
+
   claim @vacant.is_queued.size == @flows.size and @changed.is_queued.size == @flows.size
   claim @unreported.is_queued.size == @flows.size and @turns.slots() == @flows.size
   claim every slot, is_vacant in @vacant.is_queued {
@@ -346,6 +353,8 @@ pub fn Proxy.next_event(edit self) -> Event? {
   }
 
   while @changed.pop() is some(slot) {
+    invariant @only_aborted(old self, none)
+
     change = @flows[slot].take_change() else continue
     @changed.add(slot)
     if @flows[slot].is_retired {
@@ -395,6 +404,8 @@ fn Proxy.live_slot(self, flow: FlowId) -> Slot fails Refusal {
 fn Proxy.opens_in(self, slot: Slot) -> Bool { (slot < @settings.max_flows) == (@end is :station) }
 
 fn Proxy.start_flow(edit self, slot: Slot, generation: Size, destination: [u8]) {
+  proved require slot < @flows.size and generation > @flows[slot].generation
+  proved require if @opens_in(slot) { generation == @last_serial + 1 }
   proved require destination.size <= wire.max_destination_size
   proved require slot < @flows.size and @flows[slot].is_retired and not @vacant.is_queued[slot]
   claim never panics except [ledger.stream_is_too_long, too_many_flows_ever]

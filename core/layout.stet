@@ -1,6 +1,32 @@
 // The bytes of each part of a packet, for the claims that decoding gives back what was encoded.
 part of wire
 
+// `bytes` is what put_header, perhaps put_segment and a payload, and then seal wrote.
+pub proof fn reads_back(bytes: [u8], body: [u8], seed: u32, header: Header, acks: List<Span>) {
+  require is_sealed(bytes, body, seed), are_sendable(acks), bytes.size <= Size.max_items()
+
+  spec head = header_bytes(header) + acks_bytes(acks)
+
+  claim if body == head {
+    decode(bytes, seed) == Packet { header, acks, segment: none }
+  }
+
+  claim every segment: Segment {
+    if is_sendable_segment(segment) and body == head + segment_bytes(segment) {
+      decode(bytes, seed) returns packet and packet == Packet { header, acks, segment }
+    }
+  } by {
+    packet_reads_back(bytes, Packet { header, acks, segment }, seed)
+  }
+}
+
+proof fn packet_reads_back(bytes: [u8], packet: Packet, seed: u32) {
+  require bytes.size <= Size.max_items()
+  claim if is_sendable(packet) and is_sealed(bytes, packet_bytes(packet), seed) {
+    decode(bytes, seed) == packet
+  }
+}
+
 // What the decoder's limits ask of a packet.
 pub spec fn is_sendable(packet: Packet) -> Bool {
   are_sendable(packet.acks) and if packet.segment is some(segment) { is_sendable_segment(segment) }
@@ -29,19 +55,28 @@ pub spec fn packet_bytes(packet: Packet) -> [u8] {
     + if packet.segment is some(segment) { segment_bytes(segment) } else { [] }
 }
 
-pub spec fn header_bytes(header: Header) -> [u8] {
-  leb128.encoding(header.from) + leb128.encoding(header.to) + leb128.encoding(header.number)
+spec fn number_bytes(number: Int) -> [u8] {
+  require number >= 0
+  claim if number <= Size.largest() { result.size <= 9 } by { unfold leb128.encoding(number) 9 }
+
+  leb128.encoding(number)
 }
 
-pub spec fn acks_bytes(acks: [Span]) -> [u8] { leb128.encoding(acks.size) + runs_bytes(acks, 0) }
+pub spec fn header_bytes(header: Header) -> [u8] {
+  number_bytes(header.from) + number_bytes(header.to) + number_bytes(header.number)
+}
 
-spec fn runs_bytes(runs: [Span], after: Int) -> [u8] {
+pub spec fn acks_bytes(acks: [Span]) -> [u8] { number_bytes(acks.size) + runs_bytes(acks, 0) }
+
+spec fn runs_bytes(runs: [Span], after: Size) -> [u8] {
+  claim result.size <= 18 * runs.size
+
   first = runs.first() else return []
   run_bytes(first, after) + runs_bytes(runs[1..], first.end)
 }
 
-spec fn run_bytes(run: Span, after: Int) -> [u8] {
-  leb128.encoding(max(run.start - after, 0)) + leb128.encoding(run.end - run.start)
+spec fn run_bytes(run: Span, after: Size) -> [u8] {
+  number_bytes(max(run.start - after, 0)) + number_bytes(run.end - run.start)
 }
 
 pub spec fn segment_bytes(segment: Segment) -> [u8] {
@@ -49,18 +84,18 @@ pub spec fn segment_bytes(segment: Segment) -> [u8] {
 }
 
 pub spec fn segment_head_bytes(status: Status, destination: [u8]?, offset: Size) -> [u8] {
-  leb128.encoding(status.slot)
-    + leb128.encoding(status.generation)
+  number_bytes(status.slot)
+    + number_bytes(status.generation)
     + [flags_for(status, destination is not none)]
-    + leb128.encoding(status.delivered)
+    + number_bytes(status.delivered)
     + end_bytes(status.end)
     + failure_bytes(status.failure)
     + destination_bytes(destination)
-    + leb128.encoding(offset)
+    + number_bytes(offset)
 }
 
 spec fn end_bytes(end: Size?) -> [u8] {
-  if end is some(size) { leb128.encoding(size) } else { [] }
+  if end is some(size) { number_bytes(size) } else { [] }
 }
 
 spec fn failure_bytes(failure: Failure?) -> [u8] {
@@ -68,5 +103,5 @@ spec fn failure_bytes(failure: Failure?) -> [u8] {
 }
 
 spec fn destination_bytes(destination: [u8]?) -> [u8] {
-  if destination is some(bytes) { leb128.encoding(bytes.size) + bytes } else { [] }
+  if destination is some(bytes) { number_bytes(bytes.size) + bytes } else { [] }
 }

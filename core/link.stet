@@ -17,6 +17,8 @@ const max_received_runs = 1024
 // guessed too short, and more would delay the recovery from an outage.
 const max_backoff = 4
 
+type Backoff = Int where 1 <= it <= max_backoff
+
 // What a packet carried for a flow. With a size of 0, that's just the flow's status.
 pub data Cargo { slot: Slot, generation: Size, offset: Size, size: Size }
 pub type Outcome = arrived(Cargo) | lost(Cargo)
@@ -32,7 +34,7 @@ pub type Link {
   pub readonly round_trip: Duration,
   latest_round_trip: Duration,
   variation: Duration,
-  backoff: Int = 1,
+  backoff: Backoff = 1,
   first_since_backoff: Size = 1,
   ping_interval: Duration,
   ping_at: MonotonicTime,
@@ -43,6 +45,9 @@ pub type Link {
   ack_at: MonotonicTime = MonotonicTime.distant_future(),
 }
   claim @first_in_flight + @in_flight.size <= Size.largest()
+
+// What each packet in flight carries.
+pub spec fn Link.cargoes(self) -> [Cargo?] { @in_flight.items().map(sent => sent.cargo) }
 
 // A new link pings at once, which introduces its proxy to the far one.
 pub fn Link.new(now: MonotonicTime, round_trip: Duration, ping_interval: Duration) -> Link {
@@ -63,6 +68,8 @@ pub fn Link.next_number(self) -> Size { @first_in_flight + @in_flight.size }
 
 // Records that the packet with the next number was sent. A ping has no cargo.
 pub fn Link.note_sent(edit self, now: MonotonicTime, cargo: Cargo?) {
+  claim @cargoes() == (old self).cargoes() + [cargo]
+
   if @next_number() == Size.largest() { too_many_packets() }
   timeout = (@round_trip + max(@variation * 4, @round_trip / 4)) * @backoff
   @in_flight.push_back(Sent { at: now, deadline: now + timeout, cargo })
@@ -87,6 +94,8 @@ pub fn Link.note_received(edit self, number: Size, now: MonotonicTime) {
 // The acknowledgments for the next packet, if any are owed. They start no later than the lowest one
 // that's owed, and any room that's left repeats earlier ones, in case those were lost.
 pub fn Link.acks(self) -> [Span] {
+  claim result.size <= max_ack_runs and wire.is_rising(result)
+
   @received.runs[@first_run_to_ack()..].first_items(max_ack_runs)
 }
 
@@ -131,7 +140,12 @@ pub fn Link.note_acks(edit self, acks: [Span], now: MonotonicTime) {
 // What became of the oldest cargo, once that's known. Going strictly in order makes each packet
 // cost the same however many are in flight.
 pub fn Link.next_outcome(edit self, now: MonotonicTime) -> Outcome? {
+  claim never panics
+  claim every cargo in @cargoes() { (old self).cargoes().has(cargo) }
+  claim if result is some(:arrived(cargo) | :lost(cargo)) { (old self).cargoes().has(cargo) }
+
   while @in_flight.first() is some(sent) {
+    invariant every cargo in @cargoes() { (old self).cargoes().has(cargo) }
     decreases @in_flight.size
 
     has_arrived = @acked.runs.first() is some(run) and run.start <= @first_in_flight

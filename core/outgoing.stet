@@ -54,6 +54,8 @@ pub fn Outgoing.next_span(self) -> Span? {
 pub fn Outgoing.send(edit self, pool: Pool, size: Size, edit packet: List<u8>) {
   proved require @is_kept_in(pool)
   proved require @next_span() is some(next) and size <= next.size()
+  claim never panics
+  claim @sent >= old @sent
   claim (old self).next_span() is some(span)
     and span.start + size <= @sent
     and packet == old packet + @written[span.start..span.start + size]
@@ -67,7 +69,7 @@ pub fn Outgoing.send(edit self, pool: Pool, size: Size, edit packet: List<u8>) {
 }
 
 pub fn Outgoing.note_lost(edit self, offset: Size, size: Size) {
-  require offset + size <= @sent
+  proved require offset + size <= @sent
 
   start = max(offset, @confirmed)
   if start < offset + size { @lost.add(Span { start, end: offset + size }) }

@@ -49,6 +49,9 @@ pub fn Turns.wake(edit self, slot: Slot) {
 // A flow stays among the busy until it has passed up a turn. Otherwise one that wrote a packet at a
 // time would always go first.
 pub fn Turns.next(edit self, wants_turn: fn(Slot) -> Bool) -> Slot? {
+  claim @slots() == (old self).slots()
+  claim if result is some(slot) { slot < @slots() }
+
   while (@waking.pop() else @busy.pop()) is some(slot) {
     decreases @waking.order.size + @busy.order.size
 

@@ -24,6 +24,8 @@ pub const max_destination_size = 255
 
 // Even with the longest header, a packet of this size has room for some payload.
 pub const min_packet_size = 700
+pub const max_header_size = 324
+pub const max_segment_head_size = 320
 
 const has_end: u8 = 1
 const has_failure: u8 = 2
@@ -67,8 +69,10 @@ pub data Packet { header: Header, acks: List<Span>, segment: Segment? }
 
 // acks have to be in rising order.
 pub fn put_header(edit out: List<u8>, header: Header, acks: [Span]) {
+  proved require is_rising(acks)
+  claim never panics
   claim out == old out + header_bytes(header) + acks_bytes(acks)
-  claim is_rising(acks)
+  claim if acks.size <= max_ack_runs { out.size <= old out.size + max_header_size }
 
   put(edit out, header.from)
   put(edit out, header.to)
@@ -77,14 +81,14 @@ pub fn put_header(edit out: List<u8>, header: Header, acks: [Span]) {
 }
 
 fn put_acks(edit out: List<u8>, acks: [Span]) {
+  proved require is_rising(acks)
+  claim never panics
   claim out == old out + acks_bytes(acks)
-  claim is_rising(acks)
 
   put(edit out, acks.size)
   var end: Size = 0
   for i, run in acks {
     invariant end == if i == 0 { 0 } else { acks[i - 1].end }
-    invariant is_rising(acks[..i])
     invariant out + runs_bytes(acks[i..], end) == old out + acks_bytes(acks)
 
     put(edit out, Size.of(run.start - end) else panic("acks are in rising order"))
@@ -96,6 +100,9 @@ fn put_acks(edit out: List<u8>, acks: [Span]) {
 // Writes a segment up to its payload, which the caller appends.
 pub fn put_segment(edit out: List<u8>, status: Status, destination: [u8]?, offset: Size) {
   claim out == old out + segment_head_bytes(status, destination, offset)
+  claim if (destination?.size else 0) <= max_destination_size {
+    out.size <= old out.size + max_segment_head_size
+  }
 
   put(edit out, status.slot)
   put(edit out, status.generation)
@@ -249,15 +256,15 @@ fn read_failure(edit input: Cursor) -> Failure {
 }
 
 fn put(edit out: List<u8>, number: Size) {
-  claim out == old out + leb128.encoding(number)
+  claim out == old out + number_bytes(number)
 
   leb128.put(edit out, u64(number))
 }
 
 fn read_number(edit input: Cursor) -> Size {
   claim every number: Size {
-    if (old input.rest).starts_with(leb128.encoding(number)) {
-      succeeds and result == number and old input.rest == leb128.encoding(number) + input.rest
+    if (old input.rest).starts_with(number_bytes(number)) {
+      succeeds and result == number and old input.rest == number_bytes(number) + input.rest
     }
   }
 
