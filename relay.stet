@@ -15,6 +15,17 @@ pub fn Proxy.receive_packet(edit self, bytes: [u8], now: MonotonicTime) fails Ba
     }
   }
 
+  // A receiver is only given what the packet has for its flow.
+  claim every flow: FlowId {
+    if @is_live(flow) and not @has_same_arrivals(old self, flow) {
+      wire.decode(bytes, @receive_seed) returns packet
+        and packet.header.from == @far_session
+        and packet.header.to == @session
+        and packet.segment is some(segment)
+        and @has_arrivals_from(old self, flow, segment)
+    }
+  }
+
   // It only aborts a flow if the packet says that it failed, or that the far proxy has restarted.
   claim every flow: FlowId {
     if (old self).is_live(flow) and @failure(flow) is some(failure) {
@@ -241,6 +252,12 @@ fn Proxy.take_segment(edit self, segment: Segment) -> Bool fails BadPacket {
     }
   }
 
+  claim every flow: FlowId {
+    if @is_live(flow) {
+      @has_same_arrivals(old self, flow) or @has_arrivals_from(old self, flow, segment)
+    }
+  }
+
   Status { slot, generation, .. } = segment.status
   if slot >= @flows.size or generation == 0 { fail :malformed }
   if generation > @flows[slot].generation {
@@ -259,12 +276,21 @@ fn Proxy.take_segment(edit self, segment: Segment) -> Bool fails BadPacket {
 
 // Takes a segment for the flow that's now in its slot.
 fn Proxy.update_flow(edit self, segment: Segment) -> Bool fails BadPacket {
-  proved require segment.status.slot < @flows.size and wire.is_sendable_segment(segment)
+  proved require @flows.get(segment.status.slot) is some(found)
+    and found.generation == segment.status.generation
+    and found.generation != 0
+  proved require wire.is_sendable_segment(segment)
   claim never panics except [ledger.stream_is_too_long]
   claim @only_changed_slot(old self, segment.status.slot)
   claim every flow: FlowId {
     if (old self).has(flow) and @has_moved(old self, flow) {
       @has_followed(old self, flow, segment.status)
+    }
+  }
+
+  claim every flow: FlowId {
+    if @is_live(flow) {
+      @has_same_arrivals(old self, flow) or @has_arrivals_from(old self, flow, segment)
     }
   }
 
@@ -290,12 +316,18 @@ fn Proxy.take_status(edit self, status: Status) fails BadPacket {
 
   claim never panics except [ledger.stream_is_too_long]
   claim @only_changed_slot(old self, status.slot)
-  claim if succeeds {
-    @flows[status.slot].incoming.end == (known_end else status.end)
-  }
+  claim @flows[status.slot].incoming.end
+    == if succeeds { known_end else status.end } else { known_end }
+  claim @flows[status.slot].generation == (old @flows)[status.slot].generation
 
   claim every flow: FlowId {
     if (old self).has(flow) and @has_moved(old self, flow) { @has_followed(old self, flow, status) }
+  }
+
+  claim every flow: FlowId {
+    every offset: Size {
+      if @is_live(flow) { @arrived(flow, offset) == (old self).arrived(flow, offset) }
+    }
   }
 
   slot = status.slot
@@ -334,9 +366,17 @@ fn Proxy.take_status(edit self, status: Status) fails BadPacket {
 fn Proxy.take_payload(edit self, segment: Segment) -> Bool {
   proved require @flows.get(segment.status.slot) is some(found)
     and found.is_live()
+    and found.generation == segment.status.generation
+    and found.generation != 0
     and segment.offset + segment.payload.size <= (found.incoming.end else Size.largest())
   claim never panics
   claim @only_changed_slot(old self, segment.status.slot) and @only_aborted(old self, none)
+
+  claim every flow: FlowId {
+    if @is_live(flow) {
+      @has_same_arrivals(old self, flow) or @has_arrivals_from(old self, flow, segment)
+    }
+  }
 
   edit flow = @flows[segment.status.slot]
   received = flow.incoming.received

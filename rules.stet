@@ -57,6 +57,36 @@ spec fn Proxy.delivered(self, flow: FlowId) -> Int {
   @flows.get(flow.slot)?.incoming.delivered else 0
 }
 
+// The byte that the pool's memory has for the receiver at an offset, if it has crossed the hop.
+spec fn Proxy.arrived(self, flow: FlowId, offset: Size) -> u8? {
+  if @is_live(flow) { @flows[flow.slot].incoming.byte(@pool, offset) } else { none }
+}
+
+// The size that the far proxy has given for its stream.
+spec fn Proxy.far_end(self, flow: FlowId) -> Size? {
+  if @has(flow) { @flows[flow.slot].incoming.end } else { none }
+}
+
+// The receiver has the same bytes to come, and the same end.
+spec fn Proxy.has_same_arrivals(self, before: Proxy, flow: FlowId) -> Bool {
+  @far_end(flow) == before.far_end(flow) and every offset: Size {
+    offset < @delivered(flow) or @arrived(flow, offset) == before.arrived(flow, offset)
+  }
+}
+
+// All that's new for the receiver is from this segment, and at the offset that it gives.
+spec fn Proxy.has_arrivals_from(self, before: Proxy, flow: FlowId, segment: Segment) -> Bool {
+  @is_about(segment.status, flow)
+    and (@far_end(flow) == before.far_end(flow) or @far_end(flow) == segment.status.end)
+    and every offset: Size {
+      offset < @delivered(flow)
+        or @arrived(flow, offset) == before.arrived(flow, offset)
+        or (segment.offset <= offset
+          and @arrived(flow, offset) is some(byte)
+          and segment.payload.get(offset - segment.offset) == some(byte))
+    }
+}
+
 // The host has been given :ended.
 spec fn Proxy.has_ended(self, flow: FlowId) -> Bool {
   @flows.get(flow.slot) is some(found) and found.incoming.has_ended

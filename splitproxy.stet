@@ -164,6 +164,13 @@ pub unique type Proxy {
     }
   }
 
+  // Only a packet gives a receiver bytes or an end, and nothing else changes them.
+  claim every method except [receive_packet, take_segment, update_flow, take_status, take_payload] {
+    every flow: FlowId {
+      if @is_live(flow) { @has_same_arrivals(old self, flow) }
+    }
+  }
+
   // Only three calls can abort a flow, and each says when it does.
   claim every pub method except [abort, receive_packet, next_packet] {
     every flow: FlowId { (old self).is_aborted(flow) or not @is_aborted(flow) }
@@ -295,6 +302,10 @@ pub fn Proxy.undelivered(self, flow: FlowId) -> Size {
 // use `skip` to pass over any that are already on their way to the receiver.
 pub fn Proxy.peek(self, flow: FlowId, edit out: [u8], skip: Size = 0) -> Size {
   claim never panics
+  claim result == min(out.size, max(@undelivered(flow) - skip, 0))
+  claim every at in 0..result {
+    @arrived(flow, @delivered(flow) + skip + at) == some(out[at])
+  }
 
   if @is_live(flow) { @flows[flow.slot].incoming.peek(@pool, skip, edit out) } else { 0 }
 }

@@ -22,6 +22,15 @@ pub spec fn Incoming.is_intact(self) -> Bool {
     and @ahead.is_within(0, @buffer.end() * block_size)
 }
 
+// The byte at an offset, if it has arrived and isn't yet delivered.
+pub spec fn Incoming.byte(self, pool: Pool, offset: Size) -> u8? {
+  if @delivered <= offset < @received or @ahead.covers(offset) {
+    pool.byte_at(@buffer, offset)
+  } else {
+    none
+  }
+}
+
 pub fn Incoming.new(slot: Size) -> Incoming { Incoming { buffer: Buffer.new(:incoming, slot) } }
 
 pub fn Incoming.unread(self) -> Int { @received - @delivered }
@@ -46,6 +55,14 @@ pub fn Incoming.store(edit self, edit pool: Pool, offset: Size, bytes: [u8]) -> 
   claim never panics
   claim pool.traded(old pool, @buffer, old @buffer) and @is_intact()
   claim @delivered == old @delivered
+  claim every at: Size {
+    @byte(pool, at)
+      == if result and max(offset, old @received) <= at < offset + bytes.size {
+        some(bytes[at - offset])
+      } else {
+        (old self).byte(old pool, at)
+      }
+  }
 
   start = max(offset, @received)
   end = offset + bytes.size
@@ -70,6 +87,8 @@ pub fn Incoming.store(edit self, edit pool: Pool, offset: Size, bytes: [u8]) -> 
 pub fn Incoming.peek(self, pool: Pool, skip: Size, edit out: [u8]) -> Size {
   proved require pool.lends(@buffer) and @is_intact()
   claim never panics
+  claim result == min(out.size, max(@unread() - skip, 0))
+  claim every at in 0..result { @byte(pool, @delivered + skip + at) == some(out[at]) }
 
   if skip >= @unread() { return 0 }
   size = min(out.size, @unread() - skip)
@@ -83,6 +102,9 @@ pub fn Incoming.deliver(edit self, edit pool: Pool, size: Size) {
   claim never panics
   claim pool.traded(old pool, @buffer, old @buffer) and @is_intact()
   claim @delivered == old @delivered + size
+  claim every at: Size {
+    at < @delivered or @byte(pool, at) == (old self).byte(old pool, at)
+  }
 
   @delivered += size
   pool.release_before(edit @buffer, @delivered)
