@@ -15,6 +15,16 @@ pub fn Proxy.receive_packet(edit self, bytes: [u8], now: MonotonicTime) fails Ba
     }
   }
 
+  // A packet that isn't refused has its effect.
+  claim every flow: FlowId {
+    if succeeds and (old self).is_live(flow) and wire.decode(bytes, @receive_seed) returns packet {
+      (if (old self).status_in(packet, flow) is some(status) {
+        @has_followed(old self, flow, status)
+      })
+        and if packet.header.from > old @far_session > 0 { @is_aborted(flow) or @is_complete(flow) }
+    }
+  }
+
   // A receiver is only given what the packet has for its flow.
   claim every flow: FlowId {
     if @is_live(flow) and not @has_same_arrivals(old self, flow) {
@@ -111,7 +121,9 @@ fn Proxy.meet(edit self, far_session: Size) {
   claim if old @far_session == 0 {
     identical(@flows, old @flows) and identical(@ledger, old @ledger)
   } else {
-    @only_aborted(old self, :proxy_restarted) and every flow in @flows { flow.generation == 0 }
+    @only_aborted(old self, :proxy_restarted) and every flow in @flows {
+      flow.generation == 0 and (not flow.is_live() or flow.is_complete())
+    }
   }
 
   @link = new_link(@settings, @now)
@@ -247,8 +259,10 @@ fn Proxy.take_segment(edit self, segment: Segment) -> Bool fails BadPacket {
   proved require wire.is_sendable_segment(segment)
   claim never panics except [ledger.stream_is_too_long, too_many_flows_ever]
   claim every flow: FlowId {
-    if (old self).has(flow) and @has_moved(old self, flow) {
-      (old self).is_about(segment.status, flow) and @has_followed(old self, flow, segment.status)
+    if succeeds and (old self).is_live(flow) and (old self).is_about(segment.status, flow) {
+      @has_followed(old self, flow, segment.status)
+    } else {
+      not ((old self).has(flow) and @has_moved(old self, flow))
     }
   }
 
@@ -283,8 +297,10 @@ fn Proxy.update_flow(edit self, segment: Segment) -> Bool fails BadPacket {
   claim never panics except [ledger.stream_is_too_long]
   claim @only_changed_slot(old self, segment.status.slot)
   claim every flow: FlowId {
-    if (old self).has(flow) and @has_moved(old self, flow) {
+    if succeeds and (old self).is_live(flow) and flow.slot == segment.status.slot {
       @has_followed(old self, flow, segment.status)
+    } else {
+      not ((old self).has(flow) and @has_moved(old self, flow))
     }
   }
 
@@ -321,7 +337,11 @@ fn Proxy.take_status(edit self, status: Status) fails BadPacket {
   claim @flows[status.slot].generation == (old @flows)[status.slot].generation
 
   claim every flow: FlowId {
-    if (old self).has(flow) and @has_moved(old self, flow) { @has_followed(old self, flow, status) }
+    if succeeds and (old self).is_live(flow) and flow.slot == status.slot {
+      @has_followed(old self, flow, status)
+    } else {
+      not ((old self).has(flow) and @has_moved(old self, flow))
+    }
   }
 
   claim every flow: FlowId {

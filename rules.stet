@@ -48,6 +48,11 @@ spec fn Proxy.confirmed(self, flow: FlowId) -> Int {
   @ledger.accounts.get(flow.slot)?.confirmed else 0
 }
 
+// The host has called `close`, and the flow is still live.
+spec fn Proxy.is_closed(self, flow: FlowId) -> Bool {
+  @is_live(flow) and @ledger.accounts[flow.slot].state is not :open
+}
+
 spec fn Proxy.is_close_confirmed(self, flow: FlowId) -> Bool {
   @flows.get(flow.slot) is some(found) and found.is_close_confirmed
 }
@@ -92,6 +97,10 @@ spec fn Proxy.has_ended(self, flow: FlowId) -> Bool {
   @flows.get(flow.slot) is some(found) and found.incoming.has_ended
 }
 
+spec fn Proxy.is_complete(self, flow: FlowId) -> Bool {
+  @has_ended(flow) and @is_close_confirmed(flow)
+}
+
 // The far proxy has had a say in the flow: more of it is confirmed than before, or it has failed.
 spec fn Proxy.has_moved(self, before: Proxy, flow: FlowId) -> Bool {
   @has_confirmed_more(before, flow) or @failure(flow) != before.failure(flow)
@@ -102,19 +111,19 @@ spec fn Proxy.has_confirmed_more(self, before: Proxy, flow: FlowId) -> Bool {
     or (@is_live(flow) and @confirmed(flow) != before.confirmed(flow))
 }
 
-// The flow has moved only as this status says.
+// The flow has moved just as this status says. Only one that's complete ignores a failure.
 spec fn Proxy.has_followed(self, before: Proxy, flow: FlowId, status: Status) -> Bool {
   before.is_live(flow)
-    and before.ledger.accounts.get(flow.slot) is some(account)
-    and (if @is_live(flow) {
-      @confirmed(flow) == max(account.confirmed, status.delivered)
+    and @is_close_confirmed(flow) == (before.is_close_confirmed(flow) or status.confirms_end)
+    and (if status.confirms_end {
+      before.is_closed(flow) and status.delivered == before.written(flow).size
+    })
+    and if @is_live(flow) {
+      @confirmed(flow) == max(before.confirmed(flow), status.delivered)
+        and (status.failure is none or @is_complete(flow))
     } else {
       @failure(flow) == status.failure
-    })
-    and (@is_close_confirmed(flow) == before.is_close_confirmed(flow)
-      or (status.confirms_end
-        and account.state is :closing
-        and status.delivered == account.acknowledged))
+    }
 }
 
 spec fn Proxy.tells_truth(self, packet: Packet) -> Bool {

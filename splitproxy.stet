@@ -85,7 +85,8 @@ pub unique type Proxy {
   gave_up_at: MonotonicTime = MonotonicTime.distant_past(),  // When silence last aborted the flows.
   pacer: Pacer,
 }
-  claim @flows.size == @ledger.accounts.size and @flows.size == @settings.slots()
+  claim @flows.size == @ledger.accounts.size and @flows.size == 2 * @settings.max_flows
+  claim @ledger.limits.min_window == @settings.min_window
   claim every slot in 0..@flows.size { matches(@flows[slot], @ledger.accounts[slot]) }
 
   // The pool really has the blocks that the ledger counts as free, and each of the others belongs
@@ -136,6 +137,13 @@ pub unique type Proxy {
     }
   }
 
+  // Only `close` ends a sender's stream, and nothing opens it again.
+  claim every method except [close] {
+    every flow: FlowId {
+      if @is_live(flow) { @is_closed(flow) == (old self).is_closed(flow) }
+    }
+  }
+
   // Only a packet confirms a sender's bytes or its close.
   claim every method except [receive_packet, take_segment, update_flow, take_status] {
     every flow: FlowId {
@@ -180,6 +188,8 @@ pub unique type Proxy {
 // count of its starts is.
 pub fn Proxy.new(settings: Settings, end: End, session: Session, now: MonotonicTime) -> Proxy
     fails BadSettings {
+  claim if succeeds { result.pool.size() <= settings.pool_size }
+
   settings.check()
   slots = settings.slots()
   var proxy = Proxy {
@@ -212,6 +222,10 @@ pub fn Proxy.new(settings: Settings, end: End, session: Session, now: MonotonicT
 pub fn Proxy.open(edit self, destination: [u8]) -> FlowId fails Refusal {
   claim never panics except [ledger.stream_is_too_long, too_many_flows_ever]
 
+  claim if succeeds {
+    not (old self).has(result) and @window(result) >= @settings.min_window
+  }
+
   if destination.size > wire.max_destination_size { fail :destination_too_long }
   if @is_hop_down() { fail :hop_down }
   slot = @vacant.pop() else fail :too_many_flows
@@ -229,6 +243,7 @@ pub fn Proxy.window(self, flow: FlowId) -> Size {
 // acknowledge to the sender. If that isn't all of them, wait for :writable.
 pub fn Proxy.write(edit self, flow: FlowId, bytes: [u8]) -> Size fails Refusal {
   claim never panics except [ledger.stream_is_too_long]
+  claim succeeds == ((old self).is_live(flow) and not (old self).is_closed(flow))
   claim if (old self).window(flow) > 0 { succeeds }
   claim if succeeds {
     min(bytes.size, (old self).window(flow)) <= result <= bytes.size
@@ -270,6 +285,8 @@ pub fn Proxy.write(edit self, flow: FlowId, bytes: [u8]) -> Size fails Refusal {
 pub fn Proxy.close(edit self, flow: FlowId) fails Refusal {
   claim never panics except [ledger.stream_is_too_long]
 
+  claim succeeds == (old self).is_live(flow)
+  claim if succeeds { @is_closed(flow) and @held(flow) == (old self).held(flow) }
   claim @only_changed(old self, flow)
 
   slot = @live_slot(flow)
@@ -382,6 +399,8 @@ pub fn Proxy.next_event(edit self) -> Event? {
 
 // How many of the sender's bytes the proxy has acknowledged and is still keeping.
 pub fn Proxy.held(self, flow: FlowId) -> Size {
+  claim if @is_live(flow) { result == @written(flow).size - @confirmed(flow) }
+
   if @is_live(flow) { @ledger.accounts[flow.slot].held() } else { 0 }
 }
 
@@ -404,6 +423,8 @@ pub fn Proxy.used_space(self) -> Int { @pool.used_space() }
 pub fn Proxy.is_hop_down(self) -> Bool { @gave_up_at > @link.last_acked_at }
 
 fn Proxy.is_live(self, flow: FlowId) -> Bool {
+  claim result == (@has(flow) and not @is_aborted(flow))
+
   @flows.get(flow.slot) is some(found) and found.serial == flow.serial and found.is_live()
 }
 
