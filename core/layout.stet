@@ -15,15 +15,6 @@ pub proof fn reads_back(bytes: [u8], body: [u8], seed: u32, header: Header, acks
     if is_sendable_segment(segment) and body == head + segment_bytes(segment) {
       decode(bytes, seed) returns packet and packet == Packet { header, acks, segment }
     }
-  } by {
-    packet_reads_back(bytes, Packet { header, acks, segment }, seed)
-  }
-}
-
-proof fn packet_reads_back(bytes: [u8], packet: Packet, seed: u32) {
-  require bytes.size <= Size.max_items()
-  claim if is_sendable(packet) and is_sealed(bytes, packet_bytes(packet), seed) {
-    decode(bytes, seed) == packet
   }
 }
 

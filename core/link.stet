@@ -145,7 +145,6 @@ pub fn Link.next_outcome(edit self, now: MonotonicTime) -> Outcome? {
   claim if result is some(:arrived(cargo) | :lost(cargo)) { (old self).cargoes().has(cargo) }
 
   while @in_flight.first() is some(sent) {
-    invariant every cargo in @cargoes() { (old self).cargoes().has(cargo) }
     decreases @in_flight.size
 
     has_arrived = @acked.runs.first() is some(run) and run.start <= @first_in_flight

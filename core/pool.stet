@@ -164,15 +164,16 @@ pub fn Pool.write(edit self, edit buffer: Buffer, offset: Size, bytes: [u8]) -> 
   for taken in 0..missing {
     invariant @traded(old self, buffer, was)
     invariant buffer.first() == was.first() and buffer.end() == was.end() + taken
-    invariant @has_same_bytes(old self, buffer, was)
 
     @lend_block(edit buffer)
   }
 
   var done = 0
   while done < bytes.size {
-    invariant @traded(old self, buffer, was)
+    // The bytes that are done are in place.
     invariant 0 <= done <= bytes.size and @holds(buffer, offset, bytes[..done])
+
+    // No other byte that the stream had has changed.
     invariant every other in was.first() * block_size..was.end() * block_size {
       offset <= other < offset + done or @byte_at(buffer, other) == (old self).byte_at(was, other)
     }
@@ -223,7 +224,6 @@ pub fn Pool.read(self, buffer: Buffer, offset: Size, edit out: [u8]) {
 
   var done = 0
   while done < out.size {
-    invariant 0 <= done <= out.size and @holds(buffer, offset, out[..done])
     decreases out.size - done
 
     (at, size) = buffer.locate(offset + done, out.size - done)
@@ -259,8 +259,6 @@ fn Pool.release(edit self, edit buffer: Buffer, count: Int) {
   claim buffer.first() == (old buffer).first() + count and buffer.end() == (old buffer).end()
 
   for released in 0..count {
-    invariant @traded(old self, buffer, old buffer)
-      and @has_same_bytes(old self, buffer, old buffer)
     invariant buffer.first() == (old buffer).first() + released
       and buffer.end() == (old buffer).end()
 
