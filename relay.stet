@@ -51,6 +51,16 @@ pub fn Proxy.receive_packet(edit self, bytes: [u8], now: MonotonicTime) fails Ba
   if from == 0 or Size.of(number + 1) is none { fail :malformed }
   if from > @far_session { @meet(from) }
 
+  // A packet that's about a flow isn't news of a restart, so nothing has changed yet.
+  prove every flow: FlowId {
+    if (old self).status_in(packet, flow) is some(status) {
+      from == @far_session
+        and @is_about(status, flow)
+        and identical(@flows, old @flows)
+        and identical(@ledger, old @ledger)
+    }
+  }
+
   // This was meant for an earlier run of one of the proxies, or is only an introduction.
   if from != @far_session or to != @session { return }
 
@@ -118,6 +128,7 @@ fn Proxy.has_turns(self) -> Bool { @far_session != 0 and not @turns.is_empty() }
 // If the far proxy has restarted, it has lost its bytes and knows none of our flows.
 fn Proxy.meet(edit self, far_session: Size) {
   claim never panics
+  claim @far_session == far_session
   claim if old @far_session == 0 {
     identical(@flows, old @flows) and identical(@ledger, old @ledger)
   } else {

@@ -1,7 +1,10 @@
 // The words that a Proxy's claims are written in.
 part of splitproxy
 
-// The ledger and the outgoing stream keep their own offsets, which have to be the same.
+// ## What always holds
+
+// The ledger and the outgoing stream keep their own offsets, which have to be the same. A close is
+// confirmed just when the ledger has it as closed, and :close_confirmed waits for that.
 spec fn matches(flow: Flow, account: Account) -> Bool {
   (flow.is_close_confirmed or not flow.became_confirmed)
     and flow.drain.this_round <= flow.outgoing.confirmed
@@ -22,6 +25,8 @@ spec fn was_sent(cargo: Cargo, flows: [Flow]) -> Bool {
       or (cargo.generation == flow.generation and cargo.offset + cargo.size <= flow.outgoing.sent))
 }
 
+// ## How a flow stands
+
 // The host hasn't yet taken the flow's last event.
 spec fn Proxy.has(self, flow: FlowId) -> Bool {
   @flows.get(flow.slot) is some(found) and found.serial == flow.serial and not found.is_retired
@@ -36,6 +41,16 @@ spec fn Proxy.failure(self, flow: FlowId) -> Failure? {
 }
 
 spec fn Proxy.is_aborted(self, flow: FlowId) -> Bool { @failure(flow) is not none }
+
+spec fn Proxy.is_complete(self, flow: FlowId) -> Bool {
+  @has_ended(flow) and @is_close_confirmed(flow)
+}
+
+spec fn last_change(failure: Failure?) -> Change {
+  if failure is some(reason) { :aborted(reason) } else { :finished }
+}
+
+// ## Its sender
 
 // All the bytes that `write` has accepted for a flow. While it's live, the pool's memory has those
 // that aren't confirmed.
@@ -57,6 +72,8 @@ spec fn Proxy.is_close_confirmed(self, flow: FlowId) -> Bool {
   @flows.get(flow.slot) is some(found) and found.is_close_confirmed
 }
 
+// ## Its receiver
+
 // How many bytes the host has marked as delivered.
 spec fn Proxy.delivered(self, flow: FlowId) -> Int {
   @flows.get(flow.slot)?.incoming.delivered else 0
@@ -72,36 +89,89 @@ spec fn Proxy.far_end(self, flow: FlowId) -> Size? {
   if @has(flow) { @flows[flow.slot].incoming.end } else { none }
 }
 
-// The receiver has the same bytes to come, and the same end.
-spec fn Proxy.has_same_arrivals(self, before: Proxy, flow: FlowId) -> Bool {
-  @far_end(flow) == before.far_end(flow) and every offset: Size {
-    offset < @delivered(flow) or @arrived(flow, offset) == before.arrived(flow, offset)
-  }
-}
-
-// All that's new for the receiver is from this segment, and at the offset that it gives.
-spec fn Proxy.has_arrivals_from(self, before: Proxy, flow: FlowId, segment: Segment) -> Bool {
-  @is_about(segment.status, flow)
-    and (@far_end(flow) == before.far_end(flow) or @far_end(flow) == segment.status.end)
-    and every offset: Size {
-      offset < @delivered(flow)
-        or @arrived(flow, offset) == before.arrived(flow, offset)
-        or (segment.offset <= offset
-          and @arrived(flow, offset) is some(byte)
-          and segment.payload.get(offset - segment.offset) == some(byte))
-    }
-}
-
 // The host has been given :ended.
 spec fn Proxy.has_ended(self, flow: FlowId) -> Bool {
   @flows.get(flow.slot) is some(found) and found.incoming.has_ended
 }
 
-spec fn Proxy.is_complete(self, flow: FlowId) -> Bool {
-  @has_ended(flow) and @is_close_confirmed(flow)
+// ## What a packet says
+
+spec fn Proxy.tells_truth(self, packet: Packet) -> Bool {
+  packet.header.from == @session
+    and packet.header.to == @far_session
+    and if packet.segment is some(segment) { @is_true(segment) }
 }
 
-// The far proxy has had a say in the flow: more of it is confirmed than before, or it has failed.
+// A segment says how its flow really stands in this proxy.
+spec fn Proxy.is_true(self, segment: Segment) -> Bool {
+  status = segment.status
+  @flows.get(status.slot) is some(flow)
+    and @ledger.accounts.get(status.slot) is some(account)
+    and status.generation == flow.generation
+    and status.delivered == flow.incoming.delivered
+    and status.confirms_end == flow.incoming.has_ended
+    and status.failure == flow.failure
+    and (segment.payload.size == 0
+      or appears_at(flow.outgoing.written, segment.payload, segment.offset))
+    and status.is_retired == flow.is_retired
+    and (status.end is not none) == (account.state is :closing)
+    and if status.end is some(end) { end == account.acknowledged }
+}
+
+// What a packet says about a flow, if it's from the far proxy's current run, and for this one's.
+spec fn Proxy.status_in(self, packet: Packet, flow: FlowId) -> Status? {
+  if packet.header.to == @session
+      and (packet.header.from == @far_session or @far_session == 0)
+      and packet.segment is some(Segment { status, .. })
+      and @is_about(status, flow) {
+    status
+  } else {
+    none
+  }
+}
+
+spec fn Proxy.is_about(self, status: Status, flow: FlowId) -> Bool {
+  status.slot == flow.slot
+    and status.generation != 0
+    and @flows.get(flow.slot) is some(found)
+    and status.generation == found.generation
+}
+
+// ## What a call has changed
+
+// No other flow has changed, and nor has this one if it's over.
+spec fn Proxy.only_changed(self, before: Proxy, flow: FlowId) -> Bool {
+  @only_changed_slot(before, if before.is_live(flow) { flow.slot } else { none })
+}
+
+spec fn Proxy.only_changed_slot(self, before: Proxy, changed: Slot?) -> Bool {
+  @flows.size == before.flows.size and every slot in 0..@flows.size {
+    (changed is some(it) and it == slot)
+      or (identical(@flows[slot], before.flows[slot])
+        and @ledger.accounts[slot] == before.ledger.accounts[slot])
+  }
+}
+
+// Each flow stands as it did, unless it has been aborted with this failure.
+spec fn Proxy.only_aborted(self, before: Proxy, failure: Failure?) -> Bool {
+  @flows.size == before.flows.size and every slot in 0..@flows.size {
+    now = @flows[slot]
+    was = before.flows[slot]
+    now.serial == was.serial
+      and now.outgoing.written == was.outgoing.written
+      and now.is_close_confirmed == was.is_close_confirmed
+      and now.incoming.delivered == was.incoming.delivered
+      and now.incoming.has_ended == was.incoming.has_ended
+      and now.is_retired == was.is_retired
+      and if now.failure == was.failure {
+        @ledger.accounts[slot] == before.ledger.accounts[slot]
+      } else {
+        was.is_live() and now.failure == failure
+      }
+  }
+}
+
+// More of the flow is confirmed than before, or it has failed since.
 spec fn Proxy.has_moved(self, before: Proxy, flow: FlowId) -> Bool {
   @has_confirmed_more(before, flow) or @failure(flow) != before.failure(flow)
 }
@@ -126,79 +196,22 @@ spec fn Proxy.has_followed(self, before: Proxy, flow: FlowId, status: Status) ->
     }
 }
 
-spec fn Proxy.tells_truth(self, packet: Packet) -> Bool {
-  packet.header.from == @session
-    and packet.header.to == @far_session
-    and if packet.segment is some(segment) { @is_true(segment) }
-}
-
-// A segment says how its flow really stands in this proxy.
-spec fn Proxy.is_true(self, segment: Segment) -> Bool {
-  status = segment.status
-  @flows.get(status.slot) is some(flow)
-    and @ledger.accounts.get(status.slot) is some(account)
-    and status.generation == flow.generation
-    and status.delivered == flow.incoming.delivered
-    and status.confirms_end == flow.incoming.has_ended
-    and status.failure == flow.failure
-    and (segment.payload.size == 0
-      or appears_at(flow.outgoing.written, segment.payload, segment.offset))
-    and status.is_retired == flow.is_retired
-    and (status.end is not none) == (account.state is :closing)
-    and if status.end is some(end) { end == account.acknowledged }
-}
-
-spec fn last_change(failure: Failure?) -> Change {
-  if failure is some(reason) { :aborted(reason) } else { :finished }
-}
-
-// What a packet says about a flow, if it's from the far proxy's current run, and for this one's.
-spec fn Proxy.status_in(self, packet: Packet, flow: FlowId) -> Status? {
-  if packet.header.to == @session
-      and (packet.header.from == @far_session or @far_session == 0)
-      and packet.segment is some(Segment { status, .. })
-      and @is_about(status, flow) {
-    status
-  } else {
-    none
+// The receiver has the same bytes to come, and the same end.
+spec fn Proxy.has_same_arrivals(self, before: Proxy, flow: FlowId) -> Bool {
+  @far_end(flow) == before.far_end(flow) and every offset: Size {
+    offset < @delivered(flow) or @arrived(flow, offset) == before.arrived(flow, offset)
   }
 }
 
-// No other flow has changed, and nor has this one if it's over.
-spec fn Proxy.only_changed(self, before: Proxy, flow: FlowId) -> Bool {
-  @only_changed_slot(before, if before.is_live(flow) { flow.slot } else { none })
-}
-
-spec fn Proxy.only_changed_slot(self, before: Proxy, changed: Slot?) -> Bool {
-  @flows.size == before.flows.size and every slot in 0..@flows.size {
-    (changed is some(it) and it == slot)
-      or (identical(@flows[slot], before.flows[slot])
-        and @ledger.accounts[slot] == before.ledger.accounts[slot])
-  }
-}
-
-spec fn Proxy.is_about(self, status: Status, flow: FlowId) -> Bool {
-  status.slot == flow.slot
-    and status.generation != 0
-    and @flows.get(flow.slot) is some(found)
-    and status.generation == found.generation
-}
-
-// Each flow stands as it did, unless it has been aborted with this failure.
-spec fn Proxy.only_aborted(self, before: Proxy, failure: Failure?) -> Bool {
-  @flows.size == before.flows.size and every slot in 0..@flows.size {
-    now = @flows[slot]
-    was = before.flows[slot]
-    now.serial == was.serial
-      and now.outgoing.written == was.outgoing.written
-      and now.is_close_confirmed == was.is_close_confirmed
-      and now.incoming.delivered == was.incoming.delivered
-      and now.incoming.has_ended == was.incoming.has_ended
-      and now.is_retired == was.is_retired
-      and if now.failure == was.failure {
-        @ledger.accounts[slot] == before.ledger.accounts[slot]
-      } else {
-        was.is_live() and now.failure == failure
-      }
-  }
+// All that's new for the receiver is from this segment, and at the offset that it gives.
+spec fn Proxy.has_arrivals_from(self, before: Proxy, flow: FlowId, segment: Segment) -> Bool {
+  @is_about(segment.status, flow)
+    and (@far_end(flow) == before.far_end(flow) or @far_end(flow) == segment.status.end)
+    and every offset: Size {
+      offset < @delivered(flow)
+        or @arrived(flow, offset) == before.arrived(flow, offset)
+        or (segment.offset <= offset
+          and @arrived(flow, offset) is some(byte)
+          and segment.payload.get(offset - segment.offset) == some(byte))
+    }
 }

@@ -85,17 +85,19 @@ pub unique type Proxy {
   gave_up_at: MonotonicTime = MonotonicTime.distant_past(),  // When silence last aborted the flows.
   pacer: Pacer,
 }
+  // These claims are written in the words of rules.stet. First, the ledger agrees with the flows.
   claim @flows.size == @ledger.accounts.size and @flows.size == 2 * @settings.max_flows
   claim @ledger.limits.min_window == @settings.min_window
   claim every slot in 0..@flows.size { matches(@flows[slot], @ledger.accounts[slot]) }
 
-  // The pool really has the blocks that the ledger counts as free, and each of the others belongs
-  // to one live flow.
+  // The pool really has the blocks that the ledger counts as free, and its memory has each live
+  // flow's unconfirmed bytes. No block is lost, and none is added.
   claim @pool.room_for(:outgoing) == @ledger.free_blocks()
   claim every slot, flow in @flows { flow.is_in(@pool, slot) }
   claim @pool.used_blocks() == @flows.sum(flow => flow.blocks())
   claim every method { @pool.size() == (old @pool).size() }
 
+  // What's reported lost can be sent again, because a slot's generation only rises.
   claim every carried in @link.cargoes() {
     if carried is some(cargo) { was_sent(cargo, @flows) }
   }
@@ -103,13 +105,16 @@ pub unique type Proxy {
     if (slot < @settings.max_flows) == (@end is :station) { flow.generation <= @last_serial }
   }
 
-  claim @vacant.is_queued.size == @flows.size and @changed.is_queued.size == @flows.size
-  claim @unreported.is_queued.size == @flows.size and @turns.slots() == @flows.size
+  // `open` only takes a slot of this end's, whose host has had the last flow's last event.
+  claim @vacant.is_queued.size == @flows.size
   claim every slot, is_vacant in @vacant.is_queued {
     if is_vacant {
       @flows[slot].is_retired and (slot < @settings.max_flows) == (@end is :station)
     }
   }
+
+  claim @changed.is_queued.size == @flows.size and @unreported.is_queued.size == @flows.size
+  claim @turns.slots() == @flows.size
 
   // A flow isn't forgotten until its host has taken its last event, and its first failure stands.
   claim every method except [next_event] {
@@ -151,6 +156,12 @@ pub unique type Proxy {
         @is_close_confirmed(flow) == (old self).is_close_confirmed(flow)
           and if @is_live(flow) { @confirmed(flow) == (old self).confirmed(flow) }
       }
+    }
+  }
+
+  claim every method {
+    every flow: FlowId {
+      if @has(flow) and not (old self).has(flow) { not @is_close_confirmed(flow) }
     }
   }
 

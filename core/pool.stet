@@ -16,8 +16,8 @@ pub type Pool {
   claim @room[0] + @room[1] == @free_blocks.size
   claim every at, block in @free_blocks { block < @places.size and @places[block] == :free(at) }
 
-// A block is at one position in the free list, or is one block of one stream. Since it has only one
-// place, no two streams can share it.
+// A block is at one position in the free list, or is lent to one direction of one slot, as one
+// block of its stream. Since it has only one place, no two streams can share it.
 type Place = free(Int) | lent(Direction, Int, Int)
 
 // One stream's bytes, addressed by their offsets in the stream. Blocks start at multiples of
@@ -64,12 +64,6 @@ pub spec fn Pool.lends(self, buffer: Buffer) -> Bool {
     block < @places.size
       and @places[block] == :lent(buffer.direction, buffer.slot, buffer.first_block + at)
   }
-}
-
-// A new buffer has no blocks, so any pool can take it on.
-pub proof fn lends_nothing(pool: Pool, buffer: Buffer) {
-  require buffer.end() == 0
-  claim pool.lends(buffer)
 }
 
 // Every other stream has what it had before.

@@ -24,6 +24,8 @@ pub const max_destination_size = 255
 
 // Even with the longest header, a packet of this size has room for some payload.
 pub const min_packet_size = 700
+
+// The most that put_header and put_segment can write, rounded up.
 pub const max_header_size = 324
 pub const max_segment_head_size = 320
 
