@@ -111,6 +111,8 @@ pub fn Proxy.next_packet(edit self, now: MonotonicTime, edit packet: List<u8>) -
 
 // When to call next_packet again, if nothing else happens first.
 pub fn Proxy.next_wake(self) -> MonotonicTime {
+  claim never panics
+
   send_at = if @has_turns() { @now } else { min(@link.next_ack_time(), @link.next_ping_time()) }
   var wake = min(max(send_at, @pacer.ready_at), min(@link.next_loss_time(), @give_up_time()))
   if not @unreported.is_empty() { wake = min(wake, @report_at) }

@@ -199,6 +199,7 @@ pub unique type Proxy {
 // count of its starts is.
 pub fn Proxy.new(settings: Settings, end: End, session: Session, now: MonotonicTime) -> Proxy
     fails BadSettings {
+  claim never panics
   claim if succeeds { result.pool.size() <= settings.pool_size }
 
   settings.check()
@@ -247,6 +248,8 @@ pub fn Proxy.open(edit self, destination: [u8]) -> FlowId fails Refusal {
 
 // How many bytes the flow's sender is promised that `write` will accept.
 pub fn Proxy.window(self, flow: FlowId) -> Size {
+  claim never panics
+
   if @is_live(flow) { @ledger.accounts[flow.slot].window() } else { 0 }
 }
 
@@ -323,6 +326,8 @@ pub fn Proxy.abort(edit self, flow: FlowId, failure: Failure) {
 
 // How many bytes are ready for the flow's receiver, and not yet marked as delivered.
 pub fn Proxy.undelivered(self, flow: FlowId) -> Size {
+  claim never panics
+
   if @is_live(flow) { @flows[flow.slot].incoming.unread() } else { 0 }
 }
 
@@ -410,16 +415,22 @@ pub fn Proxy.next_event(edit self) -> Event? {
 
 // How many of the sender's bytes the proxy has acknowledged and is still keeping.
 pub fn Proxy.held(self, flow: FlowId) -> Size {
+  claim never panics
   claim if @is_live(flow) { result == @written(flow).size - @confirmed(flow) }
 
   if @is_live(flow) { @ledger.accounts[flow.slot].held() } else { 0 }
 }
 
 // The total of the local senders' windows.
-pub fn Proxy.promised(self) -> Int { @ledger.promised() }
+pub fn Proxy.promised(self) -> Int {
+  claim never panics
+
+  @ledger.promised()
+}
 
 // How many more bytes the pool has room for, from local senders.
 pub fn Proxy.free_space(self) -> Int {
+  claim never panics
   claim result >= @promised()
   claim result
     == @pool.room_for(:outgoing) * block_size + @ledger.accounts.sum(account => account.spare())
@@ -428,7 +439,12 @@ pub fn Proxy.free_space(self) -> Int {
 }
 
 // How much of the pool holds bytes, for either direction, in whole blocks.
-pub fn Proxy.used_space(self) -> Int { @pool.used_space() }
+pub fn Proxy.used_space(self) -> Int {
+  claim never panics
+  claim result == @flows.sum(flow => flow.blocks()) * block_size
+
+  @pool.used_space()
+}
 
 // Whether the far proxy has stopped answering. The proxy keeps trying, and recovers by itself.
 pub fn Proxy.is_hop_down(self) -> Bool { @gave_up_at > @link.last_acked_at }
