@@ -144,8 +144,15 @@ test "the rules hold with slow hosts, and other windows and round trips" (storm:
   run_storm(storm)
 }
 
-test "a storm in which backed-off pings once made a working hop look dead" {
+test "storms in which pings that backed off would make a working hop look dead" {
   run_storm(Storm { trouble: :outages_and_restarts, seed: 1041165843 })
+  run_storm(Storm {
+    trouble: :outages_and_restarts,
+    seed: 1,
+    windows: :wide,
+    orbit: :two_hops,
+    is_slow: [true, true],
+  })
 }
 
 test "a storm in which packets that waited for a slow host once held back the pings" {
