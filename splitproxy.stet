@@ -249,6 +249,8 @@ pub fn Proxy.open(edit self, destination: [u8]) -> FlowId fails Refusal {
 // How many bytes the flow's sender is promised that `write` will accept.
 pub fn Proxy.window(self, flow: FlowId) -> Size {
   claim never panics
+  claim result
+    == if @is_live(flow) { @ledger.accounts[flow.slot].promised - @written(flow).size } else { 0 }
 
   if @is_live(flow) { @ledger.accounts[flow.slot].window() } else { 0 }
 }
@@ -424,6 +426,7 @@ pub fn Proxy.held(self, flow: FlowId) -> Size {
 // The total of the local senders' windows.
 pub fn Proxy.promised(self) -> Int {
   claim never panics
+  claim result == @ledger.accounts.sum(account => account.promised - account.acknowledged)
 
   @ledger.promised()
 }
