@@ -25,3 +25,4 @@
 - After `give_up_after` with nothing acknowledged, flows fail with `:hop_down`, and `open` is refused until the hop answers again. A slow or stalled receiver is never timed out.
 - When one proxy restarts, the other's flows fail with `:proxy_restarted`, and nothing is delivered twice. A proxy that starts with a lower session than before is ignored.
 - An idle proxy pings about eight times in each `give_up_after`.
+- A host may be slow to take events, and isn't timed out for it. Until it takes `:aborted`, `write`, `close` and `mark_delivered` on that flow fail with `:flow_is_over`, and a new flow for the same slot waits.

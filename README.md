@@ -90,15 +90,23 @@ Both proxies need the same `Settings`. Only the rates have no default.
 The hop is assumed to be yours alone, at the rates that you set: there's no congestion control. Packets aren't encrypted or authenticated, so on an open network put them in a tunnel. A receiver that stalls keeps the space that it had until it reads or is aborted. Several of those can slow other downloads, though never below `min_window` a round trip.
 
 ## What's proved, and what's tested
-Proved, for every call that returns:
-- The windows promised to senders never add up to more than the free space in the ledger, which is at most its capacity less the bytes that it holds. That the pool really has those blocks is tested, and checked on every write.
-- `write` accepts at least the promised window, and takes back none of what's left. In the ledger, a confirmation never shrinks a window, and a change to one flow leaves the others alone.
-- An open flow's held bytes and window together are at least `min_window`, whatever the others hold.
+The proofs are about **one proxy**, for any order of its host's calls and any bytes from the hop. The claims are under `Proxy` and its methods, in the words of rules.stet.
+
+Proved:
+- **Windows fit.** The windows promised to senders never add up to more than `free_space`, and the pool really has that space. `write` accepts at least the promised window.
+- **A promise stands.** A flow's window only shrinks by what's written to it, or when it's closed or aborted. An open flow's held bytes and window together are at least `min_window`, whatever the others hold.
+- **Acknowledged bytes are kept.** The pool's memory has each one, unchanged, until a packet for that flow says that it was delivered, or the flow is aborted. Only three things abort a flow: its host, a packet that reports its failure or a restart, and `give_up_after` since the link last noted an acknowledgment. That it notes each one is only tested.
+- **A close is confirmed last.** `:close_confirmed` and `:finished` only come after a packet for that flow has confirmed the close, and said that every byte written was delivered. A host is only told `:ended` when it has marked as many bytes delivered as a packet said the stream has.
+- **Packets tell the truth.** Every packet fits `packet_size`, and decodes to what was encoded. Its bytes are the sender's, at their offsets. It reports just what the host has marked as delivered, gives an end only after `close`, and confirms one only after the host has taken `:ended`.
+- **A receiver gets what arrived.** Each byte from `peek` is one that a packet had for that flow, at that offset.
+- **A failure isn't hidden.** An aborted flow never gives `:ended` or `:finished`, and its last event can only be `:aborted`, with its first failure.
+- **The pool is fixed.** It's at most `pool_size` and never grows, no two streams share a block, and a flow that's over has none.
+- **No call of a `Proxy` panics,** short of about 2^56 bytes in a stream, or 2^56 flows or packets in a run. Running out of memory isn't covered, and nor is the simulated hop.
 - The ledger lends a flow no more once it has four round trips' worth of its drain rate. Measuring that rate is only tested.
-- A receiver is told `:ended` only when it has as many bytes as the far proxy said the stream has, and never once its proxy knows of a failure. The ledger marks a close as confirmed only when no byte is unconfirmed. Carrying those facts across the hop is only tested.
 
 Only tested:
-- Bytes are kept until they're delivered, and arrive intact, in order and once. Failures reach both hosts, and a flow that's over gives its space back. tests/storm.tests checks these against a plain record, with many flows under loss, reordering, duplicates, damage, outages and restarts.
-- Throughput, shares by drain rate, and a keystroke's delay under load (tests/sharing.tests).
-- A packet that breaks the protocol doesn't cause a panic (splitproxy.tests). For the decoder alone, that's proved.
+- **That the two proxies fit together.** The proofs don't show that a slot and generation name the same flow at both ends, or that the checksum catches damage. So the end-to-end rules are tested: bytes arrive intact, in order and once, and a close is confirmed only after the real receiver has every byte. The hop's packets aren't authenticated, so a forged one is believed.
+- **That anything happens in the end:** lost bytes are sent again, a host gets each event, a failure reaches the far host, silence aborts flows, slots are used again, and the far pool has room for what's sent.
+- tests/storm.tests checks both of those against a plain record, with many flows under loss, reordering, duplicates, damage, outages and restarts. It varies the windows, the round trip and the pool, and has hosts that are slow to take events.
+- Throughput, shares by drain rate, and a keystroke's delay in each direction on a full hop with up to 10% loss (tests/sharing.tests).
 - A stream of over 4 GiB, and 32,768 flows at once (test/volume.stet). One core moved about 1.3 GB/s on one flow, counting both proxies and the simulated hop.
