@@ -64,6 +64,12 @@ fn Site.held(self) -> List<Int> {
   @transfers.map(transfer => @hop.proxy(transfer.from).held(transfer.sender))
 }
 
+// Changes the hop's real round trip, which loses the packets that are on it.
+fn Site.reroute(edit self, settings: Settings, round_trip: Duration) {
+  @hop.uplink = simulation.Channel.new(settings.uplink_rate, round_trip / 2, seed: 0)
+  @hop.downlink = simulation.Channel.new(settings.downlink_rate, round_trip / 2, seed: 0)
+}
+
 // Has bulk transfers take most of both pools and then stall, while others fill the hop both ways.
 fn Site.crowd(edit self) {
   for _ in 0..5 {
@@ -198,6 +204,16 @@ test "a wrong guess at the round trip is soon corrected" {
   var site = Site { hop: Simulation.new(usual) }
   site.hop.downlink = simulation.Channel.new(usual.downlink_rate, each(5ms, 1500ms), seed: 0)
   site.download(unlimited)
+  site.run_for(20s)
+  expect site.speeds()[0] > 970_000
+}
+
+test "a download gets its speed back after a move from a low orbit to a stationary one" {
+  var site = Site { hop: Simulation.new(usual) }
+  site.reroute(usual, 40ms)
+  site.download(unlimited)
+  site.run_for(20s)
+  site.reroute(usual, 600ms)
   site.run_for(20s)
   expect site.speeds()[0] > 970_000
 }
