@@ -217,3 +217,37 @@ test "a download gets its speed back after a move from a low orbit to a stationa
   site.run_for(20s)
   expect site.speeds()[0] > 970_000
 }
+
+type Milliseconds = Int where 1 <= it <= 5000
+type ModestRate = Int where 200 <= it <= 100_000
+
+test "whatever the round trip is or becomes, a download fills the hop, and a stalled one leaves it" (
+  guess: Milliseconds,
+  round_trips: [Milliseconds; 2],
+  rate: ModestRate,
+) {
+  set_time_limit(120s)
+  settings = Settings {
+    uplink_rate: rate,
+    downlink_rate: rate,
+    round_trip: 1ms * guess,
+    max_flows: 1,
+  }
+
+  var site = Site { hop: Simulation.new(settings) }
+  site.download(unlimited)
+  for round_trip in round_trips {
+    site.reroute(settings, 1ms * round_trip)
+    site.run_for(2m)
+    site.transfers[0].delivered = 0
+    site.run_for(1m)
+    expect site.transfers[0].delivered >= 60 * rate * 95 / 100 - settings.packet_size
+  }
+
+  // Once all that the gateway holds has crossed, there's nothing to send but pings.
+  site.transfers[0].rate = 0
+  site.run_for(1m + 1s * site.held()[0] / rate)
+  before = site.hop.uplink.bytes_sent + site.hop.downlink.bytes_sent
+  site.run_for(1m)
+  expect site.hop.uplink.bytes_sent + site.hop.downlink.bytes_sent - before < 60 * 200
+}
