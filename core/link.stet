@@ -13,8 +13,8 @@ const packets_per_ack = 32
 // is only sent again.
 const max_received_runs = 1024
 
-// The hop is ours alone, so backing off spares nobody. It only has to outgrow a round trip that was
-// guessed too short, and more would delay the recovery from an outage.
+// The hop is ours alone, so backing off spares nobody. It only saves repeats while a round trip
+// that was guessed too short is being learned, and more would delay the recovery from an outage.
 const max_backoff = 4
 
 type Backoff = Int where 1 <= it <= max_backoff
@@ -28,6 +28,7 @@ type Sent { at: MonotonicTime, deadline: MonotonicTime, cargo: Cargo? }
 pub type Link {
   in_flight: Deque<Sent> = Deque(),
   first_in_flight: Size = 1,
+  earlier_sent_by: MonotonicTime,  // No packet before first_in_flight was sent later than this.
   acked: Spans = Spans.new(),
   highest_acked: Size = 0,
   pub readonly last_acked_at: MonotonicTime,  // When the hop was last known to work both ways.
@@ -52,6 +53,7 @@ pub spec fn Link.cargoes(self) -> [Cargo?] { @in_flight.items().map(sent => sent
 // A new link pings at once, which introduces its proxy to the far one.
 pub fn Link.new(now: MonotonicTime, round_trip: Duration, ping_interval: Duration) -> Link {
   Link {
+    earlier_sent_by: now,
     last_acked_at: now,
     round_trip,
     latest_round_trip: round_trip,
@@ -129,12 +131,14 @@ pub fn Link.note_acks(edit self, acks: [Span], now: MonotonicTime) {
   @highest_acked = highest
   @last_acked_at = now
   @ping_at = now + @ping_interval
-  if @in_flight.get(highest - @first_in_flight) is some(sent) {
-    @latest_round_trip = max(now - sent.at, 1us)
-    @variation += ((@latest_round_trip - @round_trip).abs() - @variation) / 4
-    @round_trip += (@latest_round_trip - @round_trip) / 8
-    @backoff = 1
-  }
+
+  // A packet that was given up for lost took at least this long. When the timeout is too short,
+  // every packet is one of those, so they are all that there is to learn from.
+  sent_at = @in_flight.get(highest - @first_in_flight)?.at else @earlier_sent_by
+  @latest_round_trip = max(now - sent_at, 1us)
+  @variation += ((@latest_round_trip - @round_trip).abs() - @variation) / 4
+  @round_trip += (@latest_round_trip - @round_trip) / 8
+  @backoff = 1
 }
 
 // What became of the oldest cargo, once that's known. Going strictly in order makes each packet
@@ -157,6 +161,7 @@ pub fn Link.next_outcome(edit self, now: MonotonicTime) -> Outcome? {
     }
 
     carried = sent.cargo
+    @earlier_sent_by = sent.at
     @in_flight.pop_front()
     @first_in_flight += 1
     @acked.remove_before(@first_in_flight)
