@@ -200,6 +200,16 @@ test "feedback for many downloads doesn't slow them on a thin uplink" {
   expect site.speeds().sum() > 950_000
 }
 
+test "uploads on a thin uplink don't slow a download" {
+  var site = Site { hop: Simulation.new(Settings { ..usual, uplink_rate: 4000 }) }
+  site.download(unlimited)
+  for _ in 0..10 { site.transfer(:station, unlimited) }
+  site.run_for(30s)
+  site.transfers[0].delivered = 0
+  site.run_for(1m)
+  expect site.transfers[0].delivered / 60 > 900_000
+}
+
 test "a wrong guess at the round trip is soon corrected" {
   var site = Site { hop: Simulation.new(usual) }
   site.hop.downlink = simulation.Channel.new(usual.downlink_rate, each(5ms, 1500ms), seed: 0)
