@@ -64,6 +64,13 @@ fn Site.held(self) -> List<Int> {
   @transfers.map(transfer => @hop.proxy(transfer.from).held(transfer.sender))
 }
 
+// How many bytes each end has put on the hop.
+fn Site.sent(self) -> [Int; 2] { [@hop.uplink.bytes_sent, @hop.downlink.bytes_sent] }
+
+fn Site.delivered_from(self, end: End) -> Int {
+  @transfers.sum(transfer => if transfer.from == end { transfer.delivered } else { 0 })
+}
+
 // Changes the hop's real round trip, which loses the packets that are on it.
 fn Site.reroute(edit self, settings: Settings, round_trip: Duration) {
   @hop.uplink = simulation.Channel.new(settings.uplink_rate, round_trip / 2, seed: 0)
@@ -257,7 +264,34 @@ test "whatever the round trip is or becomes, a download fills the hop, and a sta
   // Once all that the gateway holds has crossed, there's nothing to send but pings.
   site.transfers[0].rate = 0
   site.run_for(1m + 1s * site.held()[0] / rate)
-  before = site.hop.uplink.bytes_sent + site.hop.downlink.bytes_sent
+  before = site.sent().sum()
   site.run_for(1m)
-  expect site.hop.uplink.bytes_sent + site.hop.downlink.bytes_sent - before < 60 * 200
+  expect site.sent().sum() - before < 60 * 200
+}
+
+type FewFlows = Int where 1 <= it <= 10
+
+test "with bulk transfers both ways on a hop that loses nothing, hardly a byte crosses twice" (
+  rates: [ModestRate; 2],
+  flows: [FewFlows; 2],
+) {
+  set_time_limit(120s)
+  var site = Site {
+    hop: Simulation.new(Settings { ..usual, uplink_rate: rates[0], downlink_rate: rates[1] }),
+  }
+
+  for end in End.all {
+    for _ in 0..flows[Int(end)] { site.transfer(end, unlimited) }
+  }
+
+  site.run_for(1m)
+  for edit transfer in site.transfers { transfer.delivered = 0 }
+  before = site.sent()
+  site.run_for(2m)
+  for end in End.all {
+    // The rest is for headers, the other direction's feedback, and packets that are on their way.
+    own = site.delivered_from(end)
+    rest = own / 25 + site.delivered_from(opposite(end)) / 25 + 2 * usual.packet_size
+    expect site.sent()[Int(end)] - before[Int(end)] <= own + rest
+  }
 }
