@@ -66,6 +66,7 @@ pub fn Proxy.receive_packet(edit self, bytes: [u8], now: MonotonicTime) fails Ba
 
   if packet.acks.last() is some(run) and run.end > @link.next_number() { fail :malformed }
   is_taken = if packet.segment is some(segment) { @take_segment(segment) } else { true }
+  @link.note_far_packet(@packet_time(bytes, from: @end.other()), @now)
   @link.note_acks(packet.acks, @now)
   if is_taken and number != 0 { @link.note_received(number, @now) }
 }
@@ -104,7 +105,8 @@ pub fn Proxy.next_packet(edit self, now: MonotonicTime, edit packet: List<u8>) -
 
   number = if is_numbered { @link.next_number() } else { 0 }
   cargo = @write_packet(number, turn, edit packet)
-  if is_numbered { @link.note_sent(@now, cargo) }
+  packet_time = @packet_time(packet, from: @end)
+  if is_numbered { @link.note_sent(@now, cargo, packet_time) }
   @pacer.note_sent(u16(packet.size), @now)
   true
 }
@@ -121,6 +123,11 @@ pub fn Proxy.next_wake(self) -> MonotonicTime {
 
 fn new_link(settings: Settings, now: MonotonicTime) -> Link {
   Link.new(now, settings.round_trip, ping_interval: settings.give_up_after / 8)
+}
+
+// How long a packet takes to transmit.
+fn Proxy.packet_time(self, packet: [u8], from: End) -> Duration {
+  1s * packet.size / @settings.rate_from(from)
 }
 
 // Flows wait until the far proxy is known. If a packet could be meant for any run of it, one that

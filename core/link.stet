@@ -35,6 +35,8 @@ pub type Link {
   pub readonly round_trip: Duration,
   latest_round_trip: Duration,
   variation: Duration,
+  far_packet_time: Duration = 0s,  // The longest that a recent packet took to transmit.
+  far_packet_expiry: MonotonicTime = MonotonicTime.distant_past(),
   backoff: Backoff = 1,
   first_since_backoff: Size = 1,
   ping_interval: Duration,
@@ -68,18 +70,31 @@ pub fn Link.feedback_delay(self) -> Duration { @round_trip / 16 }
 
 pub fn Link.next_number(self) -> Size { @first_in_flight + @in_flight.size }
 
-// Records that the packet with the next number was sent. A ping has no cargo.
-pub fn Link.note_sent(edit self, now: MonotonicTime, cargo: Cargo?) {
+// Records that the packet with the next number was sent, and how long it takes to transmit. A ping
+// has no cargo.
+pub fn Link.note_sent(edit self, now: MonotonicTime, cargo: Cargo?, packet_time: Duration = 0s) {
   claim @cargoes() == (old self).cargoes() + [cargo]
 
   if @next_number() == Size.largest() { too_many_packets() }
   timeout = (@round_trip + max(@variation * 4, @round_trip / 4)) * @backoff
-  @in_flight.push_back(Sent { at: now, deadline: now + timeout, cargo })
+
+  // The round trip may have been measured on short packets. This one's acknowledgment can just miss
+  // a long packet, and then cross in another.
+  deadline = now + timeout + packet_time + @far_packet_time * 2
+  @in_flight.push_back(Sent { at: now, deadline, cargo })
   if cargo is none { @last_ping_at = now }
 }
 
 pub fn too_many_packets() -> never {
   panic("a proxy can't send over 2^56 packets to one run of the other")
+}
+
+// Records how long a packet from the far proxy took to transmit. A long one is forgotten after
+// eight times that, so that a key that's lost on a quiet hop is sent again promptly.
+pub fn Link.note_far_packet(edit self, packet_time: Duration, now: MonotonicTime) {
+  if packet_time < @far_packet_time and now < @far_packet_expiry { return }
+  @far_packet_time = packet_time
+  @far_packet_expiry = now + packet_time * 8
 }
 
 pub fn Link.note_received(edit self, number: Size, now: MonotonicTime) {

@@ -71,3 +71,13 @@ test "every packet is acknowledged, however they are reordered" (
     expect batch.all(number => acked.has(number))
   }
 }
+
+test "a timeout allows for long packets, but only while the far proxy is sending them" {
+  start = Clock.monotonic()
+  var link = Link.new(start, 800ms, 10s)
+  link.note_far_packet(300ms, start)
+  (later, timeout) = each((2s, 1850ms), (3s, 1260ms))
+  link.note_far_packet(5ms, start + later)
+  link.note_sent(start + later, cargo(0), packet_time: 50ms)
+  expect link.next_loss_time() == start + later + timeout
+}
