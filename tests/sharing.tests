@@ -217,6 +217,17 @@ test "uploads on a thin uplink don't slow a download" {
   expect site.transfers[0].delivered / 60 > 900_000
 }
 
+test "an upload on a thin uplink doesn't slow a download that loses packets" {
+  settings = Settings { ..usual, uplink_rate: 4000, downlink_rate: 2_000_000, pool_size: 64 << 20 }
+  var site = Site { hop: Simulation.new(settings, Weather { loss: 0.1 }) }
+  site.download(unlimited)
+  site.transfer(:station, unlimited)
+  site.run_for(30s)
+  site.transfers[0].delivered = 0
+  site.run_for(1m)
+  expect site.transfers[0].delivered / 60 > 1_400_000
+}
+
 test "a wrong guess at the round trip is soon corrected" {
   var site = Site { hop: Simulation.new(usual) }
   site.hop.downlink = simulation.Channel.new(usual.downlink_rate, each(5ms, 1500ms), seed: 0)
