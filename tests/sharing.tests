@@ -306,3 +306,30 @@ test "with bulk transfers both ways on a hop that loses nothing, hardly a byte c
     expect site.sent()[Int(end)] - before[Int(end)] <= own + rest
   }
 }
+
+type ThinRate = Int where 1500 <= it <= 4000
+type Percent = Int where 0 <= it <= 10
+
+test "with loss, a fast direction keeps most of its rate while a thin one is full" (
+  fast_end: End,
+  thin_rate: ThinRate,
+  loss: Percent,
+  seed: u32,
+) {
+  set_time_limit(120s)
+  fast_rate = 700_000
+  settings = Settings {
+    uplink_rate: if fast_end is :station { fast_rate } else { thin_rate },
+    downlink_rate: if fast_end is :station { thin_rate } else { fast_rate },
+    pool_size: 32 << 20,
+    max_flows: 1,
+  }
+
+  var site = Site { hop: Simulation.new(settings, Weather { loss: F64(loss) / 100.0 }, seed) }
+  for end in End.all { site.transfer(end, unlimited) }
+  site.run_for(20s)
+  for edit transfer in site.transfers { transfer.delivered = 0 }
+  site.run_for(1m)
+  expect site.delivered_from(fast_end) / 60 > fast_rate * 2 / 3
+  expect site.delivered_from(opposite(fast_end)) / 60 > thin_rate / 2
+}
