@@ -1,6 +1,10 @@
 // The side of a proxy that faces the hop.
 part of splitproxy
 
+// The most payload in a packet that more acknowledgments are waiting behind. On a thin link, full
+// packets are too few to carry all those of a lossy download.
+const short_payload = 32
+
 // Takes in a packet from the far proxy. After a failure, just carry on with the next.
 pub fn Proxy.receive_packet(edit self, bytes: [u8], now: MonotonicTime) fails BadPacket {
   claim never panics except [ledger.stream_is_too_long, too_many_flows_ever]
@@ -264,7 +268,9 @@ fn Proxy.put_segment(edit self, slot: Slot, edit packet: List<u8>) -> Cargo {
   wire.put_segment(edit packet, status, destination, offset)
   spec head = packet
 
-  size = min(span?.size() else 0, @settings.packet_size - wire.checksum_size - packet.size)
+  var room = @settings.packet_size - wire.checksum_size - packet.size
+  if @now >= @link.next_ack_time() { room = min(room, short_payload) }
+  size = min(span?.size() else 0, room)
   if size > 0 { flow.outgoing.send(@pool, size, edit packet) }
   spec sent = Segment { status, destination, offset, payload: packet[head.size..] }
   prove wire.is_sendable_segment(sent)
