@@ -1,6 +1,7 @@
 // How downloads and interactive flows share the pool and the hop.
 import ../simulation { Simulation, Weather }
 import ../splitproxy { End, FlowId, Settings }
+import ./helpers { read_all }
 
 // A round trip holds 600 KB of downloads.
 const usual = Settings { uplink_rate: 100_000, downlink_rate: 1_000_000, max_flows: 32 }
@@ -112,6 +113,29 @@ fn Site.key_delays(edit self, from: End, count: Size) -> List<Duration> {
   delays
 }
 
+// Types on a new flow at a steady pace, and returns the longest that a key took to arrive. The far
+// host echoes each one, and the typist doesn't wait for that.
+fn Site.worst_typing_delay(edit self, from: End, gap: Duration) -> Duration {
+  (typist, server) = @connect(from)
+  @run_for(5s)
+  var typed_at = Deque<MonotonicTime>(), worst = 0s
+  for step in 0..30s / tick {
+    if step % (gap / tick) == 0 {
+      expect @hop.proxy(from).write(typist, "k") == 1
+      typed_at.push_back(@hop.now)
+    }
+
+    @run_for(tick)
+    if typed_at.first() is some(oldest) { worst = max(worst, @hop.now - oldest) }
+    keys = read_all(edit @hop.proxy(opposite(from)), server)
+    for _ in keys.bytes { typed_at.pop_front() }
+    expect @hop.proxy(opposite(from)).write(server, keys) == keys.size
+    _ = read_all(edit @hop.proxy(from), typist)
+  }
+
+  worst
+}
+
 test "one download fills the hop within four seconds" {
   var site = Site { hop: Simulation.new(usual) }
   site.download(unlimited)
@@ -198,6 +222,12 @@ test "on a full hop, a keystroke in either direction is only late if it's lost" 
   on_time = 320ms
   expect delays.count(delay => delay <= on_time) >= least_on_time
   expect delays.all(delay => delay <= on_time + 720ms * most_losses)
+}
+
+test "steady typing doesn't wait for a round of uploads" {
+  var site = Site { hop: Simulation.new(Settings { ..usual, uplink_rate: 16_000 }) }
+  for _ in 0..30 { site.transfer(:station, unlimited) }
+  expect site.worst_typing_delay(:station, gap: 250ms) <= 410ms
 }
 
 test "feedback for many downloads doesn't slow them on a thin uplink" {
