@@ -230,6 +230,12 @@ test "steady typing doesn't wait for a round of uploads" {
   expect site.worst_typing_delay(:station, gap: 250ms) <= 410ms
 }
 
+test "a key that's held down doesn't wait for a round, though it's more than the flow's share" {
+  var site = Site { hop: Simulation.new(Settings { ..usual, downlink_rate: 2199 }) }
+  for _ in 0..26 { site.download(unlimited) }
+  expect site.worst_typing_delay(:gateway, gap: 30ms) <= 1040ms
+}
+
 test "feedback for many downloads doesn't slow them on a thin uplink" {
   var site = Site { hop: Simulation.new(Settings { ..usual, uplink_rate: 4000 }) }
   for _ in 0..20 { site.download(unlimited) }
@@ -362,4 +368,26 @@ test "with loss, a fast direction keeps most of its rate while a thin one is ful
   site.run_for(1m)
   expect site.delivered_from(fast_end) / 60 > fast_rate * 2 / 3
   expect site.delivered_from(opposite(fast_end)) / 60 > thin_rate / 2
+}
+
+type TypingRate = Int where 2000 <= it <= 100_000
+type BulkFlows = Int where 0 <= it <= 31
+type KeyGap = Int where 30 <= it <= 2000
+
+test "a key waits for just the packet that's being sent, at any pace and beside any bulk transfers" (
+  from: End,
+  rate: TypingRate,
+  bulk: BulkFlows,
+  gap: KeyGap,
+) {
+  set_time_limit(120s)
+  var site = Site {
+    hop: Simulation.new(Settings { ..usual, uplink_rate: rate, downlink_rate: rate }),
+  }
+
+  for _ in 0..bulk { site.transfer(from, unlimited) }
+
+  // That's the hop's 300 ms, the pacer's burst, a full packet, and a few short ones.
+  limit = 300ms + 4ms + tick + 1s * (usual.packet_size + 200) / rate
+  expect site.worst_typing_delay(from, 1ms * gap) <= limit
 }
