@@ -86,7 +86,7 @@ fn Site.crowd(edit self) {
 
   @run_for(5s)
   for edit transfer in @transfers { transfer.rate = 0 }
-  for _ in 0..10 {
+  for _ in 0..26 {
     for end in End.all { @transfer(end, unlimited) }
   }
 
