@@ -99,7 +99,7 @@ pub fn Proxy.next_packet(edit self, now: MonotonicTime, edit packet: List<u8>) -
 
   is_ping = @now >= @link.next_ping_time()
   turn = if @has_turns() and not is_ping {
-    @turns.next(slot => @flows[slot].wants_turn())
+    @turns.next(slot => @flows[slot].waiting())
   } else {
     none
   }

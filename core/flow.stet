@@ -72,8 +72,11 @@ pub fn Flow.is_complete(self) -> Bool { @incoming.has_ended and @is_close_confir
 
 pub fn Flow.is_live(self) -> Bool { not @is_retired and @failure is none }
 
-pub fn Flow.wants_turn(self) -> Bool {
-  @generation != 0 and (@has_new_status or @outgoing.next_span() is not none)
+// How many bytes are next to go on the hop. That's 0 for just a status, and none for nothing.
+pub fn Flow.waiting(self) -> Size? {
+  if @generation == 0 { return none }
+  if @outgoing.next_span() is some(span) { return span.size() }
+  if @has_new_status { 0 } else { none }
 }
 
 // The next thing to tell the host. Each is told once.
