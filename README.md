@@ -62,7 +62,7 @@ An event isn't repeated, so after `:readable` keep going until nothing is undeli
 
 | For the hop | |
 |-|-|
-| `Proxy.new(settings, end, session, now)` | Makes the `:station` or the `:gateway`. `session` must be greater at each start. |
+| `Proxy.new(settings, end, session, now)` | Makes the `:station` or the `:gateway`. `session` must be greater at each start, so save it first. If one is used again, bytes can reach the wrong receiver with no error. |
 | `receive_packet(bytes, now)` | Takes a datagram from the far proxy. If it fails, carry on with the next. |
 | `next_packet(now, edit packet)` | Runs the timers, and writes a datagram if one is due. |
 | `next_wake()` | When to call `next_packet` again. |
@@ -85,9 +85,9 @@ Both proxies need the same `Settings`. Only the rates have no default.
 ## How it works
 - **Windows** (core/ledger.stet). Every flow has a reserve. Beyond that it may borrow four round trips' worth of what its receiver drains, and less as the pool fills.
 - **The pool** (core/pool.stet) is allocated once, in blocks of 2 KiB. The far proxy holds only bytes that the near one is still keeping, so it needs no window of its own.
-- **The hop** (relay.stet, core/link.stet, core/wire.stet) carries numbered, checksummed packets, and lost ones are sent again. They are paced at the hop's rate. Busy flows take turns, and quiet ones go first.
+- **The hop** (relay.stet, core/link.stet, core/wire.stet) carries numbered, checksummed packets, and lost ones are sent again. They are paced at the hop's rate. Busy flows take turns, and quiet ones and small writes go first.
 
-The hop is assumed to be yours alone, at the rates that you set: there's no congestion control. Packets aren't encrypted or authenticated, so on an open network put them in a tunnel. A receiver that stalls keeps the space that it had until it reads or is aborted. Several of those can slow other downloads, though never below `min_window` a round trip.
+The hop is assumed to be yours alone, at the rates that you set: there's no congestion control, so on a slower hop, keys wait behind downloads in the modem. Packets aren't encrypted or authenticated, so on an open network put them in a tunnel. A receiver that stalls keeps the space that it had until it reads or is aborted. Several of those can slow other downloads to about `min_window` a round trip.
 
 ## What's proved, and what's tested
 The proofs are about **one proxy**, for any order of its host's calls and any bytes from the hop. The claims are under `Proxy` and its methods, in the words of rules.stet.
@@ -108,5 +108,5 @@ Only tested:
 - **That the two proxies fit together.** The proofs don't show that a slot and generation name the same flow at both ends, or that the checksum catches damage. So the end-to-end rules are tested: bytes arrive intact, in order and once, and a close is confirmed only after the real receiver has every byte. The hop's packets aren't authenticated, so a forged one is believed.
 - **That anything happens in the end:** lost bytes are sent again, a host gets each event, a failure reaches the far host, silence aborts flows, slots are used again, and the far pool has room for what's sent.
 - tests/storm.tests checks both of those against a plain record, with many flows under loss, reordering, duplicates, damage, outages and restarts. It varies the windows, the round trip and the pool, and has hosts that are slow to take events.
-- Throughput, shares by drain rate, and a keystroke's delay in each direction on a full hop with up to 10% loss (tests/sharing.tests).
+- Throughput, shares by drain rate, and a keystroke's delay in each direction on a full hop with up to 10% loss (tests/sharing.tests). That file also tries steady typing beside up to 31 bulk transfers, round trips that are guessed wrong or change, hops as thin as 200 bytes a second, and a fast direction whose acknowledgments share a thin one with uploads.
 - A stream of over 4 GiB, and 32,768 flows at once (test/volume.stet). One core moved about 1.3 GB/s on one flow, counting both proxies and the simulated hop.
