@@ -1,0 +1,127 @@
+// Two prompt hosts that send each other files, with proxies that restart. Every event and every
+// byte is checked against the file that it belongs to.
+import random { Rng }
+
+import ../simulation { Simulation, Weather }
+import ../splitproxy { Change, End, Failure, FlowId, Proxy, Session, Settings }
+
+pub const usual = Settings { uplink_rate: 125_000, downlink_rate: 1_250_000 }
+
+// What one host has seen of a file's flow.
+pub data Side {
+  flow: FlowId? = none,  // This is none before the flow arrives, and after a restart.
+  has_ended: Bool = false,
+  is_confirmed: Bool = false,
+  failure: Failure? = none,
+}
+
+// A file's name is its flow's destination.
+pub data File {
+  from: End,
+  bytes: List<u8>,
+  will_close: Bool,
+  sender: Side,
+  written: Size = 0,
+  receiver: Side? = none,
+  received: List<u8> = [],
+}
+
+pub fn File.is_done(self) -> Bool {
+  @received == @bytes and @receiver?.has_ended == true and @sender.is_confirmed
+}
+
+pub unique data Clinic {
+  hop: Simulation,
+  rng: Rng,
+  files: Map<Text, File> = Map(),
+}
+
+pub fn Clinic.new(weather: Weather = Weather {}, seed: u32 = 0) -> Clinic {
+  Clinic { hop: Simulation.new(usual, weather, seed), rng: random.new(seed) }
+}
+
+pub fn Clinic.send(edit self, from: End, name: Str, bytes: [u8], will_close: Bool = true) {
+  sender = Side { flow: @hop.proxy(from).open(name) }
+  @files[name] = File { from, bytes: copy bytes, will_close, sender }
+  @serve()
+}
+
+pub fn Clinic.restart(edit self, end: End, session: Session) {
+  @hop.proxy(end) = Proxy.new(usual, end, session, @hop.now)
+  for _, edit file in @files {
+    if file.from == end {
+      file.sender.flow = none
+    } else if edit file.receiver is some(side) {
+      side.flow = none
+    }
+  }
+}
+
+pub fn Clinic.run_for(edit self, time: Duration) {
+  until = @hop.now + time
+  while @hop.now < until {
+    @hop.step(until - @hop.now)
+    @serve()
+  }
+}
+
+fn Clinic.serve(edit self) {
+  for end in End.all {
+    for _, edit file in @files { file.move_bytes(end, edit @hop.proxy(end)) }
+    while @hop.proxy(end).next_event() is some(event) {
+      if event.change is :opened(destination) {
+        edit file = @files[destination.utf8_lossy()]
+        expect file.from != end and file.receiver is none
+        file.receiver = Side { flow: event.flow }
+      }
+
+      for _, edit file in @files {
+        if file.flow_at(end) == some(event.flow) {
+          file.note(end, event.change)
+          file.move_bytes(end, edit @hop.proxy(end))
+        }
+      }
+    }
+  }
+}
+
+fn File.flow_at(self, end: End) -> FlowId? {
+  if end == @from { @sender.flow } else { (try @receiver).flow }
+}
+
+// A receiver sends nothing back, and closes once the file has ended.
+fn File.move_bytes(edit self, end: End, edit proxy: Proxy) {
+  flow = @flow_at(end) else return
+  if end == @from {
+    expect proxy.undelivered(flow) == 0
+    if proxy.window(flow) == 0 { return }
+    @written += proxy.write(flow, @bytes[@written..])
+    if @will_close and @written == @bytes.size { proxy.close(flow) }
+  } else if proxy.undelivered(flow) > 0 {
+    var bytes = List.filled(proxy.undelivered(flow), u8(0))
+    proxy.mark_delivered(flow, proxy.peek(flow, edit bytes))
+    expect @bytes[@received.size..@written].starts_with(bytes)
+    @received.extend(bytes)
+  } else if @receiver?.has_ended == true and proxy.window(flow) > 0 {
+    proxy.close(flow)
+  }
+}
+
+fn File.note(edit self, end: End, change: Change) {
+  if end == @from {
+    if change is :close_confirmed { expect @receiver?.has_ended == true }
+    @sender.note(change)
+  } else if edit @receiver is some(side) {
+    if change is :ended { expect @will_close and @received == @bytes }
+    side.note(change)
+  }
+}
+
+fn Side.note(edit self, change: Change) {
+  match change {
+    :ended => @has_ended = true
+    :close_confirmed => @is_confirmed = true
+    :aborted(failure) => @failure = failure
+    :opened(_) | :readable | :writable | :finished => {}
+  }
+}

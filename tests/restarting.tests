@@ -1,0 +1,21 @@
+// Proxies that restart with nothing saved.
+import ../splitproxy { End }
+import ./clinic { Clinic }
+
+test "after a restart, one patient's data doesn't land in another's chart" {
+  end = each(End.all)
+  var clinic = Clinic.new()
+  clinic.restart(end, session: 7)
+  clinic.send(end, "chart-ann", "Ann: ", will_close: false)
+  clinic.run_for(5s)
+  expect clinic.files["chart-ann"].received == "Ann: ".bytes
+
+  clinic.restart(end, session: 7)
+  clinic.send(end, "chart-bob", "Bob: insulin 40 units")
+  clinic.run_for(5s)
+  (ann, bob) = (clinic.files["chart-ann"], clinic.files["chart-bob"])
+  clinic.run_for(1m)  // No byte goes astray later, either.
+  expect ann.received == "Ann: ".bytes
+  expect ann.receiver?.failure == :proxy_restarted and ann.receiver?.has_ended == false
+  expect bob.is_done()
+}
