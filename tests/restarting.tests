@@ -1,4 +1,5 @@
 // Proxies that restart with nothing saved.
+import ../simulation { Weather }
 import ../splitproxy { End }
 import ./clinic { Clinic }
 
@@ -18,4 +19,22 @@ test "after a restart, one patient's data doesn't land in another's chart" {
   expect ann.received == "Ann: ".bytes
   expect ann.receiver?.failure == :proxy_restarted and ann.receiver?.has_ended == false
   expect bob.is_done()
+}
+
+test "a station connects after each of many restarts, and after an hour with no power" {
+  var clinic = Clinic.new()
+  for run in 1..=6 {
+    clinic.restart(:station, session: 8 - run)
+    clinic.send(:station, "run {run}", "{run}")
+    clinic.run_for(10s)
+    expect clinic.files["run {run}"].is_done()
+  }
+
+  clinic.hop.set_weather(Weather { loss: 1.0 })
+  clinic.run_for(1h)
+  clinic.hop.set_weather(Weather {})
+  clinic.restart(:station, session: 1)
+  clinic.send(:station, "run 7", "7")
+  clinic.run_for(5s)
+  expect clinic.files.all((_, file) => file.is_done())
 }
