@@ -30,10 +30,16 @@ pub fn File.is_done(self) -> Bool {
   @received == @bytes and @receiver?.has_ended == true and @sender.is_confirmed
 }
 
+pub fn File.has_failed(self) -> Bool { (@sender.failure else @receiver?.failure) is not none }
+
+// A second proxy for one end. The other end gets all of its packets, but it never hears an answer.
+unique data Stray { end: End, proxy: Proxy }
+
 pub unique data Clinic {
   hop: Simulation,
   rng: Rng,
   files: Map<Text, File> = Map(),
+  strays: List<Stray> = [],
 }
 
 pub fn Clinic.new(weather: Weather = Weather {}, seed: u32 = 0) -> Clinic {
@@ -57,10 +63,28 @@ pub fn Clinic.restart(edit self, end: End, session: Session) {
   }
 }
 
+pub fn Clinic.add_stray(edit self, end: End, session: Session) {
+  var proxy = Proxy.new(usual, end, session, @hop.now)
+  expect proxy.write(proxy.open("stray"), "test pattern") == 12
+  @strays.push(Stray { end, proxy })
+}
+
+pub fn opposite(end: End) -> End { End.all[1 - Int(end)] }
+
 pub fn Clinic.run_for(edit self, time: Duration) {
   until = @hop.now + time
+  var packet = List<u8>()
   while @hop.now < until {
-    @hop.step(until - @hop.now)
+    var wake = until
+    for edit stray in @strays {
+      while stray.proxy.next_packet(@hop.now, edit packet) {
+        @hop.proxy(opposite(stray.end)).receive_packet(packet, @hop.now)
+      }
+
+      wake = min(wake, stray.proxy.next_wake())
+    }
+
+    @hop.step(wake - @hop.now)
     @serve()
   }
 }

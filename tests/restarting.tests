@@ -38,3 +38,22 @@ test "a station connects after each of many restarts, and after an hour with no 
   clinic.run_for(5s)
   expect clinic.files.all((_, file) => file.is_done())
 }
+
+test "a test station that never hears an answer disturbs nothing, even after an hour" {
+  var clinic = Clinic.new()
+  clinic.send(:station, "chart-ann", "Ann: ", will_close: false)
+  clinic.send(:gateway, "scan", clinic.rng.bytes(20_000_000))
+  clinic.run_for(3s)
+  clinic.add_stray(:station, session: 9)
+  for _ in 0..1h / 1s {
+    clinic.run_for(1s)
+    expect clinic.files.all((_, file) => not file.has_failed())
+    expect not clinic.hop.station.is_hop_down() and not clinic.hop.gateway.is_hop_down()
+  }
+
+  expect clinic.files["scan"].is_done()
+  clinic.restart(:station, session: 2)
+  clinic.send(:station, "chart-bob", "Bob: ")
+  clinic.run_for(5s)
+  expect clinic.files["chart-bob"].is_done()
+}
