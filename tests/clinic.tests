@@ -24,6 +24,7 @@ pub data File {
   written: Size = 0,
   receiver: Side? = none,
   received: List<u8> = [],
+  may_fail: Bool,  // It isn't known to be between the two proxies that are running.
 }
 
 pub fn File.is_done(self) -> Bool {
@@ -35,11 +36,17 @@ pub fn File.has_failed(self) -> Bool { (@sender.failure else @receiver?.failure)
 // A second proxy for one end. The other end gets all of its packets, but it never hears an answer.
 unique data Stray { end: End, proxy: Proxy }
 
+pub data Recording { from: End, packet: List<u8> }
+
 pub unique data Clinic {
   hop: Simulation,
   rng: Rng,
   files: Map<Text, File> = Map(),
   strays: List<Stray> = [],
+  tape: List<Recording> = [],  // Every packet that was sent, even if the hop lost it.
+
+  // The end that may still take the other's last run for its present one.
+  outdated: End? = none,
 }
 
 pub fn Clinic.new(weather: Weather = Weather {}, seed: u32 = 0) -> Clinic {
@@ -48,13 +55,16 @@ pub fn Clinic.new(weather: Weather = Weather {}, seed: u32 = 0) -> Clinic {
 
 pub fn Clinic.send(edit self, from: End, name: Str, bytes: [u8], will_close: Bool = true) {
   sender = Side { flow: @hop.proxy(from).open(name) }
-  @files[name] = File { from, bytes: copy bytes, will_close, sender }
+  may_fail = @outdated == some(from)
+  @files[name] = File { from, bytes: copy bytes, will_close, sender, may_fail }
   @serve()
 }
 
 pub fn Clinic.restart(edit self, end: End, session: Session) {
   @hop.proxy(end) = Proxy.new(usual, end, session, @hop.now)
+  @outdated = opposite(end)
   for _, edit file in @files {
+    file.may_fail = true
     if file.from == end {
       file.sender.flow = none
     } else if edit file.receiver is some(side) {
@@ -67,6 +77,11 @@ pub fn Clinic.add_stray(edit self, end: End, session: Session) {
   var proxy = Proxy.new(usual, end, session, @hop.now)
   expect proxy.write(proxy.open("stray"), "test pattern") == 12
   @strays.push(Stray { end, proxy })
+}
+
+pub fn Clinic.replay(edit self, recording: Recording) {
+  @hop.proxy(opposite(recording.from)).receive_packet(recording.packet, @hop.now)
+  @serve()
 }
 
 pub fn opposite(end: End) -> End { End.all[1 - Int(end)] }
@@ -84,6 +99,15 @@ pub fn Clinic.run_for(edit self, time: Duration) {
       wake = min(wake, stray.proxy.next_wake())
     }
 
+    for from in End.all {
+      edit channel = if from is :station { @hop.uplink } else { @hop.downlink }
+      edit proxy = if from is :station { @hop.station } else { @hop.gateway }
+      while proxy.next_packet(@hop.now, edit packet) {
+        channel.send(packet, @hop.now)
+        @tape.push(Recording { from, packet })
+      }
+    }
+
     @hop.step(wake - @hop.now)
     @serve()
   }
@@ -97,6 +121,10 @@ fn Clinic.serve(edit self) {
         edit file = @files[destination.utf8_lossy()]
         expect file.from != end and file.receiver is none
         file.receiver = Side { flow: event.flow }
+        if file.sender.flow is not none {
+          file.may_fail = false
+          @outdated = none
+        }
       }
 
       for _, edit file in @files {
@@ -132,6 +160,7 @@ fn File.move_bytes(edit self, end: End, edit proxy: Proxy) {
 }
 
 fn File.note(edit self, end: End, change: Change) {
+  if change is :aborted(failure) { expect @may_fail and failure == :proxy_restarted }
   if end == @from {
     if change is :close_confirmed { expect @receiver?.has_ended == true }
     @sender.note(change)

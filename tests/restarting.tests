@@ -1,7 +1,7 @@
 // Proxies that restart with nothing saved.
 import ../simulation { Weather }
 import ../splitproxy { End }
-import ./clinic { Clinic }
+import ./clinic { Clinic, Side }
 
 test "after a restart, one patient's data doesn't land in another's chart" {
   end = each(End.all)
@@ -56,4 +56,65 @@ test "a test station that never hears an answer disturbs nothing, even after an 
   clinic.send(:station, "chart-bob", "Bob: ")
   clinic.run_for(5s)
   expect clinic.files["chart-bob"].is_done()
+}
+
+// Each of these can happen at any point of another, such as halfway through a start.
+fn meddle(edit clinic: Clinic) {
+  end = End.all[clinic.rng.below(2)]
+  match clinic.rng.below(20) {
+    0..=1 => clinic.restart(end, session: 1 + clinic.rng.below(9))
+    2 => clinic.add_stray(end, session: 1 + clinic.rng.below(9))
+    3..=7 => {
+      bytes = clinic.rng.bytes(clinic.rng.below(1 << clinic.rng.below(15)))
+      clinic.send(end, "{clinic.files.size}", bytes, will_close: clinic.rng.chance(0.5))
+    }
+    8..=10 => {
+      chance = clinic.rng.float()
+      var tape = clinic.tape.filter(_ => clinic.rng.chance(chance))
+      clinic.rng.shuffle(edit tape)
+      for recording in tape { clinic.replay(recording) }
+    }
+    11 => {  // These packets only arrive late, if they're replayed.
+      weather = clinic.hop.uplink.weather
+      clinic.hop.set_weather(Weather { loss: 1.0 })
+      clinic.run_for(1ms * clinic.rng.below(2000))
+      clinic.hop.set_weather(weather)
+    }
+    else => clinic.run_for(1ms * clinic.rng.below(1 << clinic.rng.below(13)))
+  }
+}
+
+type Percent = Int where 0 <= it <= 25
+type Milliseconds = Int where 0 <= it <= 3000
+
+test "whatever has restarted, strayed or come late, the running proxies carry each file rightly" (
+  loss: Percent,
+  jitter: Milliseconds,
+  seed: u32,
+) {
+  set_time_limit(120s)
+  weather = Weather { loss: F64(loss) / 100.0, duplication: 0.2, jitter: 1ms * jitter }
+  var clinic = Clinic.new(weather, seed)
+  for _ in 0..100 { meddle(edit clinic) }
+
+  // The proxies find each other, and then nothing from the past parts them.
+  clinic.run_for(90s)
+  for end in End.all { clinic.send(end, "first from {end}", "hello") }
+  clinic.run_for(1m)
+  for end in End.all { clinic.send(end, "last from {end}", "hello") }
+  for recording in copy clinic.tape { clinic.replay(recording) }
+  clinic.run_for(1m)
+
+  for name, file in clinic.files {
+    if name.contains("from") { expect not file.may_fail }
+    if file.may_fail {  // No host is left waiting.
+      for side in [file.sender, file.receiver else Side {}] {
+        expect side.flow is none
+          or side.failure is not none
+          or (side.has_ended and side.is_confirmed)
+      }
+    } else {
+      expect file.received == file.bytes and file.is_done() == file.will_close
+    }
+  }
 }
