@@ -46,6 +46,13 @@ pub spec fn packet_bytes(packet: Packet) -> [u8] {
     + if packet.segment is some(segment) { segment_bytes(segment) } else { [] }
 }
 
+spec fn greeting_bytes(greeting: Greeting) -> [u8] {
+  greeting_mark
+    + number_bytes(greeting.from)
+    + number_bytes(greeting.to)
+    + [flag(1, greeting.is_offer)]
+}
+
 spec fn number_bytes(number: Int) -> [u8] {
   require number >= 0
   claim if number <= Size.largest() { result.size <= 9 } by { unfold leb128.encoding(number) 9 }

@@ -6,7 +6,9 @@
 //             [destination's size, destination], offset, payload
 //   checksum  CRC-32C (4 bytes)
 //
-// The segment is optional, and its flags say which of the bracketed fields it has.
+// The segment is optional, and its flags say which of the bracketed fields it has. A greeting is:
+//
+//   0 (4 bytes), from, to, is_offer (1 byte), checksum
 part layout
 
 import crc
@@ -29,6 +31,8 @@ pub const min_packet_size = 700
 pub const max_header_size = 324
 pub const max_segment_head_size = 320
 
+const greeting_mark: [u8] = [0, 0, 0, 0]
+
 const has_end: u8 = 1
 const has_failure: u8 = 2
 const has_destination: u8 = 4
@@ -49,6 +53,13 @@ BadPacket is Shown {
     }
   }
 }
+
+// Names one proxy's side of one pairing. core/pairing.stet says how they are chosen.
+pub type Ticket = Int where 1 <= it < 1 << 56
+
+// A proxy says which ticket it's using, and which one that is paired with, or 0 if none. In an
+// offer, it only says that it would use `from`, if the ticket `to` were paired with it.
+pub data Greeting { from: Ticket, to: Size, is_offer: Bool = false }
 
 // from and to are the proxies' sessions, and to is 0 until it's known. number is 0 in a packet that
 // needs no acknowledgment.
@@ -146,12 +157,55 @@ pub fn decode(bytes: [u8], seed: u32) -> Packet fails BadPacket {
     }
   }
 
+  var input = cursor.new(unseal(bytes, seed))
+  read_packet(edit input) catch _ { fail :malformed }
+}
+
+fn unseal(bytes: [u8], seed: u32) -> [u8] fails BadPacket {
   if bytes.size < checksum_size { fail :damaged }
   body = bytes[..bytes.size - checksum_size]
   if crc.crc32c(seed, body) != bytes.load_le32(body.size) { fail :damaged }
+  body
+}
 
-  var input = cursor.new(body)
-  read_packet(edit input) catch _ { fail :malformed }
+// Replaces `out` with a whole packet.
+pub fn write_greeting(edit out: List<u8>, greeting: Greeting, seed: u32) {
+  claim never panics
+  claim out.size <= min_packet_size and is_greeting(out)
+  claim decode_greeting(out, seed) == greeting
+
+  out.clear()
+  out.extend(greeting_mark)
+  put(edit out, greeting.from)
+  put(edit out, greeting.to)
+  out.push(flag(1, greeting.is_offer))
+  prove out == greeting_bytes(greeting)
+  seal(edit out, seed)
+}
+
+pub fn is_greeting(bytes: [u8]) -> Bool { bytes.starts_with(greeting_mark) }
+
+pub fn decode_greeting(bytes: [u8], seed: u32) -> Greeting fails BadPacket {
+  claim never panics
+  claim every greeting: Greeting {
+    if is_sealed(bytes, greeting_bytes(greeting), seed) { succeeds and result == greeting }
+  }
+
+  var input = cursor.new(unseal(bytes, seed))
+  read_greeting(edit input) catch _ { fail :malformed }
+}
+
+fn read_greeting(edit input: Cursor) -> Greeting {
+  claim every greeting: Greeting {
+    if old input.rest == greeting_bytes(greeting) { succeeds and result == greeting }
+  }
+
+  _ = input.bytes(greeting_mark.size)
+  Greeting {
+    from: Ticket.of(read_number(edit input)) else fail BadPacket.malformed,
+    to: read_number(edit input),
+    is_offer: input.u8() != 0,
+  }
 }
 
 fn read_packet(edit input: Cursor) -> Packet {

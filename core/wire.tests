@@ -64,3 +64,25 @@ test "the longest header leaves room for a payload" {
   seal(edit out, 0)
   expect out.size + 64 <= min_packet_size
 }
+
+test "a greeting's layout" {
+  var out: List<u8> = [7]
+  write_greeting(edit out, Greeting { from: 300, to: 5, is_offer: true }, 9)
+  expect out[..out.size - checksum_size] == [0, 0, 0, 0, 0xac, 2, 5, 1]
+  expect is_greeting(out) and not is_greeting(sample())
+}
+
+test "a greeting reads back, unless it's damaged" (greeting: Greeting, at: u8, bit: u8) {
+  var out = List<u8>()
+  write_greeting(edit out, greeting, 9)
+  expect decode_greeting(out, 9) == greeting
+  expect decode_greeting(out, 8) fails :damaged
+  out[at % out.size] ^= u8(1 << (bit % 8))
+  expect decode_greeting(out, 9) fails :damaged
+}
+
+test "a greeting that's cut short, or has no ticket, is malformed" {
+  var out: List<u8> = each([0, 0, 0, 0, 1, 2], [0, 0, 0, 0, 0, 2, 0])
+  seal(edit out, 9)
+  expect decode_greeting(out, 9) fails :malformed
+}
