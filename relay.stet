@@ -22,19 +22,31 @@ pub fn Proxy.receive_packet(edit self, bytes: [u8], now: MonotonicTime) fails Ba
   // A packet that isn't refused has its effect.
   claim every flow: FlowId {
     if succeeds and (old self).is_live(flow) and wire.decode(bytes, @receive_seed) returns packet {
-      (if (old self).status_in(packet, flow) is some(status) {
+      if (old self).status_in(packet, flow) is some(status) {
         @has_followed(old self, flow, status)
-      })
-        and if packet.header.from > old @far_session > 0 { @is_aborted(flow) or @is_complete(flow) }
+      }
     }
+  }
+
+  // Flows only cross the hop in a mutual pairing, and none outlives one. Nothing else ends it.
+  claim if (old self).is_moved_by(bytes) {
+    @pairing.ticket == (old @pairing).spare() and if old @pairing.is_mutual { @has_cut_off_flows() }
+  } else {
+    @pairing.continues(old @pairing)
+  }
+
+  // A packet for any other pairing opens no flow, and changes none.
+  claim if wire.decode(bytes, @receive_seed) returns packet
+      and not (old @pairing).is_own(packet.header.to) {
+    identical(self, Proxy { ..old self, now: @now })
   }
 
   // A receiver is only given what the packet has for its flow.
   claim every flow: FlowId {
     if @is_live(flow) and not @has_same_arrivals(old self, flow) {
       wire.decode(bytes, @receive_seed) returns packet
-        and packet.header.from == @far_session
-        and packet.header.to == @session
+        and @pairing.is_own(packet.header.to)
+        and @pairing.is_mutual
         and packet.segment is some(segment)
         and @has_arrivals_from(old self, flow, segment)
     }
@@ -43,30 +55,24 @@ pub fn Proxy.receive_packet(edit self, bytes: [u8], now: MonotonicTime) fails Ba
   // It only aborts a flow if the packet says that it failed, or that the far proxy has restarted.
   claim every flow: FlowId {
     if (old self).is_live(flow) and @failure(flow) is some(failure) {
-      wire.decode(bytes, @receive_seed) returns packet
-        and ((failure is :proxy_restarted and packet.header.from > old @far_session > 0)
-          or ((old self).status_in(packet, flow) is some(status) and status.failure == failure))
+      (failure is :proxy_restarted and (old self).is_moved_by(bytes) and old @pairing.is_mutual)
+        or (wire.decode(bytes, @receive_seed) returns packet
+          and (old self).status_in(packet, flow) is some(status)
+          and status.failure == failure)
     }
   }
 
   @now = max(@now, now)
-  packet = wire.decode(bytes, @receive_seed)
-  Header { from, to, number } = packet.header
-  if from == 0 or Size.of(number + 1) is none { fail :malformed }
-  if from > @far_session { @meet(from) }
-
-  // A packet that's about a flow isn't news of a restart, so nothing has changed yet.
-  prove every flow: FlowId {
-    if (old self).status_in(packet, flow) is some(status) {
-      from == @far_session
-        and @is_about(status, flow)
-        and identical(@flows, old @flows)
-        and identical(@ledger, old @ledger)
-    }
+  if wire.is_greeting(bytes) {
+    return @take_greeting(wire.decode_greeting(bytes, @receive_seed))
   }
 
-  // This was meant for an earlier run of one of the proxies, or is only an introduction.
-  if from != @far_session or to != @session { return }
+  packet = wire.decode(bytes, @receive_seed)
+  Header { to, number } = packet.header
+  if Size.of(number + 1) is none { fail :malformed }
+
+  // This was meant for an earlier pairing, or for another proxy.
+  if not @pairing.accept(to) { return }
 
   if packet.acks.last() is some(run) and run.end > @link.next_number() { fail :malformed }
   is_taken = if packet.segment is some(segment) { @take_segment(segment) } else { true }
@@ -83,7 +89,11 @@ pub fn Proxy.next_packet(edit self, now: MonotonicTime, edit packet: List<u8>) -
 
   // The far proxy can decode the packet, and all that it says of a flow is true.
   claim if result {
-    wire.decode(packet, @send_seed) returns sent and @tells_truth(sent)
+    if wire.is_greeting(packet) {
+      wire.decode_greeting(packet, @send_seed) returns sent and @pairing.stands_by(sent)
+    } else {
+      wire.decode(packet, @send_seed) returns sent and @tells_truth(sent)
+    }
   }
 
   // It only aborts a flow if nothing has been acknowledged for give_up_after.
@@ -97,8 +107,17 @@ pub fn Proxy.next_packet(edit self, now: MonotonicTime, edit packet: List<u8>) -
   @run_timers()
   if @now < @pacer.ready_at { return false }
 
+  greeting_time = 1s * wire.greeting_size / @settings.rate_from(@end)
+  if @pairing.next_greeting(@now, @now >= @send_time(), greeting_time) is some(greeting) {
+    wire.write_greeting(edit packet, greeting, @send_seed)
+    @pacer.note_sent(u16(packet.size), @now)
+    return true
+  }
+
+  if not @pairing.is_mutual { return false }
+
   is_ping = @now >= @link.next_ping_time()
-  turn = if @has_turns() and not is_ping {
+  turn = if not @turns.is_empty() and not is_ping {
     @turns.next(slot => @flows[slot].waiting())
   } else {
     none
@@ -119,7 +138,7 @@ pub fn Proxy.next_packet(edit self, now: MonotonicTime, edit packet: List<u8>) -
 pub fn Proxy.next_wake(self) -> MonotonicTime {
   claim never panics
 
-  send_at = if @has_turns() { @now } else { min(@link.next_ack_time(), @link.next_ping_time()) }
+  send_at = if @pairing.owes_greeting() { @now } else { min(@send_time(), @next_greeting_time()) }
   var wake = min(max(send_at, @pacer.ready_at), min(@link.next_loss_time(), @give_up_time()))
   if not @unreported.is_empty() { wake = min(wake, @report_at) }
   max(wake, @now)
@@ -134,24 +153,35 @@ fn Proxy.packet_time(self, packet: [u8], from: End) -> Duration {
   1s * packet.size / @settings.rate_from(from)
 }
 
-// Flows wait until the far proxy is known. If a packet could be meant for any run of it, one that
-// had just restarted might deliver the same bytes again.
-fn Proxy.has_turns(self) -> Bool { @far_session != 0 and not @turns.is_empty() }
+// When the next packet is due, other than a greeting. They all wait until the pairing is mutual, so
+// that one which comes to nothing has cost no flow.
+fn Proxy.send_time(self) -> MonotonicTime {
+  if not @pairing.is_mutual { return MonotonicTime.distant_future() }
+  if @turns.is_empty() { min(@link.next_ack_time(), @link.next_ping_time()) } else { @now }
+}
 
-// If the far proxy has restarted, it has lost its bytes and knows none of our flows.
-fn Proxy.meet(edit self, far_session: Size) {
+fn Proxy.next_greeting_time(self) -> MonotonicTime {
+  @pairing.next_greeting_time(@link.repeat_interval(), @is_hop_down())
+}
+
+// If this ends a mutual pairing, the far proxy has lost its bytes and knows none of our flows.
+fn Proxy.take_greeting(edit self, greeting: Greeting) {
+  spec is_new = greeting.to == (old @pairing).spare()
+
   claim never panics
-  claim @far_session == far_session
-  claim if old @far_session == 0 {
-    identical(@flows, old @flows) and identical(@ledger, old @ledger)
+  claim if is_new { @pairing.ticket == greeting.to } else { @pairing.continues(old @pairing) }
+  claim if is_new and old @pairing.is_mutual {
+    @only_aborted(old self, :proxy_restarted) and @has_cut_off_flows()
   } else {
-    @only_aborted(old self, :proxy_restarted) and every flow in @flows {
-      flow.generation == 0 and (not flow.is_live() or flow.is_complete())
-    }
+    identical(@flows, old @flows) and identical(@ledger, old @ledger)
   }
 
+  (ticket, was_mutual) = (@pairing.ticket, @pairing.is_mutual)
+  @pairing.hear(greeting)
+  if @pairing.ticket == ticket { return }
+
   @link = new_link(@settings, @now)
-  if @far_session != 0 {
+  if was_mutual {
     @fail_every_flow(:proxy_restarted)
     for slot in 0..@flows.size {
       @flows[slot].generation = 0
@@ -159,8 +189,6 @@ fn Proxy.meet(edit self, far_session: Size) {
       @vacate_if_free(Slot(slot))
     }
   }
-
-  @far_session = far_session
 }
 
 fn Proxy.fail_every_flow(edit self, failure: Failure) {
@@ -190,6 +218,8 @@ fn Proxy.run_timers(edit self) {
     @fail_every_flow(:hop_down)
   }
 
+  if @now >= @next_greeting_time() { @pairing.greet(@now) }
+
   while @link.next_outcome(@now) is some(outcome) {
     :arrived(cargo) | :lost(cargo) = outcome
     edit flow = @flows[cargo.slot]
@@ -215,7 +245,7 @@ fn Proxy.run_timers(edit self) {
 // Replaces `packet` with one that has the acknowledgments that are owed, and a flow's segment if
 // it has the turn.
 fn Proxy.write_packet(edit self, number: Size, turn: Slot?, edit packet: List<u8>) -> Cargo? {
-  proved require if turn is some(slot) { slot < @flows.size }
+  proved require @pairing.is_mutual and if turn is some(slot) { slot < @flows.size }
   claim never panics
   claim packet.size <= @settings.packet_size
   claim if result is some(cargo) { was_sent(cargo, @flows) }
@@ -223,13 +253,13 @@ fn Proxy.write_packet(edit self, number: Size, turn: Slot?, edit packet: List<u8
   claim @only_aborted(old self, none)
 
   packet.clear()
-  header = Header { from: @session, to: @far_session, number }
+  header = Header { to: @pairing.far_tag(), number }
   wire.put_header(edit packet, header, @link.acks())
   spec acks = @link.acks()
   @link.note_acks_sent()
   cargo: Cargo? = if turn is some(slot) { @put_segment(slot, edit packet) } else { none }
   spec body = packet
-  wire.seal(edit packet, @send_seed)
+  wire.seal(edit packet, @send_seed, header.to.folded)
   proof wire.reads_back(packet, body, @send_seed, header, acks)
   cargo
 }

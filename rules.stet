@@ -50,6 +50,13 @@ spec fn last_change(failure: Failure?) -> Change {
   if failure is some(reason) { :aborted(reason) } else { :finished }
 }
 
+// No flow has anything more to carry, and no packet can be about one.
+spec fn Proxy.has_cut_off_flows(self) -> Bool {
+  every flow in @flows {
+    flow.generation == 0 and (not flow.is_live() or flow.is_complete())
+  }
+}
+
 // ## Its sender
 
 // All the bytes that `write` has accepted for a flow. While it's live, the pool's memory has those
@@ -97,9 +104,17 @@ spec fn Proxy.has_ended(self, flow: FlowId) -> Bool {
 // ## What a packet says
 
 spec fn Proxy.tells_truth(self, packet: Packet) -> Bool {
-  packet.header.from == @session
-    and packet.header.to == @far_session
+  @pairing.is_mutual
+    and packet.header.to == @pairing.far_tag()
     and if packet.segment is some(segment) { @is_true(segment) }
+}
+
+// The greeting is from a proxy that has heard this one since it last paired, and wants a new
+// pairing.
+spec fn Proxy.is_moved_by(self, bytes: [u8]) -> Bool {
+  wire.is_greeting(bytes)
+    and wire.decode_greeting(bytes, @receive_seed) returns greeting
+    and greeting.to == @pairing.spare()
 }
 
 // A segment says how its flow really stands in this proxy.
@@ -118,10 +133,9 @@ spec fn Proxy.is_true(self, segment: Segment) -> Bool {
     and if status.end is some(end) { end == account.acknowledged }
 }
 
-// What a packet says about a flow, if it's from the far proxy's current run, and for this one's.
+// What a packet says about a flow, if it's for this proxy's present pairing.
 spec fn Proxy.status_in(self, packet: Packet, flow: FlowId) -> Status? {
-  if packet.header.to == @session
-      and (packet.header.from == @far_session or @far_session == 0)
+  if @pairing.is_own(packet.header.to)
       and packet.segment is some(Segment { status, .. })
       and @is_about(status, flow) {
     status

@@ -1,9 +1,11 @@
 // Two proxies with a simulated satellite hop between them, on a simulated clock.
 pub module
 
+import random { Rng }
+
 import ./core/channel
 import ./core/pacer
-import ./splitproxy { BadSettings, End, Proxy, Session, Settings }
+import ./splitproxy { BadSettings, End, Proxy, Settings }
 
 pub type Channel = channel.Channel
 pub type Weather = channel.Weather
@@ -18,7 +20,7 @@ pub unique type Simulation {
   pub readonly now: MonotonicTime,
   pub readonly rejected_packets: Size = 0,
   settings: Settings,
-  last_session: Session = 1,
+  rng: Rng,  // For each start's random bytes.
   started: MonotonicTime,
   packet: List<u8> = [],
 }
@@ -32,13 +34,15 @@ pub fn Simulation.new(
 ) -> Simulation fails BadSettings {
   now = MonotonicTime.distant_past() + 24h
   delay = settings.round_trip / 2
+  var rng = random.stream(seed, 1)
   var simulation = Simulation {
-    station: Proxy.new(settings, :station, session: 1, now),
-    gateway: Proxy.new(settings, :gateway, session: 1, now),
+    station: Proxy.new(settings, :station, rng.bytes(16), now),
+    gateway: Proxy.new(settings, :gateway, rng.bytes(16), now),
     uplink: Channel.new(settings.uplink_rate, delay, 2 * Int(seed)),
     downlink: Channel.new(settings.downlink_rate, delay, 2 * Int(seed) + 1),
     now,
     settings,
+    rng,
     started: now,
   }
 
@@ -58,10 +62,10 @@ pub fn Simulation.set_weather(edit self, weather: Weather) {
   @downlink.weather = weather
 }
 
-// Replaces a proxy with a new one, as after a power cut. Its old packets may still be on the hop.
+// Replaces a proxy with a new one that has nothing saved, as after a power cut. Its old packets may
+// still be on the hop.
 pub fn Simulation.restart(edit self, end: End) {
-  @last_session += 1
-  proxy = Proxy.new(@settings, end, @last_session, @now) catch _ {
+  proxy = Proxy.new(@settings, end, @rng.bytes(16), @now) catch _ {
     panic("the settings worked before")
   }
 

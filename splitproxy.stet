@@ -13,9 +13,10 @@ import ./core/ledger { Account, Ledger, Slot }
 import ./core/link { Cargo, Link }
 import ./core/outgoing { Outgoing }
 import ./core/pacer { Pacer }
+import ./core/pairing { Pairing }
 import ./core/pool { Pool, block_size }
 import ./core/turns { SlotQueue, Turns }
-import ./core/wire { Header, Packet, Segment, Status }
+import ./core/wire { Greeting, Header, Packet, Segment, Status }
 import ./settings as configuration
 
 pub type Settings = configuration.Settings
@@ -30,8 +31,8 @@ pub type BadPacket = wire.BadPacket
 pub type Failure = wire.Failure
 pub type Change = flows.Change
 
-// Tells one run of a proxy from the runs before it.
-pub type Session = Int where 1 <= it <= 1 << 56
+// Tells one run of a proxy from all others. `Random.bytes(16)` will do.
+pub type RandomBytes = List<u8> where it.size >= 16
 
 // Names a flow in the proxy that returned it. It never names a later one.
 pub type FlowId { slot: Slot, serial: Size }
@@ -65,8 +66,7 @@ Refusal is Shown {
 pub unique type Proxy {
   settings: Settings,
   end: End,
-  session: Session,
-  far_session: Size = 0,  // This is 0 until the far proxy has been heard.
+  pairing: Pairing,
   send_seed: u32,
   receive_seed: u32,
   now: MonotonicTime,
@@ -190,14 +190,17 @@ pub unique type Proxy {
     }
   }
 
+  // Only a greeting ends a pairing.
+  claim every method except [receive_packet, take_greeting] { @pairing.continues(old @pairing) }
+
   // Only three calls can abort a flow, and each says when it does.
   claim every pub method except [abort, receive_packet, next_packet] {
     every flow: FlowId { (old self).is_aborted(flow) or not @is_aborted(flow) }
   }
 
-// Allocates the whole pool. `session` has to be greater each time that this end is started, as a
-// count of its starts is.
-pub fn Proxy.new(settings: Settings, end: End, session: Session, now: MonotonicTime) -> Proxy
+// Allocates the whole pool. `random` has to be fresh at each start, and nothing needs to be saved.
+// If this proxy replaces another, drop the other's FlowIds, which could name this one's flows.
+pub fn Proxy.new(settings: Settings, end: End, random: RandomBytes, now: MonotonicTime) -> Proxy
     fails BadSettings {
   claim never panics
   claim if succeeds { result.pool.size() <= settings.pool_size }
@@ -207,7 +210,7 @@ pub fn Proxy.new(settings: Settings, end: End, session: Session, now: MonotonicT
   var proxy = Proxy {
     settings,
     end,
-    session,
+    pairing: Pairing.new(random),
     send_seed: settings.seed_from(end),
     receive_seed: settings.seed_from(end.other()),
     now,

@@ -1,5 +1,6 @@
 // A far proxy that breaks the protocol, though its checksums are good.
 import ./core/spans { Span }
+import ./core/wire { Tag }
 
 const small = Settings {
   uplink_rate: 1_000_000,
@@ -11,12 +12,22 @@ const small = Settings {
 
 // A station that has sent a ping, and then "hello" on slot 0 in its packet number 2.
 fn station_with_flow() -> (Proxy, FlowId) {
-  var proxy = Proxy.new(small, :station, session: 1, Clock.monotonic())
-  proxy.forge(Header { from: 1, to: 0, number: 1 })
+  var proxy = Proxy.new(small, :station, List.filled(16, 0), Clock.monotonic())
+  proxy.forge_greeting(Greeting { from: 1, to: proxy.pairing.spare() })
   flow = proxy.open("db")
   expect proxy.write(flow, "hello") == 5
   _ = proxy.sent_acks(0s)
   (proxy, flow)
+}
+
+fn Proxy.forge_greeting(edit self, greeting: Greeting) {
+  var packet = List<u8>()
+  wire.write_greeting(edit packet, greeting, @receive_seed)
+  @receive_packet(packet, @now)
+}
+
+fn Proxy.header(self, number: Size) -> Header {
+  Header { to: pairing.tag_of(@pairing.ticket), number }
 }
 
 fn Proxy.forge(edit self, header: Header, acks: [Span] = [], segment: Segment? = none) {
@@ -27,13 +38,13 @@ fn Proxy.forge(edit self, header: Header, acks: [Span] = [], segment: Segment? =
     packet.extend(payload)
   }
 
-  wire.seal(edit packet, @receive_seed)
+  wire.seal(edit packet, @receive_seed, header.to.folded)
   @receive_packet(packet, @now)
 }
 
 fn Proxy.forge_segment(edit self, status: Status, offset: Size = 0, payload: [u8] = "") {
   segment = Segment { status, destination: none, offset, payload }
-  @forge(Header { from: 1, to: 1, number: 7 }, segment: segment)
+  @forge(@header(7), segment: segment)
 }
 
 // Waits, sends what's due, and returns the acknowledgments in it.
@@ -42,7 +53,7 @@ fn Proxy.sent_acks(edit self, wait: Duration) -> List<Span> {
   now = @now + wait
   while @next_packet(now, edit packet) {
     expect packet.size <= small.packet_size
-    acks.extend(wire.decode(packet, @send_seed).acks)
+    if not wire.is_greeting(packet) { acks.extend(wire.decode(packet, @send_seed).acks) }
   }
 
   acks
@@ -68,12 +79,9 @@ test "a status that can't be true is refused, and frees nothing" {
 
 test "a header that can't be true is refused" {
   var (proxy, _) = station_with_flow()
-  expect proxy.forge(Header { from: 0, to: 1, number: 1 }) fails :malformed
-  expect proxy.forge(Header { from: 1, to: 1, number: 1 << 56 }) fails :malformed
-  expect proxy.forge(Header { from: 1, to: 1, number: 1 }, [
-    Span { start: 1, end: 4 },
-  ]) fails :malformed
-  expect proxy.forge(Header { from: 1, to: 1, number: 1 }, [Span { start: 1, end: 3 }]) succeeds
+  expect proxy.forge(proxy.header(1 << 56)) fails :malformed
+  expect proxy.forge(proxy.header(1), [Span { start: 1, end: 4 }]) fails :malformed
+  expect proxy.forge(proxy.header(1), [Span { start: 1, end: 3 }]) succeeds
 }
 
 test "bytes after a stream's end are refused" {
@@ -105,7 +113,7 @@ fn Number.value(self) -> Size {
 }
 
 data Forgery {
-  from: Few,
+  to: Tag?,  // This is none for the proxy's own.
   number: Number,
   slot: Few,
   generation: Few,
@@ -117,7 +125,10 @@ data Forgery {
   size: Near,
 }
 
-type Step = forge(Forgery) | write(u16) | close | serve | wait(u16)
+// `to` counts on from the proxy's ticket, so 1 is its spare.
+data Hello { from: Few, to: Few, is_offer: Bool }
+
+type Step = forge(Forgery) | greet(Hello) | write(u16) | close | serve | wait(u16)
 
 test "no packet makes a proxy panic or overpromise" (steps: List<Step>) {
   var (proxy, flow) = station_with_flow()
@@ -136,9 +147,12 @@ test "no packet makes a proxy panic or overpromise" (steps: List<Step>) {
 
         payload = List.filled(it.size, u8(1))
         segment = Segment { status, destination: "db".bytes, offset: it.offset.value(), payload }
-        header = Header { from: it.from, to: 1, number: it.number.value() }
+        var header = proxy.header(it.number.value())
+        header.to = it.to else header.to
         proxy.forge(header, segment: segment) catch e { expect e == :malformed }
       }
+      :greet(Hello { from, to, is_offer }) =>
+        proxy.forge_greeting(Greeting { from: from + 1, to: proxy.pairing.ticket + to, is_offer })
       :write(size) => _ = proxy.write(flow, List.filled(size, u8(2))) catch _ { continue }
       :close => proxy.close(flow) catch _ { continue }
       :serve => while proxy.next_event() is some(event) {

@@ -3,7 +3,9 @@ part of wire
 
 // `bytes` is what put_header, perhaps put_segment and a payload, and then seal wrote.
 pub proof fn reads_back(bytes: [u8], body: [u8], seed: u32, header: Header, acks: List<Span>) {
-  require is_sealed(bytes, body, seed), are_sendable(acks), bytes.size <= Size.max_items()
+  require is_sealed(bytes, body, seed, header.to.folded),
+    are_sendable(acks),
+    bytes.size <= Size.max_items()
 
   spec head = header_bytes(header) + acks_bytes(acks)
 
@@ -34,10 +36,10 @@ pub spec fn is_sendable_segment(segment: Segment) -> Bool {
     and if segment.destination is some(bytes) { bytes.size <= max_destination_size }
 }
 
-pub spec fn is_sealed(bytes: [u8], body: [u8], seed: u32) -> Bool {
+pub spec fn is_sealed(bytes: [u8], body: [u8], seed: u32, folded: u16) -> Bool {
   bytes.size == body.size + checksum_size
     and bytes[..body.size] == body
-    and little_endian(bytes[body.size..]) == crc.crc32c_of(seed, body)
+    and (crc.crc32c_of(seed, body) ^ bytes.load_le32(body.size)) == u32(folded) * both_halves
 }
 
 pub spec fn packet_bytes(packet: Packet) -> [u8] {
@@ -61,7 +63,7 @@ spec fn number_bytes(number: Int) -> [u8] {
 }
 
 pub spec fn header_bytes(header: Header) -> [u8] {
-  number_bytes(header.from) + number_bytes(header.to) + number_bytes(header.number)
+  [u8.wrap(header.to.shown), u8.wrap(header.to.shown >> 8)] + number_bytes(header.number)
 }
 
 pub spec fn acks_bytes(acks: [Span]) -> [u8] { number_bytes(acks.size) + runs_bytes(acks, 0) }

@@ -52,7 +52,7 @@ pub type Link {
 // What each packet in flight carries.
 pub spec fn Link.cargoes(self) -> [Cargo?] { @in_flight.items().map(sent => sent.cargo) }
 
-// A new link pings at once, which introduces its proxy to the far one.
+// A new link pings at once, which tells the far proxy that their pairing is mutual.
 pub fn Link.new(now: MonotonicTime, round_trip: Duration, ping_interval: Duration) -> Link {
   Link {
     earlier_sent_by: now,
@@ -85,9 +85,7 @@ pub fn Link.note_sent(edit self, now: MonotonicTime, cargo: Cargo?, packet_time:
   if cargo is none { @last_ping_at = now }
 }
 
-pub fn too_many_packets() -> never {
-  panic("a proxy can't send over 2^56 packets to one run of the other")
-}
+pub fn too_many_packets() -> never { panic("a proxy can't send over 2^56 packets in one pairing") }
 
 // Records how long a packet from the far proxy took to transmit. A long one is forgotten after
 // eight times that, so that a key that's lost on a quiet hop is sent again promptly.
@@ -202,7 +200,9 @@ pub fn Link.next_loss_time(self) -> MonotonicTime {
 // a hop that's only lossy gets dozens of chances to answer. A packet with cargo can't stand in for
 // one, since the far proxy doesn't acknowledge what it can't take yet.
 pub fn Link.next_ping_time(self) -> MonotonicTime {
-  max(@ping_at, @last_ping_at + min(@ping_interval / 8, @round_trip * 2))
+  max(@ping_at, @last_ping_at + @repeat_interval())
 }
+
+pub fn Link.repeat_interval(self) -> Duration { min(@ping_interval / 8, @round_trip * 2) }
 
 pub fn Link.next_ack_time(self) -> MonotonicTime { @ack_at }

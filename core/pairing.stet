@@ -13,7 +13,7 @@
 // since it last moved. Packets from earlier runs, and proxies that hear nothing, can't do that.
 import sha256 { sha256 }
 
-import ./wire { Greeting, Ticket }
+import ./wire { Greeting, Tag, Ticket }
 
 const last_ticket = (1 << 56) - 1
 const nobody = 0
@@ -39,9 +39,13 @@ pub type Pairing {
   claim every greeting in @owed.items() { @stands_by(greeting) }
 
   // Only a greeting changes who it's paired with.
-  claim every method except [hear] {
-    @ticket == (old self).ticket and @far_ticket == (old self).far_ticket
-  }
+  claim every method except [hear] { @continues(old self) }
+
+pub spec fn Pairing.continues(self, before: Pairing) -> Bool {
+  @ticket == before.ticket
+    and @far_ticket == before.far_ticket
+    and (@is_mutual or not before.is_mutual)
+}
 
 // The greeting gives this pairing, or offers the spare to a ticket that it isn't paired with.
 pub spec fn Pairing.stands_by(self, greeting: Greeting) -> Bool {
@@ -63,12 +67,27 @@ fn after(ticket: Ticket) -> Ticket {
 
 pub fn Pairing.spare(self) -> Ticket { after(@ticket) }
 
+pub fn tag_of(ticket: Size) -> Tag {
+  Tag { shown: u16(ticket % 0xffff + 1), folded: u16.wrap(ticket / 0xffff) }
+}
+
+// What the far proxy's packets have to be addressed to, and what to address this one's to.
+pub fn Pairing.is_own(self, tag: Tag) -> Bool { @far_ticket != nobody and tag == tag_of(@ticket) }
+pub fn Pairing.far_tag(self) -> Tag { tag_of(@far_ticket) }
+
+// Returns whether a packet belongs to this pairing. Only a far proxy that has made it sends those.
+pub fn Pairing.accept(edit self, to: Tag) -> Bool {
+  if not @is_own(to) { return false }
+  @is_mutual = true
+  true
+}
+
 pub fn Pairing.hear(edit self, greeting: Greeting) {
   claim never panics
   claim if greeting.to == (old self).spare() {
     @ticket == greeting.to and @far_ticket == greeting.from and @is_mutual != greeting.is_offer
   } else {
-    @ticket == old @ticket and @far_ticket == old @far_ticket and (@is_mutual or not old @is_mutual)
+    @continues(old self)
   }
 
   // It never tempts its own partner away, unless that says that it has some other partner.

@@ -1,14 +1,14 @@
 // The packets that cross the hop. Numbers are LEB128 varints unless a size is given.
 //
-//   header    from, to, number
+//   header    the tag's shown half (2 bytes, never 0), number
 //   acks      count, and for each run of received packets: the gap before it, its size
 //   segment   slot, generation, flags (1 byte), delivered, [end], [failure (1 byte)],
 //             [destination's size, destination], offset, payload
-//   checksum  CRC-32C (4 bytes)
+//   checksum  CRC-32C, with the tag's folded half XORed into both of its halves (4 bytes)
 //
 // The segment is optional, and its flags say which of the bracketed fields it has. A greeting is:
 //
-//   0 (4 bytes), from, to, is_offer (1 byte), checksum
+//   0 (2 bytes), from, to, is_offer (1 byte), checksum
 part layout
 
 import crc
@@ -21,6 +21,7 @@ import ./spans { Span }
 must only panic explicitly
 
 pub const checksum_size = 4
+pub const greeting_size = 23  // At most, when a proxy writes it.
 pub const max_ack_runs = 16
 pub const max_destination_size = 255
 
@@ -31,7 +32,8 @@ pub const min_packet_size = 700
 pub const max_header_size = 324
 pub const max_segment_head_size = 320
 
-const greeting_mark: [u8] = [0, 0, 0, 0]
+const greeting_mark: [u8] = [0, 0]
+const both_halves: u32 = 0x1_0001
 
 const has_end: u8 = 1
 const has_failure: u8 = 2
@@ -61,9 +63,13 @@ pub type Ticket = Int where 1 <= it < 1 << 56
 // offer, it only says that it would use `from`, if the ticket `to` were paired with it.
 pub data Greeting { from: Ticket, to: Size, is_offer: Bool = false }
 
-// from and to are the proxies' sessions, and to is 0 until it's known. number is 0 in a packet that
-// needs no acknowledgment.
-pub data Header { from: Size, to: Size, number: Size }
+// Stands for the receiver's ticket in the packets of a pairing. Half of it is folded into the
+// checksum, since just two more bytes in each status slow an upload beside many downloads by 3%.
+// So a packet is only known to be intact once its tag has been found to be the right one.
+pub data Tag { shown: u16, folded: u16 } where shown != 0
+
+// number is 0 in a packet that needs no acknowledgment.
+pub data Header { to: Tag, number: Size }
 
 // All that one proxy has to tell the other about a flow. Each field only ever moves forward, so
 // statuses may be lost, repeated or reordered, as long as the newest gets through.
@@ -87,8 +93,7 @@ pub fn put_header(edit out: List<u8>, header: Header, acks: [Span]) {
   claim out == old out + header_bytes(header) + acks_bytes(acks)
   claim if acks.size <= max_ack_runs { out.size <= old out.size + max_header_size }
 
-  put(edit out, header.from)
-  put(edit out, header.to)
+  out.put_le16(header.to.shown)
   put(edit out, header.number)
   put_acks(edit out, acks)
 }
@@ -142,30 +147,34 @@ fn flags_for(status: Status, has_address: Bool) -> u8 {
 }
 
 // Ends a packet. It only decodes with the same seed.
-pub fn seal(edit out: List<u8>, seed: u32) {
-  claim is_sealed(out, old out, seed)
+pub fn seal(edit out: List<u8>, seed: u32, folded: u16) {
+  claim is_sealed(out, old out, seed, folded)
 
-  out.put_le32(crc.crc32c(seed, out))
+  out.put_le32(crc.crc32c(seed, out) ^ (u32(folded) * both_halves))
 }
 
 pub fn decode(bytes: [u8], seed: u32) -> Packet fails BadPacket {
   claim never panics
-  claim if succeeds { is_sendable(result) }
+  claim if succeeds { is_sendable(result) and not is_greeting(bytes) }
   claim every packet: Packet {
-    if is_sendable(packet) and is_sealed(bytes, packet_bytes(packet), seed) {
+    if is_sendable(packet)
+        and is_sealed(bytes, packet_bytes(packet), seed, packet.header.to.folded) {
       succeeds and result == packet
     }
   }
 
-  var input = cursor.new(unseal(bytes, seed))
-  read_packet(edit input) catch _ { fail :malformed }
+  (body, folded) = unseal(bytes, seed)
+  var input = cursor.new(body)
+  read_packet(edit input, folded) catch _ { fail :malformed }
 }
 
-fn unseal(bytes: [u8], seed: u32) -> [u8] fails BadPacket {
+// Returns a packet's body, and what was folded into its checksum.
+fn unseal(bytes: [u8], seed: u32) -> ([u8], u16) fails BadPacket {
   if bytes.size < checksum_size { fail :damaged }
   body = bytes[..bytes.size - checksum_size]
-  if crc.crc32c(seed, body) != bytes.load_le32(body.size) { fail :damaged }
-  body
+  difference = crc.crc32c(seed, body) ^ bytes.load_le32(body.size)
+  if difference % both_halves != 0 { fail :damaged }
+  (body, u16(difference / both_halves))
 }
 
 // Replaces `out` with a whole packet.
@@ -180,7 +189,7 @@ pub fn write_greeting(edit out: List<u8>, greeting: Greeting, seed: u32) {
   put(edit out, greeting.to)
   out.push(flag(1, greeting.is_offer))
   prove out == greeting_bytes(greeting)
-  seal(edit out, seed)
+  seal(edit out, seed, folded: 0)
 }
 
 pub fn is_greeting(bytes: [u8]) -> Bool { bytes.starts_with(greeting_mark) }
@@ -188,10 +197,12 @@ pub fn is_greeting(bytes: [u8]) -> Bool { bytes.starts_with(greeting_mark) }
 pub fn decode_greeting(bytes: [u8], seed: u32) -> Greeting fails BadPacket {
   claim never panics
   claim every greeting: Greeting {
-    if is_sealed(bytes, greeting_bytes(greeting), seed) { succeeds and result == greeting }
+    if is_sealed(bytes, greeting_bytes(greeting), seed, 0) { succeeds and result == greeting }
   }
 
-  var input = cursor.new(unseal(bytes, seed))
+  (body, folded) = unseal(bytes, seed)
+  if folded != 0 { fail :damaged }
+  var input = cursor.new(body)
   read_greeting(edit input) catch _ { fail :malformed }
 }
 
@@ -208,30 +219,30 @@ fn read_greeting(edit input: Cursor) -> Greeting {
   }
 }
 
-fn read_packet(edit input: Cursor) -> Packet {
+fn read_packet(edit input: Cursor, folded: u16) -> Packet {
   claim every packet: Packet {
-    if is_sendable(packet) and old input.rest == packet_bytes(packet) {
+    if is_sendable(packet)
+        and packet.header.to.folded == folded
+        and old input.rest == packet_bytes(packet) {
       succeeds and result == packet
     }
   }
 
-  header = read_header(edit input)
+  header = read_header(edit input, folded)
   acks = read_acks(edit input)
   Packet { header, acks, segment: if input.is_at_end() { none } else { read_segment(edit input) } }
 }
 
-fn read_header(edit input: Cursor) -> Header {
+fn read_header(edit input: Cursor, folded: u16) -> Header {
   claim every header: Header {
-    if (old input.rest).starts_with(header_bytes(header)) {
+    if header.to.folded == folded and (old input.rest).starts_with(header_bytes(header)) {
       succeeds and result == header and old input.rest == header_bytes(header) + input.rest
     }
   }
 
-  Header {
-    from: read_number(edit input),
-    to: read_number(edit input),
-    number: read_number(edit input),
-  }
+  shown = input.le16()
+  if shown == 0 { fail BadPacket.malformed }
+  Header { to: Tag { shown, folded }, number: read_number(edit input) }
 }
 
 fn read_acks(edit input: Cursor) -> List<Span> {

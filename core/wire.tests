@@ -2,17 +2,19 @@ type Destination = List<u8> where it.size <= max_destination_size
 
 fn sample() -> List<u8> {
   var out = List<u8>()
-  put_header(edit out, Header { from: 1, to: 2, number: 300 }, [Span { start: 1, end: 4 }])
+  put_header(edit out, Header { to: Tag { shown: 2, folded: 77 }, number: 300 }, [
+    Span { start: 1, end: 4 },
+  ])
   put_segment(edit out, Status { slot: 5, generation: 6, end: 2 }, "db".bytes, 0)
   out.extend("hi")
-  seal(edit out, 9)
+  seal(edit out, 9, folded: 77)
   out
 }
 
 test "a packet's layout" {
   bytes = sample()
   expect bytes[..bytes.size - checksum_size]
-    == [1, 2, 0xac, 2, 1, 1, 3, 5, 6, 5, 0, 2, 2, 'd', 'b', 0, 'h', 'i']
+    == [2, 0, 0xac, 2, 1, 1, 3, 5, 6, 5, 0, 2, 2, 'd', 'b', 0, 'h', 'i']
 }
 
 test "a packet reads back" (header: Header, status: Status, to: Destination?, at: u32, data: [u8]) {
@@ -22,7 +24,7 @@ test "a packet reads back" (header: Header, status: Status, to: Destination?, at
   put_header(edit out, header, acks)
   put_segment(edit out, status, destination, at)
   out.extend(data)
-  seal(edit out, 9)
+  seal(edit out, 9, header.to.folded)
   segment = Segment { status, destination, offset: at, payload: data }
   expect decode(out, 9) == Packet { header, acks, segment }
 }
@@ -42,13 +44,14 @@ test "a flipped bit, a cut or another seed is noticed" {
 
 test "nonsense with a good checksum is malformed" {
   var out: List<u8> = each(
-    [1, 2],                                    // The header is cut short.
-    [1, 2, 3, 17],                             // There are too many runs.
-    [1, 2, 3, 1, 5, 0],                        // A run is empty.
-    [1, 2, 3, 0, 0, 1, has_failure, 0, 6, 0],  // No failure has this code.
+    [1, 0],                                    // The header is cut short.
+    [0, 0, 3, 0],                              // No ticket has this tag.
+    [1, 0, 3, 17],                             // There are too many runs.
+    [1, 0, 3, 1, 5, 0],                        // A run is empty.
+    [1, 0, 3, 0, 0, 1, has_failure, 0, 6, 0],  // No failure has this code.
   )
 
-  seal(edit out, 9)
+  seal(edit out, 9, folded: 0)
   expect decode(out, 9) fails :malformed
 }
 
@@ -59,16 +62,16 @@ test "the longest header leaves room for a payload" {
     List.filled_by(max_ack_runs, i => Span { start: (2 * i + 1) * step, end: (2 * i + 2) * step })
   status = Status { slot: 65535, generation: big, delivered: big, end: big, failure: :reset }
   var out = List<u8>()
-  put_header(edit out, Header { from: big, to: big, number: big }, acks)
+  put_header(edit out, Header { to: Tag { shown: 0xffff, folded: 0 }, number: big }, acks)
   put_segment(edit out, status, List.filled(max_destination_size, u8(0))[..], big)
-  seal(edit out, 0)
+  seal(edit out, 0, folded: 0)
   expect out.size + 64 <= min_packet_size
 }
 
 test "a greeting's layout" {
   var out: List<u8> = [7]
   write_greeting(edit out, Greeting { from: 300, to: 5, is_offer: true }, 9)
-  expect out[..out.size - checksum_size] == [0, 0, 0, 0, 0xac, 2, 5, 1]
+  expect out[..out.size - checksum_size] == [0, 0, 0xac, 2, 5, 1]
   expect is_greeting(out) and not is_greeting(sample())
 }
 
@@ -82,7 +85,7 @@ test "a greeting reads back, unless it's damaged" (greeting: Greeting, at: u8, b
 }
 
 test "a greeting that's cut short, or has no ticket, is malformed" {
-  var out: List<u8> = each([0, 0, 0, 0, 1, 2], [0, 0, 0, 0, 0, 2, 0])
-  seal(edit out, 9)
+  var out: List<u8> = each([0, 0, 1, 2], [0, 0, 0, 2, 0])
+  seal(edit out, 9, folded: 0)
   expect decode_greeting(out, 9) fails :malformed
 }

@@ -3,7 +3,7 @@
 import random { Rng }
 
 import ../simulation { Simulation, Weather }
-import ../splitproxy { Change, End, Failure, FlowId, Proxy, Session, Settings }
+import ../splitproxy { Change, End, Failure, FlowId, Proxy, Settings }
 
 pub const usual = Settings { uplink_rate: 125_000, downlink_rate: 1_250_000 }
 
@@ -60,8 +60,8 @@ pub fn Clinic.send(edit self, from: End, name: Str, bytes: [u8], will_close: Boo
   @serve()
 }
 
-pub fn Clinic.restart(edit self, end: End, session: Session) {
-  @hop.proxy(end) = Proxy.new(usual, end, session, @hop.now)
+pub fn Clinic.restart(edit self, end: End) {
+  @hop.restart(end)
   @outdated = opposite(end)
   for _, edit file in @files {
     file.may_fail = true
@@ -73,8 +73,8 @@ pub fn Clinic.restart(edit self, end: End, session: Session) {
   }
 }
 
-pub fn Clinic.add_stray(edit self, end: End, session: Session) {
-  var proxy = Proxy.new(usual, end, session, @hop.now)
+pub fn Clinic.add_stray(edit self, end: End) {
+  var proxy = Proxy.new(usual, end, @rng.bytes(16), @hop.now)
   expect proxy.write(proxy.open("stray"), "test pattern") == 12
   @strays.push(Stray { end, proxy })
 }

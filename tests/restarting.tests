@@ -6,12 +6,11 @@ import ./clinic { Clinic, Side }
 test "after a restart, one patient's data doesn't land in another's chart" {
   end = each(End.all)
   var clinic = Clinic.new()
-  clinic.restart(end, session: 7)
   clinic.send(end, "chart-ann", "Ann: ", will_close: false)
   clinic.run_for(5s)
   expect clinic.files["chart-ann"].received == "Ann: ".bytes
 
-  clinic.restart(end, session: 7)
+  clinic.restart(end)
   clinic.send(end, "chart-bob", "Bob: insulin 40 units")
   clinic.run_for(5s)
   (ann, bob) = (clinic.files["chart-ann"], clinic.files["chart-bob"])
@@ -24,7 +23,7 @@ test "after a restart, one patient's data doesn't land in another's chart" {
 test "a station connects after each of many restarts, and after an hour with no power" {
   var clinic = Clinic.new()
   for run in 1..=6 {
-    clinic.restart(:station, session: 8 - run)
+    clinic.restart(:station)
     clinic.send(:station, "run {run}", "{run}")
     clinic.run_for(10s)
     expect clinic.files["run {run}"].is_done()
@@ -33,7 +32,7 @@ test "a station connects after each of many restarts, and after an hour with no 
   clinic.hop.set_weather(Weather { loss: 1.0 })
   clinic.run_for(1h)
   clinic.hop.set_weather(Weather {})
-  clinic.restart(:station, session: 1)
+  clinic.restart(:station)
   clinic.send(:station, "run 7", "7")
   clinic.run_for(5s)
   expect clinic.files.all((_, file) => file.is_done())
@@ -44,7 +43,7 @@ test "a test station that never hears an answer disturbs nothing, even after an 
   clinic.send(:station, "chart-ann", "Ann: ", will_close: false)
   clinic.send(:gateway, "scan", clinic.rng.bytes(20_000_000))
   clinic.run_for(3s)
-  clinic.add_stray(:station, session: 9)
+  clinic.add_stray(:station)
   for _ in 0..1h / 1s {
     clinic.run_for(1s)
     expect clinic.files.all((_, file) => not file.has_failed())
@@ -52,7 +51,7 @@ test "a test station that never hears an answer disturbs nothing, even after an 
   }
 
   expect clinic.files["scan"].is_done()
-  clinic.restart(:station, session: 2)
+  clinic.restart(:station)
   clinic.send(:station, "chart-bob", "Bob: ")
   clinic.run_for(5s)
   expect clinic.files["chart-bob"].is_done()
@@ -62,8 +61,8 @@ test "a test station that never hears an answer disturbs nothing, even after an 
 fn meddle(edit clinic: Clinic) {
   end = End.all[clinic.rng.below(2)]
   match clinic.rng.below(20) {
-    0..=1 => clinic.restart(end, session: 1 + clinic.rng.below(9))
-    2 => clinic.add_stray(end, session: 1 + clinic.rng.below(9))
+    0..=1 => clinic.restart(end)
+    2 => clinic.add_stray(end)
     3..=7 => {
       bytes = clinic.rng.bytes(clinic.rng.below(1 << clinic.rng.below(15)))
       clinic.send(end, "{clinic.files.size}", bytes, will_close: clinic.rng.chance(0.5))
