@@ -39,6 +39,7 @@ unique data Stray { end: End, proxy: Proxy }
 pub data Recording { from: End, packet: List<u8> }
 
 pub unique data Clinic {
+  settings: Settings,
   hop: Simulation,
   rng: Rng,
   files: Map<Text, File> = Map(),
@@ -49,8 +50,8 @@ pub unique data Clinic {
   outdated: End? = none,
 }
 
-pub fn Clinic.new(weather: Weather = Weather {}, seed: u32 = 0) -> Clinic {
-  Clinic { hop: Simulation.new(usual, weather, seed), rng: random.new(seed) }
+pub fn Clinic.new(weather: Weather = Weather {}, seed: u32 = 0, settings: Settings = usual) -> Clinic {
+  Clinic { settings, hop: Simulation.new(settings, weather, seed), rng: random.new(seed) }
 }
 
 pub fn Clinic.send(edit self, from: End, name: Str, bytes: [u8], will_close: Bool = true) {
@@ -74,7 +75,7 @@ pub fn Clinic.restart(edit self, end: End) {
 }
 
 pub fn Clinic.add_stray(edit self, end: End) {
-  var proxy = Proxy.new(usual, end, @rng.bytes(16), @hop.now)
+  var proxy = Proxy.new(@settings, end, @rng.bytes(16), @hop.now)
   expect proxy.write(proxy.open("stray"), "test pattern") == 12
   @strays.push(Stray { end, proxy })
 }

@@ -1,7 +1,8 @@
 // Proxies that restart with nothing saved.
-import ../simulation { Weather }
-import ../splitproxy { End }
-import ./clinic { Clinic, Side }
+import ../simulation { Simulation, Weather }
+import ../splitproxy { End, Proxy, Settings }
+import ./clinic { Clinic, Side, opposite, usual }
+import ./helpers { connect }
 
 test "after a restart, one patient's data doesn't land in another's chart" {
   end = each(End.all)
@@ -55,6 +56,138 @@ test "a test station that never hears an answer disturbs nothing, even after an 
   clinic.send(:station, "chart-bob", "Bob: ")
   clinic.run_for(5s)
   expect clinic.files["chart-bob"].is_done()
+}
+
+test "the packets of earlier runs disturb nothing, in order or in reverse" {
+  var clinic = Clinic.new()
+  for run in 1..=2 {
+    clinic.send(:station, "run {run}", clinic.rng.bytes(50_000))
+    clinic.run_for(10s)
+    clinic.restart(:station)
+  }
+
+  tape = copy clinic.tape
+  clinic.send(:station, "run 3", clinic.rng.bytes(1_000_000))
+  clinic.run_for(4s)
+  expect 0 < clinic.files["run 3"].received.size < 1_000_000
+  gap = each(0s, 5ms)
+  for recording in tape + tape.reversed() {
+    clinic.replay(recording)
+    clinic.run_for(gap)
+  }
+
+  clinic.run_for(20s)
+  expect clinic.files.all((_, file) => file.is_done() and not file.has_failed())
+}
+
+test "after two restarts at once on a bad hop, the last run's flow is never aborted" (seed: u32) {
+  var clinic = Clinic.new(seed: seed)
+  for end in End.all { clinic.send(end, "old from {end}", "old", will_close: false) }
+  clinic.run_for(5s)
+  clinic.hop.set_weather(Weather { loss: 0.25, duplication: 0.2, jitter: 2s })
+  clinic.restart(:station)
+  clinic.run_for(1ms * clinic.rng.between(1, 100))
+  clinic.restart(:station)
+  clinic.send(:station, "new", clinic.rng.bytes(100_000))
+  clinic.run_for(5m)
+  expect clinic.files["old from station"].receiver?.failure == :proxy_restarted
+  expect clinic.files["old from gateway"].sender.failure == :proxy_restarted
+  expect clinic.files["new"].is_done() and not clinic.files["new"].has_failed()
+}
+
+test "a flow survives when the gateway pairs with a dead run whose greeting came late" {
+  var clinic = Clinic.new()
+  clinic.run_for(5s)
+  clinic.restart(:station)
+  clinic.run_for(500ms)
+  clinic.hop.uplink.weather.loss = 1.0
+  clinic.run_for(200ms)
+  late = clinic.tape.last_where(recording => recording.from is :station) else panic("it greeted")
+  clinic.hop.uplink.weather.loss = 0.0
+
+  // The next run takes the gateway's offer, but the dead one has it first.
+  clinic.restart(:station)
+  clinic.send(:station, "new", "hello")
+  clinic.run_for(700ms)
+  clinic.replay(late)
+  clinic.run_for(5s)
+  expect clinic.files["new"].is_done()
+}
+
+test "both proxies restart at the same moment" {
+  var clinic = Clinic.new()
+  for end in End.all {
+    clinic.send(end, "old from {end}", clinic.rng.bytes(5_000_000))
+  }
+
+  clinic.run_for(3s)
+  for end in End.all { clinic.restart(end) }
+  old_bytes = clinic.files.map((_, file) => file.received.size)
+  for end in End.all { clinic.send(end, "new from {end}", "hello") }
+  clinic.run_for(5s)
+  for end in End.all { expect clinic.files["new from {end}"].is_done() }
+  expect clinic.files.map((_, file) => file.received.size)[..2] == old_bytes
+}
+
+test "a start's first bytes take two and a half round trips, or two if both proxies start" {
+  end = each(End.all)
+  var clinic = Clinic.new()
+  clinic.send(end, "first", "hello")
+  clinic.run_for(1201ms)
+  expect clinic.files["first"].received == "hello".bytes
+
+  clinic.run_for(5s)
+  clinic.restart(end)
+  clinic.send(end, "second", "hello")
+  clinic.run_for(1501ms)
+  expect clinic.files["second"].received == "hello".bytes
+}
+
+test "a restart during a transfer gets through a crowd of stray proxies" {
+  end = each(End.all)
+  var clinic = Clinic.new()
+  clinic.send(opposite(end), "bulk", clinic.rng.bytes(10_000_000))
+  for _ in 0..40 { clinic.add_stray(end) }
+  clinic.run_for(6s)
+  clinic.restart(end)
+  clinic.send(end, "new", "hello")
+  clinic.run_for(5s)
+  expect clinic.files["new"].is_done()
+}
+
+test "answers to a stray don't slow an upload, though it greets faster than the uplink could answer" {
+  settings = Settings { ..usual, uplink_rate: 500, round_trip: 10ms }
+  received = [0, 1].map(strays => {
+    var clinic = Clinic.new(settings: settings)
+    clinic.send(:station, "upload", clinic.rng.bytes(1_000_000))
+    clinic.run_for(10s)
+    for _ in 0..strays { clinic.add_stray(:gateway) }
+    clinic.run_for(10m)
+    clinic.files["upload"].received.size
+  })
+
+  expect received[0] > 280_000 and received[1] >= received[0] * 98 / 100
+}
+
+test "the proxies find each other again after another station has had the hop for a while" {
+  var hop = Simulation.new(usual)
+  hop.run_for(5s)
+  station = replace(edit hop.station, Proxy.new(usual, :station, List.filled(16, 0), hop.now))
+  hop.run_for(5s)
+  hop.station = station
+  hop.run_for(usual.give_up_after + 5s)
+  _ = connect(edit hop)
+}
+
+test "a simulation's seed fixes the packets of every run" {
+  tapes = [7, 7, 8].map(seed => {
+    var clinic = Clinic.new(seed: u32(seed))
+    clinic.restart(:station)
+    clinic.run_for(2s)
+    clinic.tape
+  })
+
+  expect tapes[0] == tapes[1] and tapes[0] != tapes[2]
 }
 
 // Each of these can happen at any point of another, such as halfway through a start.
