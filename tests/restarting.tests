@@ -219,12 +219,7 @@ fn meddle(edit clinic: Clinic) {
 type Percent = Int where 0 <= it <= 25
 type Milliseconds = Int where 0 <= it <= 3000
 
-test "whatever has restarted, strayed or come late, the running proxies carry each file rightly" (
-  loss: Percent,
-  jitter: Milliseconds,
-  seed: u32,
-) {
-  set_time_limit(120s)
+fn run_with_meddling(loss: Percent, jitter: Milliseconds, seed: u32) {
   weather = Weather { loss: F64(loss) / 100.0, duplication: 0.2, jitter: 1ms * jitter }
   var clinic = Clinic.new(weather, seed)
   for _ in 0..100 { meddle(edit clinic) }
@@ -235,7 +230,7 @@ test "whatever has restarted, strayed or come late, the running proxies carry ea
   clinic.run_for(1m)
   for end in End.all { clinic.send(end, "last from {end}", "hello") }
   for recording in copy clinic.tape { clinic.replay(recording) }
-  clinic.run_for(1m)
+  clinic.run_for(5m)  // In the worst weather, each loss costs over ten seconds.
 
   for name, file in clinic.files {
     if name.contains("from") { expect not file.may_fail }
@@ -249,4 +244,17 @@ test "whatever has restarted, strayed or come late, the running proxies carry ea
       expect file.received == file.bytes and file.is_done() == file.will_close
     }
   }
+}
+
+test "whatever has restarted, strayed or come late, the running proxies carry each file rightly" (
+  loss: Percent,
+  jitter: Milliseconds,
+  seed: u32,
+) {
+  set_time_limit(120s)
+  run_with_meddling(loss, jitter, seed)
+}
+
+test "a run in which a last close takes over a minute of losses to confirm" {
+  run_with_meddling(loss: 22, jitter: 3000, seed: 8108)
 }
