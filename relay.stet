@@ -107,8 +107,9 @@ pub fn Proxy.next_packet(edit self, now: MonotonicTime, edit packet: List<u8>) -
   @run_timers()
   if @now < @pacer.ready_at { return false }
 
-  greeting_time = 1s * wire.greeting_size / @settings.rate_from(@end)
-  if @pairing.next_greeting(@now, @now >= @send_time(), greeting_time) is some(greeting) {
+  if @pairing.owes_greeting()
+      and @pairing.next_greeting(@now, @now >= @send_time(), @greeting_airtime())
+        is some(greeting) {
     wire.write_greeting(edit packet, greeting, @send_seed)
     @pacer.note_sent(u16(packet.size), @now)
     return true
@@ -153,6 +154,9 @@ fn Proxy.packet_time(self, packet: [u8], from: End) -> Duration {
   1s * packet.size / @settings.rate_from(from)
 }
 
+// How long a greeting takes to transmit.
+fn Proxy.greeting_airtime(self) -> Duration { 1s * wire.greeting_size / @settings.rate_from(@end) }
+
 // When the next packet is due, other than a greeting. They all wait until the pairing is mutual, so
 // that one which comes to nothing has cost no flow.
 fn Proxy.send_time(self) -> MonotonicTime {
@@ -161,7 +165,8 @@ fn Proxy.send_time(self) -> MonotonicTime {
 }
 
 fn Proxy.next_greeting_time(self) -> MonotonicTime {
-  @pairing.next_greeting_time(@link.repeat_interval(), @is_hop_down())
+  if not @pairing.is_seeking(@is_hop_down()) { return MonotonicTime.distant_future() }
+  @pairing.last_greeted_at + @link.repeat_interval()
 }
 
 // If this ends a mutual pairing, the far proxy has lost its bytes and knows none of our flows.

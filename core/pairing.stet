@@ -32,7 +32,7 @@ pub type Pairing {
   pub readonly is_mutual: Bool = false,
 
   owed: Deque<Greeting> = Deque(),
-  last_greeted_at: MonotonicTime = MonotonicTime.distant_past(),
+  pub readonly last_greeted_at: MonotonicTime = MonotonicTime.distant_past(),
   may_go_ahead_at: MonotonicTime = MonotonicTime.distant_past(),
 }
   claim if @is_mutual { @far_ticket != nobody }
@@ -111,11 +111,8 @@ pub fn Pairing.hear(edit self, greeting: Greeting) {
   }
 }
 
-// When to greet next. A proxy greets until it's in a mutual pairing, and again if that goes dead.
-pub fn Pairing.next_greeting_time(self, interval: Duration, is_hop_down: Bool) -> MonotonicTime {
-  if @is_mutual and not is_hop_down { return MonotonicTime.distant_future() }
-  @last_greeted_at + interval
-}
+// A proxy keeps greeting until it's in a mutual pairing, and starts again if that goes dead.
+pub fn Pairing.is_seeking(self, is_hop_down: Bool) -> Bool { not @is_mutual or is_hop_down }
 
 pub fn Pairing.greet(edit self, now: MonotonicTime) {
   @last_greeted_at = now
@@ -136,12 +133,12 @@ pub fn Pairing.next_greeting(
   edit self,
   now: MonotonicTime,
   are_others_waiting: Bool,
-  greeting_time: Duration,
+  airtime: Duration,
 ) -> Greeting? {
   claim if result is some(greeting) { @stands_by(greeting) }
 
   if are_others_waiting and now < @may_go_ahead_at { return none }
   greeting = try @owed.pop_front()
-  if are_others_waiting { @may_go_ahead_at = now + greeting_time * (others_share + 1) }
+  if are_others_waiting { @may_go_ahead_at = now + airtime * (others_share + 1) }
   greeting
 }

@@ -11,8 +11,7 @@ fn Pairing.tell(edit self, edit other: Pairing) {
 }
 
 fn Pairing.greet_if_due(edit self, is_hop_down: Bool) {
-  now = Clock.monotonic()
-  if now >= @next_greeting_time(0s, is_hop_down) { @greet(now) }
+  if @is_seeking(is_hop_down) { @greet(Clock.monotonic()) }
 }
 
 fn are_paired(a: Pairing, b: Pairing) -> Bool {

@@ -50,7 +50,11 @@ pub unique data Clinic {
   outdated: End? = none,
 }
 
-pub fn Clinic.new(weather: Weather = Weather {}, seed: u32 = 0, settings: Settings = usual) -> Clinic {
+pub fn Clinic.new(
+  weather: Weather = Weather {},
+  seed: u32 = 0,
+  settings: Settings = usual,
+) -> Clinic {
   Clinic { settings, hop: Simulation.new(settings, weather, seed), rng: random.new(seed) }
 }
 
