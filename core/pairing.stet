@@ -71,6 +71,13 @@ pub fn tag_of(ticket: Size) -> Tag {
   Tag { shown: u16(ticket % 0xffff + 1), folded: u16.wrap(ticket / 0xffff) }
 }
 
+// A run would need over four billion pairings to use a tag again.
+pub proof fn near_tickets_have_different_tags(a: Ticket, b: Ticket) {
+  require 0 < b - a < 0xffff << 16
+
+  claim tag_of(a) != tag_of(b)
+}
+
 // What the far proxy's packets have to be addressed to, and what to address this one's to.
 pub fn Pairing.is_own(self, tag: Tag) -> Bool { @far_ticket != nobody and tag == tag_of(@ticket) }
 pub fn Pairing.far_tag(self) -> Tag { tag_of(@far_ticket) }
