@@ -62,7 +62,7 @@ An event isn't repeated, so after `:readable` keep going until nothing is undeli
 
 | For the hop | |
 |-|-|
-| `Proxy.new(settings, end, session, now)` | Makes the `:station` or the `:gateway`. `session` must be greater at each start, so save it first. If one is used again, bytes can reach the wrong receiver with no error. |
+| `Proxy.new(settings, end, random, now)` | Makes the `:station` or the `:gateway`. `random` is at least 16 fresh random bytes, such as `Random.bytes(16)`. Nothing has to be saved between starts, and `now` needn't be a true date. |
 | `receive_packet(bytes, now)` | Takes a datagram from the far proxy. If it fails, carry on with the next. |
 | `next_packet(now, edit packet)` | Runs the timers, and writes a datagram if one is due. |
 | `next_wake()` | When to call `next_packet` again. |
@@ -86,8 +86,16 @@ Both proxies need the same `Settings`. Only the rates have no default.
 - **Windows** (core/ledger.stet). Every flow has a reserve. Beyond that it may borrow four round trips' worth of what its receiver drains, and less as the pool fills.
 - **The pool** (core/pool.stet) is allocated once, in blocks of 2 KiB. The far proxy holds only bytes that the near one is still keeping, so it needs no window of its own.
 - **The hop** (relay.stet, core/link.stet, core/wire.stet) carries numbered, checksummed packets, and lost ones are sent again. They are paced at the hop's rate. Busy flows take turns, and quiet ones and small writes go first.
+- **Restarts** (core/pairing.stet). The proxies pair by a handshake on random tickets, and a proxy only leaves its partner for one that has just heard from it. The old flows then fail with `:proxy_restarted`. Packets from earlier runs, and proxies that never hear an answer, can't do that. On a clear hop, a restarted proxy's first bytes arrive after two and a half round trips.
 
-The hop is assumed to be yours alone, at the rates that you set: there's no congestion control, so on a slower hop, keys wait behind downloads in the modem. Packets aren't encrypted or authenticated, so on an open network put them in a tunnel. A receiver that stalls keeps the space that it had until it reads or is aborted. Several of those can slow other downloads to about `min_window` a round trip.
+## Limits
+- **The random bytes must be fresh.** If a host supplies the same ones twice, the hop can stay down, or bytes can reach the wrong receiver with no error. With fresh ones, the chance that a late packet from an earlier run passes for the new run's is about one in four billion.
+- **A host must drop the `FlowId`s of a proxy that it has replaced.** One of those can name a flow in the new proxy.
+- **Deliberate forgery is believed.** Packets aren't encrypted or authenticated, so on an open network put them in a tunnel.
+- **Each end can only have one proxy that hears and answers.** Two take the hop from each other, which aborts their flows. Once one is gone, the other is found again within about `give_up_after`.
+- **The hop is assumed to be yours alone, at the rates that you set.** There's no congestion control, so on a slower hop, keys wait behind downloads in the modem. At 80% of the rate they took 10 s.
+- **Heavy reordering costs speed.** A packet that's overtaken by more than an eighth of a round trip is sent again. With up to 100 ms of jitter each way, a download lost a fifth.
+- **A stalled receiver keeps its space** until it reads or its host aborts it. Several of those can slow other downloads to about `min_window` a round trip.
 
 ## What's proved, and what's tested
 The proofs are about **one proxy**, for any order of its host's calls and any bytes from the hop. The claims are under `Proxy` and its methods, in the words of rules.stet.
@@ -95,10 +103,11 @@ The proofs are about **one proxy**, for any order of its host's calls and any by
 Proved:
 - **Windows fit.** The windows promised to senders never add up to more than `free_space`, and the pool really has that space. `write` accepts at least the promised window.
 - **A promise stands.** A flow's window only shrinks by what's written to it, or when it's closed or aborted. An open flow's held bytes and window together are at least `min_window`, whatever the others hold.
-- **Acknowledged bytes are kept.** The pool's memory has each one, unchanged, until a packet for that flow says that it was delivered, or the flow is aborted. Only three things abort a flow: its host, a packet that reports its failure or a restart, and `give_up_after` since the link last noted an acknowledgment. That it notes each one is only tested.
+- **Acknowledged bytes are kept.** The pool's memory has each one, unchanged, until a packet for that flow says that it was delivered, or the flow is aborted. Only three things abort a flow: its host, a packet that reports its failure or ends the pairing, and `give_up_after` since the link last noted an acknowledgment. That it notes each one is only tested.
 - **A close is confirmed last.** `:close_confirmed` and `:finished` only come after a packet for that flow has confirmed the close, and said that every byte written was delivered. A host is only told `:ended` when it has marked as many bytes delivered as a packet said the stream has.
 - **Packets tell the truth.** Every packet fits `packet_size`, and decodes to what was encoded. Its bytes are the sender's, at their offsets. It reports just what the host has marked as delivered, gives an end only after `close`, and confirms one only after the host has taken `:ended`.
 - **A receiver gets what arrived.** Each byte from `peek` is one that a packet had for that flow, at that offset.
+- **No flow crosses the hop in two pairings.** A proxy only sends or takes a flow's packets in a pairing that it holds to be mutual, and when that ends, every unfinished flow is aborted and no packet can be about it again. Only a greeting that names the proxy's next ticket ends one, and a packet with any tag but its present one is ignored.
 - **A failure isn't hidden.** An aborted flow never gives `:ended` or `:finished`, and its last event can only be `:aborted`, with its first failure.
 - **The pool is fixed.** It's at most `pool_size` and never grows, no two streams share a block, and a flow that's over has none.
 - **No call of a `Proxy` panics,** short of about 2^56 bytes in a stream, or 2^56 flows or packets in a run. Running out of memory isn't covered, and nor is the simulated hop.
@@ -106,7 +115,8 @@ Proved:
 
 Only tested:
 - **That the two proxies fit together.** The proofs don't show that a slot and generation name the same flow at both ends, or that the checksum catches damage. So the end-to-end rules are tested: bytes arrive intact, in order and once, and a close is confirmed only after the real receiver has every byte. The hop's packets aren't authenticated, so a forged one is believed.
-- **That anything happens in the end:** lost bytes are sent again, a host gets each event, a failure reaches the far host, silence aborts flows, slots are used again, and the far pool has room for what's sent.
-- tests/storm.tests checks both of those against a plain record, with many flows under loss, reordering, duplicates, damage, outages and restarts. It varies the windows, the round trip and the pool, and has hosts that are slow to take events.
+- **That only the running far proxy can name the next ticket,** so that stray and stale packets abort nothing. tests/restarting.tests draws any mix of restarts with nothing saved, stray proxies and replayed packets, and core/pairing.tests delivers greetings in any order.
+- **That anything happens in the end:** the proxies find each other, lost bytes are sent again, a host gets each event, a failure reaches the far host, silence aborts flows, slots are used again, and the far pool has room for what's sent.
+- tests/storm.tests checks the end-to-end rules and progress against a plain record, with many flows under loss, reordering, duplicates, damage, outages and restarts. It varies the windows, the round trip and the pool, and has hosts that are slow to take events.
 - Throughput, shares by drain rate, and a keystroke's delay in each direction on a full hop with up to 10% loss (tests/sharing.tests). That file also tries steady typing beside up to 31 bulk transfers, round trips that are guessed wrong or change, hops as thin as 200 bytes a second, and a fast direction whose acknowledgments share a thin one with uploads.
 - A stream of over 4 GiB, and 32,768 flows at once (test/volume.stet). One core moved about 1.3 GB/s on one flow, counting both proxies and the simulated hop.
