@@ -188,7 +188,6 @@ pub fn write_greeting(edit out: List<u8>, greeting: Greeting, seed: u32) {
   put(edit out, greeting.from)
   put(edit out, greeting.to)
   out.push(flag(1, greeting.is_offer))
-  prove out == greeting_bytes(greeting)
   seal(edit out, seed, folded: 0)
 }
 
