@@ -107,7 +107,7 @@ Proved:
 - **A close is confirmed last.** `:close_confirmed` and `:finished` only come after a packet for that flow has confirmed the close, and said that every byte written was delivered. A host is only told `:ended` when it has marked as many bytes delivered as a packet said the stream has.
 - **Packets tell the truth.** Every packet fits `packet_size`, and decodes to what was encoded. Its bytes are the sender's, at their offsets. It reports just what the host has marked as delivered, gives an end only after `close`, and confirms one only after the host has taken `:ended`.
 - **A receiver gets what arrived.** Each byte from `peek` is one that a packet had for that flow, at that offset.
-- **No flow crosses the hop in two pairings.** A proxy only sends or takes a flow's packets in a pairing that it holds to be mutual, and when that ends, every unfinished flow is aborted and no packet can be about it again. Only a greeting that names the proxy's next ticket ends one, and a packet with any tag but its present one is ignored.
+- **No flow outlives its pairing.** A proxy only sends or takes a flow's bytes in a pairing that it holds to be mutual, and when that ends, every unfinished flow is aborted. Only a greeting that names the proxy's next ticket ends one, and a packet with any tag but its present one is ignored.
 - **A failure isn't hidden.** An aborted flow never gives `:ended` or `:finished`, and its last event can only be `:aborted`, with its first failure.
 - **The pool is fixed.** It's at most `pool_size` and never grows, no two streams share a block, and a flow that's over has none.
 - **No call of a `Proxy` panics,** short of about 2^56 bytes in a stream, or 2^56 flows or packets in a run. Running out of memory isn't covered, and nor is the simulated hop.
