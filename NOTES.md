@@ -6,15 +6,23 @@
 3. The receiver gets the sender's bytes, in order and once each, whatever the hop does to the packets.
 4. A clean close is confirmed only after every byte has reached the real receiver.
 5. A failure reaches both ends as a failure, and never looks like a clean close.
-6. Bulk transfers and stalled receivers can't crowd out interactive work, in the pool or on the hop.
+6. Bulk transfers and stalled receivers can't crowd out interactive work, in the pool or on the hop, even a faded one.
 7. The pool never grows, and a flow that is over gives all of its space back.
 8. Bytes only reach the receiver of the flow that they were written to, and a close is confirmed only once that receiver has them all, whatever a host has lost between starts.
 9. Two running proxies on a working hop find each other, without anyone restarting either.
 10. A stray or stale packet never aborts a flow between the two proxies that are running.
+11. A proxy never sends faster than its set rate allows, and never slows to a stop, whatever packets it's given.
+12. A fade never takes back a promised window or costs an acknowledged byte, and one down to a fiftieth of the set rate aborts no flow.
 
 README.md gives the limits to these.
 
 ## Other rules
+- The set rates are ceilings. Each proxy follows its own direction's real rate, and a hop that's slower from the start counts as a fade. The figures in the next four lines are for 125,000 bytes a second up, 1,250,000 down and a round trip of 600 ms.
+- A fade down to a tenth is followed within 30 s. Transfers then get 80% of what they would with the real rate set, 95% of the keys that aren't lost echo within a round trip and a half, and a proxy sends at most 15% more in a minute than the hop can carry. The other direction keeps 90% of its speed, if its acknowledgments fit.
+- Transfers have 90% of their speed within 20 s of a fade's end.
+- In a fade down to a fiftieth, bytes keep arriving and the hop doesn't count as down. Recovery may take 60 s.
+- Random loss of up to 10%, jitter of up to 50 ms each way, a changed round trip, quiet senders and slow receivers aren't fades. Following the rate costs transfers at most 5% with those, after 30 s to learn a round trip, and 2% on a clear hop.
+- The rate that a proxy gives its host starts at the set rate, even after a restart, and is always between 1 and that.
 - Each direction has a fixed part of the pool: its flows' reserves, plus a share of the rest in proportion to its rate. Otherwise two proxies that were both full of outgoing bytes would wait for each other forever.
 - A flow with at most 256 bytes waiting counts as interactive, and may send once after each bulk packet. One with more takes turns with the bulk transfers, apart from its first packet after a pause.
 - A destination is at most 255 bytes, and means nothing to the proxies.
