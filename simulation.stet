@@ -25,8 +25,8 @@ pub unique type Simulation {
   packet: List<u8> = [],
 }
 
-// The hop has the rates and the round trip that the settings give. The same seed gives the same
-// run.
+// The hop starts with the rates and the round trip that the settings give. The same seed gives the
+// same run.
 pub fn Simulation.new(
   settings: Settings,
   weather: Weather = Weather {},

@@ -20,3 +20,27 @@ test "bad weather loses, repeats, damages and reorders packets" {
   expect damaged > 0 and not numbers.is_sorted()
   expect Set.of(numbers).size < min(numbers.size, 200 - damaged)
 }
+
+test "a new rate applies to the bytes in the modem, and not to those that have left it" {
+  now = Clock.monotonic()
+  var channel = Channel.new(1000, 300ms, seed: 1)
+  for _ in 0..3 { channel.send("ten bytes.", now) }
+  (rate, arrivals) = each((100, [310ms, 365ms, 465ms, 565ms]), (5000, [310ms, 316ms, 318ms, 320ms]))
+  channel.set_rate(rate, now + 15ms)
+  channel.send("ten bytes.", now + 15ms)
+  for arrival in arrivals {
+    expect channel.next_arrival() == now + arrival
+    expect channel.receive(now + arrival) is not none
+  }
+}
+
+test "a packet that doesn't fit in the queue is dropped whole, and counted" {
+  now = Clock.monotonic()
+  var channel = Channel.new(each(1000, 1003), 300ms, seed: 1), received = List<Text>()
+  channel.queue_limit = 10
+  for word in ["first", "second", "third", "x"] { channel.send(word, now) }
+  channel.send("last", now + 4ms)
+  while channel.receive(now + 1s) is some(packet) { received.push(packet.utf8_lossy()) }
+  expect received == ["first", "third", "last"]
+  expect channel.dropped_packets == 2 and channel.bytes_sent == 21
+}
