@@ -265,7 +265,7 @@ fn Proxy.write_packet(edit self, number: Size, turn: Slot?, edit packet: List<u8
   cargo: Cargo? = if turn is some(slot) { @put_segment(slot, edit packet) } else { none }
   spec body = packet
   wire.seal(edit packet, @send_seed, header.to.folded)
-  proof wire.reads_back(packet, body, @send_seed, header, acks)
+  proof wire.reads_back(packet, body, @send_seed, header, none, acks)
   cargo
 }
 

@@ -2,20 +2,27 @@
 part of wire
 
 // `bytes` is what put_header, perhaps put_segment and a payload, and then seal wrote.
-pub proof fn reads_back(bytes: [u8], body: [u8], seed: u32, header: Header, acks: List<Span>) {
+pub proof fn reads_back(
+  bytes: [u8],
+  body: [u8],
+  seed: u32,
+  header: Header,
+  receipt: Receipt?,
+  acks: List<Span>,
+) {
   require is_sealed(bytes, body, seed, header.to.folded),
     are_sendable(acks),
     bytes.size <= Size.max_items()
 
-  spec head = header_bytes(header) + acks_bytes(acks)
+  spec head = header_bytes(header) + receipt_bytes(receipt) + acks_bytes(acks)
 
   claim if body == head {
-    decode(bytes, seed) == Packet { header, acks, segment: none }
+    decode(bytes, seed) == Packet { header, receipt, acks, segment: none }
   }
 
   claim every segment: Segment {
     if is_sendable_segment(segment) and body == head + segment_bytes(segment) {
-      decode(bytes, seed) returns packet and packet == Packet { header, acks, segment }
+      decode(bytes, seed) returns packet and packet == Packet { header, receipt, acks, segment }
     }
   }
 }
@@ -44,6 +51,7 @@ pub spec fn is_sealed(bytes: [u8], body: [u8], seed: u32, folded: u16) -> Bool {
 
 pub spec fn packet_bytes(packet: Packet) -> [u8] {
   header_bytes(packet.header)
+    + receipt_bytes(packet.receipt)
     + acks_bytes(packet.acks)
     + if packet.segment is some(segment) { segment_bytes(segment) } else { [] }
 }
@@ -64,6 +72,11 @@ spec fn number_bytes(number: Int) -> [u8] {
 
 pub spec fn header_bytes(header: Header) -> [u8] {
   [u8.wrap(header.to.shown), u8.wrap(header.to.shown >> 8)] + number_bytes(header.number)
+}
+
+pub spec fn receipt_bytes(receipt: Receipt?) -> [u8] {
+  Receipt { number, milliseconds, total } = receipt else return []
+  [receipt_mark] + number_bytes(number) + number_bytes(milliseconds) + number_bytes(total)
 }
 
 pub spec fn acks_bytes(acks: [Span]) -> [u8] { number_bytes(acks.size) + runs_bytes(acks, 0) }

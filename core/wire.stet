@@ -1,12 +1,14 @@
 // The packets that cross the hop. Numbers are LEB128 varints unless a size is given.
 //
 //   header    the tag's shown half (2 bytes, never 0), number
+//   receipt   255 (1 byte), number, milliseconds, total
 //   acks      count, and for each run of received packets: the gap before it, its size
 //   segment   slot, generation, flags (1 byte), delivered, [end], [failure (1 byte)],
 //             [destination's size, destination], offset, payload
 //   checksum  CRC-32C, with the tag's folded half XORed into both of its halves (4 bytes)
 //
-// The segment is optional, and its flags say which of the bracketed fields it has. A greeting is:
+// The receipt and the segment are optional, and the segment's flags say which of the bracketed
+// fields it has. A greeting is:
 //
 //   0 (2 bytes), from, to, is_offer (1 byte), checksum
 part layout
@@ -29,10 +31,11 @@ pub const max_destination_size = 255
 pub const min_packet_size = 700
 
 // The most that put_header and put_segment can write, rounded up.
-pub const max_header_size = 324
+pub const max_header_size = 352
 pub const max_segment_head_size = 320
 
 const greeting_mark: [u8] = [0, 0]
+const receipt_mark: u8 = 255  // No count of acks starts with this.
 const both_halves: u32 = 0x1_0001
 
 const has_end: u8 = 1
@@ -71,6 +74,10 @@ pub data Tag { shown: u16, folded: u16 } where shown != 0
 // number is 0 in a packet that needs no acknowledgment.
 pub data Header { to: Tag, number: Size }
 
+// Says when the packet with this number arrived, and the total of the bytes that had arrived by
+// then. Only the differences between two receipts mean anything.
+pub data Receipt { number: Size, milliseconds: Size, total: Size }
+
 // All that one proxy has to tell the other about a flow. Each field only ever moves forward, so
 // statuses may be lost, repeated or reordered, as long as the newest gets through.
 pub data Status {
@@ -84,18 +91,28 @@ pub data Status {
 }
 
 pub data Segment { status: Status, destination: [u8]?, offset: Size, payload: [u8] }
-pub data Packet { header: Header, acks: List<Span>, segment: Segment? }
+pub data Packet { header: Header, receipt: Receipt?, acks: List<Span>, segment: Segment? }
 
 // acks have to be in rising order.
-pub fn put_header(edit out: List<u8>, header: Header, acks: [Span]) {
+pub fn put_header(edit out: List<u8>, header: Header, acks: [Span], receipt: Receipt? = none) {
   proved require is_rising(acks)
   claim never panics
-  claim out == old out + header_bytes(header) + acks_bytes(acks)
+  claim out == old out + header_bytes(header) + receipt_bytes(receipt) + acks_bytes(acks)
   claim if acks.size <= max_ack_runs { out.size <= old out.size + max_header_size }
 
   out.put_le16(header.to.shown)
   put(edit out, header.number)
+  if receipt is some(given) { put_receipt(edit out, given) }
   put_acks(edit out, acks)
+}
+
+fn put_receipt(edit out: List<u8>, receipt: Receipt) {
+  claim out == old out + receipt_bytes(receipt)
+
+  out.push(receipt_mark)
+  put(edit out, receipt.number)
+  put(edit out, receipt.milliseconds)
+  put(edit out, receipt.total)
 }
 
 fn put_acks(edit out: List<u8>, acks: [Span]) {
@@ -228,8 +245,10 @@ fn read_packet(edit input: Cursor, folded: u16) -> Packet {
   }
 
   header = read_header(edit input, folded)
+  receipt = read_receipt(edit input)
   acks = read_acks(edit input)
-  Packet { header, acks, segment: if input.is_at_end() { none } else { read_segment(edit input) } }
+  segment: Segment? = if input.is_at_end() { none } else { read_segment(edit input) }
+  Packet { header, receipt, acks, segment }
 }
 
 fn read_header(edit input: Cursor, folded: u16) -> Header {
@@ -242,6 +261,26 @@ fn read_header(edit input: Cursor, folded: u16) -> Header {
   shown = input.le16()
   if shown == 0 { fail BadPacket.malformed }
   Header { to: Tag { shown, folded }, number: read_number(edit input) }
+}
+
+fn read_receipt(edit input: Cursor) -> Receipt? {
+  claim every receipt: Receipt {
+    if (old input.rest).starts_with(receipt_bytes(receipt)) {
+      succeeds and result == receipt and old input.rest == receipt_bytes(receipt) + input.rest
+    }
+  }
+
+  claim if not (old input.rest).starts_with([receipt_mark]) {
+    succeeds and result is none and input.rest == old input.rest
+  }
+
+  if not input.rest.starts_with([receipt_mark]) { return none }
+  _ = input.u8()
+  Receipt {
+    number: read_number(edit input),
+    milliseconds: read_number(edit input),
+    total: read_number(edit input),
+  }
 }
 
 fn read_acks(edit input: Cursor) -> List<Span> {

@@ -17,16 +17,23 @@ test "a packet's layout" {
     == [2, 0, 0xac, 2, 1, 1, 3, 5, 6, 5, 0, 2, 2, 'd', 'b', 0, 'h', 'i']
 }
 
-test "a packet reads back" (header: Header, status: Status, to: Destination?, at: u32, data: [u8]) {
+test "a packet reads back" (
+  header: Header,
+  receipt: Receipt?,
+  status: Status,
+  to: Destination?,
+  at: u32,
+  data: [u8],
+) {
   acks: List<Span> = [Span { start: 1, end: 9 }, Span { start: 200, end: 1 << 40 }]
   destination: [u8]? = if to is some(bytes) { bytes[..] } else { none }
   var out = List<u8>()
-  put_header(edit out, header, acks)
+  put_header(edit out, header, acks, receipt)
   put_segment(edit out, status, destination, at)
   out.extend(data)
   seal(edit out, 9, header.to.folded)
   segment = Segment { status, destination, offset: at, payload: data }
-  expect decode(out, 9) == Packet { header, acks, segment }
+  expect decode(out, 9) == Packet { header, receipt, acks, segment }
 }
 
 test "a flipped bit, a cut or another seed is noticed" {
@@ -46,6 +53,7 @@ test "nonsense with a good checksum is malformed" {
   var out: List<u8> = each(
     [1, 0],                                    // The header is cut short.
     [0, 0, 3, 0],                              // No ticket has this tag.
+    [1, 0, 3, receipt_mark, 1, 2],             // The receipt is cut short.
     [1, 0, 3, 17],                             // There are too many runs.
     [1, 0, 3, 1, 5, 0],                        // A run is empty.
     [1, 0, 3, 0, 0, 1, has_failure, 0, 6, 0],  // No failure has this code.
@@ -62,7 +70,8 @@ test "the longest header leaves room for a payload" {
     List.filled_by(max_ack_runs, i => Span { start: (2 * i + 1) * step, end: (2 * i + 2) * step })
   status = Status { slot: 65535, generation: big, delivered: big, end: big, failure: :reset }
   var out = List<u8>()
-  put_header(edit out, Header { to: Tag { shown: 0xffff, folded: 0 }, number: big }, acks)
+  receipt = Receipt { number: big, milliseconds: big, total: big }
+  put_header(edit out, Header { to: Tag { shown: 0xffff, folded: 0 }, number: big }, acks, receipt)
   put_segment(edit out, status, List.filled(max_destination_size, u8(0))[..], big)
   seal(edit out, 0, folded: 0)
   expect out.size + 64 <= min_packet_size
