@@ -75,9 +75,11 @@ pub fn Proxy.receive_packet(edit self, bytes: [u8], now: MonotonicTime) fails Ba
   if not @pairing.accept(to) { return }
 
   if packet.acks.last() is some(run) and run.end > @link.next_number() { fail :malformed }
+  if packet.receipt is some(receipt) and receipt.number >= @link.next_number() { fail :malformed }
   is_taken = if packet.segment is some(segment) { @take_segment(segment) } else { true }
   @link.note_far_packet(@packet_time(bytes, from: @end.other()), @now)
   @link.note_acks(packet.acks, @now)
+  if not @link.has_received(number) { @arrivals.note(number, bytes.size, @now) }
   if is_taken and number != 0 { @link.note_received(number, @now) }
 }
 
@@ -186,6 +188,7 @@ fn Proxy.take_greeting(edit self, greeting: Greeting) {
   if @pairing.ticket == ticket { return }
 
   @link = new_link(@settings, @now)
+  @arrivals = Arrivals.new(@now, @settings.rate_from(@end))
   if was_mutual {
     @fail_every_flow(:proxy_restarted)
     for slot in 0..@flows.size {
@@ -259,13 +262,14 @@ fn Proxy.write_packet(edit self, number: Size, turn: Slot?, edit packet: List<u8
 
   packet.clear()
   header = Header { to: @pairing.far_tag(), number }
-  wire.put_header(edit packet, header, @link.acks())
+  receipt = @arrivals.take_receipt(@now)
+  wire.put_header(edit packet, header, @link.acks(), receipt)
   spec acks = @link.acks()
   @link.note_acks_sent()
   cargo: Cargo? = if turn is some(slot) { @put_segment(slot, edit packet) } else { none }
   spec body = packet
   wire.seal(edit packet, @send_seed, header.to.folded)
-  proof wire.reads_back(packet, body, @send_seed, header, none, acks)
+  proof wire.reads_back(packet, body, @send_seed, header, receipt, acks)
   cargo
 }
 

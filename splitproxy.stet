@@ -15,6 +15,7 @@ import ./core/outgoing { Outgoing }
 import ./core/pacer { Pacer }
 import ./core/pairing { Pairing }
 import ./core/pool { Pool, block_size }
+import ./core/receipts { Arrivals }
 import ./core/turns { SlotQueue, Turns }
 import ./core/wire { Greeting, Header, Packet, Segment, Status }
 import ./settings as configuration
@@ -84,6 +85,7 @@ pub unique type Proxy {
   link: Link,
   gave_up_at: MonotonicTime = MonotonicTime.distant_past(),  // When silence last aborted the flows.
   pacer: Pacer,
+  arrivals: Arrivals,
 }
   // These claims are written in the words of rules.stet. First, the ledger agrees with the flows.
   claim @flows.size == @ledger.accounts.size and @flows.size == 2 * @settings.max_flows
@@ -224,6 +226,7 @@ pub fn Proxy.new(settings: Settings, end: End, random: RandomBytes, now: Monoton
     turns: Turns.new(slots),
     link: new_link(settings, now),
     pacer: Pacer.new(settings.rate_from(end)),
+    arrivals: Arrivals.new(now, settings.rate_from(end)),
   }
 
   for slot in 0..slots {

@@ -1,6 +1,6 @@
 // A far proxy that breaks the protocol, though its checksums are good.
 import ./core/spans { Span }
-import ./core/wire { Tag }
+import ./core/wire { Receipt, Tag }
 
 const small = Settings {
   uplink_rate: 1_000_000,
@@ -30,9 +30,15 @@ fn Proxy.header(self, number: Size) -> Header {
   Header { to: pairing.tag_of(@pairing.ticket), number }
 }
 
-fn Proxy.forge(edit self, header: Header, acks: [Span] = [], segment: Segment? = none) {
+fn Proxy.forge(
+  edit self,
+  header: Header,
+  acks: [Span] = [],
+  segment: Segment? = none,
+  receipt: Receipt? = none,
+) {
   var packet = List<u8>()
-  wire.put_header(edit packet, header, acks)
+  wire.put_header(edit packet, header, acks, receipt)
   if segment is some(Segment { status, destination, offset, payload }) {
     wire.put_segment(edit packet, status, destination, offset)
     packet.extend(payload)
@@ -82,6 +88,10 @@ test "a header that can't be true is refused" {
   expect proxy.forge(proxy.header(1 << 56)) fails :malformed
   expect proxy.forge(proxy.header(1), [Span { start: 1, end: 4 }]) fails :malformed
   expect proxy.forge(proxy.header(1), [Span { start: 1, end: 3 }]) succeeds
+
+  receipt = Receipt { number: 2, milliseconds: 0, total: 0 }
+  expect proxy.forge(proxy.header(1), receipt: Receipt { ..receipt, number: 3 }) fails :malformed
+  expect proxy.forge(proxy.header(1), receipt: receipt) succeeds
 }
 
 test "bytes after a stream's end are refused" {

@@ -95,6 +95,9 @@ pub fn Link.note_far_packet(edit self, packet_time: Duration, now: MonotonicTime
   @far_packet_expiry = now + packet_time * 8
 }
 
+// Only recent packets are remembered.
+pub fn Link.has_received(self, number: Size) -> Bool { @received.has(number) }
+
 pub fn Link.note_received(edit self, number: Size, now: MonotonicTime) {
   require number < Size.largest()
 

@@ -1,0 +1,96 @@
+// Measures one direction of the hop. The receiving proxy issues receipts, and the sending one
+// matches them with what it sent.
+//
+// Acknowledgments can't do this job, since a queue in either direction delays them alike.
+import ./pacer { Rate }
+import ./wire { Receipt }
+
+// Receipts are spaced to take about 1% of the set rate at most, and less of a fast one.
+const bytes_per_receipt = 1400
+const min_receipt_gap = 25ms
+
+// Packets that follow each other this closely share an entry, so the log holds at least a minute's
+// worth at any rate.
+const resolution = 1ms
+const max_entries = 1 << 16
+
+// Totals wrap round, since only their differences are used.
+fn plus(total: Size, size: Size) -> Size { (total + size) % Size.largest() }
+fn minus(total: Size, earlier: Size) -> Size { (total - earlier).floor_mod(Size.largest()) }
+
+pub type Arrivals {
+  started: MonotonicTime,
+  gap: Duration,
+  total: Size = 0,
+  highest: Size = 0,
+  owed: Receipt? = none,
+  ready_at: MonotonicTime,
+}
+
+// `rate` is that of the direction which carries the receipts.
+pub fn Arrivals.new(now: MonotonicTime, rate: Rate) -> Arrivals {
+  Arrivals { started: now, gap: max(1s * bytes_per_receipt / rate, min_receipt_gap), ready_at: now }
+}
+
+pub fn Arrivals.note(edit self, number: Size, size: Size, now: MonotonicTime) {
+  @total = plus(@total, size)
+  if number <= @highest { return }
+  @highest = number
+  @owed = Receipt { number, milliseconds: (now - @started).abs().ms(), total: @total }
+}
+
+// The receipt for the next packet to carry, if one is due.
+pub fn Arrivals.take_receipt(edit self, now: MonotonicTime) -> Receipt? {
+  if now < @ready_at { return none }
+  receipt = try @owed.take()
+  @ready_at = now + @gap
+  receipt
+}
+
+// One packet's crossing, and the totals at each end once it had passed.
+pub data Reading {
+  size: u16,
+  sent_at: MonotonicTime,
+  sent: Size,
+  arrived_at: MonotonicTime,  // By the far proxy's clock, which is off by an unknown amount.
+  arrived: Size,
+}
+
+pub fn Reading.delay(self) -> Duration { @arrived_at - @sent_at }
+
+// The packets after one reading, up to a later one.
+pub data Stretch { from: Reading, to: Reading }
+
+pub fn Stretch.sent(self) -> Size { minus(@to.sent, @from.sent) }
+pub fn Stretch.arrived(self) -> Size { minus(@to.arrived, @from.arrived) }
+pub fn Stretch.sending_time(self) -> Duration { @to.sent_at - @from.sent_at }
+pub fn Stretch.arriving_time(self) -> Duration { @to.arrived_at - @from.arrived_at }
+
+type Entry { number: Size, size: u16, at: MonotonicTime, total: Size }
+
+// The packets that no receipt has covered yet.
+pub type Departures { started: MonotonicTime, total: Size = 0, entries: Deque<Entry> = Deque() }
+
+pub fn Departures.new(now: MonotonicTime) -> Departures { Departures { started: now } }
+
+pub fn Departures.note(edit self, number: Size, size: u16, now: MonotonicTime, airtime: Duration) {
+  @total = plus(@total, size)
+  if number == 0 { return }
+  if @entries.last() is some(last) and now + airtime < last.at + resolution { return }
+  if @entries.size >= max_entries { @entries.pop_front() }
+  @entries.push_back(Entry { number, size, at: now, total: @total })
+}
+
+// Returns none for a receipt that's no newer than one before it.
+pub fn Departures.read(edit self, receipt: Receipt) -> Reading? {
+  var newest: Entry? = none
+  while @entries.first() is some(oldest) and oldest.number <= receipt.number {
+    decreases @entries.size
+
+    newest = @entries.pop_front()
+  }
+
+  Entry { size, at, total, .. } = try newest
+  arrived_at = @started + Duration.from_ms(receipt.milliseconds)
+  Reading { size, sent_at: at, sent: total, arrived_at, arrived: receipt.total }
+}

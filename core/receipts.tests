@@ -1,0 +1,45 @@
+test "two receipts show what was sent and what arrived between them, whatever the clocks say" {
+  now = Clock.monotonic()
+  far_now = now + each(-5h, 0s, 5h)
+  var departures = Departures.new(now), arrivals = Arrivals.new(far_now - 7s, 100_000)
+  for number in 1..=4 {
+    departures.note(number, 1000, now + 10ms * number, airtime: 10ms)
+  }
+
+  arrivals.note(1, 1000, far_now + 320ms)
+  first = arrivals.take_receipt(far_now + 330ms) else panic("one is owed")
+
+  // The second packet is lost, and the third is overtaken.
+  arrivals.note(4, 1000, far_now + 380ms)
+  arrivals.note(3, 1000, far_now + 390ms)
+  second = arrivals.take_receipt(far_now + 400ms) else panic("one is owed")
+
+  stretch = Stretch {
+    from: departures.read(first) else panic("it's new"),
+    to: departures.read(second) else panic("it's new"),
+  }
+
+  expect stretch.sent() == 3000 and stretch.sending_time() == 30ms
+  expect stretch.arrived() == 1000 and stretch.arriving_time() == 60ms
+  expect departures.read(each(first, second)) is none
+}
+
+test "receipts are far apart on a thin link, and none is repeated" {
+  now = Clock.monotonic()
+  var arrivals = Arrivals.new(now, 700)
+  arrivals.note(1, 10, now)
+  expect arrivals.take_receipt(now) == Receipt { number: 1, milliseconds: 0, total: 10 }
+  arrivals.note(2, 10, now + 5ms)
+  expect arrivals.take_receipt(now + 1999ms) is none
+  expect arrivals.take_receipt(now + 2s) == Receipt { number: 2, milliseconds: 5, total: 20 }
+  expect arrivals.take_receipt(now + 1m) is none
+}
+
+test "the log stops growing when no receipt comes" {
+  now = Clock.monotonic()
+  var departures = Departures.new(now)
+  for number in 1..2 * max_entries { departures.note(number, 10, now + 1ms * number, 1ms) }
+  expect departures.entries.size == max_entries
+}
+
+expect minus(plus(Size.largest() - 1, 5), Size.largest() - 1) == 5
