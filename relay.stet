@@ -77,8 +77,9 @@ pub fn Proxy.receive_packet(edit self, bytes: [u8], now: MonotonicTime) fails Ba
   if packet.acks.last() is some(run) and run.end > @link.next_number() { fail :malformed }
   if packet.receipt is some(receipt) and receipt.number >= @link.next_number() { fail :malformed }
   is_taken = if packet.segment is some(segment) { @take_segment(segment) } else { true }
-  @link.note_far_packet(@packet_time(bytes, from: @end.other()), @now)
+  @link.note_far_packet(@far_packet_time(bytes), @now)
   @link.note_acks(packet.acks, @now)
+  if packet.receipt is some(receipt) { @gauge.take_receipt(receipt, @now) }
   if not @link.has_received(number) { @arrivals.note(number, bytes.size, @now) }
   if is_taken and number != 0 { @link.note_received(number, @now) }
 }
@@ -107,7 +108,7 @@ pub fn Proxy.next_packet(edit self, now: MonotonicTime, edit packet: List<u8>) -
 
   @now = max(@now, now)
   @run_timers()
-  if @now < @pacer.ready_at { return false }
+  if @now < @ready_time() { return false }
 
   if @pairing.owes_greeting()
       and @pairing.next_greeting(@now, @now >= @send_time(), @greeting_airtime())
@@ -120,7 +121,7 @@ pub fn Proxy.next_packet(edit self, now: MonotonicTime, edit packet: List<u8>) -
   if not @pairing.is_mutual { return false }
 
   is_ping = @now >= @link.next_ping_time()
-  turn = if not @turns.is_empty() and not is_ping {
+  turn = if @now >= @turn_time() and not is_ping {
     @turns.next(slot => @flows[slot].waiting())
   } else {
     none
@@ -131,8 +132,8 @@ pub fn Proxy.next_packet(edit self, now: MonotonicTime, edit packet: List<u8>) -
 
   number = if is_numbered { @link.next_number() } else { 0 }
   cargo = @write_packet(number, turn, edit packet)
-  packet_time = @packet_time(packet, from: @end)
-  if is_numbered { @link.note_sent(@now, cargo, packet_time) }
+  if is_numbered { @link.note_sent(@now, cargo, @gauge.airtime(packet.size)) }
+  @gauge.note_sent(number, u16(packet.size), is_for_flow: turn is not none, @now)
   @pacer.note_sent(u16(packet.size), @now)
   true
 }
@@ -142,7 +143,7 @@ pub fn Proxy.next_wake(self) -> MonotonicTime {
   claim never panics
 
   send_at = if @pairing.owes_greeting() { @now } else { min(@send_time(), @next_greeting_time()) }
-  var wake = min(max(send_at, @pacer.ready_at), min(@link.next_loss_time(), @give_up_time()))
+  var wake = min(max(send_at, @ready_time()), min(@link.next_loss_time(), @give_up_time()))
   if not @unreported.is_empty() { wake = min(wake, @report_at) }
   max(wake, @now)
 }
@@ -151,10 +152,13 @@ fn new_link(settings: Settings, now: MonotonicTime) -> Link {
   Link.new(now, settings.round_trip, ping_interval: settings.give_up_after / 8)
 }
 
-// How long a packet takes to transmit.
-fn Proxy.packet_time(self, packet: [u8], from: End) -> Duration {
-  1s * packet.size / @settings.rate_from(from)
+// How long a packet from the far proxy takes to transmit, unless its direction has faded.
+fn Proxy.far_packet_time(self, packet: [u8]) -> Duration {
+  1s * packet.size / @settings.rate_from(@end.other())
 }
+
+// When the hop has room for another packet.
+fn Proxy.ready_time(self) -> MonotonicTime { max(@pacer.ready_at, @gauge.ready_at()) }
 
 // How long a greeting takes to transmit.
 fn Proxy.greeting_airtime(self) -> Duration { 1s * wire.greeting_size / @settings.rate_from(@end) }
@@ -163,7 +167,11 @@ fn Proxy.greeting_airtime(self) -> Duration { 1s * wire.greeting_size / @setting
 // that one which comes to nothing has cost no flow.
 fn Proxy.send_time(self) -> MonotonicTime {
   if not @pairing.is_mutual { return MonotonicTime.distant_future() }
-  if @turns.is_empty() { min(@link.next_ack_time(), @link.next_ping_time()) } else { @now }
+  min(@turn_time(), min(@link.next_ack_time(), @link.next_ping_time()))
+}
+
+fn Proxy.turn_time(self) -> MonotonicTime {
+  if @turns.is_empty() { MonotonicTime.distant_future() } else { @gauge.flows_ready_at() }
 }
 
 fn Proxy.next_greeting_time(self) -> MonotonicTime {
@@ -188,6 +196,7 @@ fn Proxy.take_greeting(edit self, greeting: Greeting) {
   if @pairing.ticket == ticket { return }
 
   @link = new_link(@settings, @now)
+  @gauge.start_over(@now)
   @arrivals = Arrivals.new(@now, @settings.rate_from(@end))
   if was_mutual {
     @fail_every_flow(:proxy_restarted)

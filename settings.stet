@@ -1,6 +1,7 @@
 // What both proxies have to agree on, and how that divides the pool.
 import crc
 
+import ./core/gauge { Bounds }
 import ./core/ledger { Limits, reserve_for }
 import ./core/pacer { Rate }
 import ./core/pool { block_size }
@@ -59,6 +60,15 @@ internal fn Settings.slots(self) -> Size { 2 * @max_flows }
 
 internal fn Settings.rate_from(self, end: End) -> Rate {
   if end is :station { @uplink_rate } else { @downlink_rate }
+}
+
+// The floor is a little under the deepest fade, which is a fiftieth. On a very thin hop it's
+// higher, since one packet's turn could otherwise last long enough to look like an outage.
+internal fn Settings.bounds_from(self, end: End) -> Bounds {
+  ceiling = @rate_from(end)
+  lifeline = 4s * @packet_size / max(@give_up_after, 1us)
+  floor = min(max(ceiling.ceil_div(64), lifeline), ceiling)
+  Bounds { floor, ceiling, packet_size: u16(@packet_size) }
 }
 
 // The blocks for the bytes that one end sends. Both proxies set this many aside. The near one keeps

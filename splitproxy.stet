@@ -8,6 +8,7 @@ pub module
 part relay, rules
 
 import ./core/flow as flows { Flow }
+import ./core/gauge { Gauge }
 import ./core/incoming { Incoming }
 import ./core/ledger { Account, Ledger, Slot }
 import ./core/link { Cargo, Link }
@@ -84,7 +85,8 @@ pub unique type Proxy {
   turns: Turns,
   link: Link,
   gave_up_at: MonotonicTime = MonotonicTime.distant_past(),  // When silence last aborted the flows.
-  pacer: Pacer,
+  pacer: Pacer,  // Keeps to the set rate, whatever the gauge believes.
+  gauge: Gauge,
   arrivals: Arrivals,
 }
   // These claims are written in the words of rules.stet. First, the ledger agrees with the flows.
@@ -226,6 +228,7 @@ pub fn Proxy.new(settings: Settings, end: End, random: RandomBytes, now: Monoton
     turns: Turns.new(slots),
     link: new_link(settings, now),
     pacer: Pacer.new(settings.rate_from(end)),
+    gauge: Gauge.new(settings.bounds_from(end), now),
     arrivals: Arrivals.new(now, settings.rate_from(end)),
   }
 
@@ -457,6 +460,10 @@ pub fn Proxy.used_space(self) -> Int {
 
 // Whether the far proxy has stopped answering. The proxy keeps trying, and recovers by itself.
 pub fn Proxy.is_hop_down(self) -> Bool { @gave_up_at > @link.last_acked_at }
+
+// The bytes a second that the proxy takes its own direction of the hop to carry now. That's the set
+// rate, unless it has found a fade.
+pub fn Proxy.rate(self) -> Rate { @gauge.rate }
 
 fn Proxy.is_live(self, flow: FlowId) -> Bool {
   claim result == (@has(flow) and not @is_aborted(flow))

@@ -15,6 +15,11 @@ pub type Pacer {
 
 pub fn Pacer.new(rate: Rate) -> Pacer { Pacer { rate } }
 
+pub fn Pacer.set_rate(edit self, rate: Rate) {
+  if rate != @rate { @remainder = 0 }
+  @rate = rate
+}
+
 pub fn Pacer.note_sent(edit self, size: u16, now: MonotonicTime) {
   cost = Int(size) * 1_000_000 + @remainder
   @ready_at = max(@ready_at, now - max_burst) + 1us * (cost / @rate)

@@ -81,6 +81,8 @@ pub fn Departures.note(edit self, number: Size, size: u16, now: MonotonicTime, a
   @entries.push_back(Entry { number, size, at: now, total: @total })
 }
 
+pub fn Departures.sent_since(self, reading: Reading) -> Size { minus(@total, reading.sent) }
+
 // Returns none for a receipt that's no newer than one before it.
 pub fn Departures.read(edit self, receipt: Receipt) -> Reading? {
   var newest: Entry? = none

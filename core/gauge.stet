@@ -1,0 +1,229 @@
+// Follows the real rate of a proxy's own direction, and paces its packets to that.
+//
+// When the hop shows that it's overloaded, the gauge takes the rate at which packets came out of
+// it, and holds the flows back until the modem has drained. It then cruises a little under that
+// rate, and every few seconds probes a higher one for a moment. A probe that gets through is
+// followed at once by a bolder one, until the set rate is reached.
+import ./pacer { Pacer, Rate }
+import ./queue_watch { Queue, QueueWatch }
+import ./receipts { Departures, Reading, Stretch }
+import ./wire { Receipt }
+
+// In a fade, this leaves room for a rate that was measured too high, and for a probe's queue to go.
+const cruise_percent = 93
+
+// A hop that passes this much of what it's given is keeping up, as near as can be measured.
+const keeping_up = 0.97
+
+// A probe that raises the rate by this much is followed by another.
+const promising_percent = 110
+
+// How much of the rate a probe tries, after this many promising ones. The first two are gentle,
+// since jitter can make one look promising, and keys wait behind what the hop can't carry.
+table probe_percent(streak: u8) -> Int {
+  0..=1 => 120
+  2     => 150
+  else  => 200
+}
+
+// `first` and `last` are the readings so far of the packets that it sent.
+type Probe {
+  pace: Rate,
+  streak: u8,
+  start: MonotonicTime,
+  end: MonotonicTime,
+  first: Reading? = none,
+  last: Reading? = none,
+}
+
+// The overload ended at `start`, and the modem should be empty at `end`.
+type Drain { start: MonotonicTime, end: MonotonicTime, measured_to: Reading, may_be_route: Bool }
+
+type Phase = cruising(MonotonicTime) | probing(Probe) | draining(Drain)
+
+pub data Bounds { floor: Rate, ceiling: Rate, packet_size: u16 } where floor <= ceiling
+
+pub type Gauge {
+  pub readonly bounds: Bounds,
+  pub readonly rate: Rate,
+  phase: Phase,
+  departures: Departures,
+  queue_watch: QueueWatch = QueueWatch.new(),
+  pacer: Pacer,
+  trickle_at: MonotonicTime = MonotonicTime.distant_past(),
+}
+
+pub fn Gauge.new(bounds: Bounds, now: MonotonicTime) -> Gauge {
+  Gauge {
+    bounds,
+    rate: bounds.ceiling,
+    phase: :cruising(now),
+    departures: Departures.new(now),
+    pacer: Pacer.new(bounds.ceiling),
+  }
+}
+
+// A new pairing has new numbers and a new far clock, but the same weather.
+pub fn Gauge.start_over(edit self, now: MonotonicTime) {
+  self = Gauge { ..Gauge.new(@bounds, now), rate: @rate }
+}
+
+pub fn Gauge.is_faded(self) -> Bool { @rate < @bounds.ceiling }
+
+// How long the hop takes to transmit this many bytes.
+pub fn Gauge.airtime(self, size: Size) -> Duration { 1s * size / @rate }
+
+// When the next packet may be sent.
+pub fn Gauge.ready_at(self) -> MonotonicTime { @pacer.ready_at }
+
+// When the next packet may be a flow's. Even while they're held back, a trickle goes.
+pub fn Gauge.flows_ready_at(self) -> MonotonicTime {
+  if @phase is :draining(drain) {
+    min(drain.end, @trickle_at)
+  } else {
+    MonotonicTime.distant_past()
+  }
+}
+
+pub fn Gauge.note_sent(edit self, number: Size, size: u16, is_for_flow: Bool, now: MonotonicTime) {
+  @departures.note(number, size, now, @airtime(size))
+  if is_for_flow {
+    @trickle_at = now + max(@airtime(size) * 8, 1s * size / @bounds.floor)
+  }
+
+  if @is_faded() {
+    @pacer.set_rate(@pace(now))
+    @pacer.note_sent(size, now)
+  }
+}
+
+fn Gauge.pace(self, now: MonotonicTime) -> Rate {
+  if @phase is :probing(probe) and now < probe.end { return probe.pace }
+  max(@rate * cruise_percent / 100, @bounds.floor)
+}
+
+pub fn Gauge.take_receipt(edit self, receipt: Receipt, now: MonotonicTime) {
+  reading = @departures.read(receipt) else return
+  if @phase is :draining(drain) and reading.sent_at >= drain.end {
+    // A delay that draining didn't cure is the route's.
+    if drain.may_be_route { @queue_watch.relearn() }
+    @cruise(now)
+  }
+
+  least_airtime = 1s * reading.size / @bounds.ceiling
+  queue = @queue_watch.note(reading, least_airtime, @airtime(reading.size))
+  match @phase {
+    :cruising(start) => @watch_cruise(start, queue, now)
+    :probing(probe) => @watch_probe(probe, reading, queue, now)
+    :draining(drain) => if reading.sent_at <= drain.start { @watch_drain(drain, reading) }
+  }
+}
+
+fn Gauge.cruise(edit self, now: MonotonicTime) {
+  @phase = :cruising(now)
+  @queue_watch.start_over()
+}
+
+fn Gauge.watch_cruise(edit self, start: MonotonicTime, queue: Queue?, now: MonotonicTime) {
+  match queue {
+    some(:growing(stretch)) => @slow_down(stretch, now)
+    some(:standing(stretch)) => @slow_down(stretch, now, may_be_route: true)
+    none => if @is_faded() and now >= start + @measuring_time(@rate) * 4 { @probe(streak: 0, now) }
+  }
+}
+
+fn Gauge.slow_down(edit self, overload: Stretch, now: MonotonicTime, may_be_route: Bool = false) {
+  @measure(overload)
+  @drain(Drain { start: now, end: now, measured_to: overload.to, may_be_route }, overload.to)
+}
+
+// Works out when the modem will have transmitted all that has followed a reading's packet.
+fn Gauge.drain(edit self, drain: Drain, reading: Reading) {
+  unqueued_end = reading.sent_at + @airtime(@departures.sent_since(reading))
+  @phase = :draining(Drain { ..drain, end: max(unqueued_end, drain.start) + @queue_watch.queue })
+}
+
+// The queued packets show the rate better than the first few did, and it may have changed again.
+fn Gauge.watch_drain(edit self, take drain: Drain, reading: Reading) {
+  stretch = Stretch { from: drain.measured_to, to: reading }
+  if stretch.arriving_time() >= @measuring_time(@rate) {
+    @measure(stretch)
+    drain.measured_to = reading
+  }
+
+  @drain(drain, reading)
+}
+
+fn Gauge.probe(edit self, streak: u8, now: MonotonicTime, at_least: Duration = 0s) {
+  pace = min((@rate * probe_percent(streak)).ceil_div(100), @bounds.ceiling)
+  end = now + max(@measuring_time(pace), at_least)
+  @phase = :probing(Probe { pace, streak, start: now, end })
+}
+
+fn Gauge.watch_probe(
+  edit self,
+  take probe: Probe,
+  reading: Reading,
+  queue: Queue?,
+  now: MonotonicTime,
+) {
+  if queue is some(:growing(stretch)) and @carried(stretch) < 0.6 * F64(@rate) {
+    return @slow_down(stretch, now)  // That's no queue of the probe's. The fade has deepened.
+  }
+
+  if reading.sent_at < probe.start { return }
+  if reading.sent_at < probe.end {
+    probe.first = probe.first else reading
+    probe.last = reading
+    @phase = :probing(probe)
+    return
+  }
+
+  stretch = Stretch { from: probe.first else reading, to: probe.last else reading }
+  if stretch.sending_time() < @measuring_time(probe.pace) / 2 {
+    // Receipts were lost, or are far apart.
+    length = min((probe.end - probe.start) * 2, @measuring_time(probe.pace) * 64)
+    return @probe(probe.streak, now, at_least: length)
+  }
+
+  before = @rate
+  share = @share_passed(stretch)
+  passed = if share >= keeping_up { probe.pace } else { @bounded(F64(probe.pace) * share) }
+  @rate = max(@rate, passed)
+  if not @is_faded() { return @cruise(now) }
+  if @rate * 100 >= before * promising_percent and share > 0.9 {
+    return @probe(probe.streak.saturating_add(1), now)
+  }
+
+  @drain(Drain { start: probe.end, end: now, measured_to: reading, may_be_route: false }, reading)
+}
+
+// What the hop carried is its rate if it was given more, and otherwise only the least that that is.
+fn Gauge.measure(edit self, stretch: Stretch) {
+  carried = @bounded(@carried(stretch))
+  if carried > @rate
+      or (@share_passed(stretch) < keeping_up and @offered(stretch) > F64(@bounds.floor)) {
+    @rate = carried
+  }
+}
+
+// Long enough that neither jitter nor one packet more or less matters much.
+fn Gauge.measuring_time(self, rate: Rate) -> Duration {
+  max(@queue_watch.margin() * 10, 6s * @bounds.packet_size / rate)
+}
+
+// The bytes a second that went into the modem, and that it transmitted.
+fn Gauge.offered(self, stretch: Stretch) -> F64 {
+  time = stretch.sending_time() + @airtime(stretch.to.size) - @airtime(stretch.from.size)
+  per_second(F64(stretch.sent()), time)
+}
+
+fn Gauge.carried(self, stretch: Stretch) -> F64 {
+  per_second(F64(stretch.sent()), stretch.arriving_time())
+}
+
+fn Gauge.share_passed(self, stretch: Stretch) -> F64 { @carried(stretch) / @offered(stretch) }
+
+fn Gauge.bounded(self, rate: F64) -> Rate { rate.to_int_clamped(@bounds.floor, @bounds.ceiling) }
+
+fn per_second(bytes: F64, time: Duration) -> F64 { bytes / max(time, 1us).float_seconds() }

@@ -1,0 +1,82 @@
+// The proxies follow the hop's real rate.
+import ../simulation { Weather }
+import ./helpers { changes }
+import ./ward { Ward, usual }
+
+// Runs until `at`, lets the downlink fade, and gives the proxies 30 s to follow.
+fn Ward.fade(edit self, rate: Int, at: Duration = 10s) {
+  @run_for(at - @hop.elapsed())
+  @set_rate(:gateway, rate)
+  @run_for(30s)
+}
+
+test "the downlink halves, and recovers" {
+  var ward = Ward.new()
+  expect ward.hop.station.rate() == 125_000 and ward.hop.gateway.rate() == 1_250_000
+  ward.fade(625_000)
+  faded = ward.measure(1m)
+  expect faded.downloads() >= 492_000 and faded.percent_echoed() >= 95
+  expect 500_000 <= faded.mean_rates[1] <= 720_000
+
+  ward.set_rate(:gateway, usual.downlink_rate)
+  ward.run_for(20s)
+  expect ward.measure(20s).downloads() >= 1_110_000
+}
+
+test "the downlink stays at a tenth for half an hour" {
+  set_time_limit(120s)
+  var ward = Ward.new()
+  ward.fade(125_000)
+  for _ in 0..30 {
+    minute = ward.measure(1m)
+    expect minute.downloads() >= 98_000 and minute.percent_echoed() >= 95
+    expect minute.speeds.all(speed => speed >= minute.downloads() / 4)
+  }
+}
+
+test "a fade on the uplink doesn't slow the downloads" {
+  var ward = Ward.new(uploads: 1)
+  ward.run_for(20s)
+  ward.set_rate(:station, 25_000)
+  ward.run_for(30s)
+  faded = ward.measure(1m)
+  expect faded.uploads() >= 18_000 and faded.downloads() >= 1_110_000
+  expect faded.percent_echoed() >= 95
+}
+
+test "a slow receiver isn't a fade, and a new transfer beside it starts quickly" {
+  var ward = Ward.new(downloads: 0)
+  ward.transfer(:gateway, rate: 20_000)
+  expect ward.measure(5m).mean_rates == [125_000, 1_250_000]
+  ward.transfer(:gateway, size: 2_000_000)
+  ward.run_for(3.6s)
+  expect ward.transfers[1].delivered == 2_000_000
+}
+
+test "bytes keep arriving at a fiftieth, and the downlink recovers" {
+  var ward = Ward.new()
+  ward.run_for(10s)
+  ward.set_rate(:gateway, 25_000)
+  for _ in 0..10 { expect ward.measure(1m).downloads() > 0 }
+
+  ward.set_rate(:gateway, usual.downlink_rate)
+  ward.run_for(1m)
+  lifted = ward.measure(20s)
+  expect lifted.downloads() >= 1_110_000 and lifted.percent_echoed() >= 95
+}
+
+test "a gateway that restarts in a fade finds it again" {
+  var ward = Ward.new()
+  ward.fade(250_000)
+  ward.run_for(30s)
+  ward.hop.restart(:gateway)
+  expect ward.hop.gateway.rate() == 1_250_000
+  ward.stop_work()
+  ward.hop.run_for(1m)
+  expect changes(edit ward.hop.station) == List.filled(4, :aborted(:proxy_restarted))
+
+  ward.start_work(downloads: 3)
+  ward.run_for(30s)
+  faded = ward.measure(1m)
+  expect faded.downloads() >= 196_000 and faded.percent_echoed() >= 95
+}

@@ -1,0 +1,174 @@
+// A station with endless transfers and a nurse who types, whose keys the gateway echoes. At every
+// tick, it checks that no flow is aborted, no promise is taken back, and the hop isn't down.
+import ../simulation { Channel, Rate, Simulation, Weather }
+import ../splitproxy { End, FlowId, Settings }
+
+pub const usual = Settings { uplink_rate: 125_000, downlink_rate: 1_250_000 }
+pub const unlimited = 1 << 50
+
+const tick = 10ms
+const key_gap = 250ms
+const typing = "typing"
+
+// Every stream repeats a pattern of this size, which is a prime so that no block lines up with it.
+const period = 65_521
+const pattern: List<u8> = List.filled_by(2 * period, at => u8.wrap(at % period * 7 / 3))
+
+pub data Transfer {
+  from: End,
+  sender: FlowId,
+  receiver: FlowId? = none,
+  rate: Int,  // The most that the receiver takes.
+  size: Int,
+  written: Int = 0,
+  window: Int = 0,
+  delivered: Int = 0,
+}
+
+pub unique data Ward {
+  hop: Simulation,
+  transfers: List<Transfer> = [],
+  typist: FlowId? = none,
+  server: FlowId? = none,
+  typed_at: Deque<MonotonicTime> = Deque(),
+  scratch: List<u8> = List.filled(period, 0),
+}
+
+// What happened over some time, in bytes a second. The pairs are indexed by the sending end.
+pub data Figures {
+  speeds: List<Int> = [],
+  totals: [Int; 2] = [0, 0],
+  sent: [Int; 2] = [0, 0],
+  mean_rates: [Int; 2] = [0, 0],
+  echoes: List<Duration> = [],
+}
+
+pub fn Figures.uploads(self) -> Int { @totals[0] }
+pub fn Figures.downloads(self) -> Int { @totals[1] }
+
+pub fn Figures.percent_echoed(self, within_time: Duration = 900ms) -> Int {
+  100 * @echoes.count(delay => delay <= within_time) / @echoes.size
+}
+
+pub fn Ward.new(
+  downloads: Size = 3,
+  uploads: Size = 0,
+  seed: u32 = 0,
+  settings: Settings = usual,
+) -> Ward {
+  var ward = Ward { hop: Simulation.new(settings, Weather {}, seed) }
+  ward.start_work(downloads, uploads)
+  ward
+}
+
+pub fn Ward.start_work(edit self, downloads: Size, uploads: Size = 0) {
+  @typist = @hop.station.open(typing)
+  for _ in 0..downloads { @transfer(:gateway) }
+  for _ in 0..uploads { @transfer(:station) }
+}
+
+// Forgets every flow, as after a restart.
+pub fn Ward.stop_work(edit self) {
+  @transfers.clear()
+  @typed_at.clear()
+  @typist = none
+  @server = none
+}
+
+pub fn Ward.transfer(edit self, from: End, rate: Int = unlimited, size: Int = unlimited) {
+  sender = @hop.proxy(from).open("{@transfers.size}")
+  @transfers.push(Transfer { from, sender, rate, size })
+}
+
+pub fn Ward.channel(self, from: End) -> edit Channel {
+  if from is :station { @hop.uplink } else { @hop.downlink }
+}
+
+pub fn Ward.set_rate(edit self, from: End, rate: Rate) {
+  now = @hop.now
+  @channel(from).set_rate(rate, now)
+}
+
+pub fn Ward.run_for(edit self, time: Duration) { _ = @measure(time) }
+
+pub fn Ward.measure(edit self, time: Duration) -> Figures {
+  delivered = @transfers.map(transfer => transfer.delivered)
+  sent = [@hop.uplink.bytes_sent, @hop.downlink.bytes_sent]
+  var figures = Figures {}
+  for _ in 0..time / tick {
+    @take_events()
+    @move_transfers()
+    @type_keys(edit figures.echoes)
+    @hop.run_for(tick)
+    for end in End.all { figures.mean_rates[Int(end)] += @hop.proxy(end).rate() }
+  }
+
+  for at, transfer in @transfers {
+    figures.speeds.push((transfer.delivered - delivered[at]) * 1000 / time.ms())
+    figures.totals[Int(transfer.from)] += figures.speeds[at]
+  }
+
+  for at, end in End.all {
+    figures.sent[at] = (@channel(end).bytes_sent - sent[at]) * 1000 / time.ms()
+    figures.mean_rates[at] /= time / tick
+  }
+
+  // A key that hasn't come back counts too, once it's late.
+  figures.echoes.extend(@typed_at.map(at => @hop.now - at).filter(wait => wait > 900ms))
+  figures
+}
+
+fn Ward.take_events(edit self) {
+  for end in End.all {
+    expect not @hop.proxy(end).is_hop_down()
+    while @hop.proxy(end).next_event() is some(event) {
+      expect event.change is not :aborted(_)
+      :opened(destination) = event.change else continue
+      if destination.to_int() is some(at) {
+        @transfers[at].receiver = event.flow
+      } else {
+        @server = event.flow
+      }
+    }
+  }
+}
+
+fn Ward.move_transfers(edit self) {
+  for edit transfer in @transfers {
+    edit near = @hop.proxy(transfer.from)
+    expect near.window(transfer.sender) >= transfer.window
+    while transfer.written < transfer.size and near.window(transfer.sender) > 0 {
+      size = min(period, transfer.size - transfer.written)
+      transfer.written += near.write(transfer.sender, pattern[transfer.written % period..][..size])
+    }
+
+    transfer.window = near.window(transfer.sender)
+
+    receiver = transfer.receiver else continue
+    edit far = @hop.proxy(End.all[1 - Int(transfer.from)])
+    size = far.peek(receiver, edit @scratch[..min(period, transfer.rate / (1s / tick))])
+    expect @scratch[..size] == pattern[transfer.delivered % period..][..size]
+    if size > 0 { far.mark_delivered(receiver, size) }
+    transfer.delivered += size
+  }
+}
+
+fn Ward.type_keys(edit self, edit echoes: List<Duration>) {
+  typist = @typist else return
+  if @hop.elapsed().ms() % key_gap.ms() == 0 {
+    expect @hop.station.write(typist, "k") == 1
+    @typed_at.push_back(@hop.now)
+  }
+
+  if @server is some(server) {
+    for _ in 0..@hop.gateway.undelivered(server) {
+      @hop.gateway.mark_delivered(server, 1)
+      expect @hop.gateway.write(server, "k") == 1
+    }
+  }
+
+  for _ in 0..@hop.station.undelivered(typist) {
+    @hop.station.mark_delivered(typist, 1)
+    echoes.push(@hop.now - (@typed_at.pop_front() else panic("only keys are echoed")))
+  }
+}
