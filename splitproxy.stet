@@ -228,7 +228,7 @@ pub fn Proxy.new(settings: Settings, end: End, random: RandomBytes, now: Monoton
     turns: Turns.new(slots),
     link: new_link(settings, now),
     pacer: Pacer.new(settings.rate_from(end)),
-    gauge: Gauge.new(settings.bounds_from(end), now),
+    gauge: Gauge.new(settings.bounds_from(end), settings.round_trip, now),
     arrivals: Arrivals.new(now, settings.rate_from(end)),
   }
 

@@ -49,23 +49,25 @@ pub type Gauge {
   phase: Phase,
   departures: Departures,
   queue_watch: QueueWatch = QueueWatch.new(),
+  receipt_wait: Duration,  // How long a packet usually waits for a receipt to cover it.
   pacer: Pacer,
   trickle_at: MonotonicTime = MonotonicTime.distant_past(),
 }
 
-pub fn Gauge.new(bounds: Bounds, now: MonotonicTime) -> Gauge {
+pub fn Gauge.new(bounds: Bounds, round_trip: Duration, now: MonotonicTime) -> Gauge {
   Gauge {
     bounds,
     rate: bounds.ceiling,
     phase: :cruising(now),
     departures: Departures.new(now),
+    receipt_wait: round_trip,
     pacer: Pacer.new(bounds.ceiling),
   }
 }
 
 // A new pairing has new numbers and a new far clock, but the same weather.
 pub fn Gauge.start_over(edit self, now: MonotonicTime) {
-  self = Gauge { ..Gauge.new(@bounds, now), rate: @rate }
+  self = Gauge { ..Gauge.new(@bounds, @receipt_wait, now), rate: @rate }
 }
 
 pub fn Gauge.is_faded(self) -> Bool { @rate < @bounds.ceiling }
@@ -78,11 +80,19 @@ pub fn Gauge.ready_at(self) -> MonotonicTime { @pacer.ready_at }
 
 // When the next packet may be a flow's. Even while they're held back, a trickle goes.
 pub fn Gauge.flows_ready_at(self) -> MonotonicTime {
+  if @are_receipts_overdue() { return @trickle_at }
   if @phase is :draining(drain) {
     min(drain.end, @trickle_at)
   } else {
     MonotonicTime.distant_past()
   }
+}
+
+// When both directions fade, the news of each waits in the other's modem. So a proxy that hears
+// nothing mustn't keep filling its own.
+fn Gauge.are_receipts_overdue(self) -> Bool {
+  outstanding = @departures.outstanding() - 2 * Int(@bounds.packet_size)
+  1s * outstanding > (@receipt_wait * 2 + @queue_watch.margin()) * @rate
 }
 
 pub fn Gauge.note_sent(edit self, number: Size, size: u16, is_for_flow: Bool, now: MonotonicTime) {
@@ -103,7 +113,7 @@ fn Gauge.pace(self, now: MonotonicTime) -> Rate {
 }
 
 pub fn Gauge.take_receipt(edit self, receipt: Receipt, now: MonotonicTime) {
-  reading = @departures.read(receipt) else return
+  reading = @read(receipt, now) else return
   if @phase is :draining(drain) and reading.sent_at >= drain.end {
     // A delay that draining didn't cure is the route's.
     if drain.may_be_route { @queue_watch.relearn() }
@@ -117,6 +127,18 @@ pub fn Gauge.take_receipt(edit self, receipt: Receipt, now: MonotonicTime) {
     :probing(probe) => @watch_probe(probe, reading, queue, now)
     :draining(drain) => if reading.sent_at <= drain.start { @watch_drain(drain, reading) }
   }
+}
+
+fn Gauge.read(edit self, receipt: Receipt, now: MonotonicTime) -> Reading? {
+  wait = now - try @departures.oldest_time()
+  outstanding = @departures.outstanding()
+  reading = try @departures.read(receipt)
+
+  // A longer wait is only believed as fast as bytes get through, which in a fade is slowly.
+  progress = @airtime(outstanding) - @airtime(@departures.outstanding())
+  change = wait - @receipt_wait
+  @receipt_wait += if change > 0s { min(change, progress / 4) } else { change / 8 }
+  reading
 }
 
 fn Gauge.cruise(edit self, now: MonotonicTime) {
@@ -139,7 +161,7 @@ fn Gauge.slow_down(edit self, overload: Stretch, now: MonotonicTime, may_be_rout
 
 // Works out when the modem will have transmitted all that has followed a reading's packet.
 fn Gauge.drain(edit self, drain: Drain, reading: Reading) {
-  unqueued_end = reading.sent_at + @airtime(@departures.sent_since(reading))
+  unqueued_end = reading.sent_at + @airtime(@departures.outstanding())
   @phase = :draining(Drain { ..drain, end: max(unqueued_end, drain.start) + @queue_watch.queue })
 }
 

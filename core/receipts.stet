@@ -69,7 +69,12 @@ pub fn Stretch.arriving_time(self) -> Duration { @to.arrived_at - @from.arrived_
 type Entry { number: Size, size: u16, at: MonotonicTime, total: Size }
 
 // The packets that no receipt has covered yet.
-pub type Departures { started: MonotonicTime, total: Size = 0, entries: Deque<Entry> = Deque() }
+pub type Departures {
+  started: MonotonicTime,
+  total: Size = 0,
+  covered: Size = 0,  // The total at the latest reading.
+  entries: Deque<Entry> = Deque(),
+}
 
 pub fn Departures.new(now: MonotonicTime) -> Departures { Departures { started: now } }
 
@@ -81,7 +86,8 @@ pub fn Departures.note(edit self, number: Size, size: u16, now: MonotonicTime, a
   @entries.push_back(Entry { number, size, at: now, total: @total })
 }
 
-pub fn Departures.sent_since(self, reading: Reading) -> Size { minus(@total, reading.sent) }
+pub fn Departures.outstanding(self) -> Size { minus(@total, @covered) }
+pub fn Departures.oldest_time(self) -> MonotonicTime? { @entries.first()?.at }
 
 // Returns none for a receipt that's no newer than one before it.
 pub fn Departures.read(edit self, receipt: Receipt) -> Reading? {
@@ -93,6 +99,7 @@ pub fn Departures.read(edit self, receipt: Receipt) -> Reading? {
   }
 
   Entry { size, at, total, .. } = try newest
+  @covered = total
   arrived_at = @started + Duration.from_ms(receipt.milliseconds)
   Reading { size, sent_at: at, sent: total, arrived_at, arrived: receipt.total }
 }

@@ -3,9 +3,9 @@ import ../simulation { Weather }
 import ./helpers { changes }
 import ./ward { Ward, usual }
 
-// Runs until `at`, lets the downlink fade, and gives the proxies 30 s to follow.
-fn Ward.fade(edit self, rate: Int, at: Duration = 10s) {
-  @run_for(at - @hop.elapsed())
+// Lets the downlink fade after 10 s, and gives the proxies 30 s to follow.
+fn Ward.fade(edit self, rate: Int) {
+  @run_for(10s)
   @set_rate(:gateway, rate)
   @run_for(30s)
 }
@@ -79,4 +79,22 @@ test "a gateway that restarts in a fade finds it again" {
   ward.run_for(30s)
   faded = ward.measure(1m)
   expect faded.downloads() >= 196_000 and faded.percent_echoed() >= 95
+}
+
+test "both directions fade at once, while both are full" {
+  var ward = Ward.new(uploads: 1)
+  ward.run_for(20s)
+  ward.set_rate(:station, 12_500)
+  ward.set_rate(:gateway, 125_000)
+  ward.run_for(30s)
+  faded = ward.measure(1m)
+  expect faded.uploads() >= 9300 and faded.downloads() >= 98_000 and faded.percent_echoed() >= 95
+}
+
+test "both directions fall to a fiftieth at once, and bytes keep arriving" {
+  var ward = Ward.new(uploads: 1)
+  ward.run_for(20s)
+  ward.set_rate(:station, 2500)
+  ward.set_rate(:gateway, 25_000)
+  for _ in 0..10 { expect ward.measure(1m).speeds.all(speed => speed > 0) }
 }
