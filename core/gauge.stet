@@ -15,8 +15,8 @@ const cruise_percent = 93
 // A hop that passes this much of what it's given is keeping up, as near as can be measured.
 const keeping_up = 0.97
 
-// A probe that raises the rate by this much is followed by another.
-const promising_percent = 110
+// A probe is followed by another if the hop passes this much of it.
+const promising = 0.93
 
 // How much of the rate a probe tries, after this many promising ones. The first two are gentle,
 // since jitter can make one look promising, and keys wait behind what the hop can't carry.
@@ -74,6 +74,12 @@ pub fn Gauge.is_faded(self) -> Bool { @rate < @bounds.ceiling }
 
 // How long the hop takes to transmit this many bytes.
 pub fn Gauge.airtime(self, size: Size) -> Duration { 1s * size / @rate }
+
+// How much later than usual a packet's acknowledgment may come. In a fade, that allows for a
+// probe's queue in each direction.
+pub fn Gauge.leeway(self, size: Size) -> Duration {
+  @airtime(size) + if @is_faded() { @measuring_time(@rate) / 2 } else { 0s }
+}
 
 // When the next packet may be sent.
 pub fn Gauge.ready_at(self) -> MonotonicTime { @pacer.ready_at }
@@ -166,14 +172,11 @@ fn Gauge.drain(edit self, drain: Drain, reading: Reading) {
 }
 
 // The queued packets show the rate better than the first few did, and it may have changed again.
-fn Gauge.watch_drain(edit self, take drain: Drain, reading: Reading) {
+fn Gauge.watch_drain(edit self, drain: Drain, reading: Reading) {
   stretch = Stretch { from: drain.measured_to, to: reading }
-  if stretch.arriving_time() >= @measuring_time(@rate) {
-    @measure(stretch)
-    drain.measured_to = reading
-  }
-
-  @drain(drain, reading)
+  if stretch.arriving_time() < @measuring_time(@rate) { return @drain(drain, reading) }
+  @measure(stretch)
+  @drain(Drain { ..drain, measured_to: reading }, reading)
 }
 
 fn Gauge.probe(edit self, streak: u8, now: MonotonicTime, at_least: Duration = 0s) {
@@ -208,13 +211,14 @@ fn Gauge.watch_probe(
     return @probe(probe.streak, now, at_least: length)
   }
 
-  before = @rate
   share = @share_passed(stretch)
   passed = if share >= keeping_up { probe.pace } else { @bounded(F64(probe.pace) * share) }
-  @rate = max(@rate, passed)
-  if not @is_faded() { return @cruise(now) }
-  if @rate * 100 >= before * promising_percent and share > 0.9 {
-    return @probe(probe.streak.saturating_add(1), now)
+  if share >= promising {
+    @rate = max(@rate, passed)
+    if not @is_faded() { return @cruise(now) }
+    if probe.pace < @bounds.ceiling { return @probe(probe.streak.saturating_add(1), now) }
+  } else {
+    @rate = (@rate + passed) / 2  // One probe is too short to be trusted alone.
   }
 
   @drain(Drain { start: probe.end, end: now, measured_to: reading, may_be_route: false }, reading)

@@ -22,7 +22,7 @@ pub type QueueWatch {
 pub fn QueueWatch.new() -> QueueWatch { QueueWatch {} }
 
 // A change in the delay has to be over this to mean anything.
-pub fn QueueWatch.margin(self) -> Duration { max(min_margin, @zigzag * 8) }
+pub fn QueueWatch.margin(self) -> Duration { max(min_margin, @zigzag * 5) }
 
 // Takes the next packet's delay for that of an empty modem.
 pub fn QueueWatch.relearn(edit self) { @empty_delay = none }

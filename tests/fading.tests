@@ -98,3 +98,14 @@ test "both directions fall to a fiftieth at once, and bytes keep arriving" {
   ward.set_rate(:gateway, 25_000)
   for _ in 0..10 { expect ward.measure(1m).speeds.all(speed => speed > 0) }
 }
+
+test "jitter in a fade doesn't walk the rate up, or have packets sent twice" {
+  var ward = Ward.new(uploads: 1, seed: each(1, 2, 3))
+  ward.hop.set_weather(Weather { jitter: 50ms })
+  ward.set_rate(:station, 87_500)
+  ward.fade(250_000)
+  for _ in 0..3 {
+    minute = ward.measure(1m)
+    expect minute.percent_echoed() >= 95 and minute.downloads() >= minute.sent[1] * 96 / 100
+  }
+}
