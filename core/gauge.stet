@@ -4,6 +4,7 @@
 // it, and holds the flows back until the modem has drained. It then cruises a little under that
 // rate, and every few seconds probes a higher one for a moment. A probe that gets through is
 // followed at once by a bolder one, until the set rate is reached.
+import ./loss_watch { LossWatch }
 import ./pacer { Pacer, Rate }
 import ./queue_watch { Queue, QueueWatch }
 import ./receipts { Departures, Reading, Stretch }
@@ -49,6 +50,7 @@ pub type Gauge {
   phase: Phase,
   departures: Departures,
   queue_watch: QueueWatch = QueueWatch.new(),
+  loss_watch: LossWatch = LossWatch.new(),
   receipt_wait: Duration,  // How long a packet usually waits for a receipt to cover it.
   pacer: Pacer,
   trickle_at: MonotonicTime = MonotonicTime.distant_past(),
@@ -128,8 +130,15 @@ pub fn Gauge.take_receipt(edit self, receipt: Receipt, now: MonotonicTime) {
 
   least_airtime = 1s * reading.size / @bounds.ceiling
   queue = @queue_watch.note(reading, least_airtime, @airtime(reading.size))
+  is_calm = match @phase {
+    :cruising(_) => true
+    :probing(probe) => reading.sent_at < probe.start and probe.streak == 0
+    :draining(_) => false
+  }
+
+  lossy = @loss_watch.note(reading, F64(@rate), @queue_watch.margin(), @bounds.packet_size, is_calm)
   match @phase {
-    :cruising(start) => @watch_cruise(start, queue, now)
+    :cruising(start) => @watch_cruise(start, queue, lossy, now)
     :probing(probe) => @watch_probe(probe, reading, queue, now)
     :draining(drain) => if reading.sent_at <= drain.start { @watch_drain(drain, reading) }
   }
@@ -152,15 +161,35 @@ fn Gauge.cruise(edit self, now: MonotonicTime) {
   @queue_watch.start_over()
 }
 
-fn Gauge.watch_cruise(edit self, start: MonotonicTime, queue: Queue?, now: MonotonicTime) {
+fn Gauge.watch_cruise(
+  edit self,
+  start: MonotonicTime,
+  queue: Queue?,
+  lossy: Stretch?,
+  now: MonotonicTime,
+) {
   match queue {
     some(:growing(stretch)) => @slow_down(stretch, now)
     some(:standing(stretch)) => @slow_down(stretch, now, may_be_route: true)
-    none => if @is_faded() and now >= start + @measuring_time(@rate) * 4 { @probe(streak: 0, now) }
+    none => if lossy is some(stretch) {
+      @answer_losses(stretch, now)
+    } else if @is_faded() and now >= start + @measuring_time(@rate) * 4 {
+      @probe(streak: 0, now)
+    }
   }
 }
 
+// If slowing down hasn't stopped the losses, they may be the weather's, and slowing further would
+// only lead to the floor. A probe tells: a full modem passes no more when it's given more.
+fn Gauge.answer_losses(edit self, lossy: Stretch, now: MonotonicTime) {
+  if not @is_faded() { return @slow_down(lossy, now) }
+  @loss_watch.excuse(lossy)
+  @probe(streak: 0, now)
+}
+
 fn Gauge.slow_down(edit self, overload: Stretch, now: MonotonicTime, may_be_route: Bool = false) {
+  @loss_watch.stop_excusing()
+  @loss_watch.start_over()
   @measure(overload)
   @drain(Drain { start: now, end: now, measured_to: overload.to, may_be_route }, overload.to)
 }
@@ -173,6 +202,7 @@ fn Gauge.drain(edit self, drain: Drain, reading: Reading) {
 
 // The queued packets show the rate better than the first few did, and it may have changed again.
 fn Gauge.watch_drain(edit self, drain: Drain, reading: Reading) {
+  @loss_watch.start_over()
   stretch = Stretch { from: drain.measured_to, to: reading }
   if stretch.arriving_time() < @measuring_time(@rate) { return @drain(drain, reading) }
   @measure(stretch)
@@ -217,6 +247,8 @@ fn Gauge.watch_probe(
     @rate = max(@rate, passed)
     if not @is_faded() { return @cruise(now) }
     if probe.pace < @bounds.ceiling { return @probe(probe.streak.saturating_add(1), now) }
+  } else if @loss_watch.is_excusing() {
+    return @slow_down(stretch, now)
   } else {
     @rate = (@rate + passed) / 2  // One probe is too short to be trusted alone.
   }
@@ -245,7 +277,7 @@ fn Gauge.offered(self, stretch: Stretch) -> F64 {
 }
 
 fn Gauge.carried(self, stretch: Stretch) -> F64 {
-  per_second(F64(stretch.sent()), stretch.arriving_time())
+  per_second(@loss_watch.transmitted(stretch, @bounds.packet_size), stretch.arriving_time())
 }
 
 fn Gauge.share_passed(self, stretch: Stretch) -> F64 { @carried(stretch) / @offered(stretch) }

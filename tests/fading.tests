@@ -109,3 +109,35 @@ test "jitter in a fade doesn't walk the rate up, or have packets sent twice" {
     expect minute.percent_echoed() >= 95 and minute.downloads() >= minute.sent[1] * 96 / 100
   }
 }
+
+test "a modem that drops what doesn't fit is followed, through random loss" {
+  var ward = Ward.new(seed: each(1, 2, 3))
+  queue_limit = each(16_000, 1_000_000)
+  ward.hop.downlink.queue_limit = queue_limit
+  ward.run_for(10s)
+  ward.set_rate(:gateway, 250_000)
+  ward.hop.set_weather(Weather { loss: 0.02 })
+  ward.run_for(30s)
+  if queue_limit == 16_000 { expect ward.hop.downlink.dropped_packets > 0 }
+
+  faded = ward.measure(1m)
+  expect faded.downloads() >= 192_000 and faded.percent_echoed() >= 50
+  expect faded.sent[1] <= 287_500
+}
+
+test "loss, jitter and a longer round trip aren't fades" {
+  (weather, delay, least) = each(
+    (Weather { loss: 0.1 }, 300ms, 1_050_000),
+    (Weather { jitter: 50ms }, 300ms, 1_160_000),
+    (Weather {}, 600ms, 1_170_000),
+  )
+
+  var ward = Ward.new()
+  ward.run_for(10s)
+  ward.hop.set_weather(weather)
+  ward.hop.uplink.delay = delay
+  ward.hop.downlink.delay = delay
+  expect ward.measure(30s).mean_rates == [125_000, 1_250_000]
+  later = ward.measure(1m)
+  expect later.downloads() >= least and later.mean_rates == [125_000, 1_250_000]
+}
