@@ -127,7 +127,7 @@ pub fn Proxy.next_packet(edit self, now: MonotonicTime, edit packet: List<u8>) -
     none
   }
 
-  is_numbered = is_ping or turn is not none
+  is_numbered = is_ping or turn is not none or @now >= @gauge.filler_time(@now)
   if not is_numbered and @now < @link.next_ack_time() { return false }
 
   number = if is_numbered { @link.next_number() } else { 0 }
@@ -167,7 +167,8 @@ fn Proxy.greeting_airtime(self) -> Duration { 1s * wire.greeting_size / @setting
 // that one which comes to nothing has cost no flow.
 fn Proxy.send_time(self) -> MonotonicTime {
   if not @pairing.is_mutual { return MonotonicTime.distant_future() }
-  min(@turn_time(), min(@link.next_ack_time(), @link.next_ping_time()))
+  segment_time = min(@turn_time(), @gauge.filler_time(@now))
+  min(segment_time, min(@link.next_ack_time(), @link.next_ping_time()))
 }
 
 fn Proxy.turn_time(self) -> MonotonicTime {
@@ -260,7 +261,7 @@ fn Proxy.run_timers(edit self) {
 }
 
 // Replaces `packet` with one that has the acknowledgments that are owed, and a flow's segment if
-// it has the turn.
+// it has the turn, or else any filler that's due.
 fn Proxy.write_packet(edit self, number: Size, turn: Slot?, edit packet: List<u8>) -> Cargo? {
   proved require @pairing.is_mutual and if turn is some(slot) { slot < @flows.size }
   claim never panics
@@ -276,10 +277,33 @@ fn Proxy.write_packet(edit self, number: Size, turn: Slot?, edit packet: List<u8
   spec acks = @link.acks()
   @link.note_acks_sent()
   cargo: Cargo? = if turn is some(slot) { @put_segment(slot, edit packet) } else { none }
+  if turn is none and @now >= @gauge.filler_time(@now) { @put_filler(edit packet) }
   spec body = packet
   wire.seal(edit packet, @send_seed, header.to.folded)
   proof wire.reads_back(packet, body, @send_seed, header, receipt, acks)
   cargo
+}
+
+fn Proxy.put_filler(self, edit packet: List<u8>) {
+  proved require packet.size <= wire.max_header_size
+  claim never panics
+  claim packet.size + wire.checksum_size <= @settings.packet_size
+  claim any segment: Segment {
+    wire.is_sendable_segment(segment)
+      and packet == old packet + wire.segment_bytes(segment)
+      and segment.is_filler()
+  }
+
+  status = wire.filler_status
+  wire.put_segment(edit packet, status, destination: none, offset: 0)
+  spec head = packet
+
+  room = @settings.packet_size - wire.checksum_size - packet.size
+  packet.grow_by(min(@gauge.filler_size(@now), room), 0)
+  spec sent = Segment { status, destination: none, offset: 0, payload: packet[head.size..] }
+  prove wire.is_sendable_segment(sent)
+    and packet == old packet + wire.segment_bytes(sent)
+    and sent.is_filler()
 }
 
 // Adds a flow's status to a packet, and as many of its bytes as fit.
@@ -345,6 +369,8 @@ fn Proxy.take_segment(edit self, segment: Segment) -> Bool fails BadPacket {
       @has_same_arrivals(old self, flow) or @has_arrivals_from(old self, flow, segment)
     }
   }
+
+  if segment.is_filler() { return true }
 
   Status { slot, generation, .. } = segment.status
   if slot >= @flows.size or generation == 0 { fail :malformed }

@@ -106,7 +106,7 @@ spec fn Proxy.has_ended(self, flow: FlowId) -> Bool {
 spec fn Proxy.tells_truth(self, packet: Packet) -> Bool {
   @pairing.is_mutual
     and packet.header.to == @pairing.far_tag()
-    and if packet.segment is some(segment) { @is_true(segment) }
+    and if packet.segment is some(segment) { segment.is_filler() or @is_true(segment) }
 }
 
 // The greeting is from a proxy that has heard this one since it last paired, and wants a new

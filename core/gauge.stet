@@ -53,6 +53,7 @@ pub type Gauge {
   loss_watch: LossWatch = LossWatch.new(),
   receipt_wait: Duration,  // How long a packet usually waits for a receipt to cover it.
   pacer: Pacer,
+  last_numbered_at: MonotonicTime = MonotonicTime.distant_past(),
   trickle_at: MonotonicTime = MonotonicTime.distant_past(),
 }
 
@@ -103,21 +104,33 @@ fn Gauge.are_receipts_overdue(self) -> Bool {
   1s * outstanding > (@receipt_wait * 2 + @queue_watch.margin()) * @rate
 }
 
+// When to send filler, if no flow has anything. It makes up a probe, so that a fade's end is found
+// however quiet the senders are. Between probes, a little of it keeps the receipts coming.
+pub fn Gauge.filler_time(self, now: MonotonicTime) -> MonotonicTime {
+  if not @is_faded() { return MonotonicTime.distant_future() }
+  if @probe_pace(now) is not none { now } else { @last_numbered_at + @measuring_time(@rate) }
+}
+
+// It's about 10 ms' worth, so that a key hardly waits behind it.
+pub fn Gauge.filler_size(self, now: MonotonicTime) -> Size {
+  if @probe_pace(now) is some(pace) { pace.ceil_div(100) } else { 1 }
+}
+
 pub fn Gauge.note_sent(edit self, number: Size, size: u16, is_for_flow: Bool, now: MonotonicTime) {
   @departures.note(number, size, now, @airtime(size))
+  if number != 0 { @last_numbered_at = now }
   if is_for_flow {
     @trickle_at = now + max(@airtime(size) * 8, 1s * size / @bounds.floor)
   }
 
   if @is_faded() {
-    @pacer.set_rate(@pace(now))
+    @pacer.set_rate(@probe_pace(now) else max(@rate * cruise_percent / 100, @bounds.floor))
     @pacer.note_sent(size, now)
   }
 }
 
-fn Gauge.pace(self, now: MonotonicTime) -> Rate {
-  if @phase is :probing(probe) and now < probe.end { return probe.pace }
-  max(@rate * cruise_percent / 100, @bounds.floor)
+fn Gauge.probe_pace(self, now: MonotonicTime) -> Rate? {
+  if @phase is :probing(probe) and now < probe.end { probe.pace } else { none }
 }
 
 pub fn Gauge.take_receipt(edit self, receipt: Receipt, now: MonotonicTime) {

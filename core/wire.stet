@@ -93,6 +93,11 @@ pub data Status {
 pub data Segment { status: Status, destination: [u8]?, offset: Size, payload: [u8] }
 pub data Packet { header: Header, receipt: Receipt?, acks: List<Span>, segment: Segment? }
 
+// No flow has this generation, so bytes that follow it only make a packet longer.
+pub const filler_status = Status { slot: 0, generation: 0 }
+
+pub fn Segment.is_filler(self) -> Bool { @status == filler_status and @payload.size > 0 }
+
 // acks have to be in rising order.
 pub fn put_header(edit out: List<u8>, header: Header, acks: [Span], receipt: Receipt? = none) {
   proved require is_rising(acks)

@@ -141,3 +141,23 @@ test "loss, jitter and a longer round trip aren't fades" {
   later = ward.measure(1m)
   expect later.downloads() >= least and later.mean_rates == [125_000, 1_250_000]
 }
+
+test "a fade is remembered while the senders are quiet, and its end is found" {
+  var ward = Ward.new(downloads: 0)
+  ward.transfer(:gateway, size: 11_000_000)
+  ward.fade(125_000)
+  expect ward.transfers[0].delivered == 11_000_000
+  quiet = ward.measure(5m)
+  expect quiet.percent_echoed() == 100 and quiet.sent[1] < 125_000 / 4
+
+  ward.transfer(:gateway, size: 2_000_000)
+  expect ward.measure(22s).percent_echoed() == 100 and ward.transfers[1].delivered == 2_000_000
+
+  ward.set_rate(:gateway, usual.downlink_rate)
+  ward.run_for(20s)
+  lifted = ward.measure(10s)
+  expect lifted.mean_rates[1] == usual.downlink_rate and lifted.sent[1] < 500
+  ward.transfer(:gateway, size: 2_000_000)
+  ward.run_for(3.6s)
+  expect ward.transfers[2].delivered == 2_000_000
+}
