@@ -50,7 +50,7 @@ pub type Gauge {
   phase: Phase,
   departures: Departures,
   queue_watch: QueueWatch = QueueWatch.new(),
-  loss_watch: LossWatch = LossWatch.new(),
+  loss_watch: LossWatch,
   receipt_wait: Duration,  // How long a packet usually waits for a receipt to cover it.
   pacer: Pacer,
   last_numbered_at: MonotonicTime = MonotonicTime.distant_past(),
@@ -63,6 +63,7 @@ pub fn Gauge.new(bounds: Bounds, round_trip: Duration, now: MonotonicTime) -> Ga
     rate: bounds.ceiling,
     phase: :cruising(now),
     departures: Departures.new(now),
+    loss_watch: LossWatch.new(bounds.packet_size),
     receipt_wait: round_trip,
     pacer: Pacer.new(bounds.ceiling),
   }
@@ -149,7 +150,7 @@ pub fn Gauge.take_receipt(edit self, receipt: Receipt, now: MonotonicTime) {
     :draining(_) => false
   }
 
-  lossy = @loss_watch.note(reading, F64(@rate), @queue_watch.margin(), @bounds.packet_size, is_calm)
+  lossy = @loss_watch.note(reading, F64(@rate), @queue_watch.margin(), is_calm)
   match @phase {
     :cruising(start) => @watch_cruise(start, queue, lossy, now)
     :probing(probe) => @watch_probe(probe, reading, queue, now)
@@ -201,9 +202,9 @@ fn Gauge.answer_losses(edit self, lossy: Stretch, now: MonotonicTime) {
 }
 
 fn Gauge.slow_down(edit self, overload: Stretch, now: MonotonicTime, may_be_route: Bool = false) {
-  @loss_watch.stop_excusing()
-  @loss_watch.start_over()
-  @measure(overload)
+  // A few packets on a longer route say nothing about the rate.
+  @measure(overload, least_load: if may_be_route { @rate / 2 } else { @bounds.floor })
+  @loss_watch.note_overload()
   @drain(Drain { start: now, end: now, measured_to: overload.to, may_be_route }, overload.to)
 }
 
@@ -218,7 +219,7 @@ fn Gauge.watch_drain(edit self, drain: Drain, reading: Reading) {
   @loss_watch.start_over()
   stretch = Stretch { from: drain.measured_to, to: reading }
   if stretch.arriving_time() < @measuring_time(@rate) { return @drain(drain, reading) }
-  @measure(stretch)
+  @measure(stretch, least_load: @rate * 3 / 4)
   @drain(Drain { ..drain, measured_to: reading }, reading)
 }
 
@@ -235,12 +236,13 @@ fn Gauge.watch_probe(
   queue: Queue?,
   now: MonotonicTime,
 ) {
-  if queue is some(:growing(stretch)) and @carried(stretch) < 0.6 * F64(@rate) {
+  if queue is some(:growing(stretch))
+      and @airtime(stretch.sent()) * 5 < stretch.arriving_time() * 3 {
     return @slow_down(stretch, now)  // That's no queue of the probe's. The fade has deepened.
   }
 
   if reading.sent_at < probe.start { return }
-  if reading.sent_at < probe.end {
+  if reading.sent_at < probe.end + 1s * @bounds.packet_size / probe.pace {
     probe.first = probe.first else reading
     probe.last = reading
     @phase = :probing(probe)
@@ -254,28 +256,32 @@ fn Gauge.watch_probe(
     return @probe(probe.streak, now, at_least: length)
   }
 
-  share = @share_passed(stretch)
-  passed = if share >= keeping_up { probe.pace } else { @bounded(F64(probe.pace) * share) }
+  passed = per_second(@loss_watch.most_transmitted(stretch), stretch.arriving_time())
+  share = passed / offered(stretch, probe.pace)
   if share >= promising {
-    @rate = max(@rate, passed)
+    @rate = if share >= keeping_up {
+      probe.pace
+    } else {
+      max(@rate, @bounded(F64(probe.pace) * share))
+    }
+
     if not @is_faded() { return @cruise(now) }
     if probe.pace < @bounds.ceiling { return @probe(probe.streak.saturating_add(1), now) }
   } else if @loss_watch.is_excusing() {
     return @slow_down(stretch, now)
   } else {
-    @rate = (@rate + passed) / 2  // One probe is too short to be trusted alone.
+    // One probe is too short to be trusted alone.
+    @rate = (@rate + @bounded(@carried(stretch))) / 2
   }
 
   @drain(Drain { start: probe.end, end: now, measured_to: reading, may_be_route: false }, reading)
 }
 
 // What the hop carried is its rate if it was given more, and otherwise only the least that that is.
-fn Gauge.measure(edit self, stretch: Stretch) {
-  carried = @bounded(@carried(stretch))
-  if carried > @rate
-      or (@share_passed(stretch) < keeping_up and @offered(stretch) > F64(@bounds.floor)) {
-    @rate = carried
-  }
+fn Gauge.measure(edit self, stretch: Stretch, least_load: Int) {
+  (load, carried) = (offered(stretch, @rate), @carried(stretch))
+  is_overloaded = carried < load * keeping_up and load > F64(least_load)
+  if is_overloaded or carried > F64(@rate) { @rate = @bounded(carried) }
 }
 
 // Long enough that neither jitter nor one packet more or less matters much.
@@ -283,17 +289,16 @@ fn Gauge.measuring_time(self, rate: Rate) -> Duration {
   max(@queue_watch.margin() * 10, 6s * @bounds.packet_size / rate)
 }
 
-// The bytes a second that went into the modem, and that it transmitted.
-fn Gauge.offered(self, stretch: Stretch) -> F64 {
-  time = stretch.sending_time() + @airtime(stretch.to.size) - @airtime(stretch.from.size)
-  per_second(F64(stretch.sent()), time)
+// The bytes a second that went into the modem, if each packet took its turn at this pace.
+fn offered(stretch: Stretch, pace: Rate) -> F64 {
+  last_turn = 1s * (Int(stretch.to.size) - stretch.from.size) / pace
+  per_second(F64(stretch.sent()), stretch.sending_time() + last_turn)
 }
 
+// The bytes a second that came out of it.
 fn Gauge.carried(self, stretch: Stretch) -> F64 {
-  per_second(@loss_watch.transmitted(stretch, @bounds.packet_size), stretch.arriving_time())
+  per_second(@loss_watch.likely_transmitted(stretch), stretch.arriving_time())
 }
-
-fn Gauge.share_passed(self, stretch: Stretch) -> F64 { @carried(stretch) / @offered(stretch) }
 
 fn Gauge.bounded(self, rate: F64) -> Rate { rate.to_int_clamped(@bounds.floor, @bounds.ceiling) }
 

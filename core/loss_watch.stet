@@ -8,13 +8,14 @@ const usual_loss = 0.1
 const tolerance = 0.02
 
 // Bad luck costs this many packets over the tolerance about once in three million.
-const unlucky_packets = 24
+const unlucky_packets = 24.0
 
 // A heavy loss that was excused is doubted again after a minute or so.
 const headroom = 0.05
 const doubt_per_second = 0.001
 
 pub type LossWatch {
+  packet_size: F64,
   mean_loss: F64 = 0.0,
   excused: F64 = usual_loss,  // The most loss that's put down to the weather.
   excess: F64 = 0.0,          // The bytes lost beyond that lately.
@@ -22,7 +23,7 @@ pub type LossWatch {
   suspect_since: Reading? = none,
 }
 
-pub fn LossWatch.new() -> LossWatch { LossWatch {} }
+pub fn LossWatch.new(packet_size: u16) -> LossWatch { LossWatch { packet_size: F64(packet_size) } }
 
 pub fn LossWatch.start_over(edit self) {
   @excess = 0.0
@@ -38,18 +39,32 @@ pub fn LossWatch.excuse(edit self, stretch: Stretch) {
 
 pub fn LossWatch.is_excusing(self) -> Bool { @excused > usual_loss }
 
-pub fn LossWatch.stop_excusing(edit self) {
-  if @is_excusing() { @mean_loss = usual_loss / 2.0 }
+// The hop was overloaded, so some of what passed for the weather's losses may be the modem's.
+pub fn LossWatch.note_overload(edit self) {
+  @mean_loss = @sure_loss()
   @excused = usual_loss
+  @start_over()
 }
 
-// How many of a stretch's bytes the modem transmitted, counting those that the weather then lost.
-// It allows for a little bad luck, which matters when the packets are few.
-pub fn LossWatch.transmitted(self, stretch: Stretch, packet_size: u16) -> F64 {
-  loss = @mean_loss.clamp(0.0, 0.9)
-  weather = min(loss, @excused)
-  bad_luck = (weather * (1.0 - weather) * F64(stretch.sent()) * F64(packet_size)).sqrt()
-  min(F64(stretch.sent()), (F64(stretch.arrived()) + bad_luck) / (1.0 - weather))
+// How many of a stretch's bytes the modem may have transmitted, if the weather was unlucky.
+pub fn LossWatch.most_transmitted(self, stretch: Stretch) -> F64 {
+  @transmitted(stretch, loss: min(@mean_loss.clamp(0.0, 0.9), @excused), deviations: 1.5)
+}
+
+// How many it did if it was full. Crediting all of the usual loss would let the modem's own drops
+// raise the rate, and so cause more.
+pub fn LossWatch.likely_transmitted(self, stretch: Stretch) -> F64 {
+  @transmitted(stretch, @sure_loss(), deviations: 1.0)
+}
+
+fn LossWatch.sure_loss(self) -> F64 { @mean_loss.clamp(0.0, usual_loss) / 2.0 }
+
+fn LossWatch.transmitted(self, stretch: Stretch, loss: F64, deviations: F64) -> F64 {
+  sent = F64(stretch.sent())
+  if sent < 4.0 * @packet_size { return sent }  // The weather could lose all of so few.
+
+  bad_luck = deviations * (loss * (1.0 - loss) * sent * @packet_size).sqrt()
+  min(sent, (F64(stretch.arrived()) + bad_luck) / (1.0 - loss))
 }
 
 // Returns a stretch that has lost too much. A packet may be `margin` late without being lost.
@@ -58,12 +73,11 @@ pub fn LossWatch.note(
   reading: Reading,
   rate: F64,
   margin: Duration,
-  packet_size: u16,
   is_calm: Bool,
 ) -> Stretch? {
   step = Stretch { from: try replace(edit @latest, reading), to: reading }
   sent = F64(step.sent())
-  limit = F64(unlucky_packets * Int(packet_size)) + rate * margin.float_seconds()
+  limit = unlucky_packets * @packet_size + rate * margin.float_seconds()
 
   // An outage shows as one step that lost a great deal, so it takes several to reach the limit.
   allowed = sent * (@excused + tolerance)
@@ -72,7 +86,7 @@ pub fn LossWatch.note(
   @excused = max(@excused - doubt_per_second * step.sending_time().float_seconds(), usual_loss)
   if @excess < limit / 2.0 {
     @suspect_since = none
-    memory = max(200.0 * F64(packet_size), 4.0 * rate)
+    memory = max(200.0 * @packet_size, 4.0 * rate)
     if is_calm {
       @mean_loss += (counted - sent * @mean_loss) / max(memory, sent)
     }

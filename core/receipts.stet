@@ -34,6 +34,7 @@ pub fn Arrivals.new(now: MonotonicTime, rate: Rate) -> Arrivals {
 
 pub fn Arrivals.note(edit self, number: Size, size: Size, now: MonotonicTime) {
   @total = plus(@total, size)
+  if edit @owed is some(receipt) { receipt.total = @total }
   if number <= @highest { return }
   @highest = number
   @owed = Receipt { number, milliseconds: (now - @started).abs().ms(), total: @total }

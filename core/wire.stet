@@ -74,8 +74,8 @@ pub data Tag { shown: u16, folded: u16 } where shown != 0
 // number is 0 in a packet that needs no acknowledgment.
 pub data Header { to: Tag, number: Size }
 
-// Says when the packet with this number arrived, and the total of the bytes that had arrived by
-// then. Only the differences between two receipts mean anything.
+// Says when the packet with this number arrived, and the total of the bytes that have arrived so
+// far. Only the differences between two receipts mean anything.
 pub data Receipt { number: Size, milliseconds: Size, total: Size }
 
 // All that one proxy has to tell the other about a flow. Each field only ever moves forward, so
