@@ -6,7 +6,7 @@
 // followed at once by a bolder one, until the set rate is reached.
 import ./loss_watch { LossWatch }
 import ./pacer { Pacer, Rate }
-import ./queue_watch { Queue, QueueWatch }
+import ./queue_watch { Queue, QueueWatch, min_margin }
 import ./receipts { Departures, Reading, Stretch }
 import ./wire { Receipt }
 
@@ -102,7 +102,7 @@ pub fn Gauge.flows_ready_at(self) -> MonotonicTime {
 // nothing mustn't keep filling its own.
 fn Gauge.are_receipts_overdue(self) -> Bool {
   outstanding = @departures.outstanding() - 2 * Int(@bounds.packet_size)
-  1s * outstanding > (@receipt_wait * 2 + @queue_watch.margin()) * @rate
+  1s * outstanding > (@receipt_wait * 2 + @queue_watch.margin) * @rate
 }
 
 // When to send filler, if no flow has anything. It makes up a probe, so that a fade's end is found
@@ -142,6 +142,7 @@ pub fn Gauge.take_receipt(edit self, receipt: Receipt, now: MonotonicTime) {
     @cruise(now)
   }
 
+  @queue_watch.set_jitter(Duration.from_ms(receipt.jitter))
   least_airtime = 1s * reading.size / @bounds.ceiling
   queue = @queue_watch.note(reading, least_airtime, @airtime(reading.size))
   is_calm = match @phase {
@@ -150,7 +151,7 @@ pub fn Gauge.take_receipt(edit self, receipt: Receipt, now: MonotonicTime) {
     :draining(_) => false
   }
 
-  lossy = @loss_watch.note(reading, F64(@rate), @queue_watch.margin(), is_calm)
+  lossy = @loss_watch.note(reading, F64(@rate), @queue_watch.margin, is_calm)
   match @phase {
     :cruising(start) => @watch_cruise(start, queue, lossy, now)
     :probing(probe) => @watch_probe(probe, reading, queue, now)
@@ -256,7 +257,9 @@ fn Gauge.watch_probe(
     return @probe(probe.streak, now, at_least: length)
   }
 
-  passed = per_second(@loss_watch.most_transmitted(stretch), stretch.arriving_time())
+  // Heavy jitter gives a probe the benefit of the doubt, since it may have been taken for the fade.
+  doubt = @queue_watch.margin - min_margin
+  passed = per_second(@loss_watch.most_transmitted(stretch), stretch.arriving_time() - doubt)
   share = passed / offered(stretch, probe.pace)
   if share >= promising {
     @rate = if share >= keeping_up {
@@ -286,7 +289,7 @@ fn Gauge.measure(edit self, stretch: Stretch, least_load: Int) {
 
 // Long enough that neither jitter nor one packet more or less matters much.
 fn Gauge.measuring_time(self, rate: Rate) -> Duration {
-  max(@queue_watch.margin() * 10, 6s * @bounds.packet_size / rate)
+  max(min_margin * 10, 6s * @bounds.packet_size / rate)
 }
 
 // The bytes a second that went into the modem, if each packet took its turn at this pace.

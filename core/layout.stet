@@ -75,8 +75,12 @@ pub spec fn header_bytes(header: Header) -> [u8] {
 }
 
 pub spec fn receipt_bytes(receipt: Receipt?) -> [u8] {
-  Receipt { number, milliseconds, total } = receipt else return []
-  [receipt_mark] + number_bytes(number) + number_bytes(milliseconds) + number_bytes(total)
+  Receipt { number, milliseconds, total, jitter } = receipt else return []
+  [receipt_mark]
+    + number_bytes(number)
+    + number_bytes(milliseconds)
+    + number_bytes(total)
+    + number_bytes(jitter)
 }
 
 pub spec fn acks_bytes(acks: [Span]) -> [u8] { number_bytes(acks.size) + runs_bytes(acks, 0) }

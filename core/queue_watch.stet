@@ -1,8 +1,9 @@
 // Looks for a queue in the modem, by how much longer packets take than the quickest did.
 import ./receipts { Reading, Stretch }
 
-// Jitter of 50 ms can start at any moment, and isn't a fade.
-const min_margin = 60ms
+// This much jitter can start at any moment, and isn't a fade.
+const usual_jitter = 50ms
+pub const min_margin = usual_jitter + 10ms
 
 // A longer route makes the delay jump once and stand, where a fade keeps it growing. But it also
 // stands when the modem's queue is full.
@@ -13,16 +14,17 @@ type Suspicion { first: Reading, queue: Duration, count: u8 = 1 }
 
 pub type QueueWatch {
   empty_delay: Duration? = none,
-  pub readonly queue: Duration = 0s,  // How long the latest packet seems to have waited.
-  last_change: Duration = 0s,
-  zigzag: Duration = 0s,
+  pub readonly queue: Duration = 0s,           // How long the latest packet seems to have waited.
+  pub readonly margin: Duration = min_margin,  // A smaller change in the delay means nothing.
   suspicion: Suspicion? = none,
 }
 
 pub fn QueueWatch.new() -> QueueWatch { QueueWatch {} }
 
-// A change in the delay has to be over this to mean anything.
-pub fn QueueWatch.margin(self) -> Duration { max(min_margin, @zigzag * 5) }
+// Overtaking only shows part of the jitter, so any beyond the usual counts double.
+pub fn QueueWatch.set_jitter(edit self, jitter: Duration) {
+  @margin = min_margin + max(jitter - usual_jitter, 0s) * 2
+}
 
 // Takes the next packet's delay for that of an empty modem.
 pub fn QueueWatch.relearn(edit self) { @empty_delay = none }
@@ -39,8 +41,8 @@ pub fn QueueWatch.note(
   longest = reading.delay() - least_airtime
   empty_delay = min(@empty_delay else longest, longest)
   @empty_delay = empty_delay
-  @note_queue(max(reading.delay() - airtime - empty_delay, 0s))
-  if @queue <= @margin() {
+  @queue = max(reading.delay() - airtime - empty_delay, 0s)
+  if @queue <= @margin {
     @suspicion = none
     return none
   }
@@ -56,21 +58,11 @@ pub fn QueueWatch.note(
 
   // A few readings far apart may be of separate bursts, with an idle modem between them.
   is_one_queue = suspicion.count >= 5 or growth * 4 > stretch.sending_time()
-  if growth > @margin() and is_one_queue and stretch.arriving_time() > @margin() * 3 {
+  if growth > @margin and is_one_queue and stretch.arriving_time() > @margin * 3 {
     return :growing(stretch)
   }
 
-  if stretch.arriving_time() > @margin() * 40 { return :standing(stretch) }
+  if stretch.arriving_time() > @margin * 40 { return :standing(stretch) }
   @suspicion = suspicion
   none
-}
-
-// A queue fills or empties over many readings, so a change that's undone at once is jitter.
-fn QueueWatch.note_queue(edit self, queue: Duration) {
-  change = queue - @queue
-  has_turned = (change > 0s) != (@last_change > 0s)
-  undone = if has_turned { min(change.abs(), @last_change.abs()) } else { 0s }
-  @zigzag += (min(undone, @margin()) - @zigzag) / 32
-  @last_change = change
-  @queue = queue
 }

@@ -9,6 +9,9 @@ import ./wire { Receipt }
 const bytes_per_receipt = 1400
 const min_receipt_gap = 25ms
 
+// Jitter of up to this much is measured in full from the start.
+const landmark_life = 250ms
+
 // Packets that follow each other this closely share an entry, so the log holds at least a minute's
 // worth at any rate.
 const resolution = 1ms
@@ -18,34 +21,53 @@ const max_entries = 1 << 16
 fn plus(total: Size, size: Size) -> Size { (total + size) % Size.largest() }
 fn minus(total: Size, earlier: Size) -> Size { (total - earlier).floor_mod(Size.largest()) }
 
+type Arrival { number: Size, at: MonotonicTime }
+
 pub type Arrivals {
   started: MonotonicTime,
   gap: Duration,
   total: Size = 0,
-  highest: Size = 0,
-  owed: Receipt? = none,
+  highest: Arrival,
+  landmark: Arrival,  // What `highest` was a while ago, for timing packets that come very late.
+  jitter: Duration = 0s,
+  is_owed: Bool = false,
   ready_at: MonotonicTime,
 }
 
 // `rate` is that of the direction which carries the receipts.
 pub fn Arrivals.new(now: MonotonicTime, rate: Rate) -> Arrivals {
-  Arrivals { started: now, gap: max(1s * bytes_per_receipt / rate, min_receipt_gap), ready_at: now }
+  gap = max(1s * bytes_per_receipt / rate, min_receipt_gap)
+  start = Arrival { number: 0, at: now }
+  Arrivals { started: now, gap, highest: start, landmark: start, ready_at: now }
 }
 
 pub fn Arrivals.note(edit self, number: Size, size: Size, now: MonotonicTime) {
   @total = plus(@total, size)
-  if edit @owed is some(receipt) { receipt.total = @total }
-  if number <= @highest { return }
-  @highest = number
-  @owed = Receipt { number, milliseconds: (now - @started).abs().ms(), total: @total }
+  if number > @highest.number {
+    if now - @landmark.at > @jitter * 4 + landmark_life {
+      @landmark = Arrival { number, at: now }
+      @jitter -= @jitter / 4
+    }
+
+    @highest = Arrival { number, at: now }
+    @is_owed = true
+  } else if 0 < number < @highest.number {
+    // A queue never reorders packets, so this can't be a fade's doing.
+    overtaker = if number < @landmark.number { @landmark } else { @highest }
+    @jitter = max(@jitter, now - overtaker.at)
+  }
 }
 
 // The receipt for the next packet to carry, if one is due.
 pub fn Arrivals.take_receipt(edit self, now: MonotonicTime) -> Receipt? {
-  if now < @ready_at { return none }
-  receipt = try @owed.take()
+  if now < @ready_at or not replace(edit @is_owed, false) { return none }
   @ready_at = now + @gap
-  receipt
+  Receipt {
+    number: @highest.number,
+    milliseconds: (@highest.at - @started).abs().ms(),
+    total: @total,
+    jitter: @jitter.abs().ms(),
+  }
 }
 
 // One packet's crossing, and the totals at each end once it had passed.

@@ -21,6 +21,7 @@ test "two receipts show what was sent and what arrived between them, whatever th
 
   expect stretch.sent() == 3000 and stretch.sending_time() == 30ms
   expect stretch.arrived() == 2000 and stretch.arriving_time() == 60ms
+  expect first.jitter == 0 and second.jitter == 10
   expect departures.read(each(first, second)) is none
 }
 

@@ -1,7 +1,7 @@
 // The packets that cross the hop. Numbers are LEB128 varints unless a size is given.
 //
 //   header    the tag's shown half (2 bytes, never 0), number
-//   receipt   255 (1 byte), number, milliseconds, total
+//   receipt   255 (1 byte), number, milliseconds, total, jitter
 //   acks      count, and for each run of received packets: the gap before it, its size
 //   segment   slot, generation, flags (1 byte), delivered, [end], [failure (1 byte)],
 //             [destination's size, destination], offset, payload
@@ -31,7 +31,7 @@ pub const max_destination_size = 255
 pub const min_packet_size = 700
 
 // The most that put_header and put_segment can write, rounded up.
-pub const max_header_size = 352
+pub const max_header_size = 361
 pub const max_segment_head_size = 320
 
 const greeting_mark: [u8] = [0, 0]
@@ -75,8 +75,9 @@ pub data Tag { shown: u16, folded: u16 } where shown != 0
 pub data Header { to: Tag, number: Size }
 
 // Says when the packet with this number arrived, and the total of the bytes that have arrived so
-// far. Only the differences between two receipts mean anything.
-pub data Receipt { number: Size, milliseconds: Size, total: Size }
+// far. Those only mean anything beside another receipt's. `jitter` is the most milliseconds that
+// a packet has lately been overtaken by.
+pub data Receipt { number: Size, milliseconds: Size, total: Size, jitter: Size = 0 }
 
 // All that one proxy has to tell the other about a flow. Each field only ever moves forward, so
 // statuses may be lost, repeated or reordered, as long as the newest gets through.
@@ -118,6 +119,7 @@ fn put_receipt(edit out: List<u8>, receipt: Receipt) {
   put(edit out, receipt.number)
   put(edit out, receipt.milliseconds)
   put(edit out, receipt.total)
+  put(edit out, receipt.jitter)
 }
 
 fn put_acks(edit out: List<u8>, acks: [Span]) {
@@ -285,6 +287,7 @@ fn read_receipt(edit input: Cursor) -> Receipt? {
     number: read_number(edit input),
     milliseconds: read_number(edit input),
     total: read_number(edit input),
+    jitter: read_number(edit input),
   }
 }
 

@@ -70,7 +70,7 @@ test "the longest header leaves room for a payload" {
     List.filled_by(max_ack_runs, i => Span { start: (2 * i + 1) * step, end: (2 * i + 2) * step })
   status = Status { slot: 65535, generation: big, delivered: big, end: big, failure: :reset }
   var out = List<u8>()
-  receipt = Receipt { number: big, milliseconds: big, total: big }
+  receipt = Receipt { number: big, milliseconds: big, total: big, jitter: big }
   put_header(edit out, Header { to: Tag { shown: 0xffff, folded: 0 }, number: big }, acks, receipt)
   put_segment(edit out, status, List.filled(max_destination_size, u8(0))[..], big)
   seal(edit out, 0, folded: 0)

@@ -164,3 +164,8 @@ test "a storm in which packets that waited for a slow host once held back the pi
     is_slow: [true, false],
   })
 }
+
+test "storms whose jitter was once taken for a lasting fade" {
+  run_storm(Storm { trouble: :weather_only, seed: 93, windows: :wide, orbit: :low })
+  run_storm(Storm { trouble: :weather_only, seed: 29, windows: :wide, is_slow: [false, true] })
+}
