@@ -136,12 +136,6 @@ fn Gauge.probe_pace(self, now: MonotonicTime) -> Rate? {
 
 pub fn Gauge.take_receipt(edit self, receipt: Receipt, now: MonotonicTime) {
   reading = @read(receipt, now) else return
-  if @phase is :draining(drain) and reading.sent_at >= drain.end {
-    // A delay that draining didn't cure is the route's.
-    if drain.may_be_route { @queue_watch.relearn() }
-    @cruise(now)
-  }
-
   @queue_watch.set_jitter(Duration.from_ms(receipt.jitter))
   least_airtime = 1s * reading.size / @bounds.ceiling
   queue = @queue_watch.note(reading, least_airtime, @airtime(reading.size))
@@ -155,7 +149,7 @@ pub fn Gauge.take_receipt(edit self, receipt: Receipt, now: MonotonicTime) {
   match @phase {
     :cruising(start) => @watch_cruise(start, queue, lossy, now)
     :probing(probe) => @watch_probe(probe, reading, queue, now)
-    :draining(drain) => if reading.sent_at <= drain.start { @watch_drain(drain, reading) }
+    :draining(drain) => @watch_drain(drain, reading, now)
   }
 }
 
@@ -215,8 +209,15 @@ fn Gauge.drain(edit self, drain: Drain, reading: Reading) {
   @phase = :draining(Drain { ..drain, end: max(unqueued_end, drain.start) + @queue_watch.queue })
 }
 
-// The queued packets show the rate better than the first few did, and it may have changed again.
-fn Gauge.watch_drain(edit self, drain: Drain, reading: Reading) {
+fn Gauge.watch_drain(edit self, drain: Drain, reading: Reading, now: MonotonicTime) {
+  if reading.sent_at >= drain.end {
+    if drain.may_be_route { @queue_watch.note_empty() }
+    return @cruise(now)
+  }
+
+  if reading.sent_at > drain.start { return }
+
+  // The queued packets show the rate better than the first few did, and it may have changed again.
   @loss_watch.start_over()
   stretch = Stretch { from: drain.measured_to, to: reading }
   if stretch.arriving_time() < @measuring_time(@rate) { return @drain(drain, reading) }

@@ -26,8 +26,10 @@ pub fn QueueWatch.set_jitter(edit self, jitter: Duration) {
   @margin = min_margin + max(jitter - usual_jitter, 0s) * 2
 }
 
-// Takes the next packet's delay for that of an empty modem.
-pub fn QueueWatch.relearn(edit self) { @empty_delay = none }
+// The latest packet found the modem empty, so any queue that it seems to show is a longer route.
+pub fn QueueWatch.note_empty(edit self) {
+  if @queue > @margin { @empty_delay = @empty_delay.map(delay => delay + @queue) }
+}
 
 pub fn QueueWatch.start_over(edit self) { @suspicion = none }
 

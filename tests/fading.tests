@@ -161,3 +161,10 @@ test "a fade is remembered while the senders are quiet, and its end is found" {
   ward.run_for(3.6s)
   expect ward.transfers[2].delivered == 2_000_000
 }
+
+test "the queue of a very slight fade isn't taken for a longer route" {
+  var ward = Ward.new(uploads: 1)
+  ward.set_rate(:station, 122_500)
+  ward.fade(1_225_000)
+  expect ward.measure(2m).percent_echoed() >= 95
+}
