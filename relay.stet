@@ -132,7 +132,10 @@ pub fn Proxy.next_packet(edit self, now: MonotonicTime, edit packet: List<u8>) -
 
   number = if is_numbered { @link.next_number() } else { 0 }
   cargo = @write_packet(number, turn, edit packet)
-  if is_numbered { @link.note_sent(@now, cargo, @gauge.leeway(packet.size)) }
+  if is_numbered {
+    @link.note_sent(@now, cargo, @gauge.airtime(packet.size), @gauge.leeway())
+  }
+
   @gauge.note_sent(number, u16(packet.size), is_for_flow: turn is not none, @now)
   @pacer.note_sent(u16(packet.size), @now)
   true

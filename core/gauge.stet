@@ -81,8 +81,8 @@ pub fn Gauge.airtime(self, size: Size) -> Duration { 1s * size / @rate }
 
 // How much later than usual a packet's acknowledgment may come. In a fade, that allows for a
 // probe's queue in each direction.
-pub fn Gauge.leeway(self, size: Size) -> Duration {
-  @airtime(size) + if @is_faded() { @measuring_time(@rate) / 2 } else { 0s }
+pub fn Gauge.leeway(self) -> Duration {
+  if @is_faded() { @measuring_time(@rate) / 2 } else { 0s }
 }
 
 // When the next packet may be sent.

@@ -23,7 +23,7 @@ type Backoff = Int where 1 <= it <= max_backoff
 pub data Cargo { slot: Slot, generation: Size, offset: Size, size: Size }
 pub type Outcome = arrived(Cargo) | lost(Cargo)
 
-type Sent { at: MonotonicTime, deadline: MonotonicTime, cargo: Cargo? }
+type Sent { at: MonotonicTime, packet_time: Duration, deadline: MonotonicTime, cargo: Cargo? }
 
 pub type Link {
   in_flight: Deque<Sent> = Deque(),
@@ -71,8 +71,14 @@ pub fn Link.feedback_delay(self) -> Duration { @round_trip / 16 }
 pub fn Link.next_number(self) -> Size { @first_in_flight + @in_flight.size }
 
 // Records that the packet with the next number was sent, and how long it takes to transmit. A ping
-// has no cargo.
-pub fn Link.note_sent(edit self, now: MonotonicTime, cargo: Cargo?, packet_time: Duration = 0s) {
+// has no cargo. `leeway` is added to its timeout.
+pub fn Link.note_sent(
+  edit self,
+  now: MonotonicTime,
+  cargo: Cargo?,
+  packet_time: Duration = 0s,
+  leeway: Duration = 0s,
+) {
   claim @cargoes() == (old self).cargoes() + [cargo]
 
   if @next_number() == Size.largest() { too_many_packets() }
@@ -80,8 +86,8 @@ pub fn Link.note_sent(edit self, now: MonotonicTime, cargo: Cargo?, packet_time:
 
   // The round trip may have been measured on short packets. This one's acknowledgment can just miss
   // a long packet, and then cross in another.
-  deadline = now + timeout + packet_time + @far_packet_time * 2
-  @in_flight.push_back(Sent { at: now, deadline, cargo })
+  deadline = now + timeout + packet_time + @far_packet_time * 2 + leeway
+  @in_flight.push_back(Sent { at: now, packet_time, deadline, cargo })
   if cargo is none { @last_ping_at = now }
 }
 
@@ -192,7 +198,7 @@ pub fn Link.next_outcome(edit self, now: MonotonicTime) -> Outcome? {
 // When the oldest packet in flight counts as lost. That's sooner if a later one has arrived.
 fn Link.loss_time(self, oldest: Sent) -> MonotonicTime {
   if @first_in_flight > @highest_acked { return oldest.deadline }
-  oldest.at + max(@round_trip, @latest_round_trip) + @round_trip / 8
+  oldest.at + oldest.packet_time + max(@round_trip, @latest_round_trip) + @round_trip / 8
 }
 
 pub fn Link.next_loss_time(self) -> MonotonicTime {

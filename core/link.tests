@@ -81,3 +81,12 @@ test "a timeout allows for long packets, but only while the far proxy is sending
   link.note_sent(start + later, cargo(0), packet_time: 50ms)
   expect link.next_loss_time() == start + later + timeout
 }
+
+test "a long packet that's overtaken is also given the time that it took to transmit" {
+  start = Clock.monotonic()
+  var link = Link.new(start, 800ms, 10s)
+  link.note_sent(start, cargo(1), packet_time: 120ms)
+  link.note_sent(start + 120ms, cargo(2))
+  link.note_acks([run(2, 3)], start + 920ms)
+  expect link.next_loss_time() == start + 1020ms
+}
