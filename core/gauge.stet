@@ -10,14 +10,17 @@ import ./queue_watch { Queue, QueueWatch, min_margin }
 import ./receipts { Departures, Reading, Stretch }
 import ./wire { Receipt }
 
-// In a fade, this leaves room for a rate that was measured too high, and for a probe's queue to go.
+// In a fade, this leaves room for a rate that was measured too high.
 const cruise_percent = 93
+
+// While a probe's receipts are awaited, this clears the queue that it may have left.
+const easing_percent = 85
 
 // A hop that passes this much of what it's given is keeping up, as near as can be measured.
 const keeping_up = 0.97
 
 // A probe is followed by another if the hop passes this much of it.
-const promising = 0.93
+const promising = 0.92
 
 // How much of the rate a probe tries, after this many promising ones. The first two are gentle,
 // since jitter can make one look promising, and keys wait behind what the hop can't carry.
@@ -51,7 +54,8 @@ pub type Gauge {
   departures: Departures,
   queue_watch: QueueWatch = QueueWatch.new(),
   loss_watch: LossWatch,
-  receipt_wait: Duration,  // How long a packet usually waits for a receipt to cover it.
+  deepest_queue: F64 = 0.0,  // The most bytes that the modem was seen to hold in this fade.
+  receipt_wait: Duration,    // How long a packet usually waits for a receipt to cover it.
   pacer: Pacer,
   last_numbered_at: MonotonicTime = MonotonicTime.distant_past(),
   trickle_at: MonotonicTime = MonotonicTime.distant_past(),
@@ -125,9 +129,14 @@ pub fn Gauge.note_sent(edit self, number: Size, size: u16, is_for_flow: Bool, no
   }
 
   if @is_faded() {
-    @pacer.set_rate(@probe_pace(now) else max(@rate * cruise_percent / 100, @bounds.floor))
+    @pacer.set_rate(@probe_pace(now) else @steady_pace())
     @pacer.note_sent(size, now)
   }
+}
+
+fn Gauge.steady_pace(self) -> Rate {
+  percent = if @phase is :probing(_) { easing_percent } else { cruise_percent }
+  max(@rate * percent / 100, @bounds.floor)
 }
 
 fn Gauge.probe_pace(self, now: MonotonicTime) -> Rate? {
@@ -167,6 +176,7 @@ fn Gauge.read(edit self, receipt: Receipt, now: MonotonicTime) -> Reading? {
 
 fn Gauge.cruise(edit self, now: MonotonicTime) {
   @phase = :cruising(now)
+  if not @is_faded() { @deepest_queue = 0.0 }
   @queue_watch.start_over()
 }
 
@@ -182,7 +192,7 @@ fn Gauge.watch_cruise(
     some(:standing(stretch)) => @slow_down(stretch, now, may_be_route: true)
     none => if lossy is some(stretch) {
       @answer_losses(stretch, now)
-    } else if @is_faded() and now >= start + @measuring_time(@rate) * 4 {
+    } else if @is_faded() and @queue_watch.is_empty() and now >= start + @cruising_time() {
       @probe(streak: 0, now)
     }
   }
@@ -191,6 +201,7 @@ fn Gauge.watch_cruise(
 // If slowing down hasn't stopped the losses, they may be the weather's, and slowing further would
 // only lead to the floor. A probe tells: a full modem passes no more when it's given more.
 fn Gauge.answer_losses(edit self, lossy: Stretch, now: MonotonicTime) {
+  @deepest_queue = 0.0
   if not @is_faded() { return @slow_down(lossy, now) }
   @loss_watch.excuse(lossy)
   @probe(streak: 0, now)
@@ -216,6 +227,9 @@ fn Gauge.watch_drain(edit self, drain: Drain, reading: Reading, now: MonotonicTi
   }
 
   if reading.sent_at > drain.start { return }
+  if not drain.may_be_route {
+    @deepest_queue = max(@deepest_queue, @queue_watch.queue.float_seconds() * F64(@rate))
+  }
 
   // The queued packets show the rate better than the first few did, and it may have changed again.
   @loss_watch.start_over()
@@ -258,10 +272,17 @@ fn Gauge.watch_probe(
     return @probe(probe.streak, now, at_least: length)
   }
 
-  // Heavy jitter gives a probe the benefit of the doubt, since it may have been taken for the fade.
-  doubt = @queue_watch.margin - min_margin
-  passed = per_second(@loss_watch.most_transmitted(stretch), stretch.arriving_time() - doubt)
-  share = passed / offered(stretch, probe.pace)
+  @judge_probe(probe, stretch, reading, now)
+}
+
+fn Gauge.judge_probe(
+  edit self,
+  probe: Probe,
+  stretch: Stretch,
+  latest: Reading,
+  now: MonotonicTime,
+) {
+  share = @share_passed(stretch, probe.pace)
   if share >= promising {
     @rate = if share >= keeping_up {
       probe.pace
@@ -278,7 +299,21 @@ fn Gauge.watch_probe(
     @rate = (@rate + @bounded(@carried(stretch))) / 2
   }
 
-  @drain(Drain { start: probe.end, end: now, measured_to: reading, may_be_route: false }, reading)
+  @drain(Drain { start: probe.end, end: now, measured_to: latest, may_be_route: false }, latest)
+}
+
+// How much of a probe's load the modem may have passed.
+fn Gauge.share_passed(self, stretch: Stretch, pace: Rate) -> F64 {
+  sent = F64(stretch.sent())
+  bytes = if @had_room(stretch) { sent } else { @loss_watch.most_transmitted(stretch) }
+
+  // With no queue, a long first packet may have crossed much faster than its turn.
+  var load = offered(stretch, pace)
+  if @queue_watch.is_empty() { load = min(load, per_second(sent, stretch.sending_time())) }
+
+  // Heavy jitter gives a probe the benefit of the doubt, since it may have been taken for the fade.
+  doubt = @queue_watch.margin - min_margin
+  per_second(bytes, stretch.arriving_time() - doubt) / load
 }
 
 // What the hop carried is its rate if it was given more, and otherwise only the least that that is.
@@ -293,6 +328,8 @@ fn Gauge.measuring_time(self, rate: Rate) -> Duration {
   max(min_margin * 10, 6s * @bounds.packet_size / rate)
 }
 
+fn Gauge.cruising_time(self) -> Duration { min_margin * 30 + @measuring_time(@rate) * 2 }
+
 // The bytes a second that went into the modem, if each packet took its turn at this pace.
 fn offered(stretch: Stretch, pace: Rate) -> F64 {
   last_turn = 1s * (Int(stretch.to.size) - stretch.from.size) / pace
@@ -301,7 +338,20 @@ fn offered(stretch: Stretch, pace: Rate) -> F64 {
 
 // The bytes a second that came out of it.
 fn Gauge.carried(self, stretch: Stretch) -> F64 {
-  per_second(@loss_watch.likely_transmitted(stretch), stretch.arriving_time())
+  bytes = if @had_room(stretch) {
+    F64(stretch.sent())
+  } else {
+    @loss_watch.likely_transmitted(stretch)
+  }
+
+  per_second(bytes, stretch.arriving_time())
+}
+
+// The modem has held much more than it did at this stretch's end, so it can't have dropped any.
+fn Gauge.had_room(self, stretch: Stretch) -> Bool {
+  queue = @queue_watch.queue + @queue_watch.margin
+  queue.float_seconds() * per_second(F64(stretch.sent()), stretch.arriving_time()) * 2.0
+    < @deepest_queue
 }
 
 fn Gauge.bounded(self, rate: F64) -> Rate { rate.to_int_clamped(@bounds.floor, @bounds.ceiling) }

@@ -26,9 +26,11 @@ pub fn QueueWatch.set_jitter(edit self, jitter: Duration) {
   @margin = min_margin + max(jitter - usual_jitter, 0s) * 2
 }
 
+pub fn QueueWatch.is_empty(self) -> Bool { @queue <= @margin }
+
 // The latest packet found the modem empty, so any queue that it seems to show is a longer route.
 pub fn QueueWatch.note_empty(edit self) {
-  if @queue > @margin { @empty_delay = @empty_delay.map(delay => delay + @queue) }
+  if not @is_empty() { @empty_delay = @empty_delay.map(delay => delay + @queue) }
 }
 
 pub fn QueueWatch.start_over(edit self) { @suspicion = none }
@@ -44,7 +46,7 @@ pub fn QueueWatch.note(
   empty_delay = min(@empty_delay else longest, longest)
   @empty_delay = empty_delay
   @queue = max(reading.delay() - airtime - empty_delay, 0s)
-  if @queue <= @margin {
+  if @is_empty() {
     @suspicion = none
     return none
   }

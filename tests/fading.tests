@@ -168,3 +168,15 @@ test "the queue of a very slight fade isn't taken for a longer route" {
   ward.fade(1_225_000)
   expect ward.measure(2m).percent_echoed() >= 95
 }
+
+test "a slow uplink recovers in time, though the weather loses some of its few packets" {
+  var ward = Ward.new(downloads: 0, uploads: 1, seed: u32(each(0..10)))
+  ward.run_for(10s)
+  ward.hop.set_weather(Weather { loss: 0.1, jitter: 50ms })
+  (rate, recovery) = each((12_500, 20s), (2500, 1m))
+  ward.set_rate(:station, rate)
+  ward.run_for(2m)
+  ward.set_rate(:station, usual.uplink_rate)
+  ward.run_for(recovery)
+  expect ward.hop.station.rate() == usual.uplink_rate
+}
