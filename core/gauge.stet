@@ -110,8 +110,9 @@ fn Gauge.are_receipts_overdue(self) -> Bool {
 }
 
 // When to send filler, if no flow has anything. It makes up a probe, so that a fade's end is found
-// however quiet the senders are. Between probes, a little of it keeps the receipts coming.
+// however quiet the senders are. At other times, a little of it keeps the receipts coming.
 pub fn Gauge.filler_time(self, now: MonotonicTime) -> MonotonicTime {
+  if @are_receipts_overdue() { return @last_numbered_at + @receipt_wait / 4 + min_margin }
   if not @is_faded() { return MonotonicTime.distant_future() }
   if @probe_pace(now) is not none { now } else { @last_numbered_at + @measuring_time(@rate) }
 }
@@ -211,13 +212,16 @@ fn Gauge.slow_down(edit self, overload: Stretch, now: MonotonicTime, may_be_rout
   // A few packets on a longer route say nothing about the rate.
   @measure(overload, least_load: if may_be_route { @rate / 2 } else { @bounds.floor })
   @loss_watch.note_overload()
-  @drain(Drain { start: now, end: now, measured_to: overload.to, may_be_route }, overload.to)
+  @drain(Drain { start: now, end: now, measured_to: overload.to, may_be_route }, overload.to, now)
 }
 
 // Works out when the modem will have transmitted all that has followed a reading's packet.
-fn Gauge.drain(edit self, drain: Drain, reading: Reading) {
+fn Gauge.drain(edit self, drain: Drain, reading: Reading, now: MonotonicTime) {
   unqueued_end = reading.sent_at + @airtime(@departures.outstanding())
-  @phase = :draining(Drain { ..drain, end: max(unqueued_end, drain.start) + @queue_watch.queue })
+
+  // Whatever the far clock says, the packet can't have waited for longer than it has been gone.
+  queue = min(@queue_watch.queue, now - reading.sent_at)
+  @phase = :draining(Drain { ..drain, end: max(unqueued_end, drain.start) + queue })
 }
 
 fn Gauge.watch_drain(edit self, drain: Drain, reading: Reading, now: MonotonicTime) {
@@ -234,9 +238,9 @@ fn Gauge.watch_drain(edit self, drain: Drain, reading: Reading, now: MonotonicTi
   // The queued packets show the rate better than the first few did, and it may have changed again.
   @loss_watch.start_over()
   stretch = Stretch { from: drain.measured_to, to: reading }
-  if stretch.arriving_time() < @measuring_time(@rate) { return @drain(drain, reading) }
+  if stretch.arriving_time() < @measuring_time(@rate) { return @drain(drain, reading, now) }
   @measure(stretch, least_load: @rate * 3 / 4)
-  @drain(Drain { ..drain, measured_to: reading }, reading)
+  @drain(Drain { ..drain, measured_to: reading }, reading, now)
 }
 
 fn Gauge.probe(edit self, streak: u8, now: MonotonicTime, at_least: Duration = 0s) {
@@ -299,7 +303,11 @@ fn Gauge.judge_probe(
     @rate = (@rate + @bounded(@carried(stretch))) / 2
   }
 
-  @drain(Drain { start: probe.end, end: now, measured_to: latest, may_be_route: false }, latest)
+  @drain(
+    Drain { start: probe.end, end: now, measured_to: latest, may_be_route: false },
+    latest,
+    now,
+  )
 }
 
 // How much of a probe's load the modem may have passed.

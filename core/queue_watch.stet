@@ -66,7 +66,7 @@ pub fn QueueWatch.note(
     return :growing(stretch)
   }
 
-  if stretch.arriving_time() > @margin * 40 { return :standing(stretch) }
+  if stretch.sending_time() > @margin * 40 { return :standing(stretch) }
   @suspicion = suspicion
   none
 }

@@ -1,5 +1,6 @@
 // The proxies follow the hop's real rate.
 import ../simulation { Weather }
+import ../splitproxy { Settings }
 import ./helpers { changes }
 import ./ward { Ward, usual }
 
@@ -179,4 +180,17 @@ test "a slow uplink recovers in time, though the weather loses some of its few p
   ward.set_rate(:station, usual.uplink_rate)
   ward.run_for(recovery)
   expect ward.hop.station.rate() == usual.uplink_rate
+}
+
+test "an outage isn't a fade, and transfers resume soon after it, even on a thin uplink" {
+  settings = Settings { ..usual, uplink_rate: each(4000, 125_000) }
+  var ward = Ward.new(downloads: 0, uploads: 1, settings: settings)
+  ward.run_for(20s)
+  ward.hop.set_weather(Weather { loss: 1.0 })
+  ward.run_for(each(300ms, 5s, 90s))
+  ward.hop.set_weather(Weather {})
+  ward.run_for(2s)
+  after = ward.measure(10s)
+  expect after.mean_rates[0] == settings.uplink_rate
+  expect after.uploads() >= settings.uplink_rate * 8 / 10
 }
