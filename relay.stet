@@ -99,6 +99,19 @@ pub fn Proxy.next_packet(edit self, now: MonotonicTime, edit packet: List<u8>) -
     }
   }
 
+  // Each packet waits until those before it have had their time at the set rate.
+  claim if result {
+    turn_end = max(old @pacer.ready_at, @now - 4ms) + 1s * packet.size / @set_rate()
+    @now >= old @pacer.ready_at and turn_end <= @pacer.ready_at <= turn_end + 1us
+  } else {
+    identical(@pacer, old @pacer)
+  }
+
+  // It never stops. A packet holds the flows back for at most eight times its time at the floor.
+  claim @gauge.hold_end() <= (old @gauge).hold_end()
+    or (result and @gauge.hold_end() <= @now + 1s * packet.size / @gauge.bounds.floor * 8 + 1us)
+  claim if not result and @has_flows_waiting() { @now < @hold_end() }
+
   // It only aborts a flow if nothing has been acknowledged for give_up_after.
   claim every flow: FlowId {
     if (old self).is_live(flow) and @failure(flow) is some(failure) {
@@ -144,6 +157,7 @@ pub fn Proxy.next_packet(edit self, now: MonotonicTime, edit packet: List<u8>) -
 // When to call next_packet again, if nothing else happens first.
 pub fn Proxy.next_wake(self) -> MonotonicTime {
   claim never panics
+  claim if @has_flows_waiting() { result <= max(@now, @hold_end()) }
 
   send_at = if @pairing.owes_greeting() { @now } else { min(@send_time(), @next_greeting_time()) }
   var wake = min(max(send_at, @ready_time()), min(@link.next_loss_time(), @give_up_time()))
@@ -164,7 +178,7 @@ fn Proxy.far_packet_time(self, packet: [u8]) -> Duration {
 fn Proxy.ready_time(self) -> MonotonicTime { max(@pacer.ready_at, @gauge.ready_at()) }
 
 // How long a greeting takes to transmit.
-fn Proxy.greeting_airtime(self) -> Duration { 1s * wire.greeting_size / @settings.rate_from(@end) }
+fn Proxy.greeting_airtime(self) -> Duration { @gauge.airtime(wire.greeting_size) }
 
 // When the next packet is due, other than a greeting. They all wait until the pairing is mutual, so
 // that one which comes to nothing has cost no flow.

@@ -25,6 +25,17 @@ spec fn was_sent(cargo: Cargo, flows: [Flow]) -> Bool {
       or (cargo.generation == flow.generation and cargo.offset + cargo.size <= flow.outgoing.sent))
 }
 
+// ## Its pace
+
+spec fn Proxy.set_rate(self) -> Rate {
+  if @end is :station { @settings.uplink_rate } else { @settings.downlink_rate }
+}
+
+// From then on, neither the set rate nor a fade keeps a flow waiting.
+spec fn Proxy.hold_end(self) -> MonotonicTime { max(@pacer.ready_at, @gauge.hold_end()) }
+
+spec fn Proxy.has_flows_waiting(self) -> Bool { @pairing.is_mutual and not @turns.is_empty() }
+
 // ## How a flow stands
 
 // The host hasn't yet taken the flow's last event.

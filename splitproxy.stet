@@ -120,6 +120,14 @@ pub unique type Proxy {
   claim @changed.is_queued.size == @flows.size and @unreported.is_queued.size == @flows.size
   claim @turns.slots() == @flows.size
 
+  // Only sending moves the pacer, which always has the set rate.
+  claim @pacer.rate == @set_rate() and @gauge.bounds.ceiling == @set_rate()
+  claim every method except [next_packet] { identical(@pacer, old @pacer) }
+
+  // Nor can any packet from the hop make the gauge hold the flows back for longer.
+  claim @gauge.bounds.floor * 64 >= @set_rate()
+  claim every method except [next_packet] { @gauge.hold_end() <= (old @gauge).hold_end() }
+
   // A flow isn't forgotten until its host has taken its last event, and its first failure stands.
   claim every method except [next_event] {
     every flow: FlowId {
@@ -207,6 +215,7 @@ pub unique type Proxy {
 pub fn Proxy.new(settings: Settings, end: End, random: RandomBytes, now: MonotonicTime) -> Proxy
     fails BadSettings {
   claim never panics
+  claim if succeeds { result.rate() == result.set_rate() }
   claim if succeeds { result.pool.size() <= settings.pool_size }
 
   settings.check()
@@ -463,7 +472,11 @@ pub fn Proxy.is_hop_down(self) -> Bool { @gave_up_at > @link.last_acked_at }
 
 // The bytes a second that the proxy takes its own direction of the hop to carry now. That's the set
 // rate, unless it has found a fade.
-pub fn Proxy.rate(self) -> Rate { @gauge.rate }
+pub fn Proxy.rate(self) -> Rate {
+  claim 1 <= result <= @set_rate()
+
+  @gauge.rate
+}
 
 fn Proxy.is_live(self, flow: FlowId) -> Bool {
   claim result == (@has(flow) and not @is_aborted(flow))

@@ -47,6 +47,8 @@ type Phase = cruising(MonotonicTime) | probing(Probe) | draining(Drain)
 
 pub data Bounds { floor: Rate, ceiling: Rate, packet_size: u16 } where floor <= ceiling
 
+spec fn Bounds.allow(self, rate: Rate) -> Bool { @floor <= rate <= @ceiling }
+
 pub type Gauge {
   pub readonly bounds: Bounds,
   pub readonly rate: Rate,
@@ -60,6 +62,14 @@ pub type Gauge {
   last_numbered_at: MonotonicTime = MonotonicTime.distant_past(),
   trickle_at: MonotonicTime = MonotonicTime.distant_past(),
 }
+  claim @bounds.allow(@rate) and if @phase is :probing(probe) { @bounds.allow(probe.pace) }
+  claim every method { @bounds == old @bounds }
+
+  // Only sending makes a proxy wait longer. No receipt does.
+  claim every method except [note_sent] { @hold_end() <= (old self).hold_end() }
+
+// The gauge holds nothing back after this.
+pub spec fn Gauge.hold_end(self) -> MonotonicTime { max(@pacer.ready_at, @trickle_at) }
 
 pub fn Gauge.new(bounds: Bounds, round_trip: Duration, now: MonotonicTime) -> Gauge {
   Gauge {
@@ -90,10 +100,16 @@ pub fn Gauge.leeway(self) -> Duration {
 }
 
 // When the next packet may be sent.
-pub fn Gauge.ready_at(self) -> MonotonicTime { @pacer.ready_at }
+pub fn Gauge.ready_at(self) -> MonotonicTime {
+  claim result <= @hold_end()
+
+  @pacer.ready_at
+}
 
 // When the next packet may be a flow's. Even while they're held back, a trickle goes.
 pub fn Gauge.flows_ready_at(self) -> MonotonicTime {
+  claim result <= @hold_end()
+
   if @are_receipts_overdue() { return @trickle_at }
   if @phase is :draining(drain) {
     min(drain.end, @trickle_at)
@@ -123,6 +139,10 @@ pub fn Gauge.filler_size(self, now: MonotonicTime) -> Size {
 }
 
 pub fn Gauge.note_sent(edit self, number: Size, size: u16, is_for_flow: Bool, now: MonotonicTime) {
+  proved require now >= @ready_at()
+  claim never panics
+  claim @hold_end() <= max((old self).hold_end(), now + 1s * size / @bounds.floor * 8 + 1us)
+
   @departures.note(number, size, now, @airtime(size))
   if number != 0 { @last_numbered_at = now }
   if is_for_flow {
@@ -145,6 +165,8 @@ fn Gauge.probe_pace(self, now: MonotonicTime) -> Rate? {
 }
 
 pub fn Gauge.take_receipt(edit self, receipt: Receipt, now: MonotonicTime) {
+  claim never panics
+
   reading = @read(receipt, now) else return
   @queue_watch.set_jitter(Duration.from_ms(receipt.jitter))
   least_airtime = 1s * reading.size / @bounds.ceiling
@@ -256,6 +278,8 @@ fn Gauge.watch_probe(
   queue: Queue?,
   now: MonotonicTime,
 ) {
+  proved require @bounds.allow(probe.pace)
+
   if queue is some(:growing(stretch))
       and @airtime(stretch.sent()) * 5 < stretch.arriving_time() * 3 {
     return @slow_down(stretch, now)  // That's no queue of the probe's. The fade has deepened.
@@ -286,6 +310,8 @@ fn Gauge.judge_probe(
   latest: Reading,
   now: MonotonicTime,
 ) {
+  proved require @bounds.allow(probe.pace)
+
   share = @share_passed(stretch, probe.pace)
   if share >= promising {
     @rate = if share >= keeping_up {

@@ -63,7 +63,7 @@ pub fn Turns.wake(edit self, slot: Slot) {
 // time would always go first.
 pub fn Turns.next(edit self, waiting: fn(Slot) -> Size?) -> Slot? {
   claim @slots() == (old self).slots()
-  claim if result is some(slot) { slot < @slots() }
+  claim if result is some(slot) { slot < @slots() } else { @is_empty() }
 
   // A status with no bytes waits its turn, or many downloads' reports would crowd out an upload.
   var left = @hurry_left else @hurrying.order.size
