@@ -133,6 +133,7 @@ data Forgery {
   failure: Failure?,
   offset: Number,
   size: Near,
+  receipt: (Near, Receipt)?,  // With a number that the proxy may well have sent.
 }
 
 // `to` counts on from the proxy's ticket, so 1 is its spare.
@@ -159,7 +160,8 @@ test "no packet makes a proxy panic or overpromise" (steps: List<Step>) {
         segment = Segment { status, destination: "db".bytes, offset: it.offset.value(), payload }
         var header = proxy.header(it.number.value())
         header.to = it.to else header.to
-        proxy.forge(header, segment: segment) catch e { expect e == :malformed }
+        receipt = it.receipt.map(((number, rest)) => Receipt { ..rest, number })
+        proxy.forge(header, segment: segment, receipt: receipt) catch e { expect e == :malformed }
       }
       :greet(Hello { from, to, is_offer }) =>
         proxy.forge_greeting(Greeting { from: from + 1, to: proxy.pairing.ticket + to, is_offer })

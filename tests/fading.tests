@@ -1,6 +1,6 @@
 // The proxies follow the hop's real rate.
 import ../simulation { Weather }
-import ../splitproxy { Settings }
+import ../splitproxy { End, Settings }
 import ./helpers { changes }
 import ./ward { Ward, usual }
 
@@ -193,4 +193,103 @@ test "an outage isn't a fade, and transfers resume soon after it, even on a thin
   after = ward.measure(10s)
   expect after.mean_rates[0] == settings.uplink_rate
   expect after.uploads() >= settings.uplink_rate * 8 / 10
+}
+
+test "a fade that deepens while it's being followed is followed again" {
+  var ward = Ward.new()
+  if each(false, true) { ward.hop.downlink.queue_limit = 16_000 }
+  ward.run_for(10s)
+  ward.set_rate(:gateway, 625_000)
+  ward.run_for(each(1500ms, 20s, 21s, 22s, 23s))
+  ward.set_rate(:gateway, 125_000)
+  ward.run_for(30s)
+  faded = ward.measure(1m)
+  expect faded.downloads() >= 98_000 and faded.percent_echoed() >= 95
+  expect faded.sent[1] <= 125_000 * 115 / 100
+}
+
+test "the gateway remembers its fade when the station restarts" {
+  var ward = Ward.new()
+  ward.fade(250_000)
+  ward.hop.restart(:station)
+  for _ in 0..60 {
+    ward.hop.run_for(1s)
+    expect 225_000 <= ward.hop.gateway.rate() <= 275_000
+  }
+
+  expect changes(edit ward.hop.gateway).count(change => change == :aborted(:proxy_restarted)) == 4
+}
+
+test "loss or jitter that's worse than usual doesn't send the rate to the floor" {
+  var ward = Ward.new()
+  ward.run_for(10s)
+  ward.hop.set_weather(each(Weather { loss: 0.15 }, Weather { loss: 0.3 }, Weather { jitter: 1s }))
+  ward.run_for(30s)
+  expect ward.measure(2m).mean_rates[1] >= usual.downlink_rate * 9 / 10
+}
+
+test "other hops follow a fade too, and recover" {
+  settings = each(
+    Settings { ..usual, round_trip: 40ms },
+    Settings { ..usual, round_trip: 3s },
+    Settings { uplink_rate: 16_000, downlink_rate: 64_000 },
+  )
+
+  rates = [settings.uplink_rate, settings.downlink_rate]
+  var ward = Ward.new(uploads: 1, settings: settings)
+  for at, end in End.all { ward.set_rate(end, rates[at] / 5) }
+  ward.run_for(1m)
+  faded = ward.measure(2m)
+  for at, end in End.all {
+    expect faded.totals[at] >= rates[at] / 5 * 3 / 4 and faded.sent[at] <= rates[at] / 5
+    ward.set_rate(end, rates[at])
+  }
+
+  ward.run_for(1m)
+  expect ward.measure(1s).mean_rates == rates
+}
+
+type Depth = Int where 10 <= it <= 100
+type Percent = Int where 0 <= it <= 10
+type QueueLimit = Int where 4000 <= it <= 2_000_000
+type Onset = Int where 1 <= it <= 1000
+
+test "any fade down to a tenth is followed in each direction, and so is its end" (
+  percents: [Depth; 2],
+  queue_limit: QueueLimit?,
+  loss: Percent,
+  onset: Onset,
+  seed: u32,
+) {
+  set_time_limit(120s)
+  set_rates = [usual.uplink_rate, usual.downlink_rate]
+  rates = [set_rates[0] * percents[0] / 100, set_rates[1] * percents[1] / 100]
+  weather = Weather { loss: F64(loss) / 100.0 }
+
+  var informed =
+    Ward.new(uploads: 1, settings: Settings { uplink_rate: rates[0], downlink_rate: rates[1] })
+  informed.hop.set_weather(weather)
+  informed.run_for(30s)
+  ideal = informed.measure(1m)
+
+  var ward = Ward.new(uploads: 1, seed: seed)
+  ward.run_for(10ms * onset)
+  ward.hop.set_weather(weather)
+  for at, end in End.all {
+    ward.set_rate(end, rates[at])
+    if queue_limit is some(limit) { ward.channel(end).queue_limit = limit }
+  }
+
+  ward.run_for(30s)
+  faded = ward.measure(1m)
+  if loss == 0 { expect faded.percent_echoed() >= 95 }
+  for at, end in End.all {
+    expect faded.totals[at] >= ideal.totals[at] * 80 / 100
+    expect faded.sent[at] <= rates[at] * 115 / 100
+    ward.set_rate(end, set_rates[at])
+  }
+
+  ward.run_for(20s)
+  lifted = ward.measure(1s)
+  for at in 0..2 { expect lifted.mean_rates[at] == set_rates[at] }
 }
