@@ -221,18 +221,28 @@ fn Gauge.watch_cruise(
   }
 }
 
-// If slowing down hasn't stopped the losses, they may be the weather's, and slowing further would
-// only lead to the floor. A probe tells: a full modem passes no more when it's given more.
 fn Gauge.answer_losses(edit self, lossy: Stretch, now: MonotonicTime) {
   @deepest_queue = 0.0
-  if not @is_faded() { return @slow_down(lossy, now) }
-  @loss_watch.excuse(lossy)
-  @probe(streak: 0, now)
+
+  // If slowing down hasn't stopped the losses, they may be the weather's, and slowing further would
+  // only lead to the floor. A probe tells: a full modem passes no more when it's given more.
+  if @is_faded() {
+    @loss_watch.excuse(lossy)
+    return @probe(streak: 0, now)
+  }
+
+  // The modem may have been idle between bursts, so this goes by the share that got through.
+  @rate = @bounded(F64(@rate) * @carried(lossy) / offered(lossy, @rate))
+  @start_draining(lossy, may_be_route: false, now)
 }
 
 fn Gauge.slow_down(edit self, overload: Stretch, now: MonotonicTime, may_be_route: Bool = false) {
   // A few packets on a longer route say nothing about the rate.
   @measure(overload, least_load: if may_be_route { @rate / 2 } else { @bounds.floor })
+  @start_draining(overload, may_be_route, now)
+}
+
+fn Gauge.start_draining(edit self, overload: Stretch, may_be_route: Bool, now: MonotonicTime) {
   @loss_watch.note_overload()
   @drain(Drain { start: now, end: now, measured_to: overload.to, may_be_route }, overload.to, now)
 }

@@ -254,14 +254,10 @@ type Percent = Int where 0 <= it <= 10
 type QueueLimit = Int where 4000 <= it <= 2_000_000
 type Onset = Int where 1 <= it <= 1000
 
-test "any fade down to a tenth is followed in each direction, and so is its end" (
-  percents: [Depth; 2],
-  queue_limit: QueueLimit?,
-  loss: Percent,
-  onset: Onset,
-  seed: u32,
-) {
-  set_time_limit(120s)
+data Fade { percents: [Depth; 2], queue_limit: QueueLimit?, loss: Percent, onset: Onset, seed: u32 }
+
+fn follow(fade: Fade) {
+  Fade { percents, queue_limit, loss, onset, seed } = fade
   set_rates = [usual.uplink_rate, usual.downlink_rate]
   rates = [set_rates[0] * percents[0] / 100, set_rates[1] * percents[1] / 100]
   weather = Weather { loss: F64(loss) / 100.0 }
@@ -292,4 +288,13 @@ test "any fade down to a tenth is followed in each direction, and so is its end"
   ward.run_for(20s)
   lifted = ward.measure(1s)
   for at in 0..2 { expect lifted.mean_rates[at] == set_rates[at] }
+}
+
+test "any fade down to a tenth is followed in each direction, and so is its end" (fade: Fade) {
+  set_time_limit(120s)
+  follow(fade)
+}
+
+test "a fade that the first bursts meet, in a modem that holds two packets" {
+  follow(Fade { percents: [10, 12], queue_limit: 4000, loss: 9, onset: 1, seed: 11 })
 }
