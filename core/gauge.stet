@@ -252,7 +252,10 @@ fn Gauge.drain(edit self, drain: Drain, reading: Reading, now: MonotonicTime) {
   unqueued_end = reading.sent_at + @airtime(@departures.outstanding())
 
   // Whatever the far clock says, the packet can't have waited for longer than it has been gone.
-  queue = min(@queue_watch.queue, now - reading.sent_at)
+  var queue = min(@queue_watch.queue, now - reading.sent_at)
+
+  // Any of a real queue that's left would be taken for a longer route.
+  if drain.may_be_route { queue += min_margin + @airtime(@bounds.packet_size) }
   @phase = :draining(Drain { ..drain, end: max(unqueued_end, drain.start) + queue })
 }
 
@@ -363,7 +366,9 @@ fn Gauge.share_passed(self, stretch: Stretch, pace: Rate) -> F64 {
 // What the hop carried is its rate if it was given more, and otherwise only the least that that is.
 fn Gauge.measure(edit self, stretch: Stretch, least_load: Int) {
   (load, carried) = (offered(stretch, @rate), @carried(stretch))
-  is_overloaded = carried < load * keeping_up and load > F64(least_load)
+
+  // In a fade, even the slightest overload means that the rate is too high by all of its headroom.
+  is_overloaded = (@is_faded() or carried < load * keeping_up) and load > F64(least_load)
   if is_overloaded or carried > F64(@rate) { @rate = @bounded(carried) }
 }
 

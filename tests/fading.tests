@@ -298,3 +298,14 @@ test "any fade down to a tenth is followed in each direction, and so is its end"
 test "a fade that the first bursts meet, in a modem that holds two packets" {
   follow(Fade { percents: [10, 12], queue_limit: 4000, loss: 9, onset: 1, seed: 11 })
 }
+
+test "a rate that was measured a tenth too high is corrected" {
+  var ward = Ward.new(downloads: 1, uploads: 1, seed: 9596)
+  for end in End.all { ward.channel(end).queue_limit = 16_000 }
+  ward.run_for(20s)
+  ward.set_rate(:station, 25_000)
+  ward.set_rate(:gateway, 162_500)
+  ward.run_for(30s)
+  faded = ward.measure(1m)
+  expect faded.percent_echoed() >= 95 and faded.sent[0] <= 25_000
+}
