@@ -23,6 +23,10 @@ README.md gives the limits to these.
 - In a fade down to a fiftieth, bytes keep arriving and the hop doesn't count as down. Recovery may take 60 s.
 - Random loss of up to 10%, jitter of up to 50 ms each way, a changed round trip, quiet senders and slow receivers aren't fades. Following the rate costs transfers at most 5% with those, after 30 s to learn a round trip, and 2% on a clear hop.
 - The rate that a proxy gives its host starts at the set rate, even after a restart, and is always between 1 and that.
+- A proxy keeps the rate that it has found through quiet times, outages and the far proxy's restart.
+- In a fade, even an idle proxy sends filler, which takes about a sixth of the real rate, so as to notice the fade's end.
+- When the route gets longer, the flows pause once, for a little more than the added delay, to tell that from a queue.
+- In the simulated modem, a new rate applies to the bytes that are already queued, the queue counts what's left of the packet being transmitted, and `bytes_sent` includes dropped packets.
 - Each direction has a fixed part of the pool: its flows' reserves, plus a share of the rest in proportion to its rate. Otherwise two proxies that were both full of outgoing bytes would wait for each other forever.
 - A flow with at most 256 bytes waiting counts as interactive, and may send once after each bulk packet. One with more takes turns with the bulk transfers, apart from its first packet after a pause.
 - A destination is at most 255 bytes, and means nothing to the proxies.
@@ -34,5 +38,5 @@ README.md gives the limits to these.
 - After `give_up_after` with nothing acknowledged, flows fail with `:hop_down`, and `open` is refused until the hop answers again. A slow or stalled receiver is never timed out.
 - When one proxy restarts, the other's flows fail with `:proxy_restarted`, and nothing is delivered twice. That includes flows that the other opened before it had learned of the restart, which takes a round trip and a half on a clear hop.
 - A packet from an earlier run or from a stray proxy is ignored with no error. A stray's greetings are answered, since it might be a restart, but the answers take at most 1% of a busy hop.
-- An idle proxy pings about eight times in each `give_up_after`.
+- On a hop with no fade, an idle proxy pings about eight times in each `give_up_after`.
 - A host may be slow to take events, and isn't timed out for it. Until it takes `:aborted`, `write`, `close` and `mark_delivered` on that flow fail with `:flow_is_over`, and a new flow for the same slot waits.

@@ -1,5 +1,5 @@
 # splitproxy
-A pair of proxies for one long satellite hop, as a Stet package. Each proxy acknowledges its local senders at once, and keeps their bytes until the real receiver at the other end has them. All flows share one fixed pool, and each sender's window follows how fast the far side drains, so downloads can't crowd out interactive work. Closes and failures are passed on as they happened.
+A pair of proxies for one long satellite hop, as a Stet package. Each proxy acknowledges its local senders at once, and keeps their bytes until the real receiver at the other end has them. All flows share one fixed pool, and each sender's window follows how fast the far side drains, so downloads can't crowd out interactive work. When snow slows the hop, the proxies follow its real rate by themselves. Closes and failures are passed on as they happened.
 
     sender <-> station proxy <~~~ 600 ms ~~~> gateway proxy <-> receiver
 
@@ -46,6 +46,18 @@ fn main() {
 
 demo/main.stet is a fuller pair of hosts, with two downloads and a nurse typing. Build and run it with `stet build demo/main.stet -o tmp/demo && tmp/demo`. It fetches 20 MB in 20 simulated seconds, where a 64 KiB window would need 183, while a typical key still echoes in 620 ms.
 
+To simulate a fade, change either direction of the hop at any time:
+
+```stet
+hop.downlink.queue_limit = 16_000        // In bytes. By default, a modem's queue is endless.
+hop.downlink.set_rate(250_000, hop.now)  // The proxies aren't told.
+hop.run_for(30s)                         // Or run your hosts, with a download going.
+Console.print("{hop.gateway.rate()} bytes a second, {hop.downlink.dropped_packets} packets dropped")
+hop.downlink.set_rate(settings.downlink_rate, hop.now)  // The fade lifts.
+```
+
+A direction's `weather` and `delay` can be changed too.
+
 ## Calls
 | For a local connection | |
 |-|-|
@@ -66,6 +78,7 @@ An event isn't repeated, so after `:readable` keep going until nothing is undeli
 | `receive_packet(bytes, now)` | Takes a datagram from the far proxy. If it fails, carry on with the next. |
 | `next_packet(now, edit packet)` | Runs the timers, and writes a datagram if one is due. |
 | `next_wake()` | When to call `next_packet` again. |
+| `rate()` | The bytes a second that this proxy now takes its own direction to carry, for showing to staff. It starts at the set rate, and is always between 1 and that. |
 
 On a real hop, loop as `Simulation.step` does: pass in the datagrams, take the events, call `next_packet` until it returns false, and wait for input or `next_wake()`. `held`, `promised`, `free_space`, `used_space` and `is_hop_down` are for monitoring.
 
@@ -73,7 +86,7 @@ Both proxies need the same `Settings`. Only the rates have no default.
 
 | Setting | Default | |
 |-|-|-|
-| `uplink_rate`, `downlink_rate` | | The bytes a second that each proxy may send. Leave a margin for your datagrams' headers. |
+| `uplink_rate`, `downlink_rate` | | The most bytes a second that each proxy may send. Leave a margin for your datagrams' headers. |
 | `round_trip` | 600 ms | A first guess, which the proxies refine. |
 | `pool_size` | 16 MiB | Each proxy's buffer. For full speed with loss, allow six round trips at both rates, plus about `4 * max_flows * min_window` of reserves. |
 | `max_flows` | 64 | How many flows each end may have opened at a time. |
@@ -86,6 +99,7 @@ Both proxies need the same `Settings`. Only the rates have no default.
 - **Windows** (core/ledger.stet). Every flow has a reserve. Beyond that it may borrow four round trips' worth of what its receiver drains, and less as the pool fills.
 - **The pool** (core/pool.stet) is allocated once, in blocks of 2 KiB. The far proxy holds only bytes that the near one is still keeping, so it needs no window of its own.
 - **The hop** (relay.stet, core/link.stet, core/wire.stet) carries numbered, checksummed packets, and lost ones are sent again. They are paced at the hop's rate. Busy flows take turns, and quiet ones and small writes go first.
+- **Fades** (core/gauge.stet, core/receipts.stet). The far proxy sends receipts that say when packets arrived, and how many bytes have, so each direction is measured on its own. A delay that keeps growing, or heavy loss, means a fade. The proxy then lets the modem drain, and sends at 93% of what came out of it. Every five seconds or so it tries a fifth more for a moment, with filler if its senders are quiet, and it climbs quickly when that gets through. At the rates above, a fade down to a tenth is followed within 30 s and its end within 20 s. Transfers get about 95% of what they would with the real rate set, and keys still echo within 900 ms. Thinner and longer hops take longer.
 - **Restarts** (core/pairing.stet). The proxies pair by a handshake on random tickets, and a proxy only leaves its partner for one that has just heard from it. The old flows then fail with `:proxy_restarted`. Packets from earlier runs, and proxies that never hear an answer, can't do that. On a clear hop, a restarted proxy's first bytes arrive after two and a half round trips.
 
 ## Limits
@@ -93,7 +107,14 @@ Both proxies need the same `Settings`. Only the rates have no default.
 - **A host must drop the `FlowId`s of a proxy that it has replaced.** One of those can name a flow in the new proxy.
 - **Deliberate forgery is believed.** Packets aren't encrypted or authenticated, so on an open network put them in a tunnel.
 - **Each end can only have one proxy that hears and answers.** Two take the hop from each other, which aborts their flows. Once one is gone, the other is found again within about `give_up_after`.
-- **The hop is assumed to be yours alone, at the rates that you set.** There's no congestion control, so on a slower hop, keys wait behind downloads in the modem. At 80% of the rate they took 10 s.
+- **A fade is whatever makes the delay keep growing, or loses over 12% of the bytes.** Anything else is taken for weather or a new route. So:
+  - A fade is only found once the senders offer more than it can carry, and the 30 s count from then.
+  - A fade to 88% or more isn't found if the modem holds under about 120 ms of bytes. What it drops is just sent again.
+  - Random loss of over 10%, or jitter of over 50 ms, may be taken for a fade, until a probe shows that sending faster gets more through. Lasting loss of 15% to 50% cost busy transfers up to about an eighth.
+  - A round trip that shrinks looks like heavy jitter at first, so a fade at that very moment can take a minute to follow.
+- **The rate doesn't go below a 64th of the set rate,** or four packets in each `give_up_after`. In a fade deeper than that, keys wait in the modem, and the hop may count as down.
+- **Silence might be a fade in both directions.** After sending two round trips' worth with no receipt, a proxy only trickles. So a transfer resumes up to about a second after an outage ends.
+- **The hop is assumed to be yours alone.** Others' traffic on it looks like a fade, and the proxies give way.
 - **Heavy reordering costs speed.** A packet that's overtaken by more than an eighth of a round trip is sent again. With up to 100 ms of jitter each way, a download lost a fifth.
 - **A stalled receiver keeps its space** until it reads or its host aborts it. Several of those can slow other downloads to about `min_window` a round trip.
 
@@ -109,6 +130,8 @@ Proved:
 - **A receiver gets what arrived.** Each byte from `peek` is one that a packet had for that flow, at that offset.
 - **No flow outlives its pairing.** A proxy only sends or takes a flow's bytes in a pairing that it holds to be mutual, and when that ends, every unfinished flow is aborted. Only a greeting that names the proxy's next ticket ends one, and a packet with any tag but its present one is ignored.
 - **A failure isn't hidden.** An aborted flow never gives `:ended` or `:finished`, and its last event can only be `:aborted`, with its first failure.
+- **The set rate is a ceiling.** Each packet waits until those before it have had their time at the set rate, in whole microseconds, and at most 4 ms of unused time is made up. `rate()` starts at the set rate, and is always between 1 and that.
+- **A proxy never slows to a stop.** Nothing from the hop lengthens the longest that flows can be held back, and a packet that's sent holds them for at most its time at a 512th of the set rate. Once that's over, a paired proxy with a flow in line for a turn asks to be woken, and sends a packet. That the flows' bytes get into those packets is only tested.
 - **The pool is fixed.** It's at most `pool_size` and never grows, no two streams share a block, and a flow that's over has none.
 - **No call of a `Proxy` panics,** short of about 2^56 bytes in a stream, or 2^56 flows or packets in a run. Running out of memory isn't covered, and nor is the simulated hop.
 - The ledger lends a flow no more once it has four round trips' worth of its drain rate. Measuring that rate is only tested.
@@ -119,4 +142,5 @@ Only tested:
 - **That anything happens in the end:** the proxies find each other, lost bytes are sent again, a host gets each event, a failure reaches the far host, silence aborts flows, slots are used again, and the far pool has room for what's sent.
 - tests/storm.tests checks the end-to-end rules and progress against a plain record, with many flows under loss, reordering, duplicates, damage, outages and restarts. It varies the windows, the round trip and the pool, and has hosts that are slow to take events.
 - Throughput, shares by drain rate, and a keystroke's delay in each direction on a full hop with up to 10% loss (tests/sharing.tests). That file also tries steady typing beside up to 31 bulk transfers, round trips that are guessed wrong or change, hops as thin as 200 bytes a second, and a fast direction whose acknowledgments share a thin one with uploads.
+- **That a fade is followed,** how soon and how well, that other things aren't taken for one, and that one down to a fiftieth aborts no flow. tests/fading.tests draws fades in both directions with any queue and loss, and core/gauge.tests tries false receipts and a far clock that jumps or drifts. The figures are statistical: with 10% loss and a modem that holds only a few packets, a rare run misses one.
 - A stream of over 4 GiB, and 32,768 flows at once (test/volume.stet). One core moved about 1.3 GB/s on one flow, counting both proxies and the simulated hop.

@@ -1,5 +1,5 @@
 // The proxies follow the hop's real rate.
-import ../simulation { Weather }
+import ../simulation { Channel, Weather }
 import ../splitproxy { End, Settings }
 import ./helpers { changes }
 import ./ward { Ward, usual }
@@ -135,6 +135,11 @@ test "loss, jitter and a longer round trip aren't fades" {
 
   var ward = Ward.new()
   ward.run_for(10s)
+  if each(false, true) {  // The packets that are on the hop are lost, too.
+    ward.hop.uplink = Channel.new(usual.uplink_rate, delay, seed: 0)
+    ward.hop.downlink = Channel.new(usual.downlink_rate, delay, seed: 1)
+  }
+
   ward.hop.set_weather(weather)
   ward.hop.uplink.delay = delay
   ward.hop.downlink.delay = delay
