@@ -41,7 +41,12 @@ type Probe {
 }
 
 // The overload ended at `start`, and the modem should be empty at `end`.
-type Drain { start: MonotonicTime, end: MonotonicTime, measured_to: Reading, may_be_route: Bool }
+type Drain {
+  start: MonotonicTime,
+  end: MonotonicTime = MonotonicTime.distant_future(),
+  measured_to: Reading,
+  may_be_route: Bool,
+}
 
 type Phase = cruising(MonotonicTime) | probing(Probe) | draining(Drain)
 
@@ -244,7 +249,7 @@ fn Gauge.slow_down(edit self, overload: Stretch, now: MonotonicTime, may_be_rout
 
 fn Gauge.start_draining(edit self, overload: Stretch, may_be_route: Bool, now: MonotonicTime) {
   @loss_watch.note_overload()
-  @drain(Drain { start: now, end: now, measured_to: overload.to, may_be_route }, overload.to, now)
+  @drain(Drain { start: now, measured_to: overload.to, may_be_route }, overload.to, now)
 }
 
 // Works out when the modem will have transmitted all that has followed a reading's packet.
@@ -252,11 +257,14 @@ fn Gauge.drain(edit self, drain: Drain, reading: Reading, now: MonotonicTime) {
   unqueued_end = reading.sent_at + @airtime(@departures.outstanding())
 
   // Whatever the far clock says, the packet can't have waited for longer than it has been gone.
-  var queue = min(@queue_watch.queue, now - reading.sent_at)
+  var end = max(unqueued_end, drain.start) + min(@queue_watch.queue, now - reading.sent_at)
 
   // Any of a real queue that's left would be taken for a longer route.
-  if drain.may_be_route { queue += min_margin + @airtime(@bounds.packet_size) }
-  @phase = :draining(Drain { ..drain, end: max(unqueued_end, drain.start) + queue })
+  if drain.may_be_route { end += min_margin + @airtime(@bounds.packet_size) }
+
+  // A packet of the trickle can only show that the modem dropped the rest, or has sped up.
+  if reading.sent_at > drain.start { end = min(end, drain.end) }
+  @phase = :draining(Drain { ..drain, end })
 }
 
 fn Gauge.watch_drain(edit self, drain: Drain, reading: Reading, now: MonotonicTime) {
@@ -265,7 +273,7 @@ fn Gauge.watch_drain(edit self, drain: Drain, reading: Reading, now: MonotonicTi
     return @cruise(now)
   }
 
-  if reading.sent_at > drain.start { return }
+  if reading.sent_at > drain.start { return @drain(drain, reading, now) }
   if not drain.may_be_route {
     @deepest_queue = max(@deepest_queue, @queue_watch.queue.float_seconds() * F64(@rate))
   }
@@ -342,11 +350,7 @@ fn Gauge.judge_probe(
     @rate = (@rate + @bounded(@carried(stretch))) / 2
   }
 
-  @drain(
-    Drain { start: probe.end, end: now, measured_to: latest, may_be_route: false },
-    latest,
-    now,
-  )
+  @drain(Drain { start: probe.end, measured_to: latest, may_be_route: false }, latest, now)
 }
 
 // How much of a probe's load the modem may have passed.

@@ -314,3 +314,17 @@ test "a rate that was measured a tenth too high is corrected" {
   faded = ward.measure(1m)
   expect faded.percent_echoed() >= 95 and faded.sent[0] <= 25_000
 }
+
+test "the flows don't wait for a backlog that the modem has dropped" {
+  var ward = Ward.new(uploads: 3, seed: 524)
+  for end in End.all { ward.channel(end).queue_limit = 16_000 }
+  ward.run_for(3s)
+  ward.hop.set_weather(Weather { jitter: 50ms })
+  ward.set_rate(:station, 2500)
+  ward.set_rate(:gateway, 25_000)
+  ward.run_for(6670ms)
+  ward.set_rate(:station, usual.uplink_rate)
+  ward.set_rate(:gateway, usual.downlink_rate)
+  ward.run_for(1m)
+  expect ward.measure(1s).mean_rates == [usual.uplink_rate, usual.downlink_rate]
+}
