@@ -99,7 +99,7 @@ Both proxies need the same `Settings`. Only the rates have no default.
 - **Windows** (core/ledger.stet). Every flow has a reserve. Beyond that it may borrow four round trips' worth of what its receiver drains, and less as the pool fills.
 - **The pool** (core/pool.stet) is allocated once, in blocks of 2 KiB. The far proxy holds only bytes that the near one is still keeping, so it needs no window of its own.
 - **The hop** (relay.stet, core/link.stet, core/wire.stet) carries numbered, checksummed packets, and lost ones are sent again. They are paced at the hop's rate. Busy flows take turns, and quiet ones and small writes go first.
-- **Fades** (core/gauge.stet, core/receipts.stet). The far proxy sends receipts that say when packets arrived, and how many bytes have, so each direction is measured on its own. A delay that keeps growing, or heavy loss, means a fade. The proxy then lets the modem drain, and sends at 93% of what came out of it. Every five seconds or so it tries a fifth more for a moment, with filler if its senders are quiet, and it climbs quickly when that gets through. At the rates above, a fade down to a tenth is followed within 30 s and its end within 20 s. Transfers get about 95% of what they would with the real rate set, and keys still echo within 900 ms. Thinner and longer hops take longer.
+- **Fades** (core/gauge.stet, core/receipts.stet). The far proxy sends receipts that say when packets arrived, and how many bytes have, so each direction is measured on its own. A delay that keeps growing, or heavy loss, means a fade. The proxy then lets the modem drain, and sends at 93% of what came out of it. Every five seconds or so it tries a fifth more for a moment, with filler if its senders are quiet, and it climbs quickly when that gets through. At the rates above, a fade down to a tenth is followed within 30 s and its end within 20 s. Transfers get about 90% of what they would with the real rate set, and keys still echo within 900 ms. Thinner and longer hops take longer.
 - **Restarts** (core/pairing.stet). The proxies pair by a handshake on random tickets, and a proxy only leaves its partner for one that has just heard from it. The old flows then fail with `:proxy_restarted`. Packets from earlier runs, and proxies that never hear an answer, can't do that. On a clear hop, a restarted proxy's first bytes arrive after two and a half round trips.
 
 ## Limits
@@ -126,7 +126,7 @@ Proved:
 - **A promise stands.** A flow's window only shrinks by what's written to it, or when it's closed or aborted. An open flow's held bytes and window together are at least `min_window`, whatever the others hold.
 - **Acknowledged bytes are kept.** The pool's memory has each one, unchanged, until a packet for that flow says that it was delivered, or the flow is aborted. Only three things abort a flow: its host, a packet that reports its failure or ends the pairing, and `give_up_after` since the link last noted an acknowledgment. That it notes each one is only tested.
 - **A close is confirmed last.** `:close_confirmed` and `:finished` only come after a packet for that flow has confirmed the close, and said that every byte written was delivered. A host is only told `:ended` when it has marked as many bytes delivered as a packet said the stream has.
-- **Packets tell the truth.** Every packet fits `packet_size`, and decodes to what was encoded. Its bytes are the sender's, at their offsets. It reports just what the host has marked as delivered, gives an end only after `close`, and confirms one only after the host has taken `:ended`.
+- **Packets tell the truth.** Every packet fits `packet_size`, and decodes to what was encoded. Its bytes are the sender's, at their offsets, or else filler that names no flow. It reports just what the host has marked as delivered, gives an end only after `close`, and confirms one only after the host has taken `:ended`.
 - **A receiver gets what arrived.** Each byte from `peek` is one that a packet had for that flow, at that offset.
 - **No flow outlives its pairing.** A proxy only sends or takes a flow's bytes in a pairing that it holds to be mutual, and when that ends, every unfinished flow is aborted. Only a greeting that names the proxy's next ticket ends one, and a packet with any tag but its present one is ignored.
 - **A failure isn't hidden.** An aborted flow never gives `:ended` or `:finished`, and its last event can only be `:aborted`, with its first failure.
