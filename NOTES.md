@@ -1,18 +1,23 @@
 # Notes
 
+## Open questions
+- Should a stream of small writes give way to an urgent transfer? A flow with at most 256 bytes waiting can't be told from typing, so by rule 6 it still goes first, and isn't one of the transfers of which an urgent one gets nine tenths. Many such flows can slow an urgent transfer.
+
 ## Rules that must always hold
 1. The windows promised to senders never add up to more than the free buffer space, and a promise is never taken back from a sender that is still sending.
 2. A byte that was acknowledged is kept until the far proxy confirms it or the connection is aborted. The far proxy confirms a byte only once the real receiver has it.
 3. The receiver gets the sender's bytes, in order and once each, whatever the hop does to the packets.
 4. A clean close is confirmed only after every byte has reached the real receiver.
 5. A failure reaches both ends as a failure, and never looks like a clean close.
-6. Bulk transfers and stalled receivers can't crowd out interactive work, in the pool or on the hop, even a faded one.
+6. Bulk transfers, urgent or not, and stalled receivers can't crowd out interactive work, in the pool or on the hop, even a faded one.
 7. The pool never grows, and a flow that is over gives all of its space back.
 8. Bytes only reach the receiver of the flow that they were written to, and a close is confirmed only once that receiver has them all, whatever a host has lost between starts.
 9. Two running proxies on a working hop find each other, without anyone restarting either.
 10. A stray or stale packet never aborts a flow between the two proxies that are running.
 11. A proxy never sends faster than its set rate allows, and never slows to a stop, whatever packets it's given.
 12. A fade never takes back a promised window or costs an acknowledged byte, and one down to a fiftieth of the set rate aborts no flow.
+13. A flow is urgent only if its own host has marked it, and hasn't taken the mark off since.
+14. A mark never loses or reorders a flow's bytes, or aborts any flow.
 
 README.md gives the limits to these.
 
@@ -29,6 +34,10 @@ README.md gives the limits to these.
 - In the simulated modem, a new rate applies to the bytes that are already queued, the queue counts what's left of the packet being transmitted, and `bytes_sent` includes dropped packets.
 - Each direction has a fixed part of the pool: its flows' reserves, plus a share of the rest in proportion to its rate. Otherwise two proxies that were both full of outgoing bytes would wait for each other forever.
 - A flow with at most 256 bytes waiting counts as interactive, and may send once after each bulk packet. One with more takes turns with the bulk transfers, apart from its first packet after a pause.
+- A host can mark or unmark any of its flows, whichever end opened it, and even after closing it. For a flow that's over, both fail with `:flow_is_over`, and it isn't urgent. A mark covers only the bytes that this host writes, including those that are waiting.
+- Urgent transfers share evenly at least nine tenths of what all the transfers in their direction get, in a fade too, so long as their senders, receivers and windows keep up. A mark doesn't change the rules for windows.
+- Ordinary transfers share whatever the urgent ones leave, and the other direction keeps its speed. At the rates above, a mark takes full effect within 5 s, and so does taking it off.
+- Beside urgent transfers, the ordinary ones keep about a twentieth between them, so that they don't stop. A first packet after a pause comes out of that, and still goes ahead unless they're eight packets over it.
 - A destination is at most 255 bytes, and means nothing to the proxies.
 - A flow may be opened before the proxies have found each other. Its bytes are acknowledged, and wait.
 - A close is confirmed to the sender only after the far host has taken `:ended`.
@@ -39,4 +48,4 @@ README.md gives the limits to these.
 - When one proxy restarts, the other's flows fail with `:proxy_restarted`, and nothing is delivered twice. That includes flows that the other opened before it had learned of the restart, which takes a round trip and a half on a clear hop.
 - A packet from an earlier run or from a stray proxy is ignored with no error. A stray's greetings are answered, since it might be a restart, but the answers take at most 1% of a busy hop.
 - On a hop with no fade, an idle proxy pings about eight times in each `give_up_after`.
-- A host may be slow to take events, and isn't timed out for it. Until it takes `:aborted`, `write`, `close` and `mark_delivered` on that flow fail with `:flow_is_over`, and a new flow for the same slot waits.
+- A host may be slow to take events, and isn't timed out for it. Until it takes `:aborted`, `write`, `close`, `set_urgent` and `mark_delivered` on that flow fail with `:flow_is_over`, and a new flow for the same slot waits.
