@@ -330,6 +330,18 @@ pub fn Proxy.close(edit self, flow: FlowId) fails Refusal {
   @send_status(slot)
 }
 
+// Marks a flow as urgent, or takes the mark off. The bytes that this host writes to an urgent flow,
+// even those that are already waiting, go ahead of ordinary transfers. The flow may be closed.
+pub fn Proxy.set_urgent(edit self, flow: FlowId, is_urgent: Bool) fails Refusal {
+  slot = @live_slot(flow)
+  if is_urgent { @turns.mark(slot) } else { @turns.unmark(slot) }
+}
+
+// Whether this host's mark is on the flow. One that's over isn't urgent.
+pub fn Proxy.is_urgent(self, flow: FlowId) -> Bool {
+  @is_live(flow) and @turns.marked.has(flow.slot)
+}
+
 // Drops the flow's bytes in both directions, and tells both hosts why with :aborted. It does
 // nothing if the flow is already over.
 pub fn Proxy.abort(edit self, flow: FlowId, failure: Failure) {
@@ -423,6 +435,7 @@ pub fn Proxy.next_event(edit self) -> Event? {
     @changed.add(slot)
     if @flows[slot].is_retired {
       release_space(slot, edit @flows[slot], edit @pool, edit @ledger)
+      @turns.unmark(slot)
       @vacate_if_free(slot)
     }
 
@@ -528,6 +541,7 @@ fn Proxy.fail_flow(edit self, slot: Slot, failure: Failure) {
   if not @flows[slot].is_live() or @flows[slot].is_complete() { return }
   @flows[slot].failure = failure
   release_space(slot, edit @flows[slot], edit @pool, edit @ledger)
+  @turns.unmark(slot)
   @send_status(slot)
   @changed.add(slot)
 }

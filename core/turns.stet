@@ -35,8 +35,9 @@ const small_write = 256
 pub type Turns {
   waking: SlotQueue,
   busy: SlotQueue,
-  hurrying: SlotQueue,       // Busy flows that may have a small write.
+  hurrying: SlotQueue,  // Busy flows that may have a small write.
   hurry_left: Size? = none,  // How many of those may still go. It's counted after a large packet.
+  pub readonly marked: Set<Slot> = Set(),  // The urgent flows.
 }
   claim @waking.is_queued.size == @busy.is_queued.size
   claim @hurrying.is_queued.size == @busy.is_queued.size
@@ -56,6 +57,10 @@ pub fn Turns.wake(edit self, slot: Slot) {
 
   if @busy.is_queued[slot] { @hurrying.add(slot) } else { @waking.add(slot) }
 }
+
+pub fn Turns.mark(edit self, slot: Slot) { @marked.add(slot) }
+
+pub fn Turns.unmark(edit self, slot: Slot) { @marked.swap_remove(slot) }
 
 // `waiting` gives how many bytes a flow would send next, or none if it has nothing to say.
 //

@@ -15,6 +15,7 @@ pub data Side {
   written: List<u8> = [],
   edge: Int = 0,  // The furthest that a window has reached.
   has_closed: Bool = false,
+  is_urgent: Bool = false,
   delivered: Size = 0,
   is_readable: Bool = false,
   is_blocked: Bool = false,  // A write fell short, and :writable hasn't come since.
@@ -59,6 +60,8 @@ fn Hosts.live_flow(edit self, number: Size, end: End) -> FlowId? {
       expect proxy.window(flow) == 0 and proxy.held(flow) == 0 and proxy.undelivered(flow) == 0
       expect proxy.close(flow) fails :flow_is_over
       expect proxy.mark_delivered(flow, 0) fails :flow_is_over
+      expect proxy.set_urgent(flow, true) fails :flow_is_over
+      expect not proxy.is_urgent(flow)
       side.is_dropped = true
       return none
     }
@@ -114,6 +117,12 @@ pub fn Hosts.close(edit self, number: Size, end: End) {
   flow = @live_flow(number, end) else return
   @hop.proxy(end).close(flow)
   @connections[number][Int(end)].has_closed = true
+}
+
+pub fn Hosts.set_urgent(edit self, number: Size, end: End, is_urgent: Bool) {
+  flow = @live_flow(number, end) else return
+  @hop.proxy(end).set_urgent(flow, is_urgent)
+  @connections[number][Int(end)].is_urgent = is_urgent
 }
 
 pub fn Hosts.abort(edit self, number: Size, end: End, failure: Failure) {
@@ -198,6 +207,7 @@ fn Hosts.check_space(edit self, end: End) {
     windows += proxy.window(flow)
     stored += proxy.held(flow) + proxy.undelivered(flow)
     expect proxy.held(flow) >= side.written.size - far_delivered
+    expect proxy.is_urgent(flow) == side.is_urgent
     if not side.has_closed {
       expect side.written.size + proxy.window(flow) >= side.edge
       expect proxy.held(flow) + proxy.window(flow) >= @settings.min_window

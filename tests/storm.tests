@@ -27,6 +27,7 @@ data Storm {
   windows: Windows = :usual,
   orbit: Orbit = :stationary,
   is_slow: [Bool; 2] = [false, false],
+  has_marks: Bool = false,
 }
 
 const max_flows = 4
@@ -59,7 +60,8 @@ fn stormy_hosts(storm: Storm) -> Hosts {
   Hosts { settings, hop: Simulation.new(settings, weather, seed), rng, is_slow }
 }
 
-fn act(edit hosts: Hosts, trouble: Trouble) {
+fn act(edit hosts: Hosts, storm: Storm) {
+  Storm { trouble, has_marks, .. } = storm
   end = End.all[hosts.rng.below(2)]
   live = List
     .filled_by(hosts.connections.size, i => i)
@@ -92,6 +94,7 @@ fn act(edit hosts: Hosts, trouble: Trouble) {
       hosts.wakes_at[Int(end)] = hosts.hop.elapsed() + 3m
       hosts.run_for(3m)
     }
+    153..=162 if has_marks => hosts.set_urgent(number, end, hosts.rng.chance(0.6))
     else => hosts.run_for(1ms * hosts.rng.below(1000))
   }
 }
@@ -115,7 +118,7 @@ fn wind_down(edit hosts: Hosts) {
 fn run_storm(storm: Storm) {
   trouble = storm.trouble
   var hosts = stormy_hosts(storm)
-  for _ in 0..500 { act(edit hosts, trouble) }
+  for _ in 0..500 { act(edit hosts, storm) }
   wind_down(edit hosts)
 
   for sides in hosts.connections {
