@@ -234,7 +234,7 @@ pub fn Proxy.new(settings: Settings, end: End, random: RandomBytes, now: Monoton
     changed: SlotQueue.new(slots),
     unreported: SlotQueue.new(slots),
     report_at: now,
-    turns: Turns.new(slots),
+    turns: Turns.new(slots, u16(settings.packet_size)),
     link: new_link(settings, now),
     pacer: Pacer.new(settings.rate_from(end)),
     gauge: Gauge.new(settings.bounds_from(end), settings.round_trip, now),

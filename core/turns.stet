@@ -25,27 +25,58 @@ pub fn SlotQueue.pop(edit self) -> Slot? {
   slot
 }
 
+// The first flow with bytes to send, and how many. Those before it leave the queue.
+fn SlotQueue.find_sender(edit self, waiting: fn(Slot) -> Size?) -> (Slot, Size)? {
+  while @order.first() is some(slot) {
+    decreases @order.size
+
+    if waiting(slot) is some(size) and size > 0 { return (slot, size) }
+    _ = @pop()
+  }
+
+  none
+}
+
+fn SlotQueue.rotate(edit self) {
+  if @pop() is some(slot) { @add(slot) }
+}
+
 // The most bytes that count as a small write. If a bulk transfer's lost packets did, a key would
 // wait behind those.
 const small_write = 256
 
+// Urgent transfers send this many bytes for each one that the ordinary ones do. They need nine, and
+// the rest allows for small writes and lost packets.
+const urgent_weight = 19
+
 // Busy flows take turns, a packet each. One that has been quiet goes ahead of them for one packet,
 // as in FQ-CoDel. But a round can last longer than the gap between two keys, so after each large
 // packet, every busy flow with a small write goes ahead once too.
+//
+// A mark leaves that round as it is, so statuses and small writes go just as often. It only changes
+// who sends in the turns of ordinary transfers.
 pub type Turns {
+  packet_size: u16,
   waking: SlotQueue,
   busy: SlotQueue,
-  hurrying: SlotQueue,  // Busy flows that may have a small write.
+  hurrying: SlotQueue,       // Busy flows that may have a small write.
   hurry_left: Size? = none,  // How many of those may still go. It's counted after a large packet.
-  pub readonly marked: Set<Slot> = Set(),  // The urgent flows.
+
+  pub readonly marked: Set<Slot> = Set(),
+  urgent: SlotQueue,    // Marked flows that may have bytes.
+  ordinary: SlotQueue,  // Transfers in line for what those leave.
+  owed: Size = 0,       // The bytes that urgent flows may send before the next of those.
 }
   claim @waking.is_queued.size == @busy.is_queued.size
   claim @hurrying.is_queued.size == @busy.is_queued.size
+  claim @urgent.is_queued.size == @busy.is_queued.size
+  claim @ordinary.is_queued.size == @busy.is_queued.size
 
 pub spec fn Turns.slots(self) -> Int { @busy.is_queued.size }
 
-pub fn Turns.new(slots: Size) -> Turns {
-  Turns { waking: SlotQueue.new(slots), busy: SlotQueue.new(slots), hurrying: SlotQueue.new(slots) }
+pub fn Turns.new(slots: Size, packet_size: u16) -> Turns {
+  empty = SlotQueue.new(slots)
+  Turns { packet_size, waking: empty, busy: empty, hurrying: empty, urgent: empty, ordinary: empty }
 }
 
 pub fn Turns.is_empty(self) -> Bool { @waking.is_empty() and @busy.is_empty() }
@@ -56,9 +87,15 @@ pub fn Turns.wake(edit self, slot: Slot) {
   claim never panics
 
   if @busy.is_queued[slot] { @hurrying.add(slot) } else { @waking.add(slot) }
+  if @marked.has(slot) { @urgent.add(slot) }
 }
 
-pub fn Turns.mark(edit self, slot: Slot) { @marked.add(slot) }
+pub fn Turns.mark(edit self, slot: Slot) {
+  proved require slot < @slots()
+
+  @marked.add(slot)
+  @urgent.add(slot)
+}
 
 pub fn Turns.unmark(edit self, slot: Slot) { @marked.swap_remove(slot) }
 
@@ -89,9 +126,41 @@ pub fn Turns.next(edit self, waiting: fn(Slot) -> Size?) -> Slot? {
 
     size = waiting(slot) else continue
     @busy.add(slot)
-    if size > small_write { @hurry_left = none }
-    return slot
+    if size <= small_write { return slot }
+    @hurry_left = none
+    return if @marked.is_empty() { slot } else { @choose_sender(slot, size, waiting) }
   }
 
   none
 }
+
+// Which flow sends in the turn of one that has a large packet.
+fn Turns.choose_sender(edit self, owner: Slot, size: Size, waiting: fn(Slot) -> Size?) -> Slot {
+  proved require owner < @slots()
+
+  if @marked.has(owner) {
+    @repay(size)
+    return owner
+  }
+
+  @ordinary.add(owner)
+  next_urgent = @urgent.find_sender(slot => if @marked.has(slot) { waiting(slot) } else { none })
+  if @owed > 0 and next_urgent is some((slot, urgent_size)) {
+    @urgent.rotate()
+    @repay(urgent_size)
+    return slot
+  }
+
+  // This needn't be the owner, whose turn could be the lucky one in every round.
+  (sender, sender_size) = @ordinary.find_sender(slot => if @marked.has(slot) {
+    none
+  } else {
+    waiting(slot)
+  }) else return owner
+
+  @ordinary.rotate()
+  @owed = if next_urgent is none { 0 } else { urgent_weight * min(sender_size, @packet_size) }
+  sender
+}
+
+fn Turns.repay(edit self, size: Size) { @owed = max(@owed - min(size, @packet_size), 0) }

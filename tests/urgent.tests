@@ -1,8 +1,8 @@
 // A host marks a flow as urgent.
-import ../simulation { Simulation }
-import ../splitproxy { Settings }
+import ../simulation { Simulation, Weather }
+import ../splitproxy { End, Settings }
 import ./helpers { changes, connect, read_all }
-import ./ward { usual }
+import ./ward { Figures, Ward, usual }
 
 test "each host has its own mark on a flow, and marking or unmarking twice does no harm" {
   var hop = Simulation.new(usual)
@@ -58,4 +58,83 @@ test "a mark ends with its flow, and doesn't pass to the next one in its slot" {
   hop.station.set_urgent(second, true)
   expect hop.station.set_urgent(first, false) fails :flow_is_over
   expect hop.station.is_urgent(second) and not hop.station.is_urgent(first)
+}
+
+// Marks the first transfer, once they've all run for 10 s.
+fn Ward.mark_first(edit self) {
+  @run_for(10s)
+  @set_urgent(0, true)
+}
+
+// What happens from 5 s to 25 s after now.
+fn Ward.settled(edit self) -> Figures {
+  @run_for(5s)
+  @measure(20s)
+}
+
+test "an urgent scan overtakes twenty downloads, which then get the hop back" {
+  var ward = Ward.new(downloads: 20)
+  ward.run_for(10s)
+  ward.transfer(:gateway, size: 10_000_000)
+  ward.set_urgent(20, true)
+  deadline = ward.hop.now + 13s
+  while ward.transfers[20].delivered < 10_000_000 {
+    expect ward.hop.now <= deadline
+    ward.run_for(10ms)
+  }
+
+  ward.run_for(5s)
+  expect ward.measure(10s).downloads() >= 1_200_000
+}
+
+test "an urgent upload doesn't slow the downloads, and shares evenly again once it's unmarked" {
+  var ward = Ward.new(downloads: 3, uploads: 6)
+  ward.run_for(10s)
+  ward.set_urgent(3, true)
+  marked = ward.settled()
+  expect marked.speeds[3] >= 108_000 and marked.downloads() >= 1_200_000
+
+  ward.set_urgent(3, false)
+  expect ward.settled().speeds[3..].all(speed => 18_000 <= speed <= 23_000)
+}
+
+test "two urgent downloads share evenly among sixty, on flows that the station opened" {
+  var ward = Ward.new(downloads: 0)
+  for _ in 0..60 { ward.transfer(:station, size: 0) }
+  ward.run_for(3s)
+  for request in 0..60 { ward.reply(to: request) }
+  ward.run_for(10s)
+  for transfer in [60, 61] { ward.set_urgent(transfer, true) }
+  expect ward.settled().speeds[60..62].all(speed => speed >= 540_000)
+}
+
+test "a slow or stalled urgent download wastes none of the hop" {
+  var ward = Ward.new(downloads: 21)
+  ward.transfers[0].rate = 200_000
+  ward.mark_first()
+  slow = ward.settled()
+  expect slow.speeds[0] >= 190_000 and slow.downloads() >= 1_200_000
+  expect slow.speeds[1..].all(speed => speed >= 50_000)
+
+  ward.transfers[0].rate = 0
+  expect ward.settled().speeds[1..].sum() >= 1_200_000
+}
+
+test "an urgent download keeps its share in a fade with loss" {
+  var ward = Ward.new(downloads: 21, seed: each(0, 1, 2))
+  ward.mark_first()
+  ward.set_rate(:gateway, 250_000)
+  ward.hop.set_weather(Weather { loss: 0.02 })
+  ward.run_for(30s)
+  faded = ward.measure(1m)
+  expect faded.speeds[0] >= max(190_000, faded.downloads() * 9 / 10)
+}
+
+test "urgent transfers both ways don't delay a key, or stop the other transfers" {
+  var ward = Ward.new(downloads: 20, uploads: 20)
+  ward.mark_first()
+  ward.set_urgent(20, true)
+  marked = ward.settled()
+  expect marked.percent_echoed(within_time: 650ms) == 100
+  expect marked.speeds.all(speed => speed > 0)
 }

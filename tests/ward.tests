@@ -80,6 +80,23 @@ pub fn Ward.transfer(edit self, from: End, rate: Int = unlimited, size: Int = un
   @transfers.push(Transfer { from, sender, rate, size })
 }
 
+// Starts a transfer the other way on the flow of an earlier one, which has to have crossed.
+pub fn Ward.reply(edit self, to: Size) {
+  Transfer { from, sender, receiver, .. } = @transfers[to]
+  @transfers.push(Transfer {
+    from: End.all[1 - Int(from)],
+    sender: receiver else panic("the flow has crossed"),
+    receiver: sender,
+    rate: unlimited,
+    size: unlimited,
+  })
+}
+
+pub fn Ward.set_urgent(edit self, transfer: Size, is_urgent: Bool) {
+  Transfer { from, sender, .. } = @transfers[transfer]
+  @hop.proxy(from).set_urgent(sender, is_urgent)
+}
+
 pub fn Ward.channel(self, from: End) -> edit Channel {
   if from is :station { @hop.uplink } else { @hop.downlink }
 }
