@@ -135,7 +135,7 @@ pub fn Proxy.next_packet(edit self, now: MonotonicTime, edit packet: List<u8>) -
 
   is_ping = @now >= @link.next_ping_time()
   turn = if @now >= @turn_time() and not is_ping {
-    @turns.next(slot => @flows[slot].waiting())
+    @turns.next(slot => @flows[slot].waiting(), slot => @flows[slot].has_new_status)
   } else {
     none
   }
@@ -279,8 +279,8 @@ fn Proxy.run_timers(edit self) {
 
 // Replaces `packet` with one that has the acknowledgments that are owed, and a flow's segment if
 // it has the turn, or else any filler that's due.
-fn Proxy.write_packet(edit self, number: Size, turn: Slot?, edit packet: List<u8>) -> Cargo? {
-  proved require @pairing.is_mutual and if turn is some(slot) { slot < @flows.size }
+fn Proxy.write_packet(edit self, number: Size, turn: Turn?, edit packet: List<u8>) -> Cargo? {
+  proved require @pairing.is_mutual and if turn is some(it) { it.slot < @flows.size }
   claim never panics
   claim packet.size <= @settings.packet_size
   claim if result is some(cargo) { was_sent(cargo, @flows) }
@@ -293,7 +293,7 @@ fn Proxy.write_packet(edit self, number: Size, turn: Slot?, edit packet: List<u8
   wire.put_header(edit packet, header, @link.acks(), receipt)
   spec acks = @link.acks()
   @link.note_acks_sent()
-  cargo: Cargo? = if turn is some(slot) { @put_segment(slot, edit packet) } else { none }
+  cargo: Cargo? = if turn is some(it) { @put_segment(it, edit packet) } else { none }
   if turn is none and @now >= @gauge.filler_time(@now) { @put_filler(edit packet) }
   spec body = packet
   wire.seal(edit packet, @send_seed, header.to.folded)
@@ -323,9 +323,9 @@ fn Proxy.put_filler(self, edit packet: List<u8>) {
     and sent.is_filler()
 }
 
-// Adds a flow's status to a packet, and as many of its bytes as fit.
-fn Proxy.put_segment(edit self, slot: Slot, edit packet: List<u8>) -> Cargo {
-  proved require slot < @flows.size and packet.size <= wire.max_header_size
+// Adds a flow's status to a packet, and as many of its bytes as fit, if the turn is for those too.
+fn Proxy.put_segment(edit self, turn: Turn, edit packet: List<u8>) -> Cargo {
+  proved require turn.slot < @flows.size and packet.size <= wire.max_header_size
   claim never panics
   claim packet.size + wire.checksum_size <= @settings.packet_size
   claim was_sent(result, @flows)
@@ -335,6 +335,7 @@ fn Proxy.put_segment(edit self, slot: Slot, edit packet: List<u8>) -> Cargo {
       and @is_true(segment)
   }
 
+  slot = turn.slot
   edit flow = @flows[slot]
   account = @ledger.accounts[slot]
   status = Status {
@@ -359,7 +360,7 @@ fn Proxy.put_segment(edit self, slot: Slot, edit packet: List<u8>) -> Cargo {
 
   var room = @settings.packet_size - wire.checksum_size - packet.size
   if @now >= @link.next_ack_time() { room = min(room, short_payload) }
-  size = min(span?.size() else 0, room)
+  size = if turn.is_status_only { 0 } else { min(span?.size() else 0, room) }
   if size > 0 { flow.outgoing.send(@pool, size, edit packet) }
   spec sent = Segment { status, destination, offset, payload: packet[head.size..] }
   prove wire.is_sendable_segment(sent)

@@ -17,7 +17,7 @@ import ./core/pacer { Pacer }
 import ./core/pairing { Pairing }
 import ./core/pool { Pool, block_size }
 import ./core/receipts { Arrivals }
-import ./core/turns { SlotQueue, Turns }
+import ./core/turns { SlotQueue, Turn, Turns }
 import ./core/wire { Greeting, Header, Packet, Segment, Status }
 import ./settings as configuration
 

@@ -49,6 +49,8 @@ const small_write = 256
 // the rest allows for small writes and lost packets.
 const urgent_weight = 19
 
+pub data Turn { slot: Slot, is_status_only: Bool = false }
+
 // Busy flows take turns, a packet each. One that has been quiet goes ahead of them for one packet,
 // as in FQ-CoDel. But a round can last longer than the gap between two keys, so after each large
 // packet, every busy flow with a small write goes ahead once too.
@@ -63,14 +65,16 @@ pub type Turns {
   hurry_left: Size? = none,  // How many of those may still go. It's counted after a large packet.
 
   pub readonly marked: Set<Slot> = Set(),
-  urgent: SlotQueue,    // Marked flows that may have bytes.
-  ordinary: SlotQueue,  // Transfers in line for what those leave.
-  owed: Size = 0,       // The bytes that urgent flows may send before the next of those.
+  urgent: SlotQueue,          // Marked flows that may have bytes.
+  ordinary: SlotQueue,        // Transfers in line for what those leave.
+  owed: Size = 0,             // The bytes that urgent flows may send before the next of those.
+  passed_over: Slot? = none,  // The flow that has just given up its turn.
 }
   claim @waking.is_queued.size == @busy.is_queued.size
   claim @hurrying.is_queued.size == @busy.is_queued.size
   claim @urgent.is_queued.size == @busy.is_queued.size
   claim @ordinary.is_queued.size == @busy.is_queued.size
+  claim if @passed_over is some(slot) { slot < @busy.is_queued.size }
 
 pub spec fn Turns.slots(self) -> Int { @busy.is_queued.size }
 
@@ -103,9 +107,9 @@ pub fn Turns.unmark(edit self, slot: Slot) { @marked.swap_remove(slot) }
 //
 // A flow stays among the busy until it has passed up a turn. Otherwise one that wrote a packet at a
 // time would always go first.
-pub fn Turns.next(edit self, waiting: fn(Slot) -> Size?) -> Slot? {
+pub fn Turns.next(edit self, waiting: fn(Slot) -> Size?, has_status: fn(Slot) -> Bool) -> Turn? {
   claim @slots() == (old self).slots()
-  claim if result is some(slot) { slot < @slots() } else { @is_empty() }
+  claim if result is some(turn) { turn.slot < @slots() } else { @is_empty() }
 
   // A status with no bytes waits its turn, or many downloads' reports would crowd out an upload.
   var left = @hurry_left else @hurrying.order.size
@@ -116,19 +120,27 @@ pub fn Turns.next(edit self, waiting: fn(Slot) -> Size?) -> Slot? {
     if waiting(slot) is some(size) and 0 < size <= small_write {
       @hurry_left = left
       @hurrying.add(slot)  // It may have more, such as a new key after a lost one.
-      return slot
+      return Turn { slot }
     }
   }
 
   @hurry_left = 0
+
+  // A flow's status can't wait with its bytes, since the other direction's window depends on it.
+  if @passed_over.take() is some(slot) and waiting(slot) is not none and has_status(slot) {
+    return Turn { slot, is_status_only: true }
+  }
+
   while (@waking.pop() else @busy.pop()) is some(slot) {
     decreases @waking.order.size + @busy.order.size
 
     size = waiting(slot) else continue
     @busy.add(slot)
-    if size <= small_write { return slot }
+    if size <= small_write { return Turn { slot } }
     @hurry_left = none
-    return if @marked.is_empty() { slot } else { @choose_sender(slot, size, waiting) }
+    return Turn {
+      slot: if @marked.is_empty() { slot } else { @choose_sender(slot, size, waiting) },
+    }
   }
 
   none
@@ -145,6 +157,7 @@ fn Turns.choose_sender(edit self, owner: Slot, size: Size, waiting: fn(Slot) -> 
 
   @ordinary.add(owner)
   next_urgent = @urgent.find_sender(slot => if @marked.has(slot) { waiting(slot) } else { none })
+  if next_urgent is not none { @passed_over = owner }
   if @owed > 0 and next_urgent is some((slot, urgent_size)) {
     @urgent.rotate()
     @repay(urgent_size)

@@ -1,6 +1,6 @@
 // Each flow has as many bytes waiting as `sizes` says, and always has as many again.
 fn Turns.next_few(edit self, count: Size, sizes: [Size?]) -> List<Slot?> {
-  List.filled_by(count, _ => @next(slot => sizes[slot]))
+  List.filled_by(count, _ => @next(slot => sizes[slot], _ => false)?.slot)
 }
 
 test "busy flows alternate, and a quiet one goes ahead of them once" {
@@ -20,7 +20,7 @@ test "a flow with nothing to send drops out" {
   turns.wake(0)
   turns.wake(1)
   expect turns.next_few(1, [none, 5000]) == [1]
-  expect turns.next(_ => none) is none and turns.is_empty()
+  expect turns.next(_ => none, _ => false) is none and turns.is_empty()
 }
 
 test "small writes go ahead once after each large packet, and so can't starve a bulk transfer" {
@@ -30,6 +30,19 @@ test "small writes go ahead once after each large packet, and so can't starve a 
   expect turns.next_few(2, sizes) == [0, 1]
   turns.wake(0)
   expect turns.next_few(9, sizes) == [0, 2, 0, 0, 1, 0, 2, 0, 0]
+}
+
+test "a flow that gives up its turn still sends its status, unless it has been cut off since" {
+  var turns = Turns.new(2, packet_size: 1400)
+  for slot in 0..2 { turns.wake(Slot(slot)) }
+  turns.mark(1)
+  expect turns.next_few(3, [5000, 5000]) == [0, 1, 1]
+  if each(false, true) {
+    expect turns.next(_ => none, _ => true) is none
+  } else {
+    expect turns.next(_ => 5000, _ => true) == Turn { slot: 0, is_status_only: true }
+    expect turns.next(_ => 5000, _ => true) == Turn { slot: 1 }
+  }
 }
 
 type FewFlows = Int where 1 <= it <= 45

@@ -138,3 +138,17 @@ test "urgent transfers both ways don't delay a key, or stop the other transfers"
   expect marked.percent_echoed(within_time: 650ms) == 100
   expect marked.speeds.all(speed => speed > 0)
 }
+
+test "the other direction keeps its speed, on a flow whose own bytes are giving way" {
+  from = each(End.all)
+  var ward = Ward.new(downloads: 0)
+  for _ in 0..40 { ward.transfer(from) }
+  ward.run_for(3s)
+  ward.reply(to: 1)
+  ward.run_for(5s)
+  before = ward.measure(10s)
+  ward.set_urgent(0, true)
+  marked = ward.settled()
+  expect marked.speeds[40] >= before.speeds[40] * 99 / 100
+  expect marked.speeds[0] >= marked.totals[Int(from)] * 9 / 10
+}
