@@ -49,6 +49,9 @@ const small_write = 256
 // the rest allows for small writes and lost packets.
 const urgent_weight = 19
 
+// How many full packets the ordinary flows may be ahead of that, for writes that follow a pause.
+const max_advance = 8
+
 pub data Turn { slot: Slot, is_status_only: Bool = false }
 
 // Busy flows take turns, a packet each. One that has been quiet goes ahead of them for one packet,
@@ -131,23 +134,29 @@ pub fn Turns.next(edit self, waiting: fn(Slot) -> Size?, has_status: fn(Slot) ->
     return Turn { slot, is_status_only: true }
   }
 
-  while (@waking.pop() else @busy.pop()) is some(slot) {
+  loop {
     decreases @waking.order.size + @busy.order.size
 
+    was_quiet = not @waking.is_empty()
+    slot = try (@waking.pop() else @busy.pop())
     size = waiting(slot) else continue
     @busy.add(slot)
     if size <= small_write { return Turn { slot } }
-    @hurry_left = none
-    return Turn {
-      slot: if @marked.is_empty() { slot } else { @choose_sender(slot, size, waiting) },
-    }
-  }
 
-  none
+    @hurry_left = none
+    if @marked.is_empty() { return Turn { slot } }
+    return Turn { slot: @choose_sender(slot, size, was_quiet, waiting) }
+  }
 }
 
 // Which flow sends in the turn of one that has a large packet.
-fn Turns.choose_sender(edit self, owner: Slot, size: Size, waiting: fn(Slot) -> Size?) -> Slot {
+fn Turns.choose_sender(
+  edit self,
+  owner: Slot,
+  size: Size,
+  was_quiet: Bool,
+  waiting: fn(Slot) -> Size?,
+) -> Slot {
   proved require owner < @slots()
 
   if @marked.has(owner) {
@@ -155,25 +164,38 @@ fn Turns.choose_sender(edit self, owner: Slot, size: Size, waiting: fn(Slot) -> 
     return owner
   }
 
+  // A flow that has only sent statuses and small writes lately counts as having paused too.
+  has_paused = was_quiet or not @ordinary.is_queued[owner]
   @ordinary.add(owner)
+
   next_urgent = @urgent.find_sender(slot => if @marked.has(slot) { waiting(slot) } else { none })
-  if next_urgent is not none { @passed_over = owner }
-  if @owed > 0 and next_urgent is some((slot, urgent_size)) {
-    @urgent.rotate()
-    @repay(urgent_size)
-    return slot
+  if next_urgent is some((slot, urgent_size)) {
+    @passed_over = owner
+    if @owed > if has_paused { max_advance * @cost(@packet_size) } else { 0 } {
+      @urgent.rotate()
+      @repay(urgent_size)
+      return slot
+    }
   }
 
-  // This needn't be the owner, whose turn could be the lucky one in every round.
-  (sender, sender_size) = @ordinary.find_sender(slot => if @marked.has(slot) {
-    none
+  (sender, sender_size) = if has_paused {
+    (owner, size)
   } else {
-    waiting(slot)
-  }) else return owner
+    @next_ordinary(waiting) else (owner, size)
+  }
 
-  @ordinary.rotate()
-  @owed = if next_urgent is none { 0 } else { urgent_weight * min(sender_size, @packet_size) }
+  @owed = if next_urgent is none { 0 } else { @owed + @cost(sender_size) }
   sender
 }
+
+// Ordinary transfers have their own line, or the same one's turn could be the lucky one each round.
+fn Turns.next_ordinary(edit self, waiting: fn(Slot) -> Size?) -> (Slot, Size)? {
+  found = @ordinary.find_sender(slot => if @marked.has(slot) { none } else { waiting(slot) })
+  @ordinary.rotate()
+  found
+}
+
+// What urgent flows are owed for the packet of an ordinary one with this many bytes waiting.
+fn Turns.cost(self, size: Size) -> Size { urgent_weight * min(size, @packet_size) }
 
 fn Turns.repay(edit self, size: Size) { @owed = max(@owed - min(size, @packet_size), 0) }

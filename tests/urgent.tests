@@ -152,3 +152,35 @@ test "the other direction keeps its speed, on a flow whose own bytes are giving 
   expect marked.speeds[40] >= before.speeds[40] * 99 / 100
   expect marked.speeds[0] >= marked.totals[Int(from)] * 9 / 10
 }
+
+test "a packet's worth after a pause doesn't wait behind an urgent transfer" {
+  from = each(End.all)
+  var ward = Ward.new(downloads: 0)
+  for _ in 0..40 { ward.transfer(from) }
+  ward.mark_first()
+  ward.run_for(5s)
+  ward.transfer(from, size: 0)
+  for _ in 0..15 {
+    ward.run_for(1s)
+    ward.transfers[40].size += 1000
+    ward.run_for(340ms)
+    expect ward.transfers[40].delivered == ward.transfers[40].size
+  }
+}
+
+test "transfers that pause after each packet don't get past an urgent one" {
+  gap = each(50ms, 250ms)
+  var ward = Ward.new(downloads: 1)
+  for _ in 0..60 { ward.transfer(:gateway, size: 0) }
+  var urgent = 0, total = 0
+  for step in 0..25s / gap {
+    if gap * step == 10s { ward.set_urgent(0, true) }
+    for edit transfer in ward.transfers[1..] { transfer.size += 1000 }
+    figures = ward.measure(gap)
+    if gap * step < 15s { continue }
+    urgent += figures.speeds[0]
+    total += figures.downloads()
+  }
+
+  expect urgent >= total * 9 / 10
+}
