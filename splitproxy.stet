@@ -120,6 +120,15 @@ pub unique type Proxy {
   claim @changed.is_queued.size == @flows.size and @unreported.is_queued.size == @flows.size
   claim @turns.slots() == @flows.size
 
+  // Only `set_urgent` makes a flow urgent. The mark then stays until that takes it off or the flow
+  // is over, and is never left for the slot's next flow.
+  claim every slot in @turns.marked { slot < @flows.size and @flows[slot].is_live() }
+  claim every method except [set_urgent] {
+    every flow: FlowId {
+      @is_urgent(flow) == ((old self).is_urgent(flow) and @is_live(flow))
+    }
+  }
+
   // Only sending moves the pacer, which always has the set rate.
   claim @pacer.rate == @set_rate() and @gauge.bounds.ceiling == @set_rate()
   claim every method except [next_packet] { identical(@pacer, old @pacer) }
@@ -217,6 +226,9 @@ pub fn Proxy.new(settings: Settings, end: End, random: RandomBytes, now: Monoton
   claim never panics
   claim if succeeds { result.rate() == result.set_rate() }
   claim if succeeds { result.pool.size() <= settings.pool_size }
+  claim if succeeds {
+    every flow: FlowId { not result.is_urgent(flow) }
+  }
 
   settings.check()
   slots = settings.slots()
@@ -333,12 +345,30 @@ pub fn Proxy.close(edit self, flow: FlowId) fails Refusal {
 // Marks a flow as urgent, or takes the mark off. The bytes that this host writes to an urgent flow,
 // even those that are already waiting, go ahead of ordinary transfers. The flow may be closed.
 pub fn Proxy.set_urgent(edit self, flow: FlowId, is_urgent: Bool) fails Refusal {
+  claim never panics
+
+  claim if (old self).is_live(flow) {
+    succeeds and @is_urgent(flow) == is_urgent
+  } else {
+    fails :flow_is_over and identical(self, old self)
+  }
+
+  claim every other: FlowId {
+    other == flow or @is_urgent(other) == (old self).is_urgent(other)
+  }
+
+  // It touches no flow's bytes, window or state.
+  claim identical(self, Proxy { ..old self, turns: @turns })
+
   slot = @live_slot(flow)
   if is_urgent { @turns.mark(slot) } else { @turns.unmark(slot) }
 }
 
 // Whether this host's mark is on the flow. One that's over isn't urgent.
 pub fn Proxy.is_urgent(self, flow: FlowId) -> Bool {
+  claim never panics
+  claim if result { @has(flow) and not @is_aborted(flow) }
+
   @is_live(flow) and @turns.marked.has(flow.slot)
 }
 
@@ -550,6 +580,8 @@ fn Proxy.fail_flow(edit self, slot: Slot, failure: Failure) {
 fn release_space(slot: Slot, edit flow: Flow, edit pool: Pool, edit ledger: Ledger) {
   proved require pool.lends(flow.outgoing.buffer) and pool.lends(flow.incoming.buffer)
   proved require flow.outgoing.buffer.is_apart_from(flow.incoming.buffer)
+  proved require slot < ledger.accounts.size
+  claim never panics
 
   flow.outgoing.discard(edit pool)
   flow.incoming.discard(edit pool)

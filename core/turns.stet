@@ -27,6 +27,9 @@ pub fn SlotQueue.pop(edit self) -> Slot? {
 
 // The first flow with bytes to send, and how many. Those before it leave the queue.
 fn SlotQueue.find_sender(edit self, waiting: fn(Slot) -> Size?) -> (Slot, Size)? {
+  claim @is_queued.size == old @is_queued.size
+  claim if result is some((slot, _)) { slot < @is_queued.size }
+
   while @order.first() is some(slot) {
     decreases @order.size
 
@@ -78,6 +81,9 @@ pub type Turns {
   claim @urgent.is_queued.size == @busy.is_queued.size
   claim @ordinary.is_queued.size == @busy.is_queued.size
   claim if @passed_over is some(slot) { slot < @busy.is_queued.size }
+
+  // Ordinary transfers never run up a debt that would stop them for long.
+  claim @owed <= (max_advance + 1) * urgent_weight * @packet_size
 
 pub spec fn Turns.slots(self) -> Int { @busy.is_queued.size }
 
@@ -158,6 +164,7 @@ fn Turns.choose_sender(
   waiting: fn(Slot) -> Size?,
 ) -> Slot {
   proved require owner < @slots()
+  claim @slots() == (old self).slots() and result < @slots()
 
   if @marked.has(owner) {
     @repay(size)
@@ -171,7 +178,8 @@ fn Turns.choose_sender(
   next_urgent = @urgent.find_sender(slot => if @marked.has(slot) { waiting(slot) } else { none })
   if next_urgent is some((slot, urgent_size)) {
     @passed_over = owner
-    if @owed > if has_paused { max_advance * @cost(@packet_size) } else { 0 } {
+    allowance = if has_paused { max_advance * @cost(@packet_size) } else { 0 }
+    if @owed > allowance {
       @urgent.rotate()
       @repay(urgent_size)
       return slot
