@@ -6,8 +6,16 @@ import splitproxy/simulation { Simulation, Weather }
 // Every stream repeats a pattern of this size, which is a prime so that no block lines up with it.
 const period = 65_521
 
-// Sends `size` bytes on each of `flows` flows, from the gateway to the station.
-fn transfer(name: Str, settings: Settings, weather: Weather, flows: Int, size: Int) {
+// Sends `size` bytes on each of `flows` flows, from the gateway to the station. The first `urgent`
+// of them are marked.
+fn transfer(
+  name: Str,
+  settings: Settings,
+  weather: Weather,
+  flows: Int,
+  size: Int,
+  urgent: Int = 0,
+) {
   var rng = random.new(1), pattern = rng.bytes(period), scratch = List.filled(period, u8(0))
   pattern.extend(copy pattern)
 
@@ -22,6 +30,10 @@ fn transfer(name: Str, settings: Settings, weather: Weather, flows: Int, size: I
       flow = event.flow
       match event.change {
         :opened(_) | :writable => {
+          if event.change is :opened(_) and sent.size < urgent {
+            hop.gateway.set_urgent(flow, true)
+          }
+
           edit done = sent.get_or_insert(flow, 0)
           while done < size and hop.gateway.window(flow) > 0 {
             done += hop.gateway.write(flow, pattern[done % period..][..min(period, size - done)])
@@ -77,4 +89,5 @@ fn main() {
 
   crowded = Settings { ..gigabit, pool_size: 640 << 20, max_flows: 32_768, min_window: 2048 }
   transfer("the most flows", crowded, lossy, flows: 32_768, size: 20_000)
+  transfer("half of them urgent", crowded, lossy, flows: 32_768, size: 20_000, urgent: 16_384)
 }

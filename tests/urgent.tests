@@ -184,3 +184,20 @@ test "transfers that pause after each packet don't get past an urgent one" {
 
   expect urgent >= total * 9 / 10
 }
+
+test "with few or many flows each way, a mark takes effect in 5 s and costs the hop nothing" {
+  (from, urgent, ordinary, opposite) = (each(End.all), each(1, 3), each(1, 60), each(1, 60))
+  (here, there) = (Int(from), 1 - Int(from))
+  var ward = Ward.new(downloads: 0)
+  for _ in 0..urgent + ordinary { ward.transfer(from) }
+  for _ in 0..opposite { ward.transfer(End.all[there]) }
+  ward.run_for(10s)
+  before = ward.measure(5s)
+
+  for transfer in 0..urgent { ward.set_urgent(transfer, true) }
+  ward.run_for(5s)
+  marked = ward.measure(5s)
+  expect marked.speeds[..urgent].all(speed => speed >= marked.totals[here] * 9 / 10 / urgent)
+  for at in 0..2 { expect marked.totals[at] >= before.totals[at] * 98 / 100 }
+  expect marked.percent_echoed(within_time: 650ms) == 100
+}
