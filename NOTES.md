@@ -37,7 +37,7 @@ README.md gives the limits to these.
 - A host can mark or unmark any of its flows, whichever end opened it, and even after closing it. For a flow that's over, both fail with `:flow_is_over`, and it isn't urgent. A mark covers only the bytes that this host writes, including those that are waiting.
 - Urgent transfers share evenly at least nine tenths of what all the transfers in their direction get, in a fade too, so long as their senders, receivers and windows keep up. A mark doesn't change the rules for windows.
 - Ordinary transfers share whatever the urgent ones leave, and the other direction keeps its speed. At the rates above, a mark takes full effect within 5 s, and so does taking it off.
-- Beside urgent transfers, the ordinary ones keep about a twentieth between them, so that they don't stop. A first packet after a pause comes out of that, and still goes ahead unless they're eight packets over it.
+- Beside urgent transfers, the ordinary ones keep about a twentieth between them, so that they don't stop, or their even shares if those are less. A first packet after a pause comes out of that, and still goes ahead unless they're eight packets over it.
 - A destination is at most 255 bytes, and means nothing to the proxies.
 - A flow may be opened before the proxies have found each other. Its bytes are acknowledged, and wait.
 - A close is confirmed to the sender only after the far host has taken `:ended`.

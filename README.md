@@ -1,5 +1,5 @@
 # splitproxy
-A pair of proxies for one long satellite hop, as a Stet package. Each proxy acknowledges its local senders at once, and keeps their bytes until the real receiver at the other end has them. All flows share one fixed pool, and each sender's window follows how fast the far side drains, so downloads can't crowd out interactive work. When snow slows the hop, the proxies follow its real rate by themselves. Closes and failures are passed on as they happened.
+A pair of proxies for one long satellite hop, as a Stet package. Each proxy acknowledges its local senders at once, and keeps their bytes until the real receiver at the other end has them. All flows share one fixed pool, and each sender's window follows how fast the far side drains, so downloads can't crowd out interactive work. A host can mark a flow that can't wait as urgent. When snow slows the hop, the proxies follow its real rate by themselves. Closes and failures are passed on as they happened.
 
     sender <-> station proxy <~~~ 600 ms ~~~> gateway proxy <-> receiver
 
@@ -46,6 +46,17 @@ fn main() {
 
 demo/main.stet is a fuller pair of hosts, with two downloads and a nurse typing. Build and run it with `stet build demo/main.stet -o tmp/demo && tmp/demo`. It fetches 20 MB in 20 simulated seconds, where a 64 KiB window would need 183, while a typical key still echoes in 620 ms.
 
+To put a flow ahead of the other transfers, the host that sends its bytes marks it:
+
+```stet
+scan = hop.gateway.open("radiology")
+hop.gateway.set_urgent(scan, true)            // At any time, even after `close`.
+Console.print("{hop.gateway.is_urgent(scan)}")
+hop.gateway.set_urgent(scan, false)           // It shares evenly again.
+```
+
+Beside twenty downloads, a marked scan of 10 MB arrives within 13 s, where an unmarked one takes 171.
+
 To simulate a fade, change either direction of the hop at any time:
 
 ```stet
@@ -65,6 +76,8 @@ A direction's `weather` and `delay` can be changed too.
 | `window(flow)` | How many bytes the sender is promised. Advertise this, or read this much from its socket. |
 | `write(flow, bytes)` | Returns how many bytes the proxy took. If that isn't all, wait for `:writable`. |
 | `close(flow)` | Ends this direction. Tell the sender that it was clean only at `:close_confirmed`. |
+| `set_urgent(flow, is_urgent)` | Marks or unmarks this direction, including the bytes that are already waiting. The far host marks its own. It fails with `:flow_is_over`, as `write` does. |
+| `is_urgent(flow)` | Whether this host's mark is on the flow. One that's over isn't urgent. |
 | `undelivered(flow)`, `peek(flow, edit out, skip)` | Count and copy the bytes that are ready for the receiver. |
 | `mark_delivered(flow, size)` | Says that the receiver has them, which frees them in both proxies. |
 | `abort(flow, failure)` | Drops the flow, and tells the far host why, as with `:reset` or `:refused`. |
@@ -99,6 +112,7 @@ Both proxies need the same `Settings`. Only the rates have no default.
 - **Windows** (core/ledger.stet). Every flow has a reserve. Beyond that it may borrow four round trips' worth of what its receiver drains, and less as the pool fills.
 - **The pool** (core/pool.stet) is allocated once, in blocks of 2 KiB. The far proxy holds only bytes that the near one is still keeping, so it needs no window of its own.
 - **The hop** (relay.stet, core/link.stet, core/wire.stet) carries numbered, checksummed packets, and lost ones are sent again. They are paced at the hop's rate. Busy flows take turns, and quiet ones and small writes go first.
+- **Urgent flows** (core/turns.stet) are given the turns of ordinary transfers. They share about 95% of what the transfers in their direction get, in a fade too, and the ordinary ones share the rest and whatever the urgent ones leave. Small writes and the other direction's feedback go as often as ever. At the rates above, marking or unmarking takes full effect within 5 s, most of which is for windows to grow.
 - **Fades** (core/gauge.stet, core/receipts.stet). The far proxy sends receipts that say when packets arrived, and how many bytes have, so each direction is measured on its own. A delay that keeps growing, or heavy loss, means a fade. The proxy then lets the modem drain, and sends at 93% of what came out of it. Every five seconds or so it tries a fifth more for a moment, with filler if its senders are quiet, and it climbs quickly when that gets through. At the rates above, a fade down to a tenth is followed within 30 s and its end within 20 s. Transfers get about 90% of what they would with the real rate set, and keys still echo within 900 ms. Thinner and longer hops take longer.
 - **Restarts** (core/pairing.stet). The proxies pair by a handshake on random tickets, and a proxy only leaves its partner for one that has just heard from it. The old flows then fail with `:proxy_restarted`. Packets from earlier runs, and proxies that never hear an answer, can't do that. On a clear hop, a restarted proxy's first bytes arrive after two and a half round trips.
 
@@ -116,6 +130,8 @@ Both proxies need the same `Settings`. Only the rates have no default.
 - **Silence might be a fade in both directions.** After sending two round trips' worth with no receipt, a proxy only trickles. So a transfer resumes up to about a second after an outage ends.
 - **The hop is assumed to be yours alone.** Others' traffic on it looks like a fade, and the proxies give way.
 - **Heavy reordering costs speed.** A packet that's overtaken by more than an eighth of a round trip is sent again. With up to 100 ms of jitter each way, a download lost a fifth.
+- **A mark doesn't widen a window.** With 10% loss, the default pool can't keep up with one flow at full speed, and an urgent download got as little as 72% of what all the downloads did.
+- **Small writes go ahead of urgent transfers too.** A flow with at most 256 bytes waiting can't be told from typing, so many streams of such writes can slow an urgent transfer. A reply of more than one packet counts as a transfer, so mark its flow if it mustn't give way.
 - **A stalled receiver keeps its space** until it reads or its host aborts it. Several of those can slow other downloads to about `min_window` a round trip.
 
 ## What's proved, and what's tested
@@ -130,6 +146,7 @@ Proved:
 - **A receiver gets what arrived.** Each byte from `peek` is one that a packet had for that flow, at that offset.
 - **No flow outlives its pairing.** A proxy only sends or takes a flow's bytes in a pairing that it holds to be mutual, and when that ends, every unfinished flow is aborted. Only a greeting that names the proxy's next ticket ends one, and a packet with any tag but its present one is ignored.
 - **A failure isn't hidden.** An aborted flow never gives `:ended` or `:finished`, and its last event can only be `:aborted`, with its first failure.
+- **Only its host makes a flow urgent.** `is_urgent` is true just from when the host marks the flow until it takes the mark off or the flow is over. `set_urgent` is refused just when the flow is over, and then changes nothing. It touches no flow's bytes, window or state, and all the other proofs hold whichever flows are marked. What a mark does to speeds is only tested.
 - **The set rate is a ceiling.** Each packet waits until those before it have had their time at the set rate, in whole microseconds, and at most 4 ms of unused time is made up. `rate()` starts at the set rate, and is always between 1 and that.
 - **A proxy never slows to a stop.** Nothing from the hop lengthens the longest that flows can be held back, and a packet that's sent holds them for at most its time at a 512th of the set rate. Once that's over, a paired proxy with a flow in line for a turn asks to be woken, and sends a packet. That the flows' bytes get into those packets is only tested.
 - **The pool is fixed.** It's at most `pool_size` and never grows, no two streams share a block, and a flow that's over has none.
@@ -140,7 +157,8 @@ Only tested:
 - **That the two proxies fit together.** The proofs don't show that a slot and generation name the same flow at both ends, or that the checksum catches damage. So the end-to-end rules are tested: bytes arrive intact, in order and once, and a close is confirmed only after the real receiver has every byte. The hop's packets aren't authenticated, so a forged one is believed.
 - **That only the running far proxy can name the next ticket,** so that stray and stale packets abort nothing. tests/restarting.tests draws any mix of restarts with nothing saved, stray proxies and replayed packets, and core/pairing.tests delivers greetings in any order.
 - **That anything happens in the end:** the proxies find each other, lost bytes are sent again, a host gets each event, a failure reaches the far host, silence aborts flows, slots are used again, and the far pool has room for what's sent.
-- tests/storm.tests checks the end-to-end rules and progress against a plain record, with many flows under loss, reordering, duplicates, damage, outages and restarts. It varies the windows, the round trip and the pool, and has hosts that are slow to take events.
+- tests/storm.tests checks the end-to-end rules and progress against a plain record, with many flows under loss, reordering, duplicates, damage, outages and restarts. It varies the windows, the round trip and the pool, and has hosts that mark flows or are slow to take events.
 - Throughput, shares by drain rate, and a keystroke's delay in each direction on a full hop with up to 10% loss (tests/sharing.tests). That file also tries steady typing beside up to 31 bulk transfers, round trips that are guessed wrong or change, hops as thin as 200 bytes a second, and a fast direction whose acknowledgments share a thin one with uploads.
 - **That a fade is followed,** how soon and how well, that other things aren't taken for one, and that one down to a fiftieth aborts no flow. tests/fading.tests draws fades in both directions with any queue and loss, and core/gauge.tests tries false receipts and a far clock that jumps or drifts. The figures are statistical: with 10% loss and a modem that holds only a few packets, a rare run misses one.
-- A stream of over 4 GiB, and 32,768 flows at once (test/volume.stet). One core moved about 1.3 GB/s on one flow, counting both proxies and the simulated hop.
+- **That urgent flows get their share,** how soon and how evenly, and that keys, the other direction and the hop's total don't suffer (tests/urgent.tests).
+- A stream of over 4 GiB, and 32,768 flows at once, with none or half of them urgent (test/volume.stet). One core moved about 1.3 GB/s on one flow, counting both proxies and the simulated hop.
