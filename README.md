@@ -130,7 +130,7 @@ Both proxies need the same `Settings`. Only the rates have no default.
 - **Silence might be a fade in both directions.** After sending two round trips' worth with no receipt, a proxy only trickles. So a transfer resumes up to about a second after an outage ends.
 - **The hop is assumed to be yours alone.** Others' traffic on it looks like a fade, and the proxies give way.
 - **Heavy reordering costs speed.** A packet that's overtaken by more than an eighth of a round trip is sent again. With up to 100 ms of jitter each way, a download lost a fifth.
-- **A mark doesn't widen a window.** With 10% loss, the default pool can't keep up with one flow at full speed, and an urgent download got as little as 72% of what all the downloads did.
+- **A mark doesn't widen a window.** With 10% loss, one flow's window doesn't always cover the whole hop, and an urgent download got as little as 72% of what all the downloads did.
 - **Small writes go ahead of urgent transfers too.** A flow with at most 256 bytes waiting can't be told from typing, so many streams of such writes can slow an urgent transfer. A reply of more than one packet counts as a transfer, so mark its flow if it mustn't give way.
 - **A stalled receiver keeps its space** until it reads or its host aborts it. Several of those can slow other downloads to about `min_window` a round trip.
 
