@@ -135,28 +135,29 @@ Both proxies need the same `Settings`. Only the rates have no default.
 - **A stalled receiver keeps its space** until it reads or its host aborts it. Several of those can slow other downloads to about `min_window` a round trip.
 
 ## What's proved, and what's tested
-The proofs are about **one proxy**, for any order of its host's calls and any bytes from the hop. The claims are under `Proxy` and its methods, in the words of rules.stet.
+The proofs are about **one proxy**, for any order of its host's calls and any bytes from the hop. Their times are by the proxy's own clock, and that this follows the host's `now` is only tested. The claims are under `Proxy` and its methods, in the words of rules.stet.
 
 Proved:
 - **Windows fit.** The windows promised to senders never add up to more than `free_space`, and the pool really has that space. `write` accepts at least the promised window.
 - **A promise stands.** A flow's window only shrinks by what's written to it, or when it's closed or aborted. An open flow's held bytes and window together are at least `min_window`, whatever the others hold.
-- **Acknowledged bytes are kept.** The pool's memory has each one, unchanged, until a packet for that flow says that it was delivered, or the flow is aborted. Only three things abort a flow: its host, a packet that reports its failure or ends the pairing, and `give_up_after` since the link last noted an acknowledgment. That it notes each one is only tested.
+- **Acknowledged bytes are kept.** Each one stays in the pool, unchanged, until a packet for that flow says that it was delivered, or the flow is aborted.
+- **Only three things abort a flow:** its host, a packet that reports its failure or the far proxy's restart, and `give_up_after` with no acknowledgment noted. That a working hop's acknowledgments come in time, and are noted, is only tested.
 - **A close is confirmed last.** `:close_confirmed` and `:finished` only come after a packet for that flow has confirmed the close, and said that every byte written was delivered. A host is only told `:ended` when it has marked as many bytes delivered as a packet said the stream has.
-- **Packets tell the truth.** Every packet fits `packet_size`, and decodes to what was encoded. Its bytes are the sender's, at their offsets, or else filler that names no flow. It reports just what the host has marked as delivered, gives an end only after `close`, and confirms one only after the host has taken `:ended`.
-- **A receiver gets what arrived.** Each byte from `peek` is one that a packet had for that flow, at that offset.
-- **No flow outlives its pairing.** A proxy only sends or takes a flow's bytes in a pairing that it holds to be mutual, and when that ends, every unfinished flow is aborted. Only a greeting that names the proxy's next ticket ends one, and a packet with any tag but its present one is ignored.
-- **A failure isn't hidden.** An aborted flow never gives `:ended` or `:finished`, and its last event can only be `:aborted`, with its first failure.
-- **Only its host makes a flow urgent.** `is_urgent` is true just from when the host marks the flow until it takes the mark off or the flow is over. `set_urgent` is refused just when the flow is over, and then changes nothing. It touches no flow's bytes, window or state, and all the other proofs hold whichever flows are marked. What a mark does to speeds is only tested.
+- **Packets tell the truth about a flow's bytes and its close.** Every packet fits `packet_size`, and decodes to what was encoded. Its bytes are the sender's, at their places in the stream, or else filler that names no flow. It reports just what the host has marked as delivered, announces a close only after `close`, and confirms one only after the host has taken `:ended`.
+- **A receiver gets what arrived.** Each byte from `peek` is one that a packet had for that flow, at that place in the stream.
+- **Flows don't carry over a far proxy's restart.** A proxy only sends or takes a flow's bytes after a handshake, and ignores them if their packet lacks that handshake's tag. Only a new handshake replaces the old one, and that aborts every flow that hasn't closed cleanly both ways.
+- **A failure isn't hidden.** An aborted flow never gives `:ended` or `:finished`, and its last event can only be `:aborted`, with its first failure. A failure that comes after both directions have closed cleanly is ignored.
+- **Only its host makes a flow urgent.** `is_urgent` is true just from when the host marks the flow until it takes the mark off or the flow is over. `set_urgent` is refused just when the flow is over, and then changes nothing. It touches no flow's bytes, window or state, and all the other proofs hold whichever flows are marked. What a mark does to speeds and delays is only tested.
 - **The set rate is a ceiling.** Each packet waits until those before it have had their time at the set rate, in whole microseconds, and at most 4 ms of unused time is made up. `rate()` starts at the set rate, and is always between 1 and that.
-- **A proxy never slows to a stop.** Nothing from the hop lengthens the longest that flows can be held back, and a packet that's sent holds them for at most its time at a 512th of the set rate. Once that's over, a paired proxy with a flow in line for a turn asks to be woken, and sends a packet. That the flows' bytes get into those packets is only tested.
+- **A proxy never slows to a stop.** After the handshake, it keeps asking to be woken and sending packets while any flow is in line. A packet holds the line up for at most its time at a 512th of the set rate, and nothing from the hop lengthens that. This doesn't show that any one flow moves: that it gets in line, has its turn and sends its bytes is only tested.
 - **The pool is fixed.** It's at most `pool_size` and never grows, no two streams share a block, and a flow that's over has none.
+- **A flow stops borrowing from the pool** once it has four round trips' worth of its drain rate. Measuring that rate, and that a fast flow gets more than its reserve, are only tested.
 - **No call of a `Proxy` panics,** short of about 2^56 bytes in a stream, or 2^56 flows or packets in a run. Running out of memory isn't covered, and nor is the simulated hop.
-- The ledger lends a flow no more once it has four round trips' worth of its drain rate. Measuring that rate is only tested.
 
-Only tested:
-- **That the two proxies fit together.** The proofs don't show that a slot and generation name the same flow at both ends, or that the checksum catches damage. So the end-to-end rules are tested: bytes arrive intact, in order and once, and a close is confirmed only after the real receiver has every byte. The hop's packets aren't authenticated, so a forged one is believed.
-- **That only the running far proxy can name the next ticket,** so that stray and stale packets abort nothing. tests/restarting.tests draws any mix of restarts with nothing saved, stray proxies and replayed packets, and core/pairing.tests delivers greetings in any order.
-- **That anything happens in the end:** the proxies find each other, lost bytes are sent again, a host gets each event, a failure reaches the far host, silence aborts flows, slots are used again, and the far pool has room for what's sent.
+Only tested (REVIEWS.md has cases that these tests miss):
+- **That the two proxies fit together.** The proofs don't show that a packet names the same flow at both ends, that `:opened` gives the destination that was passed to `open`, or that the checksum catches damage. So the end-to-end rules are tested: bytes reach the right receiver intact, in order and once, and a close is confirmed only after that receiver has every byte. The hop's packets aren't authenticated, so a forged one is believed.
+- **That only the running far proxy can complete a new handshake,** so that stray and stale packets abort nothing. tests/restarting.tests draws any mix of restarts with nothing saved, stray proxies and replayed packets, and core/pairing.tests delivers greetings in any order.
+- **That anything happens in the end:** the proxies find each other, `open` succeeds when there's room, good packets are accepted, lost bytes are sent again, a host gets each event, a failure reaches the far host, silence aborts flows, slots are used again, and the far pool has room for what's sent.
 - tests/storm.tests checks the end-to-end rules and progress against a plain record, with many flows under loss, reordering, duplicates, damage, outages and restarts. It varies the windows, the round trip and the pool, and has hosts that mark flows or are slow to take events.
 - Throughput, shares by drain rate, and a keystroke's delay in each direction on a full hop with up to 10% loss (tests/sharing.tests). That file also tries steady typing beside up to 31 bulk transfers, round trips that are guessed wrong or change, hops as thin as 200 bytes a second, and a fast direction whose acknowledgments share a thin one with uploads.
 - **That a fade is followed,** how soon and how well, that other things aren't taken for one, and that one down to a fiftieth aborts no flow. tests/fading.tests draws fades in both directions with any queue and loss, and core/gauge.tests tries false receipts and a far clock that jumps or drifts. The figures are statistical: with 10% loss and a modem that holds only a few packets, a rare run misses one.
