@@ -40,3 +40,77 @@ test "a hop that's dead in either direction fails every flow at both ends, on ti
   ward.hop.run_for(10s)
   ward.expect_hop_down()
 }
+
+type SetRate = Int where 1000 <= it <= 200_000
+type Divisor = Int where 1 <= it <= 50
+type RoundTrips = Int where 10 <= it <= 100
+type Transfers = Int where 0 <= it <= 3
+type Onset = Int where 0 <= it <= 2000
+
+table Orbit  | round_trip: Duration {
+  stationary | 600ms
+  low        | 40ms
+  two_hops   | 1500ms
+}
+
+// The pairs are indexed by the sending end.
+data Hop {
+  rates: [SetRate; 2],
+  orbit: Orbit,
+  allowed_silence: RoundTrips,
+  transfers: [Transfers; 2],
+  is_typing: Bool,
+}
+
+fn Hop.settings(self) -> Settings {
+  Settings {
+    uplink_rate: @rates[0],
+    downlink_rate: @rates[1],
+    round_trip: @orbit.round_trip,
+    give_up_after: @orbit.round_trip * @allowed_silence,
+  }
+}
+
+// README.md's floor for a fade, which is four packets in each give_up_after.
+fn least_rate(settings: Settings) -> Int { 4s * settings.packet_size / settings.give_up_after + 1 }
+
+// A hop that's set below that floor is raised to it.
+fn Hop.start(self) -> (Ward, Settings) {
+  var settings = @settings()
+  settings.uplink_rate = max(settings.uplink_rate, least_rate(settings))
+  settings.downlink_rate = max(settings.downlink_rate, least_rate(settings))
+  var ward = Ward.new(downloads: @transfers[1], uploads: @transfers[0], settings: settings)
+  if not @is_typing { ward.typist = none }
+  (ward, settings)
+}
+
+fn Ward.fade(edit self, settings: Settings, divisors: [Divisor; 2]) {
+  for at, end in End.all {
+    @set_rate(end, max(@channel(end).rate.ceil_div(divisors[at]), least_rate(settings)))
+  }
+}
+
+test "no fade above the floors aborts a flow, whatever silence is allowed" (
+  hop: Hop,
+  onset: Onset,
+  divisors: [Divisor; 2],
+) {
+  set_time_limit(120s)
+  var (ward, settings) = hop.start()
+  ward.run_for(10ms * (onset + 1))
+  ward.fade(settings, divisors)
+  ward.run_for(settings.round_trip * 300)
+}
+
+test "any hop that goes dead fails every flow at both ends, within 5 s of the allowed silence" (
+  hop: Hop,
+  onset: Onset,
+  outage: Outage,
+) {
+  set_time_limit(120s)
+  var (ward, settings) = hop.start()
+  ward.run_for(20s + 10ms * onset)
+  ward.cut(outage)
+  ward.hop.run_for(settings.give_up_after + 5s)
+  ward.expect_hop_down()
+}
