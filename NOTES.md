@@ -15,7 +15,7 @@
 9. Two running proxies on a working hop find each other, without anyone restarting either.
 10. A stray or stale packet never aborts a flow between the two proxies that are running.
 11. A proxy never sends faster than its set rate allows, and never slows to a stop, whatever packets it's given.
-12. A fade never takes back a promised window or costs an acknowledged byte, and one down to a fiftieth of the set rate aborts no flow.
+12. A fade never takes back a promised window or costs an acknowledged byte. One down to a fiftieth of the set rate, and above the floors, aborts no flow, whatever `give_up_after` is. A dead hop is still reported at both ends.
 13. A flow is urgent only if its own host has marked it, and hasn't taken the mark off since.
 14. A mark never loses or reorders a flow's bytes, or aborts any flow.
 
@@ -44,7 +44,7 @@ README.md gives the limits to these.
 - An abort drops the undelivered bytes in both directions, even those that have crossed the hop. The host that aborts gets `:aborted` too. If both abort at once, each keeps its own reason.
 - A close that the far side had completed is still confirmed if the flow then fails. Once both directions are complete at one end, a failure is ignored there.
 - `:aborted` doesn't mean that the bytes failed to arrive, only that nobody can confirm them.
-- After `give_up_after` with nothing acknowledged, flows fail with `:hop_down`, and `open` is refused until the hop answers again. A slow or stalled receiver is never timed out.
+- After `give_up_after` of silence, flows fail with `:hop_down`, and `open` is refused until the hop answers again. It's silence when nothing is acknowledged, and no new packet comes from a far proxy that was still hearing this one. So a hop that's dead in either direction fails the flows at both ends, at most 5 s after `give_up_after`. A slow or stalled receiver is never timed out.
 - When one proxy restarts, the other's flows fail with `:proxy_restarted`, and nothing is delivered twice. That includes flows that the other opened before it had learned of the restart, which takes a round trip and a half on a clear hop.
 - A packet from an earlier run or from a stray proxy is ignored with no error. A stray's greetings are answered, since it might be a restart, but the answers take at most 1% of a busy hop.
 - On a hop with no fade, an idle proxy pings about eight times in each `give_up_after`.

@@ -78,6 +78,7 @@ pub fn Proxy.receive_packet(edit self, bytes: [u8], now: MonotonicTime) fails Ba
   if packet.receipt is some(receipt) and receipt.number >= @link.next_number() { fail :malformed }
   is_taken = if packet.segment is some(segment) { @take_segment(segment) } else { true }
   @link.note_far_packet(@far_packet_time(bytes), @now)
+  @link.note_heard(number, packet.silence, @now)
   @link.note_acks(packet.acks, @now)
   if packet.receipt is some(receipt) { @gauge.take_receipt(receipt, @now) }
   if not @link.has_received(number) { @arrivals.note(number, bytes.size, @now) }
@@ -112,10 +113,13 @@ pub fn Proxy.next_packet(edit self, now: MonotonicTime, edit packet: List<u8>) -
     or (result and @gauge.hold_end() <= @now + 1s * packet.size / @gauge.bounds.floor * 8 + 1us)
   claim if not result and @has_flows_waiting() { @now < @hold_end() }
 
-  // It only aborts a flow if nothing has been acknowledged for give_up_after.
+  // It only aborts a flow if for give_up_after nothing has been acknowledged, and no packet has
+  // shown that the far proxy was hearing this one.
   claim every flow: FlowId {
     if (old self).is_live(flow) and @failure(flow) is some(failure) {
-      failure is :hop_down and @now >= old @link.last_acked_at + @settings.give_up_after
+      failure is :hop_down
+        and @now >= old @link.last_acked_at + @settings.give_up_after
+        and @now >= (old @link).last_worked_at() + @settings.give_up_after
     }
   }
 
@@ -238,7 +242,7 @@ fn Proxy.fail_every_flow(edit self, failure: Failure) {
 
 // This comes round again during an outage, since a hop that works one way can still open flows.
 fn Proxy.give_up_time(self) -> MonotonicTime {
-  max(@link.last_acked_at, @gave_up_at) + @settings.give_up_after
+  max(@link.last_worked_at(), @gave_up_at) + @settings.give_up_after
 }
 
 fn Proxy.run_timers(edit self) {
@@ -290,14 +294,15 @@ fn Proxy.write_packet(edit self, number: Size, turn: Turn?, edit packet: List<u8
   packet.clear()
   header = Header { to: @pairing.far_tag(), number }
   receipt = @arrivals.take_receipt(@now)
-  wire.put_header(edit packet, header, @link.acks(), receipt)
+  silence = @link.silence(@now)
+  wire.put_header(edit packet, header, @link.acks(), receipt, silence)
   spec acks = @link.acks()
   @link.note_acks_sent()
   cargo: Cargo? = if turn is some(it) { @put_segment(it, edit packet) } else { none }
   if turn is none and @now >= @gauge.filler_time(@now) { @put_filler(edit packet) }
   spec body = packet
   wire.seal(edit packet, @send_seed, header.to.folded)
-  proof wire.reads_back(packet, body, @send_seed, header, receipt, acks)
+  proof wire.reads_back(packet, body, @send_seed, header, silence, receipt, acks)
   cargo
 }
 

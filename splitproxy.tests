@@ -36,9 +36,10 @@ fn Proxy.forge(
   acks: [Span] = [],
   segment: Segment? = none,
   receipt: Receipt? = none,
+  silence: Size? = none,
 ) {
   var packet = List<u8>()
-  wire.put_header(edit packet, header, acks, receipt)
+  wire.put_header(edit packet, header, acks, receipt, silence)
   if segment is some(Segment { status, destination, offset, payload }) {
     wire.put_segment(edit packet, status, destination, offset)
     packet.extend(payload)
@@ -134,6 +135,7 @@ data Forgery {
   offset: Number,
   size: Near,
   receipt: (Near, Receipt)?,  // With a number that the proxy may well have sent.
+  silence: Size?,
 }
 
 // `to` counts on from the proxy's ticket, so 1 is its spare.
@@ -161,7 +163,9 @@ test "no packet makes a proxy panic or overpromise" (steps: List<Step>) {
         var header = proxy.header(it.number.value())
         header.to = it.to else header.to
         receipt = it.receipt.map(((number, rest)) => Receipt { ..rest, number })
-        proxy.forge(header, segment: segment, receipt: receipt) catch e { expect e == :malformed }
+        proxy.forge(header, segment: segment, receipt: receipt, silence: it.silence) catch e {
+          expect e == :malformed
+        }
       }
       :greet(Hello { from, to, is_offer }) =>
         proxy.forge_greeting(Greeting { from: from + 1, to: proxy.pairing.ticket + to, is_offer })

@@ -7,6 +7,7 @@ pub proof fn reads_back(
   body: [u8],
   seed: u32,
   header: Header,
+  silence: Size?,
   receipt: Receipt?,
   acks: List<Span>,
 ) {
@@ -14,15 +15,17 @@ pub proof fn reads_back(
     are_sendable(acks),
     bytes.size <= Size.max_items()
 
-  spec head = header_bytes(header) + receipt_bytes(receipt) + acks_bytes(acks)
+  spec head =
+    header_bytes(header) + silence_bytes(silence) + receipt_bytes(receipt) + acks_bytes(acks)
 
   claim if body == head {
-    decode(bytes, seed) == Packet { header, receipt, acks, segment: none }
+    decode(bytes, seed) == Packet { header, silence, receipt, acks, segment: none }
   }
 
   claim every segment: Segment {
     if is_sendable_segment(segment) and body == head + segment_bytes(segment) {
-      decode(bytes, seed) returns packet and packet == Packet { header, receipt, acks, segment }
+      decode(bytes, seed) returns packet
+        and packet == Packet { header, silence, receipt, acks, segment }
     }
   }
 }
@@ -51,6 +54,7 @@ pub spec fn is_sealed(bytes: [u8], body: [u8], seed: u32, folded: u16) -> Bool {
 
 pub spec fn packet_bytes(packet: Packet) -> [u8] {
   header_bytes(packet.header)
+    + silence_bytes(packet.silence)
     + receipt_bytes(packet.receipt)
     + acks_bytes(packet.acks)
     + if packet.segment is some(segment) { segment_bytes(segment) } else { [] }
@@ -72,6 +76,10 @@ spec fn number_bytes(number: Int) -> [u8] {
 
 pub spec fn header_bytes(header: Header) -> [u8] {
   [u8.wrap(header.to.shown), u8.wrap(header.to.shown >> 8)] + number_bytes(header.number)
+}
+
+pub spec fn silence_bytes(silence: Size?) -> [u8] {
+  if silence is some(milliseconds) { [silence_mark] + number_bytes(milliseconds) } else { [] }
 }
 
 pub spec fn receipt_bytes(receipt: Receipt?) -> [u8] {

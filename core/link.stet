@@ -31,7 +31,10 @@ pub type Link {
   earlier_sent_by: MonotonicTime,  // No packet before first_in_flight was sent later than this.
   acked: Spans = Spans.new(),
   highest_acked: Size = 0,
-  pub readonly last_acked_at: MonotonicTime,  // When the hop was last known to work both ways.
+  pub readonly last_acked_at: MonotonicTime,
+  highest_heard: Size = 0,
+  last_heard_at: MonotonicTime,    // When a packet last came that wasn't a repeat or a straggler.
+  last_vouched_at: MonotonicTime,  // When the far proxy was last hearing this one, by its own word.
   pub readonly round_trip: Duration,
   latest_round_trip: Duration,
   variation: Duration,
@@ -57,6 +60,8 @@ pub fn Link.new(now: MonotonicTime, round_trip: Duration, ping_interval: Duratio
   Link {
     earlier_sent_by: now,
     last_acked_at: now,
+    last_heard_at: now,
+    last_vouched_at: now,
     round_trip,
     latest_round_trip: round_trip,
     variation: round_trip / 8,
@@ -99,6 +104,33 @@ pub fn Link.note_far_packet(edit self, packet_time: Duration, now: MonotonicTime
   if packet_time < @far_packet_time and now < @far_packet_expiry { return }
   @far_packet_time = packet_time
   @far_packet_expiry = now + packet_time * 8
+}
+
+// When the hop was last known to work both ways. A deep fade can leave minutes of packets in each
+// modem, with the acknowledgments behind them. But those packets keep coming, and each shows that
+// the far proxy was hearing this one.
+pub fn Link.last_worked_at(self) -> MonotonicTime { max(@last_acked_at, @last_vouched_at) }
+
+// For how many milliseconds the far proxy hasn't been heard, if that's worth telling it.
+pub fn Link.silence(self, now: MonotonicTime) -> Size? {
+  silence = now - max(@last_heard_at, @last_acked_at)
+  if silence > @ping_interval { silence.abs().ms() } else { none }
+}
+
+// Records that a packet came, and the milliseconds of silence that it told of.
+pub fn Link.note_heard(edit self, number: Size, silence: Size?, now: MonotonicTime) {
+  if number <= @highest_heard { return }
+  @highest_heard = number
+  @last_heard_at = now
+
+  // A ping interval allows for a silence that was too short to tell. No fade explains one of six,
+  // and then only acknowledgments count, or a growing queue would put off the news of a dead hop.
+  far_silence = Duration.from_ms(silence else 0)
+  @last_vouched_at = if far_silence > @ping_interval * 6 {
+    @last_acked_at
+  } else {
+    max(@last_vouched_at, now - far_silence - @ping_interval)
+  }
 }
 
 // Only recent packets are remembered.

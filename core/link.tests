@@ -90,3 +90,18 @@ test "a long packet that's overtaken is also given the time that it took to tran
   link.note_acks([run(2, 3)], start + 920ms)
   expect link.next_loss_time() == start + 1020ms
 }
+
+test "only a new packet shows that the hop works, and only up to when its sender last heard" {
+  start = Clock.monotonic()
+  var link = Link.new(start, 800ms, 10s)
+  expect link.silence(start + 10s) is none and link.silence(start + 11s) == 11_000
+  link.note_heard(5, silence: none, start + 30s)
+  expect link.last_worked_at() == start + 20s and link.silence(start + 40s) is none
+
+  link.note_heard(each(0, 4, 5), silence: none, start + 50s)
+  expect link.last_worked_at() == start + 20s and link.silence(start + 50s) == 20_000
+  link.note_heard(6, silence: 25_000, start + 60s)
+  expect link.last_worked_at() == start + 25s
+  link.note_heard(7, silence: 61_000, start + 100s)
+  expect link.last_worked_at() == start
+}

@@ -1,14 +1,15 @@
 // The packets that cross the hop. Numbers are LEB128 varints unless a size is given.
 //
 //   header    the tag's shown half (2 bytes, never 0), number
+//   silence   254 (1 byte), the milliseconds since the sender last heard the far proxy
 //   receipt   255 (1 byte), number, milliseconds, total, jitter
 //   acks      count, and for each run of received packets: the gap before it, its size
 //   segment   slot, generation, flags (1 byte), delivered, [end], [failure (1 byte)],
 //             [destination's size, destination], offset, payload
 //   checksum  CRC-32C, with the tag's folded half XORed into both of its halves (4 bytes)
 //
-// The receipt and the segment are optional, and the segment's flags say which of the bracketed
-// fields it has. A greeting is:
+// The silence, the receipt and the segment are optional, and the segment's flags say which of the
+// bracketed fields it has. A greeting is:
 //
 //   0 (2 bytes), from, to, is_offer (1 byte), checksum
 part layout
@@ -31,11 +32,12 @@ pub const max_destination_size = 255
 pub const min_packet_size = 700
 
 // The most that put_header and put_segment can write, rounded up.
-pub const max_header_size = 361
+pub const max_header_size = 371
 pub const max_segment_head_size = 320
 
 const greeting_mark: [u8] = [0, 0]
-const receipt_mark: u8 = 255  // No count of acks starts with this.
+const silence_mark: u8 = 254  // No count of acks starts with either of these.
+const receipt_mark: u8 = 255
 const both_halves: u32 = 0x1_0001
 
 const has_end: u8 = 1
@@ -92,7 +94,14 @@ pub data Status {
 }
 
 pub data Segment { status: Status, destination: [u8]?, offset: Size, payload: [u8] }
-pub data Packet { header: Header, receipt: Receipt?, acks: List<Span>, segment: Segment? }
+
+pub data Packet {
+  header: Header,
+  silence: Size? = none,
+  receipt: Receipt?,
+  acks: List<Span>,
+  segment: Segment?,
+}
 
 // No flow has this generation, so bytes that follow it only make a packet longer.
 pub const filler_status = Status { slot: 0, generation: 0 }
@@ -100,16 +109,35 @@ pub const filler_status = Status { slot: 0, generation: 0 }
 pub fn Segment.is_filler(self) -> Bool { @status == filler_status and @payload.size > 0 }
 
 // acks have to be in rising order.
-pub fn put_header(edit out: List<u8>, header: Header, acks: [Span], receipt: Receipt? = none) {
+pub fn put_header(
+  edit out: List<u8>,
+  header: Header,
+  acks: [Span],
+  receipt: Receipt? = none,
+  silence: Size? = none,
+) {
   proved require is_rising(acks)
   claim never panics
-  claim out == old out + header_bytes(header) + receipt_bytes(receipt) + acks_bytes(acks)
+  claim out
+    == old out
+      + header_bytes(header)
+      + silence_bytes(silence)
+      + receipt_bytes(receipt)
+      + acks_bytes(acks)
   claim if acks.size <= max_ack_runs { out.size <= old out.size + max_header_size }
 
   out.put_le16(header.to.shown)
   put(edit out, header.number)
+  if silence is some(given) { put_silence(edit out, given) }
   if receipt is some(given) { put_receipt(edit out, given) }
   put_acks(edit out, acks)
+}
+
+fn put_silence(edit out: List<u8>, silence: Size) {
+  claim out == old out + silence_bytes(silence)
+
+  out.push(silence_mark)
+  put(edit out, silence)
 }
 
 fn put_receipt(edit out: List<u8>, receipt: Receipt) {
@@ -252,10 +280,11 @@ fn read_packet(edit input: Cursor, folded: u16) -> Packet {
   }
 
   header = read_header(edit input, folded)
+  silence = read_silence(edit input)
   receipt = read_receipt(edit input)
   acks = read_acks(edit input)
   segment: Segment? = if input.is_at_end() { none } else { read_segment(edit input) }
-  Packet { header, receipt, acks, segment }
+  Packet { header, silence, receipt, acks, segment }
 }
 
 fn read_header(edit input: Cursor, folded: u16) -> Header {
@@ -268,6 +297,22 @@ fn read_header(edit input: Cursor, folded: u16) -> Header {
   shown = input.le16()
   if shown == 0 { fail BadPacket.malformed }
   Header { to: Tag { shown, folded }, number: read_number(edit input) }
+}
+
+fn read_silence(edit input: Cursor) -> Size? {
+  claim every silence: Size {
+    if (old input.rest).starts_with(silence_bytes(silence)) {
+      succeeds and result == silence and old input.rest == silence_bytes(silence) + input.rest
+    }
+  }
+
+  claim if not (old input.rest).starts_with([silence_mark]) {
+    succeeds and result is none and input.rest == old input.rest
+  }
+
+  if not input.rest.starts_with([silence_mark]) { return none }
+  _ = input.u8()
+  read_number(edit input)
 }
 
 fn read_receipt(edit input: Cursor) -> Receipt? {

@@ -19,6 +19,7 @@ test "a packet's layout" {
 
 test "a packet reads back" (
   header: Header,
+  silence: Size?,
   receipt: Receipt?,
   status: Status,
   to: Destination?,
@@ -28,12 +29,12 @@ test "a packet reads back" (
   acks: List<Span> = [Span { start: 1, end: 9 }, Span { start: 200, end: 1 << 40 }]
   destination: [u8]? = if to is some(bytes) { bytes[..] } else { none }
   var out = List<u8>()
-  put_header(edit out, header, acks, receipt)
+  put_header(edit out, header, acks, receipt, silence)
   put_segment(edit out, status, destination, at)
   out.extend(data)
   seal(edit out, 9, header.to.folded)
   segment = Segment { status, destination, offset: at, payload: data }
-  expect decode(out, 9) == Packet { header, receipt, acks, segment }
+  expect decode(out, 9) == Packet { header, silence, receipt, acks, segment }
 }
 
 test "a flipped bit, a cut or another seed is noticed" {
@@ -53,6 +54,7 @@ test "nonsense with a good checksum is malformed" {
   var out: List<u8> = each(
     [1, 0],                                    // The header is cut short.
     [0, 0, 3, 0],                              // No ticket has this tag.
+    [1, 0, 3, silence_mark],                   // The silence is cut short.
     [1, 0, 3, receipt_mark, 1, 2],             // The receipt is cut short.
     [1, 0, 3, 17],                             // There are too many runs.
     [1, 0, 3, 1, 5, 0],                        // A run is empty.
@@ -71,7 +73,8 @@ test "the longest header leaves room for a payload" {
   status = Status { slot: 65535, generation: big, delivered: big, end: big, failure: :reset }
   var out = List<u8>()
   receipt = Receipt { number: big, milliseconds: big, total: big, jitter: big }
-  put_header(edit out, Header { to: Tag { shown: 0xffff, folded: 0 }, number: big }, acks, receipt)
+  header = Header { to: Tag { shown: 0xffff, folded: 0 }, number: big }
+  put_header(edit out, header, acks, receipt, silence: big)
   put_segment(edit out, status, List.filled(max_destination_size, u8(0))[..], big)
   seal(edit out, 0, folded: 0)
   expect out.size + 64 <= min_packet_size
