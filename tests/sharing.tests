@@ -282,6 +282,17 @@ test "a download gets its speed back after a move from a low orbit to a stationa
   expect site.speeds()[0] > 970_000
 }
 
+test "a route that gets longer by about as much as jitter may add is learned too" {
+  settings = Settings { uplink_rate: 1824, downlink_rate: 1824, round_trip: 1ms, max_flows: 1 }
+  var site = Site { hop: Simulation.new(settings) }
+  site.download(unlimited)
+  site.reroute(settings, 1ms * each(100..140))
+  site.run_for(2m)
+  site.transfers[0].delivered = 0
+  site.run_for(1m)
+  expect site.transfers[0].delivered >= 60 * 1824 * 95 / 100 - settings.packet_size
+}
+
 type Milliseconds = Int where 1 <= it <= 5000
 type ModestRate = Int where 200 <= it <= 100_000
 
