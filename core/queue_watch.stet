@@ -3,7 +3,8 @@ import ./receipts { Reading, Stretch }
 
 // This much jitter can start at any moment, and isn't a fade.
 const usual_jitter = 50ms
-pub const min_margin = usual_jitter + 10ms
+const slack = 10ms  // For the pacer's bursts, and for rounding.
+pub const min_margin = usual_jitter + slack
 
 // A longer route makes the delay jump once and stand, where a fade keeps it growing. But it also
 // stands when the modem's queue is full.
@@ -29,8 +30,10 @@ pub fn QueueWatch.set_jitter(edit self, jitter: Duration) {
 pub fn QueueWatch.is_empty(self) -> Bool { @queue <= @margin }
 
 // The latest packet found the modem empty, so any queue that it seems to show is a longer route.
+// One that's just under the margin counts too, or it would pass for a standing queue again as soon
+// as packets followed each other closely.
 pub fn QueueWatch.note_empty(edit self) {
-  if not @is_empty() { @empty_delay = @empty_delay.map(delay => delay + @queue) }
+  if @queue + slack > @margin { @empty_delay = @empty_delay.map(delay => delay + @queue) }
 }
 
 pub fn QueueWatch.start_over(edit self) { @suspicion = none }
