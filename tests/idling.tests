@@ -31,3 +31,39 @@ test "idle connections don't slow an upload, and keep their windows" {
   expect ward.measure(20s).speeds[idle] >= 110_000
   ward.use_windows(idle)
 }
+
+// Carries bytes both ways on a new flow, and then forgets it, but leaves it open.
+fn Ward.add_idle_flow(edit self, opener: End, sizes: [Int; 2]) {
+  @transfer(opener, size: sizes[Int(opener)])
+  while @transfers[0].receiver is none { @run_for(100ms) }
+  @reply(to: 0)
+  @transfers[1].size = sizes[1 - Int(opener)]
+  while @transfers.any(transfer => transfer.delivered < transfer.size) { @run_for(100ms) }
+  @transfers.clear()
+}
+
+// With the typing and the transfers, each end then has up to max_flows.
+type IdleFlows = Int where 0 <= it <= 62
+type Kilobytes = Int where 0 <= it <= 150
+
+// The pairs are indexed by the end that opens, or that sends.
+test "however many flows are idle, and whoever opened them, transfers keep nine tenths of their speed" (
+  idle: [IdleFlows; 2],
+  sizes: [Kilobytes; 2],
+) {
+  set_time_limit(120s)
+  var ward = Ward.new(downloads: 0)
+  for at, opener in End.all {
+    for _ in 0..idle[at] {
+      ward.add_idle_flow(opener, [sizes[0] * 1000, sizes[1] * 1000])
+    }
+  }
+
+  for from in End.all { ward.transfer(from) }
+  ward.run_for(5s)
+  figures = ward.measure(5s)
+  expect figures.uploads() >= 110_000 and figures.downloads() >= 1_110_000
+  for end in End.all {
+    expect ward.hop.proxy(end).promised() <= ward.hop.proxy(end).free_space()
+  }
+}
