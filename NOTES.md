@@ -4,7 +4,7 @@
 - Should a stream of small writes give way to an urgent transfer? A flow with at most 256 bytes waiting can't be told from typing, so by rule 6 it still goes first, and isn't one of the transfers of which an urgent one gets nine tenths. Many such flows can slow an urgent transfer.
 
 ## Rules that must always hold
-1. The windows promised to senders never add up to more than the free buffer space, and a promise is never taken back from a sender that is still sending.
+1. The windows promised to senders never add up to more than the free buffer space, and a promise is never taken back from a sender that hasn't closed, even an idle one.
 2. A byte that was acknowledged is kept until the far proxy confirms it or the connection is aborted. The far proxy confirms a byte only once the real receiver has it.
 3. The receiver gets the sender's bytes, in order and once each, whatever the hop does to the packets.
 4. A clean close is confirmed only after every byte has reached the real receiver.
@@ -33,6 +33,7 @@ README.md gives the limits to these.
 - When the route gets longer, the flows pause once, for a little more than the added delay, to tell that from a queue.
 - In the simulated modem, a new rate applies to the bytes that are already queued, the queue counts what's left of the packet being transmitted, and `bytes_sent` includes dropped packets.
 - Each direction has a fixed part of the pool: its flows' reserves, plus a share of the rest in proportion to its rate. Otherwise two proxies that were both full of outgoing bytes would wait for each other forever.
+- Idle flows cost the transfers in either direction at most a tenth of their speed, on a clear hop at the rates above with the default settings, however many there are and whichever end opened them.
 - A flow with at most 256 bytes waiting counts as interactive, and may send once after each bulk packet. One with more takes turns with the bulk transfers, apart from its first packet after a pause.
 - A host can mark or unmark any of its flows, whichever end opened it, and even after closing it. For a flow that's over, both fail with `:flow_is_over`, and it isn't urgent. A mark covers only the bytes that this host writes, including those that are waiting.
 - Urgent transfers share evenly at least nine tenths of what all the transfers in their direction get, in a fade too, so long as their senders, receivers and windows keep up. A mark doesn't change the rules for windows.

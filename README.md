@@ -109,7 +109,7 @@ Both proxies need the same `Settings`. Only the rates have no default.
 | `give_up_after` | 2 min | How long the hop may be silent before flows are aborted. |
 
 ## How it works
-- **Windows** (core/ledger.stet). Every flow has a reserve. Beyond that it may borrow four round trips' worth of what its receiver drains, and less as the pool fills.
+- **Windows** (core/ledger.stet). Every flow has a reserve. Beyond that it may borrow four round trips' worth of what its receiver drains, and less as the pool fills. An idle sender keeps its window, so the windows that haven't been used may only borrow between half and two thirds of what a direction has to lend.
 - **The pool** (core/pool.stet) is allocated once, in blocks of 2 KiB. The far proxy holds only bytes that the near one is still keeping, so it needs no window of its own.
 - **The hop** (relay.stet, core/link.stet, core/wire.stet) carries numbered, checksummed packets, and lost ones are sent again. They are paced at the hop's rate. Busy flows take turns, and quiet ones and small writes go first.
 - **Urgent flows** (core/turns.stet) are given the turns of ordinary transfers. They share about 95% of what the transfers in their direction get, in a fade too, and the ordinary ones share the rest and whatever the urgent ones leave. Small writes and the other direction's feedback go as often as ever. At the rates above, marking or unmarking takes full effect within 5 s, most of which is for windows to grow.
@@ -134,6 +134,7 @@ Both proxies need the same `Settings`. Only the rates have no default.
 - **Heavy reordering costs speed.** A packet that's overtaken by more than an eighth of a round trip is sent again. With up to 100 ms of jitter each way, a download lost a fifth.
 - **A mark doesn't widen a window.** With 10% loss, one flow's window doesn't always cover the whole hop, and an urgent download got as little as 72% of what all the downloads did.
 - **Small writes go ahead of urgent transfers too.** A flow with at most 256 bytes waiting can't be told from typing, so many streams of such writes can slow an urgent transfer. A reply of more than one packet counts as a transfer, so mark its flow if it mustn't give way.
+- **Many idle flows make other windows smaller.** Once they have all that they may, which takes about 14 on the uplink above, another sender is promised about `min_window` at a time. Its window reopens as it writes, so that only slows one whose local round trip is long: over about 130 ms on that uplink.
 - **A stalled receiver keeps its space** until it reads or its host aborts it. Several of those can slow other downloads to about `min_window` a round trip.
 
 ## What's proved, and what's tested
@@ -154,6 +155,7 @@ Proved:
 - **A proxy never slows to a stop.** After the handshake, it keeps asking to be woken and sending packets while any flow is in line. A packet holds the line up for at most its time at a 512th of the set rate, and nothing from the hop lengthens that. This doesn't show that any one flow moves: that it gets in line, has its turn and sends its bytes is only tested.
 - **The pool is fixed.** It's at most `pool_size` and never grows, no two streams share a block, and a flow that's over has none.
 - **A flow stops borrowing from the pool** once it has four round trips' worth of its drain rate. Measuring that rate, and that a fast flow gets more than its reserve, are only tested.
+- **Idle flows can't take the whole pool.** Those that hold no bytes borrow no more between them than a fixed allowance. That the allowance leaves enough for full speed is only tested (tests/idling.tests).
 - **No call of a `Proxy` panics,** short of about 2^56 bytes in a stream, or 2^56 flows or packets in a run. Running out of memory isn't covered, and nor is the simulated hop.
 
 Only tested (REVIEWS.md has cases that these tests miss):

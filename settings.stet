@@ -83,7 +83,17 @@ internal fn Settings.limits_from(self, end: End) -> Limits {
     max_window: @max_window,
     reserve: reserve_for(@min_window),
     shared: @shared_blocks_from(end),
+    for_idling: @idle_blocks_from(end),
   }
+}
+
+// Idle flows leave the six round trips that a direction needs for full speed with loss. That's at
+// least a third, since the round trip is a guess, and at most half, since busy senders need
+// windows.
+fn Settings.idle_blocks_from(self, end: End) -> Size {
+  shared = @shared_blocks_from(end)
+  needed = i128(@rate_from(end)) * @round_trip.micros() * 6 / 1_000_000 / block_size
+  shared - Int(needed.clamp(shared / 3, shared / 2))
 }
 
 fn Settings.reserved_blocks(self) -> Size { @slots() * reserve_for(@min_window) }

@@ -1,7 +1,8 @@
 // Decides each sender's window, and keeps the promises within the space for outgoing bytes.
 //
 // Every slot has a reserve of blocks that no other can use, so a flow always has a small window.
-// Beyond that, it borrows from the shared blocks according to its drain rate.
+// Beyond that, it borrows from the shared blocks according to its drain rate. A sender may go idle
+// at any time and keep its window, so only some of those blocks may be lent for unused windows.
 import ./pool { block_size }
 
 pub type Slot = u16
@@ -36,15 +37,37 @@ pub spec fn Account.spare(self) -> Int {
   @acknowledged.ceil_div(block_size) * block_size - @acknowledged
 }
 
-pub data Limits { min_window: Size, max_window: Size, reserve: Blocks, shared: Blocks }
-  where 1 <= min_window <= max_window and min_window <= (reserve - 1) * block_size
+// The blocks that it would go on borrowing if its sender never wrote again.
+fn Account.idle_blocks(self, reserve: Blocks) -> Int {
+  max(@promised.ceil_div(block_size) - @acknowledged / block_size - reserve, 0)
+}
+
+pub data Limits {
+  min_window: Size,
+  max_window: Size,
+  reserve: Blocks,
+  shared: Blocks,
+  for_idling: Blocks,  // How many of the shared blocks idle flows may keep.
+} where 1 <= min_window <= max_window and min_window <= (reserve - 1) * block_size
 
 // The reserve has an extra block, since a stream's oldest block may be almost used up.
 pub fn reserve_for(min_window: Size) -> Int { min_window.ceil_div(block_size) + 1 }
 
-pub type Ledger { pub readonly limits: Limits, pub readonly accounts: List<Account>, lent: Blocks }
+pub type Ledger {
+  pub readonly limits: Limits,
+  pub readonly accounts: List<Account>,
+  lent: Blocks = 0,
+  lent_for_idling: Blocks = 0,
+}
   claim @lent == @accounts.sum(account => account.borrowed) and @lent <= @limits.shared
   claim every account in @accounts { is_covered(account, @limits) }
+
+  // However many flows have gone idle, they leave the rest of the shared blocks to the others.
+  claim @lent_for_idling == @accounts.sum(account => account.idle_blocks(@limits.reserve))
+  claim @lent_for_idling <= @limits.for_idling
+  claim every account in @accounts {
+    if account.held() == 0 { account.borrowed <= account.idle_blocks(@limits.reserve) }
+  }
 
   // However much the others hold, an open flow may have min_window bytes on their way.
   claim every account in @accounts {
@@ -64,7 +87,7 @@ pub fn Ledger.new(slots: Size, limits: Limits) -> Ledger {
   claim every account in result.accounts { account == Account {} }
   claim result.free_blocks() == slots * limits.reserve + limits.shared
 
-  Ledger { limits, accounts: List.filled(slots, Account {}), lent: 0 }
+  Ledger { limits, accounts: List.filled(slots, Account {}) }
 }
 
 pub fn Ledger.promised(self) -> Int {
@@ -171,6 +194,7 @@ pub fn Ledger.release(edit self, slot: Slot) {
   claim @only_changed(old self, slot)
 
   @lent -= @accounts[slot].borrowed
+  @lent_for_idling -= @accounts[slot].idle_blocks(@limits.reserve)
   @accounts[slot] = Account {}
 }
 
@@ -179,13 +203,18 @@ pub fn Ledger.release(edit self, slot: Slot) {
 fn Ledger.settle(edit self, slot: Slot, take account: Account, drained: Size) {
   proved require slot < @accounts.size and is_covered(account, @limits)
   proved require account.borrowed == @accounts[slot].borrowed
+  proved require account.idle_blocks(@limits.reserve)
+    <= @accounts[slot].idle_blocks(@limits.reserve)
   proved require account.state is :open or (account.state is :closing and account.window() == 0)
 
   reserve_end = account.confirmed / block_size + @limits.reserve
   lent_to_others = @lent - account.borrowed
+  idling_in_others = @lent_for_idling - @accounts[slot].idle_blocks(@limits.reserve)
   account.borrowed = max(account.promised.ceil_div(block_size) - reserve_end, 0)
   if account.state is :open {
-    wanted_edge = account.acknowledged + @limits.max_window
+    idle_end =
+      account.acknowledged / block_size + @limits.reserve + @limits.for_idling - idling_in_others
+    wanted_edge = min(account.acknowledged + @limits.max_window, idle_end * block_size)
     wanted = wanted_edge.ceil_div(block_size) - reserve_end
     account.borrowed = borrow(account.borrowed, wanted, @limits.shared - lent_to_others, drained)
     edge = min((reserve_end + account.borrowed) * block_size, wanted_edge)
@@ -193,6 +222,7 @@ fn Ledger.settle(edit self, slot: Slot, take account: Account, drained: Size) {
   }
 
   @lent = lent_to_others + account.borrowed
+  @lent_for_idling = idling_in_others + account.idle_blocks(@limits.reserve)
   @accounts[slot] = account
 }
 

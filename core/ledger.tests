@@ -1,7 +1,7 @@
 const kib = 1024
 
-fn ledger_with(shared: Blocks) -> Ledger {
-  limits = Limits { min_window: 4 * kib, max_window: 64 * kib, reserve: 3, shared }
+fn ledger_with(shared: Blocks, for_idling: Blocks = 100) -> Ledger {
+  limits = Limits { min_window: 4 * kib, max_window: 64 * kib, reserve: 3, shared, for_idling }
   var ledger = Ledger.new(3, limits)
   for slot in 0..3 { ledger.open(Slot(slot)) }
   ledger
@@ -48,6 +48,17 @@ test "a sender that sends nothing ties up only max_window" {
   var ledger = ledger_with(shared: 10_000)
   ledger.acknowledge(0, 0, drained: 1 << 40)
   expect ledger.accounts[0].window() == 64 * kib
+}
+
+test "once idle senders have all that they may, another gets a small window but can hold as much" {
+  var ledger = ledger_with(shared: 10_000, for_idling: 40)
+  for slot in 0..3 { ledger.acknowledge(Slot(slot), 0, drained: 100 * kib) }
+  expect ledger.accounts.map(account => account.window()) == [64 * kib, 28 * kib, 6 * kib]
+  expect fill(edit ledger, 2, drained: 100 * kib) == 406 * kib
+
+  ledger.close(0)
+  ledger.acknowledge(1, 0, drained: 100 * kib)
+  expect ledger.accounts[1].window() == 64 * kib
 }
 
 test "a close waits for the last byte" {
