@@ -2,6 +2,7 @@
 // tick, it checks that no flow is aborted, no promise is taken back, and the hop isn't down.
 import ../simulation { Channel, Rate, Simulation, Weather }
 import ../splitproxy { End, FlowId, Settings }
+import ./helpers
 
 pub const usual = Settings { uplink_rate: 125_000, downlink_rate: 1_250_000 }
 pub const unlimited = 1 << 50
@@ -32,6 +33,7 @@ pub unique data Ward {
   server: FlowId? = none,
   typed_at: Deque<MonotonicTime> = Deque(),
   scratch: List<u8> = List.filled(period, 0),
+  frozen: End? = none,  // The end whose host is making no calls.
 }
 
 // What happened over some time, in bytes a second. The pairs are indexed by the sending end.
@@ -108,6 +110,45 @@ pub fn Ward.set_rate(edit self, from: End, rate: Rate) {
 
 pub fn Ward.run_for(edit self, time: Duration) { _ = @measure(time) }
 
+// One host makes no calls for a time. It then passes in the datagrams that have waited, in order and
+// with the present time.
+pub fn Ward.freeze(edit self, end: End, time: Duration) {
+  awake = End.all[1 - Int(end)]
+  var now = @hop.now, packet = List<u8>()
+  @frozen = end
+  for _ in 0..time / tick {
+    @take_events()
+    @move_transfers()
+    until = now + tick
+    while now < until {
+      while @hop.proxy(awake).next_packet(now, edit packet) { @channel(awake).send(packet, now) }
+      now = max(now, min(min(@hop.proxy(awake).next_wake(), @channel(end).next_arrival()), until))
+      @pass_datagrams(from: end, now)
+    }
+  }
+
+  @frozen = none
+  @pass_datagrams(from: awake, now)
+
+  // A simulation only moves its clock by running both proxies, so it runs stand-ins.
+  var stand_in = Simulation.new(helpers.small)
+  @swap_parts(edit stand_in)
+  @hop.run_for(now - @hop.now)
+  @swap_parts(edit stand_in)
+}
+
+fn Ward.pass_datagrams(edit self, from: End, now: MonotonicTime) {
+  while @channel(from).receive(now) is some(packet) {
+    @hop.proxy(End.all[1 - Int(from)]).receive_packet(packet, now)
+  }
+}
+
+fn Ward.swap_parts(edit self, edit other: Simulation) {
+  for end in End.all { swap(edit @hop.proxy(end), edit other.proxy(end)) }
+  swap(edit @hop.uplink, edit other.uplink)
+  swap(edit @hop.downlink, edit other.downlink)
+}
+
 pub fn Ward.measure(edit self, time: Duration) -> Figures {
   delivered = @transfers.map(transfer => transfer.delivered)
   sent = [@hop.uplink.bytes_sent, @hop.downlink.bytes_sent]
@@ -137,6 +178,7 @@ pub fn Ward.measure(edit self, time: Duration) -> Figures {
 
 fn Ward.take_events(edit self) {
   for end in End.all {
+    if @frozen == some(end) { continue }
     expect not @hop.proxy(end).is_hop_down()
     while @hop.proxy(end).next_event() is some(event) {
       expect event.change is not :aborted(_)
@@ -154,7 +196,8 @@ fn Ward.move_transfers(edit self) {
   for edit transfer in @transfers {
     edit near = @hop.proxy(transfer.from)
     expect near.window(transfer.sender) >= transfer.window
-    while transfer.written < transfer.size and near.window(transfer.sender) > 0 {
+    is_awake = @frozen != some(transfer.from)
+    while is_awake and transfer.written < transfer.size and near.window(transfer.sender) > 0 {
       size = min(period, transfer.size - transfer.written)
       transfer.written += near.write(transfer.sender, pattern[transfer.written % period..][..size])
     }
@@ -162,6 +205,7 @@ fn Ward.move_transfers(edit self) {
     transfer.window = near.window(transfer.sender)
 
     receiver = transfer.receiver else continue
+    if is_awake and @frozen is not none { continue }
     edit far = @hop.proxy(End.all[1 - Int(transfer.from)])
     size = far.peek(receiver, edit @scratch[..min(period, transfer.rate / (1s / tick))])
     expect @scratch[..size] == pattern[transfer.delivered % period..][..size]
