@@ -27,6 +27,7 @@ README.md gives the limits to these.
 - Transfers have 90% of their speed within 20 s of a fade's end.
 - In a fade down to a fiftieth, bytes keep arriving and the hop doesn't count as down. Recovery may take 60 s.
 - Random loss of up to 10%, jitter of up to 50 ms each way, a changed round trip, quiet senders and slow receivers aren't fades. Following the rate costs transfers at most 5% with those, after 30 s to learn a round trip, and 2% on a clear hop.
+- Either host may freeze for up to 30 s. A fade that starts 10 s or more afterwards is followed as soon and as well as any other.
 - The rate that a proxy gives its host starts at the set rate, even after a restart, and is always between 1 and that.
 - A proxy keeps the rate that it has found through quiet times, outages and the far proxy's restart.
 - In a fade, even an idle proxy sends filler, which takes about a sixth of the real rate, so as to notice the fade's end.

@@ -113,7 +113,7 @@ Both proxies need the same `Settings`. Only the rates have no default.
 - **The pool** (core/pool.stet) is allocated once, in blocks of 2 KiB. The far proxy holds only bytes that the near one is still keeping, so it needs no window of its own.
 - **The hop** (relay.stet, core/link.stet, core/wire.stet) carries numbered, checksummed packets, and lost ones are sent again. They are paced at the hop's rate. Busy flows take turns, and quiet ones and small writes go first.
 - **Urgent flows** (core/turns.stet) are given the turns of ordinary transfers. They share about 95% of what the transfers in their direction get, in a fade too, and the ordinary ones share the rest and whatever the urgent ones leave. Small writes and the other direction's feedback go as often as ever. At the rates above, marking or unmarking takes full effect within 5 s, most of which is for windows to grow.
-- **Fades** (core/gauge.stet, core/receipts.stet). The far proxy sends receipts that say when packets arrived, and how many bytes have, so each direction is measured on its own. A delay that keeps growing, or heavy loss, means a fade. The proxy then lets the modem drain, and sends at 93% of what came out of it. Every five seconds or so it tries a fifth more for a moment, with filler if its senders are quiet, and it climbs quickly when that gets through. At the rates above, a fade down to a tenth is followed within 30 s and its end within 20 s. Transfers get about 90% of what they would with the real rate set, and keys still echo within 900 ms. Thinner and longer hops take longer.
+- **Fades** (core/gauge.stet, core/receipts.stet). The far proxy sends receipts that say when packets arrived, and how many bytes have, so each direction is measured on its own. A delay that keeps growing, or heavy loss, means a fade. The proxy then lets the modem drain, and sends at 93% of what came out of it. Every five seconds or so it tries a fifth more for a moment, with filler if its senders are quiet, and it climbs quickly when that gets through. At the rates above, a fade down to a tenth is followed within 30 s and its end within 20 s. Transfers get about 90% of what they would with the real rate set, and keys still echo within 900 ms. Thinner and longer hops take longer. A host may freeze for up to 30 s, and a fade that starts 10 s later is followed as well as any.
 - **Silence** (core/link.stet). A deep fade can leave acknowledgments waiting in the modem for minutes, so any new packet shows that the hop works. A proxy that isn't hearing the other says for how long in its packets, so both ends give up on a hop that's dead in just one direction.
 - **Restarts** (core/pairing.stet). The proxies pair by a handshake on random tickets, and a proxy only leaves its partner for one that has just heard from it. The old flows then fail with `:proxy_restarted`. Packets from earlier runs, and proxies that never hear an answer, can't do that. On a clear hop, a restarted proxy's first bytes arrive after two and a half round trips.
 
@@ -164,6 +164,6 @@ Only tested (REVIEWS.md has cases that these tests miss):
 - **That anything happens in the end:** the proxies find each other, `open` succeeds when there's room, good packets are accepted, lost bytes are sent again, a host gets each event, a failure reaches the far host, silence aborts flows, slots are used again, and the far pool has room for what's sent.
 - tests/storm.tests checks the end-to-end rules and progress against a plain record, with many flows under loss, reordering, duplicates, damage, outages and restarts. It varies the windows, the round trip and the pool, and has hosts that mark flows or are slow to take events.
 - Throughput, shares by drain rate, and a keystroke's delay in each direction on a full hop with up to 10% loss (tests/sharing.tests). That file also tries steady typing beside up to 31 bulk transfers, round trips that are guessed wrong or change, hops as thin as 200 bytes a second, and a fast direction whose acknowledgments share a thin one with uploads.
-- **That a fade is followed,** how soon and how well, that other things aren't taken for one, and that one down to a fiftieth aborts no flow. tests/fading.tests draws fades in both directions with any queue and loss, tests/silence.tests draws deep fades and dead hops with little silence allowed, and core/gauge.tests tries false receipts and a far clock that jumps or drifts. The figures are statistical: with 10% loss and a modem that holds only a few packets, a rare run misses one.
+- **That a fade is followed,** how soon and how well, that other things aren't taken for one, and that one down to a fiftieth aborts no flow. tests/fading.tests draws fades in both directions with any queue and loss, tests/silence.tests draws deep fades and dead hops with little silence allowed, tests/freezing.tests draws hosts that freeze before a fade, and core/gauge.tests tries false receipts and a far clock that jumps or drifts. The figures are statistical: with 10% loss and a modem that holds only a few packets, a rare run misses one.
 - **That urgent flows get their share,** how soon and how evenly, and that keys, the other direction and the hop's total don't suffer (tests/urgent.tests).
 - A stream of over 4 GiB, and 32,768 flows at once, with none or half of them urgent (test/volume.stet). One core moved about 1.3 GB/s on one flow, counting both proxies and the simulated hop.

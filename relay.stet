@@ -77,11 +77,12 @@ pub fn Proxy.receive_packet(edit self, bytes: [u8], now: MonotonicTime) fails Ba
   if packet.acks.last() is some(run) and run.end > @link.next_number() { fail :malformed }
   if packet.receipt is some(receipt) and receipt.number >= @link.next_number() { fail :malformed }
   is_taken = if packet.segment is some(segment) { @take_segment(segment) } else { true }
-  @link.note_far_packet(@far_packet_time(bytes), @now)
+  packet_time = @far_packet_time(bytes)
+  @link.note_far_packet(packet_time, @now)
   @link.note_heard(number, packet.silence, @now)
   @link.note_acks(packet.acks, @now)
   if packet.receipt is some(receipt) { @gauge.take_receipt(receipt, @now) }
-  if not @link.has_received(number) { @arrivals.note(number, bytes.size, @now) }
+  if not @link.has_received(number) { @arrivals.note(number, bytes.size, @now, packet_time) }
   if is_taken and number != 0 { @link.note_received(number, @now) }
 }
 

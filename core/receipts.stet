@@ -21,12 +21,14 @@ const max_entries = 1 << 16
 fn plus(total: Size, size: Size) -> Size { (total + size) % Size.largest() }
 fn minus(total: Size, earlier: Size) -> Size { (total - earlier).floor_mod(Size.largest()) }
 
-type Arrival { number: Size, at: MonotonicTime }
+// `listened` is the time since the start, apart from any for which the host may have been frozen.
+type Arrival { number: Size, at: MonotonicTime, listened: Duration = 0s }
 
 pub type Arrivals {
   started: MonotonicTime,
   gap: Duration,
   total: Size = 0,
+  latest: Arrival,
   highest: Arrival,
   landmark: Arrival,  // What `highest` was a while ago, for timing packets that come very late.
   jitter: Duration = 0s,
@@ -38,23 +40,35 @@ pub type Arrivals {
 pub fn Arrivals.new(now: MonotonicTime, rate: Rate) -> Arrivals {
   gap = max(1s * bytes_per_receipt / rate, min_receipt_gap)
   start = Arrival { number: 0, at: now }
-  Arrivals { started: now, gap, highest: start, landmark: start, ready_at: now }
+  Arrivals { started: now, gap, latest: start, highest: start, landmark: start, ready_at: now }
 }
 
-pub fn Arrivals.note(edit self, number: Size, size: Size, now: MonotonicTime) {
+// `packet_time` is how long the packet took to transmit.
+pub fn Arrivals.note(
+  edit self,
+  number: Size,
+  size: Size,
+  now: MonotonicTime,
+  packet_time: Duration = 0s,
+) {
   @total = plus(@total, size)
+
+  // After a long gap, a packet may have been waiting for the host. If that passed for jitter, the
+  // far proxy would overlook a queue as long as the freeze, for many times as long.
+  listened = @latest.listened + min(now - @latest.at, landmark_life + packet_time)
+  @latest = Arrival { number, at: now, listened }
   if number > @highest.number {
     if now - @landmark.at > @jitter * 4 + landmark_life {
-      @landmark = Arrival { number, at: now }
+      @landmark = @latest
       @jitter -= @jitter / 4
     }
 
-    @highest = Arrival { number, at: now }
+    @highest = @latest
     @is_owed = true
   } else if 0 < number < @highest.number {
     // A queue never reorders packets, so this can't be a fade's doing.
     overtaker = if number < @landmark.number { @landmark } else { @highest }
-    @jitter = max(@jitter, now - overtaker.at)
+    @jitter = max(@jitter, listened - overtaker.listened)
   }
 }
 

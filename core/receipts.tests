@@ -25,6 +25,16 @@ test "two receipts show what was sent and what arrived between them, whatever th
   expect departures.read(each(first, second)) is none
 }
 
+test "a packet that waited for a frozen host isn't taken for one that was that late" {
+  now = Clock.monotonic()
+  (packet_time, jitter) = each((0s, 270), (1s, 1270))
+  var arrivals = Arrivals.new(now, 100_000)
+  arrivals.note(3, 1000, now)
+  arrivals.note(2, 1000, now + 20ms)
+  arrivals.note(1, 1000, now + 30s, packet_time)
+  expect arrivals.take_receipt(now + 30s)?.jitter == jitter
+}
+
 test "receipts are far apart on a thin link, and none is repeated" {
   now = Clock.monotonic()
   var arrivals = Arrivals.new(now, 700)

@@ -110,8 +110,8 @@ pub fn Ward.set_rate(edit self, from: End, rate: Rate) {
 
 pub fn Ward.run_for(edit self, time: Duration) { _ = @measure(time) }
 
-// One host makes no calls for a time. It then passes in the datagrams that have waited, in order and
-// with the present time.
+// One host makes no calls for a time. It then passes in the datagrams that have waited, in order
+// and with the present time.
 pub fn Ward.freeze(edit self, end: End, time: Duration) {
   awake = End.all[1 - Int(end)]
   var now = @hop.now, packet = List<u8>()
