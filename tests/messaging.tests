@@ -61,3 +61,128 @@ test "regular reports don't stop the ordinary transfers beside an urgent one" {
 
   for at in 1..3 { expect ward.transfers[at].delivered - before[at] >= 60 * 200 }
 }
+
+table Route      | from: End | rate: Int {
+  uplink         | :station  | 125_000
+  downlink       | :gateway  | 1_250_000
+  faded_downlink | :gateway  | 125_000
+}
+
+const writers = 20
+
+type Urgent = Int where 1 <= it <= 10
+type Ordinary = Int where 0 <= it <= 20
+type Writer = Int where 0 <= it < writers
+type MessageSize = Int where 1 <= it <= 4000
+
+data Load { route: Route, urgent: Urgent, ordinary: Ordinary }
+
+// The writers come first among the transfers, then the ones to mark, and then the ordinary ones.
+fn Load.start(self) -> Ward {
+  var ward = Ward.new(downloads: 0)
+  for _ in 0..writers { ward.transfer(@route.from, size: 0) }
+  for _ in 0..@urgent + @ordinary { ward.transfer(@route.from) }
+  ward.run_for(3s)
+  if @route is :faded_downlink {
+    ward.set_rate(:gateway, @route.rate)
+    ward.run_for(25s)
+  }
+
+  ward
+}
+
+fn Load.mark(self, edit ward: Ward) {
+  for transfer in writers..writers + @urgent { ward.set_urgent(transfer, true) }
+}
+
+data Write { writer: Writer, size: MessageSize, ticks_before: u8? }
+data Message { writer: Writer, size: Int, tick: Int }
+
+// Leaves out each write that would take its flow over 4,000 bytes, or all of them over a
+// twenty-fifth, in 5 s.
+fn within_limits(writes: [Write], rate: Int) -> List<Message> {
+  var messages = List<Message>(), tick = 0
+  for Write { writer, size, ticks_before } in writes {
+    tick += Int(ticks_before else 0) / 4
+    recent = messages.filter(message => message.tick > tick - 500)
+    own = recent.filter(message => message.writer == writer)
+    if size + own.sum(message => message.size) > 4000 { continue }
+    if size + recent.sum(message => message.size) > 5 * rate / 25 { continue }
+    messages.push(Message { writer, size, tick })
+  }
+
+  messages
+}
+
+// The delay of each message, in ticks.
+fn Ward.time_messages(edit self, messages: [Message]) -> List<Int> {
+  var ends = List<Int>(), delays = List<Int?>.filled(messages.size, none), tick = 0
+  while delays.has(none) {
+    while messages.get(ends.size) is some(message) and message.tick == tick {
+      @transfers[message.writer].size += message.size
+      ends.push(@transfers[message.writer].size)
+    }
+
+    @run_for(10ms)
+    tick += 1
+    for at, end in ends {
+      if delays[at] is none and @transfers[messages[at].writer].delivered >= end {
+        delays[at] = tick - messages[at].tick
+      }
+    }
+  }
+
+  delays.filter_map(delay => delay)
+}
+
+test "within a twenty-fifth, marks add at most 300 ms to any message" (
+  load: Load,
+  writes: [Write; 40],
+  marked_writer: Writer?,
+) {
+  set_time_limit(120s)
+  messages = within_limits(writes, load.route.rate)
+  var plain = load.start(), marked = load.start()
+  load.mark(edit marked)
+  if marked_writer is some(writer) {
+    plain.set_urgent(writer, true)
+    marked.set_urgent(writer, true)
+  }
+
+  plain.run_for(3s)
+  marked.run_for(3s)
+  usual_delays = plain.time_messages(messages)
+  for at, delay in marked.time_messages(messages) { expect delay <= usual_delays[at] + 30 }
+}
+
+type WriteSize = Int where 257 <= it <= 12_000
+type Pause = Int where 1 <= it <= 30
+type Writers = Int where 1 <= it <= writers
+
+// Each writer waits until its last write has arrived, so that it never has more than that waiting.
+test "whatever else is written, urgent transfers keep nine tenths and ordinary ones keep moving" (
+  load: Load,
+  count: Writers,
+  size: WriteSize,
+  pause: Pause,
+) {
+  set_time_limit(120s)
+  var ward = load.start()
+  load.mark(edit ward)
+  ward.run_for(5s)
+
+  // That's the time for a packet of each transfer, at a fortieth of the rate.
+  time = max(10s, 1s * (count + load.ordinary) * usual.packet_size * 40 / load.route.rate + 5s)
+  before = ward.transfers.map(transfer => transfer.delivered)
+  for _ in 0..time / (10ms * pause) {
+    for edit writer in ward.transfers[..count] {
+      if writer.delivered == writer.size { writer.size += size }
+    }
+
+    ward.run_for(10ms * pause)
+  }
+
+  got = List.filled_by(before.size, at => ward.transfers[at].delivered - before[at])
+  expect got[writers..][..load.urgent].sum() >= got.sum() * 9 / 10
+  expect got[writers..].all(bytes => bytes > 0)
+}
