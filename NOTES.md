@@ -1,7 +1,8 @@
 # Notes
 
 ## Open questions
-- Should a stream of small writes give way to an urgent transfer? A flow with at most 256 bytes waiting can't be told from typing, so by rule 6 it still goes first, and isn't one of the transfers of which an urgent one gets nine tenths. Many such flows can slow an urgent transfer.
+- Are the last 4,000 bytes of a longer transfer a message? They're taken not to be, and nor is a write that fills its window, since short files and slow receivers would otherwise use up the messages' twenty-fifth.
+- May a dead direction be reported over 5 s late, when a packet takes longer than that to cross the other one? Until that packet arrives, its end can't tell a dead hop from a deep fade. So it waits, as rule 12 needs.
 
 ## Rules that must always hold
 1. The windows promised to senders never add up to more than the free buffer space, and a promise is never taken back from a sender that hasn't closed, even an idle one.
@@ -35,11 +36,12 @@ README.md gives the limits to these.
 - In the simulated modem, a new rate applies to the bytes that are already queued, the queue counts what's left of the packet being transmitted, and `bytes_sent` includes dropped packets.
 - Each direction has a fixed part of the pool: its flows' reserves, plus a share of the rest in proportion to its rate. Otherwise two proxies that were both full of outgoing bytes would wait for each other forever.
 - Idle flows cost the transfers in either direction at most a tenth of their speed, on a clear hop at the rates above with the default settings, however many there are and whichever end opened them.
-- A flow with at most 256 bytes waiting counts as interactive, and may send once after each bulk packet. One with more takes turns with the bulk transfers, apart from its first packet after a pause.
+- A flow with at most 256 bytes waiting counts as interactive, and may send once after each bulk packet. It goes ahead of urgent transfers too, and isn't one of the transfers of which those get nine tenths. Where nothing is marked, one with more takes turns with the bulk transfers, apart from its first packet after a pause.
+- A flow whose latest write left it with at most 4,000 bytes waiting is sending messages. While such flows together write at most a twenty-fifth of what their direction can really carry in any 5 s, marks on other flows add at most 300 ms to a message's delay. That's at the rates above, and with the downlink faded to a tenth. Beyond that, messages may give way to urgent transfers.
 - A host can mark or unmark any of its flows, whichever end opened it, and even after closing it. For a flow that's over, both fail with `:flow_is_over`, and it isn't urgent. A mark covers only the bytes that this host writes, including those that are waiting.
 - Urgent transfers share evenly at least nine tenths of what all the transfers in their direction get, in a fade too, so long as their senders, receivers and windows keep up. A mark doesn't change the rules for windows.
 - Ordinary transfers share whatever the urgent ones leave, and the other direction keeps its speed. At the rates above, a mark takes full effect within 5 s, and so does taking it off.
-- Beside urgent transfers, the ordinary ones keep about a twentieth between them, so that they don't stop, or their even shares if those are less. A first packet after a pause comes out of that, and still goes ahead unless they're eight packets over it.
+- Beside urgent transfers, the ordinary ones keep about a twentieth between them, so that they don't stop, or their even shares if those are less. That falls towards a thirty-third as messages reach their limit. A transfer's first packet after a pause comes out of it, and still goes ahead, unless eight have done so since an ordinary transfer last had its turn.
 - A destination is at most 255 bytes, and means nothing to the proxies.
 - A flow may be opened before the proxies have found each other. Its bytes are acknowledged, and wait.
 - A close is confirmed to the sender only after the far host has taken `:ended`.

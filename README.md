@@ -113,6 +113,7 @@ Both proxies need the same `Settings`. Only the rates have no default.
 - **The pool** (core/pool.stet) is allocated once, in blocks of 2 KiB. The far proxy holds only bytes that the near one is still keeping, so it needs no window of its own.
 - **The hop** (relay.stet, core/link.stet, core/wire.stet) carries numbered, checksummed packets, and lost ones are sent again. They are paced at the hop's rate. Busy flows take turns, and quiet ones and small writes go first.
 - **Urgent flows** (core/turns.stet) are given the turns of ordinary transfers. They share about 95% of what the transfers in their direction get, in a fade too, and the ordinary ones share the rest and whatever the urgent ones leave. Small writes and the other direction's feedback go as often as ever. At the rates above, marking or unmarking takes full effect within 5 s, most of which is for windows to grow.
+- **Messages** (core/turns.stet) needn't be marked. A write is a message if it leaves its flow with at most 4,000 bytes waiting, and while any flow is marked, messages go ahead of all the transfers. So at the rates above, even with the downlink faded to a tenth, marks on other flows add at most 300 ms to one, within the limit below.
 - **Fades** (core/gauge.stet, core/receipts.stet). The far proxy sends receipts that say when packets arrived, and how many bytes have, so each direction is measured on its own. A delay that keeps growing, or heavy loss, means a fade. The proxy then lets the modem drain, and sends at 93% of what came out of it. Every five seconds or so it tries a fifth more for a moment, with filler if its senders are quiet, and it climbs quickly when that gets through. At the rates above, a fade down to a tenth is followed within 30 s and its end within 20 s. Transfers get about 90% of what they would with the real rate set, and keys still echo within 900 ms. Thinner and longer hops take longer. A host may freeze for up to 30 s, and a fade that starts 10 s later is followed as well as any.
 - **Silence** (core/link.stet). A deep fade can leave acknowledgments waiting in the modem for minutes, so any new packet shows that the hop works. A proxy that isn't hearing the other says for how long in its packets, so both ends give up on a hop that's dead in just one direction.
 - **Restarts** (core/pairing.stet). The proxies pair by a handshake on random tickets, and a proxy only leaves its partner for one that has just heard from it. The old flows then fail with `:proxy_restarted`. Packets from earlier runs, and proxies that never hear an answer, can't do that. On a clear hop, a restarted proxy's first bytes arrive after two and a half round trips.
@@ -133,7 +134,8 @@ Both proxies need the same `Settings`. Only the rates have no default.
 - **The hop is assumed to be yours alone.** Others' traffic on it looks like a fade, and the proxies give way.
 - **Heavy reordering costs speed.** A packet that's overtaken by more than an eighth of a round trip is sent again. With up to 100 ms of jitter each way, a download lost a fifth.
 - **A mark doesn't widen a window.** With 10% loss, one flow's window doesn't always cover the whole hop, and an urgent download got as little as 72% of what all the downloads did.
-- **Small writes go ahead of urgent transfers too.** A flow with at most 256 bytes waiting can't be told from typing, so many streams of such writes can slow an urgent transfer. A reply of more than one packet counts as a transfer, so mark its flow if it mustn't give way.
+- **Small writes go ahead of urgent transfers too.** A flow with at most 256 bytes waiting can't be told from typing, so many streams of such writes can slow an urgent transfer.
+- **Messages only go ahead of urgent transfers up to a twenty-fifth** of what their direction can really carry in any 5 s, between them. That's 25,000 bytes on the uplink above. Beyond it they may wait with the ordinary transfers, which keep about a thirty-third. A write that leaves over 4,000 bytes waiting, or fills its flow's window, is part of a transfer to its last byte, unless a message follows it. Mark its flow if it mustn't give way.
 - **Many idle flows make other windows smaller.** Once they have all that they may, which takes about 14 on the uplink above, another sender is promised about `min_window` at a time. Its window reopens as it writes, so that only slows one whose local round trip is long: over about 130 ms on that uplink.
 - **A stalled receiver keeps its space** until it reads or its host aborts it. Several of those can slow other downloads to about `min_window` a round trip.
 
@@ -165,5 +167,5 @@ Only tested (REVIEWS.md has cases that these tests miss):
 - tests/storm.tests checks the end-to-end rules and progress against a plain record, with many flows under loss, reordering, duplicates, damage, outages and restarts. It varies the windows, the round trip and the pool, and has hosts that mark flows or are slow to take events.
 - Throughput, shares by drain rate, and a keystroke's delay in each direction on a full hop with up to 10% loss (tests/sharing.tests). That file also tries steady typing beside up to 31 bulk transfers, round trips that are guessed wrong or change, hops as thin as 200 bytes a second, and a fast direction whose acknowledgments share a thin one with uploads.
 - **That a fade is followed,** how soon and how well, that other things aren't taken for one, and that one down to a fiftieth aborts no flow. tests/fading.tests draws fades in both directions with any queue and loss, tests/silence.tests draws deep fades and dead hops with little silence allowed, tests/freezing.tests draws hosts that freeze before a fade, and core/gauge.tests tries false receipts and a far clock that jumps or drifts. The figures are statistical: with 10% loss and a modem that holds only a few packets, a rare run misses one.
-- **That urgent flows get their share,** how soon and how evenly, and that keys, the other direction and the hop's total don't suffer (tests/urgent.tests).
+- **That urgent flows get their share,** how soon and how evenly, and that keys, the other direction and the hop's total don't suffer (tests/urgent.tests). tests/messaging.tests draws messages within their limit and compares each one's delay with and without the marks, and draws writes beyond it to see that urgent transfers keep nine tenths and ordinary ones keep moving.
 - A stream of over 4 GiB, and 32,768 flows at once, with none or half of them urgent (test/volume.stet). One core moved about 1.3 GB/s on one flow, counting both proxies and the simulated hop.

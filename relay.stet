@@ -140,7 +140,12 @@ pub fn Proxy.next_packet(edit self, now: MonotonicTime, edit packet: List<u8>) -
 
   is_ping = @now >= @link.next_ping_time()
   turn = if @now >= @turn_time() and not is_ping {
-    @turns.next(slot => @flows[slot].waiting(), slot => @flows[slot].has_new_status)
+    @turns.next(
+      @now,
+      @gauge.rate,
+      slot => @flows[slot].waiting(),
+      slot => @flows[slot].has_new_status,
+    )
   } else {
     none
   }

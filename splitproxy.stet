@@ -320,7 +320,8 @@ pub fn Proxy.write(edit self, flow: FlowId, bytes: [u8]) -> Size fails Refusal {
 
   if accepted > 0 {
     @flows[slot].outgoing.store(edit @pool, bytes[..accepted])
-    @turns.wake(slot)
+    is_window_full = @ledger.accounts[slot].window() == 0
+    @turns.note_write(slot, accepted, @flows[slot].outgoing.unsent(), is_window_full)
   }
 
   accepted

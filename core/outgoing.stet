@@ -44,6 +44,8 @@ pub fn Outgoing.store(edit self, edit pool: Pool, bytes: [u8]) {
   @written = proof_only(@written + bytes)
 }
 
+pub fn Outgoing.unsent(self) -> Size { @stored - @sent }
+
 // The bytes to send next. Lost ones go first, since the receiver is waiting for them.
 pub fn Outgoing.next_span(self) -> Span? {
   if @lost.runs.first() is some(run) { return run }

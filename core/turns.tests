@@ -1,6 +1,9 @@
+const start = MonotonicTime.distant_past() + 24h
+const rate = 125_000
+
 // Each flow has as many bytes waiting as `sizes` says, and always has as many again.
 fn Turns.next_few(edit self, count: Size, sizes: [Size?]) -> List<Slot?> {
-  List.filled_by(count, _ => @next(slot => sizes[slot], _ => false)?.slot)
+  List.filled_by(count, _ => @next(start, rate, slot => sizes[slot], _ => false)?.slot)
 }
 
 test "busy flows alternate, and a quiet one goes ahead of them once" {
@@ -20,7 +23,7 @@ test "a flow with nothing to send drops out" {
   turns.wake(0)
   turns.wake(1)
   expect turns.next_few(1, [none, 5000]) == [1]
-  expect turns.next(_ => none, _ => false) is none and turns.is_empty()
+  expect turns.next(start, rate, _ => none, _ => false) is none and turns.is_empty()
 }
 
 test "small writes go ahead once after each large packet, and so can't starve a bulk transfer" {
@@ -38,10 +41,10 @@ test "a flow that gives up its turn still sends its status, unless it has been c
   turns.mark(1)
   expect turns.next_few(3, [5000, 5000]) == [0, 1, 1]
   if each(false, true) {
-    expect turns.next(_ => none, _ => true) is none
+    expect turns.next(start, rate, _ => none, _ => true) is none
   } else {
-    expect turns.next(_ => 5000, _ => true) == Turn { slot: 0, is_status_only: true }
-    expect turns.next(_ => 5000, _ => true) == Turn { slot: 1 }
+    expect turns.next(start, rate, _ => 5000, _ => true) == Turn { slot: 0, is_status_only: true }
+    expect turns.next(start, rate, _ => 5000, _ => true) == Turn { slot: 1 }
   }
 }
 
@@ -63,4 +66,58 @@ test "any number of urgent transfers get nine tenths, and each kind shares evenl
   expect counts[..urgent].sum() >= 1800 and counts.all(count => count > 0)
   expect counts[..urgent].all(count => (count - counts[0]).abs() <= 2)
   expect counts[urgent..].all(count => (count - counts[urgent]).abs() <= 1 and count <= counts[0])
+}
+
+// Slot 0 is an urgent transfer and slot 1 an ordinary one, which has just had a packet.
+fn turns_with_mark() -> Turns {
+  var turns = Turns.new(4, packet_size: 1400)
+  for slot in 0..2 { turns.wake(Slot(slot)) }
+  turns.mark(0)
+  expect turns.next_few(4, [5000, 5000]) == [0, 1, 0, 0]
+  turns
+}
+
+test "a write is a message if it's short, leaves little waiting and doesn't fill the window" {
+  (size, unsent, is_window_full, packets) = each(
+    (4000, 4000, false, 3),
+    (4000, 4000 + small_write, false, 3),
+    (4001, 4001, false, 1),
+    (1400, 4001 + small_write, false, 1),
+    (2048, 2048, true, 1),
+  )
+
+  var turns = turns_with_mark()
+  turns.note_write(2, size, unsent, is_window_full)
+  expect turns.next_few(3, [5000, 5000, size]).count(slot => slot == some(2)) == packets
+}
+
+test "messages give way once their allowance is used, and marked ones have their own" {
+  var turns = turns_with_mark()
+  turns.mark(3)
+  turns.note_write(3, 1400, 1400, is_window_full: false)
+  expect turns.next_few(20, [5000, 5000, none, 1400]) == List<Slot?>.filled(20, 3)
+  expect turns.next_few(10, [5000, 5000, none, 1400]).has(0)
+
+  turns.note_write(2, 1400, 1400, is_window_full: false)
+  order = turns.next_few(40, [5000, 5000, 1400, 1400])
+  expect order[..20] == List<Slot?>.filled(20, 2)
+    and order[20..].count(slot => slot == some(2)) <= 1
+}
+
+test "first packets after pauses don't stop an ordinary transfer, however many there are" {
+  var turns = turns_with_mark()
+  var waiting: [Size?; 3] = [5000, 5000, none], ordinary_packets = 0
+  gap = each(5, 19, 20)
+  for step in 0..2000 {
+    if step % gap == 0 {
+      waiting[2] = 1400
+      turns.note_write(2, 1400, 1400, is_window_full: true)
+    }
+
+    sender = turns.next_few(1, waiting)[0]
+    if sender == some(2) { waiting[2] = none }
+    if sender == some(1) { ordinary_packets += 1 }
+  }
+
+  expect ordinary_packets >= 10
 }

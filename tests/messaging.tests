@@ -44,6 +44,23 @@ test "a screen every 5 s keeps up beside an urgent download in a fade, and so do
   expect got[0] >= got.sum() * 9 / 10 and got.all(bytes => bytes > 0)
 }
 
+test "a paste and the keys after it aren't held up, even beside flows that send short files" {
+  var ward = Ward.new(downloads: 0, uploads: 1)
+  for _ in 0..21 { ward.transfer(:station, size: 0) }
+  ward.run_for(5s)
+  ward.set_urgent(0, true)
+  for _ in 0..20 {
+    for edit sender in ward.transfers[2..] {
+      if sender.delivered == sender.size { sender.size += 5000 }
+    }
+
+    ward.run_for(5s)
+    ward.transfers[1].size += 4000
+    ward.run_for(10ms)
+    expect ward.time_message(1, 1) <= 360ms
+  }
+}
+
 test "regular reports don't stop the ordinary transfers beside an urgent one" {
   var ward = Ward.new(downloads: 0, uploads: 3)
   (reporters, size) = each((6, 1032), (10, 1024))
@@ -160,6 +177,16 @@ type Pause = Int where 1 <= it <= 30
 type Writers = Int where 1 <= it <= writers
 
 // Each writer waits until its last write has arrived, so that it never has more than that waiting.
+fn Ward.keep_writing(edit self, count: Size, size: Int, pause: Duration, time: Duration) {
+  for _ in 0..time / pause {
+    for edit writer in @transfers[..count] {
+      if writer.delivered == writer.size { writer.size += size }
+    }
+
+    @run_for(pause)
+  }
+}
+
 test "whatever else is written, urgent transfers keep nine tenths and ordinary ones keep moving" (
   load: Load,
   count: Writers,
@@ -169,19 +196,12 @@ test "whatever else is written, urgent transfers keep nine tenths and ordinary o
   set_time_limit(120s)
   var ward = load.start()
   load.mark(edit ward)
-  ward.run_for(5s)
+  ward.keep_writing(count, size, 10ms * pause, time: 5s)
 
   // That's the time for a packet of each transfer, at a fortieth of the rate.
   time = max(10s, 1s * (count + load.ordinary) * usual.packet_size * 40 / load.route.rate + 5s)
   before = ward.transfers.map(transfer => transfer.delivered)
-  for _ in 0..time / (10ms * pause) {
-    for edit writer in ward.transfers[..count] {
-      if writer.delivered == writer.size { writer.size += size }
-    }
-
-    ward.run_for(10ms * pause)
-  }
-
+  ward.keep_writing(count, size, 10ms * pause, time)
   got = List.filled_by(before.size, at => ward.transfers[at].delivered - before[at])
   expect got[writers..][..load.urgent].sum() >= got.sum() * 9 / 10
   expect got[writers..].all(bytes => bytes > 0)
