@@ -1,0 +1,85 @@
+// A host that takes one event at a time, and only reads or writes when it's told to.
+import ../simulation { Simulation }
+import ../splitproxy { Change, FlowId, Proxy }
+import ./helpers { connect }
+import ./ward { unlimited, usual }
+
+const tick = 10ms
+const zeros: List<u8> = List.filled(1 << 16, 0)
+
+// A flow between the station's slow host and a prompt one at the gateway.
+data Connection {
+  near: FlowId,
+  far: FlowId,
+  to_download: Int,  // The gateway closes after this many more bytes.
+  uploaded: Int = 0,
+  downloaded: Int = 0,
+}
+
+unique data Desk { hop: Simulation, connections: List<Connection> = [] }
+
+fn fill(edit proxy: Proxy, flow: FlowId) {
+  while proxy.write(flow, zeros) == zeros.size {}
+}
+
+// Each flow has an endless upload, and a download of the given size.
+fn Desk.new(downloads: [Int]) -> Desk {
+  var desk = Desk { hop: Simulation.new(usual) }
+  for size in downloads {
+    (near, far) = connect(edit desk.hop)
+    desk.connections.push(Connection { near, far, to_download: size })
+  }
+
+  for connection in desk.connections { fill(edit desk.hop.station, connection.near) }
+  desk
+}
+
+// Runs the gateway's host and the hop.
+fn Desk.pass_tick(edit self) {
+  for edit connection in @connections {
+    edit gateway = @hop.gateway
+    size = gateway.undelivered(connection.far)
+    gateway.mark_delivered(connection.far, size)
+    connection.uploaded += size
+    while connection.to_download > 0 and gateway.window(connection.far) > 0 {
+      connection.to_download -= gateway.write(
+        connection.far,
+        zeros.first_items(connection.to_download),
+      )
+    }
+
+    if connection.to_download == 0 { gateway.close(connection.far) }
+  }
+
+  @hop.run_for(tick)
+}
+
+// The station's host acts on one event, and returns it with its connection's position.
+fn Desk.take_event(edit self) -> (Size, Change)? {
+  event = try @hop.station.next_event()
+  at = @connections.find_where(it => it.near == event.flow) else panic("the flow is known")
+  if event.change is :writable { fill(edit @hop.station, event.flow) }
+  if event.change is :readable {
+    size = @hop.station.undelivered(event.flow)
+    @hop.station.mark_delivered(event.flow, size)
+    @connections[at].downloaded += size
+  }
+
+  (at, event.change)
+}
+
+fn Desk.run_for(edit self, time: Duration) {
+  for _ in 0..time / tick {
+    @pass_tick()
+    _ = @take_event()
+  }
+}
+
+test "a host that takes one event in each tick uploads while it downloads" {
+  var desk = Desk.new([unlimited])
+  desk.run_for(20s - desk.hop.elapsed())
+  before = desk.connections[0]
+  desk.run_for(100s)
+  expect desk.connections[0].uploaded - before.uploaded >= 100 * 110_000
+  expect desk.connections[0].downloaded - before.downloaded >= 100 * 1_150_000
+}
