@@ -83,3 +83,35 @@ test "a host that takes one event in each tick uploads while it downloads" {
   expect desk.connections[0].uploaded - before.uploaded >= 100 * 110_000
   expect desk.connections[0].downloaded - before.downloaded >= 100 * 1_150_000
 }
+
+type DownloadSize = Int where 1 <= it <= 100_000
+type Downloads = List<DownloadSize?> where 1 <= it.size <= 4
+type Ticks = Int where 1 <= it <= 100
+
+// A download with no size is endless.
+test "however slowly a host takes events, each one that's due comes within a round of them" (
+  downloads: Downloads,
+  gap: Ticks,
+) {
+  set_time_limit(120s)
+  sizes = downloads.map(size => size else unlimited)
+  var desk = Desk.new(sizes)
+
+  // How many events have been taken while each flow was due :readable, :writable and :ended.
+  var waits = List.filled(sizes.size, [0, 0, 0]), has_ended = List.filled(sizes.size, false)
+  for _ in 0..max(1000 / gap, 30) {
+    for _ in 0..gap { desk.pass_tick() }
+    for at, connection in desk.connections {
+      if desk.hop.station.undelivered(connection.near) > 0 { waits[at][0] += 1 }
+      if desk.hop.station.window(connection.near) > 0 { waits[at][1] += 1 }
+      if connection.downloaded == sizes[at] and not has_ended[at] { waits[at][2] += 1 }
+      expect waits[at].all(wait => wait <= 3 * sizes.size)
+    }
+
+    (at, change) = desk.take_event() else continue
+    kind = [Change.readable, :writable, :ended].find(change) else panic("nothing else happens")
+    expect not (has_ended[at] and change is :readable | :ended)
+    waits[at][kind] = 0
+    if change is :ended { has_ended[at] = true }
+  }
+}
