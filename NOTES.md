@@ -19,6 +19,7 @@
 12. A fade never takes back a promised window or costs an acknowledged byte. One down to a fiftieth of the set rate, and above the floors, aborts no flow, whatever `give_up_after` is. A dead hop is still reported at both ends.
 13. A flow is urgent only if its own host has marked it, and hasn't taken the mark off since.
 14. A mark never loses or reorders a flow's bytes, or aborts any flow.
+15. A host that keeps taking events, however slowly, gets every one that's due to it. No kind of event and no flow shuts out another, and a flow's last event comes last.
 
 README.md gives the limits to these.
 

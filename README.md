@@ -83,7 +83,7 @@ A direction's `weather` and `delay` can be changed too.
 | `abort(flow, failure)` | Drops the flow, and tells the far host why, as with `:reset` or `:refused`. |
 | `next_event()` | Returns a flow and one of `:opened(destination)`, `:readable`, `:writable`, `:ended`, `:close_confirmed`, `:finished` and `:aborted(failure)`. |
 
-An event isn't repeated, so after `:readable` keep going until nothing is undelivered. A flow's last event is `:finished` or `:aborted`, and its slot is free once both hosts have taken theirs.
+An event isn't repeated, so after `:readable` keep going until nothing is undelivered. A host may take events as slowly as it likes, since flows and kinds of event take turns. A flow's last event is `:finished` or `:aborted`, and its slot is free once both hosts have taken theirs.
 
 | For the hop | |
 |-|-|
@@ -165,6 +165,7 @@ Only tested (REVIEWS.md has cases that these tests miss):
 - **That only the running far proxy can complete a new handshake,** so that stray and stale packets abort nothing. tests/restarting.tests draws any mix of restarts with nothing saved, stray proxies and replayed packets, and core/pairing.tests delivers greetings in any order.
 - **That anything happens in the end:** the proxies find each other, `open` succeeds when there's room, good packets are accepted, lost bytes are sent again, a host gets each event, a failure reaches the far host, silence aborts flows, slots are used again, and the far pool has room for what's sent.
 - tests/storm.tests checks the end-to-end rules and progress against a plain record, with many flows under loss, reordering, duplicates, damage, outages and restarts. It varies the windows, the round trip and the pool, and has hosts that mark flows or are slow to take events.
+- That a host which takes one event at a time gets each one that's due within a round of them (tests/polling.tests).
 - Throughput, shares by drain rate, and a keystroke's delay in each direction on a full hop with up to 10% loss (tests/sharing.tests). That file also tries steady typing beside up to 31 bulk transfers, round trips that are guessed wrong or change, hops as thin as 200 bytes a second, and a fast direction whose acknowledgments share a thin one with uploads.
 - **That a fade is followed,** how soon and how well, that other things aren't taken for one, and that one down to a fiftieth aborts no flow. tests/fading.tests draws fades in both directions with any queue and loss, tests/silence.tests draws deep fades and dead hops with little silence allowed, tests/freezing.tests draws hosts that freeze before a fade, and core/gauge.tests tries false receipts and a far clock that jumps or drifts. The figures are statistical: with 10% loss and a modem that holds only a few packets, a rare run misses one.
 - **That urgent flows get their share,** how soon and how evenly, and that keys, the other direction and the hop's total don't suffer (tests/urgent.tests). tests/messaging.tests draws messages within their limit and compares each one's delay with and without the marks, and draws writes beyond it to see that urgent transfers keep nine tenths and ordinary ones keep moving.

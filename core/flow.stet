@@ -16,6 +16,9 @@ pub type Change =
   | finished  // Both directions have closed cleanly. This is the flow's last event.
   | aborted(Failure)  // Bytes may have been lost. Reset the local connection. This is last too.
 
+// The events that can come again and again.
+pub type Repeater = readable | writable
+
 pub data Flow {
   serial: Size = 0,      // Names the flow for the host.
   generation: Size = 0,  // Names it on the hop. It's 0 if the far proxy mustn't hear of it.
@@ -41,6 +44,7 @@ pub data Flow {
   became_readable: Bool = false,
   became_writable: Bool = false,
   became_confirmed: Bool = false,
+  just_told: Repeater? = none,
 }
 
 // What's in a slot that has never been used.
@@ -102,8 +106,21 @@ pub fn Flow.take_change(edit self) -> Change? {
     return :aborted(failure)
   }
 
-  if replace(edit @became_readable, false) { return :readable }
-  if replace(edit @became_writable, false) { return :writable }
+  // By the time that a slow host asks again, what it was just told may be due again. The others
+  // then go first, or it would never hear of them.
+  just_told = @just_told.take()
+  if @became_readable and not (just_told is some(:readable) and @became_writable) {
+    @became_readable = false
+    @just_told = :readable
+    return :readable
+  }
+
+  if just_told is some(:writable) and @incoming.try_end() { return :ended }
+  if replace(edit @became_writable, false) {
+    @just_told = :writable
+    return :writable
+  }
+
   if @incoming.try_end() { return :ended }
   if not @is_complete() { return none }
   @is_retired = true
