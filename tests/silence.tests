@@ -114,3 +114,17 @@ test "any hop that goes dead fails every flow at both ends, within 5 s of the al
   ward.hop.run_for(settings.give_up_after + 5s)
   ward.expect_hop_down()
 }
+
+// Opens a flow on a hop that has already faded, and checks that it outlives the allowed silence.
+fn start_in_fade(settings: Settings, divisors: [Divisor; 2]) {
+  var ward = Ward.new(downloads: 0, settings: settings)
+  ward.fade(settings, divisors)
+  ward.hop.run_for(settings.give_up_after * 2)
+  expect changes(edit ward.hop.station) == []
+  expect changes(edit ward.hop.gateway) == [:opened(copy "typing".bytes)]
+}
+
+test "proxies that start in a deep fade find each other in time, though the round trip is short" {
+  settings = Settings { uplink_rate: 2000, downlink_rate: 2000, round_trip: 40ms, packet_size: 700 }
+  start_in_fade(settings, [50, 50])
+}
