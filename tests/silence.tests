@@ -128,3 +128,23 @@ test "proxies that start in a deep fade find each other in time, though the roun
   settings = Settings { uplink_rate: 2000, downlink_rate: 2000, round_trip: 40ms, packet_size: 700 }
   start_in_fade(settings, [50, 50])
 }
+
+type Milliseconds = Int where 1 <= it <= 1000
+type Seconds = Int where 10 <= it <= 120
+
+test "no fade above the floors keeps proxies from finding each other, whatever the round trip" (
+  rates: [SetRate; 2],
+  round_trip: Milliseconds,
+  allowed_silence: Seconds,
+  divisors: [Divisor; 2],
+) {
+  set_time_limit(120s)
+  settings = Settings {
+    uplink_rate: rates[0],
+    downlink_rate: rates[1],
+    round_trip: 1ms * round_trip,
+    give_up_after: 1s * allowed_silence,
+  }
+
+  start_in_fade(settings, divisors)
+}
