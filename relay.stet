@@ -204,7 +204,11 @@ fn Proxy.turn_time(self) -> MonotonicTime {
 
 fn Proxy.next_greeting_time(self) -> MonotonicTime {
   if not @pairing.is_seeking(@is_hop_down()) { return MonotonicTime.distant_future() }
-  @pairing.last_greeted_at + @link.repeat_interval()
+
+  // A fade can't be noticed yet, and each direction carries greetings and the answers to the
+  // other's. If those outran it, the handshake would wait behind them.
+  floor = min(@gauge.bounds.floor, @settings.bounds_from(@end.other()).floor)
+  @pairing.last_greeted_at + max(@link.repeat_interval(), 2s * wire.greeting_size / floor)
 }
 
 // If this ends a mutual pairing, the far proxy has lost its bytes and knows none of our flows.
