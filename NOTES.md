@@ -38,7 +38,7 @@ README.md gives the limits to these.
 - Each direction has a fixed part of the pool: its flows' reserves, plus a share of the rest in proportion to its rate. Otherwise two proxies that were both full of outgoing bytes would wait for each other forever.
 - Idle flows cost the transfers in either direction at most a tenth of their speed, on a clear hop at the rates above with the default settings, however many there are and whichever end opened them.
 - A flow with at most 256 bytes waiting counts as interactive, and may send once after each bulk packet. It goes ahead of urgent transfers too, and isn't one of the transfers of which those get nine tenths. Where nothing is marked, one with more takes turns with the bulk transfers, apart from its first packet after a pause.
-- A flow whose latest write left it with at most 4,000 bytes waiting is sending messages. While such flows together write at most a twenty-fifth of what their direction can really carry in any 5 s, marks on other flows add at most 300 ms to a message's delay. That's at the rates above, and with the downlink faded to a tenth. Beyond that, messages may give way to urgent transfers.
+- A flow whose latest write left it with at most 4,000 bytes waiting is sending messages. Up to 256 more, such as keys beside a full screen, don't change that. While such flows together write at most a twenty-fifth of what their direction can really carry in any 5 s, marks on other flows add at most 300 ms to a message's delay. That's at the rates above, and with the downlink faded to a tenth. Beyond that, messages may give way to urgent transfers.
 - A host can mark or unmark any of its flows, whichever end opened it, and even after closing it. For a flow that's over, both fail with `:flow_is_over`, and it isn't urgent. A mark covers only the bytes that this host writes, including those that are waiting.
 - Urgent transfers share evenly at least nine tenths of what all the transfers in their direction get, in a fade too, so long as their senders, receivers and windows keep up. A mark doesn't change the rules for windows.
 - Ordinary transfers share whatever the urgent ones leave, and the other direction keeps its speed. At the rates above, a mark takes full effect within 5 s, and so does taking it off.

@@ -95,7 +95,7 @@ An event isn't repeated, so after `:readable` keep going until nothing is undeli
 
 On a real hop, loop as `Simulation.step` does: pass in the datagrams, take the events, call `next_packet` until it returns false, and wait for input or `next_wake()`. `held`, `promised`, `free_space`, `used_space` and `is_hop_down` are for monitoring.
 
-Both proxies need the same `Settings`. Only the rates have no default.
+Both proxies need the same version of this package, and the same `Settings`. Only the rates have no default.
 
 | Setting | Default | |
 |-|-|-|
@@ -157,10 +157,10 @@ Proved:
 - **A proxy never slows to a stop.** After the handshake, it keeps asking to be woken and sending packets while any flow is in line. A packet holds the line up for at most its time at a 512th of the set rate, and nothing from the hop lengthens that. This doesn't show that any one flow moves: that it gets in line, has its turn and sends its bytes is only tested.
 - **The pool is fixed.** It's at most `pool_size` and never grows, no two streams share a block, and a flow that's over has none.
 - **A flow stops borrowing from the pool** once it has four round trips' worth of its drain rate. Measuring that rate, and that a fast flow gets more than its reserve, are only tested.
-- **Idle flows can't take the whole pool.** Those that hold no bytes borrow no more between them than a fixed allowance. That the allowance leaves enough for full speed is only tested (tests/idling.tests).
+- **Idle flows only keep so much.** Those that hold no bytes borrow no more between them than the ledger's fixed allowance. That this allowance leaves the transfers enough is only tested (tests/idling.tests).
 - **No call of a `Proxy` panics,** short of about 2^56 bytes in a stream, or 2^56 flows or packets in a run. Running out of memory isn't covered, and nor is the simulated hop.
 
-Only tested (REVIEWS.md has cases that these tests miss):
+Only tested (REVIEWS.md has some cases that these tests miss):
 - **That the two proxies fit together.** The proofs don't show that a packet names the same flow at both ends, that `:opened` gives the destination that was passed to `open`, or that the checksum catches damage. So the end-to-end rules are tested: bytes reach the right receiver intact, in order and once, and a close is confirmed only after that receiver has every byte. The hop's packets aren't authenticated, so a forged one is believed.
 - **That only the running far proxy can complete a new handshake,** so that stray and stale packets abort nothing. tests/restarting.tests draws any mix of restarts with nothing saved, stray proxies and replayed packets, and core/pairing.tests delivers greetings in any order.
 - **That anything happens in the end:** the proxies find each other, `open` succeeds when there's room, good packets are accepted, lost bytes are sent again, a host gets each event, a failure reaches the far host, silence aborts flows, slots are used again, and the far pool has room for what's sent.

@@ -14,6 +14,8 @@ All of it went through the public calls and the simulated hop.
 - Three deliberate slips in a copy, to see what the claims permit: `next_packet` runs the proxy's clock ahead of the host's, packets carry an empty destination, and `write` doesn't put its flow in line. All 410 claims were still proved, so README.md now says that those are only tested.
 
 ### Bugs, worst first
+Bugs 1 to 3 have since been fixed, and so has the wait of an unmarked reply of up to 4,000 bytes, in the list after them.
+
 **1. An urgent transfer holds up one-packet messages on an interactive flow, and the keys behind them.**
 - *Input:* Twenty uploads run for 10 s, and the station marks one. From 5 s later, on another flow, it repeats this: wait 1 s, write one byte, wait 50 ms, write 300 bytes, and wait until they arrive.
 - *Right answer:* About the 0.5 s that they take with no mark. NOTES.md says that urgent transfers can't crowd out interactive work (rule 6), and that a first packet after a pause still goes ahead unless the ordinary flows are eight packets over their share. README.md only excepts a reply of more than one packet.
@@ -59,6 +61,8 @@ The first review looked at marks and at single fades. This one looked at real ho
 - Loss in bursts, a route that changes every 15 s, fades of under 2%, and hops of 200 to 1,000 bytes a second with packets of up to 65,535 bytes. I found nothing there.
 
 ### Bugs, worst first
+Bugs 1, 2 and 4 have since been fixed.
+
 **1. After a host freezes for a few seconds, the next fade isn't followed, and keys take a minute to echo.**
 - *Input:* Three downloads and typing run, with 20 ms of jitter each way. At 30 s the station's host makes no calls for 3 s. It then passes in the datagrams that have waited, in order and with the present time, and carries on. At 43 s the downlink falls to 125,000. This needs a loop of your own around the two `Channel`s, since `Simulation.step` always runs both proxies.
 - *Right answer:* NOTES.md says that a fade to a tenth is followed within 30 s, that transfers then get 80%, and that 95% of the keys echo within 900 ms. Without the freeze, from 73 s to 133 s, the downloads get 116,357 and the worst key takes 760 ms.
