@@ -1,5 +1,6 @@
 // Connections that are left open, with nothing to send.
 import ../splitproxy { End }
+import ./helpers { changes, connect, read_all }
 import ./ward { Ward }
 
 // Has each flow from the first to the last write its whole window at once, and checks that it
@@ -40,6 +41,27 @@ fn Ward.add_idle_flow(edit self, opener: End, sizes: [Int; 2]) {
   @transfers[1].size = sizes[1 - Int(opener)]
   while @transfers.any(transfer => transfer.delivered < transfer.size) { @run_for(100ms) }
   @transfers.clear()
+}
+
+test "beside idle flows, a host that writes just the window at each :writable keeps being told" {
+  var ward = Ward.new(downloads: 0)
+  for _ in 0..each(0, 24) { ward.add_idle_flow(:station, [100_000, 0]) }
+  edit hop = ward.hop
+  hop.run_for(3s)
+  for end in End.all { _ = changes(edit hop.proxy(end)) }
+  (near, far) = connect(edit hop)
+  var may_write = true, uploaded = 0
+  for _ in 0..30s / 10ms {
+    if may_write {
+      _ = hop.station.write(near, List.filled(hop.station.window(near), u8(0)))
+    }
+
+    hop.run_for(10ms)
+    may_write = changes(edit hop.station).has(:writable)
+    uploaded += read_all(edit hop.gateway, far).size
+  }
+
+  expect uploaded >= 30 * 110_000
 }
 
 // With the typing and the transfers, each end then has up to max_flows.
