@@ -43,6 +43,7 @@ README.md gives the limits to these.
 - Urgent transfers share evenly at least nine tenths of what all the transfers in their direction get, in a fade too, so long as their senders, receivers and windows keep up. A mark doesn't change the rules for windows.
 - Ordinary transfers share whatever the urgent ones leave, and the other direction keeps its speed. At the rates above, a mark takes full effect within 5 s, and so does taking it off.
 - Beside urgent transfers, the ordinary ones keep about a twentieth between them, so that they don't stop, or their even shares if those are less. That falls towards a thirty-third as messages reach their limit. A transfer's first packet after a pause comes out of it, and still goes ahead, unless eight have done so since an ordinary transfer last had its turn.
+- A host that has written a flow's whole window is told `:writable` again, even if the window reopened at once.
 - A destination is at most 255 bytes, and means nothing to the proxies.
 - A flow may be opened before the proxies have found each other. Its bytes are acknowledged, and wait.
 - A close is confirmed to the sender only after the far host has taken `:ended`.

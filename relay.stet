@@ -495,7 +495,9 @@ fn Proxy.take_status(edit self, status: Status) fails BadPacket {
     flow.drain.record(status.delivered - before.confirmed, @now, @link.round_trip)
     flow.outgoing.confirm(edit @pool, status.delivered)
     @ledger.confirm(slot, status.delivered, flow.drain.per_round(@now, @link.round_trip))
-    if @ledger.accounts[slot].promised > before.promised {
+    after = @ledger.accounts[slot]
+    if after.promised > before.promised or (flow.has_used_window and after.window() > 0) {
+      flow.has_used_window = false
       flow.became_writable = true
       @changed.add(slot)
     }

@@ -304,6 +304,7 @@ pub fn Proxy.write(edit self, flow: FlowId, bytes: [u8]) -> Size fails Refusal {
   slot = @live_slot(flow)
   if @ledger.accounts[slot].state is not :open { fail :closed }
 
+  if bytes.size >= @ledger.accounts[slot].window() { @flows[slot].has_used_window = true }
   drained = @flows[slot].drain.per_round(@now, @link.round_trip)
   var accepted: Size = 0
   while accepted < bytes.size and @ledger.accounts[slot].window() > 0 {

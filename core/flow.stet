@@ -45,6 +45,10 @@ pub data Flow {
   became_writable: Bool = false,
   became_confirmed: Bool = false,
   just_told: Repeater? = none,
+
+  // The host has written all of a window, and may be waiting for :writable though that has
+  // reopened.
+  has_used_window: Bool = false,
 }
 
 // What's in a slot that has never been used.
