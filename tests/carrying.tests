@@ -1,6 +1,7 @@
 import ../simulation { Simulation, Weather }
 import ../splitproxy { Settings }
 import ./helpers { changes, connect, read_all, small }
+import ./ward { usual }
 
 test "a write is acknowledged at once, and arrives half a round trip later" {
   var hop = Simulation.new(small)
@@ -57,6 +58,44 @@ test "lost packets are sent again" {
   expect hop.station.write(near, text) == text.size
   hop.run_for(1m)
   expect read_all(edit hop.gateway, far) == text
+}
+
+test "the longest destination crosses with a flow's first bytes, in the smallest packets" {
+  var hop = Simulation.new(Settings { ..usual, packet_size: 700 })
+  destination = List.filled_by(255, at => u8(at))
+  text = "0123456789".repeat(500)
+  expect hop.station.write(hop.station.open(destination), text) == 5000
+  hop.run_for(3s)
+  event = hop.gateway.next_event() else panic("the flow reaches the gateway")
+  expect event.change == :opened(destination)
+  expect read_all(edit hop.gateway, event.flow) == text
+}
+
+test "a write of no bytes succeeds, and neither host hears of it" {
+  var hop = Simulation.new(usual)
+  (near, _) = connect(edit hop)
+  expect changes(edit hop.station) == [] and changes(edit hop.gateway) == []
+  window = hop.station.window(near)
+  expect hop.station.write(near, "") == 0 and hop.station.window(near) == window
+  hop.run_for(3s)
+  expect changes(edit hop.station) == [] and changes(edit hop.gateway) == []
+}
+
+test "a time that's an hour too early neither holds bytes up nor aborts their flow" {
+  var hop = Simulation.new(usual), packet = List<u8>()
+  hop.run_for(2h)
+  near = hop.station.open("clinic")
+  hop.run_for(1s)
+  far = (hop.gateway.next_event() else panic("the flow reaches the gateway")).flow
+
+  expect hop.station.write(near, "hello") == 5
+  expect hop.station.next_packet(hop.now - 1h, edit packet)
+  expect hop.gateway.receive_packet(packet, hop.now - 1h) succeeds
+  expect read_all(edit hop.gateway, far) == "hello"
+
+  hop.run_for(10m)
+  expect changes(edit hop.station) == [] and changes(edit hop.gateway) == [:readable]
+  expect hop.station.held(near) == 0
 }
 
 test "an open is refused past the limits" {

@@ -1,7 +1,8 @@
 // Connections that are left open, with nothing to send.
+import ../simulation { Simulation }
 import ../splitproxy { End }
 import ./helpers { changes, connect, read_all }
-import ./ward { Ward }
+import ./ward { Ward, usual }
 
 // Has each flow from the first to the last write its whole window at once, and checks that it
 // arrives.
@@ -31,6 +32,27 @@ test "idle connections don't slow an upload, and keep their windows" {
   ward.run_for(10s)
   expect ward.measure(20s).speeds[idle] >= 110_000
   ward.use_windows(idle)
+}
+
+test "what idle flows had borrowed for their windows is lent again once they're aborted" {
+  var ward = Ward { hop: Simulation.new(usual) }
+  for _ in 0..25 {
+    ward.transfer(:station, size: 100_000)
+    ward.run_for(5s)
+  }
+
+  ward.run_for(5s)
+  expect 16_384 <= ward.hop.station.window(ward.transfers[24].sender) < 20_000
+  for transfer in ward.transfers { ward.hop.station.abort(transfer.sender, :reset) }
+  ward.stop_work()
+  expect changes(edit ward.hop.station) == List.filled(25, :aborted(:reset))
+  ward.hop.run_for(5s)
+  expect changes(edit ward.hop.gateway) == List.filled(25, :aborted(:reset))
+
+  ward.transfer(:station, size: 100_000)
+  ward.run_for(10s)
+  expect ward.transfers[0].delivered == 100_000
+  expect ward.hop.station.window(ward.transfers[0].sender) == 65_536
 }
 
 // Carries bytes both ways on a new flow, and then forgets it, but leaves it open.

@@ -1,4 +1,5 @@
 // Short messages beside urgent transfers.
+import ../simulation { Simulation }
 import ../splitproxy { End }
 import ./ward { Ward, usual }
 
@@ -33,14 +34,14 @@ test "a screen every 5 s keeps up beside an urgent download in a fade, and so do
   ward.set_rate(:gateway, 125_000)
   ward.run_for(35s)
 
-  before = ward.transfers.map(transfer => transfer.delivered)
+  before = ward.delivered()
   for _ in 0..12 {
     delay = ward.time_message(21, 4000)
     expect delay <= 1250ms
     ward.run_for(5s - delay)
   }
 
-  got = List.filled_by(21, at => ward.transfers[at].delivered - before[at])
+  got = ward.delivered_since(before)[..21]
   expect got[0] >= got.sum() * 9 / 10 and got.all(bytes => bytes > 0)
 }
 
@@ -69,14 +70,34 @@ test "regular reports don't stop the ordinary transfers beside an urgent one" {
   var before = List<Int>()
   for second in 0..80 {
     if second == 10 { ward.set_urgent(0, true) }
-    if second == 20 { before = ward.transfers.map(transfer => transfer.delivered) }
+    if second == 20 { before = ward.delivered() }
     for tenth in 0..10 {
       if tenth < reporters { ward.transfers[3 + tenth].size += size }
       ward.run_for(100ms)
     }
   }
 
-  for at in 1..3 { expect ward.transfers[at].delivered - before[at] >= 60 * 200 }
+  expect ward.delivered_since(before)[1..3].all(bytes => bytes >= 60 * 200)
+}
+
+test "six full messages at once arrive promptly, and an urgent upload keeps nine tenths" {
+  var ward = Ward { hop: Simulation.new(usual) }
+  for _ in 0..20 { ward.transfer(:station) }
+  for _ in 0..6 { ward.transfer(:station, size: 0) }
+  ward.run_for(10s)
+  ward.set_urgent(0, true)
+  ward.run_for(5s)
+
+  before = ward.delivered()
+  for _ in 0..12 {
+    for edit writer in ward.transfers[20..] { writer.size += 4000 }
+    ward.run_for(600ms)
+    expect ward.transfers[20..].all(writer => writer.delivered == writer.size)
+    ward.run_for(4400ms)
+  }
+
+  got = ward.delivered_since(before)[..20]
+  expect got[0] >= got.sum() * 9 / 10 and got.all(bytes => bytes > 0)
 }
 
 table Route      | from: End | rate: Int {
@@ -200,9 +221,9 @@ test "whatever else is written, urgent transfers keep nine tenths and ordinary o
 
   // That's the time for a packet of each transfer, at a fortieth of the rate.
   time = max(10s, 1s * (count + load.ordinary) * usual.packet_size * 40 / load.route.rate + 5s)
-  before = ward.transfers.map(transfer => transfer.delivered)
+  before = ward.delivered()
   ward.keep_writing(count, size, 10ms * pause, time)
-  got = List.filled_by(before.size, at => ward.transfers[at].delivered - before[at])
+  got = ward.delivered_since(before)
   expect got[writers..][..load.urgent].sum() >= got.sum() * 9 / 10
   expect got[writers..].all(bytes => bytes > 0)
 }

@@ -1,7 +1,7 @@
 // A host that takes one event at a time, and only reads or writes when it's told to.
 import ../simulation { Simulation }
 import ../splitproxy { Change, FlowId, Proxy }
-import ./helpers { connect }
+import ./helpers { changes, connect }
 import ./ward { unlimited, usual }
 
 const tick = 10ms
@@ -82,6 +82,31 @@ test "a host that takes one event in each tick uploads while it downloads" {
   desk.run_for(100s)
   expect desk.connections[0].uploaded - before.uploaded >= 100 * 110_000
   expect desk.connections[0].downloaded - before.downloaded >= 100 * 1_150_000
+}
+
+// Makes both :readable and :writable due at the station, which reads nothing.
+fn trade_bytes(edit hop: Simulation, near: FlowId, far: FlowId) {
+  window = hop.station.window(near)
+  expect hop.station.write(near, zeros[..window]) == window and hop.gateway.write(far, "k") == 1
+  hop.run_for(1s)
+  hop.gateway.mark_delivered(far, hop.gateway.undelivered(far))
+  hop.run_for(1s)
+}
+
+test ":readable and :writable alternate while both stay due, and :ended follows them" {
+  var hop = Simulation.new(usual)
+  (near, far) = connect(edit hop)
+  expect changes(edit hop.station) == [] and changes(edit hop.gateway) == []
+  for expected in [Change.readable, :writable, :readable, :writable] {
+    trade_bytes(edit hop, near, far)
+    expect hop.station.next_event()?.change == expected
+  }
+
+  trade_bytes(edit hop, near, far)
+  hop.gateway.close(far)
+  hop.run_for(1s)
+  hop.station.mark_delivered(near, 5)
+  expect changes(edit hop.station) == [:readable, :writable, :ended]
 }
 
 type DownloadSize = Int where 1 <= it <= 100_000

@@ -108,6 +108,14 @@ pub fn Ward.set_rate(edit self, from: End, rate: Rate) {
   @channel(from).set_rate(rate, now)
 }
 
+// How many of each transfer's bytes have reached its receiver.
+pub fn Ward.delivered(self) -> List<Int> { @transfers.map(transfer => transfer.delivered) }
+
+// How many more have than `delivered` gave earlier.
+pub fn Ward.delivered_since(self, before: [Int]) -> List<Int> {
+  List.filled_by(before.size, at => @transfers[at].delivered - before[at])
+}
+
 pub fn Ward.run_for(edit self, time: Duration) { _ = @measure(time) }
 
 // One host makes no calls for a time. It then passes in the datagrams that have waited, in order
@@ -150,7 +158,7 @@ fn Ward.swap_parts(edit self, edit other: Simulation) {
 }
 
 pub fn Ward.measure(edit self, time: Duration) -> Figures {
-  delivered = @transfers.map(transfer => transfer.delivered)
+  before = @delivered()
   sent = [@hop.uplink.bytes_sent, @hop.downlink.bytes_sent]
   var figures = Figures {}
   for _ in 0..time / tick {
@@ -161,9 +169,9 @@ pub fn Ward.measure(edit self, time: Duration) -> Figures {
     for end in End.all { figures.mean_rates[Int(end)] += @hop.proxy(end).rate() }
   }
 
-  for at, transfer in @transfers {
-    figures.speeds.push((transfer.delivered - delivered[at]) * 1000 / time.ms())
-    figures.totals[Int(transfer.from)] += figures.speeds[at]
+  for at, bytes in @delivered_since(before) {
+    figures.speeds.push(bytes * 1000 / time.ms())
+    figures.totals[Int(@transfers[at].from)] += figures.speeds[at]
   }
 
   for at, end in End.all {
