@@ -17,7 +17,8 @@ import ./core/pacer { Pacer }
 import ./core/pairing { Pairing }
 import ./core/pool { Pool, block_size }
 import ./core/receipts { Arrivals }
-import ./core/turns { SlotQueue, Turn, Turns }
+import ./core/slot_queue { SlotQueue }
+import ./core/turns { Turn, Turns }
 import ./core/wire { Greeting, Header, Packet, Segment, Status }
 import ./settings as configuration
 
@@ -110,14 +111,14 @@ pub unique type Proxy {
   }
 
   // `open` only takes a slot of this end's, whose host has had the last flow's last event.
-  claim @vacant.is_queued.size == @flows.size
+  claim @vacant.slots() == @flows.size
   claim every slot, is_vacant in @vacant.is_queued {
     if is_vacant {
       @flows[slot].is_retired and (slot < @settings.max_flows) == (@end is :station)
     }
   }
 
-  claim @changed.is_queued.size == @flows.size and @unreported.is_queued.size == @flows.size
+  claim @changed.slots() == @flows.size and @unreported.slots() == @flows.size
   claim @turns.slots() == @flows.size
 
   // Only `set_urgent` makes a flow urgent. The mark then stays until that takes it off or the flow

@@ -1,49 +1,7 @@
-// Queues of slots, and the order in which flows use the hop.
+// The order in which flows use the hop.
 import ./ledger { Slot }
 import ./pacer { Rate }
-
-pub type SlotQueue { order: Deque<Slot>, pub readonly is_queued: List<Bool> }
-  // It has each slot at most once.
-  claim every at, slot in @order.items() {
-    slot < @is_queued.size
-      and @is_queued[slot]
-      and every earlier in 0..at { @order.items()[earlier] != slot }
-  }
-
-pub fn SlotQueue.new(slots: Size) -> SlotQueue {
-  SlotQueue { order: Deque(), is_queued: List.filled(slots, false) }
-}
-
-pub fn SlotQueue.is_empty(self) -> Bool { @order.is_empty() }
-
-pub fn SlotQueue.add(edit self, slot: Slot) {
-  if not replace(edit @is_queued[slot], true) { @order.push_back(slot) }
-}
-
-pub fn SlotQueue.pop(edit self) -> Slot? {
-  slot = try @order.pop_front()
-  @is_queued[slot] = false
-  slot
-}
-
-// The first flow with bytes to send, and how many. Those before it leave the queue.
-fn SlotQueue.find_sender(edit self, waiting: fn(Slot) -> Size?) -> (Slot, Size)? {
-  claim @is_queued.size == old @is_queued.size
-  claim if result is some((slot, _)) { slot < @is_queued.size }
-
-  while @order.first() is some(slot) {
-    decreases @order.size
-
-    if waiting(slot) is some(size) and size > 0 { return (slot, size) }
-    _ = @pop()
-  }
-
-  none
-}
-
-fn SlotQueue.rotate(edit self) {
-  if @pop() is some(slot) { @add(slot) }
-}
+import ./slot_queue { SlotQueue }
 
 // The most bytes that count as a small write. If a bulk transfer's lost packets did, a key would
 // wait behind those.
@@ -115,19 +73,19 @@ pub type Turns {
   urgent_messages: Messages,  // These have their own allowance, or a stream would use up the other.
   has_messages: List<Bool>,   // Whether each flow's latest write was a message.
 }
-  claim @waking.is_queued.size == @busy.is_queued.size
-  claim @hurrying.is_queued.size == @busy.is_queued.size
-  claim @urgent.is_queued.size == @busy.is_queued.size
-  claim @ordinary.is_queued.size == @busy.is_queued.size
-  claim @messages.line.is_queued.size == @busy.is_queued.size
-  claim @urgent_messages.line.is_queued.size == @busy.is_queued.size
-  claim @has_messages.size == @busy.is_queued.size
-  claim if @passed_over is some(slot) { slot < @busy.is_queued.size }
+  claim @waking.slots() == @busy.slots()
+  claim @hurrying.slots() == @busy.slots()
+  claim @urgent.slots() == @busy.slots()
+  claim @ordinary.slots() == @busy.slots()
+  claim @messages.line.slots() == @busy.slots()
+  claim @urgent_messages.line.slots() == @busy.slots()
+  claim @has_messages.size == @busy.slots()
+  claim if @passed_over is some(slot) { slot < @busy.slots() }
 
   // Ordinary transfers never run up a debt that would stop them for long.
   claim @owed <= (max_advance + 1) * urgent_weight * @packet_size
 
-pub spec fn Turns.slots(self) -> Int { @busy.is_queued.size }
+pub spec fn Turns.slots(self) -> Int { @busy.slots() }
 
 pub fn Turns.new(slots: Size, packet_size: u16) -> Turns {
   empty = SlotQueue.new(slots)
@@ -198,7 +156,7 @@ pub fn Turns.next(
   claim if result is some(turn) { turn.slot < @slots() } else { @is_empty() }
 
   // A status with no bytes waits its turn, or many downloads' reports would crowd out an upload.
-  var left = @hurry_left else @hurrying.order.size
+  var left = @hurry_left else @hurrying.size()
   while left > 0 and @hurrying.pop() is some(slot) {
     decreases left
 
@@ -218,7 +176,7 @@ pub fn Turns.next(
   }
 
   loop {
-    decreases @waking.order.size + @busy.order.size
+    decreases @waking.size() + @busy.size()
 
     was_quiet = not @waking.is_empty()
     slot = try (@waking.pop() else @busy.pop())
