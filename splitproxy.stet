@@ -123,7 +123,7 @@ pub unique type Proxy {
 
   // Only `set_urgent` makes a flow urgent. The mark then stays until that takes it off or the flow
   // is over, and is never left for the slot's next flow.
-  claim every slot in @turns.marked { slot < @flows.size and @flows[slot].is_live() }
+  claim every slot in @turns.share.marked { slot < @flows.size and @flows[slot].is_live() }
   claim every method except [set_urgent] {
     every flow: FlowId {
       @is_urgent(flow) == ((old self).is_urgent(flow) and @is_live(flow))
@@ -372,7 +372,7 @@ pub fn Proxy.is_urgent(self, flow: FlowId) -> Bool {
   claim never panics
   claim if result { @has(flow) and not @is_aborted(flow) }
 
-  @is_live(flow) and @turns.marked.has(flow.slot)
+  @is_live(flow) and @turns.is_marked(flow.slot)
 }
 
 // Drops the flow's bytes in both directions, and tells both hosts why with :aborted. It does

@@ -1,3 +1,5 @@
+import ./round { small_write }
+
 const start = MonotonicTime.distant_past() + 24h
 const rate = 125_000
 
