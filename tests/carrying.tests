@@ -1,7 +1,6 @@
 import ../simulation { Simulation, Weather }
 import ../splitproxy { Settings }
-import ./helpers { changes, connect, read_all, small }
-import ./ward { usual }
+import ./helpers { changes, connect, read_all, small, usual }
 
 test "a write is acknowledged at once, and arrives half a round trip later" {
   var hop = Simulation.new(small)

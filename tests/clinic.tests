@@ -4,8 +4,7 @@ import random { Rng }
 
 import ../simulation { Simulation, Weather }
 import ../splitproxy { Change, End, Failure, FlowId, Proxy, Settings }
-
-pub const usual = Settings { uplink_rate: 125_000, downlink_rate: 1_250_000 }
+import ./helpers { opposite, usual }
 
 // What one host has seen of a file's flow.
 pub data Side {
@@ -88,8 +87,6 @@ pub fn Clinic.replay(edit self, recording: Recording) {
   @hop.proxy(opposite(recording.from)).receive_packet(recording.packet, @hop.now)
   @serve()
 }
-
-pub fn opposite(end: End) -> End { End.all[1 - Int(end)] }
 
 pub fn Clinic.run_for(edit self, time: Duration) {
   until = @hop.now + time

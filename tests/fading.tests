@@ -1,11 +1,11 @@
 // The proxies follow the hop's real rate.
 import ../simulation { Channel, Weather }
 import ../splitproxy { End, Settings }
-import ./helpers { changes }
-import ./ward { Ward, usual }
+import ./helpers { changes, usual }
+import ./ward { Ward }
 
 // Lets the downlink fade after 10 s, and gives the proxies 30 s to follow.
-fn Ward.fade(edit self, rate: Int) {
+fn Ward.follow_downlink_fade(edit self, rate: Int) {
   @run_for(10s)
   @set_rate(:gateway, rate)
   @run_for(30s)
@@ -14,7 +14,7 @@ fn Ward.fade(edit self, rate: Int) {
 test "the downlink halves, and recovers" {
   var ward = Ward.new()
   expect ward.hop.station.rate() == 125_000 and ward.hop.gateway.rate() == 1_250_000
-  ward.fade(625_000)
+  ward.follow_downlink_fade(625_000)
   faded = ward.measure(1m)
   expect faded.downloads() >= 492_000 and faded.percent_echoed() >= 95
   expect 500_000 <= faded.mean_rates[1] <= 720_000
@@ -27,7 +27,7 @@ test "the downlink halves, and recovers" {
 test "the downlink stays at a tenth for half an hour" {
   set_time_limit(120s)
   var ward = Ward.new()
-  ward.fade(125_000)
+  ward.follow_downlink_fade(125_000)
   for _ in 0..30 {
     minute = ward.measure(1m)
     expect minute.downloads() >= 98_000 and minute.percent_echoed() >= 95
@@ -68,7 +68,7 @@ test "bytes keep arriving at a fiftieth, and the downlink recovers" {
 
 test "a gateway that restarts in a fade finds it again" {
   var ward = Ward.new()
-  ward.fade(250_000)
+  ward.follow_downlink_fade(250_000)
   ward.run_for(30s)
   ward.hop.restart(:gateway)
   expect ward.hop.gateway.rate() == 1_250_000
@@ -104,7 +104,7 @@ test "jitter in a fade doesn't walk the rate up, or have packets sent twice" {
   var ward = Ward.new(uploads: 1, seed: each(1, 2, 3))
   ward.hop.set_weather(Weather { jitter: 50ms })
   ward.set_rate(:station, 87_500)
-  ward.fade(250_000)
+  ward.follow_downlink_fade(250_000)
   for _ in 0..3 {
     minute = ward.measure(1m)
     expect minute.percent_echoed() >= 95 and minute.downloads() >= minute.sent[1] * 96 / 100
@@ -151,7 +151,7 @@ test "loss, jitter and a longer round trip aren't fades" {
 test "a fade is remembered while the senders are quiet, and its end is found" {
   var ward = Ward.new(downloads: 0)
   ward.transfer(:gateway, size: 11_000_000)
-  ward.fade(125_000)
+  ward.follow_downlink_fade(125_000)
   expect ward.transfers[0].delivered == 11_000_000
   quiet = ward.measure(5m)
   expect quiet.percent_echoed() == 100 and quiet.sent[1] < 125_000 / 4
@@ -171,7 +171,7 @@ test "a fade is remembered while the senders are quiet, and its end is found" {
 test "the queue of a very slight fade isn't taken for a longer route" {
   var ward = Ward.new(uploads: 1)
   ward.set_rate(:station, 122_500)
-  ward.fade(1_225_000)
+  ward.follow_downlink_fade(1_225_000)
   expect ward.measure(2m).percent_echoed() >= 95
 }
 
@@ -215,7 +215,7 @@ test "a fade that deepens while it's being followed is followed again" {
 
 test "the gateway remembers its fade when the station restarts" {
   var ward = Ward.new()
-  ward.fade(250_000)
+  ward.follow_downlink_fade(250_000)
   ward.hop.restart(:station)
   for _ in 0..60 {
     ward.hop.run_for(1s)

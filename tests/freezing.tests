@@ -1,7 +1,8 @@
 // A host makes no calls for a while, and then carries on.
 import ../simulation { Weather }
 import ../splitproxy { End }
-import ./ward { Ward, usual }
+import ./helpers { usual }
+import ./ward { Ward }
 
 test "a fade after the station has frozen is followed" {
   (freeze, fade_at) = each((3s, 43s), (30s, 360s))

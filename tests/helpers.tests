@@ -1,5 +1,8 @@
+// The settings and small helpers that the tests share.
 import ../simulation { Simulation }
-import ../splitproxy { Change, FlowId, Proxy, Settings }
+import ../splitproxy { Change, End, FlowId, Proxy, Settings }
+
+pub const usual = Settings { uplink_rate: 125_000, downlink_rate: 1_250_000 }
 
 pub const small = Settings {
   uplink_rate: 100_000,
@@ -8,6 +11,20 @@ pub const small = Settings {
   max_flows: 2,
   min_window: 4096,
 }
+
+// How often the rigs' hosts act.
+pub const tick = 10ms
+
+// A size or a rate that no test reaches.
+pub const unlimited = 1 << 50
+
+pub table Orbit | round_trip: Duration {
+  stationary    | 600ms
+  low           | 40ms
+  two_hops      | 1500ms
+}
+
+pub fn opposite(end: End) -> End { End.all[1 - Int(end)] }
 
 // Everything that the proxy has to tell its host.
 pub fn changes(edit proxy: Proxy) -> List<Change> {

@@ -1,8 +1,8 @@
 // Connections that are left open, with nothing to send.
 import ../simulation { Simulation }
 import ../splitproxy { End }
-import ./helpers { changes, connect, read_all }
-import ./ward { Ward, usual }
+import ./helpers { changes, connect, read_all, usual }
+import ./ward { Ward }
 
 // Has each flow from the first to the last write its whole window at once, and checks that it
 // arrives.

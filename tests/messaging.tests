@@ -1,7 +1,8 @@
 // Short messages beside urgent transfers.
 import ../simulation { Simulation }
 import ../splitproxy { End }
-import ./ward { Ward, usual }
+import ./helpers { usual }
+import ./ward { Ward }
 
 // Adds bytes to a transfer, and returns how long it is until all of its bytes have arrived.
 fn Ward.time_message(edit self, transfer: Size, size: Int) -> Duration {

@@ -1,3 +1,4 @@
+// The hop loses every packet for a while, or many of them for hours.
 import ../simulation { Simulation, Weather }
 import ./helpers { changes, connect, read_all, small }
 
@@ -31,58 +32,6 @@ test "a long outage in either direction aborts flows at both ends, and then the 
   hop.run_for(10s)
   expect not hop.station.is_hop_down() and not hop.gateway.is_hop_down()
   for _ in 0..small.max_flows { _ = connect(edit hop) }
-}
-
-test "a restart aborts the other proxy's flows, even idle ones" {
-  var hop = Simulation.new(small)
-  (near, _) = connect(edit hop)
-  hop.restart(:gateway)
-  hop.run_for(1s)
-  expect hop.station.window(near) == 0
-  expect changes(edit hop.station) == [:aborted(:proxy_restarted)]
-  for _ in 0..small.max_flows { _ = connect(edit hop) }
-}
-
-test "a request isn't delivered again to a proxy that has restarted" {
-  var hop = Simulation.new(small)
-  expect hop.station.write(hop.station.open("pharmacy"), "one dose") == 8
-  while hop.gateway.next_event() is none { hop.step() }
-  hop.restart(:gateway)
-  hop.downlink.weather = outage
-  hop.run_for(10s)
-  hop.downlink.weather = Weather {}
-  hop.run_for(10s)
-  expect changes(edit hop.gateway) == []
-  expect changes(edit hop.station) == [:aborted(:proxy_restarted)]
-}
-
-test "a restarted proxy's flow waits until the host has heard of the one before it" {
-  var hop = Simulation.new(small)
-  _ = connect(edit hop)
-  hop.restart(:station)
-  _ = hop.station.open("again")
-  hop.run_for(10s)
-  expect changes(edit hop.gateway) == [:aborted(:proxy_restarted)]
-  hop.run_for(5s)
-  expect changes(edit hop.gateway) == [:opened(copy "again".bytes)]
-}
-
-test "packets that wait for a slow host don't make a working hop look dead" {
-  var hop = Simulation.new(small)
-  for _ in 0..small.max_flows { _ = connect(edit hop) }
-  hop.restart(:station)
-
-  // The gateway can't take these flows yet, so none of their packets is acknowledged.
-  flows = List.filled_by(small.max_flows, _ => hop.station.open("again"))
-  for _ in 0..300 {
-    for flow in flows { expect hop.station.write(flow, "k") == 1 }
-    hop.run_for(1s)
-  }
-
-  expect changes(edit hop.station) == [] and not hop.station.is_hop_down()
-  expect changes(edit hop.gateway) == [:aborted(:proxy_restarted), :aborted(:proxy_restarted)]
-  hop.run_for(5s)
-  expect changes(edit hop.gateway).count(change => change == :readable) == small.max_flows
 }
 
 test "an idle flow survives hours on a hop that loses half of its packets" {

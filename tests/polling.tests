@@ -1,10 +1,8 @@
 // A host that takes one event at a time, and only reads or writes when it's told to.
 import ../simulation { Simulation }
 import ../splitproxy { Change, FlowId, Proxy }
-import ./helpers { changes, connect }
-import ./ward { unlimited, usual }
+import ./helpers { changes, connect, tick, unlimited, usual }
 
-const tick = 10ms
 const zeros: List<u8> = List.filled(1 << 16, 0)
 
 // A flow between the station's slow host and a prompt one at the gateway.

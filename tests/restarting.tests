@@ -1,8 +1,60 @@
 // Proxies that restart with nothing saved.
 import ../simulation { Simulation, Weather }
 import ../splitproxy { End, Proxy, Settings }
-import ./clinic { Clinic, Side, opposite, usual }
-import ./helpers { connect }
+import ./clinic { Clinic, Side }
+import ./helpers { changes, connect, opposite, small, usual }
+
+test "a restart aborts the other proxy's flows, even idle ones" {
+  var hop = Simulation.new(small)
+  (near, _) = connect(edit hop)
+  hop.restart(:gateway)
+  hop.run_for(1s)
+  expect hop.station.window(near) == 0
+  expect changes(edit hop.station) == [:aborted(:proxy_restarted)]
+  for _ in 0..small.max_flows { _ = connect(edit hop) }
+}
+
+test "a request isn't delivered again to a proxy that has restarted" {
+  var hop = Simulation.new(small)
+  expect hop.station.write(hop.station.open("pharmacy"), "one dose") == 8
+  while hop.gateway.next_event() is none { hop.step() }
+  hop.restart(:gateway)
+  hop.downlink.weather = Weather { loss: 1.0 }
+  hop.run_for(10s)
+  hop.downlink.weather = Weather {}
+  hop.run_for(10s)
+  expect changes(edit hop.gateway) == []
+  expect changes(edit hop.station) == [:aborted(:proxy_restarted)]
+}
+
+test "a restarted proxy's flow waits until the host has heard of the one before it" {
+  var hop = Simulation.new(small)
+  _ = connect(edit hop)
+  hop.restart(:station)
+  _ = hop.station.open("again")
+  hop.run_for(10s)
+  expect changes(edit hop.gateway) == [:aborted(:proxy_restarted)]
+  hop.run_for(5s)
+  expect changes(edit hop.gateway) == [:opened(copy "again".bytes)]
+}
+
+test "packets that wait for a slow host don't make a working hop look dead" {
+  var hop = Simulation.new(small)
+  for _ in 0..small.max_flows { _ = connect(edit hop) }
+  hop.restart(:station)
+
+  // The gateway can't take these flows yet, so none of their packets is acknowledged.
+  flows = List.filled_by(small.max_flows, _ => hop.station.open("again"))
+  for _ in 0..300 {
+    for flow in flows { expect hop.station.write(flow, "k") == 1 }
+    hop.run_for(1s)
+  }
+
+  expect changes(edit hop.station) == [] and not hop.station.is_hop_down()
+  expect changes(edit hop.gateway) == [:aborted(:proxy_restarted), :aborted(:proxy_restarted)]
+  hop.run_for(5s)
+  expect changes(edit hop.gateway).count(change => change == :readable) == small.max_flows
+}
 
 test "after a restart, one patient's data doesn't land in another's chart" {
   end = each(End.all)

@@ -1,12 +1,10 @@
 // How downloads and interactive flows share the pool and the hop.
 import ../simulation { Simulation, Weather }
 import ../splitproxy { End, FlowId, Settings }
-import ./helpers { read_all }
+import ./helpers { opposite, read_all, tick, unlimited }
 
 // A round trip holds 600 KB of downloads.
-const usual = Settings { uplink_rate: 100_000, downlink_rate: 1_000_000, max_flows: 32 }
-const tick = 10ms
-const unlimited = 1 << 30
+const megabyte = Settings { uplink_rate: 100_000, downlink_rate: 1_000_000, max_flows: 32 }
 
 data Transfer { from: End, sender: FlowId, receiver: FlowId, rate: Int, delivered: Int = 0 }
 
@@ -15,8 +13,6 @@ unique data Site {
   transfers: List<Transfer> = [],
   zeros: List<u8> = List.filled(1 << 16, 0),
 }
-
-fn opposite(end: End) -> End { End.all[1 - Int(end)] }
 
 // Returns a new flow's ids at one end and at the other.
 fn Site.connect(edit self, from: End = :gateway) -> (FlowId, FlowId) {
@@ -99,7 +95,7 @@ fn Site.key_delays(edit self, from: End, count: Size) -> List<Duration> {
   var delays = List<Duration>()
   for typed in 1..=count {
     @run_for(100ms)
-    expect @hop.proxy(from).window(sender) >= usual.min_window - typed
+    expect @hop.proxy(from).window(sender) >= megabyte.min_window - typed
     expect @hop.proxy(from).write(sender, "k") == 1
     typed_at = @hop.now
     while @hop.proxy(opposite(from)).undelivered(receiver) < typed {
@@ -137,7 +133,7 @@ fn Site.worst_typing_delay(edit self, from: End, gap: Duration) -> Duration {
 }
 
 test "one download fills the hop within four seconds" {
-  var site = Site { hop: Simulation.new(usual) }
+  var site = Site { hop: Simulation.new(megabyte) }
   site.download(unlimited)
   site.run_for(4s)
   expect site.speeds()[0] > 970_000
@@ -145,7 +141,7 @@ test "one download fills the hop within four seconds" {
 
 test "lost packets cost little more than their own bytes" {
   var site = Site {
-    hop: Simulation.new(usual, Weather { loss: 0.02, jitter: 20ms }, each(1, 2, 3)),
+    hop: Simulation.new(megabyte, Weather { loss: 0.02, jitter: 20ms }, each(1, 2, 3)),
   }
 
   site.download(unlimited)
@@ -154,7 +150,7 @@ test "lost packets cost little more than their own bytes" {
 }
 
 test "each flow's share of the pool follows its receiver's rate" {
-  var site = Site { hop: Simulation.new(usual) }
+  var site = Site { hop: Simulation.new(megabyte) }
   rates: List<Int> = [0, 10_000, 50_000, 250_000]
   for rate in rates { site.download(rate) }
   site.run_for(10s)
@@ -165,7 +161,7 @@ test "each flow's share of the pool follows its receiver's rate" {
 }
 
 test "a share shrinks when its receiver slows down" {
-  var site = Site { hop: Simulation.new(usual) }
+  var site = Site { hop: Simulation.new(megabyte) }
   site.download(unlimited)
   site.run_for(10s)
   expect site.held()[0] > 2_000_000
@@ -175,7 +171,10 @@ test "a share shrinks when its receiver slows down" {
 }
 
 test "in a pool too small for the hop, a slow receiver keeps its rate and a newcomer gets its share" {
-  var site = Site { hop: Simulation.new(Settings { ..usual, max_flows: 4, pool_size: 800 << 10 }) }
+  var site = Site {
+    hop: Simulation.new(Settings { ..megabyte, max_flows: 4, pool_size: 800 << 10 }),
+  }
+
   site.download(unlimited)
   site.run_for(10s)
   site.download(50_000)
@@ -187,7 +186,7 @@ test "in a pool too small for the hop, a slow receiver keeps its rate and a newc
 }
 
 test "downloads and stalled receivers don't delay a keystroke or its window" {
-  var site = Site { hop: Simulation.new(Settings { ..usual, pool_size: 5 << 20 }) }
+  var site = Site { hop: Simulation.new(Settings { ..megabyte, pool_size: 5 << 20 }) }
   for _ in 0..10 { site.download(unlimited) }
   site.run_for(5s)
   for edit download in site.transfers { download.rate = 0 }
@@ -198,7 +197,7 @@ test "downloads and stalled receivers don't delay a keystroke or its window" {
   (sender, receiver) = site.connect()
   for count in 1..=20 {
     site.run_for(100ms)
-    expect site.hop.gateway.window(sender) >= usual.min_window - count
+    expect site.hop.gateway.window(sender) >= megabyte.min_window - count
     expect site.hop.gateway.write(sender, "k") == 1
     site.run_for(310ms)
     expect site.hop.station.undelivered(receiver) == count
@@ -207,15 +206,15 @@ test "downloads and stalled receivers don't delay a keystroke or its window" {
 
 test "on a full hop, a keystroke in either direction is only late if it's lost" {
   (loss, least_on_time, most_losses) = each((0.0, 100, 0), (0.02, 94, 2), (0.1, 80, 3))
-  settings = Settings { ..usual, pool_size: 8 << 20 }
+  settings = Settings { ..megabyte, pool_size: 8 << 20 }
   var site = Site { hop: Simulation.new(settings, Weather { loss }, each(1, 2)) }
   site.crowd()
 
   (start, up, down) = (site.hop.now, site.hop.uplink.bytes_sent, site.hop.downlink.bytes_sent)
   delays = site.key_delays(each(End.all), count: 100)
   seconds = (site.hop.now - start).seconds()
-  expect site.hop.uplink.bytes_sent - up > usual.uplink_rate * seconds * 98 / 100
-  expect site.hop.downlink.bytes_sent - down > usual.downlink_rate * seconds * 98 / 100
+  expect site.hop.uplink.bytes_sent - up > megabyte.uplink_rate * seconds * 98 / 100
+  expect site.hop.downlink.bytes_sent - down > megabyte.downlink_rate * seconds * 98 / 100
 
   // That's the hop's 300 ms, and the packet that's already being sent. Each loss then costs a round
   // trip and an eighth, and the wait for an acknowledgment.
@@ -225,26 +224,26 @@ test "on a full hop, a keystroke in either direction is only late if it's lost" 
 }
 
 test "steady typing doesn't wait for a round of uploads" {
-  var site = Site { hop: Simulation.new(Settings { ..usual, uplink_rate: 16_000 }) }
+  var site = Site { hop: Simulation.new(Settings { ..megabyte, uplink_rate: 16_000 }) }
   for _ in 0..30 { site.transfer(:station, unlimited) }
   expect site.worst_typing_delay(:station, gap: 250ms) <= 410ms
 }
 
 test "a key that's held down doesn't wait for a round, though it's more than the flow's share" {
-  var site = Site { hop: Simulation.new(Settings { ..usual, downlink_rate: 2199 }) }
+  var site = Site { hop: Simulation.new(Settings { ..megabyte, downlink_rate: 2199 }) }
   for _ in 0..26 { site.download(unlimited) }
   expect site.worst_typing_delay(:gateway, gap: 30ms) <= 1040ms
 }
 
 test "feedback for many downloads doesn't slow them on a thin uplink" {
-  var site = Site { hop: Simulation.new(Settings { ..usual, uplink_rate: 4000 }) }
+  var site = Site { hop: Simulation.new(Settings { ..megabyte, uplink_rate: 4000 }) }
   for _ in 0..20 { site.download(unlimited) }
   site.run_for(10s)
   expect site.speeds().sum() > 950_000
 }
 
 test "uploads on a thin uplink don't slow a download" {
-  var site = Site { hop: Simulation.new(Settings { ..usual, uplink_rate: 4000 }) }
+  var site = Site { hop: Simulation.new(Settings { ..megabyte, uplink_rate: 4000 }) }
   site.download(unlimited)
   for _ in 0..10 { site.transfer(:station, unlimited) }
   site.run_for(30s)
@@ -254,7 +253,13 @@ test "uploads on a thin uplink don't slow a download" {
 }
 
 test "an upload on a thin uplink doesn't slow a download that loses packets" {
-  settings = Settings { ..usual, uplink_rate: 4000, downlink_rate: 2_000_000, pool_size: 64 << 20 }
+  settings = Settings {
+    ..megabyte,
+    uplink_rate: 4000,
+    downlink_rate: 2_000_000,
+    pool_size: 64 << 20,
+  }
+
   var site = Site { hop: Simulation.new(settings, Weather { loss: 0.1 }) }
   site.download(unlimited)
   site.transfer(:station, unlimited)
@@ -265,19 +270,19 @@ test "an upload on a thin uplink doesn't slow a download that loses packets" {
 }
 
 test "a wrong guess at the round trip is soon corrected" {
-  var site = Site { hop: Simulation.new(usual) }
-  site.hop.downlink = simulation.Channel.new(usual.downlink_rate, each(5ms, 1500ms), seed: 0)
+  var site = Site { hop: Simulation.new(megabyte) }
+  site.hop.downlink = simulation.Channel.new(megabyte.downlink_rate, each(5ms, 1500ms), seed: 0)
   site.download(unlimited)
   site.run_for(20s)
   expect site.speeds()[0] > 970_000
 }
 
 test "a download gets its speed back after a move from a low orbit to a stationary one" {
-  var site = Site { hop: Simulation.new(usual) }
-  site.reroute(usual, 40ms)
+  var site = Site { hop: Simulation.new(megabyte) }
+  site.reroute(megabyte, 40ms)
   site.download(unlimited)
   site.run_for(20s)
-  site.reroute(usual, 600ms)
+  site.reroute(megabyte, 600ms)
   site.run_for(20s)
   expect site.speeds()[0] > 970_000
 }
@@ -335,7 +340,7 @@ test "with bulk transfers both ways on a hop that loses nothing, hardly a byte c
 ) {
   set_time_limit(120s)
   var site = Site {
-    hop: Simulation.new(Settings { ..usual, uplink_rate: rates[0], downlink_rate: rates[1] }),
+    hop: Simulation.new(Settings { ..megabyte, uplink_rate: rates[0], downlink_rate: rates[1] }),
   }
 
   for end in End.all {
@@ -349,7 +354,7 @@ test "with bulk transfers both ways on a hop that loses nothing, hardly a byte c
   for end in End.all {
     // The rest is for headers, the other direction's feedback, and packets that are on their way.
     own = site.delivered_from(end)
-    rest = own / 25 + site.delivered_from(opposite(end)) / 25 + 2 * usual.packet_size
+    rest = own / 25 + site.delivered_from(opposite(end)) / 25 + 2 * megabyte.packet_size
     expect site.sent()[Int(end)] - before[Int(end)] <= own + rest
   }
 }
@@ -393,12 +398,12 @@ test "a key waits for just the packet that's being sent, at any pace and beside 
 ) {
   set_time_limit(120s)
   var site = Site {
-    hop: Simulation.new(Settings { ..usual, uplink_rate: rate, downlink_rate: rate }),
+    hop: Simulation.new(Settings { ..megabyte, uplink_rate: rate, downlink_rate: rate }),
   }
 
   for _ in 0..bulk { site.transfer(from, unlimited) }
 
   // That's the hop's 300 ms, the pacer's burst, a full packet, and a few short ones.
-  limit = 300ms + 4ms + tick + 1s * (usual.packet_size + 200) / rate
+  limit = 300ms + 4ms + tick + 1s * (megabyte.packet_size + 200) / rate
   expect site.worst_typing_delay(from, 1ms * gap) <= limit
 }

@@ -1,8 +1,8 @@
 // A deep fade isn't silence, but a dead hop is.
 import ../simulation { Weather }
 import ../splitproxy { End, Settings }
-import ./helpers { changes }
-import ./ward { Ward, usual }
+import ./helpers { Orbit, changes, usual }
+import ./ward { Ward }
 
 test "a fade to a fiftieth aborts no flow, though little silence is allowed" {
   (uplink_rate, downlink_rate, give_up_after, transfers) =
@@ -47,12 +47,6 @@ type RoundTrips = Int where 10 <= it <= 100
 type Transfers = Int where 0 <= it <= 3
 type Onset = Int where 0 <= it <= 2000
 
-table Orbit  | round_trip: Duration {
-  stationary | 600ms
-  low        | 40ms
-  two_hops   | 1500ms
-}
-
 // The pairs are indexed by the sending end.
 data Hop {
   rates: [SetRate; 2],
@@ -84,7 +78,8 @@ fn Hop.start(self) -> (Ward, Settings) {
   (ward, settings)
 }
 
-fn Ward.fade(edit self, settings: Settings, divisors: [Divisor; 2]) {
+// Divides each direction's real rate, but not to below the floor.
+fn Ward.divide_rates(edit self, settings: Settings, divisors: [Divisor; 2]) {
   for at, end in End.all {
     @set_rate(end, max(@channel(end).rate.ceil_div(divisors[at]), least_rate(settings)))
   }
@@ -98,7 +93,7 @@ test "no fade above the floors aborts a flow, whatever silence is allowed" (
   set_time_limit(120s)
   var (ward, settings) = hop.start()
   ward.run_for(10ms * (onset + 1))
-  ward.fade(settings, divisors)
+  ward.divide_rates(settings, divisors)
   ward.run_for(settings.round_trip * 300)
 }
 
@@ -118,7 +113,7 @@ test "any hop that goes dead fails every flow at both ends, within 5 s of the al
 // Opens a flow on a hop that has already faded, and checks that it outlives the allowed silence.
 fn start_in_fade(settings: Settings, divisors: [Divisor; 2]) {
   var ward = Ward.new(downloads: 0, settings: settings)
-  ward.fade(settings, divisors)
+  ward.divide_rates(settings, divisors)
   ward.hop.run_for(settings.give_up_after * 2)
   expect changes(edit ward.hop.station) == []
   expect changes(edit ward.hop.gateway) == [:opened(copy "typing".bytes)]

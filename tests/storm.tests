@@ -2,6 +2,7 @@ import random
 
 import ../simulation { Simulation, Weather }
 import ../splitproxy { End, Failure, Settings, WindowSize }
+import ./helpers { Orbit }
 import ./hosts { Hosts }
 
 type Trouble = weather_only | aborts | restarts | outages_and_restarts
@@ -13,12 +14,6 @@ table Windows  | min_window: WindowSize | max_window: WindowSize {
   one_block    | 2048                   | 2048
   past_a_block | 2049                   | 64 << 10
   wide         | 16 << 10               | 1 << 30
-}
-
-table Orbit  | round_trip: Duration {
-  stationary | 600ms
-  low        | 40ms
-  two_hops   | 1500ms
 }
 
 data Storm {

@@ -1,8 +1,8 @@
 // A host marks a flow as urgent.
 import ../simulation { Simulation, Weather }
 import ../splitproxy { End, Settings }
-import ./helpers { changes, connect, read_all }
-import ./ward { Figures, Ward, usual }
+import ./helpers { changes, connect, opposite, read_all, usual }
+import ./ward { Figures, Ward }
 
 test "each host has its own mark on a flow, and marking or unmarking twice does no harm" {
   var hop = Simulation.new(usual)
@@ -186,18 +186,17 @@ test "transfers that pause after each packet don't get past an urgent one" {
 }
 
 test "with few or many flows each way, a mark takes effect in 5 s and costs the hop nothing" {
-  (from, urgent, ordinary, opposite) = (each(End.all), each(1, 3), each(1, 60), each(1, 60))
-  (here, there) = (Int(from), 1 - Int(from))
+  (from, urgent, ordinary, other_way) = (each(End.all), each(1, 3), each(1, 60), each(1, 60))
   var ward = Ward.new(downloads: 0)
   for _ in 0..urgent + ordinary { ward.transfer(from) }
-  for _ in 0..opposite { ward.transfer(End.all[there]) }
+  for _ in 0..other_way { ward.transfer(opposite(from)) }
   ward.run_for(10s)
   before = ward.measure(5s)
 
   for transfer in 0..urgent { ward.set_urgent(transfer, true) }
   ward.run_for(5s)
   marked = ward.measure(5s)
-  expect marked.speeds[..urgent].all(speed => speed >= marked.totals[here] * 9 / 10 / urgent)
+  expect marked.speeds[..urgent].all(speed => speed >= marked.totals[Int(from)] * 9 / 10 / urgent)
   for at in 0..2 { expect marked.totals[at] >= before.totals[at] * 98 / 100 }
   expect marked.percent_echoed(within_time: 650ms) == 100
 }

@@ -2,12 +2,8 @@
 // tick, it checks that no flow is aborted, no promise is taken back, and the hop isn't down.
 import ../simulation { Channel, Rate, Simulation, Weather }
 import ../splitproxy { End, FlowId, Settings }
-import ./helpers
+import ./helpers { opposite, small, tick, unlimited, usual }
 
-pub const usual = Settings { uplink_rate: 125_000, downlink_rate: 1_250_000 }
-pub const unlimited = 1 << 50
-
-const tick = 10ms
 const key_gap = 250ms
 const typing = "typing"
 
@@ -86,7 +82,7 @@ pub fn Ward.transfer(edit self, from: End, rate: Int = unlimited, size: Int = un
 pub fn Ward.reply(edit self, to: Size) {
   Transfer { from, sender, receiver, .. } = @transfers[to]
   @transfers.push(Transfer {
-    from: End.all[1 - Int(from)],
+    from: opposite(from),
     sender: receiver else panic("the flow has crossed"),
     receiver: sender,
     rate: unlimited,
@@ -121,7 +117,7 @@ pub fn Ward.run_for(edit self, time: Duration) { _ = @measure(time) }
 // One host makes no calls for a time. It then passes in the datagrams that have waited, in order
 // and with the present time.
 pub fn Ward.freeze(edit self, end: End, time: Duration) {
-  awake = End.all[1 - Int(end)]
+  awake = opposite(end)
   var now = @hop.now, packet = List<u8>()
   @frozen = end
   for _ in 0..time / tick {
@@ -139,7 +135,7 @@ pub fn Ward.freeze(edit self, end: End, time: Duration) {
   @pass_datagrams(from: awake, now)
 
   // A simulation only moves its clock by running both proxies, so it runs stand-ins.
-  var stand_in = Simulation.new(helpers.small)
+  var stand_in = Simulation.new(small)
   @swap_parts(edit stand_in)
   @hop.run_for(now - @hop.now)
   @swap_parts(edit stand_in)
@@ -147,7 +143,7 @@ pub fn Ward.freeze(edit self, end: End, time: Duration) {
 
 fn Ward.pass_datagrams(edit self, from: End, now: MonotonicTime) {
   while @channel(from).receive(now) is some(packet) {
-    @hop.proxy(End.all[1 - Int(from)]).receive_packet(packet, now)
+    @hop.proxy(opposite(from)).receive_packet(packet, now)
   }
 }
 
@@ -214,7 +210,7 @@ fn Ward.move_transfers(edit self) {
 
     receiver = transfer.receiver else continue
     if is_awake and @frozen is not none { continue }
-    edit far = @hop.proxy(End.all[1 - Int(transfer.from)])
+    edit far = @hop.proxy(opposite(transfer.from))
     size = far.peek(receiver, edit @scratch[..min(period, transfer.rate / (1s / tick))])
     expect @scratch[..size] == pattern[transfer.delivered % period..][..size]
     if size > 0 { far.mark_delivered(receiver, size) }
