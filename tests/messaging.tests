@@ -67,7 +67,7 @@ test "regular reports don't stop the ordinary transfers beside an urgent one" {
   var ward = Ward.new(downloads: 0, uploads: 3)
   (reporters, size) = each((6, 1032), (10, 1024))
   for _ in 0..reporters { ward.transfer(:station, size: 0) }
-  ward.typist = none
+  ward.typing = none
   var before = List<Int>()
   for second in 0..80 {
     if second == 10 { ward.set_urgent(0, true) }

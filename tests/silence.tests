@@ -74,7 +74,7 @@ fn Hop.start(self) -> (Ward, Settings) {
   settings.uplink_rate = max(settings.uplink_rate, least_rate(settings))
   settings.downlink_rate = max(settings.downlink_rate, least_rate(settings))
   var ward = Ward.new(downloads: @transfers[1], uploads: @transfers[0], settings: settings)
-  if not @is_typing { ward.typist = none }
+  if not @is_typing { ward.typing = none }
   (ward, settings)
 }
 

@@ -1,11 +1,9 @@
 // A station with endless transfers and a nurse who types, whose keys the gateway echoes. At every
 // tick, it checks that no flow is aborted, no promise is taken back, and the hop isn't down.
 import ../simulation { Channel, Rate, Simulation, Weather }
-import ../splitproxy { End, FlowId, Settings }
+import ../splitproxy { End, FlowId, Proxy, Settings }
 import ./helpers { opposite, small, tick, unlimited, usual }
-
-const key_gap = 250ms
-const typing = "typing"
+import ./typing { Typing }
 
 // Every stream repeats a pattern of this size, which is a prime so that no block lines up with it.
 const period = 65_521
@@ -25,11 +23,8 @@ pub data Transfer {
 pub unique data Ward {
   hop: Simulation,
   transfers: List<Transfer> = [],
-  typist: FlowId? = none,
-  server: FlowId? = none,
-  typed_at: Deque<MonotonicTime> = Deque(),
+  typing: Typing? = none,
   scratch: List<u8> = List.filled(period, 0),
-  frozen: End? = none,  // The end whose host is making no calls.
 }
 
 // What happened over some time, in bytes a second. The pairs are indexed by the sending end.
@@ -60,7 +55,8 @@ pub fn Ward.new(
 }
 
 pub fn Ward.start_work(edit self, downloads: Size, uploads: Size = 0) {
-  @typist = @hop.station.open(typing)
+  typist = @hop.station.open("typing")
+  @typing = Typing { from: :station, started: @hop.now, gap: 250ms, typist }
   for _ in 0..downloads { @transfer(:gateway) }
   for _ in 0..uploads { @transfer(:station) }
 }
@@ -68,9 +64,7 @@ pub fn Ward.start_work(edit self, downloads: Size, uploads: Size = 0) {
 // Forgets every flow, as after a restart.
 pub fn Ward.stop_work(edit self) {
   @transfers.clear()
-  @typed_at.clear()
-  @typist = none
-  @server = none
+  @typing = none
 }
 
 pub fn Ward.transfer(edit self, from: End, rate: Int = unlimited, size: Int = unlimited) {
@@ -115,14 +109,13 @@ pub fn Ward.delivered_since(self, before: [Int]) -> List<Int> {
 pub fn Ward.run_for(edit self, time: Duration) { _ = @measure(time) }
 
 // One host makes no calls for a time. It then passes in the datagrams that have waited, in order
-// and with the present time.
+// and with the present time. Nobody types meanwhile.
 pub fn Ward.freeze(edit self, end: End, time: Duration) {
   awake = opposite(end)
   var now = @hop.now, packet = List<u8>()
-  @frozen = end
   for _ in 0..time / tick {
-    @take_events()
-    @move_transfers()
+    @take_events(awake)
+    @move_transfers(awake)
     until = now + tick
     while now < until {
       while @hop.proxy(awake).next_packet(now, edit packet) { @channel(awake).send(packet, now) }
@@ -131,7 +124,6 @@ pub fn Ward.freeze(edit self, end: End, time: Duration) {
     }
   }
 
-  @frozen = none
   @pass_datagrams(from: awake, now)
 
   // A simulation only moves its clock by running both proxies, so it runs stand-ins.
@@ -158,9 +150,12 @@ pub fn Ward.measure(edit self, time: Duration) -> Figures {
   sent = [@hop.uplink.bytes_sent, @hop.downlink.bytes_sent]
   var figures = Figures {}
   for _ in 0..time / tick {
-    @take_events()
-    @move_transfers()
-    @type_keys(edit figures.echoes)
+    for end in End.all {
+      @take_events(end)
+      @move_transfers(end)
+      @move_keys(end, @hop.now)
+    }
+
     @hop.run_for(tick)
     for end in End.all { figures.mean_rates[Int(end)] += @hop.proxy(end).rate() }
   }
@@ -176,64 +171,55 @@ pub fn Ward.measure(edit self, time: Duration) -> Figures {
   }
 
   // A key that hasn't come back counts too, once it's late.
-  figures.echoes.extend(@typed_at.map(at => @hop.now - at).filter(wait => wait > 900ms))
+  if edit @typing is some(nurse) {
+    figures.echoes = nurse.echoes.take() + nurse.waits(@hop.now).filter(wait => wait > 900ms)
+  }
+
   figures
 }
 
-fn Ward.take_events(edit self) {
-  for end in End.all {
-    if @frozen == some(end) { continue }
-    expect not @hop.proxy(end).is_hop_down()
-    while @hop.proxy(end).next_event() is some(event) {
-      expect event.change is not :aborted(_)
-      :opened(destination) = event.change else continue
-      if destination.to_int() is some(at) {
-        @transfers[at].receiver = event.flow
-      } else {
-        @server = event.flow
-      }
+fn Ward.take_events(edit self, end: End) {
+  expect not @hop.proxy(end).is_hop_down()
+  while @hop.proxy(end).next_event() is some(event) {
+    expect event.change is not :aborted(_)
+    :opened(destination) = event.change else continue
+    if destination.to_int() is some(at) {
+      @transfers[at].receiver = event.flow
+    } else if edit @typing is some(nurse) {
+      nurse.server = event.flow
     }
   }
 }
 
-fn Ward.move_transfers(edit self) {
+fn Ward.move_transfers(edit self, end: End) {
+  edit proxy = @hop.proxy(end)
   for edit transfer in @transfers {
-    edit near = @hop.proxy(transfer.from)
-    expect near.window(transfer.sender) >= transfer.window
-    is_awake = @frozen != some(transfer.from)
-    while is_awake and transfer.written < transfer.size and near.window(transfer.sender) > 0 {
-      size = min(period, transfer.size - transfer.written)
-      transfer.written += near.write(transfer.sender, pattern[transfer.written % period..][..size])
+    if transfer.from == end {
+      transfer.send(edit proxy)
+    } else {
+      transfer.receive(edit proxy, edit @scratch)
     }
-
-    transfer.window = near.window(transfer.sender)
-
-    receiver = transfer.receiver else continue
-    if is_awake and @frozen is not none { continue }
-    edit far = @hop.proxy(opposite(transfer.from))
-    size = far.peek(receiver, edit @scratch[..min(period, transfer.rate / (1s / tick))])
-    expect @scratch[..size] == pattern[transfer.delivered % period..][..size]
-    if size > 0 { far.mark_delivered(receiver, size) }
-    transfer.delivered += size
   }
 }
 
-fn Ward.type_keys(edit self, edit echoes: List<Duration>) {
-  typist = @typist else return
-  if @hop.elapsed().ms() % key_gap.ms() == 0 {
-    expect @hop.station.write(typist, "k") == 1
-    @typed_at.push_back(@hop.now)
+fn Ward.move_keys(edit self, end: End, now: MonotonicTime) {
+  if edit @typing is some(nurse) { nurse.serve(end, edit @hop.proxy(end), now) }
+}
+
+fn Transfer.send(edit self, edit proxy: Proxy) {
+  expect proxy.window(@sender) >= @window
+  while @written < @size and proxy.window(@sender) > 0 {
+    size = min(period, @size - @written)
+    @written += proxy.write(@sender, pattern[@written % period..][..size])
   }
 
-  if @server is some(server) {
-    for _ in 0..@hop.gateway.undelivered(server) {
-      @hop.gateway.mark_delivered(server, 1)
-      expect @hop.gateway.write(server, "k") == 1
-    }
-  }
+  @window = proxy.window(@sender)
+}
 
-  for _ in 0..@hop.station.undelivered(typist) {
-    @hop.station.mark_delivered(typist, 1)
-    echoes.push(@hop.now - (@typed_at.pop_front() else panic("only keys are echoed")))
-  }
+fn Transfer.receive(edit self, edit proxy: Proxy, edit scratch: [u8]) {
+  receiver = @receiver else return
+  size = proxy.peek(receiver, edit scratch[..min(period, @rate / (1s / tick))])
+  expect scratch[..size] == pattern[@delivered % period..][..size]
+  if size > 0 { proxy.mark_delivered(receiver, size) }
+  @delivered += size
 }
