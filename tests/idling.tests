@@ -1,5 +1,4 @@
 // Connections that are left open, with nothing to send.
-import ../simulation { Simulation }
 import ../splitproxy { End }
 import ./helpers { changes, connect, read_all, usual }
 import ./ward { Ward }
@@ -35,7 +34,7 @@ test "idle connections don't slow an upload, and keep their windows" {
 }
 
 test "what idle flows had borrowed for their windows is lent again once they're aborted" {
-  var ward = Ward { hop: Simulation.new(usual) }
+  var ward = Ward.empty()
   for _ in 0..25 {
     ward.transfer(:station, size: 100_000)
     ward.run_for(5s)

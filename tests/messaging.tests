@@ -1,5 +1,4 @@
 // Short messages beside urgent transfers.
-import ../simulation { Simulation }
 import ../splitproxy { End }
 import ./helpers { usual }
 import ./ward { Ward }
@@ -82,7 +81,7 @@ test "regular reports don't stop the ordinary transfers beside an urgent one" {
 }
 
 test "six full messages at once arrive promptly, and an urgent upload keeps nine tenths" {
-  var ward = Ward { hop: Simulation.new(usual) }
+  var ward = Ward.empty()
   for _ in 0..20 { ward.transfer(:station) }
   for _ in 0..6 { ward.transfer(:station, size: 0) }
   ward.run_for(10s)

@@ -1,5 +1,6 @@
-// A station with endless transfers and a nurse who types, whose keys the gateway echoes. At every
-// tick, it checks that no flow is aborted, no promise is taken back, and the hop isn't down.
+// Two prompt hosts with transfers between them, and perhaps a nurse who types. At every tick, they
+// check that the bytes are right, no flow is aborted, the windows fit and aren't taken back, and
+// the hop isn't down.
 import ../simulation { Channel, Rate, Simulation, Weather }
 import ../splitproxy { End, FlowId, Proxy, Settings }
 import ./helpers { opposite, small, tick, unlimited, usual }
@@ -8,6 +9,9 @@ import ./typing { Typing }
 // Every stream repeats a pattern of this size, which is a prime so that no block lines up with it.
 const period = 65_521
 const pattern: List<u8> = List.filled_by(2 * period, at => u8.wrap(at % period * 7 / 3))
+
+// The rate of a receiver that's several times faster than any hop here.
+const fast = period * (1s / tick)
 
 pub data Transfer {
   from: End,
@@ -24,6 +28,7 @@ pub unique data Ward {
   hop: Simulation,
   transfers: List<Transfer> = [],
   typing: Typing? = none,
+  connected: FlowId? = none,  // The far end of the flow that `connect` is waiting for.
   scratch: List<u8> = List.filled(period, 0),
 }
 
@@ -43,13 +48,23 @@ pub fn Figures.percent_echoed(self, within_time: Duration = 900ms) -> Int {
   100 * @echoes.count(delay => delay <= within_time) / @echoes.size
 }
 
+// Has no flows yet.
+pub fn Ward.empty(
+  settings: Settings = usual,
+  weather: Weather = Weather {},
+  seed: u32 = 0,
+) -> Ward {
+  Ward { hop: Simulation.new(settings, weather, seed) }
+}
+
+// Has endless transfers, and a nurse at the station who types.
 pub fn Ward.new(
   downloads: Size = 3,
   uploads: Size = 0,
   seed: u32 = 0,
   settings: Settings = usual,
 ) -> Ward {
-  var ward = Ward { hop: Simulation.new(settings, Weather {}, seed) }
+  var ward = Ward.empty(settings, seed: seed)
   ward.start_work(downloads, uploads)
   ward
 }
@@ -67,9 +82,26 @@ pub fn Ward.stop_work(edit self) {
   @typing = none
 }
 
-pub fn Ward.transfer(edit self, from: End, rate: Int = unlimited, size: Int = unlimited) {
+pub fn Ward.transfer(edit self, from: End, rate: Int = fast, size: Int = unlimited) {
   sender = @hop.proxy(from).open("{@transfers.size}")
   @transfers.push(Transfer { from, sender, rate, size })
+}
+
+// Opens a flow that the hosts leave alone, waits until it has crossed, and returns its ids at the
+// near end and the far one.
+pub fn Ward.connect(edit self, from: End) -> (FlowId, FlowId) {
+  near = @hop.proxy(from).open("")
+  loop {
+    @run_for(tick)
+    @take_events(opposite(from))
+    if @connected.take() is some(far) { return (near, far) }
+  }
+}
+
+// Starts an endless transfer once its flow has crossed, so several of these start one by one.
+pub fn Ward.connect_transfer(edit self, from: End, rate: Int = unlimited) {
+  (sender, receiver) = @connect(from)
+  @transfers.push(Transfer { from, sender, receiver, rate, size: unlimited })
 }
 
 // Starts a transfer the other way on the flow of an earlier one, which has to have crossed.
@@ -79,7 +111,7 @@ pub fn Ward.reply(edit self, to: Size) {
     from: opposite(from),
     sender: receiver else panic("the flow has crossed"),
     receiver: sender,
-    rate: unlimited,
+    rate: fast,
     size: unlimited,
   })
 }
@@ -105,6 +137,16 @@ pub fn Ward.delivered(self) -> List<Int> { @transfers.map(transfer => transfer.d
 pub fn Ward.delivered_since(self, before: [Int]) -> List<Int> {
   List.filled_by(before.size, at => @transfers[at].delivered - before[at])
 }
+
+// Runs for a time, and returns how many of each transfer's bytes arrived in it.
+pub fn Ward.deliver_for(edit self, time: Duration) -> List<Int> {
+  before = @delivered()
+  @run_for(time)
+  @delivered_since(before)
+}
+
+// How many bytes each end has put on the hop.
+pub fn Ward.sent(self) -> [Int; 2] { [@hop.uplink.bytes_sent, @hop.downlink.bytes_sent] }
 
 pub fn Ward.run_for(edit self, time: Duration) { _ = @measure(time) }
 
@@ -147,7 +189,7 @@ fn Ward.swap_parts(edit self, edit other: Simulation) {
 
 pub fn Ward.measure(edit self, time: Duration) -> Figures {
   before = @delivered()
-  sent = [@hop.uplink.bytes_sent, @hop.downlink.bytes_sent]
+  sent = @sent()
   var figures = Figures {}
   for _ in 0..time / tick {
     for end in End.all {
@@ -157,7 +199,11 @@ pub fn Ward.measure(edit self, time: Duration) -> Figures {
     }
 
     @hop.run_for(tick)
-    for end in End.all { figures.mean_rates[Int(end)] += @hop.proxy(end).rate() }
+    for at, end in End.all {
+      proxy = @hop.proxy(end)
+      expect proxy.promised() <= proxy.free_space()
+      figures.mean_rates[at] += proxy.rate()
+    }
   }
 
   for at, bytes in @delivered_since(before) {
@@ -185,6 +231,8 @@ fn Ward.take_events(edit self, end: End) {
     :opened(destination) = event.change else continue
     if destination.to_int() is some(at) {
       @transfers[at].receiver = event.flow
+    } else if destination.is_empty() {
+      @connected = event.flow
     } else if edit @typing is some(nurse) {
       nurse.server = event.flow
     }
@@ -218,8 +266,11 @@ fn Transfer.send(edit self, edit proxy: Proxy) {
 
 fn Transfer.receive(edit self, edit proxy: Proxy, edit scratch: [u8]) {
   receiver = @receiver else return
-  size = proxy.peek(receiver, edit scratch[..min(period, @rate / (1s / tick))])
-  expect scratch[..size] == pattern[@delivered % period..][..size]
-  if size > 0 { proxy.mark_delivered(receiver, size) }
-  @delivered += size
+  until = @delivered + min(proxy.undelivered(receiver), @rate / (1s / tick))
+  while @delivered < until {
+    size = proxy.peek(receiver, edit scratch[..min(period, until - @delivered)])
+    expect scratch[..size] == pattern[@delivered % period..][..size]
+    proxy.mark_delivered(receiver, size)
+    @delivered += size
+  }
 }
