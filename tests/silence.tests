@@ -1,7 +1,7 @@
 // A deep fade isn't silence, but a dead hop is.
 import ../simulation { Weather }
 import ../splitproxy { End, Settings }
-import ./helpers { Orbit, changes, usual }
+import ./helpers { Orbit, changes, opposite, usual }
 import ./ward { Ward }
 
 test "a fade to a fiftieth aborts no flow, though little silence is allowed" {
@@ -18,6 +18,8 @@ test "a fade to a fiftieth aborts no flow, though little silence is allowed" {
   expect last_minute.uploads() > 0 and last_minute.downloads() > 0
 }
 
+const impatient = Settings { ..usual, give_up_after: 30s }
+
 type Outage = uplink | downlink | both
 
 fn Ward.cut(edit self, outage: Outage) {
@@ -33,12 +35,64 @@ fn Ward.expect_hop_down(edit self) {
 }
 
 test "a hop that's dead in either direction fails every flow at both ends, on time" {
-  var ward = Ward.new(uploads: 3, settings: Settings { ..usual, give_up_after: 30s })
+  var ward = Ward.new(uploads: 3, settings: impatient)
   ward.run_for(30s)
   ward.cut(each(Outage.all))
   ward.run_for(25s)
   ward.hop.run_for(10s)
   ward.expect_hop_down()
+}
+
+// Checks that by some time, a host had been told that every flow failed with :hop_down.
+fn Ward.expect_told_by(self, end: End, elapsed: Duration) {
+  deadline = @hop.now - @hop.elapsed() + elapsed
+  times = @failed_at[Int(end)]
+  expect times.size == @transfers.size + 1 and times.all(time => time <= deadline)
+}
+
+test "a direction that dies while the other is at a tenth is reported at both ends, on time" {
+  dead_from = each(End.all)
+  faded_from = opposite(dead_from)
+  var ward = Ward.new(uploads: 3, settings: impatient)
+  ward.run_for(30s)
+  ward.set_rate(faded_from, ward.channel(faded_from).rate / 10)
+  ward.run_for(1m)
+  ward.channel(dead_from).weather.loss = 1.0
+  ward.run_for(25s)
+
+  ward.may_go_down = true
+  ward.run_for(15s)
+  for end in End.all { ward.expect_told_by(end, 125s) }
+}
+
+test "one that dies just as the other falls to a fiftieth is reported, though late at one end" {
+  dead_from = each(End.all)
+  faded_from = opposite(dead_from)
+  var ward = Ward.new(uploads: 3, settings: impatient)
+  ward.run_for(30s)
+  ward.set_rate(faded_from, ward.channel(faded_from).rate / 50)
+  ward.channel(dead_from).weather.loss = 1.0
+
+  ward.may_go_down = true
+  ward.run_for(80s)
+  ward.expect_told_by(faded_from, 65s)
+  ward.expect_told_by(dead_from, 105s)
+}
+
+test "a freeze that outlasts the allowed silence fails the flows at both ends, but not the next" {
+  frozen = each(End.all)
+  var ward = Ward.new(downloads: 1, uploads: 1, settings: impatient)
+  ward.run_for(30s)
+  ward.may_go_down = true
+  ward.freeze(frozen, 1m, keeps_typing: true)
+  ward.run_for(10s)
+  ward.expect_told_by(opposite(frozen), 65s)
+  ward.expect_told_by(frozen, 91s)
+
+  var afresh = Ward { hop: take ward.hop }
+  afresh.transfer(:station, size: 5000)
+  afresh.run_for(3s)
+  expect afresh.transfers[0].delivered == 5000
 }
 
 type SetRate = Int where 1000 <= it <= 200_000

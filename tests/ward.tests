@@ -30,6 +30,11 @@ pub unique data Ward {
   typing: Typing? = none,
   connected: FlowId? = none,  // The far end of the flow that `connect` is waiting for.
   scratch: List<u8> = List.filled(period, 0),
+
+  // A test may let the hop go down. Each host then notes when it's told that a flow has failed, and
+  // stops work.
+  may_go_down: Bool = false,
+  failed_at: [List<MonotonicTime>; 2] = [[], []],
 }
 
 // What happened over some time, in bytes a second. The pairs are indexed by the sending end.
@@ -93,7 +98,7 @@ pub fn Ward.connect(edit self, from: End) -> (FlowId, FlowId) {
   near = @hop.proxy(from).open("")
   loop {
     @run_for(tick)
-    @take_events(opposite(from))
+    @take_events(opposite(from), @hop.now)
     if @connected.take() is some(far) { return (near, far) }
   }
 }
@@ -151,13 +156,12 @@ pub fn Ward.sent(self) -> [Int; 2] { [@hop.uplink.bytes_sent, @hop.downlink.byte
 pub fn Ward.run_for(edit self, time: Duration) { _ = @measure(time) }
 
 // One host makes no calls for a time. It then passes in the datagrams that have waited, in order
-// and with the present time. Nobody types meanwhile.
-pub fn Ward.freeze(edit self, end: End, time: Duration) {
+// and with the present time.
+pub fn Ward.freeze(edit self, end: End, time: Duration, keeps_typing: Bool = false) {
   awake = opposite(end)
   var now = @hop.now, packet = List<u8>()
   for _ in 0..time / tick {
-    @take_events(awake)
-    @move_transfers(awake)
+    @serve(awake, now, is_typing: keeps_typing)
     until = now + tick
     while now < until {
       while @hop.proxy(awake).next_packet(now, edit packet) { @channel(awake).send(packet, now) }
@@ -192,12 +196,7 @@ pub fn Ward.measure(edit self, time: Duration) -> Figures {
   sent = @sent()
   var figures = Figures {}
   for _ in 0..time / tick {
-    for end in End.all {
-      @take_events(end)
-      @move_transfers(end)
-      @move_keys(end, @hop.now)
-    }
-
+    for end in End.all { @serve(end, @hop.now, is_typing: true) }
     @hop.run_for(tick)
     for at, end in End.all {
       proxy = @hop.proxy(end)
@@ -224,10 +223,22 @@ pub fn Ward.measure(edit self, time: Duration) -> Figures {
   figures
 }
 
-fn Ward.take_events(edit self, end: End) {
-  expect not @hop.proxy(end).is_hop_down()
+// Does one host's work for a tick.
+fn Ward.serve(edit self, end: End, now: MonotonicTime, is_typing: Bool) {
+  @take_events(end, now)
+  if not @failed_at[Int(end)].is_empty() { return }
+  @move_transfers(end)
+  if is_typing { @move_keys(end, now) }
+}
+
+fn Ward.take_events(edit self, end: End, now: MonotonicTime) {
+  expect @may_go_down or not @hop.proxy(end).is_hop_down()
   while @hop.proxy(end).next_event() is some(event) {
-    expect event.change is not :aborted(_)
+    if event.change is :aborted(failure) {
+      expect @may_go_down and failure == :hop_down
+      @failed_at[Int(end)].push(now)
+    }
+
     :opened(destination) = event.change else continue
     if destination.to_int() is some(at) {
       @transfers[at].receiver = event.flow
