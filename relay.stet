@@ -79,8 +79,8 @@ pub fn Proxy.receive_packet(edit self, bytes: [u8], now: MonotonicTime) fails Ba
   is_taken = if packet.segment is some(segment) { @take_segment(segment) } else { true }
   packet_time = @far_packet_time(bytes)
   @link.note_far_packet(packet_time, @now)
-  @link.note_heard(number, packet.silence, @now)
-  @link.note_acks(packet.acks, @now)
+  @silence_watch.note_heard(number, packet.silence, @now)
+  if @link.note_acks(packet.acks, @now) { @silence_watch.note_acked(@now) }
   if packet.receipt is some(receipt) { @gauge.take_receipt(receipt, @now) }
   if not @link.has_received(number) { @arrivals.note(number, bytes.size, @now, packet_time) }
   if is_taken and number != 0 { @link.note_received(number, @now) }
@@ -119,8 +119,7 @@ pub fn Proxy.next_packet(edit self, now: MonotonicTime, edit packet: List<u8>) -
   claim every flow: FlowId {
     if (old self).is_live(flow) and @failure(flow) is some(failure) {
       failure is :hop_down
-        and @now >= old @link.last_acked_at + @settings.give_up_after
-        and @now >= (old @link).last_worked_at() + @settings.give_up_after
+        and @now >= (old @silence_watch).last_worked_at() + @settings.give_up_after
     }
   }
 
@@ -138,7 +137,7 @@ pub fn Proxy.next_packet(edit self, now: MonotonicTime, edit packet: List<u8>) -
 
   if not @pairing.is_mutual { return false }
 
-  is_ping = @now >= @link.next_ping_time()
+  is_ping = @now >= @ping_time()
   turn = if @now >= @turn_time() and not is_ping {
     @turns.next(
       @now,
@@ -157,6 +156,7 @@ pub fn Proxy.next_packet(edit self, now: MonotonicTime, edit packet: List<u8>) -
   cargo = @write_packet(number, turn, edit packet)
   if is_numbered {
     @link.note_sent(@now, cargo, @gauge.airtime(packet.size), @gauge.leeway())
+    if cargo is none { @silence_watch.note_ping(@now) }
   }
 
   @gauge.note_sent(number, u16(packet.size), is_for_flow: turn is not none, @now)
@@ -170,13 +170,10 @@ pub fn Proxy.next_wake(self) -> MonotonicTime {
   claim if @has_flows_waiting() { result <= max(@now, @hold_end()) }
 
   send_at = if @pairing.owes_greeting() { @now } else { min(@send_time(), @next_greeting_time()) }
-  var wake = min(max(send_at, @ready_time()), min(@link.next_loss_time(), @give_up_time()))
+  timeout_at = min(@link.next_loss_time(), @silence_watch.give_up_time())
+  var wake = min(max(send_at, @ready_time()), timeout_at)
   if not @unreported.is_empty() { wake = min(wake, @report_at) }
   max(wake, @now)
-}
-
-fn new_link(settings: Settings, now: MonotonicTime) -> Link {
-  Link.new(now, settings.round_trip, ping_interval: settings.give_up_after / 8)
 }
 
 // How long a packet from the far proxy takes to transmit, unless its direction has faded.
@@ -195,8 +192,10 @@ fn Proxy.greeting_airtime(self) -> Duration { @gauge.airtime(wire.greeting_size)
 fn Proxy.send_time(self) -> MonotonicTime {
   if not @pairing.is_mutual { return MonotonicTime.distant_future() }
   segment_time = min(@turn_time(), @gauge.filler_time(@now))
-  min(segment_time, min(@link.next_ack_time(), @link.next_ping_time()))
+  min(segment_time, min(@link.next_ack_time(), @ping_time()))
 }
+
+fn Proxy.ping_time(self) -> MonotonicTime { @silence_watch.next_ping_time(@link.round_trip) }
 
 fn Proxy.turn_time(self) -> MonotonicTime {
   if @turns.is_empty() { MonotonicTime.distant_future() } else { @gauge.flows_ready_at() }
@@ -208,7 +207,8 @@ fn Proxy.next_greeting_time(self) -> MonotonicTime {
   // A fade can't be noticed yet, and each direction carries greetings and the answers to the
   // other's. If those outran it, the handshake would wait behind them.
   floor = min(@gauge.bounds.floor, @settings.bounds_from(@end.other()).floor)
-  @pairing.last_greeted_at + max(@link.repeat_interval(), 2s * wire.greeting_size / floor)
+  interval = @silence_watch.repeat_interval(@link.round_trip)
+  @pairing.last_greeted_at + max(interval, 2s * wire.greeting_size / floor)
 }
 
 // If this ends a mutual pairing, the far proxy has lost its bytes and knows none of our flows.
@@ -227,7 +227,8 @@ fn Proxy.take_greeting(edit self, greeting: Greeting) {
   @pairing.hear(greeting)
   if @pairing.ticket == ticket { return }
 
-  @link = new_link(@settings, @now)
+  @link = Link.new(@now, @settings.round_trip)
+  @silence_watch = SilenceWatch.new(@settings.give_up_after, @now)
   @gauge.start_over(@now)
   @arrivals = Arrivals.new(@now, @settings.rate_from(@end))
   if was_mutual {
@@ -250,20 +251,15 @@ fn Proxy.fail_every_flow(edit self, failure: Failure) {
   for slot in 0..@flows.size { @fail_flow(Slot(slot), failure) }
 }
 
-// This comes round again during an outage, since a hop that works one way can still open flows.
-fn Proxy.give_up_time(self) -> MonotonicTime {
-  max(@link.last_worked_at(), @gave_up_at) + @settings.give_up_after
-}
-
 fn Proxy.run_timers(edit self) {
   claim never panics
   claim @only_aborted(
     old self,
-    if @now >= (old self).give_up_time() { Failure.hop_down } else { none },
+    if @now >= (old @silence_watch).give_up_time() { Failure.hop_down } else { none },
   )
 
-  if @now >= @give_up_time() {
-    @gave_up_at = @now
+  if @now >= @silence_watch.give_up_time() {
+    @silence_watch.give_up(@now)
     @fail_every_flow(:hop_down)
   }
 
@@ -304,7 +300,7 @@ fn Proxy.write_packet(edit self, number: Size, turn: Turn?, edit packet: List<u8
   packet.clear()
   header = Header { to: @pairing.far_tag(), number }
   receipt = @arrivals.take_receipt(@now)
-  silence = @link.silence(@now)
+  silence = @silence_watch.report(@now)
   wire.put_header(edit packet, header, @link.acks(), receipt, silence)
   spec acks = @link.acks()
   @link.note_acks_sent()

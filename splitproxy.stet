@@ -17,6 +17,7 @@ import ./core/pacer { Pacer }
 import ./core/pairing { Pairing }
 import ./core/pool { Pool, block_size }
 import ./core/receipts { Arrivals }
+import ./core/silence_watch { SilenceWatch }
 import ./core/slot_queue { SlotQueue }
 import ./core/turns { Turn, Turns }
 import ./core/wire { Greeting, Header, Packet, Segment, Status }
@@ -85,7 +86,7 @@ pub unique type Proxy {
   report_at: MonotonicTime,
   turns: Turns,
   link: Link,
-  gave_up_at: MonotonicTime = MonotonicTime.distant_past(),  // When silence last aborted the flows.
+  silence_watch: SilenceWatch,
   pacer: Pacer,  // Keeps to the set rate, whatever the gauge believes.
   gauge: Gauge,
   arrivals: Arrivals,
@@ -129,6 +130,9 @@ pub unique type Proxy {
       @is_urgent(flow) == ((old self).is_urgent(flow) and @is_live(flow))
     }
   }
+
+  // The silence that's allowed is the one that was set.
+  claim @silence_watch.give_up_after == @settings.give_up_after
 
   // Only sending moves the pacer, which always has the set rate.
   claim @pacer.rate == @set_rate() and @gauge.bounds.ceiling == @set_rate()
@@ -248,7 +252,8 @@ pub fn Proxy.new(settings: Settings, end: End, random: RandomBytes, now: Monoton
     unreported: SlotQueue.new(slots),
     report_at: now,
     turns: Turns.new(slots, u16(settings.packet_size)),
-    link: new_link(settings, now),
+    link: Link.new(now, settings.round_trip),
+    silence_watch: SilenceWatch.new(settings.give_up_after, now),
     pacer: Pacer.new(settings.rate_from(end)),
     gauge: Gauge.new(settings.bounds_from(end), settings.round_trip, now),
     arrivals: Arrivals.new(now, settings.rate_from(end)),
@@ -514,7 +519,7 @@ pub fn Proxy.used_space(self) -> Int {
 }
 
 // Whether the far proxy has stopped answering. The proxy keeps trying, and recovers by itself.
-pub fn Proxy.is_hop_down(self) -> Bool { @gave_up_at > @link.last_acked_at }
+pub fn Proxy.is_hop_down(self) -> Bool { @silence_watch.is_hop_down() }
 
 // The bytes a second that the proxy takes its own direction of the hop to carry now. That's the set
 // rate, unless it has found a fade.

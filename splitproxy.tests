@@ -1,6 +1,6 @@
 // A far proxy that breaks the protocol, though its checksums are good.
 import ./core/spans { Span }
-import ./core/wire { Receipt, Tag }
+import ./core/wire { Receipt, Silence, Tag }
 
 const small = Settings {
   uplink_rate: 1_000_000,
@@ -36,7 +36,7 @@ fn Proxy.forge(
   acks: [Span] = [],
   segment: Segment? = none,
   receipt: Receipt? = none,
-  silence: Size? = none,
+  silence: Silence? = none,
 ) {
   var packet = List<u8>()
   wire.put_header(edit packet, header, acks, receipt, silence)
@@ -135,7 +135,7 @@ data Forgery {
   offset: Number,
   size: Near,
   receipt: (Near, Receipt)?,  // With a number that the proxy may well have sent.
-  silence: Size?,
+  silence: Silence?,
 }
 
 // `to` counts on from the proxy's ticket, so 1 is its spare.

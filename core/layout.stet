@@ -7,7 +7,7 @@ pub proof fn reads_back(
   body: [u8],
   seed: u32,
   header: Header,
-  silence: Size?,
+  silence: Silence?,
   receipt: Receipt?,
   acks: List<Span>,
 ) {
@@ -78,8 +78,9 @@ pub spec fn header_bytes(header: Header) -> [u8] {
   [u8.wrap(header.to.shown), u8.wrap(header.to.shown >> 8)] + number_bytes(header.number)
 }
 
-pub spec fn silence_bytes(silence: Size?) -> [u8] {
-  if silence is some(milliseconds) { [silence_mark] + number_bytes(milliseconds) } else { [] }
+pub spec fn silence_bytes(silence: Silence?) -> [u8] {
+  Silence { milliseconds } = silence else return []
+  [silence_mark] + number_bytes(milliseconds)
 }
 
 pub spec fn receipt_bytes(receipt: Receipt?) -> [u8] {

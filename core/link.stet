@@ -31,10 +31,6 @@ pub type Link {
   earlier_sent_by: MonotonicTime,  // No packet before first_in_flight was sent later than this.
   acked: Spans = Spans.new(),
   highest_acked: Size = 0,
-  pub readonly last_acked_at: MonotonicTime,
-  highest_heard: Size = 0,
-  last_heard_at: MonotonicTime,    // When a packet last came that wasn't a repeat or a straggler.
-  last_vouched_at: MonotonicTime,  // When the far proxy was last hearing this one, by its own word.
   pub readonly round_trip: Duration,
   latest_round_trip: Duration,
   variation: Duration,
@@ -42,9 +38,6 @@ pub type Link {
   far_packet_expiry: MonotonicTime = MonotonicTime.distant_past(),
   backoff: Backoff = 1,
   first_since_backoff: Size = 1,
-  ping_interval: Duration,
-  ping_at: MonotonicTime,
-  last_ping_at: MonotonicTime = MonotonicTime.distant_past(),
   received: Spans = Spans.new(),
   unacked_count: Size = 0,
   lowest_unacked: Size? = none,
@@ -55,18 +48,12 @@ pub type Link {
 // What each packet in flight carries.
 pub spec fn Link.cargoes(self) -> [Cargo?] { @in_flight.items().map(sent => sent.cargo) }
 
-// A new link pings at once, which tells the far proxy that their pairing is mutual.
-pub fn Link.new(now: MonotonicTime, round_trip: Duration, ping_interval: Duration) -> Link {
+pub fn Link.new(now: MonotonicTime, round_trip: Duration) -> Link {
   Link {
     earlier_sent_by: now,
-    last_acked_at: now,
-    last_heard_at: now,
-    last_vouched_at: now,
     round_trip,
     latest_round_trip: round_trip,
     variation: round_trip / 8,
-    ping_interval,
-    ping_at: now,
   }
 }
 
@@ -93,7 +80,6 @@ pub fn Link.note_sent(
   // a long packet, and then cross in another.
   deadline = now + timeout + packet_time + @far_packet_time * 2 + leeway
   @in_flight.push_back(Sent { at: now, packet_time, deadline, cargo })
-  if cargo is none { @last_ping_at = now }
 }
 
 pub fn too_many_packets() -> never { panic("a proxy can't send over 2^56 packets in one pairing") }
@@ -104,33 +90,6 @@ pub fn Link.note_far_packet(edit self, packet_time: Duration, now: MonotonicTime
   if packet_time < @far_packet_time and now < @far_packet_expiry { return }
   @far_packet_time = packet_time
   @far_packet_expiry = now + packet_time * 8
-}
-
-// When the hop was last known to work both ways. A deep fade can leave minutes of packets in each
-// modem, with the acknowledgments behind them. But those packets keep coming, and each shows that
-// the far proxy was hearing this one.
-pub fn Link.last_worked_at(self) -> MonotonicTime { max(@last_acked_at, @last_vouched_at) }
-
-// For how many milliseconds the far proxy hasn't been heard, if that's worth telling it.
-pub fn Link.silence(self, now: MonotonicTime) -> Size? {
-  silence = now - max(@last_heard_at, @last_acked_at)
-  if silence > @ping_interval { silence.abs().ms() } else { none }
-}
-
-// Records that a packet came, and the milliseconds of silence that it told of.
-pub fn Link.note_heard(edit self, number: Size, silence: Size?, now: MonotonicTime) {
-  if number <= @highest_heard { return }
-  @highest_heard = number
-  @last_heard_at = now
-
-  // A ping interval allows for a silence that was too short to tell. No fade explains one of six,
-  // and then only acknowledgments count, or a growing queue would put off the news of a dead hop.
-  far_silence = Duration.from_ms(silence else 0)
-  @last_vouched_at = if far_silence > @ping_interval * 6 {
-    @last_acked_at
-  } else {
-    max(@last_vouched_at, now - far_silence - @ping_interval)
-  }
 }
 
 // Only recent packets are remembered.
@@ -173,18 +132,17 @@ fn Link.first_run_to_ack(self) -> Size {
   min(owed, max(@received.runs.size - max_ack_runs, 0))
 }
 
-// acks have to be in rising order, and only of packets that were sent.
-pub fn Link.note_acks(edit self, acks: [Span], now: MonotonicTime) {
-  highest = (acks.last() else return).end - 1
+// acks have to be in rising order, and only of packets that were sent. Returns whether they cover a
+// later packet than any before.
+pub fn Link.note_acks(edit self, acks: [Span], now: MonotonicTime) -> Bool {
+  highest = (acks.last() else return false).end - 1
   for run in acks {
     if run.end > @first_in_flight { @acked.add(run) }
   }
 
-  if highest <= @highest_acked { return }
+  if highest <= @highest_acked { return false }
 
   @highest_acked = highest
-  @last_acked_at = now
-  @ping_at = now + @ping_interval
 
   // A packet that was given up for lost took at least this long. When the timeout is too short,
   // every packet is one of those, so they are all that there is to learn from.
@@ -193,6 +151,7 @@ pub fn Link.note_acks(edit self, acks: [Span], now: MonotonicTime) {
   @variation += ((@latest_round_trip - @round_trip).abs() - @variation) / 4
   @round_trip += (@latest_round_trip - @round_trip) / 8
   @backoff = 1
+  true
 }
 
 // What became of the oldest cargo, once that's known. Going strictly in order makes each packet
@@ -236,14 +195,5 @@ fn Link.loss_time(self, oldest: Sent) -> MonotonicTime {
 pub fn Link.next_loss_time(self) -> MonotonicTime {
   if @in_flight.first() is some(sent) { @loss_time(sent) } else { MonotonicTime.distant_future() }
 }
-
-// Pings tell a quiet hop from a dead one. Once one is due, they repeat without backing off, so that
-// a hop that's only lossy gets dozens of chances to answer. A packet with cargo can't stand in for
-// one, since the far proxy doesn't acknowledge what it can't take yet.
-pub fn Link.next_ping_time(self) -> MonotonicTime {
-  max(@ping_at, @last_ping_at + @repeat_interval())
-}
-
-pub fn Link.repeat_interval(self) -> Duration { min(@ping_interval / 8, @round_trip * 2) }
 
 pub fn Link.next_ack_time(self) -> MonotonicTime { @ack_at }

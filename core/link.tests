@@ -3,14 +3,14 @@ fn run(start: Size, end: Size) -> Span { Span { start, end } }
 
 test "a packet that's overtaken is given an eighth of a round trip to turn up" {
   start = Clock.monotonic()
-  var link = Link.new(start, 800ms, 10s)
+  var link = Link.new(start, 800ms)
   for offset in 1..=3 { link.note_sent(start, cargo(offset)) }
-  link.note_acks([run(1, 2), run(3, 4)], start + 800ms)
+  expect link.note_acks([run(1, 2), run(3, 4)], start + 800ms)
   expect link.next_outcome(start + 800ms) == :arrived(cargo(1))
   expect link.next_outcome(start + 899ms) is none
 
   is_late = each(false, true)
-  if is_late { link.note_acks([run(1, 4)], start + 899ms) }
+  if is_late { expect not link.note_acks([run(1, 4)], start + 899ms) }
   expect link.next_outcome(start + 900ms)
     == if is_late { :arrived(cargo(2)) } else { :lost(cargo(2)) }
   expect link.next_outcome(start + 900ms) == :arrived(cargo(3))
@@ -18,7 +18,7 @@ test "a packet that's overtaken is given an eighth of a round trip to turn up" {
 
 test "silence doubles the timeout, up to a limit" {
   var now = Clock.monotonic()
-  var link = Link.new(now, 800ms, 10s)
+  var link = Link.new(now, 800ms)
   for timeout in [1200ms, 2400ms, 4800ms, 4800ms] {
     link.note_sent(now, cargo(0))
     expect link.next_loss_time() == now + timeout
@@ -29,21 +29,20 @@ test "silence doubles the timeout, up to a limit" {
 
 test "the round trip is learned from acknowledgments" {
   var now = Clock.monotonic()
-  var link = Link.new(now, 800ms, 10s)
+  var link = Link.new(now, 800ms)
   for number in 1..100 {
     link.note_sent(now, none)
     now += 500ms
-    link.note_acks([run(1, number + 1)], now)
+    expect link.note_acks([run(1, number + 1)], now)
     expect link.next_outcome(now) is none
   }
 
   expect link.round_trip.ms() == 500
-  expect link.next_ping_time() == now + 10s
 }
 
 test "acknowledgments wait a little, unless many packets have come" {
   now = Clock.monotonic()
-  var link = Link.new(now, 800ms, 10s)
+  var link = Link.new(now, 800ms)
   link.note_received(1, now)
   expect link.next_ack_time() == now + 50ms
   for number in 3..34 { link.note_received(number, now) }
@@ -58,7 +57,7 @@ test "every packet is acknowledged, however they are reordered" (
   more: List<u8>,
 ) {
   now = Clock.monotonic()
-  var link = Link.new(now, 800ms, 10s)
+  var link = Link.new(now, 800ms)
   for batch in [List.filled_by(100, i => u8(2 * i)) + numbers, more] {
     var acked = Spans.new()
     for number in batch { link.note_received(number, now) }
@@ -74,7 +73,7 @@ test "every packet is acknowledged, however they are reordered" (
 
 test "a timeout allows for long packets, but only while the far proxy is sending them" {
   start = Clock.monotonic()
-  var link = Link.new(start, 800ms, 10s)
+  var link = Link.new(start, 800ms)
   link.note_far_packet(300ms, start)
   (later, timeout) = each((2s, 1850ms), (3s, 1260ms))
   link.note_far_packet(5ms, start + later)
@@ -84,24 +83,9 @@ test "a timeout allows for long packets, but only while the far proxy is sending
 
 test "a long packet that's overtaken is also given the time that it took to transmit" {
   start = Clock.monotonic()
-  var link = Link.new(start, 800ms, 10s)
+  var link = Link.new(start, 800ms)
   link.note_sent(start, cargo(1), packet_time: 120ms)
   link.note_sent(start + 120ms, cargo(2))
-  link.note_acks([run(2, 3)], start + 920ms)
+  expect link.note_acks([run(2, 3)], start + 920ms)
   expect link.next_loss_time() == start + 1020ms
-}
-
-test "only a new packet shows that the hop works, and only up to when its sender last heard" {
-  start = Clock.monotonic()
-  var link = Link.new(start, 800ms, 10s)
-  expect link.silence(start + 10s) is none and link.silence(start + 11s) == 11_000
-  link.note_heard(5, silence: none, start + 30s)
-  expect link.last_worked_at() == start + 20s and link.silence(start + 40s) is none
-
-  link.note_heard(each(0, 4, 5), silence: none, start + 50s)
-  expect link.last_worked_at() == start + 20s and link.silence(start + 50s) == 20_000
-  link.note_heard(6, silence: 25_000, start + 60s)
-  expect link.last_worked_at() == start + 25s
-  link.note_heard(7, silence: 61_000, start + 100s)
-  expect link.last_worked_at() == start
 }

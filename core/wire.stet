@@ -76,6 +76,12 @@ pub data Tag { shown: u16, folded: u16 } where shown != 0
 // number is 0 in a packet that needs no acknowledgment.
 pub data Header { to: Tag, number: Size }
 
+// Says how long the packet's sender has gone without hearing the far proxy.
+pub data Silence { milliseconds: Size }
+
+pub fn Silence.new(length: Duration) -> Silence { Silence { milliseconds: length.abs().ms() } }
+pub fn Silence.length(self) -> Duration { Duration.from_ms(@milliseconds) }
+
 // Says when the packet with this number arrived, and the total of the bytes that have arrived so
 // far. Those only mean anything beside another receipt's. `jitter` is the most milliseconds that
 // a packet has lately been overtaken by.
@@ -97,7 +103,7 @@ pub data Segment { status: Status, destination: [u8]?, offset: Size, payload: [u
 
 pub data Packet {
   header: Header,
-  silence: Size? = none,
+  silence: Silence? = none,
   receipt: Receipt?,
   acks: List<Span>,
   segment: Segment?,
@@ -114,7 +120,7 @@ pub fn put_header(
   header: Header,
   acks: [Span],
   receipt: Receipt? = none,
-  silence: Size? = none,
+  silence: Silence? = none,
 ) {
   proved require is_rising(acks)
   claim never panics
@@ -133,11 +139,11 @@ pub fn put_header(
   put_acks(edit out, acks)
 }
 
-fn put_silence(edit out: List<u8>, silence: Size) {
+fn put_silence(edit out: List<u8>, silence: Silence) {
   claim out == old out + silence_bytes(silence)
 
   out.push(silence_mark)
-  put(edit out, silence)
+  put(edit out, silence.milliseconds)
 }
 
 fn put_receipt(edit out: List<u8>, receipt: Receipt) {
@@ -299,8 +305,8 @@ fn read_header(edit input: Cursor, folded: u16) -> Header {
   Header { to: Tag { shown, folded }, number: read_number(edit input) }
 }
 
-fn read_silence(edit input: Cursor) -> Size? {
-  claim every silence: Size {
+fn read_silence(edit input: Cursor) -> Silence? {
+  claim every silence: Silence {
     if (old input.rest).starts_with(silence_bytes(silence)) {
       succeeds and result == silence and old input.rest == silence_bytes(silence) + input.rest
     }
@@ -312,7 +318,7 @@ fn read_silence(edit input: Cursor) -> Size? {
 
   if not input.rest.starts_with([silence_mark]) { return none }
   _ = input.u8()
-  read_number(edit input)
+  Silence { milliseconds: read_number(edit input) }
 }
 
 fn read_receipt(edit input: Cursor) -> Receipt? {

@@ -19,7 +19,7 @@ test "a packet's layout" {
 
 test "a packet reads back" (
   header: Header,
-  silence: Size?,
+  silence: Silence?,
   receipt: Receipt?,
   status: Status,
   to: Destination?,
@@ -74,7 +74,7 @@ test "the longest header leaves room for a payload" {
   var out = List<u8>()
   receipt = Receipt { number: big, milliseconds: big, total: big, jitter: big }
   header = Header { to: Tag { shown: 0xffff, folded: 0 }, number: big }
-  put_header(edit out, header, acks, receipt, silence: big)
+  put_header(edit out, header, acks, receipt, Silence { milliseconds: big })
   put_segment(edit out, status, List.filled(max_destination_size, u8(0))[..], big)
   seal(edit out, 0, folded: 0)
   expect out.size + 64 <= min_packet_size
