@@ -492,8 +492,8 @@ fn Proxy.take_status(edit self, status: Status) fails BadPacket {
     flow.outgoing.confirm(edit @pool, status.delivered)
     @ledger.confirm(slot, status.delivered, flow.drain.per_round(@now, @link.round_trip))
     after = @ledger.accounts[slot]
-    if after.promised > before.promised or (flow.has_used_window and after.window() > 0) {
-      flow.has_used_window = false
+    if after.promised > before.promised or (flow.may_await_writable and after.window() > 0) {
+      flow.may_await_writable = false
       flow.became_writable = true
       @changed.add(slot)
     }

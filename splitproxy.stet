@@ -310,7 +310,10 @@ pub fn Proxy.write(edit self, flow: FlowId, bytes: [u8]) -> Size fails Refusal {
   slot = @live_slot(flow)
   if @ledger.accounts[slot].state is not :open { fail :closed }
 
-  if bytes.size >= @ledger.accounts[slot].window() { @flows[slot].has_used_window = true }
+  // A window can reopen as it's written. The host can't see that, so whether it may now wait for
+  // :writable goes by the window that it saw before the write.
+  if bytes.size >= @ledger.accounts[slot].window() { @flows[slot].may_await_writable = true }
+
   drained = @flows[slot].drain.per_round(@now, @link.round_trip)
   var accepted: Size = 0
   while accepted < bytes.size and @ledger.accounts[slot].window() > 0 {
@@ -327,6 +330,9 @@ pub fn Proxy.write(edit self, flow: FlowId, bytes: [u8]) -> Size fails Refusal {
 
   if accepted > 0 {
     @flows[slot].outgoing.store(edit @pool, bytes[..accepted])
+
+    // Whether the write is a message goes by the window after it, since only a sender whose window
+    // stays shut is being held back.
     is_window_full = @ledger.accounts[slot].window() == 0
     @turns.note_write(slot, accepted, @flows[slot].outgoing.unsent(), is_window_full)
   }

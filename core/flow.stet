@@ -10,14 +10,23 @@ pub type Destination = List<u8> where it.size <= max_destination_size
 pub type Change =
   | opened(List<u8>)  // The far end has opened a flow to this destination.
   | readable  // More bytes are ready for the receiver.
-  | writable  // The sender's window has grown.
+  | writable  // The window has grown, or is open again after the host wrote all of it.
   | ended  // The far sender has closed, and the receiver has all of its bytes. Close the receiver.
   | close_confirmed  // The far receiver has every byte that was written, and the close.
   | finished  // Both directions have closed cleanly. This is the flow's last event.
   | aborted(Failure)  // Bytes may have been lost. Reset the local connection. This is last too.
 
-// The events that can come again and again.
-pub type Repeater = readable | writable
+// The events that take turns when several are due.
+pub type Notice = readable | writable | ended
+
+// By the time that a slow host asks again, what it was just told may be due again, so the first of
+// these that's due is told next. :ended can wait for :readable, which doesn't come again once the
+// receiver has every byte.
+table order_after(just_told: Notice?) -> [Notice; 3] {
+  some(:readable) => [:writable, :readable, :ended]
+  some(:writable) => [:readable, :ended, :writable]
+  else            => [:readable, :writable, :ended]
+}
 
 pub data Flow {
   serial: Size = 0,      // Names the flow for the host.
@@ -44,11 +53,10 @@ pub data Flow {
   became_readable: Bool = false,
   became_writable: Bool = false,
   became_confirmed: Bool = false,
-  just_told: Repeater? = none,
+  just_told: Notice? = none,
 
-  // The host has written all of a window, and may be waiting for :writable though that has
-  // reopened.
-  has_used_window: Bool = false,
+  // The host has written all of a window, so it may be waiting even if that reopened at once.
+  may_await_writable: Bool = false,
 }
 
 // What's in a slot that has never been used.
@@ -110,23 +118,22 @@ pub fn Flow.take_change(edit self) -> Change? {
     return :aborted(failure)
   }
 
-  // By the time that a slow host asks again, what it was just told may be due again. The others
-  // then go first, or it would never hear of them.
-  just_told = @just_told.take()
-  if @became_readable and not (just_told is some(:readable) and @became_writable) {
-    @became_readable = false
-    @just_told = :readable
-    return :readable
+  for notice in order_after(@just_told.take()) {
+    change = @take_notice(notice) else continue
+    @just_told = notice
+    return change
   }
 
-  if just_told is some(:writable) and @incoming.try_end() { return :ended }
-  if replace(edit @became_writable, false) {
-    @just_told = :writable
-    return :writable
-  }
-
-  if @incoming.try_end() { return :ended }
   if not @is_complete() { return none }
   @is_retired = true
   :finished
+}
+
+// The notice's event, if it's due. It then isn't any more.
+fn Flow.take_notice(edit self, notice: Notice) -> Change? {
+  match notice {
+    :readable => if replace(edit @became_readable, false) { :readable } else { none }
+    :writable => if replace(edit @became_writable, false) { :writable } else { none }
+    :ended => if @incoming.try_end() { :ended } else { none }
+  }
 }
