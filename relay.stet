@@ -37,7 +37,7 @@ pub fn Proxy.receive_packet(edit self, bytes: [u8], now: MonotonicTime) fails Ba
 
   // A packet for any other pairing opens no flow, and changes none.
   claim if wire.decode(bytes, @receive_seed) returns packet
-      and not (old @pairing).is_own(packet.header.to) {
+      and not (old @pairing).is_own(packet.head.to) {
     identical(self, Proxy { ..old self, now: @now })
   }
 
@@ -45,7 +45,7 @@ pub fn Proxy.receive_packet(edit self, bytes: [u8], now: MonotonicTime) fails Ba
   claim every flow: FlowId {
     if @is_live(flow) and not @has_same_arrivals(old self, flow) {
       wire.decode(bytes, @receive_seed) returns packet
-        and @pairing.is_own(packet.header.to)
+        and @pairing.is_own(packet.head.to)
         and @pairing.is_mutual
         and packet.segment is some(segment)
         and @has_arrivals_from(old self, flow, segment)
@@ -68,20 +68,20 @@ pub fn Proxy.receive_packet(edit self, bytes: [u8], now: MonotonicTime) fails Ba
   }
 
   packet = wire.decode(bytes, @receive_seed)
-  Header { to, number } = packet.header
+  Head { to, number, silence, receipt, acks } = packet.head
   if Size.of(number + 1) is none { fail :malformed }
 
   // This was meant for an earlier pairing, or for another proxy.
   if not @pairing.accept(to) { return }
 
-  if packet.acks.last() is some(run) and run.end > @link.next_number() { fail :malformed }
-  if packet.receipt is some(receipt) and receipt.number >= @link.next_number() { fail :malformed }
+  if acks.last() is some(run) and run.end > @link.next_number() { fail :malformed }
+  if receipt is some(given) and given.number >= @link.next_number() { fail :malformed }
   is_taken = if packet.segment is some(segment) { @take_segment(segment) } else { true }
   packet_time = @far_packet_time(bytes)
   @link.note_far_packet(packet_time, @now)
-  @silence_watch.note_heard(number, packet.silence, @now)
-  if @link.note_acks(packet.acks, @now) { @silence_watch.note_acked(@now) }
-  if packet.receipt is some(receipt) { @gauge.take_receipt(receipt, @now) }
+  @silence_watch.note_heard(number, silence, @now)
+  if @link.note_acks(acks, @now) { @silence_watch.note_acked(@now) }
+  if receipt is some(given) { @gauge.take_receipt(given, @now) }
   if not @link.has_received(number) { @arrivals.note(number, bytes.size, @now, packet_time) }
   if is_taken and number != 0 { @link.note_received(number, @now) }
 }
@@ -298,22 +298,26 @@ fn Proxy.write_packet(edit self, number: Size, turn: Turn?, edit packet: List<u8
   claim @only_aborted(old self, none)
 
   packet.clear()
-  header = Header { to: @pairing.far_tag(), number }
-  receipt = @arrivals.take_receipt(@now)
-  silence = @silence_watch.report(@now)
-  wire.put_header(edit packet, header, @link.acks(), receipt, silence)
-  spec acks = @link.acks()
+  head = Head {
+    to: @pairing.far_tag(),
+    number,
+    silence: @silence_watch.report(@now),
+    receipt: @arrivals.take_receipt(@now),
+    acks: copy @link.acks(),
+  }
+
+  wire.put_head(edit packet, head)
   @link.note_acks_sent()
   cargo: Cargo? = if turn is some(it) { @put_segment(it, edit packet) } else { none }
   if turn is none and @now >= @gauge.filler_time(@now) { @put_filler(edit packet) }
   spec body = packet
-  wire.seal(edit packet, @send_seed, header.to.folded)
-  proof wire.reads_back(packet, body, @send_seed, header, silence, receipt, acks)
+  wire.seal(edit packet, @send_seed, head.to.folded)
+  proof wire.reads_back(packet, body, @send_seed, head)
   cargo
 }
 
 fn Proxy.put_filler(self, edit packet: List<u8>) {
-  proved require packet.size <= wire.max_header_size
+  proved require packet.size <= wire.max_head_size
   claim never panics
   claim packet.size + wire.checksum_size <= @settings.packet_size
   claim any segment: Segment {
@@ -324,11 +328,11 @@ fn Proxy.put_filler(self, edit packet: List<u8>) {
 
   status = wire.filler_status
   wire.put_segment(edit packet, status, destination: none, offset: 0)
-  spec head = packet
+  spec payload_start = packet.size
 
   room = @settings.packet_size - wire.checksum_size - packet.size
   packet.grow_by(min(@gauge.filler_size(@now), room), 0)
-  spec sent = Segment { status, destination: none, offset: 0, payload: packet[head.size..] }
+  spec sent = Segment { status, destination: none, offset: 0, payload: packet[payload_start..] }
   prove wire.is_sendable_segment(sent)
     and packet == old packet + wire.segment_bytes(sent)
     and sent.is_filler()
@@ -336,7 +340,7 @@ fn Proxy.put_filler(self, edit packet: List<u8>) {
 
 // Adds a flow's status to a packet, and as many of its bytes as fit, if the turn is for those too.
 fn Proxy.put_segment(edit self, turn: Turn, edit packet: List<u8>) -> Cargo {
-  proved require turn.slot < @flows.size and packet.size <= wire.max_header_size
+  proved require turn.slot < @flows.size and packet.size <= wire.max_head_size
   claim never panics
   claim packet.size + wire.checksum_size <= @settings.packet_size
   claim was_sent(result, @flows)
@@ -367,13 +371,13 @@ fn Proxy.put_segment(edit self, turn: Turn, edit packet: List<u8>) -> Cargo {
   span = flow.outgoing.next_span()
   offset = span?.start else 0
   wire.put_segment(edit packet, status, destination, offset)
-  spec head = packet
+  spec payload_start = packet.size
 
   var room = @settings.packet_size - wire.checksum_size - packet.size
   if @now >= @link.next_ack_time() { room = min(room, short_payload) }
   size = if turn.is_status_only { 0 } else { min(span?.size() else 0, room) }
   if size > 0 { flow.outgoing.send(@pool, size, edit packet) }
-  spec sent = Segment { status, destination, offset, payload: packet[head.size..] }
+  spec sent = Segment { status, destination, offset, payload: packet[payload_start..] }
   prove wire.is_sendable_segment(sent)
     and packet == old packet + wire.segment_bytes(sent)
     and @is_true(sent)

@@ -116,7 +116,7 @@ spec fn Proxy.has_ended(self, flow: FlowId) -> Bool {
 
 spec fn Proxy.tells_truth(self, packet: Packet) -> Bool {
   @pairing.is_mutual
-    and packet.header.to == @pairing.far_tag()
+    and packet.head.to == @pairing.far_tag()
     and if packet.segment is some(segment) { segment.is_filler() or @is_true(segment) }
 }
 
@@ -146,7 +146,7 @@ spec fn Proxy.is_true(self, segment: Segment) -> Bool {
 
 // What a packet says about a flow, if it's for this proxy's present pairing.
 spec fn Proxy.status_in(self, packet: Packet, flow: FlowId) -> Status? {
-  if @pairing.is_own(packet.header.to)
+  if @pairing.is_own(packet.head.to)
       and packet.segment is some(Segment { status, .. })
       and @is_about(status, flow) {
     status

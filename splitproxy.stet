@@ -20,7 +20,7 @@ import ./core/receipts { Arrivals }
 import ./core/silence_watch { SilenceWatch }
 import ./core/slot_queue { SlotQueue }
 import ./core/turns { Turn, Turns }
-import ./core/wire { Greeting, Header, Packet, Segment, Status }
+import ./core/wire { Greeting, Head, Packet, Segment, Status }
 import ./settings as configuration
 
 pub type Settings = configuration.Settings

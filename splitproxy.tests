@@ -26,32 +26,26 @@ fn Proxy.forge_greeting(edit self, greeting: Greeting) {
   @receive_packet(packet, @now)
 }
 
-fn Proxy.header(self, number: Size) -> Header {
-  Header { to: pairing.tag_of(@pairing.ticket), number }
+// A head for this proxy that has nothing but its number.
+fn Proxy.head(self, number: Size) -> Head {
+  Head { to: pairing.tag_of(@pairing.ticket), number, silence: none, receipt: none, acks: [] }
 }
 
-fn Proxy.forge(
-  edit self,
-  header: Header,
-  acks: [Span] = [],
-  segment: Segment? = none,
-  receipt: Receipt? = none,
-  silence: Silence? = none,
-) {
+fn Proxy.forge(edit self, head: Head, segment: Segment? = none) {
   var packet = List<u8>()
-  wire.put_header(edit packet, header, acks, receipt, silence)
+  wire.put_head(edit packet, head)
   if segment is some(Segment { status, destination, offset, payload }) {
     wire.put_segment(edit packet, status, destination, offset)
     packet.extend(payload)
   }
 
-  wire.seal(edit packet, @receive_seed, header.to.folded)
+  wire.seal(edit packet, @receive_seed, head.to.folded)
   @receive_packet(packet, @now)
 }
 
 fn Proxy.forge_segment(edit self, status: Status, offset: Size = 0, payload: [u8] = "") {
   segment = Segment { status, destination: none, offset, payload }
-  @forge(@header(7), segment: segment)
+  @forge(@head(7), segment)
 }
 
 // Waits, sends what's due, and returns the acknowledgments in it.
@@ -60,7 +54,7 @@ fn Proxy.sent_acks(edit self, wait: Duration) -> List<Span> {
   now = @now + wait
   while @next_packet(now, edit packet) {
     expect packet.size <= small.packet_size
-    if not wire.is_greeting(packet) { acks.extend(wire.decode(packet, @send_seed).acks) }
+    if not wire.is_greeting(packet) { acks.extend(wire.decode(packet, @send_seed).head.acks) }
   }
 
   acks
@@ -86,13 +80,14 @@ test "a status that can't be true is refused, and frees nothing" {
 
 test "a header that can't be true is refused" {
   var (proxy, _) = station_with_flow()
-  expect proxy.forge(proxy.header(1 << 56)) fails :malformed
-  expect proxy.forge(proxy.header(1), [Span { start: 1, end: 4 }]) fails :malformed
-  expect proxy.forge(proxy.header(1), [Span { start: 1, end: 3 }]) succeeds
+  head = proxy.head(1)
+  expect proxy.forge(Head { ..head, number: 1 << 56 }) fails :malformed
+  expect proxy.forge(Head { ..head, acks: [Span { start: 1, end: 4 }] }) fails :malformed
+  expect proxy.forge(Head { ..head, acks: [Span { start: 1, end: 3 }] }) succeeds
 
   receipt = Receipt { number: 2, milliseconds: 0, total: 0 }
-  expect proxy.forge(proxy.header(1), receipt: Receipt { ..receipt, number: 3 }) fails :malformed
-  expect proxy.forge(proxy.header(1), receipt: receipt) succeeds
+  expect proxy.forge(Head { ..head, receipt: Receipt { ..receipt, number: 3 } }) fails :malformed
+  expect proxy.forge(Head { ..head, receipt }) succeeds
 }
 
 test "bytes after a stream's end are refused" {
@@ -160,12 +155,11 @@ test "no packet makes a proxy panic or overpromise" (steps: List<Step>) {
 
         payload = List.filled(it.size, u8(1))
         segment = Segment { status, destination: "db".bytes, offset: it.offset.value(), payload }
-        var header = proxy.header(it.number.value())
-        header.to = it.to else header.to
-        receipt = it.receipt.map(((number, rest)) => Receipt { ..rest, number })
-        proxy.forge(header, segment: segment, receipt: receipt, silence: it.silence) catch e {
-          expect e == :malformed
-        }
+        var head = proxy.head(it.number.value())
+        head.to = it.to else head.to
+        head.silence = it.silence
+        head.receipt = it.receipt.map(((number, rest)) => Receipt { ..rest, number })
+        proxy.forge(head, segment) catch e { expect e == :malformed }
       }
       :greet(Hello { from, to, is_offer }) =>
         proxy.forge_greeting(Greeting { from: from + 1, to: proxy.pairing.ticket + to, is_offer })

@@ -1,38 +1,24 @@
 // The bytes of each part of a packet, for the claims that decoding gives back what was encoded.
 part of wire
 
-// `bytes` is what put_header, perhaps put_segment and a payload, and then seal wrote.
-pub proof fn reads_back(
-  bytes: [u8],
-  body: [u8],
-  seed: u32,
-  header: Header,
-  silence: Silence?,
-  receipt: Receipt?,
-  acks: List<Span>,
-) {
-  require is_sealed(bytes, body, seed, header.to.folded),
-    are_sendable(acks),
+// `bytes` is what put_head, perhaps put_segment and a payload, and then seal wrote.
+pub proof fn reads_back(bytes: [u8], body: [u8], seed: u32, head: Head) {
+  require is_sealed(bytes, body, seed, head.to.folded),
+    are_sendable(head.acks),
     bytes.size <= Size.max_items()
 
-  spec head =
-    header_bytes(header) + silence_bytes(silence) + receipt_bytes(receipt) + acks_bytes(acks)
-
-  claim if body == head {
-    decode(bytes, seed) == Packet { header, silence, receipt, acks, segment: none }
-  }
-
+  claim if body == head_bytes(head) { decode(bytes, seed) == Packet { head, segment: none } }
   claim every segment: Segment {
-    if is_sendable_segment(segment) and body == head + segment_bytes(segment) {
-      decode(bytes, seed) returns packet
-        and packet == Packet { header, silence, receipt, acks, segment }
+    if is_sendable_segment(segment) and body == head_bytes(head) + segment_bytes(segment) {
+      decode(bytes, seed) returns packet and packet == Packet { head, segment }
     }
   }
 }
 
 // What the decoder's limits ask of a packet.
 pub spec fn is_sendable(packet: Packet) -> Bool {
-  are_sendable(packet.acks) and if packet.segment is some(segment) { is_sendable_segment(segment) }
+  are_sendable(packet.head.acks)
+    and if packet.segment is some(segment) { is_sendable_segment(segment) }
 }
 
 spec fn are_sendable(acks: [Span]) -> Bool { acks.size <= max_ack_runs and is_rising(acks) }
@@ -53,10 +39,7 @@ pub spec fn is_sealed(bytes: [u8], body: [u8], seed: u32, folded: u16) -> Bool {
 }
 
 pub spec fn packet_bytes(packet: Packet) -> [u8] {
-  header_bytes(packet.header)
-    + silence_bytes(packet.silence)
-    + receipt_bytes(packet.receipt)
-    + acks_bytes(packet.acks)
+  head_bytes(packet.head)
     + if packet.segment is some(segment) { segment_bytes(segment) } else { [] }
 }
 
@@ -74,16 +57,20 @@ spec fn number_bytes(number: Int) -> [u8] {
   leb128.encoding(number)
 }
 
-pub spec fn header_bytes(header: Header) -> [u8] {
-  [u8.wrap(header.to.shown), u8.wrap(header.to.shown >> 8)] + number_bytes(header.number)
+pub spec fn head_bytes(head: Head) -> [u8] {
+  [u8.wrap(head.to.shown), u8.wrap(head.to.shown >> 8)]
+    + number_bytes(head.number)
+    + silence_bytes(head.silence)
+    + receipt_bytes(head.receipt)
+    + acks_bytes(head.acks)
 }
 
-pub spec fn silence_bytes(silence: Silence?) -> [u8] {
+spec fn silence_bytes(silence: Silence?) -> [u8] {
   Silence { milliseconds } = silence else return []
   [silence_mark] + number_bytes(milliseconds)
 }
 
-pub spec fn receipt_bytes(receipt: Receipt?) -> [u8] {
+spec fn receipt_bytes(receipt: Receipt?) -> [u8] {
   Receipt { number, milliseconds, total, jitter } = receipt else return []
   [receipt_mark]
     + number_bytes(number)
@@ -92,7 +79,7 @@ pub spec fn receipt_bytes(receipt: Receipt?) -> [u8] {
     + number_bytes(jitter)
 }
 
-pub spec fn acks_bytes(acks: [Span]) -> [u8] { number_bytes(acks.size) + runs_bytes(acks, 0) }
+spec fn acks_bytes(acks: [Span]) -> [u8] { number_bytes(acks.size) + runs_bytes(acks, 0) }
 
 spec fn runs_bytes(runs: [Span], after: Size) -> [u8] {
   claim result.size <= 18 * runs.size

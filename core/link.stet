@@ -68,8 +68,8 @@ pub fn Link.note_sent(
   edit self,
   now: MonotonicTime,
   cargo: Cargo?,
-  packet_time: Duration = 0s,
-  leeway: Duration = 0s,
+  packet_time: Duration,
+  leeway: Duration,
 ) {
   claim @cargoes() == (old self).cargoes() + [cargo]
 

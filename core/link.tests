@@ -4,7 +4,10 @@ fn run(start: Size, end: Size) -> Span { Span { start, end } }
 test "a packet that's overtaken is given an eighth of a round trip to turn up" {
   start = Clock.monotonic()
   var link = Link.new(start, 800ms)
-  for offset in 1..=3 { link.note_sent(start, cargo(offset)) }
+  for offset in 1..=3 {
+    link.note_sent(start, cargo(offset), packet_time: 0s, leeway: 0s)
+  }
+
   expect link.note_acks([run(1, 2), run(3, 4)], start + 800ms)
   expect link.next_outcome(start + 800ms) == :arrived(cargo(1))
   expect link.next_outcome(start + 899ms) is none
@@ -20,7 +23,7 @@ test "silence doubles the timeout, up to a limit" {
   var now = Clock.monotonic()
   var link = Link.new(now, 800ms)
   for timeout in [1200ms, 2400ms, 4800ms, 4800ms] {
-    link.note_sent(now, cargo(0))
+    link.note_sent(now, cargo(0), packet_time: 0s, leeway: 0s)
     expect link.next_loss_time() == now + timeout
     now += timeout
     expect link.next_outcome(now) == :lost(cargo(0))
@@ -31,7 +34,7 @@ test "the round trip is learned from acknowledgments" {
   var now = Clock.monotonic()
   var link = Link.new(now, 800ms)
   for number in 1..100 {
-    link.note_sent(now, none)
+    link.note_sent(now, none, packet_time: 0s, leeway: 0s)
     now += 500ms
     expect link.note_acks([run(1, number + 1)], now)
     expect link.next_outcome(now) is none
@@ -77,15 +80,15 @@ test "a timeout allows for long packets, but only while the far proxy is sending
   link.note_far_packet(300ms, start)
   (later, timeout) = each((2s, 1850ms), (3s, 1260ms))
   link.note_far_packet(5ms, start + later)
-  link.note_sent(start + later, cargo(0), packet_time: 50ms)
+  link.note_sent(start + later, cargo(0), packet_time: 50ms, leeway: 0s)
   expect link.next_loss_time() == start + later + timeout
 }
 
 test "a long packet that's overtaken is also given the time that it took to transmit" {
   start = Clock.monotonic()
   var link = Link.new(start, 800ms)
-  link.note_sent(start, cargo(1), packet_time: 120ms)
-  link.note_sent(start + 120ms, cargo(2))
+  link.note_sent(start, cargo(1), packet_time: 120ms, leeway: 0s)
+  link.note_sent(start + 120ms, cargo(2), packet_time: 0s, leeway: 0s)
   expect link.note_acks([run(2, 3)], start + 920ms)
   expect link.next_loss_time() == start + 1020ms
 }

@@ -49,7 +49,7 @@ pub fn Arrivals.note(
   number: Size,
   size: Size,
   now: MonotonicTime,
-  packet_time: Duration = 0s,
+  packet_time: Duration,
 ) {
   @total = plus(@total, size)
 

@@ -1,9 +1,9 @@
 // The packets that cross the hop. Numbers are LEB128 varints unless a size is given.
 //
-//   header    the tag's shown half (2 bytes, never 0), number
-//   silence   254 (1 byte), the milliseconds since the sender last heard the far proxy
-//   receipt   255 (1 byte), number, milliseconds, total, jitter
-//   acks      count, and for each run of received packets: the gap before it, its size
+//   head      the tag's shown half (2 bytes, never 0), number, and then:
+//     silence   254 (1 byte), the milliseconds since the sender last heard the far proxy
+//     receipt   255 (1 byte), number, milliseconds, total, jitter
+//     acks      count, and for each run of received packets: the gap before it, its size
 //   segment   slot, generation, flags (1 byte), delivered, [end], [failure (1 byte)],
 //             [destination's size, destination], offset, payload
 //   checksum  CRC-32C, with the tag's folded half XORed into both of its halves (4 bytes)
@@ -28,11 +28,11 @@ pub const greeting_size = 23  // At most, when a proxy writes it.
 pub const max_ack_runs = 16
 pub const max_destination_size = 255
 
-// Even with the longest header, a packet of this size has room for some payload.
+// Even with the longest head and status, a packet of this size has room for some payload.
 pub const min_packet_size = 700
 
-// The most that put_header and put_segment can write, rounded up.
-pub const max_header_size = 371
+// The most that put_head and put_segment can write, rounded up.
+pub const max_head_size = 371
 pub const max_segment_head_size = 320
 
 const greeting_mark: [u8] = [0, 0]
@@ -40,11 +40,11 @@ const silence_mark: u8 = 254  // No count of acks starts with either of these.
 const receipt_mark: u8 = 255
 const both_halves: u32 = 0x1_0001
 
-const has_end: u8 = 1
-const has_failure: u8 = 2
-const has_destination: u8 = 4
-const confirms_end: u8 = 8
-const is_retired: u8 = 16
+const end_bit: u8 = 1
+const failure_bit: u8 = 2
+const destination_bit: u8 = 4
+const confirms_end_bit: u8 = 8
+const retired_bit: u8 = 16
 
 // Why a flow was aborted. A host reports the first four, and the proxies find the last two. Their
 // positions are their codes on the hop.
@@ -73,9 +73,6 @@ pub data Greeting { from: Ticket, to: Size, is_offer: Bool = false }
 // So a packet is only known to be intact once its tag has been found to be the right one.
 pub data Tag { shown: u16, folded: u16 } where shown != 0
 
-// number is 0 in a packet that needs no acknowledgment.
-pub data Header { to: Tag, number: Size }
-
 // Says how long the packet's sender has gone without hearing the far proxy.
 pub data Silence { milliseconds: Size }
 
@@ -101,42 +98,33 @@ pub data Status {
 
 pub data Segment { status: Status, destination: [u8]?, offset: Size, payload: [u8] }
 
-pub data Packet {
-  header: Header,
-  silence: Silence? = none,
+// The part of a packet that's about the hop, and not about any flow.
+pub data Head {
+  to: Tag,
+  number: Size,  // This is 0 in a packet that needs no acknowledgment.
+  silence: Silence?,
   receipt: Receipt?,
-  acks: List<Span>,
-  segment: Segment?,
+  acks: List<Span>,  // In rising order.
 }
+
+pub data Packet { head: Head, segment: Segment? }
 
 // No flow has this generation, so bytes that follow it only make a packet longer.
 pub const filler_status = Status { slot: 0, generation: 0 }
 
 pub fn Segment.is_filler(self) -> Bool { @status == filler_status and @payload.size > 0 }
 
-// acks have to be in rising order.
-pub fn put_header(
-  edit out: List<u8>,
-  header: Header,
-  acks: [Span],
-  receipt: Receipt? = none,
-  silence: Silence? = none,
-) {
-  proved require is_rising(acks)
+pub fn put_head(edit out: List<u8>, head: Head) {
+  proved require is_rising(head.acks)
   claim never panics
-  claim out
-    == old out
-      + header_bytes(header)
-      + silence_bytes(silence)
-      + receipt_bytes(receipt)
-      + acks_bytes(acks)
-  claim if acks.size <= max_ack_runs { out.size <= old out.size + max_header_size }
+  claim out == old out + head_bytes(head)
+  claim if head.acks.size <= max_ack_runs { out.size <= old out.size + max_head_size }
 
-  out.put_le16(header.to.shown)
-  put(edit out, header.number)
-  if silence is some(given) { put_silence(edit out, given) }
-  if receipt is some(given) { put_receipt(edit out, given) }
-  put_acks(edit out, acks)
+  out.put_le16(head.to.shown)
+  put(edit out, head.number)
+  if head.silence is some(silence) { put_silence(edit out, silence) }
+  if head.receipt is some(receipt) { put_receipt(edit out, receipt) }
+  put_acks(edit out, head.acks)
 }
 
 fn put_silence(edit out: List<u8>, silence: Silence) {
@@ -182,7 +170,7 @@ pub fn put_segment(edit out: List<u8>, status: Status, destination: [u8]?, offse
 
   put(edit out, status.slot)
   put(edit out, status.generation)
-  out.push(flags_for(status, has_address: destination is not none))
+  out.push(flags_for(status, has_destination: destination is not none))
   put(edit out, status.delivered)
   if status.end is some(end) { put(edit out, end) }
   if status.failure is some(failure) { out.push(u8(Int(failure))) }
@@ -190,18 +178,18 @@ pub fn put_segment(edit out: List<u8>, status: Status, destination: [u8]?, offse
   put(edit out, offset)
 }
 
-fn flags_for(status: Status, has_address: Bool) -> u8 {
-  claim ((result & has_end) != 0) == (status.end is not none)
-  claim ((result & has_failure) != 0) == (status.failure is not none)
-  claim ((result & has_destination) != 0) == has_address
-  claim ((result & confirms_end) != 0) == status.confirms_end
-  claim ((result & is_retired) != 0) == status.is_retired
+fn flags_for(status: Status, has_destination: Bool) -> u8 {
+  claim ((result & end_bit) != 0) == (status.end is not none)
+  claim ((result & failure_bit) != 0) == (status.failure is not none)
+  claim ((result & destination_bit) != 0) == has_destination
+  claim ((result & confirms_end_bit) != 0) == status.confirms_end
+  claim ((result & retired_bit) != 0) == status.is_retired
 
-  flag(has_end, status.end is not none)
-    | flag(has_failure, status.failure is not none)
-    | flag(has_destination, has_address)
-    | flag(confirms_end, status.confirms_end)
-    | flag(is_retired, status.is_retired)
+  flag(end_bit, status.end is not none)
+    | flag(failure_bit, status.failure is not none)
+    | flag(destination_bit, has_destination)
+    | flag(confirms_end_bit, status.confirms_end)
+    | flag(retired_bit, status.is_retired)
 }
 
 // Ends a packet. It only decodes with the same seed.
@@ -215,8 +203,7 @@ pub fn decode(bytes: [u8], seed: u32) -> Packet fails BadPacket {
   claim never panics
   claim if succeeds { is_sendable(result) and not is_greeting(bytes) }
   claim every packet: Packet {
-    if is_sendable(packet)
-        and is_sealed(bytes, packet_bytes(packet), seed, packet.header.to.folded) {
+    if is_sendable(packet) and is_sealed(bytes, packet_bytes(packet), seed, packet.head.to.folded) {
       succeeds and result == packet
     }
   }
@@ -279,30 +266,35 @@ fn read_greeting(edit input: Cursor) -> Greeting {
 fn read_packet(edit input: Cursor, folded: u16) -> Packet {
   claim every packet: Packet {
     if is_sendable(packet)
-        and packet.header.to.folded == folded
+        and packet.head.to.folded == folded
         and old input.rest == packet_bytes(packet) {
       succeeds and result == packet
     }
   }
 
-  header = read_header(edit input, folded)
-  silence = read_silence(edit input)
-  receipt = read_receipt(edit input)
-  acks = read_acks(edit input)
+  head = read_head(edit input, folded)
   segment: Segment? = if input.is_at_end() { none } else { read_segment(edit input) }
-  Packet { header, silence, receipt, acks, segment }
+  Packet { head, segment }
 }
 
-fn read_header(edit input: Cursor, folded: u16) -> Header {
-  claim every header: Header {
-    if header.to.folded == folded and (old input.rest).starts_with(header_bytes(header)) {
-      succeeds and result == header and old input.rest == header_bytes(header) + input.rest
+fn read_head(edit input: Cursor, folded: u16) -> Head {
+  claim every head: Head {
+    if head.to.folded == folded
+        and are_sendable(head.acks)
+        and (old input.rest).starts_with(head_bytes(head)) {
+      succeeds and result == head and old input.rest == head_bytes(head) + input.rest
     }
   }
 
   shown = input.le16()
   if shown == 0 { fail BadPacket.malformed }
-  Header { to: Tag { shown, folded }, number: read_number(edit input) }
+  Head {
+    to: Tag { shown, folded },
+    number: read_number(edit input),
+    silence: read_silence(edit input),
+    receipt: read_receipt(edit input),
+    acks: read_acks(edit input),
+  }
 }
 
 fn read_silence(edit input: Cursor) -> Silence? {
@@ -401,13 +393,13 @@ fn read_segment(edit input: Cursor) -> Segment {
     slot,
     generation,
     delivered: read_number(edit input),
-    end: if (flags & has_end) != 0 { read_number(edit input) } else { none },
-    confirms_end: (flags & confirms_end) != 0,
-    failure: if (flags & has_failure) != 0 { read_failure(edit input) } else { none },
-    is_retired: (flags & is_retired) != 0,
+    end: if (flags & end_bit) != 0 { read_number(edit input) } else { none },
+    confirms_end: (flags & confirms_end_bit) != 0,
+    failure: if (flags & failure_bit) != 0 { read_failure(edit input) } else { none },
+    is_retired: (flags & retired_bit) != 0,
   }
 
-  destination: [u8]? = if (flags & has_destination) != 0 { input.length_prefixed() } else { none }
+  destination: [u8]? = if (flags & destination_bit) != 0 { input.length_prefixed() } else { none }
   if destination is some(bytes) and bytes.size > max_destination_size { fail BadPacket.malformed }
 
   offset = read_number(edit input)

@@ -2,9 +2,15 @@ type Destination = List<u8> where it.size <= max_destination_size
 
 fn sample() -> List<u8> {
   var out = List<u8>()
-  put_header(edit out, Header { to: Tag { shown: 2, folded: 77 }, number: 300 }, [
-    Span { start: 1, end: 4 },
-  ])
+  head = Head {
+    to: Tag { shown: 2, folded: 77 },
+    number: 300,
+    silence: none,
+    receipt: none,
+    acks: [Span { start: 1, end: 4 }],
+  }
+
+  put_head(edit out, head)
   put_segment(edit out, Status { slot: 5, generation: 6, end: 2 }, "db".bytes, 0)
   out.extend("hi")
   seal(edit out, 9, folded: 77)
@@ -18,7 +24,8 @@ test "a packet's layout" {
 }
 
 test "a packet reads back" (
-  header: Header,
+  tag: Tag,
+  number: Size,
   silence: Silence?,
   receipt: Receipt?,
   status: Status,
@@ -29,12 +36,13 @@ test "a packet reads back" (
   acks: List<Span> = [Span { start: 1, end: 9 }, Span { start: 200, end: 1 << 40 }]
   destination: [u8]? = if to is some(bytes) { bytes[..] } else { none }
   var out = List<u8>()
-  put_header(edit out, header, acks, receipt, silence)
+  head = Head { to: tag, number, silence, receipt, acks }
+  put_head(edit out, head)
   put_segment(edit out, status, destination, at)
   out.extend(data)
-  seal(edit out, 9, header.to.folded)
+  seal(edit out, 9, tag.folded)
   segment = Segment { status, destination, offset: at, payload: data }
-  expect decode(out, 9) == Packet { header, silence, receipt, acks, segment }
+  expect decode(out, 9) == Packet { head, segment }
 }
 
 test "a flipped bit, a cut or another seed is noticed" {
@@ -52,13 +60,13 @@ test "a flipped bit, a cut or another seed is noticed" {
 
 test "nonsense with a good checksum is malformed" {
   var out: List<u8> = each(
-    [1, 0],                                    // The header is cut short.
+    [1, 0],                                    // The head is cut short.
     [0, 0, 3, 0],                              // No ticket has this tag.
     [1, 0, 3, silence_mark],                   // The silence is cut short.
     [1, 0, 3, receipt_mark, 1, 2],             // The receipt is cut short.
     [1, 0, 3, 17],                             // There are too many runs.
     [1, 0, 3, 1, 5, 0],                        // A run is empty.
-    [1, 0, 3, 0, 0, 1, has_failure, 0, 6, 0],  // No failure has this code.
+    [1, 0, 3, 0, 0, 1, failure_bit, 0, 6, 0],  // No failure has this code.
   )
 
   seal(edit out, 9, folded: 0)
@@ -72,9 +80,15 @@ test "the longest header leaves room for a payload" {
     List.filled_by(max_ack_runs, i => Span { start: (2 * i + 1) * step, end: (2 * i + 2) * step })
   status = Status { slot: 65535, generation: big, delivered: big, end: big, failure: :reset }
   var out = List<u8>()
-  receipt = Receipt { number: big, milliseconds: big, total: big, jitter: big }
-  header = Header { to: Tag { shown: 0xffff, folded: 0 }, number: big }
-  put_header(edit out, header, acks, receipt, Silence { milliseconds: big })
+  head = Head {
+    to: Tag { shown: 0xffff, folded: 0 },
+    number: big,
+    silence: Silence { milliseconds: big },
+    receipt: Receipt { number: big, milliseconds: big, total: big, jitter: big },
+    acks,
+  }
+
+  put_head(edit out, head)
   put_segment(edit out, status, List.filled(max_destination_size, u8(0))[..], big)
   seal(edit out, 0, folded: 0)
   expect out.size + 64 <= min_packet_size
