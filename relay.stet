@@ -5,6 +5,10 @@ part of splitproxy
 // packets are too few to carry all those of a lossy download.
 const short_payload = 32
 
+// What a packet is sent for, unless it's a greeting. Each also has any acknowledgments that are
+// owed.
+type Purpose = turn(Turn) | filler | ping | acks_only
+
 // Takes in a packet from the far proxy. After a failure, just carry on with the next.
 pub fn Proxy.receive_packet(edit self, bytes: [u8], now: MonotonicTime) fails BadPacket {
   claim never panics except [ledger.stream_is_too_long, too_many_flows_ever]
@@ -127,39 +131,20 @@ pub fn Proxy.next_packet(edit self, now: MonotonicTime, edit packet: List<u8>) -
   @run_timers()
   if @now < @ready_time() { return false }
 
-  if @pairing.owes_greeting()
-      and @pairing.next_greeting(@now, @now >= @send_time(), @greeting_airtime())
-        is some(greeting) {
+  if @next_greeting() is some(greeting) {
     wire.write_greeting(edit packet, greeting, @send_seed)
-    @pacer.note_sent(u16(packet.size), @now)
-    return true
-  }
-
-  if not @pairing.is_mutual { return false }
-
-  is_ping = @now >= @ping_time()
-  turn = if @now >= @turn_time() and not is_ping {
-    @turns.next(
-      @now,
-      @gauge.rate,
-      slot => @flows[slot].waiting(),
-      slot => @flows[slot].has_new_status,
-    )
   } else {
-    none
+    purpose = @next_purpose() else return false
+    number = if purpose is :acks_only { 0 } else { @link.next_number() }
+    cargo = @write_packet(number, purpose, edit packet)
+    if number != 0 {
+      @link.note_sent(@now, cargo, @gauge.airtime(packet.size), @gauge.leeway())
+    }
+
+    if purpose is :ping | :filler { @silence_watch.note_ping(@now) }
+    @gauge.note_sent(number, u16(packet.size), is_for_flow: purpose is :turn(_), @now)
   }
 
-  is_numbered = is_ping or turn is not none or @now >= @gauge.filler_time(@now)
-  if not is_numbered and @now < @link.next_ack_time() { return false }
-
-  number = if is_numbered { @link.next_number() } else { 0 }
-  cargo = @write_packet(number, turn, edit packet)
-  if is_numbered {
-    @link.note_sent(@now, cargo, @gauge.airtime(packet.size), @gauge.leeway())
-    if cargo is none { @silence_watch.note_ping(@now) }
-  }
-
-  @gauge.note_sent(number, u16(packet.size), is_for_flow: turn is not none, @now)
   @pacer.note_sent(u16(packet.size), @now)
   true
 }
@@ -183,9 +168,6 @@ fn Proxy.far_packet_time(self, packet: [u8]) -> Duration {
 
 // When the hop has room for another packet.
 fn Proxy.ready_time(self) -> MonotonicTime { max(@pacer.ready_at, @gauge.ready_at()) }
-
-// How long a greeting takes to transmit.
-fn Proxy.greeting_airtime(self) -> Duration { @gauge.airtime(wire.greeting_size) }
 
 // When the next packet is due, other than a greeting. They all wait until the pairing is mutual, so
 // that one which comes to nothing has cost no flow.
@@ -287,10 +269,39 @@ fn Proxy.run_timers(edit self) {
   }
 }
 
-// Replaces `packet` with one that has the acknowledgments that are owed, and a flow's segment if
-// it has the turn, or else any filler that's due.
-fn Proxy.write_packet(edit self, number: Size, turn: Turn?, edit packet: List<u8>) -> Cargo? {
-  proved require @pairing.is_mutual and if turn is some(it) { it.slot < @flows.size }
+fn Proxy.next_greeting(edit self) -> Greeting? {
+  if not @pairing.owes_greeting() { return none }
+  are_others_waiting = @now >= @send_time()
+  @pairing.next_greeting(@now, are_others_waiting, @gauge.airtime(wire.greeting_size))
+}
+
+// The most pressing thing that's due. A ping doesn't wait for the flows, but filler serves as one.
+fn Proxy.next_purpose(edit self) -> Purpose? {
+  if not @pairing.is_mutual { return none }
+  if @now >= @ping_time() {
+    return if @is_filler_due() { :filler } else { :ping }
+  }
+
+  if @next_turn() is some(turn) { return :turn(turn) }
+  if @is_filler_due() { return :filler }
+  if @now >= @link.next_ack_time() { :acks_only } else { none }
+}
+
+fn Proxy.next_turn(edit self) -> Turn? {
+  if @now < @turn_time() { return none }
+  @turns.next(
+    @now,
+    @gauge.rate,
+    slot => @flows[slot].waiting(),
+    slot => @flows[slot].has_new_status,
+  )
+}
+
+fn Proxy.is_filler_due(self) -> Bool { @now >= @gauge.filler_time(@now) }
+
+// Replaces `packet` with one for this purpose, and returns what it carries for a flow.
+fn Proxy.write_packet(edit self, number: Size, purpose: Purpose, edit packet: List<u8>) -> Cargo? {
+  proved require @pairing.is_mutual and if purpose is :turn(turn) { turn.slot < @flows.size }
   claim never panics
   claim packet.size <= @settings.packet_size
   claim if result is some(cargo) { was_sent(cargo, @flows) }
@@ -308,8 +319,13 @@ fn Proxy.write_packet(edit self, number: Size, turn: Turn?, edit packet: List<u8
 
   wire.put_head(edit packet, head)
   @link.note_acks_sent()
-  cargo: Cargo? = if turn is some(it) { @put_segment(it, edit packet) } else { none }
-  if turn is none and @now >= @gauge.filler_time(@now) { @put_filler(edit packet) }
+  var cargo: Cargo? = none
+  match purpose {
+    :turn(turn) => cargo = @put_segment(turn, edit packet)
+    :filler => @put_filler(edit packet)
+    :ping | :acks_only => {}
+  }
+
   spec body = packet
   wire.seal(edit packet, @send_seed, head.to.folded)
   proof wire.reads_back(packet, body, @send_seed, head)
