@@ -1,7 +1,7 @@
 // Follows the real rate of a proxy's own direction, and paces its packets to that.
 //
 // When the hop shows that it's overloaded, the gauge takes the rate at which packets came out of
-// it, and holds the flows back until the modem has drained. It then cruises a little under that
+// it, and holds the flows back until the modem has emptied. It then cruises a little under that
 // rate, and every few seconds probes a higher one for a moment. A probe that gets through is
 // followed at once by a bolder one, until the set rate is reached.
 import ./loss_watch { LossWatch }
@@ -22,6 +22,30 @@ const keeping_up = 0.97
 // A probe is followed by another if the hop passes this much of it.
 const promising = 0.92
 
+// A probe's own queue comes out of the modem at about the present rate. One that comes out at under
+// this much of that means that the fade has deepened.
+const deepened_percent = 60
+
+// A probe that too few receipts covered is tried again for longer, up to this many measuring times.
+const longest_probe = 64
+
+// A measuring time is at least this many of the queue's margins, and this many packets. Then
+// neither jitter nor one packet more or less matters much.
+const margins_to_measure = 10
+const packets_to_measure = 6
+
+// A cruise lasts this long, and two measuring times more, so most of a fade is spent with no queue.
+const min_cruise = min_margin * 30
+
+// Flows that are held back still send at the rate divided by this, so that receipts keep coming.
+const trickle_divisor = 8
+
+// While receipts are overdue, filler asks for one this many times in each usual wait.
+const reminders_per_wait = 4
+
+// A probe's filler goes in pieces of 10 ms, so that a key hardly waits behind one.
+const fillers_per_second = 100
+
 // How much of the rate a probe tries, after this many promising ones. The first two are gentle,
 // since jitter can make one look promising, and keys wait behind what the hop can't carry.
 table probe_percent(streak: u8) -> Int {
@@ -40,15 +64,15 @@ type Probe {
   last: Reading? = none,
 }
 
-// The overload ended at `start`, and the modem should be empty at `end`.
-type Drain {
+// What an overload left in the modem. It stopped growing at `start`, and should be gone at `end`.
+type Backlog {
   start: MonotonicTime,
   end: MonotonicTime = MonotonicTime.distant_future(),
   measured_to: Reading,
   may_be_route: Bool,
 }
 
-type Phase = cruising(MonotonicTime) | probing(Probe) | draining(Drain)
+type Phase = cruising(MonotonicTime) | probing(Probe) | emptying(Backlog)
 
 pub data Bounds { floor: Rate, ceiling: Rate, packet_size: u16 } where floor <= ceiling
 
@@ -116,15 +140,16 @@ pub fn Gauge.flows_ready_at(self) -> MonotonicTime {
   claim result <= @hold_end()
 
   if @are_receipts_overdue() { return @trickle_at }
-  if @phase is :draining(drain) {
-    min(drain.end, @trickle_at)
+  if @phase is :emptying(backlog) {
+    min(backlog.end, @trickle_at)
   } else {
     MonotonicTime.distant_past()
   }
 }
 
 // When both directions fade, the news of each waits in the other's modem. So a proxy that hears
-// nothing mustn't keep filling its own.
+// nothing mustn't keep filling its own. It allows for twice the usual wait, and for two packets
+// more, which on a thin hop take longer than that.
 fn Gauge.are_receipts_overdue(self) -> Bool {
   outstanding = @departures.outstanding() - 2 * Int(@bounds.packet_size)
   1s * outstanding > (@receipt_wait * 2 + @queue_watch.margin) * @rate
@@ -133,14 +158,16 @@ fn Gauge.are_receipts_overdue(self) -> Bool {
 // When to send filler, if no flow has anything. It makes up a probe, so that a fade's end is found
 // however quiet the senders are. At other times, a little of it keeps the receipts coming.
 pub fn Gauge.filler_time(self, now: MonotonicTime) -> MonotonicTime {
-  if @are_receipts_overdue() { return @last_numbered_at + @receipt_wait / 4 + min_margin }
+  if @are_receipts_overdue() {
+    return @last_numbered_at + @receipt_wait / reminders_per_wait + min_margin
+  }
+
   if not @is_faded() { return MonotonicTime.distant_future() }
   if @probe_pace(now) is not none { now } else { @last_numbered_at + @measuring_time(@rate) }
 }
 
-// It's about 10 ms' worth, so that a key hardly waits behind it.
 pub fn Gauge.filler_size(self, now: MonotonicTime) -> Size {
-  if @probe_pace(now) is some(pace) { pace.ceil_div(100) } else { 1 }
+  if @probe_pace(now) is some(pace) { pace.ceil_div(fillers_per_second) } else { 1 }
 }
 
 pub fn Gauge.note_sent(edit self, number: Size, size: u16, is_for_flow: Bool, now: MonotonicTime) {
@@ -151,7 +178,7 @@ pub fn Gauge.note_sent(edit self, number: Size, size: u16, is_for_flow: Bool, no
   @departures.note(number, size, now, @airtime(size))
   if number != 0 { @last_numbered_at = now }
   if is_for_flow {
-    @trickle_at = now + max(@airtime(size) * 8, 1s * size / @bounds.floor)
+    @trickle_at = now + max(@airtime(size) * trickle_divisor, 1s * size / @bounds.floor)
   }
 
   if @is_faded() {
@@ -179,14 +206,14 @@ pub fn Gauge.take_receipt(edit self, receipt: Receipt, now: MonotonicTime) {
   is_calm = match @phase {
     :cruising(_) => true
     :probing(probe) => reading.sent_at < probe.start and probe.streak == 0
-    :draining(_) => false
+    :emptying(_) => false
   }
 
   lossy = @loss_watch.note(reading, F64(@rate), @queue_watch.margin, is_calm)
   match @phase {
     :cruising(start) => @watch_cruise(start, queue, lossy, now)
     :probing(probe) => @watch_probe(probe, reading, queue, now)
-    :draining(drain) => @watch_drain(drain, reading, now)
+    :emptying(backlog) => @watch_backlog(backlog, reading, now)
   }
 }
 
@@ -238,52 +265,58 @@ fn Gauge.answer_losses(edit self, lossy: Stretch, now: MonotonicTime) {
 
   // The modem may have been idle between bursts, so this goes by the share that got through.
   @rate = @bounded(F64(@rate) * @carried(lossy) / offered(lossy, @rate))
-  @start_draining(lossy, may_be_route: false, now)
+  @start_emptying(lossy, may_be_route: false, now)
 }
 
 fn Gauge.slow_down(edit self, overload: Stretch, now: MonotonicTime, may_be_route: Bool = false) {
   // A few packets on a longer route say nothing about the rate.
   @measure(overload, least_load: if may_be_route { @rate / 2 } else { @bounds.floor })
-  @start_draining(overload, may_be_route, now)
+  @start_emptying(overload, may_be_route, now)
 }
 
-fn Gauge.start_draining(edit self, overload: Stretch, may_be_route: Bool, now: MonotonicTime) {
+fn Gauge.start_emptying(edit self, overload: Stretch, may_be_route: Bool, now: MonotonicTime) {
   @loss_watch.note_overload()
-  @drain(Drain { start: now, measured_to: overload.to, may_be_route }, overload.to, now)
+  backlog = Backlog { start: now, measured_to: overload.to, may_be_route }
+  @wait_for_backlog(backlog, overload.to, now)
 }
 
-// Works out when the modem will have transmitted all that has followed a reading's packet.
-fn Gauge.drain(edit self, drain: Drain, reading: Reading, now: MonotonicTime) {
+// Holds the flows back until the modem will have transmitted all that has followed a reading's
+// packet.
+fn Gauge.wait_for_backlog(edit self, backlog: Backlog, reading: Reading, now: MonotonicTime) {
   unqueued_end = reading.sent_at + @airtime(@departures.outstanding())
 
   // Whatever the far clock says, the packet can't have waited for longer than it has been gone.
-  var end = max(unqueued_end, drain.start) + min(@queue_watch.queue, now - reading.sent_at)
+  var end = max(unqueued_end, backlog.start) + min(@queue_watch.queue, now - reading.sent_at)
 
   // Any of a real queue that's left would be taken for a longer route.
-  if drain.may_be_route { end += min_margin + @airtime(@bounds.packet_size) }
+  if backlog.may_be_route { end += min_margin + @airtime(@bounds.packet_size) }
 
   // A packet of the trickle can only show that the modem dropped the rest, or has sped up.
-  if reading.sent_at > drain.start { end = min(end, drain.end) }
-  @phase = :draining(Drain { ..drain, end })
+  if reading.sent_at > backlog.start { end = min(end, backlog.end) }
+  @phase = :emptying(Backlog { ..backlog, end })
 }
 
-fn Gauge.watch_drain(edit self, drain: Drain, reading: Reading, now: MonotonicTime) {
-  if reading.sent_at >= drain.end {
-    if drain.may_be_route { @queue_watch.note_empty() }
+fn Gauge.watch_backlog(edit self, backlog: Backlog, reading: Reading, now: MonotonicTime) {
+  if reading.sent_at >= backlog.end {
+    if backlog.may_be_route { @queue_watch.note_empty() }
     return @cruise(now)
   }
 
-  if reading.sent_at > drain.start { return @drain(drain, reading, now) }
-  if not drain.may_be_route {
+  if reading.sent_at > backlog.start { return @wait_for_backlog(backlog, reading, now) }
+  if not backlog.may_be_route {
     @deepest_queue = max(@deepest_queue, @queue_watch.queue.float_seconds() * F64(@rate))
   }
 
   // The queued packets show the rate better than the first few did, and it may have changed again.
   @loss_watch.start_over()
-  stretch = Stretch { from: drain.measured_to, to: reading }
-  if stretch.arriving_time() < @measuring_time(@rate) { return @drain(drain, reading, now) }
+  stretch = Stretch { from: backlog.measured_to, to: reading }
+  if stretch.arriving_time() < @measuring_time(@rate) {
+    return @wait_for_backlog(backlog, reading, now)
+  }
+
+  // If they went in at well under the rate, they may only show that the senders had slowed.
   @measure(stretch, least_load: @rate * 3 / 4)
-  @drain(Drain { ..drain, measured_to: reading }, reading, now)
+  @wait_for_backlog(Backlog { ..backlog, measured_to: reading }, reading, now)
 }
 
 fn Gauge.probe(edit self, streak: u8, now: MonotonicTime, at_least: Duration = 0s) {
@@ -301,11 +334,7 @@ fn Gauge.watch_probe(
 ) {
   proved require @bounds.allow(probe.pace)
 
-  if queue is some(:growing(stretch))
-      and @airtime(stretch.sent()) * 5 < stretch.arriving_time() * 3 {
-    return @slow_down(stretch, now)  // That's no queue of the probe's. The fade has deepened.
-  }
-
+  if queue is some(:growing(stretch)) and @has_deepened(stretch) { return @slow_down(stretch, now) }
   if reading.sent_at < probe.start { return }
   if reading.sent_at < probe.end + 1s * @bounds.packet_size / probe.pace {
     probe.first = probe.first else reading
@@ -317,11 +346,15 @@ fn Gauge.watch_probe(
   stretch = Stretch { from: probe.first else reading, to: probe.last else reading }
   if stretch.sending_time() < @measuring_time(probe.pace) / 2 {
     // Receipts were lost, or are far apart.
-    length = min((probe.end - probe.start) * 2, @measuring_time(probe.pace) * 64)
+    length = min((probe.end - probe.start) * 2, @measuring_time(probe.pace) * longest_probe)
     return @probe(probe.streak, now, at_least: length)
   }
 
   @judge_probe(probe, stretch, reading, now)
+}
+
+fn Gauge.has_deepened(self, queued: Stretch) -> Bool {
+  @airtime(queued.sent()) * 100 < queued.arriving_time() * deepened_percent
 }
 
 fn Gauge.judge_probe(
@@ -350,7 +383,8 @@ fn Gauge.judge_probe(
     @rate = (@rate + @bounded(@carried(stretch))) / 2
   }
 
-  @drain(Drain { start: probe.end, measured_to: latest, may_be_route: false }, latest, now)
+  backlog = Backlog { start: probe.end, measured_to: latest, may_be_route: false }
+  @wait_for_backlog(backlog, latest, now)
 }
 
 // How much of a probe's load the modem may have passed.
@@ -376,12 +410,11 @@ fn Gauge.measure(edit self, stretch: Stretch, least_load: Int) {
   if is_overloaded or carried > F64(@rate) { @rate = @bounded(carried) }
 }
 
-// Long enough that neither jitter nor one packet more or less matters much.
 fn Gauge.measuring_time(self, rate: Rate) -> Duration {
-  max(min_margin * 10, 6s * @bounds.packet_size / rate)
+  max(min_margin * margins_to_measure, 1s * packets_to_measure * @bounds.packet_size / rate)
 }
 
-fn Gauge.cruising_time(self) -> Duration { min_margin * 30 + @measuring_time(@rate) * 2 }
+fn Gauge.cruising_time(self) -> Duration { min_cruise + @measuring_time(@rate) * 2 }
 
 // The bytes a second that went into the modem, if each packet took its turn at this pace.
 fn offered(stretch: Stretch, pace: Rate) -> F64 {

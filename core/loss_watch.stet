@@ -14,6 +14,16 @@ const unlucky_packets = 24.0
 const headroom = 0.05
 const doubt_per_second = 0.001
 
+// The mean loss is over at least this many packets, and this many seconds' worth of bytes.
+const packets_remembered = 200.0
+const seconds_remembered = 4.0
+
+// An outage shows as one step that lost a great deal, so it takes this many to reach the limit.
+const steps_to_limit = 4.0
+
+// With more loss than this, the few bytes that arrive would each stand for too many.
+const max_credited_loss = 0.9
+
 pub type LossWatch {
   packet_size: F64,
   mean_loss: F64 = 0.0,
@@ -48,7 +58,11 @@ pub fn LossWatch.note_overload(edit self) {
 
 // How many of a stretch's bytes the modem may have transmitted, if the weather was unlucky.
 pub fn LossWatch.most_transmitted(self, stretch: Stretch) -> F64 {
-  @transmitted(stretch, loss: min(@mean_loss.clamp(0.0, 0.9), @excused), deviations: 1.5)
+  @transmitted(
+    stretch,
+    loss: min(@mean_loss.clamp(0.0, max_credited_loss), @excused),
+    deviations: 1.5,
+  )
 }
 
 // How many it did if it was full. Crediting all of the usual loss would let the modem's own drops
@@ -79,14 +93,13 @@ pub fn LossWatch.note(
   sent = F64(step.sent())
   limit = unlucky_packets * @packet_size + rate * margin.float_seconds()
 
-  // An outage shows as one step that lost a great deal, so it takes several to reach the limit.
   allowed = sent * (@excused + tolerance)
-  counted = lost(step).clamp(-limit, allowed + limit / 4.0)
+  counted = lost(step).clamp(-limit, allowed + limit / steps_to_limit)
   @excess = (@excess + counted - allowed).clamp(0.0, limit)
   @excused = max(@excused - doubt_per_second * step.sending_time().float_seconds(), usual_loss)
   if @excess < limit / 2.0 {
     @suspect_since = none
-    memory = max(200.0 * @packet_size, 4.0 * rate)
+    memory = max(packets_remembered * @packet_size, seconds_remembered * rate)
     if is_calm {
       @mean_loss += (counted - sent * @mean_loss) / max(memory, sent)
     }

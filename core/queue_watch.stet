@@ -6,6 +6,19 @@ const usual_jitter = 50ms
 const slack = 10ms  // For the pacer's bursts, and for rounding.
 pub const min_margin = usual_jitter + slack
 
+// A few readings far apart may be of separate bursts, with an idle modem between them. They're
+// taken for one queue if there are this many, or if it has grown by over a quarter of the time that
+// they span.
+const readings_for_one_queue = 5
+const steep_growth_divisor = 4
+
+// A growing queue is watched for this many margins, so that jitter can't much distort the rate that
+// it shows.
+const margins_to_grow = 3
+
+// One that hasn't grown in this many is standing. A slight fade needs that long to show its growth.
+const margins_to_stand = 40
+
 // A longer route makes the delay jump once and stand, where a fade keeps it growing. But it also
 // stands when the modem's queue is full.
 pub type Queue = growing(Stretch) | standing(Stretch)
@@ -62,14 +75,13 @@ pub fn QueueWatch.note(
   suspicion.count = suspicion.count.saturating_add(1)
   stretch = Stretch { from: suspicion.first, to: reading }
   growth = @queue - suspicion.queue
-
-  // A few readings far apart may be of separate bursts, with an idle modem between them.
-  is_one_queue = suspicion.count >= 5 or growth * 4 > stretch.sending_time()
-  if growth > @margin and is_one_queue and stretch.arriving_time() > @margin * 3 {
+  is_steep = growth * steep_growth_divisor > stretch.sending_time()
+  is_one_queue = suspicion.count >= readings_for_one_queue or is_steep
+  if growth > @margin and is_one_queue and stretch.arriving_time() > @margin * margins_to_grow {
     return :growing(stretch)
   }
 
-  if stretch.sending_time() > @margin * 40 { return :standing(stretch) }
+  if stretch.sending_time() > @margin * margins_to_stand { return :standing(stretch) }
   @suspicion = suspicion
   none
 }

@@ -12,6 +12,9 @@ const min_receipt_gap = 25ms
 // Jitter of up to this much is measured in full from the start.
 const landmark_life = 250ms
 
+// If the hop seems idle for longer than this, the host may have been frozen for the rest.
+const max_awake_gap = 250ms
+
 // Packets that follow each other this closely share an entry, so the log holds at least a minute's
 // worth at any rate.
 const resolution = 1ms
@@ -55,7 +58,7 @@ pub fn Arrivals.note(
 
   // After a long gap, a packet may have been waiting for the host. If that passed for jitter, the
   // far proxy would overlook a queue as long as the freeze, for many times as long.
-  listened = @latest.listened + min(now - @latest.at, landmark_life + packet_time)
+  listened = @latest.listened + min(now - @latest.at, max_awake_gap + packet_time)
   @latest = Arrival { number, at: now, listened }
   if number > @highest.number {
     if now - @landmark.at > @jitter * 4 + landmark_life {
