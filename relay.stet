@@ -248,6 +248,10 @@ fn Proxy.run_timers(edit self) {
   if @now >= @next_greeting_time() { @pairing.greet(@now) }
 
   while @link.next_outcome(@now) is some(outcome) {
+    invariant every carried in @link.cargoes() {
+      if carried is some(cargo) { was_sent(cargo, @flows) }
+    }
+
     :arrived(cargo) | :lost(cargo) = outcome
     edit flow = @flows[cargo.slot]
     if flow.generation != cargo.generation { continue }
@@ -276,7 +280,7 @@ fn Proxy.next_greeting(edit self) -> Greeting? {
 }
 
 // The most pressing thing that's due. A ping doesn't wait for the flows, but filler serves as one.
-fn Proxy.next_purpose(edit self) -> Purpose? {
+inline fn Proxy.next_purpose(edit self) -> Purpose? {
   if not @pairing.is_mutual { return none }
   if @now >= @ping_time() {
     return if @is_filler_due() { :filler } else { :ping }

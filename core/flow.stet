@@ -118,22 +118,25 @@ pub fn Flow.take_change(edit self) -> Change? {
     return :aborted(failure)
   }
 
-  for notice in order_after(@just_told.take()) {
-    change = @take_notice(notice) else continue
-    @just_told = notice
-    return change
-  }
-
-  if not @is_complete() { return none }
-  @is_retired = true
-  :finished
+  [first, second, third] = order_after(@just_told.take())
+  @take_notice(first) else @take_notice(second) else @take_notice(third) else @take_finish()
 }
 
 // The notice's event, if it's due. It then isn't any more.
 fn Flow.take_notice(edit self, notice: Notice) -> Change? {
-  match notice {
-    :readable => if replace(edit @became_readable, false) { :readable } else { none }
-    :writable => if replace(edit @became_writable, false) { :writable } else { none }
-    :ended => if @incoming.try_end() { :ended } else { none }
+  (is_due, change) = match notice {
+    :readable => (replace(edit @became_readable, false), Change.readable)
+    :writable => (replace(edit @became_writable, false), Change.writable)
+    :ended => (@incoming.try_end(), Change.ended)
   }
+
+  if not is_due { return none }
+  @just_told = notice
+  change
+}
+
+fn Flow.take_finish(edit self) -> Change? {
+  if not @is_complete() { return none }
+  @is_retired = true
+  :finished
 }
