@@ -34,7 +34,7 @@ The figures are for 125,000 bytes a second up, 1,250,000 down, a round trip of 6
 - Urgent transfers share evenly at least nine tenths of what all the transfers in their direction get, in a fade too, so long as their senders, receivers and windows keep up. A burst of messages can briefly leave them a little less (see Limits).
 - Ordinary transfers share whatever the urgent ones leave, as far as their windows allow, and a mark doesn't slow the other direction. A mark takes full effect within 5 s, and so does taking it off.
 - Beside urgent transfers, the ordinary ones keep about a twentieth between them, or their even shares if those are less. That falls towards a thirty-third as messages reach their allowance. A transfer's first packet after a pause comes out of that share, and up to eight of those may go ahead between two ordinary turns.
-- While messages stay within their allowance, marks on other flows add at most 300 ms to one, even with the downlink faded to a tenth. Up to 256 bytes beyond a message's 4,000, such as keys beside a full screen, don't make it a transfer.
+- While any flow is marked, messages that are within their allowance go ahead of all the transfers. So marks on other flows add at most 300 ms to one, even with the downlink faded to a tenth. Up to 256 bytes beyond a message's 4,000, such as keys beside a full screen, don't make it a transfer.
 
 ### Fades
 - Each proxy follows its own direction's real rate, and a hop that's slower from the start counts as a fade. It keeps the rate that it has found through quiet times, outages and the far proxy's restart.
@@ -51,5 +51,5 @@ The figures are for 125,000 bytes a second up, 1,250,000 down, a round trip of 6
 ### Silence and restarts
 - It's silence when nothing is acknowledged, and no new packet comes from a far proxy that was still hearing this one. Once that has failed the flows, `open` is refused until the hop answers again.
 - On a hop with no fade, an idle proxy pings about eight times in each `give_up_after`.
-- A restart also fails the flows that the other proxy opened before it had learned of it, which takes a round trip and a half on a clear hop. The restarted proxy's first bytes arrive after two and a half.
+- When one proxy restarts, the other's flows fail with `:proxy_restarted`. That includes those that it opened before it had learned of the restart, which takes a round trip and a half on a clear hop. The restarted proxy's first bytes arrive after two and a half.
 - A packet from an earlier run or from a stray proxy is ignored with no error. A stray's greetings are answered, since it might be a restart, but the answers take at most 1% of a busy hop.
